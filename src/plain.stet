@@ -1,0 +1,45 @@
+// The plain versions of the scans in scans.stet, which take one reading at a time. They say what
+// the right answers are, and the program never runs them. Keep them free of the fast code.
+import ./force { Peak, Reading, Span, Tally, Thresholds }
+
+pub fn tally(readings: [Reading], thresholds: Thresholds) -> Tally {
+  var found = Tally {}
+  for reading in readings {
+    if reading >= thresholds.taut {
+      found.taut_count += 1
+      found.taut_total += reading
+    }
+
+    if reading > thresholds.sustained { found.over_sustained += 1 }
+    if reading > thresholds.peak { found.over_peak += 1 }
+  }
+
+  found
+}
+
+pub fn find_peak(readings: [Reading]) -> Peak {
+  require readings.size > 0
+
+  var peak = Peak { at: 0, force: readings[0] }
+  for at, reading in readings {
+    if reading > peak.force { peak = Peak { at, force: reading } }
+  }
+
+  peak
+}
+
+pub fn find_spans(readings: [Reading], level: Reading, min_gap: Size) -> List<Span> {
+  require min_gap >= 1
+
+  var spans = List<Span>()
+  for at, reading in readings {
+    if reading < level { continue }
+    if spans.last() is some(last) and at - last.end < min_gap {
+      spans[spans.size - 1].end = at + 1
+    } else {
+      spans.push(Span { start: at, end: at + 1 })
+    }
+  }
+
+  spans
+}

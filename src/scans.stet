@@ -1,0 +1,105 @@
+// Vector scans over readings. All the arithmetic is on integers, so the order in which the lanes
+// are added up can't change an answer.
+import masks
+import ./force { Peak, Reading, Span, Tally, Thresholds }
+import ./plain
+
+// Over this many readings, a count fits a 16-bit lane and a sum fits a 32-bit one.
+const tally_block = 1 << 15
+
+// The search for a peak's position reads one block of this size a second time.
+const peak_block = 512
+
+pub simd fn tally(readings: [Reading], thresholds: Thresholds) -> Tally {
+  tested claim same as plain.tally
+
+  Thresholds { taut, sustained, peak } = thresholds
+  var found = Tally {}
+  for block in readings.chunks(tally_block) {
+    // None of these can wrap within a block. The wrapping sums only keep guards out of the lanes.
+    var taut_count = u16(0), taut_total = i32(0), over_sustained = u16(0), over_peak = u16(0)
+    for reading in block {
+      taut_count = taut_count +% u16(reading >= taut)
+      taut_total = taut_total +% i32(if reading >= taut { reading } else { 0 })
+      over_sustained = over_sustained +% u16(reading > sustained)
+      over_peak = over_peak +% u16(reading > peak)
+    }
+
+    found.taut_count += taut_count
+    found.taut_total += taut_total
+    found.over_sustained += over_sustained
+    found.over_peak += over_peak
+  }
+
+  found
+}
+
+// Finds the highest reading. If several tie, it's the first of them.
+pub simd fn find_peak(readings: [Reading]) -> Peak {
+  require readings.size > 0
+  tested claim same as plain.find_peak
+
+  var highest = readings[0], at: Size = 0
+  for start in 0..readings.size by peak_block {
+    var block_highest = highest
+    for reading in readings[start..min(start + peak_block, readings.size)] {
+      block_highest = max(block_highest, reading)
+    }
+
+    if block_highest > highest { (highest, at) = (block_highest, start) }
+  }
+
+  loop {
+    reached = mask_at_least(readings, at, highest)
+    if reached != 0 {
+      return Peak { at: at + reached.trailing_zeros(), force: highest }
+    }
+
+    at += 64
+  }
+}
+
+// Finds the stretches that begin and end at `level` or more. A dip below it only ends a stretch if
+// it lasts for at least `min_gap` readings.
+pub simd fn find_spans(readings: [Reading], level: Reading, min_gap: Size) -> List<Span> {
+  require min_gap >= 1
+  tested claim same as plain.find_spans
+
+  var spans = List<Span>()
+  for at in 0..readings.size by 64 {
+    reached = mask_at_least(readings, at, level)
+    if reached == 0 { continue }
+
+    // A gap this long can't fit inside a mask, so only the mask's outermost bits matter.
+    if min_gap >= 63 {
+      add_run(edit spans, at + reached.trailing_zeros(), at + reached.bit_width(), min_gap)
+      continue
+    }
+
+    var firsts = reached & ~(reached <<% 1), lasts = reached & ~(reached >> 1)
+    while firsts != 0 {
+      add_run(edit spans, at + firsts.trailing_zeros(), at + lasts.trailing_zeros() + 1, min_gap)
+      firsts = masks.clear_first_set_bit(firsts)
+      lasts = masks.clear_first_set_bit(lasts)
+    }
+  }
+
+  spans
+}
+
+inline fn add_run(edit spans: List<Span>, start: Size, end: Size, min_gap: Size) {
+  if spans.last() is some(last) and start - last.end < min_gap {
+    spans[spans.size - 1].end = end
+  } else {
+    spans.push(Span { start, end })
+  }
+}
+
+// Bit k is set if there's a reading at `at + k`, and it's `level` or more.
+inline fn mask_at_least(readings: [Reading], at: Size, level: Reading) -> u64 {
+  if at + 64 <= readings.size { return masks.bitmask_x64(k => readings[at + k] >= level) }
+
+  var mask: u64 = 0
+  for k, reading in readings[at..] { mask |= u64(reading >= level) << k }
+  mask
+}
