@@ -1,0 +1,6 @@
+// Something that's wrong in one of the diary's files. The code that opened the file adds its name.
+pub data Mistake { message: Text }
+
+pub fn Mistake.on_line(line: Int, message: Str) -> Mistake {
+  Mistake { message: "line {line}: {message}" }
+}
