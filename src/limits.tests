@@ -1,0 +1,44 @@
+import ./samples { horse_text }
+
+fn complaint(text: Str) -> Text {
+  _ = parse(text) catch mistake { return mistake.message }
+  "accepted"
+}
+
+test "each setting goes to its own field" {
+  expect parse("\u{feff}{horse_text}logs_per_load=2\r\n") == Limits {
+    taut_n: 200,
+    sustained_limit_n: 1500,
+    peak_limit_n: 3000,
+    longest_pull_s: 60,
+    breather_s: 20,
+    rest_min: 2,
+    rest_percent: 150,
+    daily_pulling_min: 30,
+    workday_min: 240,
+    logs_per_load: 2,
+    walk_m_per_min: 60,
+  }
+}
+
+test "no limit or rest has a default" {
+  for line in horse_text.lines() {
+    name = line.words().first() else continue
+    expect complaint(horse_text.replace(line, "")) == "{name} isn't set"
+  }
+}
+
+test "a doubtful line is refused" {
+  expect complaint("{horse_text}taut = 9") == "line 10: there's no setting called taut"
+  expect complaint("{horse_text}rest_min = 1") == "line 10: rest_min is set twice"
+  expect complaint("{horse_text}Murgu") == "line 10: expected name = number"
+  expect complaint(horse_text.replace("rest_min = 2", "rest_min = {each("0", "2.5", "", "1441")}"))
+    == "line 6: rest_min must be a whole number from 1 to 1440"
+}
+
+test "the forces have to be in order" {
+  expect complaint("{horse_text}taut_n = 1501")
+    == "line 1: sustained_limit_n must be a whole number from 1501 to 32767"
+  expect complaint(horse_text.replace("3000", "1499"))
+    == "line 2: peak_limit_n must be a whole number from 1500 to 32767"
+}
