@@ -1,5 +1,7 @@
 // Inputs that several modules' tests share.
+import time
 import ./limits { Limits }
+import ./recording { Recording }
 
 pub const horse_text = """
   sustained_limit_n = 1500  # about 150 kgf
@@ -16,4 +18,15 @@ pub const horse_text = """
 
 pub fn horse() -> Limits {
   limits.parse(horse_text) catch _ { panic("the sample is valid") }
+}
+
+// Reads a time such as "2027-01-06 08:00:00".
+pub fn moment(text: Str) -> Moment {
+  time.parse("{text.replace(" ", "T")}Z") else panic("the sample is valid")
+}
+
+// A recording at 10 Hz. Each stretch is a number of seconds, and the force during them.
+pub fn recorded(start: Str, stretches: [(Int, Int)]) -> Recording {
+  readings = stretches.flat_map(((seconds, force)) => List.filled(10 * seconds, i16(force)))
+  Recording { start: moment(start), rate: 10, readings }
 }

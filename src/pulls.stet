@@ -1,0 +1,76 @@
+// Divides a recording into pulls, and measures each of them. The time between pulls is rest.
+import ./force { Peak, Reading, Span, Thresholds }
+import ./limits { Limits }
+import ./recording { Recording }
+import ./scans
+
+// The traces go slack for a moment when a log slides or bounces, which isn't a rest.
+const shortest_rest_s = 3
+
+// Breaking a load loose takes the first seconds of a pull. What follows is sustained effort.
+const start_s = 3
+
+pub type NewtonSeconds = Decimal(3)
+
+pub data Spike { at: Moment, force: Reading }
+
+// The mean force after a pull's start, rounded up, and how long the traces were taut for.
+pub data Effort { force: Int, time: Duration }
+
+pub data Pull {
+  start: Moment,
+  end: Moment,
+  total: NewtonSeconds,
+  starting_peak: Spike,
+  highest: Spike,
+  sustained: Effort?,  // This is none if the pull was all start.
+  over_sustained_limit: Duration,
+  over_peak_limit: Duration,
+  is_cut_off: Bool,  // The gauge was switched on or off too close to the pull to be sure of it.
+}
+
+pub fn Pull.duration(self) -> Duration { @end - @start }
+
+pub fn find(recording: Recording, limits: Limits) -> List<Pull> {
+  thresholds = Thresholds {
+    taut: i16(limits.taut_n),
+    sustained: i16(limits.sustained_limit_n),
+    peak: i16(limits.peak_limit_n),
+  }
+
+  spans = scans.find_spans(recording.readings, thresholds.taut, shortest_rest_s * recording.rate)
+  spans.map(span => measure(recording, span, thresholds))
+}
+
+fn measure(recording: Recording, span: Span, thresholds: Thresholds) -> Pull {
+  start = Span { start: span.start, end: min(span.start + start_s * recording.rate, span.end) }
+  body = Span { start: start.end, end: span.end }
+  in_start = scans.tally(recording.readings[start.start..start.end], thresholds)
+  in_body = scans.tally(recording.readings[body.start..body.end], thresholds)
+  sustained: Effort? = if in_body.taut_count == 0 {
+    none
+  } else {
+    Effort {
+      force: in_body.taut_total.ceil_div(in_body.taut_count),
+      time: recording.duration_of(in_body.taut_count),
+    }
+  }
+
+  margin = min(span.start, recording.readings.size - span.end)
+  Pull {
+    start: recording.time_at(span.start),
+    end: recording.time_at(span.end),
+    total: NewtonSeconds(in_start.taut_total + in_body.taut_total).div(recording.rate, :half_up),
+    starting_peak: highest_in(recording, start),
+    highest: highest_in(recording, span),
+    sustained,
+    over_sustained_limit: recording.duration_of(in_start.over_sustained + in_body.over_sustained),
+    over_peak_limit: recording.duration_of(in_start.over_peak + in_body.over_peak),
+    is_cut_off: margin < shortest_rest_s * recording.rate,
+  }
+}
+
+fn highest_in(recording: Recording, span: Span) -> Spike {
+  Peak { at, force } = scans.find_peak(recording.readings[span.start..span.end])
+  Spike { at: recording.time_at(span.start + at), force }
+}

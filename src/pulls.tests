@@ -1,0 +1,50 @@
+import ./samples { horse, moment, recorded }
+
+const eight = "2027-01-06 08:00:00"
+
+test "a pull has a starting peak, a sustained effort and time above each limit" {
+  start = moment(eight)
+  stretches = [(5, -2), (1, 900), (1, 2800), (1, 1400), (18, 1000), (2, 3100), (5, 0)]
+  [pull] = find(recorded(eight, stretches), horse()) else panic("expected one pull")
+  expect (pull.start, pull.end) == (start + 5s, start + 28s)
+  expect pull.total == 29_300
+  expect pull.starting_peak == Spike { at: start + 6s, force: 2800 }
+  expect pull.highest == Spike { at: start + 26s, force: 3100 }
+  expect pull.sustained == Effort { force: 1210, time: 20s }
+  expect (pull.over_sustained_limit, pull.over_peak_limit) == (3s, 2s)
+  expect not pull.is_cut_off
+}
+
+test "a moment of slack neither ends a pull nor makes it look easier" {
+  found = find(recorded(eight, [(10, 1000), (2, 0), (10, 1000), (3, 199), (1, 200)]), horse())
+  expect found.map(pull => pull.duration()) == [22s, 1s]
+  expect found.map(pull => pull.sustained) == [Effort { force: 1000, time: 17s }, none]
+}
+
+test "a pull at either end of a recording is cut off" {
+  stretches = [(2, 0), (9, 900), (3, 0), (9, 900), (3, 0), (9, 900), (2, 0)]
+  expect find(recorded(eight, stretches), horse()).map(pull => pull.is_cut_off)
+    == [true, false, true]
+}
+
+test "an empty or slack recording has no pulls" {
+  expect find(recorded(eight, [(each(0, 60), 12)]), horse()).is_empty()
+}
+
+table Level | force: Int {
+  slack     | -3
+  taut      | 200
+  at_limit  | 1500
+  hard      | 1501
+  jolt      | 3001
+}
+
+test "every taut reading is counted in exactly one pull" (steps: List<(u8, Level)>) {
+  readings = steps.flat_map(((count, level)) => List.filled(count % 40, i16(level.force)))
+  found = find(Recording { start: moment(eight), rate: 10, readings }, horse())
+  expect found.sum(pull => pull.over_sustained_limit) == 100ms * readings.count(n => n > 1500)
+  expect found.sum(pull => pull.over_peak_limit) == 100ms * readings.count(n => n > 3000)
+  expect found.sum(pull => pull.total.units)
+    == 100 * readings.filter(n => n >= 200).sum(n => Int(n))
+  for index in 1..found.size { expect found[index].start - found[index - 1].end >= 3s }
+}
