@@ -1,4 +1,5 @@
 // Divides a recording into pulls, and measures each of them. The time between pulls is rest.
+import time
 import ./force { Peak, Reading, Span, Thresholds }
 import ./limits { Limits }
 import ./recording { Recording }
@@ -30,6 +31,18 @@ pub data Pull {
 }
 
 pub fn Pull.duration(self) -> Duration { @end - @start }
+
+// A pull that passes midnight belongs to the day that it started on.
+pub fn Pull.date(self) -> time.Date { time.date(@start) }
+
+// The sustained effort of several pulls, in which a longer one counts for more.
+pub fn combined_effort(several: [Pull]) -> Effort? {
+  efforts = several.filter_map(pull => pull.sustained)
+  if efforts.is_empty() { return none }
+  taut_time = efforts.sum(effort => effort.time)
+  weighted = efforts.sum(effort => effort.force * effort.time.micros())
+  Effort { force: weighted.ceil_div(taut_time.micros()), time: taut_time }
+}
 
 pub fn find(recording: Recording, limits: Limits) -> List<Pull> {
   thresholds = Thresholds {

@@ -1,0 +1,18 @@
+# These numbers are made up for the example. They aren't advice for your horse.
+
+# Forces are in newtons. 1 kgf is about 10 N.
+sustained_limit_n = 1500  # the most that keeping a load moving may take
+peak_limit_n = 3200       # the most that starting a load may take
+
+longest_pull_s = 90       # after pulling for this long, stop for a breather
+breather_s = 30
+rest_min = 4              # the rest after a load is at least this long,
+rest_percent = 150        # and at least this share of the load's pulling time
+
+daily_pulling_min = 60
+workday_min = 300         # with rests and walking back, but without meal breaks
+
+# These can be left out. They're shown with their defaults.
+taut_n = 200              # set it above what the gauge shows when standing, or with an empty chain
+logs_per_load = 4
+walk_m_per_min = 60
