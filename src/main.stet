@@ -1,16 +1,19 @@
 import cli
 import io
 import system
+import time
 import ./diary
 import ./mistake { Mistake }
+import ./pull_list
 import ./report
 
 // Prints a logging horse's daily workload.
 data Options {
-  folder: cli.File,  // the folder with horse.txt and readings/
+  folder: cli.File,   // the folder with horse.txt and readings/
+  pulls: time.Date?,  // list that day's pulls and rests instead
 }
 
-Options is cli.Cli { folder as "DIARY" }
+Options is cli.Cli { folder as "DIARY", pulls as "--pulls YYYY-MM-DD" }
 
 fn report_error(exit_code: u8, message: Str) -> u8 {
   io.report(exit_code, "horse-diary: {system.unquoted_line(message)}")
@@ -25,7 +28,11 @@ fn main() -> u8 {
     }
   }
 
-  text = report.write(loaded)
+  text = match options.pulls {
+    some(date) => pull_list.write(loaded.pulls, date)
+    none => report.write(loaded)
+  }
+
   io.with_stdout(add => add(text)) catch e {
     return report_error(3, "the output is incomplete: {e.unquoted()}")
   }

@@ -80,3 +80,19 @@ test "a failure names its file, and prints no report" with scenarios {
     expect run_command("diary") == refusal(1, "horse.txt: sustained_limit_n isn't set")
   })
 }
+
+test "--pulls lists one day's pulls, and the rest after each" with scenarios {
+  with_new_diary(() => {
+    record_two_days()
+    expect run_command("diary --pulls 2027-01-06").stdout == """
+      PULLS ON 2027-01-06
+        Start     Pulling   Total N·s  Start N       at  Sustained N  Peak N        at  >Sustained  >Peak   Rest
+        08:00:10    1m40s  105100.000     2000  +0.000s         1022    3100  +40.000s        4.0s   1.0s  8m20s
+        08:10:10    1m40s  105100.000     2000  +0.000s         1022    3100  +40.000s        4.0s   1.0s      -
+
+      """
+    expect run_command("diary --pulls 2027-01-07").stdout
+      == "PULLS ON 2027-01-07\n  No pulls were recorded.\n"
+    expect run_command("diary --pulls yesterday").exit_code == 2
+  })
+}

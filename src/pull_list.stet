@@ -1,0 +1,39 @@
+// Lists one day's pulls and rests, for --pulls.
+import time
+import ./layout { clock, columns, length, overload, section }
+import ./pulls { Pull }
+
+pub fn write(all_pulls: [Pull], date: time.Date) -> Text {
+  title = "PULLS ON {date}"
+  day_pulls = all_pulls.filter(pull => pull.date() == date)
+  if day_pulls.is_empty() { return section(title, ["No pulls were recorded."]) }
+
+  headings: List<Text> = [
+    "Start", "Pulling", "Total N·s", "Start N", "at", "Sustained N", "Peak N", "at",
+    ">Sustained", ">Peak", "Rest",
+  ]
+
+  rows =
+    List.filled_by(day_pulls.size, index => row(day_pulls[index], day_pulls.get(index + 1)?.start))
+  section(title, columns(headings, rows))
+}
+
+fn row(pull: Pull, next_start: Moment?) -> List<Text> {
+  [
+    clock(pull.start),
+    length(pull.duration()),
+    "{pull.total}",
+    "{pull.starting_peak.force}",
+    offset(pull.starting_peak.at - pull.start),
+    if pull.sustained is some(effort) { "{effort.force}" } else { "-" },
+    "{pull.highest.force}",
+    offset(pull.highest.at - pull.start),
+    overload(pull.over_sustained_limit),
+    overload(pull.over_peak_limit),
+    if next_start is some(start) { length(start - pull.end) } else { "-" },
+  ]
+}
+
+fn offset(since_start: Duration) -> Text {
+  "+{since_start.seconds()}.{(since_start.ms() % 1000).zero_pad(3)}s"
+}
