@@ -1,0 +1,160 @@
+// The owner's notes on trails and logs, which are CSV files with a header row.
+import csv
+import time
+import unicode
+import ./mistake { Mistake }
+import ./timber { Centimeters, Kilograms, Meters }
+
+pub type TrailMeters = Int where 1 <= it <= 1_000_000
+
+// Whatever the owner calls a state of the ground, such as "mud" or "noroi", in lower case.
+pub type Ground = Text
+
+// `ground` is what's expected tomorrow.
+pub data Trail { name: Text, length_m: TrailMeters, ground: Ground }
+
+// A load that was dragged down a trail. `trail` is spelled as the Trail's name is.
+pub data HaulNote {
+  line: Int,
+  from: Moment,
+  to: Moment,
+  trail: Text,
+  ground: Ground,
+  kilograms: Int,
+}
+
+type Name = Text where not it.is_blank(), "can't be blank"
+
+data TrailRow { trail: Name, length_m: TrailMeters, ground: Name }
+TrailRow is csv.Csv
+
+data HaulRow {
+  date: time.Date,
+  from: Text,
+  to: Text,
+  trail: Name,
+  ground: Name,
+  wood: Name,
+  length_m: Meters,
+  diameter_cm: Centimeters,
+}
+
+HaulRow is csv.Csv
+
+pub fn parse_trails(text: Str) -> List<Trail> {
+  var trails = List<Trail>(), seen = Set<Text>()
+  for (line, row) in numbered_rows<TrailRow>(text) {
+    if not seen.add(unicode.name_key(row.trail)) {
+      fail Mistake.on_line(line, "the trail {row.trail} is listed twice")
+    }
+
+    trails.push(Trail {
+      name: row.trail,
+      length_m: row.length_m,
+      ground: unicode.name_key(row.ground),
+    })
+  }
+
+  trails
+}
+
+// Each row is a log, and rows with the same times are one load. The result is in order of time.
+pub fn parse_hauls(text: Str, trails: [Trail]) -> List<HaulNote> {
+  names = TrailNames.of(trails)
+  var logs = numbered_rows<HaulRow>(text).map(((line, row)) => note_for_log(line, row, names))
+  logs.sort_by(log => (log.from, log.to))
+
+  var hauls = List<HaulNote>()
+  for log in logs {
+    if hauls.last() is some(last) and (log.from < last.to or log.from == last.from) {
+      if not is_same_load(log, last) {
+        fail Mistake.on_line(log.line, "this overlaps a different haul, on line {last.line}")
+      }
+
+      hauls[hauls.size - 1].kilograms += log.kilograms
+    } else {
+      hauls.push(log)
+    }
+  }
+
+  hauls
+}
+
+fn is_same_load(a: HaulNote, b: HaulNote) -> Bool {
+  a.from == b.from and a.to == b.to and a.trail == b.trail and a.ground == b.ground
+}
+
+fn note_for_log(line: Int, row: HaulRow, names: TrailNames) -> HaulNote {
+  from = row.date.at(parse_clock(line, row.from))
+  to = row.date.at(parse_clock(line, row.to))
+  if to < from { fail Mistake.on_line(line, "the haul ends before it starts") }
+  HaulNote {
+    line,
+    from,
+    to,
+    trail: names.find(line, row.trail),
+    ground: unicode.name_key(row.ground),
+    kilograms: weigh(line, row.wood, row.length_m, row.diameter_cm),
+  }
+}
+
+// People write 8:05 as often as 08:05.
+fn parse_clock(line: Int, text: Str) -> time.TimeOfDay {
+  parsed = time.TimeOfDay.parse(text) else time.TimeOfDay.parse("0{text}")
+  parsed else fail Mistake.on_line(line, "expected a time such as 08:05, but got \"{text}\"")
+}
+
+fn weigh(line: Int, wood: Str, length: Meters, diameter: Centimeters) -> Kilograms {
+  density = timber.density_of(wood) else fail Mistake.on_line(
+    line,
+    "{wood} isn't a known wood, or a density from 100 to 2000 kg/m³",
+  )
+
+  timber.weight(density, length, diameter)
+}
+
+type TrailNames { by_key: Map<Text, Text> }
+
+fn TrailNames.of(trails: [Trail]) -> TrailNames {
+  TrailNames { by_key: Map.of(trails, trail => (unicode.name_key(trail.name), trail.name)) }
+}
+
+fn TrailNames.find(self, line: Int, typed: Str) -> Text {
+  @by_key.get(unicode.name_key(typed))
+    else fail Mistake.on_line(line, "the trail {typed} isn't in trails.csv")
+}
+
+// A Romanian spreadsheet puts semicolons between cells, and writes 4,5 for 4.5.
+fn numbered_rows<T: csv.Csv + Owned>(text: Str) -> List<(Int, T)> {
+  separator = csv.guess_separator(text)
+  options = csv.RecordOptions {
+    trim_cells: true,
+    decimal_mark: if separator == ';' { :comma } else { :point },
+  }
+
+  var rows = List<(Int, T)>()
+  {
+    var reader = csv.named_reader(text, separator)
+    reader.rename_columns(name => name.trim().lower_ascii())
+
+    // If the header were missing, a file's only row would be taken for it, and be lost.
+    for column in csv.column_names<T>() {
+      if not reader.names.has(column) {
+        fail Mistake.on_line(1, "there's no column called {column}")
+      }
+    }
+
+    while reader.next() {
+      if reader.row.all(cell => cell.is_blank()) { continue }
+      rows.push((reader.line, reader.decode<T>(options)))
+    }
+  } catch failure {
+    fail match failure {
+      Mistake(found) => found
+      csv.ParseError(e) => Mistake { message: "{e}" }
+      csv.RecordError(e) => Mistake { message: "{e}" }
+    }
+  }
+
+  rows
+}

@@ -1,0 +1,63 @@
+import ./samples { moment }
+
+const trails_text = "trail,length_m,ground\nPârâu,200,Mud\nRidge,350,dry\n"
+const hauls_header = "date,from,to,trail,ground,wood,length_m,diameter_cm"
+const one_haul = "2027-01-06,08:00,08:05,Ridge,dry,spruce,4,30"
+
+fn hauls_of(rows: Str) -> List<HaulNote> {
+  parse_hauls("{hauls_header}\n{rows}", parse_trails(trails_text))
+}
+
+fn complaint(rows: Str) -> Text {
+  _ = hauls_of(rows) catch found { return found.message }
+  "accepted"
+}
+
+test "a trail is listed once" {
+  expect parse_trails(trails_text)[0] == Trail { name: "Pârâu", length_m: 200, ground: "mud" }
+  expect parse_trails("{trails_text}RIDGE,90,snow") fails Mistake {
+    message: "line 4: the trail RIDGE is listed twice",
+  }
+}
+
+test "logs with the same times are one load, wherever their rows are" {
+  found = hauls_of("""
+    2027-01-06,09:00,09:04,PÂRÂU,Mud,spruce,4,30
+    {one_haul}
+    ,,,,,,,
+    2027-01-06, 9:00, 9:04, pârâu, mud, fag, 3, 20
+    """)
+  expect found.map(haul => "{haul.trail} {haul.ground} {haul.kilograms}")
+    == ["Ridge dry 241", "Pârâu mud 345"]
+  expect (found[1].from, found[1].to)
+    == (moment("2027-01-06 09:00:00"), moment("2027-01-06 09:04:00"))
+}
+
+test "a Romanian spreadsheet's file is read" {
+  text = "\u{feff}{hauls_header.replace(",", ";")}\r\n2027-01-06;08:00;08:05;Ridge;uscat;molid;4,5;30\r\n"
+  expect parse_hauls(text, parse_trails(trails_text))[0].kilograms == 271
+}
+
+test "the horse can't be on two hauls at once" {
+  other = each("08:04,08:09,Ridge,dry", "08:00,08:05,Pârâu,dry", "08:00,08:05,Ridge,mud")
+  expect complaint("{one_haul}\n2027-01-06,{other},fir,4,30")
+    == "line 3: this overlaps a different haul, on line 2"
+  expect hauls_of("{one_haul}\n2027-01-06,08:05,08:05,Ridge,dry,fir,4,30").size == 2
+}
+
+test "a doubtful row is refused" {
+  expect complaint(one_haul.replace("Ridge", "Rigde"))
+    == "line 2: the trail Rigde isn't in trails.csv"
+  expect complaint(one_haul.replace("08:05", "07:59")) == "line 2: the haul ends before it starts"
+  expect complaint(one_haul.replace("08:05", "8"))
+    == `line 2: expected a time such as 08:05, but got "8"`
+  expect complaint(one_haul.replace("spruce", "teak"))
+    == "line 2: teak isn't a known wood, or a density from 100 to 2000 kg/m³"
+  expect complaint(one_haul.replace(",30", each(",0.3", ",0", ",-30", ","))).contains("diameter_cm")
+}
+
+test "a file needs its header" {
+  expect parse_trails(each("", "Ridge,350,dry\n")) fails Mistake {
+    message: "line 1: there's no column called trail",
+  }
+}
