@@ -1,6 +1,7 @@
 // Inputs that several modules' tests share.
 import time
 import ./limits { Limits }
+import ./notes { HaulNote }
 import ./recording { Recording }
 
 pub const horse_text = """
@@ -29,4 +30,16 @@ pub fn moment(text: Str) -> Moment {
 pub fn recorded(start: Str, stretches: [(Int, Int)]) -> Recording {
   readings = stretches.flat_map(((seconds, force)) => List.filled(10 * seconds, i16(force)))
   Recording { start: moment(start), rate: 10, readings }
+}
+
+// A haul of 200 kg down a dry trail, between two times such as "08:00".
+pub fn noted(from: Str, to: Str) -> HaulNote {
+  HaulNote {
+    line: 2,
+    from: moment("2027-01-06 {from}:00"),
+    to: moment("2027-01-06 {to}:00"),
+    trail: "Ridge",
+    ground: "dry",
+    kilograms: 200,
+  }
 }
