@@ -3,17 +3,22 @@ import cores
 import io
 import ./limits { Limits }
 import ./mistake { Mistake }
+import ./notes { HaulNote, Trail }
 import ./pulls { Pull }
 import ./recording
 
 pub data Diary {
   limits: Limits,
-  pulls: List<Pull>,  // In order of time.
+  trails: List<Trail>,
+  haul_notes: List<HaulNote>,  // In order of time.
+  pulls: List<Pull>,           // In order of time.
 }
 
 pub fn load(folder: Path) -> Diary {
   horse = parse_file(folder, "horse.txt", text => limits.parse(text))
-  Diary { limits: horse, pulls: load_pulls(folder, horse) }
+  trails = parse_file(folder, "trails.csv", text => notes.parse_trails(text))
+  haul_notes = parse_file(folder, "hauls.csv", text => notes.parse_hauls(text, trails))
+  Diary { limits: horse, trails, haul_notes, pulls: load_pulls(folder, horse) }
 }
 
 fn parse_file<T: Owned>(folder: Path, name: Str, parse: fn(Str) -> T fails Mistake) -> T {

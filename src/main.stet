@@ -7,9 +7,9 @@ import ./mistake { Mistake }
 import ./pull_list
 import ./report
 
-// Prints a logging horse's daily workload.
+// Prints a logging horse's daily workload, and how hard each trail drags.
 data Options {
-  folder: cli.File,   // the folder with horse.txt and readings/
+  folder: cli.File,   // the folder with your limits, notes and readings
   pulls: time.Date?,  // list that day's pulls and rests instead
 }
 

@@ -2,6 +2,8 @@
 import server/scenarios { CommandResult, run_command, write_file }
 import ./samples { horse_text, recorded }
 
+const hauls_header = "date,from,to,trail,ground,wood,length_m,diameter_cm"
+
 fn write_recording(name: Str, start: Str, stretches: [(Int, Int)]) {
   lines = recorded(start, stretches).readings.map(reading => "{reading}\n")
   write_file("diary/readings/{name}", "{start} 10 Hz\n{lines.join("")}")
@@ -11,6 +13,8 @@ fn write_recording(name: Str, start: Str, stretches: [(Int, Int)]) {
 fn with_new_diary(scene: fn()) {
   files: [(Str, [u8])] = [
     ("diary/horse.txt", horse_text),
+    ("diary/trails.csv", "trail,length_m,ground\nRidge,100,dry\nBrook,240,mud\n"),
+    ("diary/hauls.csv", hauls_header),
     ("diary/readings/.hidden", "not a recording"),
   ]
 
@@ -23,6 +27,16 @@ fn record_two_days() {
   snagged = [(10, 0), (3, 2000), (37, 1000), (1, 3100), (59, 1000), (10, 0)]
   write_recording("b", "2027-01-06 08:00:00", snagged)
   write_recording("a", "2027-01-06 08:10:00", snagged)
+  write_file(
+    "diary/hauls.csv",
+    """
+      {hauls_header}
+      2027-01-05,09:00,09:02,Ridge,dry,spruce,4,30
+      2027-01-06,08:00,08:02,Ridge,dry,spruce,4,30
+      2027-01-06,08:10,08:12,Ridge,dry,spruce,4.5,30
+      2027-01-06,15:00,15:05,Brook,mud,beech,3,25
+      """,
+  )
 }
 
 // The section of the report that has this title, without its last newline.
@@ -94,5 +108,18 @@ test "--pulls lists one day's pulls, and the rest after each" with scenarios {
     expect run_command("diary --pulls 2027-01-07").stdout
       == "PULLS ON 2027-01-07\n  No pulls were recorded.\n"
     expect run_command("diary --pulls yesterday").exit_code == 2
+  })
+}
+
+test "drag is learned from the noted hauls, and one that wasn't recorded is named" with scenarios {
+  with_new_diary(() => {
+    title = "TRAIL DRAG (N per tonne, in the last 5 hauls)"
+    expect printed_section(title) == "No hauls have been measured yet."
+    record_two_days()
+    expect printed_section(title) == """
+      Trail  Ground  Hauls  Usual  Hardest  Hardest start
+      Ridge  dry         3   4150     4241           8299
+      ! The haul on line 5 of hauls.csv is left out: no pulls were recorded at that time.
+      """
   })
 }

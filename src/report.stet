@@ -1,11 +1,20 @@
 // The report that the command prints.
 import ./diary { Diary }
+import ./drag { Lesson }
+import ./hauls { Unused }
 import ./layout { clock, columns, length, overload, section }
 import ./limits { Limits }
 import ./workload { Day }
 
 pub fn write(loaded: Diary) -> Text {
-  workload_section(workload.by_day(loaded.pulls), loaded.limits)
+  matches = hauls.match_up(loaded.haul_notes, loaded.pulls)
+  lessons = drag.learn(matches.hauls)
+  sections = [
+    workload_section(workload.by_day(loaded.pulls), loaded.limits),
+    drag_section(lessons, matches.unused),
+  ]
+
+  sections.join("\n")
 }
 
 fn workload_section(days: [Day], horse: Limits) -> Text {
@@ -50,5 +59,31 @@ fn workload_row(day: Day) -> List<Text> {
     clock(day.highest.at),
     overload(day.over_sustained_limit),
     overload(day.over_peak_limit),
+  ]
+}
+
+fn drag_section(lessons: [Lesson], unused: [Unused]) -> Text {
+  headings: List<Text> = ["Trail", "Ground", "Hauls", "Usual", "Hardest", "Hardest start"]
+  var lines: List<Text> = if lessons.is_empty() {
+    ["No hauls have been measured yet."]
+  } else {
+    columns(headings, lessons.map(lesson => drag_row(lesson)), text_columns: 2)
+  }
+
+  for haul in unused {
+    lines.push("! The haul on line {haul.line} of hauls.csv is left out: {haul.flaw.explanation}.")
+  }
+
+  section("TRAIL DRAG (N per tonne, in the last {drag.recent_hauls} hauls)", lines)
+}
+
+fn drag_row(lesson: Lesson) -> List<Text> {
+  [
+    lesson.trail,
+    lesson.ground,
+    "{lesson.haul_count}",
+    "{lesson.usual}",
+    "{lesson.hardest.sustained}",
+    "{lesson.hardest.starting}",
   ]
 }
