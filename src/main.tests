@@ -123,3 +123,14 @@ test "drag is learned from the noted hauls, and one that wasn't recorded is name
       """
   })
 }
+
+test "a place where two hauls were jerked is a likely snag" with scenarios {
+  with_new_diary(() => {
+    expect printed_section("LIKELY SNAGS") == "None found."
+    record_two_days()
+    expect printed_section("LIKELY SNAGS") == """
+      Trail  From the hitch  Hauls snagged  Worst N
+      Ridge      about 40 m         2 of 3     3100
+      """
+  })
+}

@@ -11,6 +11,10 @@ const shortest_rest_s = 3
 // Breaking a load loose takes the first seconds of a pull. What follows is sustained effort.
 const start_s = 3
 
+// A force of this many percent of a pull's sustained effort is a jerk: the load caught on
+// something.
+const jerk_percent = 175
+
 pub type NewtonSeconds = Decimal(3)
 
 pub data Spike { at: Moment, force: Reading }
@@ -25,6 +29,7 @@ pub data Pull {
   starting_peak: Spike,
   highest: Spike,
   sustained: Effort?,  // This is none if the pull was all start.
+  jerks: List<Spike>,
   over_sustained_limit: Duration,
   over_peak_limit: Duration,
   is_cut_off: Bool,  // The gauge was switched on or off too close to the pull to be sure of it.
@@ -77,10 +82,21 @@ fn measure(recording: Recording, span: Span, thresholds: Thresholds) -> Pull {
     starting_peak: highest_in(recording, start),
     highest: highest_in(recording, span),
     sustained,
+    jerks: if sustained is some(effort) { jerks_in(recording, body, effort) } else { [] },
     over_sustained_limit: recording.duration_of(in_start.over_sustained + in_body.over_sustained),
     over_peak_limit: recording.duration_of(in_start.over_peak + in_body.over_peak),
     is_cut_off: margin < shortest_rest_s * recording.rate,
   }
+}
+
+fn jerks_in(recording: Recording, body: Span, effort: Effort) -> List<Spike> {
+  // No reading can reach a level that's beyond the gauge's range.
+  level = Reading.of((effort.force * jerk_percent).ceil_div(100)) else return []
+  one_second = recording.rate
+  spans = scans.find_spans(recording.readings[body.start..body.end], level, one_second)
+  spans.map(span => {
+    highest_in(recording, Span { start: body.start + span.start, end: body.start + span.end })
+  })
 }
 
 fn highest_in(recording: Recording, span: Span) -> Spike {

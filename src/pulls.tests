@@ -12,6 +12,7 @@ test "a pull has a starting peak, a sustained effort and time above each limit" 
   expect pull.highest == Spike { at: start + 26s, force: 3100 }
   expect pull.sustained == Effort { force: 1210, time: 20s }
   expect (pull.over_sustained_limit, pull.over_peak_limit) == (3s, 2s)
+  expect pull.jerks == [pull.highest]
   expect not pull.is_cut_off
 }
 

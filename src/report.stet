@@ -4,6 +4,7 @@ import ./drag { Lesson }
 import ./hauls { Unused }
 import ./layout { clock, columns, length, overload, section }
 import ./limits { Limits }
+import ./snags { Spot }
 import ./workload { Day }
 
 pub fn write(loaded: Diary) -> Text {
@@ -12,6 +13,7 @@ pub fn write(loaded: Diary) -> Text {
   sections = [
     workload_section(workload.by_day(loaded.pulls), loaded.limits),
     drag_section(lessons, matches.unused),
+    snag_section(snags.likely_spots(loaded.trails, matches.hauls)),
   ]
 
   sections.join("\n")
@@ -85,5 +87,21 @@ fn drag_row(lesson: Lesson) -> List<Text> {
     "{lesson.usual}",
     "{lesson.hardest.sustained}",
     "{lesson.hardest.starting}",
+  ]
+}
+
+fn snag_section(spots: [Spot]) -> Text {
+  title = "LIKELY SNAGS"
+  if spots.is_empty() { return section(title, ["None found."]) }
+  headings: List<Text> = ["Trail", "From the hitch", "Hauls snagged", "Worst N"]
+  section(title, columns(headings, spots.map(spot => snag_row(spot))))
+}
+
+fn snag_row(spot: Spot) -> List<Text> {
+  [
+    spot.trail,
+    "about {spot.meters} m",
+    "{spot.snagged_hauls} of {spot.haul_count}",
+    "{spot.worst_force}",
   ]
 }
