@@ -23,6 +23,9 @@ pub data HaulNote {
   kilograms: Int,
 }
 
+// A log that's still to be hauled.
+pub data WaitingLog { label: Text, trail: Text, kilograms: Kilograms }
+
 type Name = Text where not it.is_blank(), "can't be blank"
 
 data TrailRow { trail: Name, length_m: TrailMeters, ground: Name }
@@ -40,6 +43,9 @@ data HaulRow {
 }
 
 HaulRow is csv.Csv
+
+data WaitingRow { log: Name, trail: Name, wood: Name, length_m: Meters, diameter_cm: Centimeters }
+WaitingRow is csv.Csv
 
 pub fn parse_trails(text: Str) -> List<Trail> {
   var trails = List<Trail>(), seen = Set<Text>()
@@ -78,6 +84,24 @@ pub fn parse_hauls(text: Str, trails: [Trail]) -> List<HaulNote> {
   }
 
   hauls
+}
+
+pub fn parse_waiting(text: Str, trails: [Trail]) -> List<WaitingLog> {
+  names = TrailNames.of(trails)
+  var logs = List<WaitingLog>(), seen = Set<(Text, Text)>()
+  for (line, row) in numbered_rows<WaitingRow>(text) {
+    trail = names.find(line, row.trail)
+
+    // With two logs of one name, the heavy one could be hitched in place of the light one.
+    if not seen.add((trail, unicode.name_key(row.log))) {
+      fail Mistake.on_line(line, "the log {row.log} is listed twice for {trail}")
+    }
+
+    kilograms = weigh(line, row.wood, row.length_m, row.diameter_cm)
+    logs.push(WaitingLog { label: row.log, trail, kilograms })
+  }
+
+  logs
 }
 
 fn is_same_load(a: HaulNote, b: HaulNote) -> Bool {

@@ -61,3 +61,12 @@ test "a file needs its header" {
     message: "line 1: there's no column called trail",
   }
 }
+
+test "a waiting log's label is used once on its trail" {
+  trails = parse_trails(trails_text)
+  text = "log,trail,wood,length_m,diameter_cm\nA,ridge,spruce,4,30\nA,Pârâu,oak,2,20\n"
+  expect parse_waiting(text, trails)[0] == WaitingLog { label: "A", trail: "Ridge", kilograms: 241 }
+  expect parse_waiting("{text}a,Ridge,fir,4,50", trails) fails Mistake {
+    message: "line 4: the log a is listed twice for Ridge",
+  }
+}
