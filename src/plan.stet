@@ -1,0 +1,73 @@
+// Plans tomorrow. Each trail's rests are fixed first, and the day then takes the loads that fit.
+import ./drag { Lesson, Prediction }
+import ./limits { Limits }
+import ./loads { Loading }
+import ./notes { Trail, WaitingLog }
+import ./pace { Pace }
+
+pub data TrailPlan { trail: Trail, prediction: Prediction, pace: Pace, loading: Loading }
+
+pub data Plan {
+  trails: List<TrailPlan> = [],
+  pulling_s: Int = 0,
+  working_s: Int = 0,  // This includes every breather and rest, even the last.
+}
+
+spec fn TrailPlan.spares_the_horse(self, horse: Limits) -> Bool {
+  @loading.overloads_nothing(@prediction.drag, horse)
+    and @loading.sets_heavy_logs_apart(@prediction.drag, horse)
+    and @pace.keeps_required_rests(horse)
+}
+
+spec fn TrailPlan.lists_just_its_logs(self, waiting: [WaitingLog]) -> Bool {
+  every log: WaitingLog {
+    @loading.times_listed(log)
+      == if log.trail == @trail.name { waiting.count(other => other == log) } else { 0 }
+  }
+}
+
+spec fn Plan.has_no_room_for(self, next: Pace, horse: Limits) -> Bool {
+  @pulling_s + next.pulling_s > 60 * horse.daily_pulling_min
+    or @working_s + time_needed(next) > 60 * horse.workday_min
+}
+
+spec fn time_needed(load: Pace) -> Int {
+  load.pulling_s + load.breather_count * load.breather_s + load.rest_s + load.walk_back_s
+}
+
+// Earlier trails have the first call on the day.
+pub fn make(trails: [Trail], waiting: [WaitingLog], lessons: [Lesson], horse: Limits) -> Plan {
+  claim result.trails.map(part => part.trail) == trails
+  claim every part in result.trails { part.spares_the_horse(horse) }
+  claim every part in result.trails { part.lists_just_its_logs(waiting) }
+
+  // The day has room for every rest in full, and a log is only put off if another load won't fit.
+  claim result.pulling_s == result.trails.sum(part => part.loading.loads.size * part.pace.pulling_s)
+  claim result.working_s
+    == result.trails.sum(part => part.loading.loads.size * time_needed(part.pace))
+  claim result.pulling_s <= 60 * horse.daily_pulling_min
+  claim result.working_s <= 60 * horse.workday_min
+  claim every part in result.trails {
+    part.loading.postponed.is_empty() or result.has_no_room_for(part.pace, horse)
+  }
+
+  var plan = Plan {}
+  for trail in trails {
+    prediction = drag.predict(trail, lessons)
+    its_pace = pace.for_trail(trail.length_m, prediction.slowest, horse)
+    its_logs = waiting.filter(log => log.trail == trail.name)
+    loading = loads.pack(its_logs, prediction.drag, horse, plan.room_for_loads(its_pace, horse))
+    plan.pulling_s += loading.loads.size * its_pace.pulling_s
+    plan.working_s += loading.loads.size * its_pace.round_trip_s()
+    plan.trails.push(TrailPlan { trail, prediction, pace: its_pace, loading })
+  }
+
+  plan
+}
+
+fn Plan.room_for_loads(self, each_load: Pace, horse: Limits) -> Size {
+  min(
+    (60 * horse.daily_pulling_min - @pulling_s) / each_load.pulling_s,
+    (60 * horse.workday_min - @working_s) / each_load.round_trip_s(),
+  )
+}

@@ -1,0 +1,36 @@
+import ./samples { horse }
+
+// A load on Ridge takes 600 s of pulling and 2,280 s in all. One on Brook takes 60 s and 240 s.
+// Each trail has five logs, which have to go one at a time.
+fn planned(with_limits: Limits) -> Plan {
+  trails = [
+    Trail { name: "Ridge", length_m: 600, ground: "dry" },
+    Trail { name: "Brook", length_m: 60, ground: "dry" },
+  ]
+
+  waiting = trails.flat_map(trail => {
+    List.filled_by(5, index => WaitingLog { label: "{index}", trail: trail.name, kilograms: 100 })
+  })
+
+  make(trails, waiting, [], with_limits)
+}
+
+fn load_counts(plan: Plan) -> List<Int> { plan.trails.map(part => part.loading.loads.size) }
+
+test "the trails share one day's pulling" {
+  plan = planned(Limits { ..horse(), daily_pulling_min: 32 })
+  expect load_counts(plan) == [3, 2]
+  expect plan.trails.map(part => part.loading.postponed.size) == [2, 3]
+  expect (plan.pulling_s, plan.working_s) == (32 * 60, 3 * 2280 + 2 * 240)
+}
+
+test "a load whose rest doesn't fit is left out, and a shorter trail gets the time" {
+  expect load_counts(planned(Limits { ..horse(), workday_min: 38 })) == [1, 0]
+  expect load_counts(planned(Limits { ..horse(), workday_min: 37 })) == [0, 5]
+  expect load_counts(planned(Limits { ..horse(), workday_min: 3 })) == [0, 0]
+}
+
+test "the length of the day never changes a rest" (workday_min: limits.Minutes) {
+  expect planned(Limits { ..horse(), workday_min }).trails.map(part => part.pace)
+    == planned(horse()).trails.map(part => part.pace)
+}
