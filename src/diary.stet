@@ -3,13 +3,14 @@ import cores
 import io
 import ./limits { Limits }
 import ./mistake { Mistake }
-import ./notes { HaulNote, Trail }
+import ./notes { HaulNote, Trail, WaitingLog }
 import ./pulls { Pull }
 import ./recording
 
 pub data Diary {
   limits: Limits,
   trails: List<Trail>,
+  waiting: List<WaitingLog>,
   haul_notes: List<HaulNote>,  // In order of time.
   pulls: List<Pull>,           // In order of time.
 }
@@ -18,11 +19,13 @@ pub fn load(folder: Path) -> Diary {
   horse = parse_file(folder, "horse.txt", text => limits.parse(text))
   trails = parse_file(folder, "trails.csv", text => notes.parse_trails(text))
   haul_notes = parse_file(folder, "hauls.csv", text => notes.parse_hauls(text, trails))
-  Diary { limits: horse, trails, haul_notes, pulls: load_pulls(folder, horse) }
+  waiting = parse_file(folder, "waiting.csv", text => notes.parse_waiting(text, trails))
+  Diary { limits: horse, trails, waiting, haul_notes, pulls: load_pulls(folder, horse) }
 }
 
 fn parse_file<T: Owned>(folder: Path, name: Str, parse: fn(Str) -> T fails Mistake) -> T {
-  text = io.read_text("{folder}/{name}")
+  contents = io.read("{folder}/{name}")
+  text = contents.utf8() else fail Mistake { message: "it must be saved as UTF-8" }.in_file(name)
   parse(text) catch found { fail found.in_file(name) }
 }
 

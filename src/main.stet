@@ -7,7 +7,7 @@ import ./mistake { Mistake }
 import ./pull_list
 import ./report
 
-// Prints a logging horse's daily workload, how hard each trail drags, and where loads snag.
+// Prints a logging horse's daily workload, likely snags and a plan for tomorrow's loads.
 data Options {
   folder: cli.File,   // the folder with your limits, notes and readings
   pulls: time.Date?,  // list that day's pulls and rests instead

@@ -1,8 +1,10 @@
 // These tests run the real main on a simulated machine.
+import sim
 import server/scenarios { CommandResult, run_command, write_file }
 import ./samples { horse_text, recorded }
 
 const hauls_header = "date,from,to,trail,ground,wood,length_m,diameter_cm"
+const waiting_header = "log,trail,wood,length_m,diameter_cm"
 
 fn write_recording(name: Str, start: Str, stretches: [(Int, Int)]) {
   lines = recorded(start, stretches).readings.map(reading => "{reading}\n")
@@ -15,6 +17,7 @@ fn with_new_diary(scene: fn()) {
     ("diary/horse.txt", horse_text),
     ("diary/trails.csv", "trail,length_m,ground\nRidge,100,dry\nBrook,240,mud\n"),
     ("diary/hauls.csv", hauls_header),
+    ("diary/waiting.csv", waiting_header),
     ("diary/readings/.hidden", "not a recording"),
   ]
 
@@ -132,5 +135,74 @@ test "a place where two hauls were jerked is a likely snag" with scenarios {
       Trail  From the hitch  Hauls snagged  Worst N
       Ridge      about 40 m         2 of 3     3100
       """
+  })
+}
+
+test "the plan has loads and rests for each trail, and lists the other logs apart" with scenarios {
+  with_new_diary(() => {
+    record_two_days()
+    write_file("diary/horse.txt", horse_text.replace("pulling_min = 30", "pulling_min = 8"))
+    write_file(
+      "diary/waiting.csv",
+      """
+        {waiting_header}
+        A,Ridge,spruce,4,30
+        B,Ridge,beech,3,20
+        C,Ridge,spruce,4.5,30
+        D,Ridge,oak,4,40
+        E,Brook,beech,3,20
+        F,Brook,beech,3,20
+        G,Brook,spruce,4,30
+        """,
+    )
+
+    expect printed_section("PLAN FOR TOMORROW") == """
+      Ridge (100 m, dry)
+        Drag: 4241 N per tonne, 8299 to start (measured).
+        Load up to 353 kg. Expect 1m40s of pulling.
+        Stop for 20s after each 1m00s of pulling (1 stop).
+        Rest for 2m30s after each load.
+          Load  Logs    kg  Sustained N  Start N
+          1     C      271         1150     2250
+          2     A + B  345         1464     2864
+
+      Brook (240 m, mud)
+        Drag: 9810 N per tonne, 19620 to start (a cautious guess).
+        Load up to 152 kg. Expect 4m00s of pulling.
+        Stop for 20s after each 1m00s of pulling (3 stops).
+        Rest for 6m00s after each load.
+          Load  Logs   kg  Sustained N  Start N
+          1     E     104         1021     2041
+
+      In all: 3 loads, 7m20s of pulling, 27m20s with rests and walking back.
+      """
+    expect printed_section("LEFT FOR ANOTHER DAY") == "Trail  Log   kg\nBrook  F    104"
+    expect printed_section("TOO HEAVY FOR THE HORSE") == """
+      Trail  Log   kg  Limit kg
+      Ridge  D    579       353
+      Brook  G    241       152
+      """
+  })
+}
+
+test "a damaged file gives a report or one line of complaint" (position: u16, byte: u8?)
+    with scenarios {
+  with_new_diary(() => {
+    write_recording("a", "2027-01-06 08:00:00", [(3, 0), (9, 1000), (3, 0)])
+    write_file("diary/hauls.csv", "{hauls_header}\n2027-01-06,08:00,08:02,Ridge,dry,fir,4.5,30\n")
+    write_file("diary/waiting.csv", "{waiting_header}\nA,Ridge,900,4,30\n")
+    path =
+      "diary/{sim.one_of(["horse.txt", "trails.csv", "hauls.csv", "waiting.csv", "readings/a"])}"
+    var contents = scenarios.read_file_bytes(path) else panic("it has just been written")
+    at = Int(position) % contents.size
+    if byte is some(changed) { contents[at] = changed } else { contents.truncate(at) }
+    write_file(path, contents)
+
+    result = run_command("diary")
+    if result.stdout.is_empty() {
+      expect (result.exit_code, result.stderr.lines().size) == (1, 1)
+    } else {
+      expect (result.exit_code, result.stderr) == (0, "")
+    }
   })
 }

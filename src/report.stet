@@ -4,18 +4,22 @@ import ./drag { Lesson }
 import ./hauls { Unused }
 import ./layout { clock, columns, length, overload, section }
 import ./limits { Limits }
+import ./plan
+import ./plan_report
 import ./snags { Spot }
 import ./workload { Day }
 
 pub fn write(loaded: Diary) -> Text {
   matches = hauls.match_up(loaded.haul_notes, loaded.pulls)
   lessons = drag.learn(matches.hauls)
-  sections = [
+  var sections: List<Text> = [
     workload_section(workload.by_day(loaded.pulls), loaded.limits),
     drag_section(lessons, matches.unused),
     snag_section(snags.likely_spots(loaded.trails, matches.hauls)),
   ]
 
+  tomorrow = plan.make(loaded.trails, loaded.waiting, lessons, loaded.limits)
+  sections.append(plan_report.sections(tomorrow, loaded.limits))
   sections.join("\n")
 }
 
