@@ -70,7 +70,12 @@ pub fn pack(logs: [WaitingLog], predicted: Drag, horse: Limits, max_loads: Size)
 
   capacity = max_kilograms(predicted, horse)
   var loading = Loading {}
-  for log in logs.sorted_by(log => -log.kilograms) {
+  heaviest_first = logs.sorted_by(log => -log.kilograms)
+  for done, log in heaviest_first {
+    invariant every listed: WaitingLog {
+      loading.times_listed(listed) == heaviest_first[..done].count(other => other == listed)
+    }
+
     if log.kilograms > capacity {
       loading.too_heavy.push(log)
       continue

@@ -38,6 +38,7 @@ spec fn time_needed(load: Pace) -> Int {
 // Earlier trails have the first call on the day.
 pub fn make(trails: [Trail], waiting: [WaitingLog], lessons: [Lesson], horse: Limits) -> Plan {
   claim result.trails.map(part => part.trail) == trails
+  claim every part in result.trails { part.prediction == drag.predict(part.trail, lessons) }
   claim every part in result.trails { part.spares_the_horse(horse) }
   claim every part in result.trails { part.lists_just_its_logs(waiting) }
 
