@@ -19,10 +19,15 @@ expect_text() {
 }
 
 cp -R "$(dirname "$0")/../example" diary
-mkdir diary/readings
-printf '2027-01-06 08:00 1 Hz\n0\n2500\n900\n0\n' > diary/readings/morning.txt
+python3 diary/make_readings.py
 expect_exit 0 "$PROGRAM" diary
-expect_text out '2500  08:00:01'
+
+# The made-up readings have a stump at each of these places, and nowhere else.
+[ "$(grep -o 'about [0-9]* m' out | tr '\n' ,)" = 'about 70 m,about 205 m,' ]
+expect_text out 'P2 + P3'
+sed -n '/^TOO HEAVY/,$p' out > heavy
+expect_text heavy P4
+expect_text heavy C4
 
 expect_exit 2 "$PROGRAM" missing
 expect_text err 'no such file or folder'
