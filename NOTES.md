@@ -5,6 +5,11 @@
   reading in whole newtons on each line.
 - **What are this horse's limits and required rests?** SPEC.md leaves them to the owner, so the
   program has no defaults for them, and refuses to run until they're written down.
+- **Do a trail's hauls all start from about the same place?** The gauge has no position, so a snag's
+  distance is its share of the haul's pulling time, times the trail's length. Logs that lie much
+  further along need a trail of their own.
+- **Do the numbers below suit real recordings?** The 3 s, the 175% and the densities of fresh wood in
+  src/timber.stet are the programmer's choices, and have only been tried on made-up readings.
 
 ## Rules that must always hold
 1. Force totals and peak positions are exactly those that a plain version finds.
@@ -15,3 +20,30 @@
 5. Every waiting log is in the plan exactly once: in a load, too heavy, or left for another day.
 6. No reading above my limits is left out of the workload, or counted twice.
 7. Ground that the horse hasn't tried on a trail is never taken to be easier than ground that it has.
+
+## Other rules
+- A reading of `taut_n` or more is taut. A pull runs from one taut reading to the last before 3 s of
+  slack, and never spans two files.
+- A pull's starting peak is the highest reading in its first 3 s. Of equal peaks, the first counts.
+- Sustained effort is the mean of the taut readings after those 3 s, rounded up.
+- A force total is the sum of the taut readings divided by the rate, to the nearest 0.001 N·s a pull.
+- A reading that equals a limit isn't above it. Time above a limit is printed rounded up.
+- A pull belongs to the day that it starts on. A day's resting time is all the time between its
+  pulls, including walking back and time when the gauge was off. A day with no pulls isn't listed.
+- Times are the gauge's own, with no time zone. A noted haul can't pass midnight.
+- Recordings that overlap are refused, and so are hauls that do. Hidden files in readings/ and blank
+  lines are ignored.
+- A pull belongs to the haul that it starts in. A haul lasts for a minute past its `to`, or until the
+  next one starts. A pull in no haul still counts toward the workload.
+- A haul is left out, with a warning, if it has no pulls, has under 5 s of sustained effort, or has a
+  pull within 3 s of either end of a recording.
+- A trail's predicted drag is the hardest of its last five hauls on that ground. "Usual" is their median.
+- On ground that's new to a trail, its drag is scaled by the most that the same change did to another
+  trail. Failing that, it's 9,810 N a tonne and twice that to start, or the hardest drag learned on
+  any trail if that's more.
+- A jerk is a force of at least 175% of its pull's sustained effort, after the start. A likely snag is
+  a twentieth of a trail where at least two, and at least a quarter, of its last 12 hauls were jerked.
+- A load's expected pulling time is that of the trail's slowest recent haul, and never less than a walk.
+- Every load is given time for its rest and the walk back, even the last. Walking back isn't rest.
+- The heaviest logs are loaded first, each into the first load with room. That may not be the fewest loads.
+- Weights are rounded up to whole kilograms. Capitals don't matter in names, but accents do.
