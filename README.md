@@ -32,7 +32,8 @@ the report can't be written.
 
 ## Your diary
 
-Copy example/, and put your own numbers in it. A CSV file may have only its header.
+Copy example/, empty its readings/ folder, and replace its limits and notes with your own.
+A CSV file may have only its header.
 
 | File | What it holds |
 |-|-|
