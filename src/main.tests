@@ -1,14 +1,19 @@
 // These tests run the real main on a simulated machine.
 import sim
 import server/scenarios { CommandResult, run_command, write_file }
+import ./force { Reading }
 import ./samples { horse_text, recorded }
 
 const hauls_header = "date,from,to,trail,ground,wood,length_m,diameter_cm"
 const waiting_header = "log,trail,wood,length_m,diameter_cm"
 
+fn write_readings(name: Str, start: Str, rate: Int, readings: [Reading]) {
+  lines = readings.map(reading => "{reading}\n")
+  write_file("diary/readings/{name}", "{start} {rate} Hz\n{lines.join("")}")
+}
+
 fn write_recording(name: Str, start: Str, stretches: [(Int, Int)]) {
-  lines = recorded(start, stretches).readings.map(reading => "{reading}\n")
-  write_file("diary/readings/{name}", "{start} 10 Hz\n{lines.join("")}")
+  write_readings(name, start, 10, recorded(start, stretches).readings)
 }
 
 // Runs `scene` on a diary that has nothing recorded or noted yet.
@@ -42,11 +47,15 @@ fn record_two_days() {
   )
 }
 
+fn printed(arguments: Str) -> Text {
+  result = run_command(arguments)
+  expect (result.exit_code, result.stderr) == (0, "")
+  result.stdout
+}
+
 // The section of the report that has this title, without its last newline.
 fn printed_section(title: Str) -> Text {
-  result = run_command("diary")
-  expect (result.exit_code, result.stderr) == (0, "")
-  (_, some(rest)) = result.stdout.cut_text("{title}\n") else return "no such section"
+  (_, some(rest)) = printed("diary").cut_text("{title}\n") else return "no such section"
   lines = rest.lines()
   end = lines.find_where(line => not line.is_empty() and not line.starts_with(" ")) else lines.size
   lines[..end].map(line => line.trim_prefix("  ")).join("\n").trim_end()
@@ -181,6 +190,153 @@ test "the plan has loads and rests for each trail, and lists the other logs apar
       Trail  Log   kg  Limit kg
       Ridge  D    579       353
       Brook  G    241       152
+      """
+  })
+}
+
+// Records these pulls on the 5th, with 3 s of slack around each, for a horse that may start 3200 N.
+fn record_pulls(clock: Str, rate: Size, each_pull: [List<Reading>]) {
+  write_file(
+    "diary/horse.txt",
+    """
+      sustained_limit_n = 1500
+      peak_limit_n = 3200
+      longest_pull_s = 90
+      breather_s = 30
+      rest_min = 4
+      rest_percent = 150
+      daily_pulling_min = 60
+      workday_min = 300
+      """,
+  )
+  slack = List.filled(3 * rate, i16(0))
+  write_readings(
+    clock,
+    "2027-01-05 {clock}",
+    rate,
+    slack + each_pull.flat_map(pull => pull + slack),
+  )
+}
+
+fn leaning_pull() -> List<Reading> { [300, 500, 700, 900, 3600] + List.filled(35, i16(1200)) }
+
+test "a log that took too much to start is too heavy, though the horse leaned in first"
+    with scenarios {
+  with_new_diary(() => {
+    record_pulls("08:00:00", 1, [leaning_pull()])
+    record_pulls("08:10:00", 1, [leaning_pull()])
+    write_file("diary/trails.csv", "trail,length_m,ground\nCulmea,40,mud\n")
+    write_file(
+      "diary/hauls.csv",
+      """
+        {hauls_header}
+        2027-01-05,08:00,08:01,Culmea,mud,spruce,4,30
+        2027-01-05,08:10,08:11,Culmea,mud,spruce,4,30
+        """,
+    )
+    write_file(
+      "diary/waiting.csv",
+      "{waiting_header}\nC1,Culmea,spruce,4,30\nC2,Culmea,spruce,4,24\n",
+    )
+    expect printed("diary") == """
+      DAILY WORKLOAD
+        Day         Pulls  Pulling  Resting  Total N·s  Sustained N  Peak N   Peak at  >1500 N  >3200 N
+        2027-01-05      2    1m20s    9m20s      96000         1200    3600  08:00:07     2.0s     2.0s
+
+      TRAIL DRAG (N per tonne, in the last 5 hauls)
+        Trail   Ground  Hauls  Usual  Hardest  Hardest start
+        Culmea  mud         2   4980     4980          14938
+
+      LIKELY SNAGS
+        None found.
+
+      PLAN FOR TOMORROW
+        Culmea (40 m, mud)
+          Drag: 4980 N per tonne, 14938 to start (measured).
+          Load up to 214 kg. Expect 40s of pulling.
+          Rest for 4m00s after each load.
+            Load  Logs   kg  Sustained N  Start N
+            1     C2    154          767     2301
+
+        In all: 1 load, 40s of pulling, 5m20s with rests and walking back.
+
+      LEFT FOR ANOTHER DAY
+        None.
+
+      TOO HEAVY FOR THE HORSE
+        Trail   Log   kg  Limit kg
+        Culmea  C1   241       214
+
+      """
+  })
+}
+
+test "--pulls counts a starting peak's position from when the horse leaned in" with scenarios {
+  with_new_diary(() => {
+    record_pulls("08:00:00", 1, [leaning_pull()])
+    expect printed("diary --pulls 2027-01-05") == """
+      PULLS ON 2027-01-05
+        Start     Pulling  Total N·s  Start N       at  Sustained N  Peak N       at  >Sustained  >Peak  Rest
+        08:00:03      40s  48000.000     3600  +4.000s         1200    3600  +4.000s        1.0s   1.0s     -
+
+      """
+  })
+}
+
+test "a reading at the exact mean reaches it, and one just below doesn't" with scenarios {
+  with_new_diary(() => {
+    mean_of_1000: List<Reading> = [400, 1000, 600, 600, 2000, 1200, 1100, 1100]
+    slightly_more: List<Reading> = [400, 1000, 600, 600, 2000, 1200, 1100, 1101]
+    record_pulls("08:00:00", 1, [mean_of_1000, slightly_more])
+    expect printed("diary --pulls 2027-01-05") == """
+      PULLS ON 2027-01-05
+        Start     Pulling  Total N·s  Start N       at  Sustained N  Peak N       at  >Sustained  >Peak  Rest
+        08:00:03       8s   8000.000     1000  +1.000s         1350    2000  +4.000s        1.0s      -    3s
+        08:00:14       8s   8001.000     2000  +4.000s         1101    2000  +4.000s        1.0s      -     -
+
+      """
+  })
+}
+
+test "a start ends 3 s after the mean is reached, and its first peak counts" with scenarios {
+  with_new_diary(() => {
+    lean = List.filled(8, i16(300))
+    at_the_edge = lean + [1500, 1400, 1400, 1400, 1400, 2500, 2600] + List.filled(9, i16(1200))
+    tied = lean + [1500, 2500, 1400, 2500, 1400, 1400] + List.filled(10, i16(1200))
+    record_pulls("08:00:00", 2, [at_the_edge, tied])
+    expect printed("diary --pulls 2027-01-05") == """
+      PULLS ON 2027-01-05
+        Start     Pulling  Total N·s  Start N       at  Sustained N  Peak N       at  >Sustained  >Peak  Rest
+        08:00:03      12s  12700.000     2500  +6.500s         1340    2600  +7.000s        1.0s      -    3s
+        08:00:18      12s  12550.000     2500  +4.500s         1200    2500  +4.500s        1.0s      -     -
+
+      """
+  })
+}
+
+test "slack doesn't lower a pull's mean, and a long pull can be all start" with scenarios {
+  with_new_diary(() => {
+    with_slack: List<Reading> = [800, 0, 0, 800, 0, 0, 800, 2000, 1000, 1000, 1100, 1100]
+    all_start = List.filled(20, i16(300)) + [3300, 900]
+    record_pulls("08:00:00", 1, [with_slack, all_start])
+    expect printed("diary --pulls 2027-01-05") == """
+      PULLS ON 2027-01-05
+        Start     Pulling  Total N·s  Start N        at  Sustained N  Peak N        at  >Sustained  >Peak  Rest
+        08:00:03      12s   8600.000     2000   +7.000s         1100    2000   +7.000s        1.0s      -    3s
+        08:00:18      22s  10200.000     3300  +20.000s            -    3300  +20.000s        1.0s   1.0s     -
+
+      """
+  })
+}
+
+test "a later jerk isn't the starting peak of a pull that began hard" with scenarios {
+  with_new_diary(() => {
+    record_pulls("08:00:00", 1, [[2200, 1300, 1200, 1200, 1201, 3000, 1200, 1200]])
+    expect printed("diary --pulls 2027-01-05") == """
+      PULLS ON 2027-01-05
+        Start     Pulling  Total N·s  Start N       at  Sustained N  Peak N       at  >Sustained  >Peak  Rest
+        08:00:03       8s  12501.000     2200  +0.000s         1561    3000  +5.000s        2.0s      -     -
+
       """
   })
 }
