@@ -1,8 +1,10 @@
 // The plain versions of the scans in scans.stet, which take one reading at a time. They say what
 // the right answers are, and the program never runs them. Keep them free of the fast code.
-import ./force { Peak, Reading, Span, Tally, Thresholds }
+import ./force { Peak, Reading, Span, Tally, Thresholds, is_peak_of, is_tally_of }
 
 pub fn tally(readings: [Reading], thresholds: Thresholds) -> Tally {
+  claim is_tally_of(result, readings, thresholds)
+
   var found = Tally {}
   for reading in readings {
     if reading >= thresholds.taut {
@@ -19,6 +21,7 @@ pub fn tally(readings: [Reading], thresholds: Thresholds) -> Tally {
 
 pub fn find_peak(readings: [Reading]) -> Peak {
   require readings.size > 0
+  claim is_peak_of(result, readings)
 
   var peak = Peak { at: 0, force: readings[0] }
   for at, reading in readings {

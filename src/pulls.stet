@@ -100,6 +100,8 @@ fn jerks_in(recording: Recording, body: Span, effort: Effort) -> List<Spike> {
 }
 
 fn highest_in(recording: Recording, span: Span) -> Spike {
+  require span.start < span.end
+
   Peak { at, force } = scans.find_peak(recording.readings[span.start..span.end])
   Spike { at: recording.time_at(span.start + at), force }
 }

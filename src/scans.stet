@@ -1,7 +1,7 @@
 // Vector scans over readings. All the arithmetic is on integers, so the order in which the lanes
 // are added up can't change an answer.
 import masks
-import ./force { Peak, Reading, Span, Tally, Thresholds }
+import ./force { Peak, Reading, Span, Tally, Thresholds, is_peak_of, is_tally_of }
 import ./plain
 
 // Over this many readings, a count fits a 16-bit lane and a sum fits a 32-bit one.
@@ -11,14 +11,25 @@ const tally_block = 1 << 15
 const peak_block = 512
 
 pub simd fn tally(readings: [Reading], thresholds: Thresholds) -> Tally {
-  tested claim same as plain.tally
+  claim same as plain.tally
+  claim is_tally_of(result, readings, thresholds)
 
   Thresholds { taut, sustained, peak } = thresholds
   var found = Tally {}
-  for block in readings.chunks(tally_block) {
+  for start in 0..readings.size by tally_block {
+    invariant is_tally_of(found, readings[..start], thresholds)
+
+    block = readings[start..min(start + tally_block, readings.size)]
+
     // None of these can wrap within a block. The wrapping sums only keep guards out of the lanes.
     var taut_count = u16(0), taut_total = i32(0), over_sustained = u16(0), over_peak = u16(0)
-    for reading in block {
+    for at, reading in block {
+      invariant taut_count == block[..at].count(each => each >= taut)
+      invariant taut_total == block[..at].sum(each => if each >= taut { Int(each) } else { 0 })
+      invariant -32_768 * at <= taut_total <= 32_767 * at
+      invariant over_sustained == block[..at].count(each => each > sustained)
+      invariant over_peak == block[..at].count(each => each > peak)
+
       taut_count = taut_count +% u16(reading >= taut)
       taut_total = taut_total +% i32(if reading >= taut { reading } else { 0 })
       over_sustained = over_sustained +% u16(reading > sustained)
@@ -37,26 +48,44 @@ pub simd fn tally(readings: [Reading], thresholds: Thresholds) -> Tally {
 // Finds the highest reading. If several tie, it's the first of them.
 pub simd fn find_peak(readings: [Reading]) -> Peak {
   require readings.size > 0
-  tested claim same as plain.find_peak
+  claim same as plain.find_peak
+  claim is_peak_of(result, readings)
 
   var highest = readings[0], at: Size = 0
   for start in 0..readings.size by peak_block {
+    invariant at <= start
+    invariant any i in at..readings.size { readings[i] == highest }
+    invariant every i in 0..start { readings[i] <= highest }
+    invariant every i in 0..at { readings[i] < highest }
+
     var block_highest = highest
-    for reading in readings[start..min(start + peak_block, readings.size)] {
+    for done, reading in readings[start..min(start + peak_block, readings.size)] {
+      invariant every i in 0..start + done { readings[i] <= block_highest }
+      invariant block_highest == highest
+        or any i in start..readings.size { readings[i] == block_highest }
+
       block_highest = max(block_highest, reading)
     }
 
     if block_highest > highest { (highest, at) = (block_highest, start) }
   }
 
-  loop {
-    reached = mask_at_least(readings, at, highest)
-    if reached != 0 {
-      return Peak { at: at + reached.trailing_zeros(), force: highest }
-    }
+  in_block = find_at_least(readings[at..], highest) else panic("the peak is in this block")
+  Peak { at: at + in_block, force: highest }
+}
 
-    at += 64
+// Finds the first reading that's `level` or more.
+pub simd fn find_at_least(readings: [Reading], level: Reading) -> Size? {
+  claim result == readings.find_where(reading => reading >= level)
+
+  for at in 0..readings.size by 64 {
+    invariant every i in 0..at { readings[i] < level }
+
+    reached = mask_at_least(readings, at, level)
+    if reached != 0 { return at + reached.trailing_zeros() }
   }
+
+  none
 }
 
 // Finds the stretches that begin and end at `level` or more. A dip below it only ends a stretch if
@@ -97,9 +126,18 @@ inline fn add_run(edit spans: List<Span>, start: Size, end: Size, min_gap: Size)
 
 // Bit k is set if there's a reading at `at + k`, and it's `level` or more.
 inline fn mask_at_least(readings: [Reading], at: Size, level: Reading) -> u64 {
+  claim every k in 0..64 {
+    has_bit(result, k) == (at + k < readings.size and readings[at + k] >= level)
+  }
+
   if at + 64 <= readings.size { return masks.bitmask_x64(k => readings[at + k] >= level) }
 
   var mask: u64 = 0
-  for k, reading in readings[at..] { mask |= u64(reading >= level) << k }
+  for k, reading in readings[at..] {
+    invariant every i in 0..64 { has_bit(mask, i) == (i < k and readings[at + i] >= level) }
+
+    mask |= u64(reading >= level) << k
+  }
+
   mask
 }
