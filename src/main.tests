@@ -271,6 +271,25 @@ test "a log that took too much to start is too heavy, though the horse leaned in
   })
 }
 
+test "however long the horse leans in, a log that broke the limit to start isn't planned again" (
+  lean: List<(u8, u8)>,
+  excess: u8,
+) with scenarios {
+  with_new_diary(() => {
+    // The lean is lighter than the pull's mean, so it has no jolt that would end the start early.
+    leaning =
+      lean.first_items(5).map(((seconds, force)) => (Int(seconds) % 30, 200 + 2 * Int(force)))
+    write_recording(
+      "a",
+      "2027-01-06 08:00:00",
+      [(3, 0)] + leaning + [(1, 3001 + Int(excess)), (120, 1400), (3, 0)],
+    )
+    write_file("diary/hauls.csv", "{hauls_header}\n2027-01-06,08:00,08:05,Ridge,dry,spruce,4,30\n")
+    write_file("diary/waiting.csv", "{waiting_header}\nA,Ridge,spruce,4,30\n")
+    expect printed_section("TOO HEAVY FOR THE HORSE").contains("Ridge  A    241")
+  })
+}
+
 test "--pulls counts a starting peak's position from when the horse leaned in" with scenarios {
   with_new_diary(() => {
     record_pulls("08:00:00", 1, [leaning_pull()])

@@ -61,6 +61,15 @@ pub fn find(recording: Recording, limits: Limits) -> List<Pull> {
 }
 
 fn measure(recording: Recording, span: Span, thresholds: Thresholds) -> Pull {
+  // However long the horse leans in, the starting peak is never below the pull's mean taut force,
+  // or any reading in its first 3 s.
+  spec pulled = recording.readings[span.start..span.end]
+  spec taut = pulled.filter(reading => reading >= thresholds.taut)
+  claim result.starting_peak.force * taut.size >= taut.sum()
+  claim every reading in pulled.first_items(3 * recording.rate) {
+    result.starting_peak.force >= reading
+  }
+
   start = Span { start: span.start, end: min(span.start + start_s * recording.rate, span.end) }
   body = Span { start: start.end, end: span.end }
   in_start = scans.tally(recording.readings[start.start..start.end], thresholds)

@@ -1,3 +1,5 @@
+import sim
+import ./plain
 import ./samples { horse, moment, recorded }
 
 const eight = "2027-01-06 08:00:00"
@@ -48,4 +50,45 @@ test "every taut reading is counted in exactly one pull" (steps: List<(u8, Level
   expect found.sum(pull => pull.total.units)
     == 100 * readings.filter(n => n >= 200).sum(n => Int(n))
   for index in 1..found.size { expect found[index].start - found[index - 1].end >= 3s }
+}
+
+// The rule for where a pull's start ends, taken one reading at a time and with no rounding.
+fn plain_end_of_start(recording: Recording, pull: Span) -> Size {
+  taut = recording.readings[pull.start..pull.end].filter(n => n >= 200)
+  total = taut.sum(n => Int(n))
+  var at = pull.start
+  while Int(recording.readings[at]) * taut.size < total { at += 1 }
+  min(at + 3 * recording.rate, pull.end)
+}
+
+fn plain_spike(recording: Recording, start: Size, end: Size) -> Spike {
+  peak = plain.find_peak(recording.readings[start..end])
+  Spike { at: recording.time_at(start + peak.at), force: peak.force }
+}
+
+test "a pull's start, and what follows it, match a plain calculation" (steps: List<(u8, Level)>) {
+  readings = steps.flat_map(((count, level)) => List.filled(count % 40, i16(level.force)))
+  rate = sim.one_of([1, 2, 10, 25])
+  recording = Recording { start: moment(eight), rate, readings }
+  found = find(recording, horse())
+  spans = plain.find_spans(readings, 200, 3 * rate)
+  expect found.size == spans.size
+  for index, pull in found {
+    span = spans[index]
+    split = plain_end_of_start(recording, span)
+    expect pull.starting_peak == plain_spike(recording, span.start, split)
+
+    body = readings[split..span.end]
+    taut = body.filter(n => n >= 200)
+    if taut.is_empty() {
+      expect pull.sustained is none and pull.jerks.is_empty()
+      continue
+    }
+
+    force = taut.sum(n => Int(n)).ceil_div(taut.size)
+    expect pull.sustained == Effort { force, time: 1s * taut.size / rate }
+    jerks = plain.find_spans(body, i16((force * 175).ceil_div(100)), rate)
+    expect pull.jerks
+      == jerks.map(jerk => plain_spike(recording, split + jerk.start, split + jerk.end))
+  }
 }

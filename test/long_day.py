@@ -38,10 +38,13 @@ def peak_cells(readings):
 
 
 def expected_cells(pull):
-    total = sum(force for force in pull if force >= TAUT)
-    body = [force for force in pull[3 * RATE :] if force >= TAUT]
+    taut = [force for force in pull if force >= TAUT]
+    total = sum(taut)
+    reaches_mean = next(at for at, force in enumerate(pull) if force * len(taut) >= total)
+    start = pull[: reaches_mean + 3 * RATE]
+    body = [force for force in pull[len(start) :] if force >= TAUT]
     sustained = str(-(-sum(body) // len(body))) if body else "-"
-    return [f"{total / RATE:.3f}", *peak_cells(pull[: 3 * RATE]), sustained, *peak_cells(pull)]
+    return [f"{total / RATE:.3f}", *peak_cells(start), sustained, *peak_cells(pull)]
 
 
 random.seed(7)
