@@ -1,6 +1,10 @@
 # Notes
 
 ## Open questions for the owner
+- **Should a long haul that's nearly all start still be learned from?** If a pull first reaches its
+  mean in its last 8 s, as at a late snag, it has under 5 s of sustained effort. A haul of just that
+  pull is left out, with the warning that the horse hardly got the load moving, so its starting peak
+  doesn't limit tomorrow's loads, however high it was.
 - **What does the gauge really write?** SPEC.md names no format. The program reads text, with a
   reading in whole newtons on each line.
 - **What are this horse's limits and required rests?** SPEC.md leaves them to the owner, so the
@@ -20,12 +24,14 @@
 5. Every waiting log is in the plan exactly once: in a load, too heavy, or left for another day.
 6. No reading above my limits is left out of the workload, or counted twice.
 7. Ground that the horse hasn't tried on a trail is never taken to be easier than ground that it has.
+8. However long the horse leans in, a starting peak is never below its pull's mean taut force, or any
+   reading in its first 3 s.
 
 ## Other rules
 - A reading of `taut_n` or more is taut. A pull runs from one taut reading to the last before 3 s of
   slack, and never spans two files.
-- A pull's starting peak is the highest reading in its first 3 s. Of equal peaks, the first counts.
-- Sustained effort is the mean of the taut readings after those 3 s, rounded up.
+- Of equal peaks, the first counts.
+- Sustained effort is the mean of the taut readings after a pull's start, rounded up.
 - A force total is the sum of the taut readings divided by the rate, to the nearest 0.001 N·s a pull.
 - A reading that equals a limit isn't above it. Time above a limit is printed rounded up.
 - A pull belongs to the day that it starts on. A day's resting time is all the time between its

@@ -49,6 +49,23 @@ or `noroi`, but keep to one word for it. In a file with semicolons between its c
 beech (fag), oak (stejar), hornbeam (carpen), ash (frasin), maple (paltin), birch (mesteacăn), alder
 (anin) or poplar (plop).
 
+## A pull's start
+
+A horse often leans into the collar before the log breaks loose, and the gauge can't tell when the log
+begins to move. So the diary finds a pull's first reading that's at or above the exact mean of all its
+taut readings. The start runs from the pull's first reading through the 3 s that begin with that one,
+or to the pull's end if that comes sooner.
+
+The starting peak is the start's highest reading, and its position counts from the pull's first
+reading. Sustained effort and the jerks that show snags come from what follows the start, so a pull
+that's all start has neither.
+
+This rule has two limits:
+- An early jolt can still end the start too soon. The real starting peak is then missed, and may show
+  as a snag, so loads may be planned too heavy to start.
+- If a pull begins more lightly than its mean, a later climb or snag counts as its start. That snag
+  isn't reported, and a haul with under 5 s of sustained effort left isn't learned from.
+
 ## What's proved, and what's tested
 
 These are proved of every plan, given the limits, the logs' weights and what has been learned:

@@ -29,6 +29,7 @@ test "a haul that wasn't properly measured is set aside, with the reason" {
     (:cut_off, [(5, 0), (30, 900)]),
     (:too_short, [(5, 0), (3, 900), (5, 0)]),
     (:too_short, [(5, 0), (7, 900), (5, 0)]),
+    (:too_short, [(5, 0), (20, 300), (1, 3300), (6, 900), (5, 0)]),
   ]
 
   for (flaw, stretches) in cases {

@@ -1,15 +1,15 @@
 // Divides a recording into pulls, and measures each of them. The time between pulls is rest.
 import time
-import ./force { Peak, Reading, Span, Thresholds }
+import ./force { Peak, Reading, Span, Tally, Thresholds }
 import ./limits { Limits }
-import ./recording { Recording }
+import ./recording { Rate, Recording }
 import ./scans
 
 // The traces go slack for a moment when a log slides or bounces, which isn't a rest.
 const shortest_rest_s = 3
 
-// Breaking a load loose takes the first seconds of a pull. What follows is sustained effort.
-const start_s = 3
+// Once the horse has leaned in, breaking a load loose takes this long.
+const break_loose_s = 3
 
 // A force of this many percent of a pull's sustained effort is a jerk: the load caught on
 // something.
@@ -70,16 +70,22 @@ fn measure(recording: Recording, span: Span, thresholds: Thresholds) -> Pull {
     result.starting_peak.force >= reading
   }
 
-  start = Span { start: span.start, end: min(span.start + start_s * recording.rate, span.end) }
+  readings = recording.readings[span.start..span.end]
+  in_pull = scans.tally(readings, thresholds)
+  start = Span {
+    start: span.start,
+    end: span.start + start_size(readings, in_pull, recording.rate),
+  }
+
   body = Span { start: start.end, end: span.end }
   in_start = scans.tally(recording.readings[start.start..start.end], thresholds)
-  in_body = scans.tally(recording.readings[body.start..body.end], thresholds)
-  sustained: Effort? = if in_body.taut_count == 0 {
+  taut_in_body = in_pull.taut_count - in_start.taut_count
+  sustained: Effort? = if taut_in_body == 0 {
     none
   } else {
     Effort {
-      force: in_body.taut_total.ceil_div(in_body.taut_count),
-      time: recording.duration_of(in_body.taut_count),
+      force: (in_pull.taut_total - in_start.taut_total).ceil_div(taut_in_body),
+      time: recording.duration_of(taut_in_body),
     }
   }
 
@@ -87,15 +93,24 @@ fn measure(recording: Recording, span: Span, thresholds: Thresholds) -> Pull {
   Pull {
     start: recording.time_at(span.start),
     end: recording.time_at(span.end),
-    total: NewtonSeconds(in_start.taut_total + in_body.taut_total).div(recording.rate, :half_up),
+    total: NewtonSeconds(in_pull.taut_total).div(recording.rate, :half_up),
     starting_peak: highest_in(recording, start),
     highest: highest_in(recording, span),
     sustained,
     jerks: if sustained is some(effort) { jerks_in(recording, body, effort) } else { [] },
-    over_sustained_limit: recording.duration_of(in_start.over_sustained + in_body.over_sustained),
-    over_peak_limit: recording.duration_of(in_start.over_peak + in_body.over_peak),
+    over_sustained_limit: recording.duration_of(in_pull.over_sustained),
+    over_peak_limit: recording.duration_of(in_pull.over_peak),
     is_cut_off: margin < shortest_rest_s * recording.rate,
   }
+}
+
+// How many of a pull's readings are its start. The gauge can't tell when the load begins to move,
+// so the horse is taken to be leaning in until the force first reaches the pull's mean.
+fn start_size(readings: [Reading], in_pull: Tally, rate: Rate) -> Size {
+  // Readings are whole, so one reaches the exact mean just when it reaches this.
+  level = Reading(in_pull.taut_total.ceil_div(in_pull.taut_count))
+  leaning = scans.find_at_least(readings, level) else panic("some reading reaches the mean")
+  min(leaning + break_loose_s * rate, readings.size)
 }
 
 fn jerks_in(recording: Recording, body: Span, effort: Effort) -> List<Spike> {

@@ -12,10 +12,23 @@ test "a pull has a starting peak, a sustained effort and time above each limit" 
   expect pull.total == 29_300
   expect pull.starting_peak == Spike { at: start + 6s, force: 2800 }
   expect pull.highest == Spike { at: start + 26s, force: 3100 }
-  expect pull.sustained == Effort { force: 1210, time: 20s }
+  expect pull.sustained == Effort { force: 1222, time: 19s }
   expect (pull.over_sustained_limit, pull.over_peak_limit) == (3s, 2s)
   expect pull.jerks == [pull.highest]
   expect not pull.is_cut_off
+}
+
+test "an early jolt ends the start, even if the load breaks loose later" {
+  pull = find(recorded(eight, [(1, 1400), (4, 500), (1, 3600), (35, 1200)]), horse())[0]
+  expect pull.starting_peak == Spike { at: pull.start, force: 1400 }
+  expect pull.jerks == [Spike { at: pull.start + 5s, force: 3600 }]
+}
+
+test "a snag counts as the start of a pull that was lighter than its mean until then" {
+  pull = find(recorded(eight, [(40, 1000), (1, 2500), (59, 1000)]), horse())[0]
+  expect pull.starting_peak == Spike { at: pull.start + 40s, force: 2500 }
+  expect pull.sustained == Effort { force: 1000, time: 57s }
+  expect pull.jerks.is_empty()
 }
 
 test "a moment of slack neither ends a pull nor makes it look easier" {

@@ -6,9 +6,9 @@ fn haul_of(stretches: List<(Int, Int)>) -> Haul {
   hauls.match_up([noted("08:00", "08:30")], found).hauls[0]
 }
 
-// A haul of 100 s, which is jerked after `second` of them.
+// A haul of 100 s, which starts hard and is jerked after `second` of them.
 fn snagged_at(second: Int, force: Int = 2500) -> Haul {
-  haul_of([(second, 1000), (1, force), (99 - second, 1000)])
+  haul_of([(1, 2000), (second - 1, 1000), (1, force), (99 - second, 1000)])
 }
 
 fn clean(count: Size) -> List<Haul> { List.filled(count, haul_of([(100, 1000)])) }
@@ -30,7 +30,7 @@ test "spots are listed in the order that the horse meets them" {
 }
 
 test "two jerks in one haul don't make a spot" {
-  twice = haul_of([(40, 1000), (1, 2500), (3, 1000), (1, 2500), (55, 1000)])
+  twice = haul_of([(1, 2000), (39, 1000), (1, 2500), (3, 1000), (1, 2500), (55, 1000)])
   expect twice.pulls[0].jerks.size == 2
   expect spots([twice]).is_empty()
 }
