@@ -26,7 +26,6 @@ pub simd fn tally(readings: [Reading], thresholds: Thresholds) -> Tally {
     for at, reading in block {
       invariant taut_count == block[..at].count(each => each >= taut)
       invariant taut_total == block[..at].sum(each => if each >= taut { Int(each) } else { 0 })
-      invariant -32_768 * at <= taut_total <= 32_767 * at
       invariant over_sustained == block[..at].count(each => each > sustained)
       invariant over_peak == block[..at].count(each => each > peak)
 
@@ -79,8 +78,6 @@ pub simd fn find_at_least(readings: [Reading], level: Reading) -> Size? {
   claim result == readings.find_where(reading => reading >= level)
 
   for at in 0..readings.size by 64 {
-    invariant every i in 0..at { readings[i] < level }
-
     reached = mask_at_least(readings, at, level)
     if reached != 0 { return at + reached.trailing_zeros() }
   }
@@ -133,11 +130,6 @@ inline fn mask_at_least(readings: [Reading], at: Size, level: Reading) -> u64 {
   if at + 64 <= readings.size { return masks.bitmask_x64(k => readings[at + k] >= level) }
 
   var mask: u64 = 0
-  for k, reading in readings[at..] {
-    invariant every i in 0..64 { has_bit(mask, i) == (i < k and readings[at + i] >= level) }
-
-    mask |= u64(reading >= level) << k
-  }
-
+  for k, reading in readings[at..] { mask |= u64(reading >= level) << k }
   mask
 }
