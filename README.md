@@ -77,10 +77,15 @@ These are proved of every plan, given the limits, the logs' weights and what has
   load on its trail wouldn't fit.
 - Ground that a trail hasn't been tried on is never predicted to be easier than ground that it has.
 
+These are proved of every pull, given where it begins and ends:
+- However long the horse leans in, the starting peak is never below the pull's mean taut force, or any
+  reading in its first 3 s.
+- The SIMD scans give exactly the totals and peak positions of the plain versions in src/plain.stet.
+
 These are only tested:
-- The SIMD scans give exactly the totals, peak positions and pulls of the plain versions in
-  src/plain.stet, and the SIMD decoder reads what a plain one does. The built program is also compared
-  with a separate plain calculation, on 36 million readings.
+- The SIMD scan that finds pulls and jerks matches its plain version, and so does the SIMD decoder.
+- Exactly where a start ends, and turning totals and positions into N·s and times. The built program
+  is also compared with a separate plain calculation, on 36 million readings.
 - Every reading above a limit is counted once.
 - Reading the files, weighing logs, matching hauls with pulls, learning drag, finding snags and
   printing the report.
