@@ -1,115 +1,186 @@
-// Turns lines of text into readings. This is where a large diary spends most of its time.
+// Turns lines of text into readings.
 import masks
 import ./force { Reading }
+import ./rows { Row, numbers_in, row_at }
 
-// The lines that end within this many bytes are decoded side by side, one in each lane.
-const window = 512
-const word_size = 8
+// Rows overlap. Each answers for the numbers that end in `stride` of its bytes, and sees enough
+// before those for a minus and five digits, and one more byte for the newline after a CR.
+const lead = 6
+const stride = 63 - lead
 
-// Appends a reading for each line that isn't blank, and returns the number of lines. `text` holds
-// whole lines, though the last needn't end with a newline.
-pub simd fn decode(text: [u8], edit readings: List<Reading>) -> Int {
-  tested claim same as plain_decode
+// A row's readings are stored 16 at a time, so this is the room that it needs.
+pub const row_room = 32
 
-  var words = [u64(0); window], values = [i16(0); window]
-  var line_count = 0, start: Size = 0
-  while start < text.size {
-    if start >= word_size and start + window <= text.size {
-      (count, next) = gather_line_ends(text[start - word_size..start + window], edit words)
-      if count > 0 and decode_words(words[..count], edit values[..count]) {
-        readings.extend(values[..count])
-        line_count += count
-        start += next
-        continue
-      }
-    }
+// After an unusual line, this many bytes go one line at a time.
+const unusual_run = 512
 
-    // The text's first and last lines go one at a time, and so does a window with an unusual line.
-    stop = min(if start < word_size { word_size } else { start + window }, text.size)
-    while start < stop {
-      end = start + text[start..].find_or_end('\n')
-      line_count += 1
-      decode_line(text[start..end], line_count, edit readings)
-      start = end + 1
-    }
-  }
+// `end` is where the next line starts, and `count` is the number of readings that were stored.
+pub data Decoded { end: Size, lines: Size, count: Size }
 
-  line_count
-}
-
-// `line` counts from 1, within the text that was given to `decode`.
+// `line` counts from 1, at the place where decoding started.
 pub data BadReading { line: Int }
 
-fn decode_line(text: [u8], line: Int, edit readings: List<Reading>) {
-  trimmed = text.trim()
-  if trimmed.is_empty() { return }
-  number = trimmed.to_int() else fail BadReading { line }
-  readings.push(Reading.of(number) else fail BadReading { line })
+// Decodes one or more lines from `start`, and stores a reading for each that isn't blank. `text`
+// holds whole lines, though the last needn't end with a newline.
+pub fn decode(text: [u8], start: Size, edit out: [Reading]) -> Decoded {
+  require start < text.size, out.size >= row_room
+  require start == 0 or text[start - 1] == '\n'
+  tested claim if succeeds { is_decoding_of(text[start..result.end], result, out) }
+
+  if start < lead { return decode_lines(text, start, lead, edit out) }
+  usual = decode_rows(text, start, edit out)
+  if usual.lines > 0 { usual } else { decode_lines(text, start, start + unusual_run, edit out) }
 }
 
-// `text` is a window and the word before it. Stores the word that comes before each newline, and
-// returns how many there are, and where in the window the next line starts.
-inline fn gather_line_ends(text: [u8], edit words: [u64; window]) -> (Size, Size) {
-  require text.size == word_size + window
-
-  var count: Size = 0, next: Size = 0
-  for block in 0..window by 64 {
-    var newlines = masks.bitmask_x64(k => text[word_size + block + k] == '\n')
-    while newlines != 0 {
-      end = block + newlines.trailing_zeros()
-      words[count] = text.load_be64(end)
-      count += 1
-      next = end + 1
-      newlines = masks.clear_first_set_bit(newlines)
-    }
-  }
-
-  (count, next)
-}
-
-// Each word has a line's last byte as its lowest. Returns false unless every line is of the usual
-// kind, which is an optional minus, one to five digits and an optional CR.
-inline fn decode_words(words: [u64], edit values: [Reading]) -> Bool {
-  require values.size == words.size
-
-  var unusual: u64 = 0
-  for index, whole_word in words {
-    word = if (whole_word & 0xff) == '\r' { whole_word >> 8 } else { whole_word }
-
-    // Adding 0x76 sets the top bit of a byte that's more than 9. A carry only spoils higher bytes.
-    bytes = word ^ 0x3030_3030_3030_3030
-    others = (bytes | (bytes +% 0x7676_7676_7676_7676)) & 0x0000_8080_8080_8080
-
-    // This is the lowest bit of the byte before the digits, or 0 if there are more than five.
-    edge = (others & (0 -% others)) >> 7
-    one_before = (edge <<% 8) -% edge
-    is_negative = ((word ^ 0x2d2d_2d2d_2d2d_2d2d) & one_before) == 0
-    before_line = if is_negative { one_before <<% 8 } else { one_before }
-
-    digits = bytes & (edge -% 1)
-    low_four = u32.wrap(digits)
-    pairs = (low_four & 0x00ff_00ff) + 10 * ((low_four >> 8) & 0x00ff_00ff)
-    magnitude = (pairs & 0xffff) + 100 * (pairs >> 16) + 10_000 * (u32.wrap(digits >> 32) & 0xff)
-    values[index] = i16.wrap(if is_negative { 0 -% magnitude } else { magnitude })
-
-    unusual |= others & 0x80                                 // It has no digits.
-    unusual |= u64(edge == 0) | u64(magnitude >> 15)         // It's too large.
-    unusual |= (word ^ 0x0a0a_0a0a_0a0a_0a0a) & before_line  // There's more on the line.
-  }
-
-  unusual == 0
-}
-
-fn plain_decode(text: [u8], edit readings: List<Reading>) -> Int {
+spec fn is_decoding_of(text: [u8], decoded: Decoded, out: [Reading]) -> Bool {
   lines = text.split_inclusive('\n')
-  for index, line in lines {
-    if line.trim().is_empty() { continue }
-    if line.trim().to_int() is some(number) and -32_768 <= number <= 32_767 {
-      readings.push(i16(number))
-    } else {
-      fail BadReading { line: index + 1 }
-    }
+  decoded.lines == lines.size
+    and lines.filter(line => not line.trim().is_empty()).map(line => line.trim().to_int())
+      == out[..decoded.count].map(reading => some(Int(reading)))
+}
+
+fn decode_lines(text: [u8], start: Size, stop: Size, edit out: [Reading]) -> Decoded {
+  var done = Decoded { end: start, lines: 0, count: 0 }
+  while done.end < min(stop, text.size) and done.count < out.size {
+    size = text[done.end..].find_or_end('\n')
+    line = text[done.end..done.end + size].trim()
+    done.end = min(done.end + size + 1, text.size)
+    done.lines += 1
+    if line.is_empty() { continue }
+    number = line.to_int() else fail BadReading { line: done.lines }
+    out[done.count] = Reading.of(number) else fail BadReading { line: done.lines }
+    done.count += 1
   }
 
-  lines.size
+  done
+}
+
+// Decodes lines of the usual kind, which have an optional minus, one to five digits and an optional
+// CR. It stops at a row that has anything else, or a reading of -32768.
+simd fn decode_rows(text: [u8], start: Size, edit out: [Reading]) -> Decoded {
+  require start >= lead
+
+  var at = start, count: Size = 0, ends = [u8(lead); 64]
+  while at - lead + 64 <= text.size and count + row_room <= out.size {
+    row = row_at(text, at - lead)
+    digits = masks.bitmask_x64(k => row[k] -% '0' < 10)
+    minuses = masks.bitmask_x64(k => row[k] == '-')
+    if not is_usual(row, digits, minuses) { break }
+
+    // A one that's added to a number's first digit carries through all of them.
+    negative = digits & ~(digits +% (minuses <<% 1))
+    marked = mark(row, negative)
+    found = list_ends(((digits <<% 1) & ~digits) >> lead, edit ends)
+    has_five = runs_of_five(digits) != 0
+    if not convert(marked, ends[..16], has_five, edit out[count..count + 16]) { break }
+    if found > 16
+        and not convert(marked, ends[16..32], has_five, edit out[count + 16..count + 32]) {
+      break
+    }
+
+    count += found
+    at += stride
+  }
+
+  Decoded { end: line_start_near(text, at), lines: count, count }
+}
+
+// The start of the first line whose digits don't end before `at`.
+fn line_start_near(text: [u8], at: Size) -> Size {
+  if text[at - 1] == '\r' { return at + 1 }
+  1 + (text[..at].find_last('\n') else panic("a row begins after a newline"))
+}
+
+inline fn is_usual(row: Row, digits: u64, minuses: u64) -> Bool {
+  newlines = masks.bitmask_x64(k => row[k] == '\n')
+  returns = masks.bitmask_x64(k => row[k] == '\r')
+
+  // These are bytes that can't follow the one before them, which the first byte doesn't have.
+  misplaced = (minuses & ~(newlines <<% 1))
+    | ((newlines | returns) & ((newlines | minuses) <<% 1))
+    | ((returns <<% 1) & ~newlines)
+    | ~(digits | minuses | newlines | returns)
+  ((misplaced >> 1) | (runs_of_five(digits) & (digits >> 5))) == 0
+}
+
+// Bit k is set if bits k to k + 4 are.
+inline fn runs_of_five(bits: u64) -> u64 {
+  pairs = bits & (bits >> 1)
+  pairs & (pairs >> 2) & (bits >> 4)
+}
+
+// A marked byte is a digit's value, perhaps with `negative_mark`, or else it's `edge_mark`.
+const edge_mark = 0x80
+const negative_mark = 0x40
+
+inline fn mark(row: Row, negative: u64) -> Row {
+  var marked = [u8(0); 64]
+  for k in 0..64 {
+    marked[k] = if row[k] -% '0' < 10 { row[k] -% '0' } else { edge_mark }
+  }
+
+  for k in 0..64 {
+    marked[k] = if (negative >> k) & 1 == 1 { marked[k] | negative_mark } else { marked[k] }
+  }
+
+  marked
+}
+
+// For each 12 bits, the positions of those that are set, a byte for each. No more than six can be
+// the ends of numbers.
+const positions_of: List<u64> = List.filled_by(1 << 12, bits => {
+  var positions: u64 = 0
+  for k in reverse 0..12 {
+    if (bits >> k) & 1 == 1 { positions = (positions <<% 8) | u64(k) }
+  }
+
+  positions
+})
+
+// Stores the position in its row of each number's last digit, and returns how many there are.
+inline fn list_ends(after_lead: u64, edit ends: Row) -> Size {
+  bits = after_lead & ((1 << stride) - 1)
+  for piece in 0..5 {
+    first = 12 * piece
+    before = (bits & ((u64(1) << first) - 1)).count_ones()
+    positions = positions_of[Int((bits >> first) & 0xfff)]
+    ends.store_le64(before, positions +% u64(first + lead - 1) * 0x0101_0101_0101_0101)
+  }
+
+  bits.count_ones()
+}
+
+// Works out the 16 numbers whose last digits are at `ends`. Returns false if one is too large.
+inline fn convert(marked: Row, ends: [u8], has_five: Bool, edit out: [Reading]) -> Bool {
+  require ends.size == 16, out.size == 16
+
+  // Each number gets a word, whose lowest byte is its last digit.
+  var places = [u8(0); 64], bytes = [u8(0); 64], words = [u32(0); 16]
+  for k in 0..64 { places[k] = ends[k / 4] -% u8(k % 4) }
+  for k in 0..64 { bytes[k] = marked[Int(places[k] & 63)] }
+  for k in 0..16 { words[k] = bytes.load_le32(4 * k) }
+
+  // Whatever comes before a number's edge belongs to an earlier line.
+  var edges = [u32(0); 16], digits = [u8(0); 64]
+  for k in 0..16 { edges[k] = words[k] & 0x8080_8080 }
+  for k in 0..16 {
+    digits.store_le32(4 * k, words[k] & (edges[k] -% 1) & 0x0f0f_0f0f)
+  }
+
+  var values = numbers_in(digits)
+  if has_five {
+    for k in 0..64 { bytes[k] = marked[Int((places[k] -% 4) & 63)] }
+    for k in 0..16 {
+      values[k] += if edges[k] == 0 { 10_000 * i32(bytes.load_le32(4 * k) & 0x0f) } else { 0 }
+    }
+
+    if masks.bitmask_x16(k => values[k] > 32_767) != 0 { return false }
+  }
+
+  for k in 0..16 {
+    values[k] = if words[k] & negative_mark != 0 { -values[k] } else { values[k] }
+  }
+
+  for k in 0..16 { out[k] = i16.wrap(values[k]) }
+  true
 }

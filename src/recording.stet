@@ -42,11 +42,16 @@ fn next_batch<E>(edit batches: streams.LineReader, next_chunk: fn() -> List<u8>?
 }
 
 fn Recording.add_lines(edit self, lines: [u8], edit line_count: Int) {
-  added = reading_lines.decode(lines, edit @readings) catch bad {
-    fail Mistake.on_line(line_count + bad.line, "expected whole newtons, from -32768 to 32767")
-  }
+  var at: Size = 0, out = [i16(0); 4096]
+  while at < lines.size {
+    decoded = reading_lines.decode(lines, at, edit out) catch bad {
+      fail Mistake.on_line(line_count + bad.line, "expected whole newtons, from -32768 to 32767")
+    }
 
-  line_count += added
+    @readings.extend(out[..decoded.count])
+    line_count += decoded.lines
+    at = decoded.end
+  }
 }
 
 fn parse_header(line: [u8]) -> Recording? {

@@ -1,7 +1,9 @@
-// Inputs that several modules' tests share.
+// Inputs and plain versions that several modules' tests share.
 import time
+import ./force { Reading }
 import ./limits { Limits }
 import ./notes { HaulNote }
+import ./reading_lines { BadReading }
 import ./recording { Recording }
 
 pub const horse_text = """
@@ -42,4 +44,19 @@ pub fn noted(from: Str, to: Str) -> HaulNote {
     ground: "dry",
     kilograms: 200,
   }
+}
+
+// Appends a reading for each line that isn't blank, and returns the number of lines.
+pub fn plain_decode(text: [u8], edit readings: List<Reading>) -> Int {
+  lines = text.split_inclusive('\n')
+  for index, line in lines {
+    if line.trim().is_empty() { continue }
+    if line.trim().to_int() is some(number) and -32_768 <= number <= 32_767 {
+      readings.push(i16(number))
+    } else {
+      fail BadReading { line: index + 1 }
+    }
+  }
+
+  lines.size
 }
