@@ -5,7 +5,7 @@ import ./limits { Limits }
 import ./mistake { Mistake }
 import ./notes { HaulNote, Trail, WaitingLog }
 import ./pulls { Pull }
-import ./recording
+import ./scanner { Scanned, Scanner }
 
 pub data Diary {
   limits: Limits,
@@ -29,30 +29,35 @@ fn parse_file<T: Owned>(folder: Path, name: Str, parse: fn(Str) -> T fails Mista
   parse(text) catch found { fail found.in_file(name) }
 }
 
-// What's kept of a recording once its readings have been scanned.
-type Scanned { name: Text, start: Moment, end: Moment, pulls: List<Pull> }
-
 fn load_pulls(folder: Path, horse: Limits) -> List<Pull> {
   // Computers leave hidden files on a gauge's memory card.
   names = io.list_names("{folder}/readings").filter(name => not name.starts_with("."))
-  var files = cores.map(names, name => scan_file(folder, name, horse))
-  files.sort_by(file => (file.start, file.end))
+  var files = cores.map(names, name => ("readings/{name}", scan_file(folder, name, horse)))
+  files.sort_by(((_, file)) => (file.start, file.end))
 
   // A recording that was copied twice would otherwise double the day's workload.
   for index in 1..files.size {
-    earlier = files[index - 1]
-    later = files[index]
+    (earlier_name, earlier) = files[index - 1]
+    (later_name, later) = files[index]
     if later.start < earlier.end {
-      fail Mistake { message: "it starts before {earlier.name} ends" }.in_file(later.name)
+      fail Mistake { message: "it starts before {earlier_name} ends" }.in_file(later_name)
     }
   }
 
-  files.flat_map(file => file.pulls)
+  files.flat_map(((_, file)) => file.pulls)
 }
 
-fn scan_file(folder: Path, file_name: Str, horse: Limits) -> Scanned {
-  name = "readings/{file_name}"
-  var reader = io.reader("{folder}/readings/{file_name}")
-  recorded = recording.read(() => reader.next()) catch Mistake(found) { fail found.in_file(name) }
-  Scanned { name, start: recorded.start, end: recorded.end(), pulls: pulls.find(recorded, horse) }
+fn scan_file(folder: Path, name: Str, horse: Limits) -> Scanned {
+  var reader = io.reader("{folder}/readings/{name}")
+  scan(edit reader, horse) catch Mistake(found) { fail found.in_file("readings/{name}") }
+}
+
+fn scan(edit reader: io.Reader, horse: Limits) -> Scanned {
+  var gauge = Scanner(reader.read_until('\n') else [], horse)
+  loop {
+    // Doubling keeps a very long line from being searched over and over.
+    wanted = 2 * reader.buffered().size + 1
+    if reader.fill(wanted) < wanted { return gauge.finish(reader.buffered()) }
+    reader.skip(gauge.add(reader.buffered()))
+  }
 }

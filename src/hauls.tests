@@ -1,7 +1,7 @@
-import ./samples { horse, noted, recorded }
+import ./samples { noted, recorded_pulls }
 
 fn matched(haul_notes: [HaulNote], stretches: [(Int, Int)]) -> Matches {
-  match_up(haul_notes, pulls.find(recorded("2027-01-06 08:00:00", stretches), horse()))
+  match_up(haul_notes, recorded_pulls("2027-01-06 08:00:00", stretches))
 }
 
 test "a haul's longer pulls count for more, and its hardest start counts" {

@@ -13,7 +13,7 @@ fn write_readings(name: Str, start: Str, rate: Int, readings: [Reading]) {
 }
 
 fn write_recording(name: Str, start: Str, stretches: [(Int, Int)]) {
-  write_readings(name, start, 10, recorded(start, stretches).readings)
+  write_readings(name, start, 10, recorded(stretches))
 }
 
 // Runs `scene` on a diary that has nothing recorded or noted yet.

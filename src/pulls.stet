@@ -2,7 +2,7 @@
 import time
 import ./force { Peak, Reading, Span, Tally, Thresholds }
 import ./limits { Limits }
-import ./recording { Rate, Recording }
+import ./recording { Rate, Stretch }
 import ./scans
 
 // The traces go slack for a moment when a log slides or bounces, which isn't a rest.
@@ -49,58 +49,80 @@ pub fn combined_effort(several: [Pull]) -> Effort? {
   Effort { force: weighted.ceil_div(taut_time.micros()), time: taut_time }
 }
 
-pub fn find(recording: Recording, limits: Limits) -> List<Pull> {
-  thresholds = Thresholds {
+// Finds the pulls in a stretch that doesn't begin during one, and ends where its recording does.
+pub fn find(stretch: Stretch, limits: Limits) -> List<Pull> {
+  thresholds = thresholds_of(limits)
+  spans = scans.find_spans(stretch.readings, thresholds.taut, shortest_rest(stretch.header.rate))
+  spans.map(span => measure(stretch, span, thresholds))
+}
+
+// Like `find`, when more readings may follow. It leaves out a pull that they could lengthen, and
+// also returns how many readings come before that.
+pub fn find_finished(stretch: Stretch, limits: Limits) -> (List<Pull>, Size) {
+  thresholds = thresholds_of(limits)
+  rest = shortest_rest(stretch.header.rate)
+  var spans = scans.find_spans(stretch.readings, thresholds.taut, rest)
+  var used = stretch.readings.size
+  if spans.last() is some(last) and stretch.readings.size - last.end < rest {
+    used = last.start
+    spans.truncate(spans.size - 1)
+  }
+
+  (spans.map(span => measure(stretch, span, thresholds)), used)
+}
+
+// This many slack readings in a row end a pull.
+pub fn shortest_rest(rate: Rate) -> Size { shortest_rest_s * rate }
+
+fn thresholds_of(limits: Limits) -> Thresholds {
+  Thresholds {
     taut: i16(limits.taut_n),
     sustained: i16(limits.sustained_limit_n),
     peak: i16(limits.peak_limit_n),
   }
-
-  spans = scans.find_spans(recording.readings, thresholds.taut, shortest_rest_s * recording.rate)
-  spans.map(span => measure(recording, span, thresholds))
 }
 
-fn measure(recording: Recording, span: Span, thresholds: Thresholds) -> Pull {
+fn measure(stretch: Stretch, span: Span, thresholds: Thresholds) -> Pull {
   // However long the horse leans in, the starting peak is never below the pull's mean taut force,
   // or any reading in its first 3 s.
-  spec pulled = recording.readings[span.start..span.end]
+  spec pulled = stretch.readings[span.start..span.end]
   spec taut = pulled.filter(reading => reading >= thresholds.taut)
   claim result.starting_peak.force * taut.size >= taut.sum()
-  claim every reading in pulled.first_items(3 * recording.rate) {
+  claim every reading in pulled.first_items(3 * stretch.header.rate) {
     result.starting_peak.force >= reading
   }
 
-  readings = recording.readings[span.start..span.end]
+  readings = stretch.readings[span.start..span.end]
   in_pull = scans.tally(readings, thresholds)
   start = Span {
     start: span.start,
-    end: span.start + start_size(readings, in_pull, recording.rate),
+    end: span.start + start_size(readings, in_pull, stretch.header.rate),
   }
 
   body = Span { start: start.end, end: span.end }
-  in_start = scans.tally(recording.readings[start.start..start.end], thresholds)
+  in_start = scans.tally(stretch.readings[start.start..start.end], thresholds)
   taut_in_body = in_pull.taut_count - in_start.taut_count
   sustained: Effort? = if taut_in_body == 0 {
     none
   } else {
     Effort {
       force: (in_pull.taut_total - in_start.taut_total).ceil_div(taut_in_body),
-      time: recording.duration_of(taut_in_body),
+      time: stretch.header.duration_of(taut_in_body),
     }
   }
 
-  margin = min(span.start, recording.readings.size - span.end)
+  margin = min(stretch.skipped + span.start, stretch.readings.size - span.end)
   Pull {
-    start: recording.time_at(span.start),
-    end: recording.time_at(span.end),
-    total: NewtonSeconds(in_pull.taut_total).div(recording.rate, :half_up),
-    starting_peak: highest_in(recording, start),
-    highest: highest_in(recording, span),
+    start: stretch.time_at(span.start),
+    end: stretch.time_at(span.end),
+    total: NewtonSeconds(in_pull.taut_total).div(stretch.header.rate, :half_up),
+    starting_peak: highest_in(stretch, start),
+    highest: highest_in(stretch, span),
     sustained,
-    jerks: if sustained is some(effort) { jerks_in(recording, body, effort) } else { [] },
-    over_sustained_limit: recording.duration_of(in_pull.over_sustained),
-    over_peak_limit: recording.duration_of(in_pull.over_peak),
-    is_cut_off: margin < shortest_rest_s * recording.rate,
+    jerks: if sustained is some(effort) { jerks_in(stretch, body, effort) } else { [] },
+    over_sustained_limit: stretch.header.duration_of(in_pull.over_sustained),
+    over_peak_limit: stretch.header.duration_of(in_pull.over_peak),
+    is_cut_off: margin < shortest_rest(stretch.header.rate),
   }
 }
 
@@ -113,19 +135,19 @@ fn start_size(readings: [Reading], in_pull: Tally, rate: Rate) -> Size {
   min(leaning + break_loose_s * rate, readings.size)
 }
 
-fn jerks_in(recording: Recording, body: Span, effort: Effort) -> List<Spike> {
+fn jerks_in(stretch: Stretch, body: Span, effort: Effort) -> List<Spike> {
   // No reading can reach a level that's beyond the gauge's range.
   level = Reading.of((effort.force * jerk_percent).ceil_div(100)) else return []
-  one_second = recording.rate
-  spans = scans.find_spans(recording.readings[body.start..body.end], level, one_second)
+  one_second = stretch.header.rate
+  spans = scans.find_spans(stretch.readings[body.start..body.end], level, one_second)
   spans.map(span => {
-    highest_in(recording, Span { start: body.start + span.start, end: body.start + span.end })
+    highest_in(stretch, Span { start: body.start + span.start, end: body.start + span.end })
   })
 }
 
-fn highest_in(recording: Recording, span: Span) -> Spike {
+fn highest_in(stretch: Stretch, span: Span) -> Spike {
   require span.start < span.end
 
-  Peak { at, force } = scans.find_peak(recording.readings[span.start..span.end])
-  Spike { at: recording.time_at(span.start + at), force }
+  Peak { at, force } = scans.find_peak(stretch.readings[span.start..span.end])
+  Spike { at: stretch.time_at(span.start + at), force }
 }

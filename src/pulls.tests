@@ -1,13 +1,14 @@
 import sim
 import ./plain
-import ./samples { horse, moment, recorded }
+import ./recording { Header }
+import ./samples { horse, moment, recorded_pulls }
 
 const eight = "2027-01-06 08:00:00"
 
 test "a pull has a starting peak, a sustained effort and time above each limit" {
   start = moment(eight)
   stretches = [(5, -2), (1, 900), (1, 2800), (1, 1400), (18, 1000), (2, 3100), (5, 0)]
-  [pull] = find(recorded(eight, stretches), horse()) else panic("expected one pull")
+  [pull] = recorded_pulls(eight, stretches) else panic("expected one pull")
   expect (pull.start, pull.end) == (start + 5s, start + 28s)
   expect pull.total == 29_300
   expect pull.starting_peak == Spike { at: start + 6s, force: 2800 }
@@ -19,32 +20,31 @@ test "a pull has a starting peak, a sustained effort and time above each limit" 
 }
 
 test "an early jolt ends the start, even if the load breaks loose later" {
-  pull = find(recorded(eight, [(1, 1400), (4, 500), (1, 3600), (35, 1200)]), horse())[0]
+  pull = recorded_pulls(eight, [(1, 1400), (4, 500), (1, 3600), (35, 1200)])[0]
   expect pull.starting_peak == Spike { at: pull.start, force: 1400 }
   expect pull.jerks == [Spike { at: pull.start + 5s, force: 3600 }]
 }
 
 test "a snag counts as the start of a pull that was lighter than its mean until then" {
-  pull = find(recorded(eight, [(40, 1000), (1, 2500), (59, 1000)]), horse())[0]
+  pull = recorded_pulls(eight, [(40, 1000), (1, 2500), (59, 1000)])[0]
   expect pull.starting_peak == Spike { at: pull.start + 40s, force: 2500 }
   expect pull.sustained == Effort { force: 1000, time: 57s }
   expect pull.jerks.is_empty()
 }
 
 test "a moment of slack neither ends a pull nor makes it look easier" {
-  found = find(recorded(eight, [(10, 1000), (2, 0), (10, 1000), (3, 199), (1, 200)]), horse())
+  found = recorded_pulls(eight, [(10, 1000), (2, 0), (10, 1000), (3, 199), (1, 200)])
   expect found.map(pull => pull.duration()) == [22s, 1s]
   expect found.map(pull => pull.sustained) == [Effort { force: 1000, time: 17s }, none]
 }
 
 test "a pull at either end of a recording is cut off" {
   stretches = [(2, 0), (9, 900), (3, 0), (9, 900), (3, 0), (9, 900), (2, 0)]
-  expect find(recorded(eight, stretches), horse()).map(pull => pull.is_cut_off)
-    == [true, false, true]
+  expect recorded_pulls(eight, stretches).map(pull => pull.is_cut_off) == [true, false, true]
 }
 
 test "an empty or slack recording has no pulls" {
-  expect find(recorded(eight, [(each(0, 60), 12)]), horse()).is_empty()
+  expect recorded_pulls(eight, [(each(0, 60), 12)]).is_empty()
 }
 
 table Level | force: Int {
@@ -57,7 +57,7 @@ table Level | force: Int {
 
 test "every taut reading is counted in exactly one pull" (steps: List<(u8, Level)>) {
   readings = steps.flat_map(((count, level)) => List.filled(count % 40, i16(level.force)))
-  found = find(Recording { start: moment(eight), rate: 10, readings }, horse())
+  found = find(Stretch { header: Header { start: moment(eight), rate: 10 }, readings }, horse())
   expect found.sum(pull => pull.over_sustained_limit) == 100ms * readings.count(n => n > 1500)
   expect found.sum(pull => pull.over_peak_limit) == 100ms * readings.count(n => n > 3000)
   expect found.sum(pull => pull.total.units)
@@ -66,30 +66,30 @@ test "every taut reading is counted in exactly one pull" (steps: List<(u8, Level
 }
 
 // The rule for where a pull's start ends, taken one reading at a time and with no rounding.
-fn plain_end_of_start(recording: Recording, pull: Span) -> Size {
-  taut = recording.readings[pull.start..pull.end].filter(n => n >= 200)
+fn plain_end_of_start(stretch: Stretch, pull: Span) -> Size {
+  taut = stretch.readings[pull.start..pull.end].filter(n => n >= 200)
   total = taut.sum(n => Int(n))
   var at = pull.start
-  while Int(recording.readings[at]) * taut.size < total { at += 1 }
-  min(at + 3 * recording.rate, pull.end)
+  while Int(stretch.readings[at]) * taut.size < total { at += 1 }
+  min(at + 3 * stretch.header.rate, pull.end)
 }
 
-fn plain_spike(recording: Recording, start: Size, end: Size) -> Spike {
-  peak = plain.find_peak(recording.readings[start..end])
-  Spike { at: recording.time_at(start + peak.at), force: peak.force }
+fn plain_spike(stretch: Stretch, start: Size, end: Size) -> Spike {
+  peak = plain.find_peak(stretch.readings[start..end])
+  Spike { at: stretch.time_at(start + peak.at), force: peak.force }
 }
 
 test "a pull's start, and what follows it, match a plain calculation" (steps: List<(u8, Level)>) {
   readings = steps.flat_map(((count, level)) => List.filled(count % 40, i16(level.force)))
   rate = sim.one_of([1, 2, 10, 25])
-  recording = Recording { start: moment(eight), rate, readings }
-  found = find(recording, horse())
+  stretch = Stretch { header: Header { start: moment(eight), rate }, readings }
+  found = find(stretch, horse())
   spans = plain.find_spans(readings, 200, 3 * rate)
   expect found.size == spans.size
   for index, pull in found {
     span = spans[index]
-    split = plain_end_of_start(recording, span)
-    expect pull.starting_peak == plain_spike(recording, span.start, split)
+    split = plain_end_of_start(stretch, span)
+    expect pull.starting_peak == plain_spike(stretch, span.start, split)
 
     body = readings[split..span.end]
     taut = body.filter(n => n >= 200)
@@ -102,6 +102,6 @@ test "a pull's start, and what follows it, match a plain calculation" (steps: Li
     expect pull.sustained == Effort { force, time: 1s * taut.size / rate }
     jerks = plain.find_spans(body, i16((force * 175).ceil_div(100)), rate)
     expect pull.jerks
-      == jerks.map(jerk => plain_spike(recording, split + jerk.start, split + jerk.end))
+      == jerks.map(jerk => plain_spike(stretch, split + jerk.start, split + jerk.end))
   }
 }

@@ -4,7 +4,8 @@ import ./force { Reading }
 import ./limits { Limits }
 import ./notes { HaulNote }
 import ./reading_lines { BadReading }
-import ./recording { Recording }
+import ./pulls { Pull }
+import ./recording { Header, Stretch }
 
 pub const horse_text = """
   sustained_limit_n = 1500  # about 150 kgf
@@ -28,10 +29,14 @@ pub fn moment(text: Str) -> Moment {
   time.parse("{text.replace(" ", "T")}Z") else panic("the sample is valid")
 }
 
-// A recording at 10 Hz. Each stretch is a number of seconds, and the force during them.
-pub fn recorded(start: Str, stretches: [(Int, Int)]) -> Recording {
-  readings = stretches.flat_map(((seconds, force)) => List.filled(10 * seconds, i16(force)))
-  Recording { start: moment(start), rate: 10, readings }
+// Readings at 10 Hz. Each step is a number of seconds, and the force during them.
+pub fn recorded(steps: [(Int, Int)]) -> List<Reading> {
+  steps.flat_map(((seconds, force)) => List.filled(10 * seconds, i16(force)))
+}
+
+pub fn recorded_pulls(start: Str, steps: [(Int, Int)]) -> List<Pull> {
+  readings = recorded(steps)
+  pulls.find(Stretch { header: Header { start: moment(start), rate: 10 }, readings }, horse())
 }
 
 // A haul of 200 kg down a dry trail, between two times such as "08:00".

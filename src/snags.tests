@@ -1,8 +1,7 @@
-import ./pulls
-import ./samples { horse, noted, recorded }
+import ./samples { noted, recorded_pulls }
 
 fn haul_of(stretches: List<(Int, Int)>) -> Haul {
-  found = pulls.find(recorded("2027-01-06 08:00:00", [(5, 0)] + stretches + [(5, 0)]), horse())
+  found = recorded_pulls("2027-01-06 08:00:00", [(5, 0)] + stretches + [(5, 0)])
   hauls.match_up([noted("08:00", "08:30")], found).hauls[0]
 }
 
