@@ -1,7 +1,7 @@
 // Turns lines of text into readings.
 import masks
 import ./force { Reading }
-import ./rows { Row, numbers_in, row_at }
+import ./rows { Row, line_start, numbers_in, row_at, runs_of_five }
 
 // Rows overlap. Each answers for the numbers that end in `stride` of its bytes, and sees enough
 // before those for a minus and five digits, and one more byte for the newline after a CR.
@@ -82,13 +82,9 @@ simd fn decode_rows(text: [u8], start: Size, edit out: [Reading]) -> Decoded {
     at += stride
   }
 
-  Decoded { end: line_start_near(text, at), lines: count, count }
-}
-
-// The start of the first line whose digits don't end before `at`.
-fn line_start_near(text: [u8], at: Size) -> Size {
-  if text[at - 1] == '\r' { return at + 1 }
-  1 + (text[..at].find_last('\n') else panic("a row begins after a newline"))
+  // A line whose CR came just before `at` has been decoded.
+  end = if text[at - 1] == '\r' { at + 1 } else { line_start(text, at) }
+  Decoded { end, lines: count, count }
 }
 
 inline fn is_usual(row: Row, digits: u64, minuses: u64) -> Bool {
@@ -101,12 +97,6 @@ inline fn is_usual(row: Row, digits: u64, minuses: u64) -> Bool {
     | ((returns <<% 1) & ~newlines)
     | ~(digits | minuses | newlines | returns)
   ((misplaced >> 1) | (runs_of_five(digits) & (digits >> 5))) == 0
-}
-
-// Bit k is set if bits k to k + 4 are.
-inline fn runs_of_five(bits: u64) -> u64 {
-  pairs = bits & (bits >> 1)
-  pairs & (pairs >> 2) & (bits >> 4)
 }
 
 // A marked byte is a digit's value, perhaps with `negative_mark`, or else it's `edge_mark`.

@@ -19,3 +19,14 @@ pub inline fn numbers_in(digits: Row) -> [i32; 16] {
   for k in 0..16 { numbers[k] = i32(pairs[2 * k]) + 100 * i32(pairs[2 * k + 1]) }
   numbers
 }
+
+// Bit k is set if bits k to k + 4 are.
+pub inline fn runs_of_five(bits: u64) -> u64 {
+  pairs = bits & (bits >> 1)
+  pairs & (pairs >> 2) & (bits >> 4)
+}
+
+// Where the line that holds `at` starts. It can't be the text's first line.
+pub fn line_start(text: [u8], at: Size) -> Size {
+  1 + (text[..at].find_last('\n') else panic("rows begin after a newline"))
+}

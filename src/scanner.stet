@@ -4,8 +4,9 @@ import ./force { Reading }
 import ./limits { Limits }
 import ./mistake { Mistake }
 import ./pulls { Pull }
-import ./reading_lines
+import ./reading_lines { row_room }
 import ./recording { Header, Stretch }
+import ./slack_lines
 
 // Readings are decoded and measured in batches of about this many, so that they stay in the cache.
 const batch_size = 1 << 13
@@ -44,24 +45,47 @@ pub fn Scanner.finish(take self, last_text: [u8]) -> Scanned {
 
 // Takes lines at least as far as `stop`, and returns where the next one starts.
 fn Scanner.add_lines(edit self, text: [u8], stop: Size) -> Size {
-  var at: Size = 0
+  var at: Size = 0, room: Size = row_room
   while at < stop {
-    @make_room()
-    decoded = reading_lines.decode(text, at, edit @buffer[@held..]) catch bad {
-      fail Mistake.on_line(@line_count + bad.line, "expected whole newtons, from -32768 to 32767")
-    }
+    slack = slack_lines.skim(text, at, @horse.taut_n)
+    @add_slack(slack.lines)
+    at = slack.end
+    if at >= stop { break }
 
-    @held += decoded.count
-    @line_count += decoded.lines
-    at = decoded.end
+    // The slower decoder takes one row, or more and more of them while nothing else gets far.
+    room = if slack.lines > row_room { row_room } else { min(2 * room, batch_size) }
+    at = @decode(text, at, room)
   }
 
   at
 }
 
-fn Scanner.make_room(edit self) {
+fn Scanner.decode(edit self, text: [u8], start: Size, room: Size) -> Size {
+  @make_room(room)
+  decoded = reading_lines.decode(text, start, edit @buffer[@held..@held + room]) catch bad {
+    fail Mistake.on_line(@line_count + bad.line, "expected whole newtons, from -32768 to 32767")
+  }
+
+  @held += decoded.count
+  @line_count += decoded.lines
+  decoded.end
+}
+
+// Zeros stand in for slack readings, as far as it takes to end a pull that may be under way.
+fn Scanner.add_slack(edit self, count: Size) {
+  @line_count += count
+  rest = pulls.shortest_rest(@header.rate)
+  zeros = if @held == 0 { 0 } else { min(count, rest) }
+  @make_room(zeros)
+  @buffer[@held..@held + zeros].fill(0)
+  @held += zeros
+  if zeros == rest { @measure_finished_pulls() }
+  @skipped += count - zeros
+}
+
+fn Scanner.make_room(edit self, room: Size) {
   if @held >= @measure_at { @measure_finished_pulls() }
-  @buffer.grow_to(@held + batch_size, 0)
+  @buffer.grow_to(@held + room, 0)
 }
 
 fn Scanner.measure_finished_pulls(edit self) {
