@@ -32,7 +32,7 @@ pub fn decode(text: [u8], start: Size, edit out: [Reading]) -> Decoded {
   if usual.lines > 0 { usual } else { decode_lines(text, start, start + unusual_run, edit out) }
 }
 
-spec fn is_decoding_of(text: [u8], decoded: Decoded, out: [Reading]) -> Bool {
+pub spec fn is_decoding_of(text: [u8], decoded: Decoded, out: [Reading]) -> Bool {
   lines = text.split_inclusive('\n')
   decoded.lines == lines.size
     and lines.filter(line => not line.trim().is_empty()).map(line => line.trim().to_int())

@@ -3,8 +3,9 @@
 import ./force { Reading }
 import ./limits { Limits }
 import ./mistake { Mistake }
+import ./pull_lines
 import ./pulls { Pull }
-import ./reading_lines { row_room }
+import ./reading_lines { Decoded, row_room }
 import ./recording { Header, Stretch }
 import ./slack_lines
 
@@ -50,25 +51,30 @@ fn Scanner.add_lines(edit self, text: [u8], stop: Size) -> Size {
     slack = slack_lines.skim(text, at, @horse.taut_n)
     @add_slack(slack.lines)
     at = slack.end
+
+    @make_room(batch_size)
+    pulled = pull_lines.decode(text, at, edit @buffer[@held..])
+    @keep(pulled)
+    at = pulled.end
     if at >= stop { break }
 
-    // The slower decoder takes one row, or more and more of them while nothing else gets far.
-    room = if slack.lines > row_room { row_room } else { min(2 * room, batch_size) }
-    at = @decode(text, at, room)
+    // The general decoder takes one row, or more and more of them while the others don't get far.
+    room = if slack.lines + pulled.lines > row_room { row_room } else { min(2 * room, batch_size) }
+    @make_room(room)
+    others = reading_lines.decode(text, at, edit @buffer[@held..@held + room]) catch bad {
+      fail Mistake.on_line(@line_count + bad.line, "expected whole newtons, from -32768 to 32767")
+    }
+
+    @keep(others)
+    at = others.end
   }
 
   at
 }
 
-fn Scanner.decode(edit self, text: [u8], start: Size, room: Size) -> Size {
-  @make_room(room)
-  decoded = reading_lines.decode(text, start, edit @buffer[@held..@held + room]) catch bad {
-    fail Mistake.on_line(@line_count + bad.line, "expected whole newtons, from -32768 to 32767")
-  }
-
+fn Scanner.keep(edit self, decoded: Decoded) {
   @held += decoded.count
   @line_count += decoded.lines
-  decoded.end
 }
 
 // Zeros stand in for slack readings, as far as it takes to end a pull that may be under way.
