@@ -1,6 +1,7 @@
 // Reads a diary's folder. No other module touches files.
 import cores
 import io
+import time
 import ./limits { Limits }
 import ./mistake { Mistake }
 import ./notes { HaulNote, Trail, WaitingLog }
@@ -15,12 +16,13 @@ pub data Diary {
   pulls: List<Pull>,           // In order of time.
 }
 
-pub fn load(folder: Path) -> Diary {
+// With `only_day`, everything is still checked, but other days' pulls are left out.
+pub fn load(folder: Path, only_day: time.Date?) -> Diary {
   horse = parse_file(folder, "horse.txt", text => limits.parse(text))
   trails = parse_file(folder, "trails.csv", text => notes.parse_trails(text))
   haul_notes = parse_file(folder, "hauls.csv", text => notes.parse_hauls(text, trails))
   waiting = parse_file(folder, "waiting.csv", text => notes.parse_waiting(text, trails))
-  Diary { limits: horse, trails, waiting, haul_notes, pulls: load_pulls(folder, horse) }
+  Diary { limits: horse, trails, waiting, haul_notes, pulls: load_pulls(folder, horse, only_day) }
 }
 
 fn parse_file<T: Owned>(folder: Path, name: Str, parse: fn(Str) -> T fails Mistake) -> T {
@@ -29,10 +31,11 @@ fn parse_file<T: Owned>(folder: Path, name: Str, parse: fn(Str) -> T fails Mista
   parse(text) catch found { fail found.in_file(name) }
 }
 
-fn load_pulls(folder: Path, horse: Limits) -> List<Pull> {
+fn load_pulls(folder: Path, horse: Limits, only_day: time.Date?) -> List<Pull> {
   // Computers leave hidden files on a gauge's memory card.
   names = io.list_names("{folder}/readings").filter(name => not name.starts_with("."))
-  var files = cores.map(names, name => ("readings/{name}", scan_file(folder, name, horse)))
+  var files =
+    cores.map(names, name => ("readings/{name}", scan_file(folder, name, horse, only_day)))
   files.sort_by(((_, file)) => (file.start, file.end))
 
   // A recording that was copied twice would otherwise double the day's workload.
@@ -47,13 +50,13 @@ fn load_pulls(folder: Path, horse: Limits) -> List<Pull> {
   files.flat_map(((_, file)) => file.pulls)
 }
 
-fn scan_file(folder: Path, name: Str, horse: Limits) -> Scanned {
+fn scan_file(folder: Path, name: Str, horse: Limits, only_day: time.Date?) -> Scanned {
   var reader = io.reader("{folder}/readings/{name}")
-  scan(edit reader, horse) catch Mistake(found) { fail found.in_file("readings/{name}") }
+  scan(edit reader, horse, only_day) catch Mistake(found) { fail found.in_file("readings/{name}") }
 }
 
-fn scan(edit reader: io.Reader, horse: Limits) -> Scanned {
-  var gauge = Scanner(reader.read_until('\n') else [], horse)
+fn scan(edit reader: io.Reader, horse: Limits, only_day: time.Date?) -> Scanned {
+  var gauge = Scanner(reader.read_until('\n') else [], horse, only_day)
   loop {
     // Doubling keeps a very long line from being searched over and over.
     wanted = 2 * reader.buffered().size + 1

@@ -21,7 +21,7 @@ fn report_error(exit_code: u8, message: Str) -> u8 {
 
 fn main() -> u8 {
   options = cli.read<Options>("horse-diary") catch e { return cli.report(e) }
-  loaded = diary.load(options.folder.path()) catch failure {
+  loaded = diary.load(options.folder.path(), options.pulls) catch failure {
     return match failure {
       Mistake(found) => report_error(1, found.message)
       io.Error(e) => report_error(2, e.unquoted())

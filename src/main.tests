@@ -123,6 +123,19 @@ test "--pulls lists one day's pulls, and the rest after each" with scenarios {
   })
 }
 
+test "--pulls refuses a mistake in another day's recording" with scenarios {
+  with_new_diary(() => {
+    record_two_days()
+    lines = "1200\n".repeat(100)
+    write_file("diary/readings/d", "2027-01-04 08:00 10 Hz\n{lines}{each("32768", "1-2")}\n{lines}")
+    expect run_command("diary --pulls 2027-01-06")
+      == refusal(1, "readings/d: line 102: expected whole newtons, from -32768 to 32767")
+    write_recording("d", "2027-01-05 08:59:00", [(61, 900)])
+    expect run_command("diary --pulls 2027-01-06")
+      == refusal(1, "readings/c: it starts before readings/d ends")
+  })
+}
+
 test "drag is learned from the noted hauls, and one that wasn't recorded is named" with scenarios {
   with_new_diary(() => {
     title = "TRAIL DRAG (N per tonne, in the last 5 hauls)"

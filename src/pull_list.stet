@@ -3,9 +3,8 @@ import time
 import ./layout { clock, columns, length, overload, section }
 import ./pulls { Pull }
 
-pub fn write(all_pulls: [Pull], date: time.Date) -> Text {
+pub fn write(day_pulls: [Pull], date: time.Date) -> Text {
   title = "PULLS ON {date}"
-  day_pulls = all_pulls.filter(pull => pull.date() == date)
   if day_pulls.is_empty() { return section(title, ["No pulls were recorded."]) }
 
   headings: List<Text> = [

@@ -1,5 +1,6 @@
 // Finds a recording's pulls as its text is read. It only holds on to the readings of pulls that it
 // hasn't measured yet.
+import time
 import ./force { Reading }
 import ./limits { Limits }
 import ./mistake { Mistake }
@@ -20,6 +21,7 @@ pub data Scanned { start: Moment, end: Moment, pulls: List<Pull> }
 pub type Scanner {
   header: Header,
   horse: Limits,
+  only_day: time.Date?,
   line_count: Int = 1,
   skipped: Size = 0,  // How many readings came before those that are held.
   buffer: List<Reading> = [],
@@ -28,8 +30,9 @@ pub type Scanner {
   found: List<Pull> = [],
 }
 
-pub fn Scanner.new(first_line: [u8], horse: Limits) -> Scanner {
-  Scanner { header: Header.parse(first_line), horse }
+// With `only_day`, it still checks every line, but finds just the pulls that start on that day.
+pub fn Scanner.new(first_line: [u8], horse: Limits, only_day: time.Date? = none) -> Scanner {
+  Scanner { header: Header.parse(first_line), horse, only_day }
 }
 
 // Returns how many bytes it used. Pass the others again, followed by more.
@@ -41,14 +44,17 @@ pub fn Scanner.add(edit self, text: [u8]) -> Size {
 pub fn Scanner.finish(take self, last_text: [u8]) -> Scanned {
   _ = @add_lines(last_text, last_text.size)
   @found.append(pulls.find(@stretch(), @horse))
+  if @only_day is some(day) { @found.retain(pull => pull.date() == day) }
   Scanned { start: @header.start, end: @header.time_at(@skipped + @held), pulls: take @found }
 }
 
 // Takes lines at least as far as `stop`, and returns where the next one starts.
 fn Scanner.add_lines(edit self, text: [u8], stop: Size) -> Size {
+  // Readings that can't matter are all treated as slack.
+  level = if @may_matter(text.size) { @horse.taut_n } else { Int.max_value() }
   var at: Size = 0, room: Size = row_room
   while at < stop {
-    slack = slack_lines.skim(text, at, @horse.taut_n)
+    slack = slack_lines.skim(text, at, level)
     @add_slack(slack.lines)
     at = slack.end
 
@@ -70,6 +76,14 @@ fn Scanner.add_lines(edit self, text: [u8], stop: Size) -> Size {
   }
 
   at
+}
+
+// Whether the next `count` readings could affect a pull that's wanted. Those just before midnight
+// decide whether one starts after it, and one that starts in time may go on into the next day.
+fn Scanner.may_matter(self, count: Size) -> Bool {
+  day = @only_day else return true
+  reach = @skipped + @held + count + pulls.shortest_rest(@header.rate)
+  time.date(@header.time_at(@skipped)) <= day <= time.date(@header.time_at(reach))
 }
 
 fn Scanner.keep(edit self, decoded: Decoded) {

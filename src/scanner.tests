@@ -2,10 +2,15 @@ import random
 import ./samples { horse, moment }
 
 // Hands the text over as diary.stet does, with `chunk_size` more bytes each time.
-fn scan_in_chunks(text: [u8], chunk_size: Size, limits: Limits = horse()) -> Scanned {
+fn scan_in_chunks(
+  text: [u8],
+  chunk_size: Size,
+  limits: Limits = horse(),
+  only_day: time.Date? = none,
+) -> Scanned {
   (first_line, rest) = text.cut('\n')
   lines = rest else ""
-  var gauge = Scanner(first_line, limits), at: Size = 0
+  var gauge = Scanner(first_line, limits, only_day), at: Size = 0
   for end in chunk_size..lines.size by chunk_size { at += gauge.add(lines[at..end]) }
   gauge.finish(lines[at..])
 }
@@ -26,13 +31,14 @@ fn plain_scan(text: [u8], limits: Limits) -> Scanned {
   }
 }
 
-fn expect_plain_answer(text: [u8], chunk_size: Size, limits: Limits) {
-  wanted = plain_scan(text, limits) catch mistake {
-    expect scan_in_chunks(text, chunk_size, limits) fails mistake
+fn expect_plain_answer(text: [u8], chunk_size: Size, limits: Limits, only_day: time.Date? = none) {
+  var wanted = plain_scan(text, limits) catch mistake {
+    expect scan_in_chunks(text, chunk_size, limits, only_day) fails mistake
     return
   }
 
-  expect scan_in_chunks(text, chunk_size, limits) == wanted
+  if only_day is some(day) { wanted.pulls.retain(pull => pull.date() == day) }
+  expect scan_in_chunks(text, chunk_size, limits, only_day) == wanted
 }
 
 test "a recording reads the same however its file is cut into chunks" {
@@ -62,6 +68,14 @@ test "a rest ends a pull just when it's long enough, wherever a batch ends" {
   text = "2027-01-06 08:00 1000 Hz\n{"900\n".repeat(first)}{"0\n".repeat(rest)}{"900\n".repeat(99)}"
   expect scan_in_chunks(text, 1000).pulls.size == if rest == 3000 { 2 } else { 1 }
   expect_plain_answer(text, 1000, horse())
+}
+
+test "one day's pulls are found whole, though they or their rests pass midnight" {
+  // Midnight is 5,000 readings in.
+  (first, rest) = each((2000, 3000), (2001, 2999), (2001, 3000), (1999, 3000), (9000, 3000))
+  text =
+    "2027-01-06 23:59:55 1000 Hz\n{"900\n".repeat(first)}{"0\n".repeat(rest)}{"900\n".repeat(999)}"
+  expect_plain_answer(text, 300, horse(), time.Date.parse("2027-01-0{each(5..9)}"))
 }
 
 // Runs of readings in the ranges that the decoders tell apart, with gaps near the shortest rest.
@@ -108,5 +122,8 @@ test "the pulls, or the first bad line, are those of the plain version" (seed: u
     lines[at] = if rng.below(5) == 0 { u8(rng.below(256)) } else { "\n\r- 019"[rng.below(7)] }
   }
 
-  expect_plain_answer(concat(["2027-01-06 08:00 {rate} Hz\n", lines]), 1 + rng.below(9000), limits)
+  text = concat(["2027-01-06 23:59:30 {rate} Hz\n", lines])
+  chunk_size = 1 + rng.below(9000)
+  expect_plain_answer(text, chunk_size, limits)
+  expect_plain_answer(text, chunk_size, limits, time.Date.parse("2027-01-0{5 + rng.below(4)}"))
 }
