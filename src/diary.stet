@@ -2,27 +2,63 @@
 import cores
 import io
 import time
+import ./hauls { Matcher, Matches }
 import ./limits { Limits }
 import ./mistake { Mistake }
 import ./notes { HaulNote, Trail, WaitingLog }
 import ./pulls { Pull }
 import ./scanner { Scanned, Scanner }
+import ./workload { Day, Workload }
 
 pub data Diary {
   limits: Limits,
   trails: List<Trail>,
   waiting: List<WaitingLog>,
-  haul_notes: List<HaulNote>,  // In order of time.
-  pulls: List<Pull>,           // In order of time.
+  days: List<Day>,  // In order of time.
+  matches: Matches,
 }
 
-// With `only_day`, everything is still checked, but other days' pulls are left out.
-pub fn load(folder: Path, only_day: time.Date?) -> Diary {
+pub fn load(folder: Path) -> Diary {
+  Written { horse, trails, haul_notes, waiting } = read_written(folder)
+  (worked, matcher) = fold_recordings(
+    folder,
+    horse,
+    none,
+    (Workload(), Matcher(haul_notes)),
+    (edit sums, take recorded) => {
+      sums.0.add(recorded.pulls)
+      sums.1.add(haul_notes, recorded)
+    },
+  )
+
+  Diary { limits: horse, trails, waiting, days: worked.days(), matches: matcher.finish(haul_notes) }
+}
+
+// The pulls that start on one day, in order of time. It checks the whole diary, as `load` does.
+pub fn load_pulls(folder: Path, day: time.Date) -> List<Pull> {
+  horse = read_written(folder).horse
+  var found = fold_recordings(folder, horse, day, List<Pull>(), (edit so_far, take recorded) => {
+    so_far.append(take recorded.pulls)
+  })
+
+  found.sort_by(pull => pull.start)
+  found
+}
+
+// What the owner has written down. The notes on hauls are in order of time.
+type Written {
+  horse: Limits,
+  trails: List<Trail>,
+  haul_notes: List<HaulNote>,
+  waiting: List<WaitingLog>,
+}
+
+fn read_written(folder: Path) -> Written {
   horse = parse_file(folder, "horse.txt", text => limits.parse(text))
   trails = parse_file(folder, "trails.csv", text => notes.parse_trails(text))
   haul_notes = parse_file(folder, "hauls.csv", text => notes.parse_hauls(text, trails))
   waiting = parse_file(folder, "waiting.csv", text => notes.parse_waiting(text, trails))
-  Diary { limits: horse, trails, waiting, haul_notes, pulls: load_pulls(folder, horse, only_day) }
+  Written { horse, trails, haul_notes, waiting }
 }
 
 fn parse_file<T: Owned>(folder: Path, name: Str, parse: fn(Str) -> T fails Mistake) -> T {
@@ -31,23 +67,41 @@ fn parse_file<T: Owned>(folder: Path, name: Str, parse: fn(Str) -> T fails Mista
   parse(text) catch found { fail found.in_file(name) }
 }
 
-fn load_pulls(folder: Path, horse: Limits, only_day: time.Date?) -> List<Pull> {
+// Scans the recordings on all cores, and passes each to `add`, so that its pulls needn't be kept.
+fn fold_recordings<S: Owned>(
+  folder: Path,
+  horse: Limits,
+  only_day: time.Date?,
+  take initial: S,
+  add: concurrent fn(edit S, take Scanned),
+) -> S {
   // Computers leave hidden files on a gauge's memory card.
   names = io.list_names("{folder}/readings").filter(name => not name.starts_with("."))
-  var files =
-    cores.map(names, name => ("readings/{name}", scan_file(folder, name, horse, only_day)))
-  files.sort_by(((_, file)) => (file.start, file.end))
+  (total, times) = cores.fold(
+    names,
+    :in_order,
+    (initial, List<(Moment, Moment)>()),
+    name => scan_file(folder, name, horse, only_day),
+    (edit so_far, take recorded) => {
+      so_far.1.push((recorded.start, recorded.end))
+      add(edit so_far.0, recorded)
+    },
+  )
 
-  // A recording that was copied twice would otherwise double the day's workload.
-  for index in 1..files.size {
-    (earlier_name, earlier) = files[index - 1]
-    (later_name, later) = files[index]
-    if later.start < earlier.end {
-      fail Mistake { message: "it starts before {earlier_name} ends" }.in_file(later_name)
+  refuse_overlaps(names, times)
+  total
+}
+
+// A recording that was copied twice would otherwise double the day's workload.
+fn refuse_overlaps(names: [Text], times: [(Moment, Moment)]) {
+  in_order = times.sorted_indexes((a, b) => a < b)
+  for index in 1..in_order.size {
+    (earlier, later) = (in_order[index - 1], in_order[index])
+    if times[later].0 < times[earlier].1 {
+      message = "it starts before readings/{names[earlier]} ends"
+      fail Mistake { message }.in_file("readings/{names[later]}")
     }
   }
-
-  files.flat_map(((_, file)) => file.pulls)
 }
 
 fn scan_file(folder: Path, name: Str, horse: Limits, only_day: time.Date?) -> Scanned {

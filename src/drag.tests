@@ -5,7 +5,7 @@ import ./samples { noted }
 fn hauled(trail: Str, ground: Str, force: Int, starting_force: Int = 2000) -> Haul {
   Haul {
     note: HaulNote { ..noted("08:00", "08:05"), trail, ground },
-    pulls: [],
+    jerks: [],
     pulling: 100ms * force,
     sustained_force: force,
     starting_force,

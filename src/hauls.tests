@@ -1,8 +1,6 @@
-import ./samples { noted, recorded_pulls }
-
-fn matched(haul_notes: [HaulNote], stretches: [(Int, Int)]) -> Matches {
-  match_up(haul_notes, recorded_pulls("2027-01-06 08:00:00", stretches))
-}
+import random
+import ./notes { Trail }
+import ./samples { matched, moment, noted, scanned }
 
 test "a haul's longer pulls count for more, and its hardest start counts" {
   stretches = [(5, 0), (3, 2000), (30, 1000), (20, 0), (3, 2400), (10, 1400), (5, 0)]
@@ -10,11 +8,11 @@ test "a haul's longer pulls count for more, and its hardest start counts" {
   expect (haul.pulling, haul.sustained_force, haul.starting_force) == (46s, 1100, 2400)
 }
 
-// Pulls start at 08:00:50, 08:01:50 and 08:02:50.
+// Pulls of 10 s start at 08:00:50, 08:01:50 and 08:02:50.
 const three_pulls = [(50, 0), (10, 900), (50, 0), (10, 900), (50, 0), (10, 900), (5, 0)]
 
 fn pull_counts(haul_notes: [HaulNote]) -> List<Int> {
-  matched(haul_notes, three_pulls).hauls.map(haul => haul.pulls.size)
+  matched(haul_notes, three_pulls).hauls.map(haul => haul.pulling / 10s)
 }
 
 test "a haul takes in its last minute, but no pull is in two hauls" {
@@ -36,4 +34,78 @@ test "a haul that wasn't properly measured is set aside, with the reason" {
     expect matched([noted("08:00", "08:01")], stretches)
       == Matches { unused: [Unused { line: 2, flaw }] }
   }
+}
+
+// Takes all the pulls at once, and keeps every haul.
+fn plain_match_up(haul_notes: [HaulNote], all_pulls: [Pull]) -> Matches {
+  var matches = Matches {}
+  for index, note in haul_notes {
+    end = min(note.to + 1m, haul_notes.get(index + 1)?.from else note.to + 1m)
+    haul = measure(note, all_pulls.filter(pull => note.from <= pull.start < end)) catch flaw {
+      matches.unused.push(Unused { line: note.line, flaw })
+      continue
+    }
+
+    matches.hauls.push(haul)
+  }
+
+  matches
+}
+
+// Recordings from 08:00, some of which touch, and some of which are shorter than a haul.
+fn any_recordings(edit rng: random.Rng) -> List<Scanned> {
+  var start = moment("2027-01-06 08:00:00"), recordings = List<Scanned>()
+  for _ in 0..rng.below(12) {
+    var steps = List<(Int, Int)>()
+    for _ in 0..rng.below(10) {
+      jerk = 1 + rng.below(3)
+      steps.extend([
+        (2 + rng.below(6), 0),
+        (1, 2000),
+        (6, 500 + rng.below(500)),
+        (jerk % 2, 2500),
+        (jerk, 900),
+      ])
+    }
+
+    recordings.push(scanned(start, steps + [(2 + rng.below(4), 0)]))
+    start = recordings[recordings.size - 1].end + 7s * rng.below(2)
+  }
+
+  recordings
+}
+
+fn any_notes(edit rng: random.Rng) -> List<HaulNote> {
+  var from = moment("2027-01-06 07:59:50"), haul_notes = List<HaulNote>()
+  for line in 2..rng.below(80) {
+    (trail, ground) =
+      [("Ridge", "dry"), ("Ridge", "dry"), ("Ridge", "mud"), ("Brook", "mud")][rng.below(4)]
+    haul_notes.push(HaulNote { line, from, to: from + 1s, trail, ground, kilograms: 200 })
+    from += if rng.below(20) == 0 { 90s } else { 1s * (1 + rng.below(25)) }
+  }
+
+  haul_notes
+}
+
+test "recordings in any order teach what all their pulls together do" (seed: u32) {
+  var rng = random.new(seed), recordings = any_recordings(edit rng)
+  haul_notes = any_notes(edit rng)
+  plain = plain_match_up(haul_notes, recordings.flat_map(recorded => recorded.pulls))
+
+  rng.shuffle(edit recordings)
+  var matcher = Matcher(haul_notes)
+  for recorded in recordings { matcher.add(haul_notes, recorded) }
+  found = matcher.finish(haul_notes)
+
+  trails = ["Brook", "Ridge"].map(name => Trail { name, length_m: 200, ground: "dry" })
+  expect found.unused == plain.unused
+  expect drag.learn(found.hauls, found.dropped) == drag.learn(plain.hauls)
+  expect snags.likely_spots(trails, found.hauls) == snags.likely_spots(trails, plain.hauls)
+}
+
+test "older hauls are only counted" {
+  haul_notes = List.filled_by(15, minute => noted("08:{10 + minute}", "08:{10 + minute}"))
+  found = matched(haul_notes, [(600, 0)] + [(10, 0), (10, 900), (40, 0)].repeat(15))
+  expect found.hauls.map(haul => haul.note) == haul_notes[3..]
+  expect drag.learn(found.hauls, found.dropped)[0].haul_count == 15
 }

@@ -19,18 +19,20 @@ fn report_error(exit_code: u8, message: Str) -> u8 {
   io.report(exit_code, "horse-diary: {system.unquoted_line(message)}")
 }
 
+fn write_text(folder: Path, only_day: time.Date?) -> Text {
+  match only_day {
+    some(date) => pull_list.write(diary.load_pulls(folder, date), date)
+    none => report.write(diary.load(folder))
+  }
+}
+
 fn main() -> u8 {
   options = cli.read<Options>("horse-diary") catch e { return cli.report(e) }
-  loaded = diary.load(options.folder.path(), options.pulls) catch failure {
+  text = write_text(options.folder.path(), options.pulls) catch failure {
     return match failure {
       Mistake(found) => report_error(1, found.message)
       io.Error(e) => report_error(2, e.unquoted())
     }
-  }
-
-  text = match options.pulls {
-    some(date) => pull_list.write(loaded.pulls, date)
-    none => report.write(loaded)
   }
 
   io.with_stdout(add => add(text)) catch e {

@@ -41,12 +41,17 @@ pub fn Pull.duration(self) -> Duration { @end - @start }
 pub fn Pull.date(self) -> time.Date { time.date(@start) }
 
 // The sustained effort of several pulls, in which a longer one counts for more.
-pub fn combined_effort(several: [Pull]) -> Effort? {
-  efforts = several.filter_map(pull => pull.sustained)
-  if efforts.is_empty() { return none }
-  taut_time = efforts.sum(effort => effort.time)
-  weighted = efforts.sum(effort => effort.force * effort.time.micros())
-  Effort { force: weighted.ceil_div(taut_time.micros()), time: taut_time }
+pub data EffortSum { newton_micros: Int = 0, time: Duration = 0s }
+
+pub fn EffortSum.add(edit self, pull: Pull) {
+  effort = pull.sustained else return
+  @newton_micros += effort.force * effort.time.micros()
+  @time += effort.time
+}
+
+// This is none if the pulls were all start.
+pub fn EffortSum.mean_force(self) -> Int? {
+  if @time == 0s { none } else { @newton_micros.ceil_div(@time.micros()) }
 }
 
 // Finds the pulls in a stretch that doesn't begin during one, and ends where its recording does.

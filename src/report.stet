@@ -10,10 +10,10 @@ import ./snags { Spot }
 import ./workload { Day }
 
 pub fn write(loaded: Diary) -> Text {
-  matches = hauls.match_up(loaded.haul_notes, loaded.pulls)
-  lessons = drag.learn(matches.hauls)
+  matches = loaded.matches
+  lessons = drag.learn(matches.hauls, matches.dropped)
   var sections: List<Text> = [
-    workload_section(workload.by_day(loaded.pulls), loaded.limits),
+    workload_section(loaded.days, loaded.limits),
     drag_section(lessons, matches.unused),
     snag_section(snags.likely_spots(loaded.trails, matches.hauls)),
   ]
@@ -58,9 +58,9 @@ fn workload_row(day: Day) -> List<Text> {
     "{day.date}",
     "{day.pull_count}",
     length(day.pulling),
-    length(day.resting),
+    length(day.resting()),
     "{day.total.to_int(:half_up)}",
-    if day.sustained is some(force) { "{force}" } else { "-" },
+    if day.efforts.mean_force() is some(force) { "{force}" } else { "-" },
     "{day.highest.force}",
     clock(day.highest.at),
     overload(day.over_sustained_limit),

@@ -1,11 +1,13 @@
 // Inputs and plain versions that several modules' tests share.
 import time
 import ./force { Reading }
+import ./hauls { Matcher, Matches }
 import ./limits { Limits }
 import ./notes { HaulNote }
 import ./reading_lines { BadReading }
 import ./pulls { Pull }
 import ./recording { Header, Stretch }
+import ./scanner { Scanned }
 
 pub const horse_text = """
   sustained_limit_n = 1500  # about 150 kgf
@@ -35,8 +37,20 @@ pub fn recorded(steps: [(Int, Int)]) -> List<Reading> {
 }
 
 pub fn recorded_pulls(start: Str, steps: [(Int, Int)]) -> List<Pull> {
-  readings = recorded(steps)
-  pulls.find(Stretch { header: Header { start: moment(start), rate: 10 }, readings }, horse())
+  scanned(moment(start), steps).pulls
+}
+
+pub fn scanned(start: Moment, steps: [(Int, Int)]) -> Scanned {
+  (header, readings) = (Header { start, rate: 10 }, recorded(steps))
+  found = pulls.find(Stretch { header, readings }, horse())
+  Scanned { start, end: header.time_at(readings.size), pulls: found }
+}
+
+// Matches the notes with one recording, which starts at 08:00.
+pub fn matched(haul_notes: [HaulNote], steps: [(Int, Int)]) -> Matches {
+  var matcher = Matcher(haul_notes)
+  matcher.add(haul_notes, scanned(moment("2027-01-06 08:00:00"), steps))
+  matcher.finish(haul_notes)
 }
 
 // A haul of 200 kg down a dry trail, between two times such as "08:00".

@@ -1,10 +1,9 @@
-// Finds the places on a trail where loads keep catching. The gauge doesn't know where it is, so a
-// jerk's place is the share of its haul's pulling time that had passed.
+// Finds the places on a trail where loads keep catching.
 import ./hauls { Haul }
 import ./notes { Trail }
 
 // A stump that has been cut away is forgotten after this many hauls, at the latest.
-const recent_hauls = 12
+pub const recent_hauls = 12
 
 // Jerks that are at most this far apart, in thousandths of the trail, are at the same spot.
 const spot_width = 50
@@ -54,14 +53,8 @@ fn spots_on(trail: Trail, recent: [Haul]) -> List<Spot> {
 fn jerks_by_place(recent: [Haul]) -> List<Jerk> {
   var jerks = List<Jerk>()
   for index, haul in recent {
-    var pulled = 0s
-    for pull in haul.pulls {
-      for spike in pull.jerks {
-        thousandths = (pulled + (spike.at - pull.start)) * 1000 / haul.pulling
-        jerks.push(Jerk { haul: index, thousandths, force: spike.force })
-      }
-
-      pulled += pull.duration()
+    for jerk in haul.jerks {
+      jerks.push(Jerk { haul: index, thousandths: jerk.thousandths, force: jerk.force })
     }
   }
 

@@ -1,8 +1,7 @@
-import ./samples { noted, recorded_pulls }
+import ./samples { matched, noted }
 
 fn haul_of(stretches: List<(Int, Int)>) -> Haul {
-  found = recorded_pulls("2027-01-06 08:00:00", [(5, 0)] + stretches + [(5, 0)])
-  hauls.match_up([noted("08:00", "08:30")], found).hauls[0]
+  matched([noted("08:00", "08:30")], [(5, 0)] + stretches + [(5, 0)]).hauls[0]
 }
 
 // A haul of 100 s, which starts hard and is jerked after `second` of them.
@@ -30,7 +29,7 @@ test "spots are listed in the order that the horse meets them" {
 
 test "two jerks in one haul don't make a spot" {
   twice = haul_of([(1, 2000), (39, 1000), (1, 2500), (3, 1000), (1, 2500), (55, 1000)])
-  expect twice.pulls[0].jerks.size == 2
+  expect twice.jerks.size == 2
   expect spots([twice]).is_empty()
 }
 

@@ -1,36 +1,53 @@
 // Adds up each day's pulls.
 import time
-import ./pulls { NewtonSeconds, Pull, Spike }
+import ./pulls { EffortSum, NewtonSeconds, Pull, Spike }
 
 pub data Day {
   date: time.Date,
-  pull_count: Int,
-  pulling: Duration,
-  resting: Duration,  // All the time between the day's pulls, even if the gauge was off.
-  total: NewtonSeconds,
-  sustained: Int?,
+  first_start: Moment,
+  last_end: Moment,
   highest: Spike,
-  over_sustained_limit: Duration,
-  over_peak_limit: Duration,
+  pull_count: Int = 0,
+  pulling: Duration = 0s,
+  total: NewtonSeconds = 0,
+  efforts: EffortSum = EffortSum {},
+  over_sustained_limit: Duration = 0s,
+  over_peak_limit: Duration = 0s,
 }
 
-// `all_pulls` has to be in order of time.
-pub fn by_day(all_pulls: [Pull]) -> List<Day> {
-  all_pulls.chunks_by(pull => pull.date()).map(day_pulls => add_up(day_pulls))
-}
+// All the time between the day's pulls, even if the gauge was off.
+pub fn Day.resting(self) -> Duration { @last_end - @first_start - @pulling }
 
-fn add_up(day_pulls: [Pull]) -> Day {
-  hardest = day_pulls.min_by(pull => -Int(pull.highest.force)) else panic("a day has a pull")
-  pulling = day_pulls.sum(pull => pull.duration())
-  Day {
-    date: day_pulls[0].date(),
-    pull_count: day_pulls.size,
-    pulling,
-    resting: day_pulls[day_pulls.size - 1].end - day_pulls[0].start - pulling,
-    total: day_pulls.sum(pull => pull.total),
-    sustained: pulls.combined_effort(day_pulls)?.force,
-    highest: hardest.highest,
-    over_sustained_limit: day_pulls.sum(pull => pull.over_sustained_limit),
-    over_peak_limit: day_pulls.sum(pull => pull.over_peak_limit),
+pub type Workload { by_date: Map<time.Date, Day> }
+
+pub fn Workload.new() -> Workload { Workload { by_date: Map() } }
+
+// Pulls may be added in any order.
+pub fn Workload.add(edit self, more: [Pull]) {
+  for same_day in more.chunks_by(pull => pull.date()) {
+    first = same_day[0]
+    date = first.date()
+    blank = Day { date, first_start: first.start, last_end: first.end, highest: first.highest }
+    edit day = @by_date.get_or_insert(date, blank)
+    for pull in same_day { day.add(pull) }
   }
+}
+
+pub fn Workload.days(self) -> List<Day> {
+  var days = @by_date.values()
+  days.sort_by(day => day.date)
+  days
+}
+
+fn Day.add(edit self, pull: Pull) {
+  @first_start = min(@first_start, pull.start)
+  @last_end = max(@last_end, pull.end)
+  is_equal_and_earlier = pull.highest.force == @highest.force and pull.highest.at < @highest.at
+  if pull.highest.force > @highest.force or is_equal_and_earlier { @highest = pull.highest }
+  @pull_count += 1
+  @pulling += pull.duration()
+  @total += pull.total
+  @efforts.add(pull)
+  @over_sustained_limit += pull.over_sustained_limit
+  @over_peak_limit += pull.over_peak_limit
 }
