@@ -8,6 +8,7 @@ import ./mistake { Mistake }
 import ./notes { HaulNote, Trail, WaitingLog }
 import ./pulls { Pull }
 import ./scanner { Scanned, Scanner }
+import ./simple_hauls { SimpleReader }
 import ./workload { Day, Workload }
 
 pub data Diary {
@@ -56,9 +57,25 @@ type Written {
 fn read_written(folder: Path) -> Written {
   horse = parse_file(folder, "horse.txt", text => limits.parse(text))
   trails = parse_file(folder, "trails.csv", text => notes.parse_trails(text))
-  haul_notes = parse_file(folder, "hauls.csv", text => notes.parse_hauls(text, trails))
+  haul_notes = read_simple_hauls(folder, trails)
+    else parse_file(folder, "hauls.csv", text => notes.parse_hauls(text, trails))
   waiting = parse_file(folder, "waiting.csv", text => notes.parse_waiting(text, trails))
   Written { horse, trails, haul_notes, waiting }
+}
+
+// Returns none if anything is unusual or wrong. Reading the file whole then says what, if anything.
+fn read_simple_hauls(folder: Path, trails: [Trail]) -> List<HaulNote>? {
+  path: Path = "{folder}/hauls.csv"
+  {
+    // A pipe couldn't be read a second time.
+    if io.stat(path)?.kind is not some(:file) { return none }
+    file = io.open(path)
+    var reader = SimpleReader(trails)
+    file.fail_if_changed(() => file.each_line(line => reader.add(line)))
+    reader.finish()
+  } catch _ {
+    none
+  }
 }
 
 fn parse_file<T: Owned>(folder: Path, name: Str, parse: fn(Str) -> T fails Mistake) -> T {

@@ -1,6 +1,6 @@
 // Learns how hard each trail drags on each kind of ground, and predicts tomorrow's drag.
-import ./hauls { Haul, Route }
-import ./notes { Ground, Trail }
+import ./hauls { Haul }
+import ./notes { Ground, Route, Trail }
 
 pub type NewtonsPerTonne = Int where it >= 1
 
@@ -27,13 +27,13 @@ pub data Lesson {
 // `latest` has to be in order of time. `dropped` counts the hauls before those.
 pub fn learn(latest: [Haul], dropped: Map<Route, Int> = Map()) -> List<Lesson> {
   var lessons = List<Lesson>()
-  for (trail, ground), group in latest.group_by(haul => (haul.note.trail, haul.note.ground)) {
+  for route, group in latest.group_by(haul => haul.note.route.value) {
     recent = group.last_items(recent_hauls)
     drags = recent.map(haul => drag_of(haul))
     lessons.push(Lesson {
-      trail,
-      ground,
-      haul_count: group.size + (dropped.get((trail, ground)) else 0),
+      trail: route.trail,
+      ground: route.ground,
+      haul_count: group.size + (dropped.get(route) else 0),
       usual: drags.map(drag => drag.sustained).sorted()[drags.size / 2],
       hardest: hardest_of(drags),
       slowest: recent.map(haul => haul.pulling).max() else panic("a group has a haul"),

@@ -4,7 +4,7 @@ import ./samples { noted }
 // A haul of 200 kg, so its drag is five times its force.
 fn hauled(trail: Str, ground: Str, force: Int, starting_force: Int = 2000) -> Haul {
   Haul {
-    note: HaulNote { ..noted("08:00", "08:05"), trail, ground },
+    note: HaulNote { ..noted("08:00", "08:05"), route: Frozen.of(Route { trail, ground }) },
     jerks: [],
     pulling: 100ms * force,
     sustained_force: force,

@@ -1,7 +1,7 @@
 // Matches each noted haul with the pulls that the gauge recorded during it. It takes a recording at
 // a time, in any order, and keeps only the hauls that are recent enough to matter.
 import ./drag
-import ./notes { Ground, HaulNote }
+import ./notes { HaulNote, Route }
 import ./pulls { EffortSum, Pull }
 import ./scanner { Scanned }
 import ./snags
@@ -32,9 +32,6 @@ pub table Flaw | explanation: Str {
 }
 
 pub data Unused { line: Int, flaw: Flaw }
-
-// A trail's name, and the ground that it was hauled on.
-pub type Route = (Text, Ground)
 
 pub data Matches {
   hauls: List<Haul> = [],            // The latest, in order of time.
@@ -106,7 +103,7 @@ fn Matcher.settle(edit self, haul_notes: [HaulNote], index: Size, its_pulls: [Pu
   }
 
   @outcomes[index] = :measured
-  route = (haul.note.trail, haul.note.ground)
+  route = haul_notes[index].route.value
   edit kept = @latest.get_or_insert(route, [])
   kept.insert(kept.partition_point(other => other.note.from < haul.note.from), haul)
   if kept.size > kept_hauls {

@@ -80,7 +80,14 @@ fn any_notes(edit rng: random.Rng) -> List<HaulNote> {
   for line in 2..rng.below(80) {
     (trail, ground) =
       [("Ridge", "dry"), ("Ridge", "dry"), ("Ridge", "mud"), ("Brook", "mud")][rng.below(4)]
-    haul_notes.push(HaulNote { line, from, to: from + 1s, trail, ground, kilograms: 200 })
+    haul_notes.push(HaulNote {
+      line,
+      from,
+      to: from + 1s,
+      route: Frozen.of(Route { trail, ground }),
+      kilograms: 200,
+    })
+
     from += if rng.below(20) == 0 { 90s } else { 1s * (1 + rng.below(25)) }
   }
 

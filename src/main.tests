@@ -149,6 +149,25 @@ test "drag is learned from the noted hauls, and one that wasn't recorded is name
   })
 }
 
+test "hauls.csv means the same however it's written" with scenarios {
+  with_new_diary(() => {
+    record_two_days()
+    wanted = printed("diary")
+    text = scenarios.read_file("diary/hauls.csv") else panic("it has just been written")
+    write_file(
+      "diary/hauls.csv",
+      each(
+        text.replace("Ridge", "\"Ridge\""),
+        text.replace("date", "Date"),
+        "\u{feff}{text}\n".replace("\n", "\r\n"),
+      ),
+    )
+    expect printed("diary") == wanted
+    write_file("diary/hauls.csv", "{text}\r")
+    expect run_command("diary").exit_code == 1
+  })
+}
+
 test "a place where two hauls were jerked is a likely snag" with scenarios {
   with_new_diary(() => {
     expect printed_section("LIKELY SNAGS") == "None found."

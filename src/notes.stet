@@ -13,15 +13,11 @@ pub type Ground = Text
 // `ground` is what's expected tomorrow.
 pub data Trail { name: Text, length_m: TrailMeters, ground: Ground }
 
-// A load that was dragged down a trail. `trail` is spelled as the Trail's name is.
-pub data HaulNote {
-  line: Int,
-  from: Moment,
-  to: Moment,
-  trail: Text,
-  ground: Ground,
-  kilograms: Int,
-}
+// A trail on one kind of ground. `trail` is spelled as the Trail's name is.
+pub data Route { trail: Text, ground: Ground }
+
+// A load that was dragged down a trail. There are many more notes than routes, so they share them.
+pub data HaulNote { line: Int, from: Moment, to: Moment, route: Frozen<Route>, kilograms: Int }
 
 // A log that's still to be hauled.
 pub data WaitingLog { label: Text, trail: Text, kilograms: Kilograms }
@@ -67,23 +63,31 @@ pub fn parse_trails(text: Str) -> List<Trail> {
 // Each row is a log, and rows with the same times are one load. The result is in order of time.
 pub fn parse_hauls(text: Str, trails: [Trail]) -> List<HaulNote> {
   names = TrailNames.of(trails)
-  var logs = numbered_rows<HaulRow>(text).map(((line, row)) => note_for_log(line, row, names))
-  logs.sort_by(log => (log.from, log.to))
+  join_loads(numbered_rows<HaulRow>(text).map(((line, row)) => note_for_log(line, row, names)))
+}
 
-  var hauls = List<HaulNote>()
-  for log in logs {
-    if hauls.last() is some(last) and (log.from < last.to or log.from == last.from) {
+// Turns a note for each log into one for each load, in order of time.
+pub fn join_loads(take logs: List<HaulNote>) -> List<HaulNote> {
+  if not logs.is_sorted_by(log => (log.from, log.to)) { logs.sort_by(log => (log.from, log.to)) }
+
+  // The loads are gathered at the front of the same list.
+  var load_count: Size = 0
+  for index in 0..logs.size {
+    log = logs[index]
+    if logs.get(load_count - 1) is some(last) and (log.from < last.to or log.from == last.from) {
       if not is_same_load(log, last) {
         fail Mistake.on_line(log.line, "this overlaps a different haul, on line {last.line}")
       }
 
-      hauls[hauls.size - 1].kilograms += log.kilograms
+      logs[load_count - 1].kilograms += log.kilograms
     } else {
-      hauls.push(log)
+      logs.swap(load_count, index)
+      load_count += 1
     }
   }
 
-  hauls
+  logs.truncate(load_count)
+  logs
 }
 
 pub fn parse_waiting(text: Str, trails: [Trail]) -> List<WaitingLog> {
@@ -105,7 +109,7 @@ pub fn parse_waiting(text: Str, trails: [Trail]) -> List<WaitingLog> {
 }
 
 fn is_same_load(a: HaulNote, b: HaulNote) -> Bool {
-  a.from == b.from and a.to == b.to and a.trail == b.trail and a.ground == b.ground
+  a.from == b.from and a.to == b.to and a.route == b.route
 }
 
 fn note_for_log(line: Int, row: HaulRow, names: TrailNames) -> HaulNote {
@@ -116,8 +120,7 @@ fn note_for_log(line: Int, row: HaulRow, names: TrailNames) -> HaulNote {
     line,
     from,
     to,
-    trail: names.find(line, row.trail),
-    ground: unicode.name_key(row.ground),
+    route: names.route(line, row.trail, row.ground),
     kilograms: weigh(line, row.wood, row.length_m, row.diameter_cm),
   }
 }
@@ -137,15 +140,19 @@ fn weigh(line: Int, wood: Str, length: Meters, diameter: Centimeters) -> Kilogra
   timber.weight(density, length, diameter)
 }
 
-type TrailNames { by_key: Map<Text, Text> }
+pub type TrailNames { by_key: Map<Text, Text> }
 
-fn TrailNames.of(trails: [Trail]) -> TrailNames {
+pub fn TrailNames.of(trails: [Trail]) -> TrailNames {
   TrailNames { by_key: Map.of(trails, trail => (unicode.name_key(trail.name), trail.name)) }
 }
 
 fn TrailNames.find(self, line: Int, typed: Str) -> Text {
   @by_key.get(unicode.name_key(typed))
     else fail Mistake.on_line(line, "the trail {typed} isn't in trails.csv")
+}
+
+pub fn TrailNames.route(self, line: Int, trail: Str, ground: Str) -> Frozen<Route> {
+  Frozen.of(Route { trail: @find(line, trail), ground: unicode.name_key(ground) })
 }
 
 // A Romanian spreadsheet puts semicolons between cells, and writes 4,5 for 4.5.

@@ -27,7 +27,7 @@ test "logs with the same times are one load, wherever their rows are" {
     ,,,,,,,
     2027-01-06, 9:00, 9:04, pârâu, mud, fag, 3, 20
     """)
-  expect found.map(haul => "{haul.trail} {haul.ground} {haul.kilograms}")
+  expect found.map(haul => "{haul.route.trail} {haul.route.ground} {haul.kilograms}")
     == ["Ridge dry 241", "Pârâu mud 345"]
   expect (found[1].from, found[1].to)
     == (moment("2027-01-06 09:00:00"), moment("2027-01-06 09:04:00"))

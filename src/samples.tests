@@ -3,7 +3,7 @@ import time
 import ./force { Reading }
 import ./hauls { Matcher, Matches }
 import ./limits { Limits }
-import ./notes { HaulNote }
+import ./notes { HaulNote, Route }
 import ./reading_lines { BadReading }
 import ./pulls { Pull }
 import ./recording { Header, Stretch }
@@ -59,8 +59,7 @@ pub fn noted(from: Str, to: Str) -> HaulNote {
     line: 2,
     from: moment("2027-01-06 {from}:00"),
     to: moment("2027-01-06 {to}:00"),
-    trail: "Ridge",
-    ground: "dry",
+    route: Frozen.of(Route { trail: "Ridge", ground: "dry" }),
     kilograms: 200,
   }
 }

@@ -20,7 +20,7 @@ type Jerk { haul: Int, thousandths: Int, force: Int }
 
 // `all_hauls` has to be in order of time.
 pub fn likely_spots(trails: [Trail], all_hauls: [Haul]) -> List<Spot> {
-  by_trail = all_hauls.group_by(haul => haul.note.trail)
+  by_trail = all_hauls.group_by(haul => haul.note.route.trail)
   trails.flat_map(trail => {
     its_hauls = by_trail.get(trail.name) else return List<Spot>()
     spots_on(trail, its_hauls.last_items(recent_hauls))

@@ -2,9 +2,11 @@
 import math { pi }
 import unicode
 
+pub type AnyMeters = Decimal(2)
+
 // These ranges take in any real log. Their low ends catch a number that's in the wrong unit.
 pub type Density = Int where 100 <= it <= 2000  // In kg for a cubic meter.
-pub type Meters = Decimal(2) where 0 < it <= 100
+pub type Meters = AnyMeters where 0 < it <= 100
 pub type Centimeters = Int where 1 <= it <= 1000
 pub type Kilograms = Int where 1 <= it <= 20_000_000
 

@@ -1,0 +1,108 @@
+// Reads hauls.csv a line at a time, if it's written as the example is: the same header, commas or
+// semicolons, and no quotes. This is the one long CSV file. Whatever this accepts,
+// notes.parse_hauls reads in the same way, and it fails for anything else.
+import time
+import unicode
+import ./notes { HaulNote, Route, Trail, TrailNames }
+import ./timber { AnyMeters, Centimeters, Density, Meters }
+
+const header = "date,from,to,trail,ground,wood,length_m,diameter_cm"
+
+// In a name, these could change where a cell ends, or which separator a file is taken to have.
+const special = ascii_set_where(byte => byte < ' ' or byte is '"' | ',' | ';' | '|')
+
+pub data NotSimple {}
+
+pub type SimpleReader {
+  names: TrailNames,
+  line: Int = 0,
+  separator: u8 = ',',
+  routes: Map<List<u8>, Frozen<Route>> = Map(),  // These two are by the text that was typed.
+  densities: Map<List<u8>, Density> = Map(),
+  logs: List<HaulNote> = [],
+}
+
+pub fn SimpleReader.new(trails: [Trail]) -> SimpleReader {
+  SimpleReader { names: TrailNames.of(trails) }
+}
+
+// `text` has no line ending or byte-order mark.
+pub fn SimpleReader.add(edit self, text: [u8]) {
+  @line += 1
+  if @line == 1 {
+    if text.has(';') { @separator = ';' }
+    if text != header.bytes.replace(",", [@separator]) { fail NotSimple {} }
+    return
+  }
+
+  // Between semicolons, a blank line and decimal commas could sway the guess of the separator.
+  if text.is_empty() and @separator == ',' { return }
+  log = @parse_row(text) else fail NotSimple {}
+  @logs.push(log)
+}
+
+pub fn SimpleReader.finish(take self) -> List<HaulNote> {
+  if @line == 0 { fail NotSimple {} }
+  notes.join_loads(take @logs)
+}
+
+fn SimpleReader.parse_row(edit self, text: [u8]) -> HaulNote? {
+  // Each cell ends at the next of these.
+  var ends: [Size; 7] = [0; 7], start: Size = 0
+  for edit end in ends {
+    end = start + try text[start..].find(@separator)
+    start = end + 1
+  }
+
+  date = try time.Date.parse(text[..ends[0]])
+  from = date.at(try parse_clock(text[ends[0] + 1..ends[1]]))
+  to = date.at(try parse_clock(text[ends[1] + 1..ends[2]]))
+  if to < from { return none }
+  route = try @route_of(text[ends[2] + 1..ends[4]])
+  density = try @density_of(text[ends[4] + 1..ends[5]])
+  length = try parse_meters(text[ends[5] + 1..ends[6]], if @separator == ';' { ',' } else { '.' })
+  diameter = try Centimeters.of(try text[start..].parse_digits(10))
+  HaulNote { line: @line, from, to, route, kilograms: timber.weight(density, length, diameter) }
+}
+
+fn parse_clock(cell: [u8]) -> time.TimeOfDay? {
+  time.TimeOfDay.parse(cell) else time.TimeOfDay.parse(concat(["0", cell]))
+}
+
+fn parse_meters(cell: [u8], decimal_mark: u8) -> Meters? {
+  (whole, fraction) = cell.cut(decimal_mark)
+  hundredths = match fraction {
+    none => 0
+    some(digits) if digits.size == 1 => 10 * try digits.parse_digits(10)
+    some(digits) if digits.size == 2 => try digits.parse_digits(10)
+    some(_) => return none
+  }
+
+  centimeters = 100 * (try whole.parse_digits_max(10, 100)) + hundredths
+  Meters.of(AnyMeters.units(centimeters))
+}
+
+// `cells` is a trail, the separator and a ground.
+fn SimpleReader.route_of(edit self, cells: [u8]) -> Frozen<Route>? {
+  if @routes.get(cells) is some(known) { return known }
+  (trail, ground) = cells.cut(@separator)
+  route = @names.route(@line, try simple_name(trail), try simple_name(try ground)) catch _ {
+    return none
+  }
+
+  @routes[copy cells] = route
+  route
+}
+
+fn SimpleReader.density_of(edit self, cell: [u8]) -> Density? {
+  if @densities.get(cell) is some(known) { return known }
+  density = try timber.density_of(try simple_name(cell))
+  @densities[copy cell] = density
+  density
+}
+
+fn simple_name(cell: [u8]) -> Str? {
+  name = try cell.utf8()
+  if cell.find_in(special) is not none or unicode.name_key(name).is_empty() { return none }
+  name
+}
