@@ -65,11 +65,8 @@ fn read_written(folder: Path) -> Written {
 
 // Returns none if anything is unusual or wrong. Reading the file whole then says what, if anything.
 fn read_simple_hauls(folder: Path, trails: [Trail]) -> List<HaulNote>? {
-  path: Path = "{folder}/hauls.csv"
   {
-    // A pipe couldn't be read a second time.
-    if io.stat(path)?.kind is not some(:file) { return none }
-    file = io.open(path)
+    file = io.open("{folder}/hauls.csv")
     var reader = SimpleReader(trails)
     file.fail_if_changed(() => file.each_line(line => reader.add(line)))
     reader.finish()
@@ -122,16 +119,59 @@ fn refuse_overlaps(names: [Text], times: [(Moment, Moment)]) {
 }
 
 fn scan_file(folder: Path, name: Str, horse: Limits, only_day: time.Date?) -> Scanned {
-  var reader = io.reader("{folder}/readings/{name}")
-  scan(edit reader, horse, only_day) catch Mistake(found) { fail found.in_file("readings/{name}") }
+  var pieces = Pieces.open("{folder}/readings/{name}")
+  scan(edit pieces, horse, only_day) catch Mistake(found) { fail found.in_file("readings/{name}") }
 }
 
-fn scan(edit reader: io.Reader, horse: Limits, only_day: time.Date?) -> Scanned {
-  var gauge = Scanner(reader.read_until('\n') else [], horse, only_day)
-  loop {
-    // Doubling keeps a very long line from being searched over and over.
-    wanted = 2 * reader.buffered().size + 1
-    if reader.fill(wanted) < wanted { return gauge.finish(reader.buffered()) }
-    reader.skip(gauge.add(reader.buffered()))
+fn scan(edit pieces: Pieces, horse: Limits, only_day: time.Date?) -> Scanned {
+  while not pieces.is_last() and not pieces.text().has('\n') { pieces.read_more() }
+  (first_line, _) = pieces.text().cut('\n')
+  var gauge = Scanner(first_line, horse, only_day)
+  pieces.from = min(first_line.size + 1, pieces.to)
+  while not pieces.is_last() {
+    pieces.from += gauge.add(pieces.text())
+    pieces.read_more()
   }
+
+  gauge.finish(pieces.text())
+}
+
+// This is four times what an io.Reader takes at once, and still stays in a core's own cache.
+const piece_size = 1 << 18
+
+// A file that's being read, and the part of its text that hasn't been used yet.
+type Pieces {
+  file: io.File,
+  size: Size,  // This is as it was when it was opened, since the gauge may still be adding to it.
+  offset: Size = 0,
+  buffer: List<u8> = [],
+  from: Size = 0,
+  to: Size = 0,
+}
+
+fn Pieces.open(path: Path) -> Pieces {
+  file = io.open(path)
+  stat = file.stat()
+  if stat.kind is :folder { fail file.error(:is_folder) }
+  Pieces { file, size: stat.size }
+}
+
+fn Pieces.is_last(self) -> Bool { @offset == @size }
+
+fn Pieces.text(self) -> [u8] { @buffer[@from..@to] }
+
+fn Pieces.read_more(edit self) {
+  unused = @to - @from
+  @buffer.copy_items(@from, 0, unused)
+
+  // Doubling keeps a very long line from being searched over and over.
+  wanted = min(max(piece_size, unused), @size - @offset)
+
+  // The spare room saves growing it again for a few unused lines.
+  if unused + wanted > @buffer.size { @buffer.grow_to(unused + wanted + 1024, 0) }
+  got = @file.read_at(@offset, edit @buffer[unused..unused + wanted])
+  if got < wanted { fail @file.error(:busy) }  // The file has become shorter.
+
+  (@from, @to) = (0, unused + got)
+  @offset += got
 }

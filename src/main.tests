@@ -107,6 +107,17 @@ test "a failure names its file, and prints no report" with scenarios {
   })
 }
 
+test "a line may be longer than a piece of its file, and a recording may be empty" with scenarios {
+  with_new_diary(() => {
+    spaces = " ".repeat(300_000)
+    write_file("diary/readings/a", "2027-01-06 08:00 1 Hz{spaces}\n900\n{spaces}{spaces}700\n800")
+    write_file("diary/readings/b", "2027-01-07 08:00 1 Hz{each("", "\n")}")
+    expect printed("diary --pulls 2027-01-06").contains("08:00:00       3s   2400.000")
+    write_file("diary/readings/b", "")
+    expect run_command("diary").stderr.starts_with("horse-diary: readings/b: line 1: expected")
+  })
+}
+
 test "--pulls lists one day's pulls, and the rest after each" with scenarios {
   with_new_diary(() => {
     record_two_days()

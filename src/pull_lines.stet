@@ -3,7 +3,7 @@
 import masks
 import ./force { Reading }
 import ./reading_lines { Decoded, is_decoding_of }
-import ./rows { line_start, numbers_in, row_at }
+import ./rows { line_start, numbers_in, prefetch_after, row_at }
 
 // Each half of a row answers for the newlines in `half` bytes, and sees the four bytes before them.
 const lead = 4
@@ -27,6 +27,7 @@ simd fn decode_in_rows(text: [u8], start: Size, edit out: [Reading]) -> Decoded 
   var at = start - lead, count: Size = 0
   (last_at, last_count) = (text.size - 64, out.size - 16)
   while at <= last_at and count <= last_count {
+    prefetch_after(text, at)
     row = row_at(text, at)
     newlines = masks.bitmask_x64(k => row[k] == '\n')
     (left, right) = (newlines & ((1 << half_span) - 1), newlines >> half)

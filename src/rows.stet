@@ -10,6 +10,9 @@ pub inline fn row_at(text: [u8], at: Size) -> Row {
   row
 }
 
+// Rows are read in order, but the text is in a cache that's some way off.
+pub inline fn prefetch_after(text: [u8], at: Size) { text.prefetch(at + 768) }
+
 // Reads each four bytes as a number. They're the values of its digits, with the last digit first.
 pub inline fn numbers_in(digits: Row) -> [i32; 16] {
   var pairs = [i16(0); 32], numbers = [i32(0); 16]

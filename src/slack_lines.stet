@@ -2,7 +2,7 @@
 // doesn't work out their values, which don't matter while the traces are slack.
 import arrays
 import masks
-import ./rows { Row, line_start, row_at, runs_of_five }
+import ./rows { Row, line_start, prefetch_after, row_at, runs_of_five }
 
 // A row answers for `stride` bytes. Rows overlap by four, so any five digits are together in one.
 const lead = 3
@@ -75,6 +75,7 @@ inline fn skim_while(text: [u8], edit done: Progress, allows_cr: Bool, too_high:
     var faults = [u8(0); 64], sums = [u8(0); 64], at = done.at - lead
     stop = min(at + group_size * stride, text.size - 63)
     while at < stop {
+      prefetch_after(text, at)
       (row, before) = (row_at(text, at), row_at(text, at - 1))
       if too_high(row) != 0 { break }
       for k in 0..64 {

@@ -29,6 +29,15 @@ sed -n '/^TOO HEAVY/,$p' out > heavy
 expect_text heavy P4
 expect_text heavy C4
 
+# A recording can't be a named pipe or a folder.
+mkfifo diary/readings/pipe
+expect_exit 2 "$PROGRAM" diary
+expect_text err "it's a pipe"
+rm diary/readings/pipe
+mkdir diary/readings/folder
+expect_exit 2 "$PROGRAM" diary
+expect_text err "it's a folder"
+
 expect_exit 2 "$PROGRAM" missing
 expect_text err 'no such file or folder'
 
