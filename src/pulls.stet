@@ -87,7 +87,7 @@ fn thresholds_of(limits: Limits) -> Thresholds {
   }
 }
 
-fn measure(stretch: Stretch, span: Span, thresholds: Thresholds) -> Pull {
+simd fn measure(stretch: Stretch, span: Span, thresholds: Thresholds) -> Pull {
   // However long the horse leans in, the starting peak is never below the pull's mean taut force,
   // or any reading in its first 3 s.
   spec pulled = stretch.readings[span.start..span.end]
@@ -116,15 +116,24 @@ fn measure(stretch: Stretch, span: Span, thresholds: Thresholds) -> Pull {
     }
   }
 
+  starting_peak = highest_in(stretch, start)
+  var highest = starting_peak, jerks = List<Spike>()
+  if sustained is some(effort) {
+    later_peak = highest_in(stretch, body)
+    if later_peak.force > highest.force { highest = later_peak }
+    jerk_level = (effort.force * jerk_percent).ceil_div(100)
+    if later_peak.force >= jerk_level { jerks = jerks_in(stretch, body, Reading(jerk_level)) }
+  }
+
   margin = min(stretch.skipped + span.start, stretch.readings.size - span.end)
   Pull {
     start: stretch.time_at(span.start),
     end: stretch.time_at(span.end),
     total: NewtonSeconds(in_pull.taut_total).div(stretch.header.rate, :half_up),
-    starting_peak: highest_in(stretch, start),
-    highest: highest_in(stretch, span),
+    starting_peak,
+    highest,
     sustained,
-    jerks: if sustained is some(effort) { jerks_in(stretch, body, effort) } else { [] },
+    jerks,
     over_sustained_limit: stretch.header.duration_of(in_pull.over_sustained),
     over_peak_limit: stretch.header.duration_of(in_pull.over_peak),
     is_cut_off: margin < shortest_rest(stretch.header.rate),
@@ -140,9 +149,7 @@ fn start_size(readings: [Reading], in_pull: Tally, rate: Rate) -> Size {
   min(leaning + break_loose_s * rate, readings.size)
 }
 
-fn jerks_in(stretch: Stretch, body: Span, effort: Effort) -> List<Spike> {
-  // No reading can reach a level that's beyond the gauge's range.
-  level = Reading.of((effort.force * jerk_percent).ceil_div(100)) else return []
+fn jerks_in(stretch: Stretch, body: Span, level: Reading) -> List<Spike> {
   one_second = stretch.header.rate
   spans = scans.find_spans(stretch.readings[body.start..body.end], level, one_second)
   spans.map(span => {

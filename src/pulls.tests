@@ -90,6 +90,7 @@ test "a pull's start, and what follows it, match a plain calculation" (steps: Li
     span = spans[index]
     split = plain_end_of_start(stretch, span)
     expect pull.starting_peak == plain_spike(stretch, span.start, split)
+    expect pull.highest == plain_spike(stretch, span.start, span.end)
 
     body = readings[split..span.end]
     taut = body.filter(n => n >= 200)

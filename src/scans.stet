@@ -10,7 +10,7 @@ const tally_block = 1 << 15
 // The search for a peak's position reads one block of this size a second time.
 const peak_block = 512
 
-pub simd fn tally(readings: [Reading], thresholds: Thresholds) -> Tally {
+pub inline fn tally(readings: [Reading], thresholds: Thresholds) -> Tally {
   claim same as plain.tally
   claim is_tally_of(result, readings, thresholds)
 
@@ -74,7 +74,7 @@ pub simd fn find_peak(readings: [Reading]) -> Peak {
 }
 
 // Finds the first reading that's `level` or more.
-pub simd fn find_at_least(readings: [Reading], level: Reading) -> Size? {
+pub inline fn find_at_least(readings: [Reading], level: Reading) -> Size? {
   claim result == readings.find_where(reading => reading >= level)
 
   for at in 0..readings.size by 64 {
@@ -91,34 +91,32 @@ pub simd fn find_spans(readings: [Reading], level: Reading, min_gap: Size) -> Li
   require min_gap >= 1
   tested claim same as plain.find_spans
 
-  var spans = List<Span>()
-  for at in 0..readings.size by 64 {
-    reached = mask_at_least(readings, at, level)
-    if reached == 0 { continue }
-
-    // A gap this long can't fit inside a mask, so only the mask's outermost bits matter.
-    if min_gap >= 63 {
-      add_run(edit spans, at + reached.trailing_zeros(), at + reached.bit_width(), min_gap)
-      continue
+  var spans = List<Span>(), at: Size = 0
+  while find_at_least(readings[at..], level) is some(offset) {
+    // A span reaches as far as it can at each step, so most of a long one is never looked at.
+    start = at + offset
+    var end = start + 1
+    while find_last_at_least(readings[end..].first_items(min_gap), level) is some(last) {
+      end += last + 1
     }
 
-    var firsts = reached & ~(reached <<% 1), lasts = reached & ~(reached >> 1)
-    while firsts != 0 {
-      add_run(edit spans, at + firsts.trailing_zeros(), at + lasts.trailing_zeros() + 1, min_gap)
-      firsts = masks.clear_first_set_bit(firsts)
-      lasts = masks.clear_first_set_bit(lasts)
-    }
+    spans.push(Span { start, end })
+    at = end
   }
 
   spans
 }
 
-inline fn add_run(edit spans: List<Span>, start: Size, end: Size, min_gap: Size) {
-  if spans.last() is some(last) and start - last.end < min_gap {
-    spans[spans.size - 1].end = end
-  } else {
-    spans.push(Span { start, end })
+inline fn find_last_at_least(readings: [Reading], level: Reading) -> Size? {
+  var end = readings.size
+  if end > 0 and readings[end - 1] >= level { return end - 1 }
+  while end >= 64 {
+    end -= 64
+    reached = mask_at_least(readings, end, level)
+    if reached != 0 { return end + reached.bit_width() - 1 }
   }
+
+  readings[..end].find_last_where(reading => reading >= level)
 }
 
 // Bit k is set if there's a reading at `at + k`, and it's `level` or more.
