@@ -1,14 +1,11 @@
-// Decodes lines that have just three or four digits, as nearly all of a pull's do. Half a row of
-// them can only be laid out in 520 ways, so a table says where their digits are.
+// Decodes lines that have just three or four digits, as nearly all of a pull's do.
 import masks
 import ./force { Reading }
 import ./reading_lines { Decoded, is_decoding_of }
 import ./rows { line_start, numbers_in, prefetch_after, row_at }
 
-// Each half of a row answers for the newlines in `half` bytes, and sees the four bytes before them.
-const lead = 4
-const half = 30
-const half_span = lead + half
+// Lines of both lengths are slower, so a run of one length is sought again after this many bytes.
+const mixed_run = 2048
 
 // Decodes lines from `start`, until it comes near one of another kind, or the end of `text` or
 // `out`.
@@ -17,14 +14,65 @@ pub fn decode(text: [u8], start: Size, edit out: [Reading]) -> Decoded {
   require start == 0 or text[start - 1] == '\n'
   tested claim is_decoding_of(text[start..result.end], result, out)
 
-  if start < lead { return Decoded { end: start, lines: 0, count: 0 } }
-  decode_in_rows(text, start, edit out)
+  var done = Decoded { end: start, lines: 0, count: 0 }
+  while done.end >= lead and done.end + 64 <= text.size {
+    done = if text[done.end + 3] == '\n' {
+      decode_even<3>(text, done, edit out)
+    } else {
+      decode_even<4>(text, done, edit out)
+    }
+
+    further = decode_mixed(text.first_items(done.end + mixed_run), done, edit out)
+    if further.end == done.end { break }
+    done = further
+  }
+
+  done
 }
 
-simd fn decode_in_rows(text: [u8], start: Size, edit out: [Reading]) -> Decoded {
-  require start >= lead
+// Goes on from `from`, while each line in a row has exactly `digit_count` digits.
+simd fn decode_even<digit_count>(text: [u8], from: Decoded, edit out: [Reading]) -> Decoded {
+  line_size = digit_count + 1
+  line_count = 64 / line_size
+  var lowest = [u8(0); 64], range = [u8(255); 64]
+  for k in 0..line_count * line_size {
+    (lowest[k], range[k]) = if k % line_size == digit_count { ('\n', 0) } else { ('0', 9) }
+  }
 
-  var at = start - lead, count: Size = 0
+  var at = from.end, count = from.count
+  (last_at, last_count) = (text.size - 64, out.size - 16)
+  while at <= last_at and count <= last_count {
+    prefetch_after(text, at)
+    var digits = row_at(text, at), ordered = [u8(0); 64]
+    for k in 0..64 { digits[k] = digits[k] -% lowest[k] }
+    if masks.bitmask_x64(k => digits[k] > range[k]) != 0 { break }
+
+    // A line's newline is now a zero, which can serve as its fourth digit.
+    for k in 0..64 {
+      line = min(k / 4, line_count - 1)
+      ordered[k] = digits[line * line_size + (digit_count - 1 - k % 4).floor_mod(line_size)]
+    }
+
+    numbers = numbers_in(ordered)
+    for k in 0..16 { out[count + k] = i16.wrap(numbers[k]) }
+    count += line_count
+    at += line_count * line_size
+  }
+
+  Decoded { end: at, lines: count, count }
+}
+
+// Each half of a row answers for the newlines in `half` bytes, and sees the four bytes before them.
+const lead = 4
+const half = 30
+const half_span = lead + half
+
+// Half a row of these lines can only be laid out in 520 ways, so a table says where their digits
+// are.
+simd fn decode_mixed(text: [u8], from: Decoded, edit out: [Reading]) -> Decoded {
+  require from.end >= lead
+
+  var at = from.end - lead, count = from.count
   (last_at, last_count) = (text.size - 64, out.size - 16)
   while at <= last_at and count <= last_count {
     prefetch_after(text, at)

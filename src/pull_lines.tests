@@ -14,9 +14,12 @@ test "each layout has a slot of its own" {
 
 test "every number of three or four digits is decoded here, in any order" {
   var numbers = List.filled_by(9900, index => i16(100 + index))
-  for _ in 0..9 { numbers.extend(copy numbers[..900]) }
-  var rng = random.new(1)
-  rng.shuffle(edit numbers)
+  if each(false, true) {
+    for _ in 0..9 { numbers.extend(copy numbers[..900]) }
+    var rng = random.new(1)
+    rng.shuffle(edit numbers)
+  }
+
   found = decoded(numbers.map(number => "{number}\n").join(""))
   expect found.size > numbers.size - 16 and numbers.starts_with(found)
 }
@@ -26,4 +29,5 @@ test "it stops before any other line, wherever that falls in a row" {
   (long, short) = (each(0..4), each(0..30))
   before = "{"1000\n".repeat(long)}{"100\n".repeat(short)}"
   expect decoded("{before}{line}\n{"100\n".repeat(20)}").size <= long + short
+  expect decoded("{"1000\n".repeat(short)}{line}\n{"1000\n".repeat(20)}").size <= short
 }
