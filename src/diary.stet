@@ -20,7 +20,7 @@ pub data Diary {
 }
 
 pub fn load(folder: Path) -> Diary {
-  Written { horse, trails, haul_notes, waiting } = read_written(folder)
+  Written { horse, trails, haul_notes, waiting } = read_written(folder, keeps_hauls: true)
   (worked, matcher) = fold_recordings(
     folder,
     horse,
@@ -37,7 +37,7 @@ pub fn load(folder: Path) -> Diary {
 
 // The pulls that start on one day, in order of time. It checks the whole diary, as `load` does.
 pub fn load_pulls(folder: Path, day: time.Date) -> List<Pull> {
-  horse = read_written(folder).horse
+  horse = read_written(folder, keeps_hauls: false).horse
   var found = fold_recordings(folder, horse, day, List<Pull>(), (edit so_far, take recorded) => {
     so_far.append(take recorded.pulls)
   })
@@ -54,24 +54,30 @@ type Written {
   waiting: List<WaitingLog>,
 }
 
-fn read_written(folder: Path) -> Written {
+// Without `keeps_hauls`, they're all checked, but some may be left out.
+fn read_written(folder: Path, keeps_hauls: Bool) -> Written {
   horse = parse_file(folder, "horse.txt", text => limits.parse(text))
   trails = parse_file(folder, "trails.csv", text => notes.parse_trails(text))
-  haul_notes = read_simple_hauls(folder, trails)
+  haul_notes = read_simple_hauls(folder, trails, keeps_hauls)
     else parse_file(folder, "hauls.csv", text => notes.parse_hauls(text, trails))
   waiting = parse_file(folder, "waiting.csv", text => notes.parse_waiting(text, trails))
   Written { horse, trails, haul_notes, waiting }
 }
 
 // Returns none if anything is unusual or wrong. Reading the file whole then says what, if anything.
-fn read_simple_hauls(folder: Path, trails: [Trail]) -> List<HaulNote>? {
+fn read_simple_hauls(folder: Path, trails: [Trail], keeps_all: Bool) -> List<HaulNote>? {
   {
     file = io.open("{folder}/hauls.csv")
     var reader = SimpleReader(trails)
-    file.fail_if_changed(() => file.each_line(line => reader.add(line)))
+    if keeps_all { reader.reserve_for(file.size()) }
+    file.fail_if_changed(() => file.each_line(line => {
+      reader.add(line)
+      if not keeps_all { reader.forget_earlier_rows() }
+    }))
+
     reader.finish()
   } catch _ {
-    none
+    if keeps_all { none } else { read_simple_hauls(folder, trails, true) }
   }
 }
 

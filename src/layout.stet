@@ -31,14 +31,17 @@ pub fn overload(duration: Duration) -> Text {
 }
 
 // The first `text_columns` are aligned left, and the numbers after them are aligned right.
-pub fn columns(headings: List<Text>, rows: [List<Text>], text_columns: Int = 1) -> List<Text> {
+pub fn columns(
+  take headings: List<Text>,
+  take rows: List<List<Text>>,
+  text_columns: Int = 1,
+) -> List<Text> {
   alignments = List.filled_by(headings.size, column => {
     if column < text_columns { unicode.Align.left } else { unicode.Align.right }
   })
 
-  var all_rows: List<List<Text>> = [headings]
-  all_rows.extend(rows)
-  unicode.format_table(all_rows, alignments).lines().map(line => Text(line))
+  rows.insert(0, headings)
+  unicode.format_table(rows, alignments).lines().map(line => Text(line))
 }
 
 // The lines may hold names from the owner's notes.

@@ -147,6 +147,18 @@ test "--pulls refuses a mistake in another day's recording" with scenarios {
   })
 }
 
+test "--pulls refuses the same hauls.csv files as the report does" (rows: List<(u8, u8)>)
+    with scenarios {
+  with_new_diary(() => {
+    var times =
+      rows.first_items(5).map(((from, minutes)) => (10 + from % 12, 10 + from % 12 + minutes % 4))
+    if sim.one_of([true, false]) { times.sort() }
+    lines = times.map(((from, to)) => "2027-01-06,08:{from},08:{to},Ridge,dry,fir,4,30\n")
+    write_file("diary/hauls.csv", "{hauls_header}\n{lines.join("")}")
+    expect run_command("diary --pulls 2027-01-06").stderr == run_command("diary").stderr
+  })
+}
+
 test "drag is learned from the noted hauls, and one that wasn't recorded is named" with scenarios {
   with_new_diary(() => {
     title = "TRAIL DRAG (N per tonne, in the last 5 hauls)"

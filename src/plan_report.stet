@@ -76,7 +76,7 @@ fn too_heavy_section(tomorrow: Plan, horse: Limits) -> Text {
 
 fn log_row(log: WaitingLog) -> List<Text> { [log.trail, log.label, "{log.kilograms}"] }
 
-fn log_section(title: Str, headings: List<Text>, rows: [List<Text>]) -> Text {
+fn log_section(title: Str, take headings: List<Text>, take rows: List<List<Text>>) -> Text {
   if rows.is_empty() { return section(title, ["None."]) }
   section(title, columns(headings, rows, text_columns: 2))
 }

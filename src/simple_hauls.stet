@@ -26,6 +26,20 @@ pub fn SimpleReader.new(trails: [Trail]) -> SimpleReader {
   SimpleReader { names: TrailNames.of(trails) }
 }
 
+// Makes room for all the rows that a file could hold. Room that isn't used takes no memory.
+pub fn SimpleReader.reserve_for(edit self, file_size: Size) {
+  @logs.reserve(file_size / "2027-01-06,8:00,8:05,a,b,fir,4,9".size)
+}
+
+// For a file that's only being checked. It fails unless the rows come in order of time, since a row
+// then only has to be compared with the one before it.
+pub fn SimpleReader.forget_earlier_rows(edit self) {
+  [earlier, later] = @logs else return
+  if later.from < earlier.from { fail NotSimple {} }
+  @logs = notes.join_loads(replace(edit @logs, []))
+  @logs.remove_range(0, @logs.size - 1)
+}
+
 // `text` has no line ending or byte-order mark.
 pub fn SimpleReader.add(edit self, text: [u8]) {
   @line += 1
