@@ -10,6 +10,13 @@ pub inline fn row_at(text: [u8], at: Size) -> Row {
   row
 }
 
+// A table with an entry for each lane, or for each byte below 64.
+pub fn row_of(entry: fn(u8) -> u8) -> Row {
+  var row = [u8(0); 64]
+  for k in 0..64 { row[k] = entry(u8(k)) }
+  row
+}
+
 // Rows are read in order, but the text is in a cache that's some way off.
 pub inline fn prefetch_after(text: [u8], at: Size) { text.prefetch(at + 768) }
 

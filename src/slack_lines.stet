@@ -1,8 +1,7 @@
 // Passes over lines whose readings are plainly below some level. It checks and counts them, but
 // doesn't work out their values, which don't matter while the traces are slack.
-import arrays
 import masks
-import ./rows { Row, line_start, prefetch_after, row_at, runs_of_five }
+import ./rows { Row, line_start, prefetch_after, row_at, row_of, runs_of_five }
 
 // A row answers for `stride` bytes. Rows overlap by four, so any five digits are together in one.
 const lead = 3
@@ -101,12 +100,12 @@ inline fn skim_while(text: [u8], edit done: Progress, allows_cr: Bool, too_high:
   }
 }
 
-const counted_lanes: Row = arrays.filled_by(k => if lead <= k < lead + stride { 0x0f } else { 0 })
+const counted_lanes = row_of(k => if lead <= k < lead + stride { 0x0f } else { 0 })
 
 // A byte's rule has the bits that the kind of the byte before it mustn't have, and a 1 if it's a
 // newline. With no CRs, a byte's kind is just itself with 0x10 flipped: a digit has 0x20, a newline
 // has 0x10, a minus has both, and a byte beyond the table has 0x40 or 0x80.
-const rules: Row = arrays.filled_by(byte => rule_for(u8(byte)))
+const rules = row_of(byte => rule_for(byte))
 
 table rule_for(byte: u8) -> u8 {
   '0'..='9' => 0xc0
@@ -115,8 +114,9 @@ table rule_for(byte: u8) -> u8 {
   else      => 0xf0
 }
 
-const rules_with_cr: Row = arrays.filled_by(byte => rule_with_cr_for(u8(byte)))
-const kinds: Row = arrays.filled_by(byte => kind_of(u8(byte)))
+// With CRs, the kinds need a table of their own.
+const rules_with_cr = row_of(byte => rule_with_cr_for(byte))
+const kinds = row_of(byte => kind_of(byte))
 
 table rule_with_cr_for(byte: u8) -> u8 {
   '0'..='9' => 0x80
