@@ -32,6 +32,14 @@ test "a snag counts as the start of a pull that was lighter than its mean until 
   expect pull.jerks.is_empty()
 }
 
+test "a force of just 175% of the sustained effort is a jerk" {
+  // The spike and the dip after it leave a sustained effort of 1000 N.
+  force = each(1749, 1750)
+  pull = recorded_pulls(eight, [(3, 2000), (9, 1000), (1, force), (1, 2000 - force), (9, 1000)])[0]
+  expect pull.sustained?.force == 1000
+  expect pull.jerks.size == if force == 1750 { 1 } else { 0 }
+}
+
 test "a moment of slack neither ends a pull nor makes it look easier" {
   found = recorded_pulls(eight, [(10, 1000), (2, 0), (10, 1000), (3, 199), (1, 200)])
   expect found.map(pull => pull.duration()) == [22s, 1s]
