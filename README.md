@@ -81,9 +81,14 @@ These are proved of every pull, given where it begins and ends:
 - However long the horse leans in, the starting peak is never below the pull's mean taut force, or any
   reading in its first 3 s.
 - The SIMD scans give exactly the totals and peak positions of the plain versions in src/plain.stet.
+  Choosing the higher of the start's peak and the later one as the pull's peak is only tested.
 
 These are only tested:
-- The SIMD scan that finds pulls and jerks matches its plain version, and so does the SIMD decoder.
+- The SIMD scan that finds pulls and jerks matches its plain version, and so do the SIMD decoders.
+- Slack lines are checked and counted without being decoded, and are measured as zeros. That gives the
+  same pulls, and the same first bad line, as decoding the whole file does.
+- Taking a recording at a time, in any order, gives the same days, drag and snags as all pulls at once.
+- The quick reader of hauls.csv agrees with the general one on any file that it accepts.
 - Exactly where a start ends, and turning totals and positions into N·s and times. The built program
   is also compared with a separate plain calculation, on 36 million readings.
 - Every reading above a limit is counted once.
@@ -97,5 +102,16 @@ as time above your limits.
 
 ## Speed
 
-On four cores of an AMD EPYC, ten hours at 1,000 Hz in one file take 0.08 s and 77 MB. A season of
-200 eight-hour days at 80 Hz, which is 460 million readings, takes 0.25 s and under 35 MB.
+These times are for four cores of a Xeon with AVX-512, with the files already in memory.
+
+| Diary | Time | Memory |
+|-|-|-|
+| 1,000 eight-hour days at 100 Hz (8 GB), with 30,000 hauls and 2,000 waiting logs | 0.5 s | 8 MB |
+| One day's `--pulls` from that diary | 0.4 s | 5 MB |
+| Ten hours at 1,000 Hz, in one file | 0.08 s | 4 MB |
+
+Just reading the 8 GB takes 0.3 s, and `--pulls` still checks every line of it. With only AVX2, the
+first two take 0.9 s and 0.8 s. test/many_days.py can make a diary like that one.
+
+Readings are quickest with nothing but a number on each line. CR LF takes twice as long, and spaces or
+blank lines over twenty times as long. A pull is held in memory until it ends, at two bytes a reading.

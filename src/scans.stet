@@ -10,6 +10,7 @@ const tally_block = 1 << 15
 // The search for a peak's position reads one block of this size a second time.
 const peak_block = 512
 
+// This is inline so that it's built for the widest vectors that its `simd` caller uses.
 pub inline fn tally(readings: [Reading], thresholds: Thresholds) -> Tally {
   claim same as plain.tally
   claim is_tally_of(result, readings, thresholds)
