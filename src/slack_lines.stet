@@ -19,7 +19,7 @@ pub fn skim(text: [u8], start: Size, level: Int) -> Skimmed {
   require start <= text.size, level >= 1
   require start == 0 or text[start - 1] == '\n'
   tested claim start <= result.end <= text.size
-  tested claim result.end == start or text[result.end - 1] == '\n'
+  claim result.end == start or text[result.end - 1] == '\n'
   tested claim are_all_below(text[start..result.end], result.lines, level)
 
   if start <= lead { return Skimmed { end: start, lines: 0 } }
