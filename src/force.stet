@@ -6,6 +6,32 @@ pub type Reading = i16
 // The readings from `start` up to, but not including, `end`.
 pub data Span { start: Size, end: Size }
 
+// The stretches in `from..to` that begin and end at `level` or more. A dip below it only ends a
+// stretch if it lasts for at least `min_gap` readings.
+pub spec fn spans_in(
+  readings: [Reading],
+  from: Size,
+  to: Size,
+  level: Int,
+  min_gap: Int,
+) -> List<Span> {
+  require to <= readings.size
+  decreases to
+  claim every span in result { from <= span.start < span.end <= to }
+  claim every span in result {
+    readings[span.start] >= level and readings[span.end - 1] >= level
+  }
+
+  if to <= from { return [] }
+  earlier = spans_in(readings, from, to - 1, level, min_gap)
+  if readings[to - 1] < level { return earlier }
+  if earlier.last() is some(last) and to - 1 - last.end < min_gap {
+    return earlier[..earlier.size - 1] + [Span { start: last.start, end: to }]
+  }
+
+  earlier + [Span { start: to - 1, end: to }]
+}
+
 pub data Peak { at: Size, force: Reading }
 
 // A peak is the highest reading, and the first of any equal ones.

@@ -1,6 +1,6 @@
 // The plain versions of the scans in scans.stet, which take one reading at a time. They say what
 // the right answers are, and the program never runs them. Keep them free of the fast code.
-import ./force { Peak, Reading, Span, Tally, Thresholds, is_peak_of, is_tally_of }
+import ./force { Peak, Reading, Span, Tally, Thresholds, is_peak_of, is_tally_of, spans_in }
 
 pub fn tally(readings: [Reading], thresholds: Thresholds) -> Tally {
   claim is_tally_of(result, readings, thresholds)
@@ -33,9 +33,12 @@ pub fn find_peak(readings: [Reading]) -> Peak {
 
 pub fn find_spans(readings: [Reading], level: Reading, min_gap: Size) -> List<Span> {
   require min_gap >= 1
+  claim result == spans_in(readings, 0, readings.size, level, min_gap)
 
   var spans = List<Span>()
   for at, reading in readings {
+    invariant spans == spans_in(readings, 0, at, level, min_gap)
+
     if reading < level { continue }
     if spans.last() is some(last) and at - last.end < min_gap {
       spans[spans.size - 1].end = at + 1

@@ -1,8 +1,9 @@
 // Vector scans over readings. All the arithmetic is on integers, so the order in which the lanes
 // are added up can't change an answer.
 import masks
-import ./force { Peak, Reading, Span, Tally, Thresholds, is_peak_of, is_tally_of }
+import ./force { Peak, Reading, Span, Tally, Thresholds, is_peak_of, is_tally_of, spans_in }
 import ./plain
+import ./proofs/spans { slack_adds_no_span, span_reaches }
 
 // Over this many readings, a count fits a 16-bit lane and a sum fits a 32-bit one.
 const tally_block = 1 << 15
@@ -90,14 +91,29 @@ pub inline fn find_at_least(readings: [Reading], level: Reading) -> Size? {
 // it lasts for at least `min_gap` readings.
 pub simd fn find_spans(readings: [Reading], level: Reading, min_gap: Size) -> List<Span> {
   require min_gap >= 1
-  tested claim same as plain.find_spans
+  claim same as plain.find_spans
+  claim result == spans_in(readings, 0, readings.size, level, min_gap)
 
   var spans = List<Span>(), at: Size = 0
   while find_at_least(readings[at..], level) is some(offset) {
+    invariant at <= readings.size and spans == spans_in(readings, 0, at, level, min_gap)
+    invariant spans.size <= at
+    invariant if spans.last() is some(last) {
+      every i in at..min(last.end + min_gap, readings.size) { readings[i] < level }
+    }
+
+    decreases readings.size - at
+
     // A span reaches as far as it can at each step, so most of a long one is never looked at.
     start = at + offset
     var end = start + 1
+    proof slack_adds_no_span(readings, 0, at, start, level, min_gap)
     while find_last_at_least(readings[end..].first_items(min_gap), level) is some(last) {
+      invariant start < end <= readings.size
+      invariant spans_in(readings, 0, end, level, min_gap) == spans + [Span { start, end }]
+      decreases readings.size - end
+
+      proof span_reaches(readings, spans, Span { start, end }, end + last + 1, level, min_gap)
       end += last + 1
     }
 
@@ -105,13 +121,21 @@ pub simd fn find_spans(readings: [Reading], level: Reading, min_gap: Size) -> Li
     at = end
   }
 
+  proof slack_adds_no_span(readings, 0, at, readings.size, level, min_gap)
   spans
 }
 
 inline fn find_last_at_least(readings: [Reading], level: Reading) -> Size? {
+  claim if result is some(last) { last < readings.size and readings[last] >= level }
+  claim if result is none {
+    every reading in readings { reading < level }
+  }
+
   var end = readings.size
   if end > 0 and readings[end - 1] >= level { return end - 1 }
   while end >= 64 {
+    invariant every i in end..readings.size { readings[i] < level }
+
     end -= 64
     reached = mask_at_least(readings, end, level)
     if reached != 0 { return end + reached.bit_width() - 1 }
