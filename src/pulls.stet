@@ -1,7 +1,11 @@
 // Divides a recording into pulls, and measures each of them. The time between pulls is rest.
 import time
-import ./force { Peak, Reading, Span, Tally, Thresholds }
+import ./figures { are_jerks_of, are_spikes_of, is_effort_of, is_measure_of, is_spike_of }
+import ./force { Peak, Reading, Span, Tally, Thresholds, is_peak_of, is_tally_of, spans_in }
 import ./limits { Limits }
+import ./proofs/spikes {
+  higher_spike_wins, no_jerk_above_the_peak, slack_has_no_spike, start_reaches_the_mean,
+}
 import ./recording { Rate, Stretch }
 import ./scans
 
@@ -88,12 +92,18 @@ fn thresholds_of(limits: Limits) -> Thresholds {
 }
 
 simd fn measure(stretch: Stretch, span: Span, thresholds: Thresholds) -> Pull {
+  proved require thresholds.taut >= 1
+  spec pulled = stretch.readings[span.start..span.end]
+  spec first = stretch.skipped + span.start
+  spec header = stretch.header
+  claim is_measure_of(result, pulled, first, header, thresholds)
+  claim result.is_cut_off == (min(first, stretch.readings.size - span.end) < 3 * header.rate)
+
   // However long the horse leans in, the starting peak is never below the pull's mean taut force,
   // or any reading in its first 3 s.
-  spec pulled = stretch.readings[span.start..span.end]
   spec taut = pulled.filter(reading => reading >= thresholds.taut)
   claim result.starting_peak.force * taut.size >= taut.sum()
-  claim every reading in pulled.first_items(3 * stretch.header.rate) {
+  claim every reading in pulled.first_items(3 * header.rate) {
     result.starting_peak.force >= reading
   }
 
@@ -105,8 +115,15 @@ simd fn measure(stretch: Stretch, span: Span, thresholds: Thresholds) -> Pull {
   }
 
   body = Span { start: start.end, end: span.end }
+  spec split = start.end - start.start
+  prove split == figures.size_of_start(pulled, thresholds.taut, header.rate)
+  prove stretch.readings[start.start..start.end] == pulled[..split]
+  prove stretch.readings[body.start..body.end] == pulled[split..]
   in_start = scans.tally(stretch.readings[start.start..start.end], thresholds)
   taut_in_body = in_pull.taut_count - in_start.taut_count
+  prove taut_in_body == figures.taut_count(pulled[split..], thresholds.taut)
+  prove in_pull.taut_total - in_start.taut_total
+    == figures.taut_total(pulled[split..], thresholds.taut)
   sustained: Effort? = if taut_in_body == 0 {
     none
   } else {
@@ -116,20 +133,28 @@ simd fn measure(stretch: Stretch, span: Span, thresholds: Thresholds) -> Pull {
     }
   }
 
+  prove is_effort_of(sustained, pulled[split..], thresholds.taut, header)
   starting_peak = highest_in(stretch, start)
+  proof start_reaches_the_mean(starting_peak, pulled, first, header, thresholds.taut)
   var highest = starting_peak, jerks = List<Spike>()
   if sustained is some(effort) {
     later_peak = highest_in(stretch, body)
+    proof higher_spike_wins(starting_peak, later_peak, pulled, split, first, header)
     if later_peak.force > highest.force { highest = later_peak }
     jerk_level = (effort.force * jerk_percent).ceil_div(100)
     if later_peak.force >= jerk_level { jerks = jerks_in(stretch, body, Reading(jerk_level)) }
+    proof no_jerk_above_the_peak(later_peak, pulled[split..], first + split, header, jerk_level)
+  } else {
+    proof slack_has_no_spike(starting_peak, pulled, split, first, header, thresholds.taut)
   }
 
+  prove is_spike_of(highest, pulled, first, header)
+  prove are_jerks_of(jerks, sustained, pulled[split..], first + split, header)
   margin = min(stretch.skipped + span.start, stretch.readings.size - span.end)
   Pull {
     start: stretch.time_at(span.start),
     end: stretch.time_at(span.end),
-    total: NewtonSeconds(in_pull.taut_total).div(stretch.header.rate, :half_up),
+    total: impulse_of(in_pull.taut_total, stretch.header.rate),
     starting_peak,
     highest,
     sustained,
@@ -140,16 +165,34 @@ simd fn measure(stretch: Stretch, span: Span, thresholds: Thresholds) -> Pull {
   }
 }
 
+fn impulse_of(taut_total: Int, rate: Rate) -> NewtonSeconds {
+  claim if taut_total >= 0 { result.units == figures.thousandths(taut_total, rate) }
+
+  NewtonSeconds(taut_total).div(rate, :half_up)
+}
+
 // How many of a pull's readings are its start. The gauge can't tell when the load begins to move,
 // so the horse is taken to be leaning in until the force first reaches the pull's mean.
 fn start_size(readings: [Reading], in_pull: Tally, rate: Rate) -> Size {
+  spec reaching = readings.find_where(each => each * in_pull.taut_count >= in_pull.taut_total)
+  claim in_pull.taut_count > 0
+  claim reaching is some(at) and result == min(at + 3 * rate, readings.size)
+
   // Readings are whole, so one reaches the exact mean just when it reaches this.
   level = Reading(in_pull.taut_total.ceil_div(in_pull.taut_count))
+  prove every each in readings {
+    (each >= level) == (each * in_pull.taut_count >= in_pull.taut_total)
+  }
+
   leaning = scans.find_at_least(readings, level) else panic("some reading reaches the mean")
   min(leaning + break_loose_s * rate, readings.size)
 }
 
 fn jerks_in(stretch: Stretch, body: Span, level: Reading) -> List<Spike> {
+  spec readings = stretch.readings[body.start..body.end]
+  spec wanted = spans_in(readings, 0, readings.size, level, stretch.header.rate)
+  claim are_spikes_of(result, wanted, readings, stretch.skipped + body.start, stretch.header)
+
   one_second = stretch.header.rate
   spans = scans.find_spans(stretch.readings[body.start..body.end], level, one_second)
   spans.map(span => {
@@ -159,6 +202,8 @@ fn jerks_in(stretch: Stretch, body: Span, level: Reading) -> List<Spike> {
 
 fn highest_in(stretch: Stretch, span: Span) -> Spike {
   require span.start < span.end
+  spec readings = stretch.readings[span.start..span.end]
+  claim is_spike_of(result, readings, stretch.skipped + span.start, stretch.header)
 
   Peak { at, force } = scans.find_peak(stretch.readings[span.start..span.end])
   Spike { at: stretch.time_at(span.start + at), force }

@@ -6,14 +6,31 @@ import ./mistake { Mistake }
 // Readings in a second. At the highest rate, a reading still lasts for a Duration's smallest step.
 pub type Rate = Int where 1 <= it <= 1_000_000
 
+// Times are exact for this many readings, which would fill a file of 500 GB. Far beyond it, a
+// Duration or a Moment would be clamped.
+pub const most_readings = 250_000_000_000
+
 // Every Moment in the diary is the logger's own clock time, treated as if it were UTC.
 pub data Header { start: Moment, rate: Rate }
 
 pub fn Header.parse(line: [u8]) -> Header { parse_header(line) else fail bad_header() }
 
-pub fn Header.duration_of(self, reading_count: Int) -> Duration { 1s * reading_count / @rate }
+// It's rounded down to a microsecond.
+pub fn Header.duration_of(self, reading_count: Int) -> Duration {
+  claim if 0 <= reading_count <= most_readings {
+    result.micros() == 1_000_000 * reading_count / @rate
+  }
 
-pub fn Header.time_at(self, position: Size) -> Moment { @start + @duration_of(position) }
+  1s * reading_count / @rate
+}
+
+pub fn Header.time_at(self, position: Size) -> Moment {
+  claim if position <= most_readings and @start.micros() <= 1 << 58 {
+    result.micros() == @start.micros() + 1_000_000 * position / @rate
+  }
+
+  @start + @duration_of(position)
+}
 
 // A part of a recording, which follows its first `skipped` readings.
 pub data Stretch { header: Header, skipped: Size = 0, readings: [Reading] }

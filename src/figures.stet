@@ -1,0 +1,106 @@
+// Says what a pull's figures have to be, a reading at a time and in exact arithmetic. Claims use
+// these, and the program never runs them. They have their own numbers, so that a slip in one of the
+// constants in pulls.stet is noticed.
+import ./force { Peak, Reading, Span, Thresholds, is_peak_of, spans_in }
+import ./pulls { Effort, Pull, Spike }
+import ./recording { Header }
+
+// `pulled` is the pull's own readings, and `first` is where they begin in their recording.
+pub spec fn is_measure_of(
+  pull: Pull,
+  pulled: [Reading],
+  first: Int,
+  header: Header,
+  thresholds: Thresholds,
+) -> Bool {
+  opaque
+
+  split = size_of_start(pulled, thresholds.taut, header.rate)
+  (start, body) = (pulled[..split], pulled[split..])
+  is_time_at(pull.start, first, header)
+    and is_time_at(pull.end, first + pulled.size, header)
+    and pull.total.units == thousandths(taut_total(pulled, thresholds.taut), header.rate)
+    and is_spike_of(pull.starting_peak, start, first, header)
+    and is_spike_of(pull.highest, pulled, first, header)
+    and is_effort_of(pull.sustained, body, thresholds.taut, header)
+    and are_jerks_of(pull.jerks, pull.sustained, body, first + split, header)
+    and pull.over_sustained_limit == header.duration_of(count_above(pulled, thresholds.sustained))
+    and pull.over_peak_limit == header.duration_of(count_above(pulled, thresholds.peak))
+}
+
+pub spec fn is_time_at(moment: Moment, position: Int, header: Header) -> Bool {
+  0 <= position <= 1 << 56 and moment == header.time_at(position)
+}
+
+pub spec fn count_above(readings: [Reading], limit: Int) -> Int {
+  readings.count(each => each > limit)
+}
+
+pub spec fn taut_count(readings: [Reading], taut: Int) -> Int {
+  readings.count(each => each >= taut)
+}
+
+pub spec fn taut_total(readings: [Reading], taut: Int) -> Int {
+  readings.sum(each => if each >= taut { Int(each) } else { 0 })
+}
+
+// A quotient to the nearest thousandth, with a half rounded up.
+pub spec fn thousandths(total: Int, rate: Int) -> Int {
+  require rate >= 1
+
+  (2000 * total + rate) / (2 * rate)
+}
+
+// A start runs through the 3 s that begin with the first reading at or above the exact mean.
+pub spec fn size_of_start(pulled: [Reading], taut: Int, rate: Int) -> Int {
+  require rate >= 1
+  claim min(3 * rate, pulled.size) <= result <= pulled.size
+
+  (count, total) = (taut_count(pulled, taut), taut_total(pulled, taut))
+  leaning = pulled.find_where(each => each * count >= total) else pulled.size
+  min(leaning + 3 * rate, pulled.size)
+}
+
+pub spec fn is_spike_of(spike: Spike, readings: [Reading], first: Int, header: Header) -> Bool {
+  opaque
+
+  any at in 0..readings.size {
+    is_peak_of(Peak { at, force: spike.force }, readings)
+      and is_time_at(spike.at, first + at, header)
+  }
+}
+
+// The mean of the taut readings, rounded up.
+pub spec fn is_effort_of(sustained: Effort?, body: [Reading], taut: Int, header: Header) -> Bool {
+  count = taut_count(body, taut)
+  effort = sustained else return count == 0
+  count > 0
+    and effort.force == taut_total(body, taut).ceil_div(count)
+    and effort.time == header.duration_of(count)
+}
+
+// Readings of 175% of the sustained effort are one jerk, unless there's a second between them.
+pub spec fn are_jerks_of(
+  jerks: [Spike],
+  sustained: Effort?,
+  body: [Reading],
+  first: Int,
+  header: Header,
+) -> Bool {
+  effort = sustained else return jerks.is_empty()
+  spans = spans_in(body, 0, body.size, (175 * effort.force).ceil_div(100), header.rate)
+  are_spikes_of(jerks, spans, body, first, header)
+}
+
+pub spec fn are_spikes_of(
+  spikes: [Spike],
+  spans: [Span],
+  readings: [Reading],
+  first: Int,
+  header: Header,
+) -> Bool {
+  spikes.size == spans.size and every i, span in spans {
+    span.start <= span.end <= readings.size
+      and is_spike_of(spikes[i], readings[span.start..span.end], first + span.start, header)
+  }
+}
