@@ -2,8 +2,66 @@
 // these, and the program never runs them. They have their own numbers, so that a slip in one of the
 // constants in pulls.stet is noticed.
 import ./force { Peak, Reading, Span, Thresholds, is_peak_of, spans_in }
+import ./limits { Limits }
 import ./pulls { Effort, Pull, Spike }
-import ./recording { Header }
+import ./recording { Header, most_readings }
+
+// A pull runs from one taut reading to the last before 3 s of slack.
+pub spec fn pull_spans(readings: [Reading], header: Header, horse: Limits) -> List<Span> {
+  require readings.size <= 1 << 56
+
+  spans_in(readings, 0, readings.size, horse.taut_n, 3 * header.rate)
+}
+
+// There's a pull for each span, in the same order. `skipped` readings came before these.
+pub spec fn are_pulls_at(
+  found: [Pull],
+  spans: [Span],
+  readings: [Reading],
+  skipped: Int,
+  header: Header,
+  horse: Limits,
+) -> Bool {
+  found.size == spans.size
+    and every i, span in spans { is_pull_at(found[i], span, readings, skipped, header, horse) }
+}
+
+pub spec fn is_pull_at(
+  pull: Pull,
+  span: Span,
+  readings: [Reading],
+  skipped: Int,
+  header: Header,
+  horse: Limits,
+) -> Bool {
+  first = skipped + span.start
+  span.start <= span.end <= readings.size
+    and is_measure_of(pull, readings[span.start..span.end], first, header, thresholds_for(horse))
+    and pull.is_cut_off == (min(first, readings.size - span.end) < 3 * header.rate)
+}
+
+pub spec fn thresholds_for(horse: Limits) -> Thresholds {
+  Thresholds {
+    taut: i16(horse.taut_n),
+    sustained: i16(horse.sustained_limit_n),
+    peak: i16(horse.peak_limit_n),
+  }
+}
+
+// Wherever the pulls begin and end, their times above a limit add up to that of all the readings.
+pub spec fn count_each_once(found: [Pull], readings: [Reading], rate: Int, horse: Limits) -> Bool {
+  sustained = found.sum(pull => pull.over_sustained_limit.micros())
+  peak = found.sum(pull => pull.over_peak_limit.micros())
+  if readings.size <= most_readings {
+    is_time_of(sustained, count_above(readings, horse.sustained_limit_n), rate, found.size)
+      and is_time_of(peak, count_above(readings, horse.peak_limit_n), rate, found.size)
+  }
+}
+
+// Each of `roundings` may have lost less than a microsecond.
+pub spec fn is_time_of(micros: Int, reading_count: Int, rate: Int, roundings: Int) -> Bool {
+  0 <= 1_000_000 * reading_count - micros * rate <= roundings * (rate - 1)
+}
 
 // `pulled` is the pull's own readings, and `first` is where they begin in their recording.
 pub spec fn is_measure_of(

@@ -1,8 +1,12 @@
 // Divides a recording into pulls, and measures each of them. The time between pulls is rest.
 import time
-import ./figures { are_jerks_of, are_spikes_of, is_effort_of, is_measure_of, is_spike_of }
+import ./figures {
+  are_jerks_of, are_pulls_at, count_each_once, pull_spans, are_spikes_of, is_effort_of,
+  is_measure_of, is_spike_of,
+}
 import ./force { Peak, Reading, Span, Tally, Thresholds, is_peak_of, is_tally_of, spans_in }
 import ./limits { Limits }
+import ./proofs/overloads { pulls_count_each_once }
 import ./proofs/spikes {
   higher_spike_wins, no_jerk_above_the_peak, slack_has_no_spike, start_reaches_the_mean,
 }
@@ -60,6 +64,13 @@ pub fn EffortSum.mean_force(self) -> Int? {
 
 // Finds the pulls in a stretch that doesn't begin during one, and ends where its recording does.
 pub fn find(stretch: Stretch, limits: Limits) -> List<Pull> {
+  spec readings = stretch.readings
+  spec wanted = pull_spans(readings, stretch.header, limits)
+  claim are_pulls_at(result, wanted, readings, stretch.skipped, stretch.header, limits)
+  claim count_each_once(result, readings, stretch.header.rate, limits) by {
+    pulls_count_each_once(result, readings, stretch.skipped, stretch.header, limits)
+  }
+
   thresholds = thresholds_of(limits)
   spans = scans.find_spans(stretch.readings, thresholds.taut, shortest_rest(stretch.header.rate))
   spans.map(span => measure(stretch, span, thresholds))
