@@ -41,7 +41,7 @@ pub data Pull {
   over_sustained_limit: Duration,
   over_peak_limit: Duration,
   is_cut_off: Bool,  // The gauge was switched on or off too close to the pull to be sure of it.
-}
+} where start <= end and over_sustained_limit >= 0s and over_peak_limit >= 0s
 
 pub fn Pull.duration(self) -> Duration { @end - @start }
 
