@@ -11,13 +11,14 @@ import ./scanner { Scanned, Scanner }
 import ./simple_hauls { SimpleReader }
 import ./workload { Day, Workload }
 
-pub data Diary {
-  limits: Limits,
-  trails: List<Trail>,
-  waiting: List<WaitingLog>,
-  days: List<Day>,  // In order of time.
-  matches: Matches,
+pub type Diary {
+  pub readonly limits: Limits,
+  pub readonly trails: List<Trail>,
+  pub readonly waiting: List<WaitingLog>,
+  pub readonly days: List<Day>,  // In order of time.
+  pub readonly matches: Matches,
 }
+  claim notes.each_has_one_trail(@waiting, @trails)
 
 pub fn load(folder: Path) -> Diary {
   Written { horse, trails, haul_notes, waiting } = read_written(folder, keeps_hauls: true)
@@ -53,6 +54,7 @@ type Written {
   haul_notes: List<HaulNote>,
   waiting: List<WaitingLog>,
 }
+  claim notes.each_has_one_trail(@waiting, @trails)
 
 // Without `keeps_hauls`, they're all checked, but some may be left out.
 fn read_written(folder: Path, keeps_hauls: Bool) -> Written {

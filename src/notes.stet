@@ -22,6 +22,11 @@ pub data HaulNote { line: Int, from: Moment, to: Moment, route: Frozen<Route>, k
 // A log that's still to be hauled.
 pub data WaitingLog { label: Text, trail: Text, kilograms: Kilograms }
 
+// The plan goes a trail at a time, so any other log would be left out of it, or be in it twice.
+pub spec fn each_has_one_trail(waiting: [WaitingLog], trails: [Trail]) -> Bool {
+  every log in waiting { trails.count(trail => trail.name == log.trail) == 1 }
+}
+
 type Name = Text where not it.is_blank(), "can't be blank"
 
 data TrailRow { trail: Name, length_m: TrailMeters, ground: Name }
@@ -44,8 +49,15 @@ data WaitingRow { log: Name, trail: Name, wood: Name, length_m: Meters, diameter
 WaitingRow is csv.Csv
 
 pub fn parse_trails(text: Str) -> List<Trail> {
+  claim if succeeds {
+    every trail in result { result.count(other => other.name == trail.name) == 1 }
+  }
+
   var trails = List<Trail>(), seen = Set<Text>()
   for (line, row) in numbered_rows<TrailRow>(text) {
+    invariant every trail in trails { seen.has(unicode.name_key(trail.name)) }
+    invariant every trail in trails { trails.count(other => other.name == trail.name) == 1 }
+
     if not seen.add(unicode.name_key(row.trail)) {
       fail Mistake.on_line(line, "the trail {row.trail} is listed twice")
     }
@@ -91,6 +103,14 @@ pub fn join_loads(take logs: List<HaulNote>) -> List<HaulNote> {
 }
 
 pub fn parse_waiting(text: Str, trails: [Trail]) -> List<WaitingLog> {
+  claim if succeeds {
+    every log in result { trails.any(trail => trail.name == log.trail) }
+  }
+
+  claim if succeeds {
+    result.map(log => log.label) == numbered_rows<WaitingRow>(text).map(((_, row)) => row.log)
+  }
+
   names = TrailNames.of(trails)
   var logs = List<WaitingLog>(), seen = Set<(Text, Text)>()
   for (line, row) in numbered_rows<WaitingRow>(text) {
@@ -143,6 +163,8 @@ fn weigh(line: Int, wood: Str, length: Meters, diameter: Centimeters) -> Kilogra
 pub type TrailNames { by_key: Map<Text, Text> }
 
 pub fn TrailNames.of(trails: [Trail]) -> TrailNames {
+  claim every _, name in result.by_key { trails.any(trail => trail.name == name) }
+
   TrailNames { by_key: Map.of(trails, trail => (unicode.name_key(trail.name), trail.name)) }
 }
 

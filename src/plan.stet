@@ -37,10 +37,17 @@ spec fn time_needed(load: Pace) -> Int {
 
 // Earlier trails have the first call on the day.
 pub fn make(trails: [Trail], waiting: [WaitingLog], lessons: [Lesson], horse: Limits) -> Plan {
+  proved require notes.each_has_one_trail(waiting, trails)
   claim result.trails.map(part => part.trail) == trails
   claim every part in result.trails { part.prediction == drag.predict(part.trail, lessons) }
   claim every part in result.trails { part.spares_the_horse(horse) }
   claim every part in result.trails { part.lists_just_its_logs(waiting) }
+  claim every log: WaitingLog {
+    result.trails.sum(part => part.loading.times_listed(log))
+      == waiting.count(other => other == log)
+  } by {
+    listed_on_its_trails(result.trails, waiting, log)
+  }
 
   // The day has room for every rest in full, and a log is only put off if another load won't fit.
   claim result.pulling_s == result.trails.sum(part => part.loading.loads.size * part.pace.pulling_s)
@@ -64,6 +71,16 @@ pub fn make(trails: [Trail], waiting: [WaitingLog], lessons: [Lesson], horse: Li
   }
 
   plan
+}
+
+proof fn listed_on_its_trails(parts: [TrailPlan], waiting: [WaitingLog], log: WaitingLog) {
+  require every part in parts { part.lists_just_its_logs(waiting) }
+
+  spec its_trails = parts.map(part => part.trail).count(trail => trail.name == log.trail)
+  claim parts.sum(part => part.loading.times_listed(log))
+    == its_trails * waiting.count(other => other == log)
+
+  if parts.size > 0 { listed_on_its_trails(parts[..parts.size - 1], waiting, log) }
 }
 
 fn Plan.room_for_loads(self, each_load: Pace, horse: Limits) -> Size {
