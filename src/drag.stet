@@ -1,4 +1,6 @@
 // Learns how hard each trail drags on each kind of ground, and predicts tomorrow's drag.
+part proofs/drag
+
 import ./hauls { Haul }
 import ./notes { Ground, Route, Trail }
 
@@ -24,26 +26,93 @@ pub data Lesson {
   slowest: Duration,
 }
 
+// `in_order` is in order of time.
+pub spec fn last_five(in_order: [Haul], trail: Str, ground: Str) -> List<Haul> {
+  in_order
+    .filter(haul => haul.note.route.trail == trail and haul.note.route.ground == ground)
+    .last_items(5)
+}
+
+// At this drag, the haul's own load would be predicted to take at least what it really took.
+pub spec fn Drag.allows_for(self, haul: Haul) -> Bool {
+  haul.note.kilograms >= 1
+    and haul.note.kilograms * @sustained >= 1000 * haul.sustained_force
+    and haul.note.kilograms * @starting >= 1000 * haul.starting_force
+}
+
+// It allows for each of these hauls, and is no more cautious than that takes.
+pub spec fn Lesson.is_worst_of(self, recent: [Haul]) -> Bool {
+  (every haul in recent { @hardest.allows_for(haul) and @slowest >= haul.pulling })
+    and (any haul in recent { is_per_tonne(@hardest.sustained, haul.sustained_force, haul) })
+    and (any haul in recent { is_per_tonne(@hardest.starting, haul.starting_force, haul) })
+    and any haul in recent { @slowest == haul.pulling }
+}
+
+spec fn is_per_tonne(drag: Int, force: Int, haul: Haul) -> Bool {
+  haul.note.kilograms * (drag - 1) < 1000 * force <= haul.note.kilograms * drag
+}
+
+pub spec fn are_lessons_of(lessons: [Lesson], in_order: [Haul]) -> Bool {
+  (every lesson in lessons {
+    lesson.is_worst_of(last_five(in_order, lesson.trail, lesson.ground))
+  })
+    and every haul in in_order {
+      any lesson in lessons {
+        lesson.trail == haul.note.route.trail and lesson.ground == haul.note.route.ground
+      }
+    }
+}
+
 // `latest` has to be in order of time. `dropped` counts the hauls before those.
 pub fn learn(latest: [Haul], dropped: Map<Route, Int> = Map()) -> List<Lesson> {
+  claim are_lessons_of(result, latest)
+
   var lessons = List<Lesson>()
-  for route, group in latest.group_by(haul => haul.note.route.value) {
-    recent = group.last_items(recent_hauls)
-    drags = recent.map(haul => drag_of(haul))
-    lessons.push(Lesson {
-      trail: route.trail,
-      ground: route.ground,
-      haul_count: group.size + (dropped.get(route) else 0),
-      usual: drags.map(drag => drag.sustained).sorted()[drags.size / 2],
-      hardest: hardest_of(drags),
-      slowest: recent.map(haul => haul.pulling).max() else panic("a group has a haul"),
-    })
+  groups = latest.group_by(haul => haul.note.route.value)
+  for route, group in groups {
+    invariant every lesson in lessons {
+      lesson.is_worst_of(last_five(latest, lesson.trail, lesson.ground))
+    }
+
+    invariant every done, _ in groups {
+      _rest.has(done)
+        or any lesson in lessons { lesson.trail == done.trail and lesson.ground == done.ground }
+    }
+
+    prove group.last_items(5) == last_five(latest, route.trail, route.ground)
+    lessons.push(lesson_from(route, group, dropped.get(route) else 0))
   }
 
   lessons.sorted_by(lesson => (lesson.trail[..], lesson.ground[..]))
 }
 
+fn lesson_from(route: Route, group: [Haul], dropped_count: Int) -> Lesson {
+  claim result.trail == route.trail and result.ground == route.ground
+  claim result.is_worst_of(group.last_items(5))
+
+  recent = group.last_items(recent_hauls)
+  drags = recent.map(haul => drag_of(haul))
+  prove every i, haul in recent {
+    drags[i].allows_for(haul)
+      and is_per_tonne(drags[i].sustained, haul.sustained_force, haul)
+      and is_per_tonne(drags[i].starting, haul.starting_force, haul)
+  }
+
+  Lesson {
+    trail: route.trail,
+    ground: route.ground,
+    haul_count: group.size + dropped_count,
+    usual: drags.map(drag => drag.sustained).sorted()[drags.size / 2],
+    hardest: hardest_of(drags),
+    slowest: recent.map(haul => haul.pulling).max() else panic("a group has a haul"),
+  }
+}
+
 fn drag_of(haul: Haul) -> Drag {
+  claim result.allows_for(haul)
+  claim is_per_tonne(result.sustained, haul.sustained_force, haul)
+  claim is_per_tonne(result.starting, haul.starting_force, haul)
+
   Drag {
     sustained: (1000 * haul.sustained_force).ceil_div(haul.note.kilograms),
     starting: (1000 * haul.starting_force).ceil_div(haul.note.kilograms),
@@ -53,6 +122,8 @@ fn drag_of(haul: Haul) -> Drag {
 fn hardest_of(drags: [Drag]) -> Drag {
   require drags.size > 0
   claim every drag in drags { is_no_easier(result, drag) }
+  claim any drag in drags { drag.sustained == result.sustained }
+  claim any drag in drags { drag.starting == result.starting }
 
   var hardest = drags[0]
   for drag in drags {
@@ -75,21 +146,31 @@ pub table Basis | description: Str {
 
 pub data Prediction { drag: Drag, basis: Basis, slowest: Duration? }
 
-pub fn predict(trail: Trail, lessons: [Lesson]) -> Prediction {
-  claim (result.basis is :measured)
-    == any lesson in lessons { lesson.trail == trail.name and lesson.ground == trail.ground }
-  claim if result.basis is :measured {
-    any lesson in lessons {
-      lesson.trail == trail.name and lesson.ground == trail.ground and lesson.hardest == result.drag
+// Untried ground is never taken to be easier or quicker than ground that this trail has been tried
+// on.
+pub spec fn Prediction.follows_from(self, lessons: [Lesson], trail: Trail) -> Bool {
+  is_tried = any lesson in lessons { lesson.trail == trail.name and lesson.ground == trail.ground }
+  (@basis is :measured) == is_tried
+    and if is_tried {
+      any lesson in lessons {
+        lesson.trail == trail.name
+          and lesson.ground == trail.ground
+          and lesson.hardest == @drag
+          and @slowest == lesson.slowest
+      }
+    } else {
+      every lesson in lessons {
+        if lesson.trail == trail.name {
+          is_no_easier(@drag, lesson.hardest)
+            and @slowest is some(slowest)
+            and slowest >= lesson.slowest
+        }
+      }
     }
-  }
+}
 
-  // Untried ground is never taken to be easier than ground that this trail has been tried on.
-  claim if result.basis is not :measured {
-    every lesson in lessons {
-      if lesson.trail == trail.name { is_no_easier(result.drag, lesson.hardest) }
-    }
-  }
+pub fn predict(trail: Trail, lessons: [Lesson]) -> Prediction {
+  claim result.follows_from(lessons, trail)
 
   own = lessons.filter(lesson => lesson.trail == trail.name)
   if own.first_where(lesson => lesson.ground == trail.ground) is some(exact) {

@@ -1,5 +1,8 @@
 // Plans tomorrow. Each trail's rests are fixed first, and the day then takes the loads that fit.
+part proofs/plan
+
 import ./drag { Lesson, Prediction }
+import ./hauls { Haul }
 import ./limits { Limits }
 import ./loads { Loading }
 import ./notes { Trail, WaitingLog }
@@ -35,12 +38,39 @@ spec fn time_needed(load: Pace) -> Int {
   load.pulling_s + load.breather_count * load.breather_s + load.rest_s + load.walk_back_s
 }
 
+spec fn TrailPlan.expects_its_slowest(self) -> Bool {
+  if @prediction.slowest is some(slowest) { 1_000_000 * @pace.pulling_s >= slowest.micros() }
+}
+
+// No load is one that this haul's forces, scaled to its weight, would put over a limit. Nor is the
+// horse rested for a quicker haul than this one was.
+spec fn TrailPlan.has_learned_from(self, haul: Haul, horse: Limits) -> Bool {
+  1_000_000 * @pace.pulling_s >= haul.pulling.micros() and every load in @loading.loads {
+    load.kilograms * haul.sustained_force <= haul.note.kilograms * horse.sustained_limit_n
+      and load.kilograms * haul.starting_force <= haul.note.kilograms * horse.peak_limit_n
+  }
+}
+
+// That's the last five on tomorrow's ground, or if there are none, on each of the trail's others.
+pub spec fn TrailPlan.heeds_recent_hauls(self, in_order: [Haul], horse: Limits) -> Bool {
+  is_untried = drag.last_five(in_order, @trail.name, @trail.ground).is_empty()
+  every past in in_order {
+    if is_untried or past.note.route.ground == @trail.ground {
+      every haul in drag.last_five(in_order, @trail.name, past.note.route.ground) {
+        @has_learned_from(haul, horse)
+      }
+    }
+  }
+}
+
 // Earlier trails have the first call on the day.
 pub fn make(trails: [Trail], waiting: [WaitingLog], lessons: [Lesson], horse: Limits) -> Plan {
   proved require notes.each_has_one_trail(waiting, trails)
   claim result.trails.map(part => part.trail) == trails
   claim every part in result.trails { part.prediction == drag.predict(part.trail, lessons) }
+  claim every part in result.trails { part.prediction.follows_from(lessons, part.trail) }
   claim every part in result.trails { part.spares_the_horse(horse) }
+  claim every part in result.trails { part.expects_its_slowest() }
   claim every part in result.trails { part.lists_just_its_logs(waiting) }
   claim every log: WaitingLog {
     result.trails.sum(part => part.loading.times_listed(log))
@@ -71,16 +101,6 @@ pub fn make(trails: [Trail], waiting: [WaitingLog], lessons: [Lesson], horse: Li
   }
 
   plan
-}
-
-proof fn listed_on_its_trails(parts: [TrailPlan], waiting: [WaitingLog], log: WaitingLog) {
-  require every part in parts { part.lists_just_its_logs(waiting) }
-
-  spec its_trails = parts.map(part => part.trail).count(trail => trail.name == log.trail)
-  claim parts.sum(part => part.loading.times_listed(log))
-    == its_trails * waiting.count(other => other == log)
-
-  if parts.size > 0 { listed_on_its_trails(parts[..parts.size - 1], waiting, log) }
 }
 
 fn Plan.room_for_loads(self, each_load: Pace, horse: Limits) -> Size {

@@ -10,6 +10,12 @@ import ./snags { Spot }
 import ./workload { Day }
 
 pub fn write(loaded: Diary) -> Text {
+  claim before plan_report.sections(tomorrow, horse) {
+    horse == loaded.limits
+      and plan.make(loaded.trails, loaded.waiting, _, horse) returned tomorrow
+      and every part in tomorrow.trails { part.heeds_recent_hauls(loaded.matches.hauls, horse) }
+  }
+
   matches = loaded.matches
   lessons = drag.learn(matches.hauls, matches.dropped)
   var sections: List<Text> = [
@@ -19,6 +25,10 @@ pub fn write(loaded: Diary) -> Text {
   ]
 
   tomorrow = plan.make(loaded.trails, loaded.waiting, lessons, loaded.limits)
+  prove every part in tomorrow.trails { part.heeds_recent_hauls(matches.hauls, loaded.limits) } by {
+    plan.plan_heeds_recent_hauls(part, matches.hauls, lessons, loaded.limits)
+  }
+
   sections.append(plan_report.sections(tomorrow, loaded.limits))
   sections.join("\n")
 }

@@ -1,0 +1,26 @@
+// Ties a prediction to the hauls that its lessons came from.
+part of drag
+
+pub proof fn prediction_allows_for(
+  prediction: Prediction,
+  haul: Haul,
+  ground: Str,
+  trail: Trail,
+  in_order: [Haul],
+  lessons: [Lesson],
+) {
+  require are_lessons_of(lessons, in_order), last_five(in_order, trail.name, ground).has(haul)
+  require ground == trail.ground or last_five(in_order, trail.name, trail.ground).is_empty()
+  require prediction.follows_from(lessons, trail)
+  claim prediction.drag.allows_for(haul)
+  claim prediction.slowest is some(slowest) and slowest >= haul.pulling
+
+  prove in_order.has(haul)
+    and haul.note.route.trail == trail.name
+    and haul.note.route.ground == ground
+  prove every lesson in lessons {
+    if lesson.trail == trail.name and lesson.ground == ground {
+      lesson.hardest.allows_for(haul) and lesson.slowest >= haul.pulling
+    }
+  }
+}

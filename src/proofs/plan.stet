@@ -1,0 +1,66 @@
+// Lemmas about a plan.
+part of plan
+
+pub proof fn plan_heeds_recent_hauls(
+  part: TrailPlan,
+  in_order: [Haul],
+  lessons: [Lesson],
+  horse: Limits,
+) {
+  require drag.are_lessons_of(lessons, in_order)
+  require part.prediction.follows_from(lessons, part.trail)
+  require part.spares_the_horse(horse), part.expects_its_slowest()
+  claim part.heeds_recent_hauls(in_order, horse)
+
+  (name, ground) = (part.trail.name, part.trail.ground)
+  prove every past in in_order {
+    if drag.last_five(in_order, name, ground).is_empty() or past.note.route.ground == ground {
+      every haul in drag.last_five(in_order, name, past.note.route.ground) {
+        part.has_learned_from(haul, horse)
+      }
+    }
+  } by {
+    prove every haul in drag.last_five(in_order, name, past.note.route.ground) {
+      part.has_learned_from(haul, horse)
+    } by {
+      drag.prediction_allows_for(
+        part.prediction, haul, past.note.route.ground, part.trail, in_order, lessons,
+      )
+      prove every load in part.loading.loads {
+        load.kilograms * haul.sustained_force <= haul.note.kilograms * horse.sustained_limit_n
+          and load.kilograms * haul.starting_force <= haul.note.kilograms * horse.peak_limit_n
+      } by {
+        prove load.kilograms >= 0
+        scaled_force_fits(
+          load.kilograms, haul.note.kilograms, haul.sustained_force, part.prediction.drag.sustained,
+          horse.sustained_limit_n,
+        )
+        scaled_force_fits(
+          load.kilograms, haul.note.kilograms, haul.starting_force, part.prediction.drag.starting,
+          horse.peak_limit_n,
+        )
+      }
+    }
+  }
+}
+
+proof fn scaled_force_fits(planned: Int, hauled: Int, force: Int, per_tonne: Int, limit: Int) {
+  require planned >= 0,
+    hauled >= 0,
+    hauled * per_tonne >= 1000 * force,
+    planned * per_tonne <= 1000 * limit
+  claim planned * force <= hauled * limit
+
+  prove planned * (hauled * per_tonne) >= planned * (1000 * force)
+  prove hauled * (planned * per_tonne) <= hauled * (1000 * limit)
+}
+
+proof fn listed_on_its_trails(parts: [TrailPlan], waiting: [WaitingLog], log: WaitingLog) {
+  require every part in parts { part.lists_just_its_logs(waiting) }
+
+  spec its_trails = parts.map(part => part.trail).count(trail => trail.name == log.trail)
+  claim parts.sum(part => part.loading.times_listed(log))
+    == its_trails * waiting.count(other => other == log)
+
+  if parts.size > 0 { listed_on_its_trails(parts[..parts.size - 1], waiting, log) }
+}
