@@ -1,16 +1,12 @@
 // Matches each noted haul with the pulls that the gauge recorded during it. It takes a recording at
 // a time, in any order, and keeps only the hauls that are recent enough to matter.
-import ./drag
+import ./latest_hauls { LatestHauls }
 import ./notes { HaulNote, Route }
 import ./pulls { EffortSum, Pull }
 import ./scanner { Scanned }
-import ./snags
 
 // Less sustained effort than this is a false start, which says little about a trail.
 const least_effort = 5s
-
-// This many are kept for each trail on each kind of ground, so they include the trail's own latest.
-const kept_hauls = max(drag.recent_hauls, snags.recent_hauls)
 
 // The gauge doesn't know where it is, so a jerk's place is the share of its haul's pulling time
 // that had passed.
@@ -44,8 +40,7 @@ type Outcome = pending | measured | flawed(Flaw)
 // Each method has to be given the same notes, in order of time.
 pub type Matcher {
   outcomes: List<Outcome>,  // One for each note.
-  latest: Map<Route, List<Haul>> = Map(),
-  dropped: Map<Route, Int> = Map(),
+  latest: LatestHauls = LatestHauls(),
   loose: List<Pull> = [],  // These belong to hauls that another recording may add to.
 }
 
@@ -78,9 +73,8 @@ pub fn Matcher.finish(take self, haul_notes: [HaulNote]) -> Matches {
     if @outcomes[index] is :flawed(flaw) { matches.unused.push(Unused { line: note.line, flaw }) }
   }
 
-  for _, kept in @latest { matches.hauls.extend(kept) }
-  matches.hauls.sort_by(haul => haul.note.from)
-  matches.dropped = take @dropped
+  matches.hauls = @latest.in_order()
+  matches.dropped = @latest.dropped
   matches
 }
 
@@ -103,13 +97,7 @@ fn Matcher.settle(edit self, haul_notes: [HaulNote], index: Size, its_pulls: [Pu
   }
 
   @outcomes[index] = :measured
-  route = haul_notes[index].route.value
-  edit kept = @latest.get_or_insert(route, [])
-  kept.insert(kept.partition_point(other => other.note.from < haul.note.from), haul)
-  if kept.size > kept_hauls {
-    _ = kept.remove(0)
-    @dropped.increment(route)
-  }
+  @latest.add(haul)
 }
 
 fn measure(note: HaulNote, its_pulls: [Pull]) -> Haul {

@@ -1,6 +1,8 @@
 import random
 import ./notes { Trail }
 import ./samples { matched, moment, noted, scanned }
+import ./drag
+import ./snags
 
 test "a haul's longer pulls count for more, and its hardest start counts" {
   stretches = [(5, 0), (3, 2000), (30, 1000), (20, 0), (3, 2400), (10, 1400), (5, 0)]
