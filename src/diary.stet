@@ -29,11 +29,11 @@ pub fn load(folder: Path) -> Diary {
     (Workload(), Matcher(haul_notes)),
     (edit sums, take recorded) => {
       sums.0.add(recorded.pulls)
-      sums.1.add(haul_notes, recorded)
+      sums.1.add(recorded)
     },
   )
 
-  Diary { limits: horse, trails, waiting, days: worked.days(), matches: matcher.finish(haul_notes) }
+  Diary { limits: horse, trails, waiting, days: worked.days(), matches: matcher.finish() }
 }
 
 // The pulls that start on one day, in order of time. It checks the whole diary, as `load` does.
@@ -47,14 +47,14 @@ pub fn load_pulls(folder: Path, day: time.Date) -> List<Pull> {
   found
 }
 
-// What the owner has written down. The notes on hauls are in order of time.
+// What the owner has written down.
 type Written {
   horse: Limits,
   trails: List<Trail>,
   haul_notes: List<HaulNote>,
   waiting: List<WaitingLog>,
 }
-  claim notes.each_has_one_trail(@waiting, @trails)
+  claim notes.are_in_order(@haul_notes) and notes.each_has_one_trail(@waiting, @trails)
 
 // Without `keeps_hauls`, they're all checked, but some may be left out.
 fn read_written(folder: Path, keeps_hauls: Bool) -> Written {
@@ -68,6 +68,8 @@ fn read_written(folder: Path, keeps_hauls: Bool) -> Written {
 
 // Returns none if anything is unusual or wrong. Reading the file whole then says what, if anything.
 fn read_simple_hauls(folder: Path, trails: [Trail], keeps_all: Bool) -> List<HaulNote>? {
+  claim if result is some(haul_notes) { notes.are_in_order(haul_notes) }
+
   {
     file = io.open("{folder}/hauls.csv")
     var reader = SimpleReader(trails)

@@ -1,6 +1,11 @@
 // Matches each noted haul with the pulls that the gauge recorded during it. It takes a recording at
 // a time, in any order, and keeps only the hauls that are recent enough to matter.
+part proofs/hauls
+
 import ./latest_hauls { LatestHauls }
+import ./matching {
+  are_latest_hauls, are_sound, can_teach, is_during, is_haul_of, pulls_during, pulls_of,
+}
 import ./notes { HaulNote, Route }
 import ./pulls { EffortSum, Pull }
 import ./scanner { Scanned }
@@ -37,45 +42,82 @@ pub data Matches {
 
 type Outcome = pending | measured | flawed(Flaw)
 
-// Each method has to be given the same notes, in order of time.
 pub type Matcher {
+  pub readonly notes: List<HaulNote>,
   outcomes: List<Outcome>,  // One for each note.
   latest: LatestHauls = LatestHauls(),
   loose: List<Pull> = [],  // These belong to hauls that another recording may add to.
+  pub readonly recordings: ProofOnly<List<Scanned>> = proof_only([]),
 }
+  claim notes.are_in_order(@notes)
+  claim progress(@notes, @outcomes, @loose, @latest).accounts_for(@recordings)
 
-pub fn Matcher.new(haul_notes: [HaulNote]) -> Matcher {
-  Matcher { outcomes: List.filled(haul_notes.size, Outcome.pending) }
+pub fn Matcher.new(take haul_notes: List<HaulNote>) -> Matcher {
+  proved require notes.are_in_order(haul_notes)
+  claim result.notes == old haul_notes and result.recordings == []
+
+  outcomes = List.filled(haul_notes.size, Outcome.pending)
+  Matcher { notes: haul_notes, outcomes }
 }
 
 // Recordings mustn't overlap.
-pub fn Matcher.add(edit self, haul_notes: [HaulNote], recorded: Scanned) {
-  first = max(haul_notes.partition_point(note => note.from < recorded.start) - 1, 0)
-  for index in first..haul_notes.partition_point(note => note.from < recorded.end) {
-    (from, end) = (haul_notes[index].from, end_of(haul_notes, index))
-    its_pulls = starting_between(recorded.pulls, from, end)
-    if recorded.start <= from and end <= recorded.end {
-      @settle(haul_notes, index, its_pulls)
+pub fn Matcher.add(edit self, recorded: Scanned) {
+  claim @notes == old @notes and @recordings == old @recordings + [recorded]
+
+  first = max(@notes.partition_point(note => note.from < recorded.start) - 1, 0)
+  last = @notes.partition_point(note => note.from < recorded.end)
+  proof progress(@notes, @outcomes, @loose, @latest)
+    .skips_notes_outside(first, last, @recordings, recorded)
+  for index in first..last {
+    spec before = progress(@notes, @outcomes, @loose, @latest)
+
+    invariant before.has_yet_to_see(recorded, index, last, @recordings)
+
+    its_pulls = starting_during(recorded.pulls, @notes, index)
+    if recorded.start <= @notes[index].from and end_of(@notes, index) <= recorded.end {
+      @outcomes[index] = settle(edit @latest, @notes[index], its_pulls)
+      spec added = @latest.added[before.measured.size..]
+      proof before.settles(index, last, @outcomes[index], added, @recordings, recorded)
     } else {
       @loose.extend(its_pulls)
+      proof before.leaves_loose(index, last, its_pulls, @recordings, recorded)
     }
   }
+
+  @recordings = proof_only(@recordings + [recorded])
 }
 
-pub fn Matcher.finish(take self, haul_notes: [HaulNote]) -> Matches {
-  var loose = replace(edit @loose, []), matches = Matches {}
-  loose.sort_by(pull => pull.start)
-  for index, note in haul_notes {
-    if @outcomes[index] is :pending {
-      @settle(haul_notes, index, starting_between(loose, note.from, end_of(haul_notes, index)))
-    }
-
-    if @outcomes[index] is :flawed(flaw) { matches.unused.push(Unused { line: note.line, flaw }) }
+pub fn Matcher.finish(take self) -> Matches {
+  claim latest_hauls.is_in_order(result.hauls)
+  claim if are_sound(old @recordings) {
+    are_latest_hauls(result.hauls, old @notes, pulls_of(old @recordings))
   }
 
-  matches.hauls = @latest.in_order()
-  matches.dropped = @latest.dropped
-  matches
+  spec at_first = progress(@notes, @outcomes, @loose, @latest)
+  spec recordings = @recordings
+  Matcher { notes: haul_notes, outcomes, latest: latest_so_far, loose: loose_so_far, .. } =
+    take self
+  var latest = latest_so_far, loose = loose_so_far, unused = List<Unused>()
+  loose.sort_by(pull => pull.start)
+  for index, note in haul_notes {
+    invariant at_first.is_finished_before(index, latest.added, recordings)
+
+    spec measured = latest.added
+    var outcome = outcomes[index]
+    if outcome is :pending {
+      outcome = settle(edit latest, note, starting_during(loose, haul_notes, index))
+    }
+
+    proof at_first.finishes(index, loose, measured, latest.added[measured.size..], recordings)
+    if outcome is :flawed(flaw) { unused.push(Unused { line: note.line, flaw }) }
+  }
+
+  hauls = latest.in_order()
+  proof if are_sound(recordings) {
+    latest_of_settled(hauls, latest.added, haul_notes, pulls_of(recordings))
+  }
+
+  Matches { hauls, dropped: latest.dropped, unused }
 }
 
 // A watch still says 08:14 at 08:14:59, so a haul gets that minute unless the next one needs it.
@@ -85,30 +127,52 @@ fn end_of(haul_notes: [HaulNote], index: Size) -> Moment {
 }
 
 // A pull belongs to the haul that it starts in.
-fn starting_between(in_order: [Pull], from: Moment, end: Moment) -> [Pull] {
-  first = in_order.partition_point(pull => pull.start < from)
-  in_order[first..in_order.partition_point(pull => pull.start < end)]
-}
-
-fn Matcher.settle(edit self, haul_notes: [HaulNote], index: Size, its_pulls: [Pull]) {
-  haul = measure(haul_notes[index], its_pulls) catch flaw {
-    @outcomes[index] = :flawed(flaw)
-    return
+fn starting_during(in_order: [Pull], haul_notes: [HaulNote], index: Size) -> [Pull] {
+  claim if pulls.are_in_order(in_order) {
+    identical(result, pulls_during(in_order, haul_notes, index))
   }
 
-  @outcomes[index] = :measured
-  @latest.add(haul)
+  (from, end) = (haul_notes[index].from, end_of(haul_notes, index))
+  first = in_order.partition_point(pull => pull.start < from)
+  last = in_order.partition_point(pull => pull.start < end)
+  proof if pulls.are_in_order(in_order) and first <= last {
+    pulls_during_are_a_run(in_order, first, last, haul_notes, index)
+  }
+
+  in_order[first..last]
+}
+
+fn settle(edit latest: LatestHauls, note: HaulNote, its_pulls: [Pull]) -> Outcome {
+  spec before = (old latest).added
+  claim result is not :pending and before.size <= latest.added.size
+  claim identical(latest.added, before + latest.added[before.size..])
+  claim is_outcome_of(latest.added[before.size..], note, its_pulls)
+
+  haul = measure(note, its_pulls) catch flaw { return :flawed(flaw) }
+  latest.add(haul)
+  :measured
 }
 
 fn measure(note: HaulNote, its_pulls: [Pull]) -> Haul {
+  claim succeeds == can_teach(its_pulls)
+  claim if succeeds { result.note == note and is_haul_of(result, note, its_pulls) }
+
   hardest = its_pulls.max_by(pull => pull.starting_peak.force) else fail Flaw.no_pulls
   if its_pulls.any(pull => pull.is_cut_off) { fail Flaw.cut_off }
   var efforts = EffortSum {}
-  for pull in its_pulls { efforts.add(pull) }
+  for done, pull in its_pulls {
+    invariant efforts.newton_micros == matching.newton_micros(its_pulls[..done])
+    invariant efforts.time.micros() == min(matching.effort_micros(its_pulls[..done]), 1 << 60)
+      and efforts.time >= 0s
+
+    efforts.add(pull)
+  }
+
   sustained_force = efforts.mean_force() else fail Flaw.too_short
   if efforts.time < least_effort { fail Flaw.too_short }
 
   pulling = its_pulls.sum(pull => pull.duration())
+  prove pulling.micros() == min(matching.pulling_micros(its_pulls), 1 << 60)
   var jerks = List<Jerk>(), pulled = 0s
   for pull in its_pulls {
     for spike in pull.jerks {

@@ -103,8 +103,8 @@ test "recordings in any order teach what all their pulls together do" (seed: u32
 
   rng.shuffle(edit recordings)
   var matcher = Matcher(haul_notes)
-  for recorded in recordings { matcher.add(haul_notes, recorded) }
-  found = matcher.finish(haul_notes)
+  for recorded in recordings { matcher.add(recorded) }
+  found = matcher.finish()
 
   trails = ["Brook", "Ridge"].map(name => Trail { name, length_m: 200, ground: "dry" })
   expect found.unused == plain.unused

@@ -19,6 +19,12 @@ pub data Route { trail: Text, ground: Ground }
 // A load that was dragged down a trail. There are many more notes than routes, so they share them.
 pub data HaulNote { line: Int, from: Moment, to: Moment, route: Frozen<Route>, kilograms: Int }
 
+pub spec fn are_in_order(haul_notes: [HaulNote]) -> Bool {
+  every j in 0..haul_notes.size {
+    every i in 0..j { haul_notes[i].from < haul_notes[j].from }
+  }
+}
+
 // A log that's still to be hauled.
 pub data WaitingLog { label: Text, trail: Text, kilograms: Kilograms }
 
@@ -80,11 +86,22 @@ pub fn parse_hauls(text: Str, trails: [Trail]) -> List<HaulNote> {
 
 // Turns a note for each log into one for each load, in order of time.
 pub fn join_loads(take logs: List<HaulNote>) -> List<HaulNote> {
+  claim if succeeds { are_in_order(result) }
+
   if not logs.is_sorted_by(log => (log.from, log.to)) { logs.sort_by(log => (log.from, log.to)) }
 
   // The loads are gathered at the front of the same list.
   var load_count: Size = 0
   for index in 0..logs.size {
+    invariant load_count <= index and are_in_order(logs[..load_count])
+    invariant every j in index..logs.size {
+      every i in index..j { logs[i].from <= logs[j].from }
+    }
+
+    invariant every j in index..logs.size {
+      load_count == 0 or logs[load_count - 1].from <= logs[j].from
+    }
+
     log = logs[index]
     if logs.get(load_count - 1) is some(last) and (log.from < last.to or log.from == last.from) {
       if not is_same_load(log, last) {

@@ -28,7 +28,7 @@ pub type NewtonSeconds = Decimal(3)
 pub data Spike { at: Moment, force: Reading }
 
 // The mean force after a pull's start, rounded up, and how long the traces were taut for.
-pub data Effort { force: Int, time: Duration }
+pub data Effort { force: Int, time: Duration } where time >= 0s
 
 pub data Pull {
   start: Moment,
@@ -47,6 +47,12 @@ pub fn Pull.duration(self) -> Duration { @end - @start }
 
 // A pull that passes midnight belongs to the day that it started on.
 pub fn Pull.date(self) -> time.Date { time.date(@start) }
+
+pub spec fn are_in_order(some_pulls: [Pull]) -> Bool {
+  every j in 0..some_pulls.size {
+    every i in 0..j { some_pulls[i].start <= some_pulls[j].start }
+  }
+}
 
 // The sustained effort of several pulls, in which a longer one counts for more.
 pub data EffortSum { newton_micros: Int = 0, time: Duration = 0s }

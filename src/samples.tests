@@ -49,8 +49,8 @@ pub fn scanned(start: Moment, steps: [(Int, Int)]) -> Scanned {
 // Matches the notes with one recording, which starts at 08:00.
 pub fn matched(haul_notes: [HaulNote], steps: [(Int, Int)]) -> Matches {
   var matcher = Matcher(haul_notes)
-  matcher.add(haul_notes, scanned(moment("2027-01-06 08:00:00"), steps))
-  matcher.finish(haul_notes)
+  matcher.add(scanned(moment("2027-01-06 08:00:00"), steps))
+  matcher.finish()
 }
 
 // A haul of 200 kg down a dry trail, between two times such as "08:00".

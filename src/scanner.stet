@@ -18,6 +18,10 @@ const margin = 128
 
 pub data Scanned { start: Moment, end: Moment, pulls: List<Pull> }
 
+pub spec fn Scanned.holds_its_pulls(self) -> Bool {
+  pulls.are_in_order(@pulls) and every pull in @pulls { @start <= pull.start < @end }
+}
+
 pub type Scanner {
   header: Header,
   horse: Limits,

@@ -1,0 +1,82 @@
+// Says which pulls belong to a noted haul, and what the haul's figures have to be. Claims use
+// these, and the program never runs them.
+import ./hauls { Haul }
+import ./notes { HaulNote }
+import ./pulls { Pull }
+import ./scanner { Scanned }
+
+// Each has its own pulls in order of time, and no two overlap.
+pub spec fn are_sound(recordings: [Scanned]) -> Bool {
+  (every recorded in recordings { recorded.holds_its_pulls() }) and every j in 0..recordings.size {
+    every i in 0..j {
+      recordings[i].end <= recordings[j].start or recordings[j].end <= recordings[i].start
+    }
+  }
+}
+
+// A haul lasts for a minute past its `to`, or until the next one starts.
+pub spec fn is_during(moment: Moment, haul_notes: [HaulNote], index: Int) -> Bool {
+  0 <= index < haul_notes.size
+    and haul_notes[index].from <= moment < haul_notes[index].to + 1m
+    and (index + 1 == haul_notes.size or moment < haul_notes[index + 1].from)
+}
+
+pub spec fn pulls_during(some_pulls: [Pull], haul_notes: [HaulNote], index: Int) -> List<Pull> {
+  some_pulls.filter(pull => is_during(pull.start, haul_notes, index))
+}
+
+pub spec fn pulls_of(recordings: [Scanned]) -> List<Pull> {
+  recordings.flat_map(recorded => recorded.pulls)
+}
+
+pub spec fn effort_micros(some_pulls: [Pull]) -> Int {
+  some_pulls.sum(pull => if pull.sustained is some(effort) { effort.time.micros() } else { 0 })
+}
+
+pub spec fn newton_micros(some_pulls: [Pull]) -> Int {
+  some_pulls.sum(pull => if pull.sustained is some(effort) {
+    effort.force * effort.time.micros()
+  } else {
+    0
+  })
+}
+
+pub spec fn pulling_micros(some_pulls: [Pull]) -> Int {
+  some_pulls.sum(pull => pull.end.micros() - pull.start.micros())
+}
+
+// Every haul with 5 s of sustained effort is learned from, unless a pull of it was cut off.
+pub spec fn can_teach(its_pulls: [Pull]) -> Bool {
+  effort_micros(its_pulls) >= 5_000_000 and every pull in its_pulls { not pull.is_cut_off }
+}
+
+// A Duration stops at 2^60 microseconds, which is 36,000 years.
+pub spec fn is_haul_of(haul: Haul, note: HaulNote, its_pulls: [Pull]) -> Bool {
+  opaque
+
+  can_teach(its_pulls)
+    and haul.note == note
+    and haul.pulling.micros() == min(pulling_micros(its_pulls), 1 << 60)
+    and haul.sustained_force
+      == newton_micros(its_pulls).ceil_div(min(effort_micros(its_pulls), 1 << 60))
+    and (every pull in its_pulls { pull.starting_peak.force <= haul.starting_force })
+    and any pull in its_pulls { pull.starting_peak.force == haul.starting_force }
+}
+
+// Each kept haul is a noted one, measured from all of its pulls, and is there once. One that can
+// teach is only left out if twelve later ones from its route are kept.
+pub spec fn are_latest_hauls(kept: [Haul], haul_notes: [HaulNote], all_pulls: [Pull]) -> Bool {
+  (every haul in kept {
+    kept.count(other => other.note.from == haul.note.from) == 1 and any index, note in haul_notes {
+      is_haul_of(haul, note, pulls_during(all_pulls, haul_notes, index))
+    }
+  })
+    and every index, note in haul_notes {
+      if can_teach(pulls_during(all_pulls, haul_notes, index)) {
+        kept.any(haul => haul.note == note)
+          or kept.count(
+            haul => haul.note.route.value == note.route.value and haul.note.from >= note.from
+          ) >= 12
+      }
+    }
+}

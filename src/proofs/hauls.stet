@@ -1,0 +1,546 @@
+// What a Matcher knows of each note, and how each of its steps keeps that true.
+part of hauls
+
+spec data Progress {
+  notes: List<HaulNote>,
+  outcomes: List<Outcome>,
+  loose: List<Pull>,
+  measured: List<Haul>,
+}
+
+spec fn progress(
+  haul_notes: [HaulNote],
+  outcomes: [Outcome],
+  loose: [Pull],
+  latest: LatestHauls,
+) -> Progress {
+  Progress { notes: haul_notes, outcomes, loose, measured: latest.added }
+}
+
+spec fn Progress.accounts_for(self, recordings: [Scanned]) -> Bool {
+  @outcomes.size == @notes.size
+    and are_all_noted(@measured, @notes)
+    and if are_sound(recordings) {
+      every index, outcome in @outcomes {
+        is_up_to_date(@notes, index, outcome, @loose, @measured, recordings)
+      }
+    }
+}
+
+// The notes in `from..to` account for the earlier recordings, and the others for the new one too.
+spec fn Progress.has_yet_to_see(
+  self,
+  recorded: Scanned,
+  from: Int,
+  to: Int,
+  earlier: [Scanned],
+) -> Bool {
+  all = earlier + [recorded]
+  @outcomes.size == @notes.size
+    and are_all_noted(@measured, @notes)
+    and if are_sound(all) {
+      every index, outcome in @outcomes {
+        is_up_to_date(
+          @notes,
+          index,
+          outcome,
+          @loose,
+          @measured,
+          if from <= index < to { earlier } else { all },
+        )
+      }
+    }
+}
+
+proof fn Progress.skips_notes_outside(
+  self,
+  first: Int,
+  last: Int,
+  earlier: [Scanned],
+  recorded: Scanned,
+) {
+  require notes.are_in_order(@notes), @accounts_for(earlier)
+  require first == 0 or (0 < first < @notes.size and @notes[first].from < recorded.start)
+  require last == @notes.size or (0 <= last < @notes.size and @notes[last].from >= recorded.end)
+  claim @has_yet_to_see(recorded, first, last, earlier)
+
+  all = earlier + [recorded]
+  if not are_sound(all) { return }
+  one_more_recording(earlier, recorded)
+  prove every index, outcome in @outcomes {
+    if index < first or index >= last {
+      is_up_to_date(@notes, index, outcome, @loose, @measured, all)
+    }
+  } by {
+    prove if index < first {
+      @notes[index + 1].from < recorded.start
+    } else {
+      @notes[index].from >= recorded.end
+    }
+
+    stays_up_to_date_without_pulls(@notes, index, outcome, @loose, @measured, earlier, recorded)
+  }
+}
+
+proof fn Progress.settles(
+  self,
+  index: Int,
+  last: Int,
+  outcome: Outcome,
+  added: [Haul],
+  earlier: [Scanned],
+  recorded: Scanned,
+) {
+  require 0 <= index < last <= @notes.size,
+    notes.are_in_order(@notes),
+    @has_yet_to_see(recorded, index, last, earlier)
+  require covers(recorded, @notes, index), outcome is not :pending
+  require every haul in added { haul.note == @notes[index] }
+  require if recorded.holds_its_pulls() {
+    is_outcome_of(added, @notes[index], pulls_during(recorded.pulls, @notes, index))
+  }
+
+  spec after = Progress {
+    ..self,
+    outcomes: @outcomes.with_item_at(index, outcome),
+    measured: @measured + added,
+  }
+
+  claim after.has_yet_to_see(recorded, index + 1, last, earlier)
+
+  all = earlier + [recorded]
+  if not are_sound(all) { return }
+  one_more_recording(earlier, recorded)
+  settled_note_is_up_to_date(
+    @notes,
+    index,
+    @outcomes[index],
+    outcome,
+    @loose,
+    @measured,
+    added,
+    earlier,
+    recorded,
+  )
+  prove every other, had in @outcomes {
+    if other != index {
+      is_up_to_date(
+        @notes,
+        other,
+        had,
+        @loose,
+        after.measured,
+        if index <= other < last { earlier } else { all },
+      )
+    }
+  } by {
+    seen = if index <= other < last { earlier } else { all }
+    other_note_is_left_alone(@notes, other, index, had, @loose, [], @measured, added, seen)
+  }
+}
+
+proof fn Progress.leaves_loose(
+  self,
+  index: Int,
+  last: Int,
+  more: [Pull],
+  earlier: [Scanned],
+  recorded: Scanned,
+) {
+  require 0 <= index < last <= @notes.size,
+    notes.are_in_order(@notes),
+    @has_yet_to_see(recorded, index, last, earlier)
+  require if recorded.holds_its_pulls() {
+    identical(more, pulls_during(recorded.pulls, @notes, index))
+  }
+
+  spec after = Progress { ..self, loose: @loose + more }
+  claim after.has_yet_to_see(recorded, index + 1, last, earlier)
+
+  all = earlier + [recorded]
+  if not are_sound(all) { return }
+  one_more_recording(earlier, recorded)
+  loose_note_is_up_to_date(@notes, index, @outcomes[index], @loose, @measured, earlier, recorded)
+  prove every other, had in @outcomes {
+    if other != index {
+      is_up_to_date(
+        @notes,
+        other,
+        had,
+        after.loose,
+        @measured,
+        if index <= other < last { earlier } else { all },
+      )
+    }
+  } by {
+    seen = if index <= other < last { earlier } else { all }
+    other_note_is_left_alone(@notes, other, index, had, @loose, more, @measured, [], seen)
+  }
+}
+
+// Since the last recording, the notes before `done` have been settled, and the rest left alone.
+spec fn Progress.is_finished_before(
+  self,
+  done: Int,
+  measured: [Haul],
+  recordings: [Scanned],
+) -> Bool {
+  are_all_noted(measured, @notes) and every index, note in @notes {
+    if index >= done {
+      identical(hauls_at(note.from, measured), hauls_at(note.from, @measured))
+    } else if are_sound(recordings) {
+      is_settled(note, pulls_during(pulls_of(recordings), @notes, index), measured)
+    } else {
+      true
+    }
+  }
+}
+
+proof fn Progress.finishes(
+  self,
+  index: Int,
+  sorted: [Pull],
+  measured: [Haul],
+  added: [Haul],
+  recordings: [Scanned],
+) {
+  require 0 <= index < @notes.size, notes.are_in_order(@notes), @accounts_for(recordings)
+  require @is_finished_before(index, measured, recordings), is_permutation(sorted, @loose)
+
+  spec its_pulls = pulls_during(sorted, @notes, index)
+
+  require if @outcomes[index] is :pending {
+    is_outcome_of(added, @notes[index], its_pulls)
+  } else {
+    added.is_empty()
+  }
+
+  claim @is_finished_before(index + 1, measured + added, recordings)
+
+  note = @notes[index]
+  unfold is_up_to_date(@notes, index, @outcomes[index], @loose, @measured, recordings)
+  if @outcomes[index] is :pending {
+    order_of_pulls_is_ignored(its_pulls, pulls_during(@loose, @notes, index), note, added)
+  }
+
+  prove identical(hauls_at(note.from, measured + added), hauls_at(note.from, measured) + added)
+  prove every other, its_note in @notes {
+    if other != index {
+      identical(hauls_at(its_note.from, measured + added), hauls_at(its_note.from, measured))
+    }
+  } by {
+    prove hauls_at(its_note.from, added) == []
+  }
+
+  prove if are_sound(recordings) {
+    is_settled(note, pulls_during(pulls_of(recordings), @notes, index), measured + added)
+  }
+}
+
+proof fn pulls_during_are_a_run(
+  all: [Pull],
+  first: Int,
+  last: Int,
+  haul_notes: [HaulNote],
+  index: Int,
+) {
+  require 0 <= first <= last <= all.size
+  require every i, pull in all {
+    is_during(pull.start, haul_notes, index) == (first <= i < last)
+  }
+
+  claim identical(pulls_during(all, haul_notes, index), all[first..last])
+
+  prove pulls_during(all[..first], haul_notes, index) == []
+  prove pulls_during(all[last..], haul_notes, index) == []
+  prove identical(pulls_during(all[first..last], haul_notes, index), all[first..last])
+  prove identical(all, all[..first] + all[first..last] + all[last..])
+}
+
+spec fn hauls_at(from: Moment, measured: [Haul]) -> List<Haul> {
+  measured.filter(haul => haul.note.from == from)
+}
+
+// The note has been measured once, or else it can't teach.
+spec fn is_settled(note: HaulNote, its_pulls: [Pull], measured: [Haul]) -> Bool {
+  found = hauls_at(note.from, measured)
+  if can_teach(its_pulls) {
+    found.size == 1 and is_haul_of(found[0], note, its_pulls)
+  } else {
+    found.is_empty()
+  }
+}
+
+// A note is settled early only if one recording covers it, so that no other can add to it.
+spec fn is_up_to_date(
+  haul_notes: [HaulNote],
+  index: Int,
+  outcome: Outcome,
+  loose: [Pull],
+  measured: [Haul],
+  recordings: [Scanned],
+) -> Bool {
+  opaque
+
+  require 0 <= index < haul_notes.size
+
+  its_pulls = pulls_during(pulls_of(recordings), haul_notes, index)
+  if outcome is :pending {
+    identical(pulls_during(loose, haul_notes, index), its_pulls)
+      and hauls_at(haul_notes[index].from, measured).is_empty()
+  } else {
+    is_settled(haul_notes[index], its_pulls, measured)
+      and any recorded in recordings { covers(recorded, haul_notes, index) }
+  }
+}
+
+spec fn covers(recorded: Scanned, haul_notes: [HaulNote], index: Int) -> Bool {
+  require 0 <= index < haul_notes.size
+
+  recorded.start <= haul_notes[index].from
+    and (haul_notes[index].to + 1m <= recorded.end
+      or (index + 1 < haul_notes.size and haul_notes[index + 1].from <= recorded.end))
+}
+
+spec fn are_all_noted(measured: [Haul], haul_notes: [HaulNote]) -> Bool {
+  every haul in measured {
+    any note in haul_notes { note.from == haul.note.from }
+  }
+}
+
+proof fn others_add_nothing(
+  recordings: [Scanned],
+  cover: Scanned,
+  haul_notes: [HaulNote],
+  index: Int,
+) {
+  require 0 <= index < haul_notes.size, covers(cover, haul_notes, index)
+  require every other in recordings {
+    other.holds_its_pulls() and (other.end <= cover.start or cover.end <= other.start)
+  }
+
+  claim pulls_during(pulls_of(recordings), haul_notes, index).is_empty()
+
+  prove every pull in pulls_of(recordings) { pull.start < cover.start or pull.start >= cover.end }
+}
+
+proof fn one_more_recording(earlier: [Scanned], recorded: Scanned) {
+  require are_sound(earlier + [recorded])
+  claim are_sound(earlier) and recorded.holds_its_pulls()
+  claim every other in earlier {
+    other.holds_its_pulls() and (other.end <= recorded.start or recorded.end <= other.start)
+  }
+
+  all = earlier + [recorded]
+  prove all[earlier.size] == recorded and every i in 0..earlier.size { all[i] == earlier[i] }
+}
+
+proof fn pulls_of_one_more(
+  earlier: [Scanned],
+  recorded: Scanned,
+  haul_notes: [HaulNote],
+  index: Int,
+) {
+  claim identical(
+    pulls_during(pulls_of(earlier + [recorded]), haul_notes, index),
+    pulls_during(pulls_of(earlier), haul_notes, index)
+      + pulls_during(recorded.pulls, haul_notes, index),
+  )
+}
+
+proof fn stays_up_to_date_without_pulls(
+  haul_notes: [HaulNote],
+  index: Int,
+  outcome: Outcome,
+  loose: [Pull],
+  measured: [Haul],
+  earlier: [Scanned],
+  recorded: Scanned,
+) {
+  require 0 <= index < haul_notes.size,
+    is_up_to_date(haul_notes, index, outcome, loose, measured, earlier)
+  require every pull in recorded.pulls { not is_during(pull.start, haul_notes, index) }
+  claim is_up_to_date(haul_notes, index, outcome, loose, measured, earlier + [recorded])
+
+  unfold is_up_to_date(haul_notes, index, outcome, loose, measured, earlier)
+  unfold is_up_to_date(haul_notes, index, outcome, loose, measured, earlier + [recorded])
+  pulls_of_one_more(earlier, recorded, haul_notes, index)
+  prove pulls_during(recorded.pulls, haul_notes, index) == []
+}
+
+// Working on the note at `changed` leaves any other as it was.
+proof fn other_note_is_left_alone(
+  haul_notes: [HaulNote],
+  index: Int,
+  changed: Int,
+  outcome: Outcome,
+  loose: [Pull],
+  more_loose: [Pull],
+  measured: [Haul],
+  more_measured: [Haul],
+  recordings: [Scanned],
+) {
+  require 0 <= index < haul_notes.size,
+    0 <= changed < haul_notes.size,
+    index != changed,
+    notes.are_in_order(haul_notes)
+  require is_up_to_date(haul_notes, index, outcome, loose, measured, recordings)
+  require every pull in more_loose { is_during(pull.start, haul_notes, changed) }
+  require every haul in more_measured { haul.note == haul_notes[changed] }
+  claim is_up_to_date(
+    haul_notes,
+    index,
+    outcome,
+    loose + more_loose,
+    measured + more_measured,
+    recordings,
+  )
+
+  unfold is_up_to_date(haul_notes, index, outcome, loose, measured, recordings)
+  unfold is_up_to_date(
+    haul_notes,
+    index,
+    outcome,
+    loose + more_loose,
+    measured + more_measured,
+    recordings,
+  )
+  prove every pull in more_loose { not is_during(pull.start, haul_notes, index) }
+  prove pulls_during(more_loose, haul_notes, index) == []
+  prove haul_notes[index].from != haul_notes[changed].from
+  prove hauls_at(haul_notes[index].from, more_measured) == []
+  prove identical(
+    hauls_at(haul_notes[index].from, measured + more_measured),
+    hauls_at(haul_notes[index].from, measured),
+  )
+}
+
+// What measuring a note's pulls adds to the hauls.
+spec fn is_outcome_of(added: [Haul], note: HaulNote, its_pulls: [Pull]) -> Bool {
+  (every haul in added { haul.note == note })
+    and if can_teach(its_pulls) {
+      added.size == 1 and is_haul_of(added[0], note, its_pulls)
+    } else {
+      added.is_empty()
+    }
+}
+
+proof fn settled_note_is_up_to_date(
+  haul_notes: [HaulNote],
+  index: Int,
+  before: Outcome,
+  after: Outcome,
+  loose: [Pull],
+  measured: [Haul],
+  added: [Haul],
+  earlier: [Scanned],
+  recorded: Scanned,
+) {
+  require 0 <= index < haul_notes.size,
+    are_sound(earlier + [recorded]),
+    covers(recorded, haul_notes, index)
+  require is_up_to_date(haul_notes, index, before, loose, measured, earlier), after is not :pending
+  require is_outcome_of(added, haul_notes[index], pulls_during(recorded.pulls, haul_notes, index))
+  claim is_up_to_date(haul_notes, index, after, loose, measured + added, earlier + [recorded])
+
+  unfold is_up_to_date(haul_notes, index, before, loose, measured, earlier)
+  unfold is_up_to_date(haul_notes, index, after, loose, measured + added, earlier + [recorded])
+  one_more_recording(earlier, recorded)
+  others_add_nothing(earlier, recorded, haul_notes, index)
+  pulls_of_one_more(earlier, recorded, haul_notes, index)
+  prove identical(
+    pulls_during(pulls_of(earlier + [recorded]), haul_notes, index),
+    pulls_during(recorded.pulls, haul_notes, index),
+  )
+  prove hauls_at(haul_notes[index].from, measured) == []
+  prove identical(hauls_at(haul_notes[index].from, measured + added), added)
+  prove (earlier + [recorded])[earlier.size] == recorded
+}
+
+proof fn loose_note_is_up_to_date(
+  haul_notes: [HaulNote],
+  index: Int,
+  outcome: Outcome,
+  loose: [Pull],
+  measured: [Haul],
+  earlier: [Scanned],
+  recorded: Scanned,
+) {
+  require 0 <= index < haul_notes.size, are_sound(earlier + [recorded])
+  require is_up_to_date(haul_notes, index, outcome, loose, measured, earlier)
+
+  spec more = pulls_during(recorded.pulls, haul_notes, index)
+  claim is_up_to_date(haul_notes, index, outcome, loose + more, measured, earlier + [recorded])
+
+  unfold is_up_to_date(haul_notes, index, outcome, loose, measured, earlier)
+  unfold is_up_to_date(haul_notes, index, outcome, loose + more, measured, earlier + [recorded])
+  one_more_recording(earlier, recorded)
+  pulls_of_one_more(earlier, recorded, haul_notes, index)
+  prove identical(pulls_during(more, haul_notes, index), more)
+  if outcome is not :pending {
+    prove every pull in recorded.pulls { not is_during(pull.start, haul_notes, index) }
+    prove more == []
+  }
+}
+
+proof fn order_of_pulls_is_ignored(a: [Pull], b: [Pull], note: HaulNote, added: [Haul]) {
+  require is_permutation(a, b), is_outcome_of(added, note, a)
+  claim is_outcome_of(added, note, b)
+
+  prove matching.effort_micros(a) == matching.effort_micros(b)
+  prove matching.newton_micros(a) == matching.newton_micros(b)
+  prove matching.pulling_micros(a) == matching.pulling_micros(b)
+  prove can_teach(a) == can_teach(b)
+
+  if can_teach(a) {
+    unfold is_haul_of(added[0], note, a)
+    unfold is_haul_of(added[0], note, b)
+  }
+}
+
+proof fn latest_of_settled(
+  kept: [Haul],
+  measured: [Haul],
+  haul_notes: [HaulNote],
+  all_pulls: [Pull],
+) {
+  require are_all_noted(measured, haul_notes)
+  require every index, note in haul_notes {
+    is_settled(note, pulls_during(all_pulls, haul_notes, index), measured)
+  }
+
+  require every haul in kept { kept.count_of(haul) <= measured.count_of(haul) }
+  require every haul in measured { latest_hauls.is_kept_if_recent(haul, kept) }
+  claim are_latest_hauls(kept, haul_notes, all_pulls)
+
+  prove every haul in kept { measured.has(haul) }
+  prove every haul in kept {
+    kept.count(other => other.note.from == haul.note.from) == 1 and any index, note in haul_notes {
+      is_haul_of(haul, note, pulls_during(all_pulls, haul_notes, index))
+    }
+  } by {
+    if haul_notes.find_where(note => note.from == haul.note.from) is some(index) {
+      prove is_settled(haul_notes[index], pulls_during(all_pulls, haul_notes, index), measured)
+      prove hauls_at(haul.note.from, measured).has(haul)
+      prove hauls_at(haul.note.from, measured) == [haul]
+      prove every other in measured { (other.note.from == haul.note.from) == (other == haul) }
+      prove measured.count_of(haul) == 1
+      prove every other in kept { (other.note.from == haul.note.from) == (other == haul) }
+      prove kept.count(other => other.note.from == haul.note.from) == kept.count_of(haul)
+    }
+  }
+
+  prove every index, note in haul_notes {
+    if can_teach(pulls_during(all_pulls, haul_notes, index)) {
+      kept.any(haul => haul.note == note)
+        or kept.count(
+          haul => haul.note.route.value == note.route.value and haul.note.from >= note.from
+        ) >= 12
+    }
+  } by {
+    its_haul = hauls_at(note.from, measured)[0]
+    unfold is_haul_of(its_haul, note, pulls_during(all_pulls, haul_notes, index))
+    prove measured.has(its_haul) and its_haul.note == note
+    prove latest_hauls.is_kept_if_recent(its_haul, kept)
+  }
+}
