@@ -4,6 +4,7 @@ pub type Row = [u8; 64]
 
 pub inline fn row_at(text: [u8], at: Size) -> Row {
   require at + 64 <= text.size
+  claim every k in 0..64 { result[k] == text[at + k] }
 
   var row = [u8(0); 64]
   for k in 0..64 { row[k] = text[at + k] }
@@ -38,5 +39,7 @@ pub inline fn runs_of_five(bits: u64) -> u64 {
 
 // Where the line that holds `at` starts. It can't be the text's first line.
 pub fn line_start(text: [u8], at: Size) -> Size {
+  claim 1 <= result <= at and text[result - 1] == '\n' and every i in result..at { text[i] != '\n' }
+
   1 + (text[..at].find_last('\n') else panic("rows begin after a newline"))
 }
