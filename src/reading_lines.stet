@@ -1,6 +1,7 @@
 // Turns lines of text into readings.
 import masks
 import ./force { Reading }
+import ./lines { decodes_as }
 import ./rows { Row, line_start, numbers_in, row_at, runs_of_five }
 
 // Rows overlap. Each answers for the numbers that end in `stride` of its bytes, and sees enough
@@ -33,10 +34,7 @@ pub fn decode(text: [u8], start: Size, edit out: [Reading]) -> Decoded {
 }
 
 pub spec fn is_decoding_of(text: [u8], decoded: Decoded, out: [Reading]) -> Bool {
-  lines = text.split_inclusive('\n')
-  decoded.lines == lines.size
-    and lines.filter(line => not line.trim().is_empty()).map(line => line.trim().to_int())
-      == out[..decoded.count].map(reading => some(Int(reading)))
+  decoded.count <= out.size and decodes_as(text, decoded.lines, out[..decoded.count])
 }
 
 fn decode_lines(text: [u8], start: Size, stop: Size, edit out: [Reading]) -> Decoded {

@@ -23,12 +23,31 @@ pub inline fn prefetch_after(text: [u8], at: Size) { text.prefetch(at + 768) }
 
 // Reads each four bytes as a number. They're the values of its digits, with the last digit first.
 pub inline fn numbers_in(digits: Row) -> [i32; 16] {
+  claim if every k in 0..64 { digits[k] <= 9 } {
+    every k in 0..16 { result[k] == number_at(digits, 4 * k) }
+  }
+
   var pairs = [i16(0); 32], numbers = [i32(0); 16]
 
   // The product's high byte is the pair's high byte times ten, plus its low one.
   for k in 0..32 { pairs[k] = i16((digits.load_le16(2 * k) *% 0x010a) >> 8) }
+  prove every k in 0..32 {
+    if digits[2 * k] <= 9 and digits[2 * k + 1] <= 9 {
+      pairs[k] == Int(digits[2 * k]) + 10 * Int(digits[2 * k + 1])
+    }
+  }
+
   for k in 0..16 { numbers[k] = i32(pairs[2 * k]) + 100 * i32(pairs[2 * k + 1]) }
   numbers
+}
+
+pub spec fn number_at(digits: Row, at: Int) -> Int {
+  require 0 <= at <= 60
+
+  Int(digits[at])
+    + 10 * Int(digits[at + 1])
+    + 100 * Int(digits[at + 2])
+    + 1000 * Int(digits[at + 3])
 }
 
 // Bit k is set if bits k to k + 4 are.
