@@ -1,6 +1,8 @@
 // Lemmas about cutting a text between its lines.
 import ../force { Reading }
-import ../lines { decodes_as, is_bad, lines_in, reading_on, readings_in, starts_a_line }
+import ../lines {
+  decodes_as, is_bad, is_first_bad_line, lines_in, reading_on, readings_in, starts_a_line,
+}
 
 pub proof fn lines_join(text: [u8], from: Int, at: Int, to: Int) {
   require 0 <= from <= at <= to <= text.size, at == from or at == to or starts_a_line(text, at)
@@ -78,4 +80,66 @@ pub proof fn trims_to(line: [u8], from: Int, to: Int) {
 
   prove spaces_from(line, 0) == from
   prove spaces_back(line, from, line.size) == to
+}
+
+pub proof fn newline_is_trimmed(line: [u8]) {
+  claim (line + ['\n']).trim() == line.trim()
+
+  from = spaces_from(line, 0)
+  to = spaces_back(line, from, line.size)
+  spaces_run_from(line, 0)
+  spaces_run_back(line, from, line.size)
+  if from < to {
+    trims_to(line + ['\n'], from, to)
+  } else {
+    prove every byte in line + ['\n'] { byte.is_space() }
+    prove spaces_from(line + ['\n'], 0) == line.size + 1
+  }
+}
+
+proof fn spaces_run_from(line: [u8], start: Int) {
+  require 0 <= start <= line.size
+  claim every i in start..spaces_from(line, start) { line[i].is_space() }
+  decreases line.size - start
+
+  if start < line.size { spaces_run_from(line, start + 1) }
+}
+
+proof fn spaces_run_back(line: [u8], start: Int, end: Int) {
+  require 0 <= start <= end <= line.size
+  claim every i in spaces_back(line, start, end)..end { line[i].is_space() }
+
+  if start < end { spaces_run_back(line, start, end - 1) }
+}
+
+pub proof fn bad_line_comes_first(text: [u8], start: Int, to: Int) {
+  require 0 <= start < to <= text.size, every i in start..to - 1 { text[i] != '\n' }
+  require to == text.size or starts_a_line(text, to), is_bad(text[start..to])
+  claim is_first_bad_line(1, text[start..])
+
+  one_more_line(text, start, start, to)
+  lines_join(text, start, to, text.size)
+  prove lines_in(text[start..])[0] == text[start..to]
+  unfold is_first_bad_line(1, text[start..])
+}
+
+pub proof fn bad_line_follows_good_ones(
+  text: [u8],
+  from: Int,
+  at: Int,
+  line_count: Int,
+  readings: [Reading],
+  line_number: Int,
+) {
+  require 0 <= from <= at <= text.size, at == from or starts_a_line(text, at)
+  require decodes_as(text[from..at], line_count, readings),
+    is_first_bad_line(line_number, text[at..])
+  claim is_first_bad_line(line_count + line_number, text[from..])
+
+  unfold decodes_as(text[from..at], line_count, readings)
+  unfold is_first_bad_line(line_number, text[at..])
+  unfold is_first_bad_line(line_count + line_number, text[from..])
+  lines_join(text, from, at, text.size)
+  prove is_bad(lines_in(text[from..])[line_count + line_number - 1])
+  prove every i in 0..line_count + line_number - 1 { not is_bad(lines_in(text[from..])[i]) }
 }
