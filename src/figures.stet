@@ -1,7 +1,7 @@
 // Says what a pull's figures have to be, a reading at a time and in exact arithmetic. Claims use
 // these, and the program never runs them. They have their own numbers, so that a slip in one of the
 // constants in pulls.stet is noticed.
-import ./force { Peak, Reading, Span, Thresholds, is_peak_of, spans_in }
+import ./force { Peak, Reading, Span, Thresholds, is_peak_of, rests_before, spans_in }
 import ./limits { Limits }
 import ./pulls { Effort, Pull, Spike }
 import ./recording { Header, most_readings }
@@ -13,7 +13,25 @@ pub spec fn pull_spans(readings: [Reading], header: Header, horse: Limits) -> Li
   spans_in(readings, 0, readings.size, horse.taut_n, 3 * header.rate)
 }
 
-// There's a pull for each span, in the same order. `skipped` readings came before these.
+// These are all of the readings' pulls, in order. `skipped` readings came before them.
+pub spec fn are_all_pulls(
+  found: [Pull],
+  readings: [Reading],
+  skipped: Int,
+  header: Header,
+  horse: Limits,
+) -> Bool {
+  opaque
+
+  readings.size <= 1 << 56
+    and are_pulls_at(found, pull_spans(readings, header, horse), readings, skipped, header, horse)
+}
+
+// No reading that follows can lengthen one of their pulls.
+pub spec fn ends_at_rest(readings: [Reading], header: Header, horse: Limits) -> Bool {
+  rests_before(readings, readings.size, horse.taut_n, 3 * header.rate)
+}
+
 pub spec fn are_pulls_at(
   found: [Pull],
   spans: [Span],

@@ -32,6 +32,11 @@ pub spec fn spans_in(
   earlier + [Span { start: to - 1, end: to }]
 }
 
+// No span reaches across `at`.
+pub spec fn rests_before(readings: [Reading], at: Int, level: Int, min_gap: Int) -> Bool {
+  at <= readings.size and every i in max(at - min_gap, 0)..at { readings[i] < level }
+}
+
 pub data Peak { at: Size, force: Reading }
 
 // A peak is the highest reading, and the first of any equal ones.

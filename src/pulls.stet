@@ -1,11 +1,12 @@
 // Divides a recording into pulls, and measures each of them. The time between pulls is rest.
 import time
 import ./figures {
-  are_jerks_of, are_pulls_at, count_each_once, pull_spans, are_spikes_of, is_effort_of,
+  are_jerks_of, are_all_pulls, ends_at_rest, count_each_once, are_spikes_of, is_effort_of,
   is_measure_of, is_spike_of,
 }
 import ./force { Peak, Reading, Span, Tally, Thresholds, is_peak_of, is_tally_of, spans_in }
 import ./limits { Limits }
+import ./proofs/batches { finished_pulls_are_all }
 import ./proofs/overloads { pulls_count_each_once }
 import ./proofs/spikes {
   higher_spike_wins, no_jerk_above_the_peak, slack_has_no_spike, start_reaches_the_mean,
@@ -71,8 +72,7 @@ pub fn EffortSum.mean_force(self) -> Int? {
 // Finds the pulls in a stretch that doesn't begin during one, and ends where its recording does.
 pub fn find(stretch: Stretch, limits: Limits) -> List<Pull> {
   spec readings = stretch.readings
-  spec wanted = pull_spans(readings, stretch.header, limits)
-  claim are_pulls_at(result, wanted, readings, stretch.skipped, stretch.header, limits)
+  claim are_all_pulls(result, readings, stretch.skipped, stretch.header, limits)
   claim count_each_once(result, readings, stretch.header.rate, limits) by {
     pulls_count_each_once(result, readings, stretch.skipped, stretch.header, limits)
   }
@@ -85,6 +85,12 @@ pub fn find(stretch: Stretch, limits: Limits) -> List<Pull> {
 // Like `find`, when more readings may follow. It leaves out a pull that they could lengthen, and
 // also returns how many readings come before that.
 pub fn find_finished(stretch: Stretch, limits: Limits) -> (List<Pull>, Size) {
+  spec readings = stretch.readings
+  spec header = stretch.header
+  claim result.1 <= readings.size and ends_at_rest(readings[..result.1], header, limits)
+  claim are_all_pulls(result.0, readings[..result.1], stretch.skipped, header, limits)
+  claim if ends_at_rest(readings, header, limits) { result.1 == readings.size }
+
   thresholds = thresholds_of(limits)
   rest = shortest_rest(stretch.header.rate)
   var spans = scans.find_spans(stretch.readings, thresholds.taut, rest)
@@ -94,7 +100,9 @@ pub fn find_finished(stretch: Stretch, limits: Limits) -> (List<Pull>, Size) {
     spans.truncate(spans.size - 1)
   }
 
-  (spans.map(span => measure(stretch, span, thresholds)), used)
+  finished = spans.map(span => measure(stretch, span, thresholds))
+  proof finished_pulls_are_all(finished, spans, readings, used, stretch.skipped, header, limits)
+  (finished, used)
 }
 
 // This many slack readings in a row end a pull.

@@ -1,6 +1,7 @@
 // Shows that each reading above a limit is in just one pull.
 import ../figures {
-  are_pulls_at, count_above, count_each_once, is_measure_of, is_time_of, pull_spans, thresholds_for,
+  are_all_pulls, count_above, count_each_once, is_measure_of, is_time_of, pull_spans,
+  thresholds_for,
 }
 import ../force { Reading, Span, spans_in }
 import ../limits { Limits }
@@ -14,15 +15,13 @@ pub proof fn pulls_count_each_once(
   header: Header,
   horse: Limits,
 ) {
-  require readings.size <= 1 << 56
-
-  spec spans = pull_spans(readings, header, horse)
-
-  require are_pulls_at(found, spans, readings, skipped, header, horse)
+  require are_all_pulls(found, readings, skipped, header, horse)
 
   claim count_each_once(found, readings, header.rate, horse)
 
   if readings.size > most_readings { return }
+  unfold are_all_pulls(found, readings, skipped, header, horse)
+  spans = pull_spans(readings, header, horse)
   (rate, sustained, peak) = (header.rate, horse.sustained_limit_n, horse.peak_limit_n)
   prove every i, span in spans {
     found[i].over_sustained_limit.micros() == 1_000_000 * above_in(readings, span, sustained) / rate
