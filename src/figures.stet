@@ -1,6 +1,7 @@
 // Says what a pull's figures have to be, a reading at a time and in exact arithmetic. Claims use
 // these, and the program never runs them. They have their own numbers, so that a slip in one of the
 // constants in pulls.stet is noticed.
+import time
 import ./force { Peak, Reading, Span, Thresholds, is_peak_of, rests_before, spans_in }
 import ./limits { Limits }
 import ./pulls { Effort, Pull, Spike }
@@ -25,6 +26,32 @@ pub spec fn are_all_pulls(
 
   readings.size <= 1 << 56
     and are_pulls_at(found, pull_spans(readings, header, horse), readings, skipped, header, horse)
+}
+
+// The same for a whole recording, but with `only_day`, they're just those that start on it.
+pub spec fn are_wanted_pulls(
+  found: [Pull],
+  readings: [Reading],
+  header: Header,
+  horse: Limits,
+  only_day: time.Date?,
+) -> Bool {
+  opaque
+
+  if readings.size > 1 << 56 { return false }
+  spans =
+    pull_spans(readings, header, horse).filter(span => is_wanted(span.start, header, only_day))
+  are_pulls_at(found, spans, readings, 0, header, horse)
+}
+
+pub spec fn is_wanted(start: Int, header: Header, only_day: time.Date?) -> Bool {
+  only_day is none or date_at(start, header) == only_day
+}
+
+pub spec fn date_at(position: Int, header: Header) -> time.Date {
+  opaque
+
+  time.date(header.time_at(position.clamp(0, 1 << 56)))
 }
 
 // No reading that follows can lengthen one of their pulls.

@@ -1,0 +1,137 @@
+// Shows that a pull's figures don't depend on the values of its slack readings.
+import ../figures {
+  are_jerks_of, count_above, is_effort_of, is_measure_of, is_pull_at, is_spike_of, size_of_start,
+  taut_count, taut_total, thresholds_for,
+}
+import ../force { Peak, Reading, Span, is_peak_of, spans_in }
+import ../limits { Limits }
+import ../pulls { Effort, Pull, Spike }
+import ../recording { Header }
+import ./spans { same_spans }
+
+pub spec fn is_alike(a: Reading, b: Reading, taut: Int) -> Bool {
+  a == b or (a < taut and b < taut)
+}
+
+pub spec fn are_alike(a: [Reading], b: [Reading], taut: Int) -> Bool {
+  a.size == b.size and every i in 0..a.size { is_alike(a[i], b[i], taut) }
+}
+
+proof fn same_tally(a: [Reading], b: [Reading], taut: Int, limit: Int) {
+  require are_alike(a, b, taut), limit >= taut
+  claim taut_count(a, taut) == taut_count(b, taut) and taut_total(a, taut) == taut_total(b, taut)
+  claim count_above(a, limit) == count_above(b, limit)
+
+  if a.size > 0 { same_tally(a[..a.size - 1], b[..b.size - 1], taut, limit) }
+}
+
+proof fn mean_is_taut(readings: [Reading], taut: Int) {
+  claim taut_total(readings, taut) >= taut * taut_count(readings, taut)
+
+  if readings.size > 0 { mean_is_taut(readings[..readings.size - 1], taut) }
+}
+
+proof fn same_start(a: [Reading], b: [Reading], taut: Int, rate: Int) {
+  require are_alike(a, b, taut), rate >= 1, a.size > 0, a[0] >= taut
+  claim size_of_start(a, taut, rate) == size_of_start(b, taut, rate)
+
+  same_tally(a, b, taut, taut)
+  mean_is_taut(a, taut)
+  (count, total) = (taut_count(a, taut), taut_total(a, taut))
+  prove count > 0
+  prove every i in 0..a.size { (a[i] * count >= total) == (b[i] * count >= total) }
+  prove a.find_where(each => each * count >= total) == b.find_where(each => each * count >= total)
+}
+
+proof fn same_spike(
+  spike: Spike,
+  a: [Reading],
+  b: [Reading],
+  first: Int,
+  header: Header,
+  taut: Int,
+) {
+  require are_alike(a, b, taut), a.size > 0, a[0] >= taut, is_spike_of(spike, a, first, header)
+  claim is_spike_of(spike, b, first, header)
+
+  unfold is_spike_of(spike, a, first, header)
+  unfold is_spike_of(spike, b, first, header)
+  prove spike.force >= taut
+  prove every at in 0..a.size {
+    if is_peak_of(Peak { at, force: spike.force }, a) {
+      is_peak_of(Peak { at, force: spike.force }, b)
+    }
+  }
+}
+
+proof fn same_body(
+  sustained: Effort?,
+  jerks: [Spike],
+  a: [Reading],
+  b: [Reading],
+  first: Int,
+  header: Header,
+  taut: Int,
+) {
+  require are_alike(a, b, taut),
+    a.size <= 1 << 56,
+    taut >= 1,
+    is_effort_of(sustained, a, taut, header)
+  require are_jerks_of(jerks, sustained, a, first, header)
+  claim is_effort_of(sustained, b, taut, header)
+    and are_jerks_of(jerks, sustained, b, first, header)
+
+  same_tally(a, b, taut, taut)
+  mean_is_taut(a, taut)
+  if sustained is some(effort) {
+    prove effort.force >= taut
+    level = (175 * effort.force).ceil_div(100)
+    same_spans(a, b, 0, a.size, level, header.rate)
+    prove every i, span in spans_in(a, 0, a.size, level, header.rate) {
+      is_spike_of(jerks[i], b[span.start..span.end], first + span.start, header)
+    } by {
+      same_spike(
+        jerks[i],
+        a[span.start..span.end],
+        b[span.start..span.end],
+        first + span.start,
+        header,
+        taut,
+      )
+    }
+  }
+}
+
+pub proof fn same_pull(
+  pull: Pull,
+  span: Span,
+  a: [Reading],
+  b: [Reading],
+  header: Header,
+  horse: Limits,
+) {
+  require a.size == b.size, span.start < span.end <= a.size, a[span.start] >= horse.taut_n
+  require every i in span.start..span.end { is_alike(a[i], b[i], horse.taut_n) }
+  require is_pull_at(pull, span, a, 0, header, horse)
+  claim is_pull_at(pull, span, b, 0, header, horse)
+
+  (one, other, taut) = (a[span.start..span.end], b[span.start..span.end], horse.taut_n)
+  prove are_alike(one, other, taut)
+  unfold is_measure_of(pull, one, span.start, header, thresholds_for(horse))
+  unfold is_measure_of(pull, other, span.start, header, thresholds_for(horse))
+  same_tally(one, other, taut, horse.sustained_limit_n)
+  same_tally(one, other, taut, horse.peak_limit_n)
+  same_start(one, other, taut, header.rate)
+  split = size_of_start(one, taut, header.rate)
+  same_spike(pull.highest, one, other, span.start, header, taut)
+  same_spike(pull.starting_peak, one[..split], other[..split], span.start, header, taut)
+  same_body(
+    pull.sustained,
+    pull.jerks,
+    one[split..],
+    other[split..],
+    span.start + split,
+    header,
+    taut,
+  )
+}
