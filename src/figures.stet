@@ -127,12 +127,16 @@ pub spec fn is_measure_of(
     and is_spike_of(pull.highest, pulled, first, header)
     and is_effort_of(pull.sustained, body, thresholds.taut, header)
     and are_jerks_of(pull.jerks, pull.sustained, body, first + split, header)
-    and pull.over_sustained_limit == header.duration_of(count_above(pulled, thresholds.sustained))
-    and pull.over_peak_limit == header.duration_of(count_above(pulled, thresholds.peak))
+    and is_duration_of(pull.over_sustained_limit, count_above(pulled, thresholds.sustained), header)
+    and is_duration_of(pull.over_peak_limit, count_above(pulled, thresholds.peak), header)
 }
 
 pub spec fn is_time_at(moment: Moment, position: Int, header: Header) -> Bool {
   0 <= position <= 1 << 56 and moment == header.time_at(position)
+}
+
+spec fn is_duration_of(duration: Duration, reading_count: Int, header: Header) -> Bool {
+  0 <= reading_count <= 1 << 56 and duration == header.duration_of(reading_count)
 }
 
 pub spec fn count_above(readings: [Reading], limit: Int) -> Int {
@@ -179,7 +183,7 @@ pub spec fn is_effort_of(sustained: Effort?, body: [Reading], taut: Int, header:
   effort = sustained else return count == 0
   count > 0
     and effort.force == taut_total(body, taut).ceil_div(count)
-    and effort.time == header.duration_of(count)
+    and is_duration_of(effort.time, count, header)
 }
 
 // Readings of 175% of the sustained effort are one jerk, unless there's a second between them.
@@ -191,6 +195,7 @@ pub spec fn are_jerks_of(
   header: Header,
 ) -> Bool {
   effort = sustained else return jerks.is_empty()
+  if body.size > 1 << 56 { return false }
   spans = spans_in(body, 0, body.size, (175 * effort.force).ceil_div(100), header.rate)
   are_spikes_of(jerks, spans, body, first, header)
 }

@@ -4,6 +4,7 @@ import ./force { Reading }
 // Each line has its newline, though the last needn't.
 pub spec fn lines_in(text: [u8]) -> List<List<u8>> {
   decreases text.size
+  claim result.size <= text.size
 
   if text.is_empty() { return [] }
   start = 1 + (text[..text.size - 1].find_last('\n') else -1)

@@ -11,7 +11,8 @@ pub type Rate = Int where 1 <= it <= 1_000_000
 pub const most_readings = 250_000_000_000
 
 // Every Moment in the diary is the logger's own clock time, treated as if it were UTC.
-pub data Header { start: Moment, rate: Rate }
+// A date has four digits, so it's well short of the last Moment.
+pub data Header { start: Moment, rate: Rate } where start.micros() <= 1 << 58
 
 pub fn Header.parse(line: [u8]) -> Header { parse_header(line) else fail bad_header() }
 
@@ -25,7 +26,7 @@ pub fn Header.duration_of(self, reading_count: Int) -> Duration {
 }
 
 pub fn Header.time_at(self, position: Size) -> Moment {
-  claim if position <= most_readings and @start.micros() <= 1 << 58 {
+  claim if position <= most_readings {
     result.micros() == @start.micros() + 1_000_000 * position / @rate
   }
 

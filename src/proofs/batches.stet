@@ -65,7 +65,10 @@ pub proof fn batches_join(
   header: Header,
   horse: Limits,
 ) {
-  require first.size + second.size <= 1 << 56, ends_at_rest(first, header, horse)
+  require first.size <= 1 << 56,
+    second.size <= 1 << 56,
+    first.size + second.size <= 1 << 56,
+    ends_at_rest(first, header, horse)
   require are_all_pulls(earlier, first, 0, header, horse),
     are_all_pulls(later, second, first.size, header, horse)
   claim are_all_pulls(earlier + later, first + second, 0, header, horse)

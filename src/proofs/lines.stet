@@ -143,3 +143,52 @@ pub proof fn bad_line_follows_good_ones(
   prove is_bad(lines_in(text[from..])[line_count + line_number - 1])
   prove every i in 0..line_count + line_number - 1 { not is_bad(lines_in(text[from..])[i]) }
 }
+
+// The same, for a text that comes in pieces.
+pub proof fn pieces_join(
+  earlier: [u8],
+  first_count: Int,
+  first: [Reading],
+  piece: [u8],
+  second_count: Int,
+  second: [Reading],
+) {
+  require piece.is_empty() or starts_a_line(earlier, earlier.size)
+  require decodes_as(earlier, first_count, first), decodes_as(piece, second_count, second)
+  claim decodes_as(earlier + piece, first_count + second_count, first + second)
+  claim readings_in(earlier) == first
+    and readings_in(piece) == second
+    and readings_in(earlier + piece) == first + second
+
+  text = earlier + piece
+  prove text[..earlier.size] == earlier
+    and text[earlier.size..text.size] == piece
+    and text[..text.size] == text
+  decodings_join(text, 0, earlier.size, text.size, first_count, first, second_count, second)
+  unfold decodes_as(earlier, first_count, first)
+  unfold decodes_as(piece, second_count, second)
+  unfold decodes_as(text, first_count + second_count, first + second)
+}
+
+pub proof fn bad_line_is_in_the_next_piece(
+  earlier: [u8],
+  line_count: Int,
+  piece: [u8],
+  line_number: Int,
+) {
+  require starts_a_line(earlier, earlier.size),
+    decodes_as(earlier, line_count, readings_in(earlier))
+  require is_first_bad_line(line_number, piece)
+  claim is_first_bad_line(line_count + line_number, earlier + piece)
+
+  text = earlier + piece
+  prove text[..earlier.size] == earlier and text[earlier.size..] == piece
+  bad_line_follows_good_ones(text, 0, earlier.size, line_count, readings_in(earlier), line_number)
+}
+
+pub proof fn readings_take_bytes(text: [u8], line_count: Int, readings: [Reading]) {
+  require decodes_as(text, line_count, readings)
+  claim readings.size <= line_count <= text.size
+
+  unfold decodes_as(text, line_count, readings)
+}

@@ -51,7 +51,12 @@ proof fn same_spike(
   header: Header,
   taut: Int,
 ) {
-  require are_alike(a, b, taut), a.size > 0, a[0] >= taut, is_spike_of(spike, a, first, header)
+  require a.size <= 1 << 56,
+    b.size <= 1 << 56,
+    are_alike(a, b, taut),
+    a.size > 0,
+    a[0] >= taut,
+    is_spike_of(spike, a, first, header)
   claim is_spike_of(spike, b, first, header)
 
   unfold is_spike_of(spike, a, first, header)
@@ -73,8 +78,9 @@ proof fn same_body(
   header: Header,
   taut: Int,
 ) {
-  require are_alike(a, b, taut),
-    a.size <= 1 << 56,
+  require a.size <= 1 << 56,
+    b.size <= 1 << 56,
+    are_alike(a, b, taut),
     taut >= 1,
     is_effort_of(sustained, a, taut, header)
   require are_jerks_of(jerks, sustained, a, first, header)
@@ -110,7 +116,11 @@ pub proof fn same_pull(
   header: Header,
   horse: Limits,
 ) {
-  require a.size == b.size, span.start < span.end <= a.size, a[span.start] >= horse.taut_n
+  require a.size <= 1 << 56,
+    b.size <= 1 << 56,
+    a.size == b.size,
+    span.start < span.end <= a.size,
+    a[span.start] >= horse.taut_n
   require every i in span.start..span.end { is_alike(a[i], b[i], horse.taut_n) }
   require is_pull_at(pull, span, a, 0, header, horse)
   claim is_pull_at(pull, span, b, 0, header, horse)

@@ -80,7 +80,7 @@ pub proof fn spans_shift(
   level: Int,
   min_gap: Int,
 ) {
-  require to <= part.size, offset + to <= min(whole.size, 1 << 56)
+  require whole.size <= 1 << 56, part.size <= 1 << 56, to <= part.size, offset + to <= whole.size
   require every i in 0..to { whole[offset + i] == part[i] }
 
   spec in_whole = spans_in(whole, offset, offset + to, level, min_gap)

@@ -174,7 +174,7 @@ proof fn Search.is_faithful_from(self, taken: [Reading], real: [Reading], at: In
 }
 
 proof fn Search.share_a_window(self, taken: [Reading], real: [Reading]) {
-  require @stand_in_for(taken, real)
+  require taken.size <= 1 << 56, real.size <= 1 << 56, @stand_in_for(taken, real)
 
   spec to = @end_of_window(taken)
   spec from = @start_of_window(real, to)
@@ -195,7 +195,7 @@ pub spec fn Search.keep_wanted(self, found: [Pull]) -> List<Pull> {
 }
 
 proof fn Search.keeps_wanted_pulls(self, found: [Pull], spans: [Span], taken: [Reading]) {
-  require are_pulls_at(found, spans, taken, 0, @header, @horse)
+  require taken.size <= 1 << 56, are_pulls_at(found, spans, taken, 0, @header, @horse)
   claim are_pulls_at(@keep_wanted(found), @wanted(spans), taken, 0, @header, @horse)
 
   last = found.size - 1
@@ -220,6 +220,7 @@ pub proof fn Search.stand_ins_give_the_real_pulls(
   taken: [Reading],
   real: [Reading],
 ) {
+  require taken.size <= 1 << 56, real.size <= 1 << 56
   require @stand_in_for(taken, real), are_all_pulls(found, taken, 0, @header, @horse)
   claim are_wanted_pulls(@keep_wanted(found), real, @header, @horse, @only_day)
 
