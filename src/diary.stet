@@ -7,6 +7,7 @@ import ./limits { Limits }
 import ./mistake { Mistake }
 import ./notes { HaulNote, Trail, WaitingLog }
 import ./pulls { Pull }
+import ./recording { Header }
 import ./scanner { Scanned, Scanner }
 import ./simple_hauls { SimpleReader }
 import ./workload { Day, Workload }
@@ -118,8 +119,20 @@ fn fold_recordings<S: Owned>(
 
 // A recording that was copied twice would otherwise double the day's workload.
 fn refuse_overlaps(names: [Text], times: [(Moment, Moment)]) {
+  claim if succeeds and times.all(((start, end)) => start <= end) {
+    every j in 0..times.size {
+      every i in 0..j { times[i].1 <= times[j].0 or times[j].1 <= times[i].0 }
+    }
+  }
+
   in_order = times.sorted_indexes((a, b) => a < b)
   for index in 1..in_order.size {
+    invariant if times.all(((start, end)) => start <= end) {
+      every j in 0..min(index, in_order.size) {
+        every i in 0..j { times[in_order[i]].1 <= times[in_order[j]].0 }
+      }
+    }
+
     (earlier, later) = (in_order[index - 1], in_order[index])
     if times[later].0 < times[earlier].1 {
       message = "it starts before readings/{names[earlier]} ends"
@@ -134,16 +147,66 @@ fn scan_file(folder: Path, name: Str, horse: Limits, only_day: time.Date?) -> Sc
 }
 
 fn scan(edit pieces: Pieces, horse: Limits, only_day: time.Date?) -> Scanned {
-  while not pieces.is_last() and not pieces.text().has('\n') { pieces.read_more() }
+  proved require pieces.offset == 0 and pieces.from == 0 and pieces.to == 0
+  claim never uses files except [files.read]
+  claim every contents: List<u8> {
+    if succeeds and io.holds((old pieces).file.name, contents) {
+      (old pieces).size <= contents.size
+        and is_scan_of_file(result, contents[..(old pieces).size], horse, only_day)
+    }
+  }
+
+  spec name = pieces.file.name
+  while not pieces.is_last() and not pieces.text().has('\n') {
+    invariant pieces.file.name == name
+      and pieces.size == (old pieces).size
+      and pieces.from == 0
+      and pieces.offset == pieces.to
+      and pieces.is_in_range()
+    invariant every contents: List<u8> {
+      if io.holds(name, contents) { pieces.shows(contents) }
+    }
+
+    pieces.read_more()
+  }
+
   (first_line, _) = pieces.text().cut('\n')
+  spec heading = first_line
   var gauge = Scanner(first_line, horse, only_day)
   pieces.from = min(first_line.size + 1, pieces.to)
+  spec body = pieces.from
   while not pieces.is_last() {
+    invariant pieces.file.name == name and pieces.size == (old pieces).size and pieces.is_in_range()
+    invariant gauge.is_ready()
+      and gauge.horse == horse
+      and gauge.only_day == only_day
+      and gauge.header == Header.parse(heading)
+    invariant every contents: List<u8> {
+      if io.holds(name, contents) {
+        pieces.shows(contents)
+          and body <= pieces.used()
+          and gauge.text == contents[body..pieces.used()]
+          and heading == contents[..contents.first_items(pieces.size).find_or_end('\n')]
+          and body == min(heading.size + 1, pieces.size)
+      }
+    }
+
     pieces.from += gauge.add(pieces.text())
     pieces.read_more()
   }
 
   gauge.finish(pieces.text())
+}
+
+spec fn is_scan_of_file(
+  scanned: Scanned,
+  contents: [u8],
+  horse: Limits,
+  only_day: time.Date?,
+) -> Bool {
+  end = contents.find_or_end('\n')
+  body = contents[min(end + 1, contents.size)..]
+  Header.parse(contents[..end]) returns header and scanned.is_scan_of(body, header, horse, only_day)
 }
 
 // This is four times what an io.Reader takes at once, and still stays in a core's own cache.
@@ -157,6 +220,16 @@ type Pieces {
   buffer: List<u8> = [],
   from: Size = 0,
   to: Size = 0,
+}
+
+spec fn Pieces.is_in_range(self) -> Bool {
+  @from <= @to <= @buffer.size and @to - @from <= @offset <= @size
+}
+
+spec fn Pieces.used(self) -> Int { @offset - (@to - @from) }
+
+spec fn Pieces.shows(self, contents: [u8]) -> Bool {
+  @is_in_range() and @offset <= contents.size and @buffer[@from..@to] == contents[@used()..@offset]
 }
 
 fn Pieces.open(path: Path) -> Pieces {
