@@ -20,6 +20,8 @@ pub fn decode(text: [u8], start: Size, edit out: [Reading]) -> Decoded {
   require start == 0 or text[start - 1] == '\n'
   claim start <= result.end and starts_a_line(text, result.end)
   claim is_decoding_of(text[start..result.end], result, out)
+  claim never panics
+  claim terminates
 
   var done = Decoded { end: start, lines: 0, count: 0 }
   proof line_lemmas.nothing_decodes()

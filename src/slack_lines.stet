@@ -27,6 +27,8 @@ pub fn skim(text: [u8], start: Size, level: Int) -> Skimmed {
   claim start <= result.end <= text.size
   claim result.end == start or text[result.end - 1] == '\n'
   claim are_all_below(text[start..result.end], result.lines, level)
+  claim never panics
+  claim terminates
 
   proof no_lines_are_below(text, start, level)
   if start <= lead { return Skimmed { end: start, lines: 0 } }
