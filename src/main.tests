@@ -1,4 +1,5 @@
 // These tests run the real main on a simulated machine.
+import random
 import sim
 import server/scenarios { CommandResult, run_command, write_file }
 import ./force { Reading }
@@ -434,5 +435,83 @@ test "a damaged file gives a report or one line of complaint" (position: u16, by
     } else {
       expect (result.exit_code, result.stderr) == (0, "")
     }
+  })
+}
+
+// The cells of a section's rows, without its headings or warnings.
+fn printed_rows(title: Str) -> List<List<Text>> {
+  rows = printed_section(title).lines()[1..].filter(line => not line.starts_with("!"))
+  rows.map(line => line.words().map(word => Text(word)))
+}
+
+// Reads a time above a limit, such as "-" or "2.5s".
+fn tenths_in(cell: Str) -> Int {
+  if cell == "-" { return 0 }
+  cell.trim_suffix("s").replace(".", "").to_int() else panic("it's under a minute")
+}
+
+// The proofs stop at each recording's pulls and at the days' totals. This covers what joins them.
+test "the printed days count each reading above a limit once, whatever file it's in" (seed: u32)
+    with scenarios {
+  with_new_diary(() => {
+    var rng = random.new(seed), all = List<Reading>()
+    var starts = ["05 08:00:00", "05 09:00:00", "05 23:59:50", "06 08:00:00", "08 08:00:00"]
+    rng.shuffle(edit starts)
+    for index, start in starts {
+      var readings: List<Reading> = [200]
+      for _ in 0..rng.below(12) {
+        force = i16([0, 199, 200, 1500, 1501, 3000, 3001][rng.below(7)])
+        readings.grow_by(if force < 200 { 28 + rng.below(4) } else { rng.below(10) }, force)
+      }
+
+      write_readings("{index}", "2027-01-{start}", 10, readings)
+      all.extend(readings)
+    }
+
+    days = printed_rows("DAILY WORKLOAD")
+    expect days.map(cells => cells[0]) == ["2027-01-05", "2027-01-06", "2027-01-08"]
+    expect days.sum(cells => tenths_in(cells[8])) == all.count(force => force > 1500)
+    expect days.sum(cells => tenths_in(cells[9])) == all.count(force => force > 3000)
+  })
+}
+
+test "every waiting log is printed once, however its trail is spelled" (logs: List<(u8, u8)>)
+    with scenarios {
+  with_new_diary(() => {
+    var text = "{waiting_header}\n"
+    for index, (trail, diameter) in logs.first_items(40) {
+      name = ["Ridge", "RIDGE", "Brook", " brook "][trail % 4]
+      text.add("L{index},{name},spruce,4,{10 + diameter % 20}\n")
+    }
+
+    write_file("diary/waiting.csv", text)
+    words = printed("diary").words().map(word => Text(word))
+    for index in 0..min(logs.size, 40) { expect words.count(word => word == "L{index}") == 1 }
+  })
+}
+
+test "a hard, slow haul limits the plan just while it's among the last five" with scenarios {
+  with_new_diary(() => {
+    // Each haul's two pulls are in different files, whose names aren't in order of time.
+    (haul_count, hauls_since) = (15, each(0, 4, 5, 14))
+    var noted = "{hauls_header}\n"
+    for haul in 0..haul_count {
+      (seconds, force) = if haul == haul_count - 1 - hauls_since { (50, 1400) } else { (20, 700) }
+      day = "2027-01-{10 + haul}"
+      for half in 0..2 {
+        pull = [(3, 0), (3, 2 * force), (seconds, force), (3, 0)]
+        write_recording("{(14 * haul + 17 * half) % 31}-{half}", "{day} 08:0{half}:00", pull)
+      }
+
+      noted.add("{day},08:00,08:02,Ridge,dry,spruce,4,30\n")
+    }
+
+    write_file("diary/hauls.csv", noted)
+    expect printed_section("PLAN FOR TOMORROW").lines()[2]
+      == if hauls_since < 5 {
+        "  Load up to 258 kg. Expect 1m46s of pulling."
+      } else {
+        "  Load up to 516 kg. Expect 1m40s of pulling."
+      }
   })
 }

@@ -1,6 +1,6 @@
 #!/usr/bin/env python3
-"""Runs the built program on ten hours of readings at 1,000 Hz, and checks every pull's total and
-peaks against a plain calculation. Only a built program runs the real vector instructions."""
+"""Runs the built program on ten hours of readings at 1,000 Hz, and checks every pull's total, peaks
+and overloads against a plain calculation. Only a built program runs the real vector instructions."""
 import os
 import random
 import shutil
@@ -10,6 +10,7 @@ from pathlib import Path
 RATE = 1000
 REPEATS = 30  # The same 20 minutes are written this many times.
 TAUT = 200
+LIMITS = [1500, 3200]  # These are in example/horse.txt.
 
 
 def twenty_minutes():
@@ -37,6 +38,15 @@ def peak_cells(readings):
     return [str(max(readings)), f"+{readings.index(max(readings)) / RATE:.3f}s"]
 
 
+def overload_cell(readings, limit, repeats=1):
+    count = repeats * sum(force > limit for force in readings)
+    if count >= 60 * RATE:
+        minutes, seconds = divmod(-(-count // RATE), 60)
+        hours = f"{minutes // 60}h{minutes % 60:02}" if minutes >= 60 else minutes
+        return f"{hours}m{seconds:02}s"
+    return f"{-(-10 * count // RATE) / 10}s" if count else "-"
+
+
 def expected_cells(pull):
     taut = [force for force in pull if force >= TAUT]
     total = sum(taut)
@@ -44,7 +54,8 @@ def expected_cells(pull):
     start = pull[: reaches_mean + 3 * RATE]
     body = [force for force in pull[len(start) :] if force >= TAUT]
     sustained = str(-(-sum(body) // len(body))) if body else "-"
-    return [f"{total / RATE:.3f}", *peak_cells(start), sustained, *peak_cells(pull)]
+    overloads = [overload_cell(pull, limit) for limit in LIMITS]
+    return [f"{total / RATE:.3f}", *peak_cells(start), sustained, *peak_cells(pull), *overloads]
 
 
 random.seed(7)
@@ -58,7 +69,7 @@ with open("diary/readings/long.txt", "w") as file:
 
 command = [os.environ["PROGRAM"], "diary"]
 listing = subprocess.check_output(command + ["--pulls", "2027-01-06"], encoding="utf-8")
-printed = [line.split()[2:8] for line in listing.splitlines()[2:]]
+printed = [line.split()[2:10] for line in listing.splitlines()[2:]]
 expected = [expected_cells(pull) for pull in split_into_pulls(readings)] * REPEATS
 assert len(printed) == len(expected), (len(printed), len(expected))
 for got, wanted in zip(printed, expected):
@@ -68,3 +79,4 @@ report = subprocess.check_output(command, encoding="utf-8")
 day = report.splitlines()[2].split()
 day_total = REPEATS * sum(force for force in readings if force >= TAUT)
 assert (int(day[1]), int(day[4])) == (len(expected), (day_total + RATE // 2) // RATE), day
+assert day[8:10] == [overload_cell(readings, limit, REPEATS) for limit in LIMITS], day
