@@ -42,3 +42,20 @@ test "the forces have to be in order" {
   expect complaint(horse_text.replace("3000", "1499"))
     == "line 2: peak_limit_n must be a whole number from 1500 to 32767"
 }
+
+test "every limit is read just as it's written" (horse: Limits) {
+  text = """
+    taut_n = {horse.taut_n}
+    sustained_limit_n = {horse.sustained_limit_n}
+    peak_limit_n = {horse.peak_limit_n}
+    longest_pull_s = {horse.longest_pull_s}
+    breather_s = {horse.breather_s}
+    rest_min = {horse.rest_min}
+    rest_percent = {horse.rest_percent}
+    daily_pulling_min = {horse.daily_pulling_min}
+    workday_min = {horse.workday_min}
+    logs_per_load = {horse.logs_per_load}
+    walk_m_per_min = {horse.walk_m_per_min}
+    """
+  expect parse(text) == horse
+}

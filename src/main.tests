@@ -515,3 +515,46 @@ test "a hard, slow haul limits the plan just while it's among the last five" wit
       }
   })
 }
+
+// Reads the length of time, such as 1h02m05s, that comes just after `before`.
+fn seconds_after(text: Str, before: Str) -> Int {
+  (_, some(rest)) = text.cut_text(before) else panic("it isn't in the text")
+  var total = 0, number = 0
+  for byte in rest.cut(' ').0.bytes {
+    if byte.to_digit(10) is some(digit) {
+      number = 10 * number + digit
+    } else {
+      total += number * if byte == 'h' { 3600 } else if byte == 'm' { 60 } else { 1 }
+      number = 0
+    }
+  }
+
+  total
+}
+
+test "the printed rests are those that were asked for, however long they are" with scenarios {
+  with_new_diary(() => {
+    (breather_s, rest_min, rest_percent) =
+      each((59, 1, 0), (60, 1, 333), (61, 60, 150), (3601, 2, 10_000), (86_400, 1440, 150))
+    written = horse_text
+      .replace("breather_s = 20", "breather_s = {breather_s}")
+      .replace("rest_min = 2", "rest_min = {rest_min}")
+      .replace("rest_percent = 150", "rest_percent = {rest_percent}")
+    write_file("diary/horse.txt", written)
+    write_file("diary/trails.csv", "trail,length_m,ground\nRidge,100,dry\n")
+
+    // A walk of 100 m takes 100 s, so a percent of it is a second.
+    tomorrow = printed_section("PLAN FOR TOMORROW")
+    expect seconds_after(tomorrow, "Expect ") == 100
+    expect seconds_after(tomorrow, "Stop for ") == breather_s
+    expect seconds_after(tomorrow, "Rest for ") == max(60 * rest_min, rest_percent)
+  })
+}
+
+test "recordings that share even one reading's time are refused" with scenarios {
+  with_new_diary(() => {
+    write_readings("a", "2027-01-06 08:00:00", 1000, List.filled(1001, i16(0)))
+    write_readings("b", "2027-01-06 08:00:01", 1000, [900])
+    expect run_command("diary") == refusal(1, "readings/b: it starts before readings/a ends")
+  })
+}

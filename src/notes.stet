@@ -124,8 +124,13 @@ pub fn parse_waiting(text: Str, trails: [Trail]) -> List<WaitingLog> {
     every log in result { trails.any(trail => trail.name == log.trail) }
   }
 
+  // Each row gives one log, with that row's label and weight.
   claim if succeeds {
-    result.map(log => log.label) == numbered_rows<WaitingRow>(text).map(((_, row)) => row.log)
+    result.size == numbered_rows<WaitingRow>(text).size
+      and every i, (line, row) in numbered_rows<WaitingRow>(text) {
+        result[i].label == row.log
+          and result[i].kilograms == weigh(line, row.wood, row.length_m, row.diameter_cm)
+      }
   }
 
   names = TrailNames.of(trails)
