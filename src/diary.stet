@@ -176,7 +176,6 @@ fn scan(edit pieces: Pieces, horse: Limits, only_day: time.Date?) -> Scanned {
   pieces.from = min(first_line.size + 1, pieces.to)
   spec body = pieces.from
   while not pieces.is_last() {
-    invariant pieces.file.name == name and pieces.size == (old pieces).size and pieces.is_in_range()
     invariant gauge.is_ready()
       and gauge.horse == horse
       and gauge.only_day == only_day

@@ -79,7 +79,6 @@ pub fn learn(latest: [Haul], dropped: Map<Route, Int> = Map()) -> List<Lesson> {
         or any lesson in lessons { lesson.trail == done.trail and lesson.ground == done.ground }
     }
 
-    prove group.last_items(5) == last_five(latest, route.trail, route.ground)
     lessons.push(lesson_from(route, group, dropped.get(route) else 0))
   }
 

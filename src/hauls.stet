@@ -135,10 +135,6 @@ fn starting_during(in_order: [Pull], haul_notes: [HaulNote], index: Size) -> [Pu
   (from, end) = (haul_notes[index].from, end_of(haul_notes, index))
   first = in_order.partition_point(pull => pull.start < from)
   last = in_order.partition_point(pull => pull.start < end)
-  proof if pulls.are_in_order(in_order) and first <= last {
-    pulls_during_are_a_run(in_order, first, last, haul_notes, index)
-  }
-
   in_order[first..last]
 }
 

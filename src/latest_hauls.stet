@@ -56,11 +56,6 @@ pub fn LatestHauls.add(edit self, take haul: Haul) {
   spec earlier = @added
   shared_route = copy haul.note.route
   route = shared_route.value
-  prove every other, kept in @by_route {
-    other == route or are_latest_of(kept, other, earlier + [haul])
-  }
-
-  prove are_latest_of(@by_route.get(route) else [], route, earlier)
   @added = proof_only(@added + [haul])
   edit kept = @by_route.get_or_insert(route, [])
   if keep(edit kept, haul, proof_only(earlier)) { @dropped.increment(route) }
@@ -72,19 +67,10 @@ fn keep(edit kept: List<Haul>, take haul: Haul, earlier: ProofOnly<List<Haul>>) 
   proved require are_latest_of(kept, route, earlier)
   claim are_latest_of(kept, route, earlier + [old haul])
 
-  spec before = kept
-  spec new = haul
   at = kept.partition_point(other => other.note.from < haul.note.from)
-  prove every i in 0..kept.size { (kept[i].note.from < haul.note.from) == (i < at) }
   kept.insert(at, haul)
-  prove is_in_order(kept)
-  prove kept.has(new) and every other in before { kept.has(other) }
-  prove every other: Haul { kept.count_of(other) <= (earlier + [new]).count_of(other) }
   if kept.size <= kept_hauls { return false }
-  spec full = kept
   _ = kept.remove(0)
-  prove every other in full { other == full[0] or kept.has(other) }
-  prove every other: Haul { kept.count_of(other) <= full.count_of(other) }
   true
 }
 
@@ -103,7 +89,6 @@ pub fn LatestHauls.in_order(self) -> List<Haul> {
       _rest.has(haul.note.route.value) or is_kept_if_recent(haul, all)
     }
 
-    prove every haul: Haul { haul.note.route.value == route or kept.count_of(haul) == 0 }
     prove every haul in @added {
       haul.note.route.value != route or is_kept_if_recent(haul, kept)
     }

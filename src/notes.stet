@@ -93,7 +93,6 @@ pub fn join_loads(take logs: List<HaulNote>) -> List<HaulNote> {
   // The loads are gathered at the front of the same list.
   var load_count: Size = 0
   for index in 0..logs.size {
-    invariant load_count <= index and are_in_order(logs[..load_count])
     invariant every j in index..logs.size {
       every i in index..j { logs[i].from <= logs[j].from }
     }

@@ -37,8 +37,6 @@ pub fn find_spans(readings: [Reading], level: Reading, min_gap: Size) -> List<Sp
 
   var spans = List<Span>()
   for at, reading in readings {
-    invariant spans == spans_in(readings, 0, at, level, min_gap)
-
     if reading < level { continue }
     if spans.last() is some(last) and at - last.end < min_gap {
       spans[spans.size - 1].end = at + 1

@@ -5,7 +5,7 @@ import masks
 import ./lines { decodes_as, starts_a_line }
 import ./proofs/lines as line_lemmas
 import ./proofs/rows as row_lemmas { is_read_to, rank }
-import ./proofs/usual_lines { are_usual, is_digit_at, number_before }
+import ./proofs/usual_lines { is_digit_at, number_before }
 import ./force { Reading }
 import ./reading_lines { Decoded, is_decoding_of }
 import ./rows { Row, line_start, numbers_in, prefetch_after, row_at }
@@ -24,10 +24,9 @@ pub fn decode(text: [u8], start: Size, edit out: [Reading]) -> Decoded {
   claim terminates
 
   var done = Decoded { end: start, lines: 0, count: 0 }
-  proof line_lemmas.nothing_decodes()
   while done.end >= lead and done.end + 64 <= text.size {
-    invariant start <= done.end and starts_a_line(text, done.end) and done.lines == done.count
-    invariant is_decoding_of(text[start..done.end], done, out)
+    // Each decoder takes over at the start of a line.
+    invariant starts_a_line(text, done.end) and is_decoding_of(text[start..done.end], done, out)
 
     spec (at_first, out_at_first) = (done, out)
     done = if text[done.end + 3] == '\n' {
@@ -73,7 +72,6 @@ simd fn decode_even<digit_count>(text: [u8], from: Decoded, edit out: [Reading])
   var at = from.end, count = from.count
   (last_at, last_count) = (text.size - 64, out.size - 16)
   while at <= last_at and count <= last_count {
-    invariant from.count <= count <= out.size and out[..from.count] == (old out)[..from.count]
     invariant is_read_to(text, from.end, at, out[from.count..count]) and text[at - 1] == '\n'
 
     prefetch_after(text, at)
@@ -99,8 +97,6 @@ simd fn decode_even<digit_count>(text: [u8], from: Decoded, edit out: [Reading])
     numbers = numbers_in(ordered)
     prove every line in 0..line_count {
       is_even_line(text, at + line * line_size, digit_count, i16.wrap(numbers[line]))
-    } by {
-      cases line
     }
 
     spec before = out
@@ -113,8 +109,6 @@ simd fn decode_even<digit_count>(text: [u8], from: Decoded, edit out: [Reading])
       before[from.count..count],
       out[count..count + line_count],
     )
-    prove before[from.count..count] + out[count..count + line_count]
-      == out[from.count..count + line_count]
     count += line_count
     at += line_count * line_size
   }
@@ -138,7 +132,6 @@ simd fn decode_mixed(text: [u8], from: Decoded, edit out: [Reading]) -> Decoded 
   var at = from.end - lead, count = from.count
   (last_at, last_count) = (text.size - 64, out.size - 16)
   while at <= last_at and count <= last_count {
-    invariant from.count <= count <= out.size and out[..from.count] == (old out)[..from.count]
     invariant is_read_to(text, from.end, at + lead, out[from.count..count])
       and is_in_short_line(text, at + lead)
 

@@ -1,10 +1,10 @@
 // Divides a recording into pulls, and measures each of them. The time between pulls is rest.
 import time
 import ./figures {
-  are_jerks_of, are_all_pulls, ends_at_rest, count_each_once, are_spikes_of, is_effort_of,
-  is_measure_of, is_spike_of,
+  are_all_pulls, ends_at_rest, count_each_once, are_spikes_of, is_effort_of, is_measure_of,
+  is_spike_of,
 }
-import ./force { Peak, Reading, Span, Tally, Thresholds, is_peak_of, is_tally_of, spans_in }
+import ./force { Peak, Reading, Span, Tally, Thresholds, spans_in }
 import ./limits { Limits }
 import ./proofs/batches { finished_pulls_are_all }
 import ./proofs/overloads { pulls_count_each_once }
@@ -142,7 +142,6 @@ simd fn measure(stretch: Stretch, span: Span, thresholds: Thresholds) -> Pull {
   body = Span { start: start.end, end: span.end }
   spec split = start.end - start.start
   prove split == figures.size_of_start(pulled, thresholds.taut, header.rate)
-  prove stretch.readings[start.start..start.end] == pulled[..split]
   prove stretch.readings[body.start..body.end] == pulled[split..]
   in_start = scans.tally(stretch.readings[start.start..start.end], thresholds)
   taut_in_body = in_pull.taut_count - in_start.taut_count
@@ -173,8 +172,6 @@ simd fn measure(stretch: Stretch, span: Span, thresholds: Thresholds) -> Pull {
     proof slack_has_no_spike(starting_peak, pulled, split, first, header, thresholds.taut)
   }
 
-  prove is_spike_of(highest, pulled, first, header)
-  prove are_jerks_of(jerks, sustained, pulled[split..], first + split, header)
   margin = min(stretch.skipped + span.start, stretch.readings.size - span.end)
   Pull {
     start: stretch.time_at(span.start),
@@ -205,10 +202,6 @@ fn start_size(readings: [Reading], in_pull: Tally, rate: Rate) -> Size {
 
   // Readings are whole, so one reaches the exact mean just when it reaches this.
   level = Reading(in_pull.taut_total.ceil_div(in_pull.taut_count))
-  prove every each in readings {
-    (each >= level) == (each * in_pull.taut_count >= in_pull.taut_total)
-  }
-
   leaning = scans.find_at_least(readings, level) else panic("some reading reaches the mean")
   min(leaning + break_loose_s * rate, readings.size)
 }

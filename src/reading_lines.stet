@@ -97,21 +97,19 @@ simd fn decode_rows(text: [u8], start: Size, edit out: [Reading]) -> Decoded {
 
   var at = start, count: Size = 0, ends = [u8(lead); 64]
   while at - lead + 64 <= text.size and count + row_room <= out.size {
+    // A row can end partway through a line, and the next row then stores that line's number.
     invariant count <= out.size and is_read_to(text, start, at, out[..count])
-    invariant at == start or is_usual_at(text, at)
     decreases text.size - at
 
     spec earlier = out[..count]
     row = row_at(text, at - lead)
     digits = masks.bitmask_x64(k => row[k] -% '0' < 10)
     minuses = masks.bitmask_x64(k => row[k] == '-')
-    prove are_masks_of(row, digits, minuses)
     if not is_usual(row, digits, minuses) { break }
 
     // A one that's added to a number's first digit carries through all of them.
     negative = digits & ~(digits +% (minuses <<% 1))
     proof carry_marks_negatives(digits, minuses)
-    proof end_bits_are_right(digits)
     marked = mark(row, negative)
     found = list_ends(((digits <<% 1) & ~digits) >> lead, edit ends)
     has_five = runs_of_five(digits) != 0
@@ -122,11 +120,9 @@ simd fn decode_rows(text: [u8], start: Size, edit out: [Reading]) -> Decoded {
     }
 
     spec values = out[count..count + found]
-    prove every i, value in values { value == value_at(marked, ends[i], has_five) }
     proof row_is_decoded(
       text, start, at, row, digits, minuses, negative, marked, ends, earlier, values,
     )
-    prove earlier + values == out[..count + found]
     count += found
     at += stride
   }
@@ -220,6 +216,7 @@ inline fn list_ends(after_lead: u64, edit ends: Row) -> Size {
   bits = after_lead & ((1 << stride) - 1)
   prove every k in 0..65 { has_bit(bits, k) == (k < stride and has_bit(after_lead, k)) }
   for piece in 0..5 {
+    // A piece stores eight bytes, and the next goes over those that it didn't need.
     invariant are_ends_of(ends, bits, 12 * piece)
 
     first = 12 * piece
@@ -227,17 +224,13 @@ inline fn list_ends(after_lead: u64, edit ends: Row) -> Size {
     positions = positions_of[Int((bits >> first) & 0xfff)]
     spec listed = ends
     proof row_lemmas.rank_counts_ones(bits, first)
-    proof apart_bits_are_few(bits, first)
     ends.store_le64(before, positions +% u64(first + lead - 1) * 0x0101_0101_0101_0101)
-    proof loaded_word_has_bytes(ends, before)
     proof piece_is_listed(bits, piece, listed, ends)
   }
 
   proof row_lemmas.rank_counts_ones(after_lead, stride)
   proof apart_bits_are_few(after_lead, stride)
-  prove every k in 0..stride { rank(bits, k) == rank(after_lead, k) } by {
-    row_lemmas.rank_splits(after_lead, 0, bits, k)
-  }
+  prove every k in 0..stride { rank(bits, k) == rank(after_lead, k) }
 
   bits.count_ones()
 }
@@ -268,13 +261,9 @@ inline fn convert(marked: Row, ends: [u8], has_five: Bool, edit out: [Reading]) 
 
   prove every k in 0..16 {
     (words[k] & negative_mark != 0) == (bytes[4 * k] & negative_mark != 0)
-  } by {
-    lowest_byte_comes_first(bytes, 4 * k)
   }
 
-  prove every k in 0..64 { digits[k] <= 9 } by {
-    prove are_digits_of(digits, bytes, edges[k / 4], 4 * (k / 4))
-  }
+  prove every k in 0..64 { digits[k] <= 9 }
 
   prove every k in 0..16 {
     every j in 0..4 { bytes[4 * k + j] == marked_back(marked, ends[k], u8(j)) }
@@ -284,9 +273,7 @@ inline fn convert(marked: Row, ends: [u8], has_five: Bool, edit out: [Reading]) 
   if has_five {
     for k in 0..64 { bytes[k] = marked[Int((places[k] -% 4) & 63)] }
     prove every k in 0..16 { bytes[4 * k] == marked_back(marked, ends[k], 4) }
-    prove every k in 0..16 { bytes.load_le32(4 * k) & 0x0f == bytes[4 * k] & 0x0f } by {
-      lowest_byte_comes_first(bytes, 4 * k)
-    }
+    prove every k in 0..16 { bytes.load_le32(4 * k) & 0x0f == bytes[4 * k] & 0x0f }
 
     for k in 0..16 {
       values[k] += if edges[k] == 0 { 10_000 * i32(bytes.load_le32(4 * k) & 0x0f) } else { 0 }

@@ -86,9 +86,7 @@ pub fn Scanner.new(first_line: [u8], horse: Limits, only_day: time.Date? = none)
       and result.only_day == only_day
   }
 
-  header = Header.parse(first_line)
-  proof starts_empty(Search { header, horse, only_day })
-  Scanner { header, horse, only_day }
+  Scanner { header: Header.parse(first_line), horse, only_day }
 }
 
 // Returns how many bytes it used. Pass the others again, followed by more.
@@ -118,7 +116,6 @@ pub fn Scanner.finish(take self, last_text: [u8]) -> Scanned {
   claim if fails mistake { names_first_bad_line(mistake, whole) }
 
   _ = @add_lines(last_text, last_text.size)
-  prove @text == whole
   spec at_the_end = self
   end = @header.time_at(@skipped + @held)
   last_pulls = pulls.find(@stretch(), @horse)
@@ -148,8 +145,9 @@ fn Scanner.add_lines(edit self, text: [u8], stop: Size) -> Size {
   level = if @may_matter(text.size) { @horse.taut_n } else { Int.max_value() }
   var at: Size = 0, room: Size = row_room
   while at < stop {
-    invariant at == text.size or starts_a_line(text, at)
     invariant @is_sound() and @search() == (old self).search() and @text == old @text + text[..at]
+
+    // What was decided about `level` holds for all the rest of this text.
     invariant @can_skim(level, text.size - at)
 
     slack = slack_lines.skim(text, at, level)
@@ -175,13 +173,11 @@ fn Scanner.add_lines(edit self, text: [u8], stop: Size) -> Size {
     spec before_others = self
     others = reading_lines.decode(text, at, edit @buffer[@held..@held + room]) catch bad {
       proof line_lemmas.bad_line_is_in_the_next_piece(@text, @line_count - 1, text[at..], bad.line)
-      prove @text + text[at..] == old @text + text
       fail bad_reading(@line_count + bad.line)
     }
 
     prove @taken() == before_others.taken()
     @keep(others, proof_only(Piece { text: text[at..others.end], level, left: text.size - at }))
-    prove @text == old @text + text[..others.end]
     at = others.end
   }
 
@@ -218,7 +214,6 @@ fn Scanner.keep(edit self, decoded: Decoded, piece: ProofOnly<Piece>) {
   @line_count += decoded.lines
   @text = proof_only(@text + piece.text)
   prove @taken() == (old self).taken() + readings
-  proof can_still_skim(old self, piece, self, readings)
 }
 
 // Zeros stand in for slack readings, as far as it takes to end a pull that may be under way.
@@ -237,17 +232,11 @@ fn Scanner.add_slack(edit self, count: Size, piece: ProofOnly<Piece>) {
   @buffer[@held..@held + zeros].fill(0)
   @held += zeros
   prove @buffer[..@held] == held + zeros_of(zeros)
-  prove @taken() == (old self).taken() + zeros_of(zeros)
   if zeros == rest { @measure_finished_pulls() }
-  prove @held == 0 or zeros == count
-  spec so_far = @taken()
   @skipped += count - zeros
   proof slack_is_passed(@found, @passed, count - zeros, @header, @horse)
   @passed = proof_only(@passed + zeros_of(count - zeros))
-  prove @taken() == so_far + zeros_of(count - zeros)
-  prove zeros_of(zeros) + zeros_of(count - zeros) == zeros_of(count)
   prove @taken() == (old self).taken() + zeros_of(count)
-  proof can_still_skim(old self, piece, self, zeros_of(count))
 }
 
 fn Scanner.make_room(edit self, room: Size) {
@@ -255,9 +244,7 @@ fn Scanner.make_room(edit self, room: Size) {
   claim @has_only_tidied(old self) and @held <= old @held and @held + room <= @buffer.size
 
   if @held >= @measure_at { @measure_finished_pulls() }
-  spec held = @buffer[..@held]
   @buffer.grow_to(@held + room, 0)
-  prove @buffer[..@held] == held
 }
 
 fn Scanner.measure_finished_pulls(edit self) {
@@ -273,7 +260,6 @@ fn Scanner.measure_finished_pulls(edit self) {
   @found.append(finished)
   if used > 0 { @buffer.copy_items(used, 0, @held - used) }
   @held -= used
-  prove @buffer[..@held] == was_held[used..]
 
   // A long pull is searched again only when it has grown several times over.
   @measure_at = max(batch_size, 4 * @held)

@@ -97,7 +97,6 @@ pub simd fn find_spans(readings: [Reading], level: Reading, min_gap: Size) -> Li
   var spans = List<Span>(), at: Size = 0
   while find_at_least(readings[at..], level) is some(offset) {
     invariant at <= readings.size and spans == spans_in(readings, 0, at, level, min_gap)
-    invariant spans.size <= at
     invariant if spans.last() is some(last) {
       every i in at..min(last.end + min_gap, readings.size) { readings[i] < level }
     }
@@ -109,8 +108,9 @@ pub simd fn find_spans(readings: [Reading], level: Reading, min_gap: Size) -> Li
     var end = start + 1
     proof slack_adds_no_span(readings, 0, at, start, level, min_gap)
     while find_last_at_least(readings[end..].first_items(min_gap), level) is some(last) {
-      invariant start < end <= readings.size
-      invariant spans_in(readings, 0, end, level, min_gap) == spans + [Span { start, end }]
+      // The plain version has the same spans when it gets to `end`.
+      invariant end <= readings.size
+        and spans_in(readings, 0, end, level, min_gap) == spans + [Span { start, end }]
       decreases readings.size - end
 
       proof span_reaches(readings, spans, Span { start, end }, end + last + 1, level, min_gap)
@@ -134,8 +134,6 @@ inline fn find_last_at_least(readings: [Reading], level: Reading) -> Size? {
   var end = readings.size
   if end > 0 and readings[end - 1] >= level { return end - 1 }
   while end >= 64 {
-    invariant every i in end..readings.size { readings[i] < level }
-
     end -= 64
     reached = mask_at_least(readings, end, level)
     if reached != 0 { return end + reached.bit_width() - 1 }

@@ -5,7 +5,7 @@ part proofs/slack_lines
 import masks
 import ./lines { decodes_as, readings_in, starts_a_line }
 import ./proofs/usual_lines {
-  are_usual, is_digit, is_digit_at, is_usual_at, magnitude, may_follow, numbers_ending,
+  are_usual, is_digit, is_digit_at, magnitude, may_follow, numbers_ending,
 }
 import ./rows { Row, line_start, prefetch_after, row_at, row_of, runs_of_five }
 
@@ -30,7 +30,6 @@ pub fn skim(text: [u8], start: Size, level: Int) -> Skimmed {
   claim never panics
   claim terminates
 
-  proof no_lines_are_below(text, start, level)
   if start <= lead { return Skimmed { end: start, lines: 0 } }
   skim_in_rows(text, start, level)
 }
@@ -83,29 +82,14 @@ simd fn skim_in_rows(text: [u8], start: Size, level: Int) -> Skimmed {
 inline fn five_digits_in(row: Row) -> u64 {
   claim if result == 0 { has_no_number_from(row, ':', 3) }
 
-  digits = digits_in(row)
-  prove every k in 0..60 {
-    has_bit(runs_of_five(digits), k)
-      == (has_bit(digits, k)
-        and has_bit(digits, k + 1)
-        and has_bit(digits, k + 2)
-        and has_bit(digits, k + 3)
-        and has_bit(digits, k + 4))
-  }
-
-  runs_of_five(digits)
+  runs_of_five(digits_in(row))
 }
 
 inline fn three_digits_in(row: Row) -> u64 {
   claim if result == 0 { has_no_number_from(row, '0', 2) }
 
   digits = digits_in(row)
-  runs = digits & (digits >> 1) & (digits >> 2)
-  prove every k in 0..62 {
-    has_bit(runs, k) == (has_bit(digits, k) and has_bit(digits, k + 1) and has_bit(digits, k + 2))
-  }
-
-  runs
+  digits & (digits >> 1) & (digits >> 2)
 }
 
 inline fn high_digits_in(row: Row, first_digit: u8, more_digits: Int) -> u64 {
@@ -202,12 +186,6 @@ inline fn check_row(row: Row, before: Row, allows_cr: Bool, edit faults: Row, ed
   }
 
   for k in 0..64 {
-    invariant every j in k..64 { faults[j] == (old faults)[j] and sums[j] == (old sums)[j] }
-    invariant every j in 0..k {
-      faults[j] == (old faults)[j] | fault_of(before[j], row[j], allows_cr)
-        and sums[j] == (old sums)[j] +% rule_of(row[j], allows_cr)
-    }
-
     faults[k] |= fault_of(before[k], row[k], allows_cr)
     sums[k] = sums[k] +% rule_of(row[k], allows_cr)
   }
@@ -243,13 +221,7 @@ inline fn count_newlines(sums: Row) -> u64 {
   claim result == newlines_in(sums, 64)
 
   var newlines: u64 = 0
-  for k in 0..64 {
-    invariant newlines == newlines_in(sums, k)
-
-    prove counted_lanes[k] == if lead <= k < lead + stride { 0x0f } else { 0 }
-    newlines += u64(sums[k] & counted_lanes[k])
-  }
-
+  for k in 0..64 { newlines += u64(sums[k] & counted_lanes[k]) }
   newlines
 }
 

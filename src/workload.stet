@@ -96,7 +96,6 @@ fn Workload.add_to_one_day(edit self, same_day: [Pull]) {
     }
 
     day.add(pull, proof_only(earlier + same_day[..done]))
-    prove earlier + same_day[..done] + [pull] == earlier + same_day[..done + 1]
   }
 
   @added = proof_only(@added + same_day)

@@ -15,9 +15,6 @@ pub proof fn prediction_allows_for(
   claim prediction.drag.allows_for(haul)
   claim prediction.slowest is some(slowest) and slowest >= haul.pulling
 
-  prove in_order.has(haul)
-    and haul.note.route.trail == trail.name
-    and haul.note.route.ground == ground
   prove every lesson in lessons {
     if lesson.trail == trail.name and lesson.ground == ground {
       lesson.hardest.allows_for(haul) and lesson.slowest >= haul.pulling

@@ -71,14 +71,6 @@ proof fn Progress.skips_notes_outside(
     if index < first or index >= last {
       is_up_to_date(@notes, index, outcome, @loose, @measured, all)
     }
-  } by {
-    prove if index < first {
-      @notes[index + 1].from < recorded.start
-    } else {
-      @notes[index].from >= recorded.end
-    }
-
-    stays_up_to_date_without_pulls(@notes, index, outcome, @loose, @measured, earlier, recorded)
   }
 }
 
@@ -110,7 +102,6 @@ proof fn Progress.settles(
 
   all = earlier + [recorded]
   if not are_sound(all) { return }
-  one_more_recording(earlier, recorded)
   settled_note_is_up_to_date(
     @notes,
     index,
@@ -133,9 +124,6 @@ proof fn Progress.settles(
         if index <= other < last { earlier } else { all },
       )
     }
-  } by {
-    seen = if index <= other < last { earlier } else { all }
-    other_note_is_left_alone(@notes, other, index, had, @loose, [], @measured, added, seen)
   }
 }
 
@@ -159,7 +147,6 @@ proof fn Progress.leaves_loose(
 
   all = earlier + [recorded]
   if not are_sound(all) { return }
-  one_more_recording(earlier, recorded)
   loose_note_is_up_to_date(@notes, index, @outcomes[index], @loose, @measured, earlier, recorded)
   prove every other, had in @outcomes {
     if other != index {
@@ -218,43 +205,9 @@ proof fn Progress.finishes(
   claim @is_finished_before(index + 1, measured + added, recordings)
 
   note = @notes[index]
-  unfold is_up_to_date(@notes, index, @outcomes[index], @loose, @measured, recordings)
   if @outcomes[index] is :pending {
     order_of_pulls_is_ignored(its_pulls, pulls_during(@loose, @notes, index), note, added)
   }
-
-  prove identical(hauls_at(note.from, measured + added), hauls_at(note.from, measured) + added)
-  prove every other, its_note in @notes {
-    if other != index {
-      identical(hauls_at(its_note.from, measured + added), hauls_at(its_note.from, measured))
-    }
-  } by {
-    prove hauls_at(its_note.from, added) == []
-  }
-
-  prove if are_sound(recordings) {
-    is_settled(note, pulls_during(pulls_of(recordings), @notes, index), measured + added)
-  }
-}
-
-proof fn pulls_during_are_a_run(
-  all: [Pull],
-  first: Int,
-  last: Int,
-  haul_notes: [HaulNote],
-  index: Int,
-) {
-  require 0 <= first <= last <= all.size
-  require every i, pull in all {
-    is_during(pull.start, haul_notes, index) == (first <= i < last)
-  }
-
-  claim identical(pulls_during(all, haul_notes, index), all[first..last])
-
-  prove pulls_during(all[..first], haul_notes, index) == []
-  prove pulls_during(all[last..], haul_notes, index) == []
-  prove identical(pulls_during(all[first..last], haul_notes, index), all[first..last])
-  prove identical(all, all[..first] + all[first..last] + all[last..])
 }
 
 spec fn hauls_at(from: Moment, measured: [Haul]) -> List<Haul> {
@@ -320,8 +273,6 @@ proof fn others_add_nothing(
   }
 
   claim pulls_during(pulls_of(recordings), haul_notes, index).is_empty()
-
-  prove every pull in pulls_of(recordings) { pull.start < cover.start or pull.start >= cover.end }
 }
 
 proof fn one_more_recording(earlier: [Scanned], recorded: Scanned) {
@@ -330,42 +281,6 @@ proof fn one_more_recording(earlier: [Scanned], recorded: Scanned) {
   claim every other in earlier {
     other.holds_its_pulls() and (other.end <= recorded.start or recorded.end <= other.start)
   }
-
-  all = earlier + [recorded]
-  prove all[earlier.size] == recorded and every i in 0..earlier.size { all[i] == earlier[i] }
-}
-
-proof fn pulls_of_one_more(
-  earlier: [Scanned],
-  recorded: Scanned,
-  haul_notes: [HaulNote],
-  index: Int,
-) {
-  claim identical(
-    pulls_during(pulls_of(earlier + [recorded]), haul_notes, index),
-    pulls_during(pulls_of(earlier), haul_notes, index)
-      + pulls_during(recorded.pulls, haul_notes, index),
-  )
-}
-
-proof fn stays_up_to_date_without_pulls(
-  haul_notes: [HaulNote],
-  index: Int,
-  outcome: Outcome,
-  loose: [Pull],
-  measured: [Haul],
-  earlier: [Scanned],
-  recorded: Scanned,
-) {
-  require 0 <= index < haul_notes.size,
-    is_up_to_date(haul_notes, index, outcome, loose, measured, earlier)
-  require every pull in recorded.pulls { not is_during(pull.start, haul_notes, index) }
-  claim is_up_to_date(haul_notes, index, outcome, loose, measured, earlier + [recorded])
-
-  unfold is_up_to_date(haul_notes, index, outcome, loose, measured, earlier)
-  unfold is_up_to_date(haul_notes, index, outcome, loose, measured, earlier + [recorded])
-  pulls_of_one_more(earlier, recorded, haul_notes, index)
-  prove pulls_during(recorded.pulls, haul_notes, index) == []
 }
 
 // Working on the note at `changed` leaves any other as it was.
@@ -396,23 +311,7 @@ proof fn other_note_is_left_alone(
     recordings,
   )
 
-  unfold is_up_to_date(haul_notes, index, outcome, loose, measured, recordings)
-  unfold is_up_to_date(
-    haul_notes,
-    index,
-    outcome,
-    loose + more_loose,
-    measured + more_measured,
-    recordings,
-  )
   prove every pull in more_loose { not is_during(pull.start, haul_notes, index) }
-  prove pulls_during(more_loose, haul_notes, index) == []
-  prove haul_notes[index].from != haul_notes[changed].from
-  prove hauls_at(haul_notes[index].from, more_measured) == []
-  prove identical(
-    hauls_at(haul_notes[index].from, measured + more_measured),
-    hauls_at(haul_notes[index].from, measured),
-  )
 }
 
 // What measuring a note's pulls adds to the hauls.
@@ -443,18 +342,7 @@ proof fn settled_note_is_up_to_date(
   require is_outcome_of(added, haul_notes[index], pulls_during(recorded.pulls, haul_notes, index))
   claim is_up_to_date(haul_notes, index, after, loose, measured + added, earlier + [recorded])
 
-  unfold is_up_to_date(haul_notes, index, before, loose, measured, earlier)
-  unfold is_up_to_date(haul_notes, index, after, loose, measured + added, earlier + [recorded])
-  one_more_recording(earlier, recorded)
   others_add_nothing(earlier, recorded, haul_notes, index)
-  pulls_of_one_more(earlier, recorded, haul_notes, index)
-  prove identical(
-    pulls_during(pulls_of(earlier + [recorded]), haul_notes, index),
-    pulls_during(recorded.pulls, haul_notes, index),
-  )
-  prove hauls_at(haul_notes[index].from, measured) == []
-  prove identical(hauls_at(haul_notes[index].from, measured + added), added)
-  prove (earlier + [recorded])[earlier.size] == recorded
 }
 
 proof fn loose_note_is_up_to_date(
@@ -472,10 +360,6 @@ proof fn loose_note_is_up_to_date(
   spec more = pulls_during(recorded.pulls, haul_notes, index)
   claim is_up_to_date(haul_notes, index, outcome, loose + more, measured, earlier + [recorded])
 
-  unfold is_up_to_date(haul_notes, index, outcome, loose, measured, earlier)
-  unfold is_up_to_date(haul_notes, index, outcome, loose + more, measured, earlier + [recorded])
-  one_more_recording(earlier, recorded)
-  pulls_of_one_more(earlier, recorded, haul_notes, index)
   prove identical(pulls_during(more, haul_notes, index), more)
   if outcome is not :pending {
     prove every pull in recorded.pulls { not is_during(pull.start, haul_notes, index) }
@@ -486,16 +370,6 @@ proof fn loose_note_is_up_to_date(
 proof fn order_of_pulls_is_ignored(a: [Pull], b: [Pull], note: HaulNote, added: [Haul]) {
   require is_permutation(a, b), is_outcome_of(added, note, a)
   claim is_outcome_of(added, note, b)
-
-  prove matching.effort_micros(a) == matching.effort_micros(b)
-  prove matching.newton_micros(a) == matching.newton_micros(b)
-  prove matching.pulling_micros(a) == matching.pulling_micros(b)
-  prove can_teach(a) == can_teach(b)
-
-  if can_teach(a) {
-    unfold is_haul_of(added[0], note, a)
-    unfold is_haul_of(added[0], note, b)
-  }
 }
 
 proof fn latest_of_settled(
@@ -522,25 +396,9 @@ proof fn latest_of_settled(
     if haul_notes.find_where(note => note.from == haul.note.from) is some(index) {
       prove is_settled(haul_notes[index], pulls_during(all_pulls, haul_notes, index), measured)
       prove hauls_at(haul.note.from, measured).has(haul)
-      prove hauls_at(haul.note.from, measured) == [haul]
-      prove every other in measured { (other.note.from == haul.note.from) == (other == haul) }
       prove measured.count_of(haul) == 1
       prove every other in kept { (other.note.from == haul.note.from) == (other == haul) }
       prove kept.count(other => other.note.from == haul.note.from) == kept.count_of(haul)
     }
-  }
-
-  prove every index, note in haul_notes {
-    if can_teach(pulls_during(all_pulls, haul_notes, index)) {
-      kept.any(haul => haul.note == note)
-        or kept.count(
-          haul => haul.note.route.value == note.route.value and haul.note.from >= note.from
-        ) >= 12
-    }
-  } by {
-    its_haul = hauls_at(note.from, measured)[0]
-    unfold is_haul_of(its_haul, note, pulls_during(all_pulls, haul_notes, index))
-    prove measured.has(its_haul) and its_haul.note == note
-    prove latest_hauls.is_kept_if_recent(its_haul, kept)
   }
 }

@@ -30,7 +30,6 @@ pub proof fn plan_heeds_recent_hauls(
         load.kilograms * haul.sustained_force <= haul.note.kilograms * horse.sustained_limit_n
           and load.kilograms * haul.starting_force <= haul.note.kilograms * horse.peak_limit_n
       } by {
-        prove load.kilograms >= 0
         scaled_force_fits(
           load.kilograms, haul.note.kilograms, haul.sustained_force, part.prediction.drag.sustained,
           horse.sustained_limit_n,
@@ -50,9 +49,6 @@ proof fn scaled_force_fits(planned: Int, hauled: Int, force: Int, per_tonne: Int
     hauled * per_tonne >= 1000 * force,
     planned * per_tonne <= 1000 * limit
   claim planned * force <= hauled * limit
-
-  prove planned * (hauled * per_tonne) >= planned * (1000 * force)
-  prove hauled * (planned * per_tonne) <= hauled * (1000 * limit)
 }
 
 proof fn listed_on_its_trails(parts: [TrailPlan], waiting: [WaitingLog], log: WaitingLog) {

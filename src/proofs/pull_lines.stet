@@ -17,9 +17,6 @@ proof fn short_number_is_read(text: [u8], end: Int) {
   require is_digit_at(text, end - 1), is_digit_at(text, end - 2), is_digit_at(text, end - 3)
   require text.get(end - 4) == '\n' or (is_digit_at(text, end - 4) and text.get(end - 5) == '\n')
   claim number_before(text, end) == four_digits_before(text, end)
-
-  unfold usual_lines.magnitude(text, end) 5
-  unfold usual_lines.is_negative(text, end) 5
 }
 
 spec fn is_even_line(text: [u8], at: Int, digit_count: Int, reading: Reading) -> Bool {
@@ -44,12 +41,7 @@ proof fn even_line_is_read(
   claim is_read_to(text, start, at + digit_count + 1, earlier + [reading])
 
   end = at + digit_count
-  short_number_is_read(text, end)
-  usual_lines.no_numbers(text, at, end)
   usual_lines.numbers_join(text, start, at, end)
-  prove are_usual(text, at, end + 1)
-  prove usual_lines.numbers_ending(text, start, end + 1)
-    == usual_lines.numbers_ending(text, start, at) + [Int(reading)]
 }
 
 proof fn even_lines_are_read(
@@ -79,7 +71,6 @@ proof fn even_lines_are_read(
     earlier + values[..last],
     values[last],
   )
-  prove earlier + values[..last] + [values[last]] == earlier + values
 }
 
 // Lines in this half have three or four digits.
@@ -208,10 +199,6 @@ proof fn half_is_read(
     }
   }
 
-  prove every i in at + lead..at + half_span { usual_lines.is_usual_at(text, i) } by {
-    prove usual_lines.is_usual_at(text, at + lead + (i - at - lead))
-  }
-
   row_lemmas.row_is_read(text, start, at + lead, half, ends, earlier, values)
   prove has_bit(newlines, 29)
     or has_bit(newlines, 30)
@@ -251,9 +238,6 @@ proof fn half_has_values(
     }
   } by {
     number = rank(ends, k)
-    prove every j in 0..4 {
-      Int((places[4 * number + j] +% u8(half * side)) & 63) == k + 3 - j + half * side
-    }
 
     prove readings[8 * side + number] == gathered(digits, places, number, half * side)
   }
@@ -365,8 +349,6 @@ proof fn decoding_goes_on(
     goes_on_from(from, to, text[..size], before, out)
   claim is_decoding_of(text[start..to.end], to, out)
 
-  prove text[..size][from.end..to.end] == text[from.end..to.end]
-
   line_lemmas.decodings_join(
     text,
     start,
@@ -377,5 +359,4 @@ proof fn decoding_goes_on(
     to.count - from.count,
     out[from.count..to.count],
   )
-  prove before[..from.count] + out[from.count..to.count] == out[..to.count]
 }

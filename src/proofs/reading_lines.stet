@@ -124,12 +124,6 @@ proof fn word_is_cut_at_its_edge(digits: Row, bytes: Row, at: Int) {
   claim are_digits_of(digits, bytes, edges, at)
 }
 
-proof fn lowest_byte_comes_first(bytes: Row, at: Int) {
-  require 0 <= at <= 60
-  claim bytes.load_le32(at) & 0x0f == bytes[at] & 0x0f
-  claim (bytes.load_le32(at) & negative_mark != 0) == (bytes[at] & negative_mark != 0)
-}
-
 proof fn marked_number_is_read(
   text: [u8],
   at: Int,
@@ -161,18 +155,6 @@ proof fn marked_number_is_read(
 
 // The bit for a number's end is that of the byte after its last digit.
 spec fn end_bits(digits: u64) -> u64 { ((digits <<% 1) & ~digits) >> lead }
-
-proof fn end_bits_are_right(digits: u64) {
-  claim every k in 0..stride {
-    has_bit(end_bits(digits), k)
-      == (has_bit(digits, k + lead - 1) and not has_bit(digits, k + lead))
-  }
-
-  claim are_apart(end_bits(digits))
-  claim every end in 5..64 {
-    runs_of_five(digits) != 0 or not has_five_before(digits, end)
-  }
-}
 
 spec fn are_apart(bits: u64) -> Bool {
   every k in 0..64 { not (has_bit(bits, k) and has_bit(bits, k + 1)) }
@@ -206,8 +188,6 @@ proof fn piece_is_listed(bits: u64, piece: Int, before: Row, after: Row) {
 
   part = (bits >> first) & 0xfff
   prove every k in 0..12 { has_bit(part, k) == has_bit(bits, first + k) }
-  prove every k in 12..65 { not has_bit(part, k) }
-  prove are_apart(part)
   positions = positions_of[Int(part)]
   prove are_positions_of(positions, part)
   prove every k in 0..first + 12 {
@@ -218,7 +198,6 @@ proof fn piece_is_listed(bits: u64, piece: Int, before: Row, after: Row) {
     } else {
       row_lemmas.rank_splits(bits, first, part, k - first)
       row_lemmas.rank_counts_ones(part, k - first)
-      apart_bits_are_few(part, k - first)
       prove byte_in(positions, rank(part, k - first)) == k - first
       offset_is_added(positions, piece, rank(part, k - first))
     }
@@ -229,7 +208,7 @@ proof fn offset_is_added(positions: u64, piece: Int, i: Int) {
   require 0 <= piece < 5, 0 <= i < 8, positions & 0xf0f0_f0f0_f0f0_f0f0 == 0
 
   spec word = positions +% u64(12 * piece + lead - 1) * 0x0101_0101_0101_0101
-  claim byte_in(word, i) == byte_in(positions, i) + 12 * piece + lead - 1 by { cases piece, i }
+  claim byte_in(word, i) == byte_in(positions, i) + 12 * piece + lead - 1
 }
 
 proof fn row_is_decoded(
@@ -258,10 +237,6 @@ proof fn row_is_decoded(
   claim is_read_to(text, start, at + stride, earlier + values) and is_usual_at(text, at + stride)
 
   bits = end_bits(digits)
-  end_bits_are_right(digits)
-  prove every i in at..at + stride + 1 { is_usual_at(text, i) } by {
-    prove may_follow(row[i - at + lead - 1], row[i - at + lead])
-  }
 
   prove every k in 0..stride {
     has_bit(bits, k) == usual_lines.ends_a_number(text, at + k)
@@ -311,17 +286,10 @@ proof fn next_line_is_read(
     decodes_as(text[start..to], line_count + 1, readings + line_lemmas.reading_if_any(line))
   }
 
-  prove every i in at..at + size { text[i] != '\n' }
-  if at + size < text.size {
-    line_lemmas.newline_is_trimmed(text[at..at + size])
-    prove line == text[at..at + size] + ['\n']
-  }
-
   if lines.is_bad(line) {
     line_lemmas.bad_line_comes_first(text, at, to)
     line_lemmas.bad_line_follows_good_ones(text, start, at, line_count, readings, 1)
   } else {
-    line_lemmas.one_line_decodes(text, at, to)
     line_lemmas.decodings_join(
       text,
       start,

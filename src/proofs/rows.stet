@@ -2,8 +2,8 @@
 import ../force { Reading }
 import ../lines { decodes_as, starts_a_line }
 import ./usual_lines {
-  are_numbers, are_usual, ends_a_number, is_usual_at, line_so_far, no_numbers, number_before,
-  numbers_ending, numbers_join, usual_lines_decode,
+  are_numbers, are_usual, ends_a_number, is_usual_at, line_so_far, number_before, numbers_ending,
+  numbers_join, usual_lines_decode,
 }
 
 // The bytes from `start` to `at` are usual, and these are the numbers that ended among them.
@@ -41,9 +41,7 @@ pub proof fn rank_counts_ones(bits: u64, k: Int) {
 proof fn one_more_bit(bits: u64, k: Int) {
   require 0 <= k < 63
   claim (bits & ((u64(1) << (k + 1)) - 1)).count_ones()
-      == (bits & ((u64(1) << k) - 1)).count_ones() + Int(has_bit(bits, k)) by {
-    cases k
-  }
+    == (bits & ((u64(1) << k) - 1)).count_ones() + Int(has_bit(bits, k))
 }
 
 pub proof fn rank_splits(bits: u64, from: Int, part: u64, k: Int) {
@@ -109,13 +107,10 @@ pub proof fn read_lines_decode(text: [u8], start: Int, at: Int, end: Int, readin
     and decodes_as(text[start..end], readings.size, readings)
   claim (end == start) == readings.is_empty()
 
-  prove start <= end
-
   if end < at {
     line_so_far(text, end, at)
     numbers_join(text, start, end, at)
   }
 
-  prove numbers_ending(text, start, end) == numbers_ending(text, start, at)
   usual_lines_decode(text, start, end, readings)
 }

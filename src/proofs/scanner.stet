@@ -52,10 +52,7 @@ proof fn Scanner.ignores_next(self, count: Size, reach: Size, day: time.Date) {
   claim @can_ignore_next(count)
 
   unfold figures.date_at(@skipped, @header)
-  unfold figures.date_at(reach, @header)
-  if time.date(@header.time_at(@skipped)) > day {
-    prove @search().is_late(@taken(), @skipped)
-  } else {
+  if time.date(@header.time_at(@skipped)) > day {} else {
     prove every at in @taken().size..@taken().size + count { @search().is_early(at) } by {
       stand_ins.dates_are_in_order(at + 3 * @header.rate, reach, @header)
     }
@@ -64,22 +61,6 @@ proof fn Scanner.ignores_next(self, count: Size, reach: Size, day: time.Date) {
 
 spec fn Scanner.can_skim(self, level: Int, count: Int) -> Bool {
   level == @horse.taut_n or @can_ignore_next(count)
-}
-
-proof fn can_still_skim(before: Scanner, piece: Piece, after: Scanner, readings: [Reading]) {
-  spec left = piece.left - piece.text.size
-
-  require before.can_skim(piece.level, piece.left), readings.size <= piece.text.size
-  require after.search() == before.search(), after.taken() == before.taken() + readings
-
-  claim after.can_skim(piece.level, left)
-
-  if piece.level == before.horse.taut_n { return }
-  prove every at in after.taken().size..after.taken().size + left {
-    before.search().can_ignore(after.taken(), at)
-  } by {
-    before.search().ignores_with_more(before.taken(), readings, at)
-  }
 }
 
 spec fn zeros_of(count: Int) -> List<Reading> {
@@ -103,7 +84,6 @@ proof fn Scanner.takes_zeros(self, piece: [u8], count: Int, level: Int, bytes_le
     count,
     readings_in(piece),
   )
-  line_lemmas.readings_take_bytes(piece, count, readings_in(piece))
   @search().more_stand_in(@taken(), readings_in(@text), zeros_of(count), readings_in(piece))
 }
 
@@ -114,7 +94,6 @@ proof fn Scanner.takes_readings(self, piece: [u8], line_count: Int, readings: [R
   claim @can_take(piece, line_count, readings) and readings.size <= piece.size
 
   line_lemmas.pieces_join(@text, @line_count - 1, readings_in(@text), piece, line_count, readings)
-  line_lemmas.readings_take_bytes(piece, line_count, readings)
   @search().more_stand_in(@taken(), readings_in(@text), readings, readings)
 }
 
@@ -137,17 +116,7 @@ proof fn slack_is_passed(
   spec all = passed + zeros_of(count)
   claim ends_at_rest(all, header, horse) and are_all_pulls(found, all, 0, header, horse)
 
-  batches.slack_has_no_pulls(zeros_of(count), passed.size, header, horse)
   batches.batches_join(found, passed, [], zeros_of(count), header, horse)
-}
-
-proof fn starts_empty(search: Search) {
-  claim search.stand_in_for([], readings_in([])) and decodes_as([], 0, readings_in([]))
-  claim are_all_pulls([], [], 0, search.header, search.horse)
-
-  unfold search.stand_in_for([], readings_in([]))
-  line_lemmas.nothing_decodes()
-  batches.slack_has_no_pulls([], 0, search.header, search.horse)
 }
 
 proof fn wanted_pulls_are_in_order(
@@ -164,7 +133,6 @@ proof fn wanted_pulls_are_in_order(
   claim scanned.holds_its_pulls()
   claim only_day is not none or count_each_once(scanned.pulls, readings, header.rate, horse)
 
-  unfold are_wanted_pulls(scanned.pulls, readings, header, horse, only_day)
   all = figures.pull_spans(readings, header, horse)
   wanted = all.filter(span => figures.is_wanted(span.start, header, only_day))
   spans.spans_follow_rests(readings, readings.size, horse.taut_n, 3 * header.rate)
@@ -184,20 +152,9 @@ proof fn wanted_pulls_are_in_order(
       figures.thresholds_for(horse),
     )
     prove span.start < readings.size
-    prove 1_000_000 * span.start / header.rate < 1_000_000 * readings.size / header.rate
-    prove header.time_at(span.start) < header.time_at(readings.size)
-    stand_ins.times_are_in_order(0, span.start, header)
-  }
-
-  prove every j in 0..wanted.size {
-    every i in 0..j { scanned.pulls[i].start <= scanned.pulls[j].start }
-  } by {
-    stand_ins.times_are_in_order(wanted[i].start, wanted[j].start, header)
   }
 
   if only_day is none {
-    prove wanted == all
-    unfold are_all_pulls(scanned.pulls, readings, 0, header, horse)
     overloads.pulls_count_each_once(scanned.pulls, readings, 0, header, horse)
   }
 }
@@ -211,9 +168,7 @@ proof fn Scanner.gives_a_scan(self, scanned: Scanned, all_found: [Pull]) {
   claim scanned.is_scan_of(@text, @header, @horse, @only_day)
 
   real = readings_in(@text)
-  unfold @search().stand_in_for(@taken(), real)
   @search().stand_ins_give_the_real_pulls(all_found, @taken(), real)
-  unfold decodes_as(@text, @line_count - 1, real)
   if real.size <= most_readings {
     wanted_pulls_are_in_order(scanned, real, @header, @horse, @only_day)
   }

@@ -1,13 +1,12 @@
 // Shows that a pull's figures don't depend on the values of its slack readings.
 import ../figures {
-  are_jerks_of, count_above, is_effort_of, is_measure_of, is_pull_at, is_spike_of, size_of_start,
-  taut_count, taut_total, thresholds_for,
+  are_jerks_of, count_above, is_effort_of, is_pull_at, is_spike_of, size_of_start, taut_count,
+  taut_total,
 }
-import ../force { Peak, Reading, Span, is_peak_of, spans_in }
+import ../force { Reading, Span, spans_in }
 import ../limits { Limits }
 import ../pulls { Effort, Pull, Spike }
 import ../recording { Header }
-import ./spans { same_spans }
 
 pub spec fn is_alike(a: Reading, b: Reading, taut: Int) -> Bool {
   a == b or (a < taut and b < taut)
@@ -36,11 +35,6 @@ proof fn same_start(a: [Reading], b: [Reading], taut: Int, rate: Int) {
   claim size_of_start(a, taut, rate) == size_of_start(b, taut, rate)
 
   same_tally(a, b, taut, taut)
-  mean_is_taut(a, taut)
-  (count, total) = (taut_count(a, taut), taut_total(a, taut))
-  prove count > 0
-  prove every i in 0..a.size { (a[i] * count >= total) == (b[i] * count >= total) }
-  prove a.find_where(each => each * count >= total) == b.find_where(each => each * count >= total)
 }
 
 proof fn same_spike(
@@ -58,15 +52,6 @@ proof fn same_spike(
     a[0] >= taut,
     is_spike_of(spike, a, first, header)
   claim is_spike_of(spike, b, first, header)
-
-  unfold is_spike_of(spike, a, first, header)
-  unfold is_spike_of(spike, b, first, header)
-  prove spike.force >= taut
-  prove every at in 0..a.size {
-    if is_peak_of(Peak { at, force: spike.force }, a) {
-      is_peak_of(Peak { at, force: spike.force }, b)
-    }
-  }
 }
 
 proof fn same_body(
@@ -87,12 +72,10 @@ proof fn same_body(
   claim is_effort_of(sustained, b, taut, header)
     and are_jerks_of(jerks, sustained, b, first, header)
 
-  same_tally(a, b, taut, taut)
   mean_is_taut(a, taut)
   if sustained is some(effort) {
     prove effort.force >= taut
     level = (175 * effort.force).ceil_div(100)
-    same_spans(a, b, 0, a.size, level, header.rate)
     prove every i, span in spans_in(a, 0, a.size, level, header.rate) {
       is_spike_of(jerks[i], b[span.start..span.end], first + span.start, header)
     } by {
@@ -126,9 +109,6 @@ pub proof fn same_pull(
   claim is_pull_at(pull, span, b, 0, header, horse)
 
   (one, other, taut) = (a[span.start..span.end], b[span.start..span.end], horse.taut_n)
-  prove are_alike(one, other, taut)
-  unfold is_measure_of(pull, one, span.start, header, thresholds_for(horse))
-  unfold is_measure_of(pull, other, span.start, header, thresholds_for(horse))
   same_tally(one, other, taut, horse.sustained_limit_n)
   same_tally(one, other, taut, horse.peak_limit_n)
   same_start(one, other, taut, header.rate)

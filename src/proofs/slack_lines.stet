@@ -93,10 +93,6 @@ proof fn rules_are_right(before: u8, byte: u8, allows_cr: Bool, faults: u8, sum:
   claim if sum & 0x0f < 15 {
     (sum +% rule_of(byte, allows_cr)) & 0x0f == (sum & 0x0f) + Int(byte & 63 == '\n')
   }
-
-  prove every k in 0..64 { rules[k] == rule_for(u8(k)) }
-  prove every k in 0..64 { rules_with_cr[k] == rule_with_cr_for(u8(k)) }
-  prove every k in 0..64 { kinds[k] == kind_of(u8(k)) }
 }
 
 proof fn ceiling_is_low_enough(level: Int) {
@@ -117,10 +113,6 @@ proof fn row_is_usual(text: [u8], at: Int, lanes: Int, allows_cr: Bool) {
 
   if lanes == lead { return }
   row_is_usual(text, at, lanes - 1, allows_cr)
-  (before, byte) = (text[at + lanes - 2], text[at + lanes - 1])
-  prove lanes == lead + 1 or is_usual_at(text, at + lanes - 2)
-  prove passes(before, byte, allows_cr) and passes(byte, text[at + lanes], allows_cr)
-  prove byte >= 64 or byte & 63 == byte
 }
 
 proof fn row_is_counted(text: [u8], at: Int, lanes: Int, before: Row, after: Row) {
@@ -140,13 +132,6 @@ proof fn number_is_low(text: [u8], goal: Goal, at: Int, row: Row, last: Int) {
   require goal.level >= 1, goal.lets_through(row), last < 64
   require last >= 4 or (last >= 1 and not is_digit(row[last - 1]))
   claim magnitude(text, at + last + 1) < min(goal.level, 10_000)
-
-  (first, more) = (first_digit_of(goal.level), more_digits_of(goal.level))
-  unfold magnitude(text, at + last + 1) 6
-  prove every k in max(last - 4, 0)..last + 1 { is_digit_at(row, k) == is_digit_at(text, at + k) }
-  prove not has_digits(row, last - more - 1, more + 2)
-  prove not (has_digits(row, last - more, more + 1) and row[last - more] >= first)
-  cases more
 }
 
 proof fn one_more_row(
@@ -169,13 +154,7 @@ proof fn one_more_row(
 
   claim goal.is_met_to(text, at + lead + stride, earlier_lines + newlines_in(after, 64), allows_cr)
 
-  prove at + lead == goal.start or is_usual_at(text, at + lead - 1)
-
   row_is_usual(text, at, lead + stride, allows_cr)
-  prove every k in lead..lead + stride { (row[k] & 63 == '\n') == (text[at + k] == '\n') } by {
-    prove is_usual_at(text, at + k)
-    prove row[k] < 64
-  }
 
   row_is_counted(text, at, lead + stride, before, after)
   prove every end in goal.start..at + lead + stride + 2 {
@@ -185,13 +164,6 @@ proof fn one_more_row(
       number_is_low(text, goal, at, row, end - 1 - at)
     }
   }
-}
-
-proof fn no_lines_are_below(text: [u8], start: Int, level: Int) {
-  require 0 <= start <= text.size
-  claim are_all_below(text[start..start], 0, level)
-
-  unfold decodes_as(text[start..start], 0, readings_in(text[start..start]))
 }
 
 proof fn numbers_are_low(text: [u8], from: Int, to: Int, ceiling: Int) {
@@ -207,13 +179,9 @@ proof fn skimmed_lines_are_below(text: [u8], goal: Goal, done: Progress, end: In
   require every i in end..done.at { text[i] != '\n' }
   claim goal.start <= end and are_all_below(text[goal.start..end], done.lines, goal.level)
 
-  prove goal.start <= end
-
   numbers_are_low(text, goal.start, end, min(goal.level, 10_000))
   readings =
     numbers_ending(text, goal.start, end).map(number => i16(max(min(number, 10_000), -10_000)))
   usual_lines.usual_lines_decode(text, goal.start, end, readings)
   prove text[end..done.at].count(byte => byte == '\n') == 0
-  unfold decodes_as(text[goal.start..end], readings.size, readings)
-  prove readings_in(text[goal.start..end]) == readings
 }

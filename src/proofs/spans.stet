@@ -69,7 +69,6 @@ pub proof fn spans_split(
 
   if at == to { return }
   spans_split(readings, from, at, to - 1, level, min_gap)
-  prove every span in spans_in(readings, from, at, level, min_gap) { at - span.end >= min_gap }
 }
 
 pub proof fn spans_shift(

@@ -42,31 +42,6 @@ pub spec fn Search.stand_in_for(self, taken: [Reading], real: [Reading]) -> Bool
 pub proof fn dates_are_in_order(a: Int, b: Int, header: Header) {
   require a <= b
   claim date_at(a, header) <= date_at(b, header)
-
-  (earlier, later) = (header.time_at(a.clamp(0, 1 << 56)), header.time_at(b.clamp(0, 1 << 56)))
-  times_are_in_order(a.clamp(0, 1 << 56), b.clamp(0, 1 << 56), header)
-  time.date_round_trip_from_day((earlier.ms() + 62_167_219_200_000) / 86_400_000 - 719_528)
-  time.date_round_trip_from_day((later.ms() + 62_167_219_200_000) / 86_400_000 - 719_528)
-  time.epoch_day_is_monotonic(time.date(later), time.date(earlier))
-  unfold date_at(a, header)
-  unfold date_at(b, header)
-}
-
-pub proof fn times_are_in_order(a: Size, b: Size, header: Header) {
-  require a <= b
-  claim header.start <= header.time_at(a) <= header.time_at(b)
-
-  prove 0s <= 1s * a <= 1s * b
-  prove 0s <= 1s * a / header.rate <= 1s * b / header.rate
-}
-
-pub proof fn Search.ignores_with_more(self, taken: [Reading], more: [Reading], at: Int) {
-  require @can_ignore(taken, at)
-  claim @can_ignore(taken + more, at)
-
-  prove every earlier in 0..at + 1 {
-    if @is_late(taken, earlier) { @is_late(taken + more, earlier) }
-  }
 }
 
 pub proof fn Search.more_stand_in(
@@ -82,18 +57,6 @@ pub proof fn Search.more_stand_in(
   }
 
   claim @stand_in_for(taken + more_taken, real + more_real)
-
-  (all_taken, all_real) = (taken + more_taken, real + more_real)
-  unfold @stand_in_for(taken, real)
-  unfold @stand_in_for(all_taken, all_real)
-  prove every i in 0..all_taken.size {
-    is_alike(all_taken[i], all_real[i], @horse.taut_n) or @can_ignore(all_taken, i)
-  } by {
-    prove i < taken.size
-      or is_alike(more_taken[i - taken.size], more_real[i - taken.size], @horse.taut_n)
-      or @can_ignore(taken, i)
-    if @can_ignore(taken, i) { @ignores_with_more(taken, more_taken, i) }
-  }
 }
 
 spec fn Search.starts_wanted_pull(self, readings: [Reading], at: Int) -> Bool {
@@ -128,11 +91,6 @@ proof fn Search.window_has_wanted_spans(self, readings: [Reading], from: Size, t
   spans_split(readings, 0, to, readings.size, @horse.taut_n, @rest())
   spans_split(readings, 0, from, to, @horse.taut_n, @rest())
   spans_follow_rests(readings, from, @horse.taut_n, @rest())
-  prove every span in @spans(readings, 0, from) {
-    not is_wanted(span.start, @header, @only_day)
-  } by {
-    prove not @starts_wanted_pull(readings, span.start)
-  }
 
   prove every span in @spans(readings, to, readings.size) {
     not is_wanted(span.start, @header, @only_day)
@@ -167,7 +125,6 @@ proof fn Search.is_faithful_from(self, taken: [Reading], real: [Reading], at: In
     is_alike(taken[i], real[i], @horse.taut_n)
   }
 
-  unfold @stand_in_for(taken, real)
   prove every i in max(at - @rest(), 0)..@end_of_window(taken) { not @can_ignore(taken, i) } by {
     dates_are_in_order(at, i + @rest(), @header)
   }
@@ -181,12 +138,10 @@ proof fn Search.share_a_window(self, taken: [Reading], real: [Reading]) {
   claim taken.size == real.size and @is_window(taken, from, to) and @is_window(real, from, to)
   claim every i in from..to { is_alike(taken[i], real[i], @horse.taut_n) }
 
-  unfold @stand_in_for(taken, real)
   if to < taken.size { @is_faithful_from(taken, real, to) }
   if from < to { @is_faithful_from(taken, real, from) }
   prove every at in 0..from { not @starts_wanted_pull(taken, at) } by {
     @is_faithful_from(taken, real, at)
-    prove not @starts_wanted_pull(real, at)
   }
 }
 
@@ -202,16 +157,7 @@ proof fn Search.keeps_wanted_pulls(self, found: [Pull], spans: [Span], taken: [R
   if last < 0 { return }
   @keeps_wanted_pulls(found[..last], spans[..last], taken)
   span = spans[last]
-  prove is_pull_at(found[last], span, taken, 0, @header, @horse)
-  unfold figures.is_measure_of(
-    found[last],
-    taken[span.start..span.end],
-    span.start,
-    @header,
-    figures.thresholds_for(@horse),
-  )
   unfold date_at(span.start, @header)
-  prove time.date(found[last].start) == date_at(span.start, @header)
 }
 
 pub proof fn Search.stand_ins_give_the_real_pulls(
@@ -224,7 +170,6 @@ pub proof fn Search.stand_ins_give_the_real_pulls(
   require @stand_in_for(taken, real), are_all_pulls(found, taken, 0, @header, @horse)
   claim are_wanted_pulls(@keep_wanted(found), real, @header, @horse, @only_day)
 
-  unfold are_all_pulls(found, taken, 0, @header, @horse)
   @share_a_window(taken, real)
   to = @end_of_window(taken)
   from = @start_of_window(real, to)
@@ -239,6 +184,4 @@ pub proof fn Search.stand_ins_give_the_real_pulls(
     prove @spans(taken, from, to).has(span)
     same_pull(kept[i], span, taken, real, @header, @horse)
   }
-
-  unfold are_wanted_pulls(kept, real, @header, @horse, @only_day)
 }

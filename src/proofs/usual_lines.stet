@@ -2,7 +2,6 @@
 // in that way, and show that it's enough to know what the lines mean.
 import ../force { Reading }
 import ../lines { decodes_as, reading_on, starts_a_line }
-import ./lines as line_lemmas { decodings_join, nothing_decodes, one_line_decodes, trims_to }
 
 pub spec fn is_digit(byte: u8) -> Bool { '0' <= byte <= '9' }
 
@@ -93,10 +92,7 @@ pub proof fn line_so_far(text: [u8], start: Int, to: Int) {
 
   decreases to
 
-  prove is_usual_at(text, start) and is_usual_at(text, to - 1)
   if start < to - 1 { line_so_far(text, start, to - 1) }
-  prove every i in first..end { is_digit(text[i]) }
-  no_numbers(text, start, end)
 }
 
 proof fn digits_are_read(text: [u8], first: Int, end: Int) {
@@ -105,10 +101,7 @@ proof fn digits_are_read(text: [u8], first: Int, end: Int) {
   claim magnitude(text, end) == value_of_digits(text[first..end], 10)
   claim is_negative(text, end) == (text[first - 1] == '-')
 
-  if first < end {
-    digits_are_read(text, first, end - 1)
-    prove text[first..end][..end - 1 - first] == text[first..end - 1]
-  }
+  if first < end { digits_are_read(text, first, end - 1) }
 }
 
 proof fn usual_line_is_read(text: [u8], start: Int, to: Int) {
@@ -117,21 +110,10 @@ proof fn usual_line_is_read(text: [u8], start: Int, to: Int) {
   claim parsed_int(text[start..to].trim()) is some(number)
     and numbers_ending(text, start, to) == [number]
 
-  prove is_usual_at(text, to - 1)
-
   line_so_far(text, start, to - 1)
   first = start + Int(text[start] == '-')
   end = to - 1 - Int(text[to - 2] == '\r')
-  prove first < end and is_digit(text[first]) and is_digit(text[end - 1])
   digits_are_read(text, first, end)
-  trims_to(text[start..to], 0, end - start)
-  number = text[start..end]
-  prove text[start..to].trim() == number
-  prove number.starts_with("-") == (first > start) and not number.starts_with("+")
-  prove number[first - start..] == text[first..end]
-  prove every byte in text[first..end] { digit_of(byte) < 10 }
-  prove parsed_int(number) == number_before(text, end)
-  prove numbers_ending(text, start, end + 1) == [number_before(text, end)]
 }
 
 // Usual lines each have a number, and no others.
@@ -142,22 +124,13 @@ pub proof fn usual_lines_decode(text: [u8], from: Int, to: Int, readings: [Readi
   claim readings.size == text[from..to].count(byte => byte == '\n')
   decreases to
 
-  if from == to {
-    nothing_decodes()
-    prove text[from..to] == [] and readings == []
-    return
-  }
+  if from == to { return }
 
   start = from + 1 + (text[from..to - 1].find_last('\n') else -1)
-  prove every i in start..to - 1 { text[i] != '\n' }
   usual_line_is_read(text, start, to)
   numbers_join(text, from, start, to)
   count = readings.size - 1
   usual_lines_decode(text, from, start, readings[..count])
   prove reading_on(text[start..to]) == readings[count]
-  one_line_decodes(text, start, to)
-  decodings_join(text, from, start, to, count, readings[..count], 1, [readings[count]])
-  prove readings[..count] + [readings[count]] == readings
   prove text[start..to - 1].count(byte => byte == '\n') == 0
-  prove text[start..to].count(byte => byte == '\n') == 1
 }
