@@ -26,6 +26,8 @@
 7. Ground that the horse hasn't tried on a trail is never taken to be easier than ground that it has.
 8. However long the horse leans in, a starting peak is never below its pull's mean taut force, or any
    reading in its first 3 s.
+9. A plan never counts on an easier drag or a quicker haul than any of the trail's last five on that
+   ground.
 
 ## Other rules
 - A reading of `taut_n` or more is taut. A pull runs from one taut reading to the last before 3 s of
@@ -33,7 +35,8 @@
 - Of equal peaks, the first counts.
 - Sustained effort is the mean of the taut readings after a pull's start, rounded up.
 - A force total is the sum of the taut readings divided by the rate, to the nearest 0.001 N·s a pull.
-- A reading that equals a limit isn't above it. Time above a limit is printed rounded up.
+- A reading that equals a limit isn't above it. Time above a limit is kept in whole microseconds for
+  each pull, and is printed rounded up.
 - A pull belongs to the day that it starts on. A day's resting time is all the time between its
   pulls, including walking back and time when the gauge was off. A day with no pulls isn't listed.
 - Times are the gauge's own, with no time zone. A noted haul can't pass midnight.

@@ -68,34 +68,59 @@ This rule has two limits:
 
 ## What's proved, and what's tested
 
-These are proved of every plan, given the limits, the logs' weights and what has been learned:
-- At its predicted drag, no load takes more than your limits, to start or to keep moving.
+The proofs are about runs that finish. src/lines.stet says what a recording's text means,
+src/figures.stet what its pulls are, and src/matching.stet what a haul is. The lemmas are in
+src/proofs/.
+
+These are proved of every recording, from the bytes of its file to its pulls, given its start and rate:
+- Its pulls are exactly those that taking one reading at a time finds. That covers the SIMD decoders
+  and scans, the slack lines that are skipped, and reading and measuring in pieces. With `--pulls`,
+  they're exactly those that start on that day. The file may grow as it's read, but not otherwise change.
+- So are each pull's start and end, total, starting peak, highest reading, their positions, sustained
+  effort, jerks and times above your limits.
+- However long the horse leans in, the starting peak is never below the pull's mean taut force, or any
+  reading in its first 3 s.
+- Every reading above a limit is counted once: the pulls' times above it add up to those readings'
+  time, less under a microsecond a pull. This, and that times are exact, hold up to 250 billion
+  readings in a file.
+- A recording with a bad line is never accepted. The scanner refuses nothing else after the start and
+  rate, and it names the first bad line. The decoders never panic or hang.
+
+These are proved of the days and hauls, given the recordings' pulls and the notes on hauls:
+- Each pull counts toward just the day that it starts on. A day's number of pulls, pulling time, total,
+  peak and times above your limits are those of its pulls, in whatever order they come.
+- Recordings that overlap are refused, given their starts and ends.
+- If none overlap, a haul's pulling time and forces come from all the pulls that start in it, whichever
+  files they're in. One that has 5 s of sustained effort and no cut-off pull is only forgotten when
+  twelve later ones on the same trail and ground are kept, and none is kept twice.
+- The drag that's learned for a trail and ground is the hardest of its last five hauls, and the pulling
+  time is the slowest.
+
+These are proved of the plan that goes to be printed, given the limits, the weights and those hauls:
+- At its predicted drag, no load takes more than your limits, to start or to keep moving. Nor would it
+  at the drag of any of the trail's last five hauls on that ground, and none of those took longer
+  than the pulling time that's expected.
+- Ground that a trail hasn't been tried on is never predicted to be easier or quicker than ground
+  that it has.
 - Every rest and breather is at least as long as you require, and there are enough breathers for the
   expected pulling time. The loads fit your day with their rests in full, and your daily pulling limit.
 - A log is listed as too heavy exactly when it would break a force limit by itself.
-- A trail's plan has each of its waiting logs once. A log is only left for another day if one more
-  load on its trail wouldn't fit.
-- Ground that a trail hasn't been tried on is never predicted to be easier than ground that it has.
-
-These are proved of every pull, given where it begins and ends:
-- However long the horse leans in, the starting peak is never below the pull's mean taut force, or any
-  reading in its first 3 s.
-- The SIMD scans give exactly the totals and peak positions of the plain versions in src/plain.stet.
-  Choosing the higher of the start's peak and the later one as the pull's peak is only tested.
+- Each row that's read from waiting.csv gives a log that belongs to exactly one trail, and is in the
+  plan exactly once. It's only left for another day if one more load on its trail wouldn't fit.
 
 These are only tested:
-- The SIMD scan that finds pulls and jerks matches its plain version, and so do the SIMD decoders.
-- Slack lines are checked and counted without being decoded, and are measured as zeros. That gives the
-  same pulls, and the same first bad line, as decoding the whole file does.
-- Taking a recording at a time, in any order, gives the same days, drag and snags as all pulls at once.
-- The quick reader of hauls.csv agrees with the general one on any file that it accepts.
-- Exactly where a start ends, and turning totals and positions into N·s and times. The built program
-  is also compared with a separate plain calculation, on 36 million readings.
-- Every reading above a limit is counted once.
-- Reading the files, weighing logs, matching hauls with pulls, learning drag, finding snags and
-  printing the report.
+- Reading horse.txt, the CSV files and a recording's first line, finding which trail a row names, and
+  weighing logs and loads. The quick reader of hauls.csv agrees with the general one.
+- Handing each file's pulls once to the days, the hauls and the check for overlaps, on several cores.
+- A day's resting time and sustained effort, the count of hauls and their usual drag, the warnings about
+  hauls that are left out, how much harder untried ground is taken to be, and the likely snags.
+- Printing. Tests follow the times above limits, the rests and each waiting log into the report.
+- That the SIMD decoders take ordinary lines themselves, and don't leave them to slower code.
+- The real vector instructions. The built program is compared with a separate plain calculation, on 36
+  million readings.
 
-Indexes and sums that aren't proved to be in range are checked as the program runs.
+Indexes and sums that aren't proved to be in range are checked as the program runs, and so is that
+a pull's times aren't negative. The decoders' two large tables are checked as it's built.
 
 A prediction is a haul's average. A steep stretch or a snag takes more, which shows in the workload
 as time above your limits.
