@@ -558,3 +558,14 @@ test "recordings that share even one reading's time are refused" with scenarios 
     expect run_command("diary") == refusal(1, "readings/b: it starts before readings/a ends")
   })
 }
+
+test "the horse gets its breather when a load ends just as one is due" with scenarios {
+  with_new_diary(() => {
+    write_file("diary/horse.txt", horse_text.replace("breather_s = 20", "breather_s = 300"))
+    write_file("diary/trails.csv", "trail,length_m,ground\nRidge,120,dry\n")
+    expect printed_section("PLAN FOR TOMORROW").lines()[3..5] == [
+      "  Stop for 5m00s after each 1m00s of pulling (1 stop).",
+      "  Rest for 5m00s after each load.",
+    ]
+  })
+}
