@@ -19,10 +19,11 @@ pub fn Pace.round_trip_s(self) -> Int {
   @pulling_s + @breather_count * @breather_s + @rest_s + @walk_back_s
 }
 
+// Each stretch of pulling ends in a stop that's a full breather. The last of them is the rest.
 pub spec fn Pace.keeps_required_rests(self, horse: Limits) -> Bool {
   @rest_s >= 60 * horse.rest_min
     and 100 * @rest_s >= horse.rest_percent * @pulling_s
-    and @breather_s >= horse.breather_s
+    and min(@breather_s, @rest_s) >= horse.breather_s
     and @pulling_s <= (@breather_count + 1) * horse.longest_pull_s
 }
 
