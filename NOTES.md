@@ -53,6 +53,7 @@
 - A jerk is a force of at least 175% of its pull's sustained effort, after the start. A likely snag is
   a twentieth of a trail where at least two, and at least a quarter, of its last 12 hauls were jerked.
 - A load's expected pulling time is that of the trail's slowest recent haul, and never less than a walk.
+- The rest after a load stands in for its last breather, so it's never shorter than one.
 - Every load is given time for its rest and the walk back, even the last. Walking back isn't rest.
 - The heaviest logs are loaded first, each into the first load with room. That may not be the fewest loads.
 - Weights are rounded up to whole kilograms. Capitals don't matter in names, but accents do.

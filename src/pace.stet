@@ -41,11 +41,12 @@ pub fn for_trail(length_m: TrailMeters, slowest: Duration?, horse: Limits) -> Pa
     none => walk_s
   }
 
+  shortest_rest_s = max(60 * horse.rest_min, horse.breather_s)
   Pace {
     pulling_s,
     breather_count: (pulling_s - 1) / horse.longest_pull_s,
     breather_s: horse.breather_s,
-    rest_s: max(60 * horse.rest_min, (pulling_s * horse.rest_percent).ceil_div(100)),
+    rest_s: max(shortest_rest_s, (pulling_s * horse.rest_percent).ceil_div(100)),
     walk_back_s: walk_s,
   }
 }
