@@ -569,3 +569,35 @@ test "the horse gets its breather when a load ends just as one is due" with scen
     ]
   })
 }
+
+// Notes and records a haul of 241 kg down Ridge on each day from the 10th, with its ground. The
+// same log is waiting to go there tomorrow, when it will be dry.
+fn record_hauls(past: [(Str, List<(Int, Int)>)]) {
+  var noted = "{hauls_header}\n"
+  for index, (ground, steps) in past {
+    write_recording("{index}", "2027-01-{10 + index} 08:00:00", steps)
+    noted.add("2027-01-{10 + index},08:00,08:10,Ridge,{ground},spruce,4,30\n")
+  }
+
+  write_file("diary/hauls.csv", noted)
+  write_file("diary/waiting.csv", "{waiting_header}\nA,Ridge,spruce,4,30\n")
+}
+
+const easy_haul: List<(Int, Int)> = [(3, 0), (3, 2000), (20, 1000), (3, 0)]
+const stalled_haul: List<(Int, Int)> = [(3, 0), (4, 5000), (9, 0), (4, 5200), (3, 0)]
+
+test "a log that the horse couldn't move isn't planned again" with scenarios {
+  with_new_diary(() => {
+    record_hauls([("dry", easy_haul), ("dry", stalled_haul)])
+    expect printed_rows("TOO HEAVY FOR THE HORSE") == [["Ridge", "A", "241", "139"]]
+  })
+}
+
+test "a hard, slow haul limits the plan though the gauge stopped just after it" with scenarios {
+  with_new_diary(() => {
+    record_hauls([("dry", easy_haul), ("dry", [(3, 0), (3, 2900), (197, 2200), (2, 0)])])
+    tomorrow = printed_section("PLAN FOR TOMORROW")
+    expect tomorrow.contains("Load up to 164 kg. Expect 3m20s of pulling.")
+    expect tomorrow.contains("Rest for 5m00s after each load.")
+  })
+}
