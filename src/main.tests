@@ -601,3 +601,40 @@ test "a hard, slow haul limits the plan though the gauge stopped just after it" 
     expect tomorrow.contains("Rest for 5m00s after each load.")
   })
 }
+
+type HaulKind = whole | stalled | all_start | gauge_on_late | gauge_off_early
+
+fn haul_of_kind(kind: HaulKind, starting_force: Int) -> List<(Int, Int)> {
+  match kind {
+    :whole => [(3, 0), (2, starting_force), (9, 600), (3, 0)]
+    :stalled => [(3, 0), (2, starting_force), (3, 0)]
+    :all_start => [(3, 0), (9, 600), (2, starting_force), (3, 0)]
+    :gauge_on_late => [(2, starting_force), (9, 600), (3, 0)]
+    :gauge_off_early => [(3, 0), (2, starting_force), (9, 600)]
+  }
+}
+
+fn heaviest_load_on_ridge() -> Int {
+  line = printed_section("PLAN FOR TOMORROW").lines()[2]
+  line.trim_prefix("  Load up to ").cut(' ').0.to_int() else panic("the weight comes first")
+}
+
+test "no load would take too much to start in any of the last five hauls, however they went" (
+  drawn: List<(HaulKind, u8)>,
+  is_on_mud: Bool,
+) with scenarios {
+  with_new_diary(() => {
+    past = drawn.first_items(9).map(((kind, force)) => (kind, 700 + 30 * Int(force)))
+    ground = if is_on_mud { "mud" } else { "dry" }
+    record_hauls(past.map(((kind, force)) => (ground, haul_of_kind(kind, force))))
+    kilograms = heaviest_load_on_ridge()
+    for (_, force) in past.last_items(5) { expect kilograms * force <= 241 * 3000 }
+
+    // Nor does a haul that's left out ever allow more than if the horse had stood still.
+    record_hauls(past.map(((kind, force)) => {
+      (ground, if kind is :whole { haul_of_kind(kind, force) } else { List<(Int, Int)>() })
+    }))
+
+    expect kilograms <= heaviest_load_on_ridge()
+  })
+}
