@@ -3,8 +3,9 @@
 ## Open questions for the owner
 - **Should a long haul that's nearly all start still be learned from?** If a pull first reaches its
   mean in its last 8 s, as at a late snag, it has under 5 s of sustained effort. A haul of just that
-  pull is left out, with the warning that the horse hardly got the load moving, so its starting peak
-  doesn't limit tomorrow's loads, however high it was.
+  pull is left out, with the warning that the horse hardly got the load moving. Its starting peak
+  limits tomorrow's loads, but the steady pulling before it doesn't, even if that was above your
+  sustained limit. The alternative is to take such a haul's mean force as its sustained effort.
 - **What does the gauge really write?** SPEC.md names no format. The program reads text, with a
   reading in whole newtons on each line.
 - **What are this horse's limits and required rests?** SPEC.md leaves them to the owner, so the
@@ -46,7 +47,10 @@
   next one starts. A pull in no haul still counts toward the workload.
 - A haul is left out, with a warning, if it has no pulls, has under 5 s of sustained effort, or has a
   pull within 3 s of either end of a recording.
-- A trail's predicted drag is the hardest of its last five hauls on that ground. "Usual" is their median.
+- A trail's drag is the hardest of its last five measured hauls on that ground. "Usual" is their median.
+- A haul that's left out can raise the plan's drag and pulling time, but never lower them. Its starting
+  peak and pulling time count, and its sustained effort if it had 5 s, until five later hauls on that
+  trail and ground have been measured. They also count for ground that hasn't been measured on that trail.
 - On ground that's new to a trail, its drag is scaled by the most that the same change did to another
   trail. Failing that, it's 9,810 N a tonne and twice that to start, or the hardest drag learned on
   any trail if that's more.

@@ -64,7 +64,10 @@ This rule has two limits:
 - An early jolt can still end the start too soon. The real starting peak is then missed, and may show
   as a snag, so loads may be planned too heavy to start.
 - If a pull begins more lightly than its mean, a later climb or snag counts as its start. That snag
-  isn't reported, and a haul with under 5 s of sustained effort left isn't learned from.
+  isn't reported, and a haul with under 5 s of sustained effort left is left out of its trail's drag.
+
+A haul that's left out, for that reason or because the gauge cut it off, can still make tomorrow's loads
+lighter and its rests longer. So a log that took more than your limit, and didn't move, is too heavy.
 
 ## What's proved, and what's tested
 
@@ -93,17 +96,20 @@ These are proved of the days and hauls, given the recordings' pulls and the note
 - If none overlap, a haul's pulling time and forces come from all the pulls that start in it, whichever
   files they're in. One that has 5 s of sustained effort and no cut-off pull is only forgotten when
   twelve later ones on the same trail and ground are kept, and none is kept twice.
-- The drag that's learned for a trail and ground is the hardest of its last five hauls, and the pulling
-  time is the slowest.
+  Any other that has a pull is left out, but its pulling time and forces are kept for the plan.
+- The drag that's learned for a trail and ground is the hardest of its last five measured hauls, and
+  the pulling time is the slowest.
 
 These are proved of the plan that goes to be printed, given the limits, the weights and those hauls:
 - At its predicted drag, no load takes more than your limits, to start or to keep moving. Nor would it
-  at the drag of any of the trail's last five hauls on that ground, and none of those took longer
-  than the pulling time that's expected.
+  at the drag of any of the trail's last five measured hauls on that ground, or of a haul there that
+  was left out and has fewer than five of those after it. None of them took longer than the pulling
+  time that's expected.
 - Ground that a trail hasn't been tried on is never predicted to be easier or quicker than ground
   that it has.
 - Every rest and breather is at least as long as you require, and there are enough breathers for the
-  expected pulling time. The loads fit your day with their rests in full, and your daily pulling limit.
+  expected pulling time. A rest is never shorter than a breather. The loads fit your day with their
+  rests in full, and your daily pulling limit.
 - A log is listed as too heavy exactly when it would break a force limit by itself.
 - Each row that's read from waiting.csv gives a log that belongs to exactly one trail, and is in the
   plan exactly once. It's only left for another day if one more load on its trail wouldn't fit.

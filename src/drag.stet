@@ -1,8 +1,9 @@
 // Learns how hard each trail drags on each kind of ground, and predicts tomorrow's drag.
 part proofs/drag
 
+import ./attempts { Attempt }
 import ./hauls { Haul }
-import ./notes { Ground, Route, Trail }
+import ./notes { Ground, HaulNote, Route, Trail }
 
 pub type NewtonsPerTonne = Int where it >= 1
 
@@ -113,9 +114,13 @@ fn drag_of(haul: Haul) -> Drag {
   claim is_per_tonne(result.starting, haul.starting_force, haul)
 
   Drag {
-    sustained: (1000 * haul.sustained_force).ceil_div(haul.note.kilograms),
-    starting: (1000 * haul.starting_force).ceil_div(haul.note.kilograms),
+    sustained: per_tonne(haul.sustained_force, haul.note),
+    starting: per_tonne(haul.starting_force, haul.note),
   }
+}
+
+fn per_tonne(force: Int, note: HaulNote) -> NewtonsPerTonne {
+  (1000 * force).ceil_div(note.kilograms)
 }
 
 fn hardest_of(drags: [Drag]) -> Drag {
@@ -188,6 +193,59 @@ pub fn predict(trail: Trail, lessons: [Lesson]) -> Prediction {
     basis: if estimates.is_empty() { :guessed } else { :compared },
     slowest: own.map(lesson => lesson.slowest).max(),
   }
+}
+
+pub spec fn Prediction.is_as_cautious_as(self, other: Prediction) -> Bool {
+  @basis == other.basis
+    and is_no_easier(@drag, other.drag)
+    and if other.slowest is some(least) { @slowest is some(slowest) and slowest >= least }
+}
+
+pub spec fn Prediction.allows_for(self, attempt: Attempt) -> Bool {
+  kilograms = attempt.note.kilograms
+  kilograms >= 1
+    and kilograms * @drag.sustained >= 1000 * (attempt.sustained_force else 0)
+    and kilograms * @drag.starting >= 1000 * attempt.starting_force
+    and @slowest is some(slowest)
+    and slowest >= attempt.pulling
+}
+
+// Until tomorrow's ground has been measured on the trail, its attempts on any ground count.
+pub fn Prediction.raised_for(self, trail: Trail, recent: [Attempt]) -> Prediction {
+  claim result.is_as_cautious_as(self)
+  spec relevant = recent.filter(attempt => {
+    attempt.note.route.trail == trail.name
+      and (attempt.note.route.ground == trail.ground or @basis is not :measured)
+  })
+
+  claim every attempt in relevant { result.allows_for(attempt) }
+  claim if every attempt in relevant { @allows_for(attempt) } { result == self }
+
+  var raised = self
+  for done, attempt in recent {
+    invariant raised.is_as_cautious_as(self)
+    invariant every past in recent[..done] {
+      if relevant.has(past) { raised.allows_for(past) }
+    }
+
+    invariant if every past in relevant { @allows_for(past) } { raised == self }
+
+    route = attempt.note.route
+    if route.trail == trail.name and (route.ground == trail.ground or @basis is not :measured) {
+      raised.allow_for(attempt)
+    }
+  }
+
+  raised
+}
+
+fn Prediction.allow_for(edit self, attempt: Attempt) {
+  @drag.starting = max(@drag.starting, per_tonne(attempt.starting_force, attempt.note))
+  if attempt.sustained_force is some(force) {
+    @drag.sustained = max(@drag.sustained, per_tonne(force, attempt.note))
+  }
+
+  @slowest = max(@slowest else attempt.pulling, attempt.pulling)
 }
 
 // If mud made another trail half as hard again as dry ground did, it may do the same to this one.

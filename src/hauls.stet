@@ -2,9 +2,11 @@
 // a time, in any order, and keeps only the hauls that are recent enough to matter.
 part proofs/hauls
 
+import ./attempts { Attempt }
 import ./latest_hauls { LatestHauls }
 import ./matching {
-  are_latest_hauls, are_sound, can_teach, is_during, is_haul_of, pulls_during, pulls_of,
+  are_latest_hauls, are_sound, can_teach, is_attempt_of, is_during, is_haul_of, is_kept_if_left_out,
+  pulls_during, pulls_of,
 }
 import ./notes { HaulNote, Route }
 import ./pulls { EffortSum, Pull }
@@ -25,7 +27,7 @@ pub data Haul {
   starting_force: Int,  // The highest of its pulls' starting peaks.
 }
 
-// Why nothing can be learned from a noted haul.
+// Why a noted haul isn't a fair measure of its trail.
 pub table Flaw | explanation: Str {
   no_pulls     | "no pulls were recorded at that time"
   cut_off      | "the recording starts or stops during a pull"
@@ -38,15 +40,16 @@ pub data Matches {
   hauls: List<Haul> = [],            // The latest, in order of time.
   dropped: Map<Route, Int> = Map(),  // How many older ones there were.
   unused: List<Unused> = [],
+  attempts: List<Attempt> = [],  // One for each of the unused that had a pull.
 }
 
-type Outcome = pending | measured | flawed(Flaw)
+type Outcome = pending | measured
 
 pub type Matcher {
   pub readonly notes: List<HaulNote>,
   outcomes: List<Outcome>,  // One for each note.
   latest: LatestHauls = LatestHauls(),
-  loose: List<Pull> = [],  // These belong to hauls that another recording may add to.
+  loose: List<Pull> = [],  // Their hauls are flawed, or another recording may add to them.
   pub readonly recordings: ProofOnly<List<Scanned>> = proof_only([]),
 }
   claim notes.are_in_order(@notes)
@@ -74,8 +77,9 @@ pub fn Matcher.add(edit self, recorded: Scanned) {
     invariant before.has_yet_to_see(recorded, index, last, @recordings)
 
     its_pulls = starting_during(recorded.pulls, @notes, index)
-    if recorded.start <= @notes[index].from and end_of(@notes, index) <= recorded.end {
-      @outcomes[index] = settle(edit @latest, @notes[index], its_pulls)
+    is_covered = recorded.start <= @notes[index].from and end_of(@notes, index) <= recorded.end
+    if is_covered and settle(edit @latest, @notes[index], its_pulls) is none {
+      @outcomes[index] = :measured
       spec added = @latest.added[before.measured.size..]
       proof before.settles(index, last, @outcomes[index], added, @recordings, recorded)
     } else {
@@ -93,23 +97,37 @@ pub fn Matcher.finish(take self) -> Matches {
     are_latest_hauls(result.hauls, old @notes, pulls_of(old @recordings))
   }
 
+  claim if are_sound(old @recordings) {
+    every index, note in old @notes {
+      is_kept_if_left_out(
+        note,
+        pulls_during(pulls_of(old @recordings), old @notes, index),
+        result.attempts,
+      )
+    }
+  }
+
   spec at_first = progress(@notes, @outcomes, @loose, @latest)
   spec recordings = @recordings
   Matcher { notes: haul_notes, outcomes, latest: latest_so_far, loose: loose_so_far, .. } =
     take self
-  var latest = latest_so_far, loose = loose_so_far, unused = List<Unused>()
+  var latest = latest_so_far, loose = loose_so_far
+  var unused = List<Unused>(), attempted = List<Attempt>()
   loose.sort_by(pull => pull.start)
   for index, note in haul_notes {
     invariant at_first.is_finished_before(index, latest.added, recordings)
+    invariant at_first.has_attempts_before(index, attempted, recordings)
 
     spec measured = latest.added
-    var outcome = outcomes[index]
-    if outcome is :pending {
-      outcome = settle(edit latest, note, starting_during(loose, haul_notes, index))
+    spec earlier = attempted
+    its_pulls = starting_during(loose, haul_notes, index)
+    if outcomes[index] is :pending and settle(edit latest, note, its_pulls) is some(flaw) {
+      unused.push(Unused { line: note.line, flaw })
+      if sum_up(note, its_pulls) is some(attempt) { attempted.push(attempt) }
     }
 
     proof at_first.finishes(index, loose, measured, latest.added[measured.size..], recordings)
-    if outcome is :flawed(flaw) { unused.push(Unused { line: note.line, flaw }) }
+    proof at_first.keeps_attempt(index, loose, earlier, attempted, recordings)
   }
 
   hauls = latest.in_order()
@@ -117,7 +135,7 @@ pub fn Matcher.finish(take self) -> Matches {
     latest_of_settled(hauls, latest.added, haul_notes, pulls_of(recordings))
   }
 
-  Matches { hauls, dropped: latest.dropped, unused }
+  Matches { hauls, dropped: latest.dropped, unused, attempts: attempted }
 }
 
 // A watch still says 08:14 at 08:14:59, so a haul gets that minute unless the next one needs it.
@@ -138,23 +156,23 @@ fn starting_during(in_order: [Pull], haul_notes: [HaulNote], index: Size) -> [Pu
   in_order[first..last]
 }
 
-fn settle(edit latest: LatestHauls, note: HaulNote, its_pulls: [Pull]) -> Outcome {
+// Adds the haul to `latest`, or else returns why it can't.
+fn settle(edit latest: LatestHauls, note: HaulNote, its_pulls: [Pull]) -> Flaw? {
   spec before = (old latest).added
-  claim result is not :pending and before.size <= latest.added.size
+  claim (result is none) == can_teach(its_pulls) and before.size <= latest.added.size
   claim identical(latest.added, before + latest.added[before.size..])
   claim is_outcome_of(latest.added[before.size..], note, its_pulls)
 
-  haul = measure(note, its_pulls) catch flaw { return :flawed(flaw) }
+  haul = measure(note, its_pulls) catch flaw { return flaw }
   latest.add(haul)
-  :measured
+  none
 }
 
-fn measure(note: HaulNote, its_pulls: [Pull]) -> Haul {
-  claim succeeds == can_teach(its_pulls)
-  claim if succeeds { result.note == note and is_haul_of(result, note, its_pulls) }
+fn sum_up(note: HaulNote, its_pulls: [Pull]) -> Attempt? {
+  claim (result is none) == its_pulls.is_empty()
+  claim if result is some(attempt) { is_attempt_of(attempt, note, its_pulls) }
 
-  hardest = its_pulls.max_by(pull => pull.starting_peak.force) else fail Flaw.no_pulls
-  if its_pulls.any(pull => pull.is_cut_off) { fail Flaw.cut_off }
+  hardest = try its_pulls.max_by(pull => pull.starting_peak.force)
   var efforts = EffortSum {}
   for done, pull in its_pulls {
     invariant efforts.newton_micros == matching.newton_micros(its_pulls[..done])
@@ -164,20 +182,39 @@ fn measure(note: HaulNote, its_pulls: [Pull]) -> Haul {
     efforts.add(pull)
   }
 
-  sustained_force = efforts.mean_force() else fail Flaw.too_short
-  if efforts.time < least_effort { fail Flaw.too_short }
-
   pulling = its_pulls.sum(pull => pull.duration())
   prove pulling.micros() == min(matching.pulling_micros(its_pulls), 1 << 60)
+  Attempt {
+    note,
+    pulling,
+    sustained_force: if efforts.time < least_effort { none } else { efforts.mean_force() },
+    starting_force: hardest.starting_peak.force,
+  }
+}
+
+fn measure(note: HaulNote, its_pulls: [Pull]) -> Haul {
+  claim succeeds == can_teach(its_pulls)
+  claim if succeeds { result.note == note and is_haul_of(result, note, its_pulls) }
+
+  attempt = sum_up(note, its_pulls) else fail Flaw.no_pulls
+  if its_pulls.any(pull => pull.is_cut_off) { fail Flaw.cut_off }
+  sustained_force = attempt.sustained_force else fail Flaw.too_short
+
   var jerks = List<Jerk>(), pulled = 0s
   for pull in its_pulls {
     for spike in pull.jerks {
-      thousandths = (pulled + (spike.at - pull.start)) * 1000 / pulling
+      thousandths = (pulled + (spike.at - pull.start)) * 1000 / attempt.pulling
       jerks.push(Jerk { thousandths, force: spike.force })
     }
 
     pulled += pull.duration()
   }
 
-  Haul { note, jerks, pulling, sustained_force, starting_force: hardest.starting_peak.force }
+  Haul {
+    note,
+    jerks,
+    pulling: attempt.pulling,
+    sustained_force,
+    starting_force: attempt.starting_force,
+  }
 }

@@ -24,17 +24,23 @@ test "a haul takes in its last minute, but no pull is in two hauls" {
 }
 
 test "a haul that wasn't properly measured is set aside, with the reason" {
-  cases: List<(Flaw, List<(Int, Int)>)> = [
-    (:no_pulls, [(60, 0)]),
-    (:cut_off, [(5, 0), (30, 900)]),
-    (:too_short, [(5, 0), (3, 900), (5, 0)]),
-    (:too_short, [(5, 0), (7, 900), (5, 0)]),
-    (:too_short, [(5, 0), (20, 300), (1, 3300), (6, 900), (5, 0)]),
+  note = noted("08:00", "08:01")
+  brief = Attempt { note, pulling: 3s, sustained_force: none, starting_force: 900 }
+  cases: List<(Flaw, List<(Int, Int)>, List<Attempt>)> = [
+    (:no_pulls, [(60, 0)], []),
+    (:cut_off, [(5, 0), (30, 900)], [Attempt { ..brief, pulling: 30s, sustained_force: 900 }]),
+    (:too_short, [(5, 0), (3, 900), (5, 0)], [brief]),
+    (:too_short, [(5, 0), (7, 900), (5, 0)], [Attempt { ..brief, pulling: 7s }]),
+    (
+      :too_short,
+      [(5, 0), (20, 300), (1, 3300), (6, 900), (5, 0)],
+      [Attempt { ..brief, pulling: 27s, starting_force: 3300 }],
+    ),
   ]
 
-  for (flaw, stretches) in cases {
-    expect matched([noted("08:00", "08:01")], stretches)
-      == Matches { unused: [Unused { line: 2, flaw }] }
+  for (flaw, stretches, attempted) in cases {
+    expect matched([note], stretches)
+      == Matches { unused: [Unused { line: 2, flaw }], attempts: attempted }
   }
 }
 
@@ -43,7 +49,9 @@ fn plain_match_up(haul_notes: [HaulNote], all_pulls: [Pull]) -> Matches {
   var matches = Matches {}
   for index, note in haul_notes {
     end = min(note.to + 1m, haul_notes.get(index + 1)?.from else note.to + 1m)
-    haul = measure(note, all_pulls.filter(pull => note.from <= pull.start < end)) catch flaw {
+    its_pulls = all_pulls.filter(pull => note.from <= pull.start < end)
+    haul = measure(note, its_pulls) catch flaw {
+      if sum_up(note, its_pulls) is some(attempt) { matches.attempts.push(attempt) }
       matches.unused.push(Unused { line: note.line, flaw })
       continue
     }
@@ -108,6 +116,7 @@ test "recordings in any order teach what all their pulls together do" (seed: u32
 
   trails = ["Brook", "Ridge"].map(name => Trail { name, length_m: 200, ground: "dry" })
   expect found.unused == plain.unused
+  expect found.attempts == plain.attempts
   expect drag.learn(found.hauls, found.dropped) == drag.learn(plain.hauls)
   expect snags.likely_spots(trails, found.hauls) == snags.likely_spots(trails, plain.hauls)
 }

@@ -602,6 +602,20 @@ test "a hard, slow haul limits the plan though the gauge stopped just after it" 
   })
 }
 
+test "a stall counts on its own ground, until five later hauls have been measured" with scenarios {
+  with_new_diary(() => {
+    (ground, hauls_since) = (each("dry", "mud"), each(0, 4, 5))
+    var past = List.filled(6 + hauls_since, ("dry"[..], easy_haul))
+    past[5] = (ground, stalled_haul)
+    record_hauls(past)
+    counts = ground == "dry" and hauls_since < 5
+    expect heaviest_load_on_ridge() == if counts { 139 } else { 361 }
+
+    // Brook's plan never mentions it.
+    expect printed("diary").count("This allows for a harder or slower haul") == Int(counts)
+  })
+}
+
 type HaulKind = whole | stalled | all_start | gauge_on_late | gauge_off_early
 
 fn haul_of_kind(kind: HaulKind, starting_force: Int) -> List<(Int, Int)> {

@@ -1,5 +1,6 @@
 // Says which pulls belong to a noted haul, and what the haul's figures have to be. Claims use
 // these, and the program never runs them.
+import ./attempts { Attempt }
 import ./hauls { Haul }
 import ./notes { HaulNote }
 import ./pulls { Pull }
@@ -61,6 +62,27 @@ pub spec fn is_haul_of(haul: Haul, note: HaulNote, its_pulls: [Pull]) -> Bool {
       == newton_micros(its_pulls).ceil_div(min(effort_micros(its_pulls), 1 << 60))
     and (every pull in its_pulls { pull.starting_peak.force <= haul.starting_force })
     and any pull in its_pulls { pull.starting_peak.force == haul.starting_force }
+}
+
+pub spec fn is_attempt_of(attempt: Attempt, note: HaulNote, its_pulls: [Pull]) -> Bool {
+  opaque
+
+  effort = effort_micros(its_pulls)
+  attempt.note == note
+    and attempt.pulling.micros() == min(pulling_micros(its_pulls), 1 << 60)
+    and (attempt.sustained_force is none) == (effort < 5_000_000)
+    and (if attempt.sustained_force is some(force) {
+      force == newton_micros(its_pulls).ceil_div(min(effort, 1 << 60))
+    })
+    and (every pull in its_pulls { pull.starting_peak.force <= attempt.starting_force })
+    and any pull in its_pulls { pull.starting_peak.force == attempt.starting_force }
+}
+
+// A haul that has pulls but can't teach isn't lost.
+pub spec fn is_kept_if_left_out(note: HaulNote, its_pulls: [Pull], kept: [Attempt]) -> Bool {
+  its_pulls.is_empty()
+    or can_teach(its_pulls)
+    or any attempt in kept { is_attempt_of(attempt, note, its_pulls) }
 }
 
 // Each kept haul is a noted one, measured from all of its pulls, and is there once. One that can

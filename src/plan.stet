@@ -1,6 +1,7 @@
 // Plans tomorrow. Each trail's rests are fixed first, and the day then takes the loads that fit.
 part proofs/plan
 
+import ./attempts { Attempt }
 import ./drag { Lesson, Prediction }
 import ./hauls { Haul }
 import ./limits { Limits }
@@ -8,7 +9,13 @@ import ./loads { Loading }
 import ./notes { Trail, WaitingLog }
 import ./pace { Pace }
 
-pub data TrailPlan { trail: Trail, prediction: Prediction, pace: Pace, loading: Loading }
+pub data TrailPlan {
+  trail: Trail,
+  learned: Prediction,     // This is from the measured hauls alone.
+  prediction: Prediction,  // This allows for the attempts too, and is what the loads go by.
+  pace: Pace,
+  loading: Loading,
+}
 
 pub data Plan {
   trails: List<TrailPlan> = [],
@@ -38,6 +45,15 @@ spec fn time_needed(load: Pace) -> Int {
   load.pulling_s + load.breather_count * load.breather_s + load.rest_s + load.walk_back_s
 }
 
+spec fn TrailPlan.is_raised_for(self, recent: [Attempt]) -> Bool {
+  @prediction.is_as_cautious_as(@learned) and every attempt in recent {
+    if attempt.note.route.trail == @trail.name
+        and (attempt.note.route.ground == @trail.ground or @learned.basis is not :measured) {
+      @prediction.allows_for(attempt)
+    }
+  }
+}
+
 spec fn TrailPlan.expects_its_slowest(self) -> Bool {
   if @prediction.slowest is some(slowest) { 1_000_000 * @pace.pulling_s >= slowest.micros() }
 }
@@ -63,12 +79,44 @@ pub spec fn TrailPlan.heeds_recent_hauls(self, in_order: [Haul], horse: Limits) 
   }
 }
 
+spec fn TrailPlan.has_allowed_for(self, attempt: Attempt, horse: Limits) -> Bool {
+  hauled = attempt.note.kilograms
+  1_000_000 * @pace.pulling_s >= attempt.pulling.micros() and every load in @loading.loads {
+    load.kilograms * (attempt.sustained_force else 0) <= hauled * horse.sustained_limit_n
+      and load.kilograms * attempt.starting_force <= hauled * horse.peak_limit_n
+  }
+}
+
+// The same goes for what the gauge caught of the hauls that were left out.
+pub spec fn TrailPlan.heeds_recent_attempts(
+  self,
+  all: [Attempt],
+  in_order: [Haul],
+  horse: Limits,
+) -> Bool {
+  is_untried = drag.last_five(in_order, @trail.name, @trail.ground).is_empty()
+  every attempt in all {
+    if attempt.note.route.trail == @trail.name
+        and (is_untried or attempt.note.route.ground == @trail.ground)
+        and attempt.is_recent(in_order) {
+      @has_allowed_for(attempt, horse)
+    }
+  }
+}
+
 // Earlier trails have the first call on the day.
-pub fn make(trails: [Trail], waiting: [WaitingLog], lessons: [Lesson], horse: Limits) -> Plan {
+pub fn make(
+  trails: [Trail],
+  waiting: [WaitingLog],
+  lessons: [Lesson],
+  recent: [Attempt],
+  horse: Limits,
+) -> Plan {
   proved require notes.each_has_one_trail(waiting, trails)
   claim result.trails.map(part => part.trail) == trails
-  claim every part in result.trails { part.prediction == drag.predict(part.trail, lessons) }
-  claim every part in result.trails { part.prediction.follows_from(lessons, part.trail) }
+  claim every part in result.trails { part.learned == drag.predict(part.trail, lessons) }
+  claim every part in result.trails { part.learned.follows_from(lessons, part.trail) }
+  claim every part in result.trails { part.is_raised_for(recent) }
   claim every part in result.trails { part.spares_the_horse(horse) }
   claim every part in result.trails { part.expects_its_slowest() }
   claim every part in result.trails { part.lists_just_its_logs(waiting) }
@@ -91,13 +139,14 @@ pub fn make(trails: [Trail], waiting: [WaitingLog], lessons: [Lesson], horse: Li
 
   var plan = Plan {}
   for trail in trails {
-    prediction = drag.predict(trail, lessons)
+    learned = drag.predict(trail, lessons)
+    prediction = learned.raised_for(trail, recent)
     its_pace = pace.for_trail(trail.length_m, prediction.slowest, horse)
     its_logs = waiting.filter(log => log.trail == trail.name)
     loading = loads.pack(its_logs, prediction.drag, horse, plan.room_for_loads(its_pace, horse))
     plan.pulling_s += loading.loads.size * its_pace.pulling_s
     plan.working_s += loading.loads.size * its_pace.round_trip_s()
-    plan.trails.push(TrailPlan { trail, prediction, pace: its_pace, loading })
+    plan.trails.push(TrailPlan { trail, learned, prediction, pace: its_pace, loading })
   }
 
   plan

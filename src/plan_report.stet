@@ -24,13 +24,17 @@ fn loads_section(tomorrow: Plan, horse: Limits) -> Text {
 }
 
 fn trail_lines(part: TrailPlan, horse: Limits) -> List<Text> {
-  TrailPlan { trail, prediction, pace, loading } = part
+  TrailPlan { trail, learned, prediction, pace, loading } = part
   drag = prediction.drag
   var lines: List<Text> = [
     "{trail.name} ({trail.length_m} m, {trail.ground})",
     "  Drag: {drag.sustained} N per tonne, {drag.starting} to start ({prediction.basis.description}).",
     "  Load up to {loads.max_kilograms(drag, horse)} kg. Expect {length(1s * pace.pulling_s)} of pulling.",
   ]
+
+  if prediction != learned {
+    lines.push("  This allows for a harder or slower haul that's left out above.")
+  }
 
   if pace.breather_count > 0 {
     stops = pace.breather_count.with_noun("stop", "stops")

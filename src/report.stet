@@ -1,4 +1,5 @@
 // The report that the command prints.
+import ./attempts
 import ./diary { Diary }
 import ./drag { Lesson }
 import ./hauls { Unused }
@@ -12,8 +13,11 @@ import ./workload { Day }
 pub fn write(loaded: Diary) -> Text {
   claim before plan_report.sections(tomorrow, horse) {
     horse == loaded.limits
-      and plan.make(loaded.trails, loaded.waiting, _, horse) returned tomorrow
-      and every part in tomorrow.trails { part.heeds_recent_hauls(loaded.matches.hauls, horse) }
+      and plan.make(loaded.trails, loaded.waiting, _, _, horse) returned tomorrow
+      and every part in tomorrow.trails {
+        part.heeds_recent_hauls(loaded.matches.hauls, horse)
+          and part.heeds_recent_attempts(loaded.matches.attempts, loaded.matches.hauls, horse)
+      }
   }
 
   matches = loaded.matches
@@ -24,9 +28,18 @@ pub fn write(loaded: Diary) -> Text {
     snag_section(snags.likely_spots(loaded.trails, matches.hauls)),
   ]
 
-  tomorrow = plan.make(loaded.trails, loaded.waiting, lessons, loaded.limits)
+  recent = attempts.recent(matches.attempts, matches.hauls)
+  tomorrow = plan.make(loaded.trails, loaded.waiting, lessons, recent, loaded.limits)
   prove every part in tomorrow.trails { part.heeds_recent_hauls(matches.hauls, loaded.limits) } by {
     plan.plan_heeds_recent_hauls(part, matches.hauls, lessons, loaded.limits)
+  }
+
+  prove every part in tomorrow.trails {
+    part.heeds_recent_attempts(matches.attempts, matches.hauls, loaded.limits)
+  } by {
+    plan.plan_heeds_recent_attempts(
+      part, matches.attempts, recent, matches.hauls, lessons, loaded.limits,
+    )
   }
 
   sections.append(plan_report.sections(tomorrow, loaded.limits))

@@ -90,6 +90,7 @@ proof fn Progress.settles(
   require every haul in added { haul.note == @notes[index] }
   require if recorded.holds_its_pulls() {
     is_outcome_of(added, @notes[index], pulls_during(recorded.pulls, @notes, index))
+      and can_teach(pulls_during(recorded.pulls, @notes, index))
   }
 
   spec after = Progress {
@@ -210,6 +211,56 @@ proof fn Progress.finishes(
   }
 }
 
+spec fn Progress.has_attempts_before(
+  self,
+  done: Int,
+  kept: [Attempt],
+  recordings: [Scanned],
+) -> Bool {
+  if are_sound(recordings) {
+    every index, note in @notes {
+      index >= done
+        or is_kept_if_left_out(note, pulls_during(pulls_of(recordings), @notes, index), kept)
+    }
+  }
+}
+
+proof fn Progress.keeps_attempt(
+  self,
+  index: Int,
+  sorted: [Pull],
+  earlier: [Attempt],
+  kept: [Attempt],
+  recordings: [Scanned],
+) {
+  require 0 <= index < @notes.size, @accounts_for(recordings), is_permutation(sorted, @loose)
+  require @has_attempts_before(index, earlier, recordings),
+    every attempt in earlier { kept.has(attempt) }
+
+  spec its_pulls = pulls_during(sorted, @notes, index)
+
+  require if @outcomes[index] is :pending { is_kept_if_left_out(@notes[index], its_pulls, kept) }
+
+  claim @has_attempts_before(index + 1, kept, recordings)
+
+  if not are_sound(recordings) { return }
+  prove is_up_to_date(@notes, index, @outcomes[index], @loose, @measured, recordings)
+  if @outcomes[index] is :pending {
+    attempt_ignores_order(its_pulls, pulls_during(@loose, @notes, index), @notes[index], kept)
+  }
+
+  prove is_kept_if_left_out(@notes[index], pulls_during(pulls_of(recordings), @notes, index), kept)
+}
+
+proof fn attempt_ignores_order(a: [Pull], b: [Pull], note: HaulNote, kept: [Attempt]) {
+  require is_permutation(a, b), is_kept_if_left_out(note, a, kept)
+  claim is_kept_if_left_out(note, b, kept)
+
+  prove every attempt in kept {
+    is_attempt_of(attempt, note, a) == is_attempt_of(attempt, note, b)
+  }
+}
+
 spec fn hauls_at(from: Moment, measured: [Haul]) -> List<Haul> {
   measured.filter(haul => haul.note.from == from)
 }
@@ -242,7 +293,8 @@ spec fn is_up_to_date(
     identical(pulls_during(loose, haul_notes, index), its_pulls)
       and hauls_at(haul_notes[index].from, measured).is_empty()
   } else {
-    is_settled(haul_notes[index], its_pulls, measured)
+    can_teach(its_pulls)
+      and is_settled(haul_notes[index], its_pulls, measured)
       and any recorded in recordings { covers(recorded, haul_notes, index) }
   }
 }
@@ -340,6 +392,7 @@ proof fn settled_note_is_up_to_date(
     covers(recorded, haul_notes, index)
   require is_up_to_date(haul_notes, index, before, loose, measured, earlier), after is not :pending
   require is_outcome_of(added, haul_notes[index], pulls_during(recorded.pulls, haul_notes, index))
+  require can_teach(pulls_during(recorded.pulls, haul_notes, index))
   claim is_up_to_date(haul_notes, index, after, loose, measured + added, earlier + [recorded])
 
   others_add_nothing(earlier, recorded, haul_notes, index)

@@ -8,7 +8,8 @@ pub proof fn plan_heeds_recent_hauls(
   horse: Limits,
 ) {
   require drag.are_lessons_of(lessons, in_order)
-  require part.prediction.follows_from(lessons, part.trail)
+  require part.learned.follows_from(lessons, part.trail),
+    part.prediction.is_as_cautious_as(part.learned)
   require part.spares_the_horse(horse), part.expects_its_slowest()
   claim part.heeds_recent_hauls(in_order, horse)
 
@@ -24,8 +25,9 @@ pub proof fn plan_heeds_recent_hauls(
       part.has_learned_from(haul, horse)
     } by {
       drag.prediction_allows_for(
-        part.prediction, haul, past.note.route.ground, part.trail, in_order, lessons,
+        part.learned, haul, past.note.route.ground, part.trail, in_order, lessons,
       )
+      prove part.prediction.drag.allows_for(haul)
       prove every load in part.loading.loads {
         load.kilograms * haul.sustained_force <= haul.note.kilograms * horse.sustained_limit_n
           and load.kilograms * haul.starting_force <= haul.note.kilograms * horse.peak_limit_n
@@ -39,6 +41,45 @@ pub proof fn plan_heeds_recent_hauls(
           horse.peak_limit_n,
         )
       }
+    }
+  }
+}
+
+pub proof fn plan_heeds_recent_attempts(
+  part: TrailPlan,
+  all: [Attempt],
+  recent: [Attempt],
+  in_order: [Haul],
+  lessons: [Lesson],
+  horse: Limits,
+) {
+  require drag.are_lessons_of(lessons, in_order), part.learned.follows_from(lessons, part.trail)
+  require every attempt in all {
+    if attempt.is_recent(in_order) { recent.has(attempt) }
+  }
+
+  require part.is_raised_for(recent), part.spares_the_horse(horse), part.expects_its_slowest()
+  claim part.heeds_recent_attempts(all, in_order, horse)
+
+  prove if drag.last_five(in_order, part.trail.name, part.trail.ground).is_empty() {
+    part.learned.basis is not :measured
+  }
+
+  prove every attempt in recent {
+    if part.prediction.allows_for(attempt) { part.has_allowed_for(attempt, horse) }
+  } by {
+    (hauled, sustained) = (attempt.note.kilograms, attempt.sustained_force else 0)
+    predicted = part.prediction.drag
+    prove every load in part.loading.loads {
+      load.kilograms * sustained <= hauled * horse.sustained_limit_n
+        and load.kilograms * attempt.starting_force <= hauled * horse.peak_limit_n
+    } by {
+      scaled_force_fits(
+        load.kilograms, hauled, sustained, predicted.sustained, horse.sustained_limit_n,
+      )
+      scaled_force_fits(
+        load.kilograms, hauled, attempt.starting_force, predicted.starting, horse.peak_limit_n,
+      )
     }
   }
 }
