@@ -664,3 +664,23 @@ test "a haul whose first pull began just before its noted time gets a warning" w
     expect printed("diary").contains(missed_pull_warning)
   })
 }
+
+test "a hard pull in a haul's noted time either limits the plan or gets a warning" (
+  delay: u8,
+  extra: u8,
+  follows_another: Bool,
+) with scenarios {
+  with_new_diary(() => {
+    // These count from 07:58. The haul before lasts for the first minute, and this one for the
+    // third.
+    (start, seconds) = (5 + 5 * (Int(delay) % 35), 10 + 5 * (Int(extra) % 30))
+    write_recording("a", "2027-01-06 07:58:00", [(start, 0), (seconds, 6000), (3, 0)])
+    var noted = "{hauls_header}\n2027-01-06,08:00,08:00,Ridge,dry,spruce,4,30\n"
+    if follows_another { noted.add("2027-01-06,07:58,07:58,Ridge,dry,spruce,4,30\n") }
+    write_file("diary/hauls.csv", noted)
+
+    counts = start >= 120 or (follows_another and start < 60)
+    expect heaviest_load_on_ridge() == if counts { 60 } else { 152 }
+    expect printed("diary").count(missed_pull_warning) == Int(not counts and start + seconds > 120)
+  })
+}
