@@ -6,6 +6,8 @@
   pull is left out, with the warning that the horse hardly got the load moving. Its starting peak
   limits tomorrow's loads, but the steady pulling before it doesn't, even if that was above your
   sustained limit. The alternative is to take such a haul's mean force as its sustained effort.
+- **Should a haul take in a pull that began just before its `from`?** It doesn't, since that pull may
+  be other work. The report warns of it, but the plan may be too heavy until you mend the time.
 - **What does the gauge really write?** SPEC.md names no format. The program reads text, with a
   reading in whole newtons on each line.
 - **What are this horse's limits and required rests?** SPEC.md leaves them to the owner, so the
@@ -44,7 +46,8 @@
 - Recordings that overlap are refused, and so are hauls that do. Hidden files in readings/ and blank
   lines are ignored.
 - A pull belongs to the haul that it starts in. A haul lasts for a minute past its `to`, or until the
-  next one starts. A pull in no haul still counts toward the workload.
+  next one starts. A pull in no haul still counts toward the workload, and gets a warning if it's under
+  way when a haul starts.
 - A haul is left out, with a warning, if it has no pulls, has under 5 s of sustained effort, or has a
   pull within 3 s of either end of a recording.
 - A trail's drag is the hardest of its last five measured hauls on that ground. "Usual" is their median.

@@ -119,7 +119,8 @@ These are only tested:
   weighing logs and loads. The quick reader of hauls.csv agrees with the general one.
 - Handing each file's pulls once to the days, the hauls and the check for overlaps, on several cores.
 - A day's resting time and sustained effort, the count of hauls and their usual drag, the warnings about
-  hauls that are left out, how much harder untried ground is taken to be, and the likely snags.
+  hauls that are left out or miss a pull, how much harder untried ground is taken to be, that a haul
+  that's left out raises the drag no more than it must, and the likely snags.
 - Printing. Tests follow the times above limits, the rests and each waiting log into the report.
 - That the SIMD decoders take ordinary lines themselves, and don't leave them to slower code.
 - The real vector instructions. The built program is compared with a separate plain calculation, on 36

@@ -41,6 +41,7 @@ pub data Matches {
   dropped: Map<Route, Int> = Map(),  // How many older ones there were.
   unused: List<Unused> = [],
   attempts: List<Attempt> = [],  // One for each of the unused that had a pull.
+  noted_late: List<Int> = [],    // The lines of the hauls that miss a pull that was under way.
 }
 
 type Outcome = pending | measured
@@ -50,6 +51,7 @@ pub type Matcher {
   outcomes: List<Outcome>,  // One for each note.
   latest: LatestHauls = LatestHauls(),
   loose: List<Pull> = [],  // Their hauls are flawed, or another recording may add to them.
+  noted_late: List<Int> = [],
   pub readonly recordings: ProofOnly<List<Scanned>> = proof_only([]),
 }
   claim notes.are_in_order(@notes)
@@ -76,6 +78,7 @@ pub fn Matcher.add(edit self, recorded: Scanned) {
 
     invariant before.has_yet_to_see(recorded, index, last, @recordings)
 
+    if misses_a_pull(recorded.pulls, @notes, index) { @noted_late.push(@notes[index].line) }
     its_pulls = starting_during(recorded.pulls, @notes, index)
     is_covered = recorded.start <= @notes[index].from and end_of(@notes, index) <= recorded.end
     if is_covered and settle(edit @latest, @notes[index], its_pulls) is none {
@@ -109,6 +112,7 @@ pub fn Matcher.finish(take self) -> Matches {
 
   spec at_first = progress(@notes, @outcomes, @loose, @latest)
   spec recordings = @recordings
+  noted_late = @noted_late.sorted()
   Matcher { notes: haul_notes, outcomes, latest: latest_so_far, loose: loose_so_far, .. } =
     take self
   var latest = latest_so_far, loose = loose_so_far
@@ -135,7 +139,7 @@ pub fn Matcher.finish(take self) -> Matches {
     latest_of_settled(hauls, latest.added, haul_notes, pulls_of(recordings))
   }
 
-  Matches { hauls, dropped: latest.dropped, unused, attempts: attempted }
+  Matches { hauls, dropped: latest.dropped, unused, attempts: attempted, noted_late }
 }
 
 // A watch still says 08:14 at 08:14:59, so a haul gets that minute unless the next one needs it.
@@ -154,6 +158,16 @@ fn starting_during(in_order: [Pull], haul_notes: [HaulNote], index: Size) -> [Pu
   first = in_order.partition_point(pull => pull.start < from)
   last = in_order.partition_point(pull => pull.start < end)
   in_order[first..last]
+}
+
+// Whether a pull that's in no haul was under way when this one began. It may be the haul's hardest.
+fn misses_a_pull(in_order: [Pull], haul_notes: [HaulNote], index: Size) -> Bool {
+  from = haul_notes[index].from
+  earlier = in_order[..in_order.partition_point(pull => pull.start < from)]
+  last = earlier.last() else return false
+  if last.end <= from { return false }
+  begun = haul_notes.partition_point(note => note.from <= last.start)
+  begun == 0 or end_of(haul_notes, begun - 1) <= last.start
 }
 
 // Adds the haul to `latest`, or else returns why it can't.

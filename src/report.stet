@@ -2,7 +2,7 @@
 import ./attempts
 import ./diary { Diary }
 import ./drag { Lesson }
-import ./hauls { Unused }
+import ./hauls { Matches }
 import ./layout { clock, columns, length, overload, section }
 import ./limits { Limits }
 import ./plan
@@ -24,7 +24,7 @@ pub fn write(loaded: Diary) -> Text {
   lessons = drag.learn(matches.hauls, matches.dropped)
   var sections: List<Text> = [
     workload_section(loaded.days, loaded.limits),
-    drag_section(lessons, matches.unused),
+    drag_section(lessons, matches),
     snag_section(snags.likely_spots(loaded.trails, matches.hauls)),
   ]
 
@@ -91,7 +91,7 @@ fn workload_row(day: Day) -> List<Text> {
   ]
 }
 
-fn drag_section(lessons: [Lesson], unused: [Unused]) -> Text {
+fn drag_section(lessons: [Lesson], matches: Matches) -> Text {
   headings: List<Text> = ["Trail", "Ground", "Hauls", "Usual", "Hardest", "Hardest start"]
   var lines: List<Text> = if lessons.is_empty() {
     ["No hauls have been measured yet."]
@@ -99,8 +99,14 @@ fn drag_section(lessons: [Lesson], unused: [Unused]) -> Text {
     columns(headings, lessons.map(lesson => drag_row(lesson)), text_columns: 2)
   }
 
-  for haul in unused {
+  for haul in matches.unused {
     lines.push("! The haul on line {haul.line} of hauls.csv is left out: {haul.flaw.explanation}.")
+  }
+
+  for line in matches.noted_late {
+    lines.push(
+      "! The haul on line {line} of hauls.csv misses a pull that was already under way. Check its times."
+    )
   }
 
   section("TRAIL DRAG (N per tonne, in the last {drag.recent_hauls} hauls)", lines)
