@@ -109,7 +109,7 @@ These are proved of the plan that goes to be printed, given the limits, the weig
   that it has.
 - Every rest and breather is at least as long as you require, and there are enough breathers for the
   expected pulling time. A rest is never shorter than a breather. The loads fit your day with their
-  rests in full, and your daily pulling limit.
+  rests in full, and your daily pulling limit. Neither a haul nor the way back is quicker than a walk.
 - A log is listed as too heavy exactly when it would break a force limit by itself.
 - Each row that's read from waiting.csv gives a log that belongs to exactly one trail, and is in the
   plan exactly once. It's only left for another day if one more load on its trail wouldn't fit.

@@ -3,6 +3,7 @@ import cores
 import io
 import time
 import ./hauls { Matcher, Matches }
+import ./latest_hauls
 import ./limits { Limits }
 import ./mistake { Mistake }
 import ./notes { HaulNote, Trail, WaitingLog }
@@ -19,7 +20,7 @@ pub type Diary {
   pub readonly days: List<Day>,  // In order of time.
   pub readonly matches: Matches,
 }
-  claim notes.each_has_one_trail(@waiting, @trails)
+  claim notes.each_has_one_trail(@waiting, @trails) and latest_hauls.is_in_order(@matches.hauls)
 
 pub fn load(folder: Path) -> Diary {
   Written { horse, trails, haul_notes, waiting } = read_written(folder, keeps_hauls: true)

@@ -3,6 +3,7 @@ part proofs/drag
 
 import ./attempts { Attempt }
 import ./hauls { Haul }
+import ./latest_hauls
 import ./notes { Ground, HaulNote, Route, Trail }
 
 pub type NewtonsPerTonne = Int where it >= 1
@@ -64,8 +65,9 @@ pub spec fn are_lessons_of(lessons: [Lesson], in_order: [Haul]) -> Bool {
     }
 }
 
-// `latest` has to be in order of time. `dropped` counts the hauls before those.
+// `dropped` counts the hauls before the latest.
 pub fn learn(latest: [Haul], dropped: Map<Route, Int> = Map()) -> List<Lesson> {
+  proved require latest_hauls.is_in_order(latest)
   claim are_lessons_of(result, latest)
 
   var lessons = List<Lesson>()

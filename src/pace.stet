@@ -27,12 +27,16 @@ pub spec fn Pace.keeps_required_rests(self, horse: Limits) -> Bool {
     and @pulling_s <= (@breather_count + 1) * horse.longest_pull_s
 }
 
+pub spec fn Pace.is_no_quicker_than_a_walk(self, length_m: Int, horse: Limits) -> Bool {
+  min(@pulling_s, @walk_back_s) * horse.walk_m_per_min >= 60 * length_m
+}
+
 // `slowest` is the pulling time of the trail's slowest recent haul, if it has had any.
 pub fn for_trail(length_m: TrailMeters, slowest: Duration?, horse: Limits) -> Pace {
   claim result.keeps_required_rests(horse)
 
   // A rest could also be shortened by expecting too quick a haul.
-  claim result.pulling_s * horse.walk_m_per_min >= 60 * length_m
+  claim result.is_no_quicker_than_a_walk(length_m, horse)
   claim if slowest is some(measured) { 1_000_000 * result.pulling_s >= measured.micros() }
 
   walk_s = (60 * length_m).ceil_div(horse.walk_m_per_min)

@@ -27,6 +27,7 @@ spec fn TrailPlan.spares_the_horse(self, horse: Limits) -> Bool {
   @loading.overloads_nothing(@prediction.drag, horse)
     and @loading.sets_heavy_logs_apart(@prediction.drag, horse)
     and @pace.keeps_required_rests(horse)
+    and @pace.is_no_quicker_than_a_walk(@trail.length_m, horse)
 }
 
 spec fn TrailPlan.lists_just_its_logs(self, waiting: [WaitingLog]) -> Bool {

@@ -1,5 +1,6 @@
 // Finds the places on a trail where loads keep catching.
 import ./hauls { Haul }
+import ./latest_hauls
 import ./notes { Trail }
 
 // A stump that has been cut away is forgotten after this many hauls, at the latest.
@@ -18,8 +19,9 @@ pub data Spot {
 
 type Jerk { haul: Int, thousandths: Int, force: Int }
 
-// `all_hauls` has to be in order of time.
 pub fn likely_spots(trails: [Trail], all_hauls: [Haul]) -> List<Spot> {
+  proved require latest_hauls.is_in_order(all_hauls)
+
   by_trail = all_hauls.group_by(haul => haul.note.route.trail)
   trails.flat_map(trail => {
     its_hauls = by_trail.get(trail.name) else return List<Spot>()
