@@ -1,6 +1,12 @@
 # Notes
 
 ## Open questions for the owner
+- **Should loads go by a haul's hardest pull, and not its average?** A minute at 2,200 N and then 90 s at
+  600 N average 1,240 N, so with a limit of 1,500 N the plan allows an even heavier log. An empty chain
+  that reads above `taut_n` lowers the average too. Going by the hardest pull would mean lighter loads.
+- **Should a haul's highest reading limit the loads?** After an early jolt, a start of 3,600 N counts as a
+  jerk, and that log is planned again under a limit of 3,200 N. Going by the highest reading would stop
+  that, but every stump would then lighten the loads too.
 - **Should a long haul that's nearly all start still be learned from?** If a pull first reaches its
   mean in its last 8 s, as at a late snag, it has under 5 s of sustained effort. A haul of just that
   pull is left out, with the warning that the horse hardly got the load moving. Its starting peak
@@ -8,6 +14,11 @@
   sustained limit. The alternative is to take such a haul's mean force as its sustained effort.
 - **Should a haul take in a pull that began just before its `from`?** It doesn't, since that pull may
   be other work. The report warns of it, but the plan may be too heavy until you mend the time.
+- **Should a haul be left out if the gauge was off for part of its noted time?** If the gauge stops during
+  a breather, the first part is taken for the whole haul, with no warning. It may look too quick or too
+  easy, and its snags too far along. Leaving it out would also lose hauls whose `to` is just generous.
+- **Is there a weight that no load should ever pass?** Only force limits a load. If a trail's only haul has
+  a diameter of 300 typed for 30, the plan allows a hundred times too much. It could be a line in horse.txt.
 - **What does the gauge really write?** SPEC.md names no format. The program reads text, with a
   reading in whole newtons on each line.
 - **What are this horse's limits and required rests?** SPEC.md leaves them to the owner, so the
@@ -43,8 +54,8 @@
 - A pull belongs to the day that it starts on. A day's resting time is all the time between its
   pulls, including walking back and time when the gauge was off. A day with no pulls isn't listed.
 - Times are the gauge's own, with no time zone. A noted haul can't pass midnight.
-- Recordings that overlap are refused, and so are hauls that do. Hidden files in readings/ and blank
-  lines are ignored.
+- Recordings that overlap are refused, and so are hauls that do. Hidden files in readings/, blank
+  lines among the readings and empty rows in a CSV file are ignored.
 - A pull belongs to the haul that it starts in. A haul lasts for a minute past its `to`, or until the
   next one starts. A pull in no haul still counts toward the workload, and gets a warning if it's under
   way when a haul starts.

@@ -28,7 +28,7 @@ Part of the example's report:
           3     P2 + P3  215         1208     2421
 
 It exits with 1 for a mistake in a file, 2 for a wrong option or a file that can't be read, and 3 if
-the report can't be written.
+the report can't be written. A closed pipe ends it quietly, with 141.
 
 ## Your diary
 
