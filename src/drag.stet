@@ -225,6 +225,7 @@ pub fn Prediction.raised_for(self, trail: Trail, recent: [Attempt]) -> Predictio
 
   var raised = self
   for done, attempt in recent {
+    // It only ever rises, so it still allows for the earlier attempts.
     invariant raised.is_as_cautious_as(self)
     invariant every past in recent[..done] {
       if relevant.has(past) { raised.allows_for(past) }

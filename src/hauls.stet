@@ -119,6 +119,7 @@ pub fn Matcher.finish(take self) -> Matches {
   var unused = List<Unused>(), attempted = List<Attempt>()
   loose.sort_by(pull => pull.start)
   for index, note in haul_notes {
+    // Each earlier note that had a pull is now a haul or an attempt.
     invariant at_first.is_finished_before(index, latest.added, recordings)
     invariant at_first.has_attempts_before(index, attempted, recordings)
 

@@ -244,21 +244,14 @@ proof fn Progress.keeps_attempt(
   claim @has_attempts_before(index + 1, kept, recordings)
 
   if not are_sound(recordings) { return }
-  prove is_up_to_date(@notes, index, @outcomes[index], @loose, @measured, recordings)
   if @outcomes[index] is :pending {
     attempt_ignores_order(its_pulls, pulls_during(@loose, @notes, index), @notes[index], kept)
   }
-
-  prove is_kept_if_left_out(@notes[index], pulls_during(pulls_of(recordings), @notes, index), kept)
 }
 
 proof fn attempt_ignores_order(a: [Pull], b: [Pull], note: HaulNote, kept: [Attempt]) {
   require is_permutation(a, b), is_kept_if_left_out(note, a, kept)
   claim is_kept_if_left_out(note, b, kept)
-
-  prove every attempt in kept {
-    is_attempt_of(attempt, note, a) == is_attempt_of(attempt, note, b)
-  }
 }
 
 spec fn hauls_at(from: Moment, measured: [Haul]) -> List<Haul> {
@@ -413,11 +406,7 @@ proof fn loose_note_is_up_to_date(
   spec more = pulls_during(recorded.pulls, haul_notes, index)
   claim is_up_to_date(haul_notes, index, outcome, loose + more, measured, earlier + [recorded])
 
-  prove identical(pulls_during(more, haul_notes, index), more)
-  if outcome is not :pending {
-    prove every pull in recorded.pulls { not is_during(pull.start, haul_notes, index) }
-    prove more == []
-  }
+  if outcome is not :pending { prove more == [] }
 }
 
 proof fn order_of_pulls_is_ignored(a: [Pull], b: [Pull], note: HaulNote, added: [Haul]) {

@@ -27,7 +27,6 @@ pub proof fn plan_heeds_recent_hauls(
       drag.prediction_allows_for(
         part.learned, haul, past.note.route.ground, part.trail, in_order, lessons,
       )
-      prove part.prediction.drag.allows_for(haul)
       prove every load in part.loading.loads {
         load.kilograms * haul.sustained_force <= haul.note.kilograms * horse.sustained_limit_n
           and load.kilograms * haul.starting_force <= haul.note.kilograms * horse.peak_limit_n
@@ -60,10 +59,6 @@ pub proof fn plan_heeds_recent_attempts(
 
   require part.is_raised_for(recent), part.spares_the_horse(horse), part.expects_its_slowest()
   claim part.heeds_recent_attempts(all, in_order, horse)
-
-  prove if drag.last_five(in_order, part.trail.name, part.trail.ground).is_empty() {
-    part.learned.basis is not :measured
-  }
 
   prove every attempt in recent {
     if part.prediction.allows_for(attempt) { part.has_allowed_for(attempt, horse) }
