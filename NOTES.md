@@ -4,9 +4,6 @@
 - **Should loads go by a haul's hardest pull, and not its average?** A minute at 2,200 N and then 90 s at
   600 N average 1,240 N, so with a limit of 1,500 N the plan allows an even heavier log. An empty chain
   that reads above `taut_n` lowers the average too. Going by the hardest pull would mean lighter loads.
-- **Should a haul's highest reading limit the loads?** After an early jolt, a start of 3,600 N counts as a
-  jerk, and that log is planned again under a limit of 3,200 N. Going by the highest reading would stop
-  that, but every stump would then lighten the loads too.
 - **Should a long haul that's nearly all start still be learned from?** If a pull first reaches its
   mean in its last 8 s, as at a late snag, it has under 5 s of sustained effort. A haul of just that
   pull is left out, with the warning that the horse hardly got the load moving. Its starting peak
@@ -17,17 +14,6 @@
 - **Should a haul be left out if the gauge was off for part of its noted time?** If the gauge stops during
   a breather, the first part is taken for the whole haul, with no warning. It may look too quick or too
   easy, and its snags too far along. Leaving it out would also lose hauls whose `to` is just generous.
-- **Is there a weight that no load should ever pass?** Only force limits a load. If a trail's only haul has
-  a diameter of 300 typed for 30, the plan allows a hundred times too much. It could be a line in horse.txt.
-- **What does the gauge really write?** SPEC.md names no format. The program reads text, with a
-  reading in whole newtons on each line.
-- **What are this horse's limits and required rests?** SPEC.md leaves them to the owner, so the
-  program has no defaults for them, and refuses to run until they're written down.
-- **Do a trail's hauls all start from about the same place?** The gauge has no position, so a snag's
-  distance is its share of the haul's pulling time, times the trail's length. Logs that lie much
-  further along need a trail of their own.
-- **Do the numbers below suit real recordings?** The 3 s, the 175% and the densities of fresh wood in
-  src/timber.stet are the programmer's choices, and have only been tried on made-up readings.
 
 ## Rules that must always hold
 1. Force totals and peak positions are exactly those that a plain version finds.
@@ -42,6 +28,7 @@
    reading in its first 3 s.
 9. A plan never counts on an easier drag or a quicker haul than any of the trail's last five on that
    ground.
+10. No load weighs more than `heaviest_load_kg`.
 
 ## Other rules
 - A reading of `taut_n` or more is taut. A pull runs from one taut reading to the last before 3 s of
@@ -70,6 +57,11 @@
   any trail if that's more.
 - A jerk is a force of at least 175% of its pull's sustained effort, after the start. A likely snag is
   a twentieth of a trail where at least two, and at least a quarter, of its last 12 hauls were jerked.
+- A trail has one hitching place. A snag's distance from it is its share of the haul's pulling time,
+  times the trail's length.
+- The limits on force and working time, and the required rests, have no defaults.
+- `heaviest_load_kg` is optional, and is a whole number from 1 to 10000. A heavier log is too heavy.
+  "Load up to" and "Limit kg" are the lower of it and what the forces allow. Without it there's no top weight.
 - A load's expected pulling time is that of the trail's slowest recent haul, and never less than a walk.
 - The rest after a load stands in for its last breather, so it's never shorter than one.
 - Every load is given time for its rest and the walk back, even the last. Walking back isn't rest.
