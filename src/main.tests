@@ -250,21 +250,21 @@ test "the plan has loads and rests for each trail, and lists the other logs apar
   })
 }
 
+const owners_limits = """
+  sustained_limit_n = 1500
+  peak_limit_n = 3200
+  longest_pull_s = 90
+  breather_s = 30
+  rest_min = 4
+  rest_percent = 150
+  daily_pulling_min = 60
+  workday_min = 300
+
+  """
+
 // Records these pulls on the 5th, with 3 s of slack around each, for a horse that may start 3200 N.
 fn record_pulls(clock: Str, rate: Size, each_pull: [List<Reading>]) {
-  write_file(
-    "diary/horse.txt",
-    """
-      sustained_limit_n = 1500
-      peak_limit_n = 3200
-      longest_pull_s = 90
-      breather_s = 30
-      rest_min = 4
-      rest_percent = 150
-      daily_pulling_min = 60
-      workday_min = 300
-      """,
-  )
+  write_file("diary/horse.txt", owners_limits)
   slack = List.filled(3 * rate, i16(0))
   write_readings(
     clock,
@@ -682,5 +682,108 @@ test "a hard pull in a haul's noted time either limits the plan or gets a warnin
     counts = start >= 120 or (follows_another and start < 60)
     expect heaviest_load_on_ridge() == if counts { 60 } else { 152 }
     expect printed("diary").count(missed_pull_warning) == Int(not counts and start + seconds > 120)
+  })
+}
+
+// Notes hauls of 241 kg through mud on the 5th, each with its times and trail. Logs of 241 kg and
+// 154 kg are waiting on Culmea.
+fn note_muddy_hauls(past: [(Str, Str, Str)]) {
+  var trails = List<Text>(), noted = "{hauls_header}\n"
+  for (from, to, trail) in past {
+    trails.push_unique("{trail},40,mud\n")
+    noted.add("2027-01-05,{from},{to},{trail},mud,spruce,4,30\n")
+  }
+
+  write_file("diary/horse.txt", owners_limits)
+  write_file("diary/trails.csv", "trail,length_m,ground\n{trails.join("")}")
+  write_file("diary/hauls.csv", noted)
+  write_file("diary/waiting.csv", "{waiting_header}\nA,Culmea,spruce,4,30\nB,Culmea,spruce,4,24\n")
+}
+
+// Records at 1 Hz on the 5th. Each step is a number of seconds, and the force during them.
+fn record_seconds(clock: Str, steps: [(Int, Int)]) {
+  readings = steps.flat_map(((seconds, force)) => List.filled(seconds, i16(force)))
+  write_readings(clock, "2027-01-05 {clock}", 1, readings)
+}
+
+test "a hard pull isn't averaged away by an easy one" with scenarios {
+  with_new_diary(() => {
+    note_muddy_hauls([("08:00", "08:03", "Culmea")])
+    record_seconds("08:00:00", [(3, 0), (60, 2200), (30, 0), (90, 600), (3, 0)])
+    expect printed("diary") == """
+      DAILY WORKLOAD
+        Day         Pulls  Pulling  Resting  Total N·s  Sustained N  Peak N   Peak at  >1500 N  >3200 N
+        2027-01-05      2    2m30s      30s     186000         1234    2200  08:00:03    1m00s        -
+
+      TRAIL DRAG (N per tonne, in the last 5 hauls)
+        Trail   Ground  Hauls  Usual  Hardest  Hardest start
+        Culmea  mud         1   9129     9129           9129
+
+      LIKELY SNAGS
+        None found.
+
+      PLAN FOR TOMORROW
+        Culmea (40 m, mud)
+          Drag: 9129 N per tonne, 9129 to start (measured).
+          Load up to 164 kg. Expect 2m30s of pulling.
+          Stop for 30s after each 1m30s of pulling (1 stop).
+          Rest for 4m00s after each load.
+            Load  Logs   kg  Sustained N  Start N
+            1     B     154         1406     1406
+
+        In all: 1 load, 2m30s of pulling, 7m40s with rests and walking back.
+
+      LEFT FOR ANOTHER DAY
+        None.
+
+      TOO HEAVY FOR THE HORSE
+        Trail   Log   kg  Limit kg
+        Culmea  A    241       164
+
+      """
+  })
+}
+
+test "a pull is long with 10 s of taut readings, and its slack doesn't count" with scenarios {
+  with_new_diary(() => {
+    note_muddy_hauls([("08:00", "08:01", "Culmea"), ("08:10", "08:11", "Poiana")])
+    record_seconds("08:00:00", [(3, 0), (10, 2200), (5, 0), (40, 600), (3, 0)])
+    record_seconds("08:10:00", [(3, 0), (5, 2200), (1, 0), (4, 2200), (5, 0), (40, 600), (3, 0)])
+    expect printed("diary") == """
+      DAILY WORKLOAD
+        Day         Pulls  Pulling  Resting  Total N·s  Sustained N  Peak N   Peak at  >1500 N  >3200 N
+        2027-01-05      4    1m40s    9m15s      89800          840    2200  08:00:03    19.0s        -
+
+      TRAIL DRAG (N per tonne, in the last 5 hauls)
+        Trail   Ground  Hauls  Usual  Hardest  Hardest start
+        Culmea  mud         1   9129     9129           9129
+        Poiana  mud         1   3420     3420           9129
+
+      LIKELY SNAGS
+        None found.
+
+      PLAN FOR TOMORROW
+        Culmea (40 m, mud)
+          Drag: 9129 N per tonne, 9129 to start (measured).
+          Load up to 164 kg. Expect 50s of pulling.
+          Rest for 4m00s after each load.
+            Load  Logs   kg  Sustained N  Start N
+            1     B     154         1406     1406
+
+        Poiana (40 m, mud)
+          Drag: 3420 N per tonne, 9129 to start (measured).
+          Load up to 350 kg. Expect 50s of pulling.
+          Rest for 4m00s after each load.
+
+        In all: 1 load, 50s of pulling, 5m30s with rests and walking back.
+
+      LEFT FOR ANOTHER DAY
+        None.
+
+      TOO HEAVY FOR THE HORSE
+        Trail   Log   kg  Limit kg
+        Culmea  A    241       164
+
+      """
   })
 }
