@@ -787,3 +787,22 @@ test "a pull is long with 10 s of taut readings, and its slack doesn't count" wi
       """
   })
 }
+
+test "no load would pass the sustained limit at the drag of any long pull" (
+  drawn: List<(u8, u8)>,
+  is_cut_off: Bool,
+) with scenarios {
+  with_new_diary(() => {
+    var steps = List<(Int, Int)>(), long_forces = List<Int>()
+    for (length, strength) in drawn.first_items(6) {
+      (seconds, force) = (8 + Int(length) % 9, 300 + 10 * Int(strength))
+      steps.extend([(3, 0), (3, force + 100), (seconds - 3, force)])
+      if seconds >= 10 { long_forces.push(force) }
+    }
+
+    if not is_cut_off { steps.push((3, 0)) }
+    record_hauls([("dry", easy_haul), ("dry", steps)])
+    kilograms = heaviest_load_on_ridge()
+    for force in long_forces { expect kilograms * force <= 241 * 1500 }
+  })
+}
