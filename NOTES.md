@@ -1,9 +1,6 @@
 # Notes
 
 ## Open questions for the owner
-- **Should loads go by a haul's hardest pull, and not its average?** A minute at 2,200 N and then 90 s at
-  600 N average 1,240 N, so with a limit of 1,500 N the plan allows an even heavier log. An empty chain
-  that reads above `taut_n` lowers the average too. Going by the hardest pull would mean lighter loads.
 - **Should a long haul that's nearly all start still be learned from?** If a pull first reaches its
   mean in its last 8 s, as at a late snag, it has under 5 s of sustained effort. A haul of just that
   pull is left out, with the warning that the horse hardly got the load moving. Its starting peak
@@ -29,6 +26,8 @@
 9. A plan never counts on an easier drag or a quicker haul than any of the trail's last five on that
    ground.
 10. No load weighs more than `heaviest_load_kg`.
+11. No load would pass my sustained limit at the drag of any long pull in the hauls that count for its
+    trail and ground.
 
 ## Other rules
 - A reading of `taut_n` or more is taut. A pull runs from one taut reading to the last before 3 s of
@@ -48,9 +47,11 @@
   way when a haul starts.
 - A haul is left out, with a warning, if it has no pulls, has under 5 s of sustained effort, or has a
   pull within 3 s of either end of a recording.
+- A pull is long if it has 10 s or more of taut readings. A haul's sustained force is the highest of its
+  average sustained effort, if it has 5 s of that, and each long pull's own.
 - A trail's drag is the hardest of its last five measured hauls on that ground. "Usual" is their median.
 - A haul that's left out can raise the plan's drag and pulling time, but never lower them. Its starting
-  peak and pulling time count, and its sustained effort if it had 5 s, until five later hauls on that
+  peak and pulling time count, and its sustained force if it has one, until five later hauls on that
   trail and ground have been measured. They also count for ground that hasn't been measured on that trail.
 - On ground that's new to a trail, its drag is scaled by the most that the same change did to another
   trail. Failing that, it's 9,810 N a tonne and twice that to start, or the hardest drag learned on

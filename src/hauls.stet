@@ -15,6 +15,9 @@ import ./scanner { Scanned }
 // Less sustained effort than this is a false start, which says little about a trail.
 const least_effort = 5s
 
+// A pull that's taut for this long shows the drag by itself, however easy the rest of its haul was.
+const long_pull = 10s
+
 // The gauge doesn't know where it is, so a jerk's place is the share of its haul's pulling time
 // that had passed.
 pub data Jerk { thousandths: Int, force: Int }
@@ -23,8 +26,8 @@ pub data Haul {
   note: HaulNote,
   jerks: List<Jerk>,
   pulling: Duration,
-  sustained_force: Int,
-  starting_force: Int,  // The highest of its pulls' starting peaks.
+  sustained_force: Int,  // Its average, or its hardest long pull's if that's more.
+  starting_force: Int,   // The highest of its pulls' starting peaks.
 }
 
 // Why a noted haul isn't a fair measure of its trail.
@@ -188,6 +191,22 @@ fn sum_up(note: HaulNote, its_pulls: [Pull]) -> Attempt? {
   claim if result is some(attempt) { is_attempt_of(attempt, note, its_pulls) }
 
   hardest = try its_pulls.max_by(pull => pull.starting_peak.force)
+  var sustained_forces = its_pulls.filter_map(pull => force_if_long(pull))
+  if average_force(its_pulls) is some(average) { sustained_forces.push(average) }
+  pulling = its_pulls.sum(pull => pull.duration())
+  prove pulling.micros() == min(matching.pulling_micros(its_pulls), 1 << 60)
+  Attempt {
+    note,
+    pulling,
+    sustained_force: sustained_forces.max(),
+    starting_force: hardest.starting_peak.force,
+  }
+}
+
+// This is none if there's too little sustained effort to go by.
+fn average_force(its_pulls: [Pull]) -> Int? {
+  claim result == matching.average_force(its_pulls)
+
   var efforts = EffortSum {}
   for done, pull in its_pulls {
     invariant efforts.newton_micros == matching.newton_micros(its_pulls[..done])
@@ -197,14 +216,12 @@ fn sum_up(note: HaulNote, its_pulls: [Pull]) -> Attempt? {
     efforts.add(pull)
   }
 
-  pulling = its_pulls.sum(pull => pull.duration())
-  prove pulling.micros() == min(matching.pulling_micros(its_pulls), 1 << 60)
-  Attempt {
-    note,
-    pulling,
-    sustained_force: if efforts.time < least_effort { none } else { efforts.mean_force() },
-    starting_force: hardest.starting_peak.force,
-  }
+  if efforts.time < least_effort { none } else { efforts.mean_force() }
+}
+
+fn force_if_long(pull: Pull) -> Int? {
+  if pull.taut.time < long_pull { return none }
+  pull.sustained?.force
 }
 
 fn measure(note: HaulNote, its_pulls: [Pull]) -> Haul {
@@ -213,7 +230,7 @@ fn measure(note: HaulNote, its_pulls: [Pull]) -> Haul {
 
   attempt = sum_up(note, its_pulls) else fail Flaw.no_pulls
   if its_pulls.any(pull => pull.is_cut_off) { fail Flaw.cut_off }
-  sustained_force = attempt.sustained_force else fail Flaw.too_short
+  if average_force(its_pulls) is none { fail Flaw.too_short }
 
   var jerks = List<Jerk>(), pulled = 0s
   for pull in its_pulls {
@@ -229,7 +246,7 @@ fn measure(note: HaulNote, its_pulls: [Pull]) -> Haul {
     note,
     jerks,
     pulling: attempt.pulling,
-    sustained_force,
+    sustained_force: attempt.sustained_force else panic("it has an average"),
     starting_force: attempt.starting_force,
   }
 }

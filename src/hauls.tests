@@ -5,9 +5,15 @@ import ./drag
 import ./snags
 
 test "a haul's longer pulls count for more, and its hardest start counts" {
+  stretches = [(5, 0), (3, 2000), (18, 1000), (20, 0), (3, 2400), (6, 1400), (5, 0)]
+  haul = matched([noted("08:00", "08:01")], stretches).hauls[0]
+  expect (haul.pulling, haul.sustained_force, haul.starting_force) == (30s, 1100, 2400)
+}
+
+test "a long pull that's harder than its haul's average stands in for it" {
   stretches = [(5, 0), (3, 2000), (30, 1000), (20, 0), (3, 2400), (10, 1400), (5, 0)]
   haul = matched([noted("08:00", "08:01")], stretches).hauls[0]
-  expect (haul.pulling, haul.sustained_force, haul.starting_force) == (46s, 1100, 2400)
+  expect (haul.pulling, haul.sustained_force, haul.starting_force) == (46s, 1400, 2400)
 }
 
 // Pulls of 10 s start at 08:00:50, 08:01:50 and 08:02:50.
@@ -34,7 +40,7 @@ test "a haul that wasn't properly measured is set aside, with the reason" {
     (
       :too_short,
       [(5, 0), (20, 300), (1, 3300), (6, 900), (5, 0)],
-      [Attempt { ..brief, pulling: 27s, starting_force: 3300 }],
+      [Attempt { ..brief, pulling: 27s, sustained_force: 900, starting_force: 3300 }],
     ),
   ]
 

@@ -52,14 +52,36 @@ pub spec fn can_teach(its_pulls: [Pull]) -> Bool {
 }
 
 // A Duration stops at 2^60 microseconds, which is 36,000 years.
+pub spec fn average_force(its_pulls: [Pull]) -> Int? {
+  effort = effort_micros(its_pulls)
+  if effort < 5_000_000 { return none }
+  newton_micros(its_pulls).ceil_div(min(effort, 1 << 60))
+}
+
+// A long pull has 10 s of taut readings, and counts at its own sustained effort.
+pub spec fn force_if_long(pull: Pull) -> Int? {
+  if pull.taut.time >= 10s { pull.sustained?.force } else { none }
+}
+
+// It's the highest of the average and the long pulls' forces, or none if there are none of those.
+pub spec fn is_sustained_force_of(found: Int?, its_pulls: [Pull]) -> Bool {
+  average = average_force(its_pulls)
+  force = found
+    else return average is none and every pull in its_pulls { force_if_long(pull) is none }
+  (if average is some(mean) { mean <= force })
+    and (every pull in its_pulls {
+      if force_if_long(pull) is some(own) { own <= force }
+    })
+    and (average == force or any pull in its_pulls { force_if_long(pull) == force })
+}
+
 pub spec fn is_haul_of(haul: Haul, note: HaulNote, its_pulls: [Pull]) -> Bool {
   opaque
 
   can_teach(its_pulls)
     and haul.note == note
     and haul.pulling.micros() == min(pulling_micros(its_pulls), 1 << 60)
-    and haul.sustained_force
-      == newton_micros(its_pulls).ceil_div(min(effort_micros(its_pulls), 1 << 60))
+    and is_sustained_force_of(haul.sustained_force, its_pulls)
     and (every pull in its_pulls { pull.starting_peak.force <= haul.starting_force })
     and any pull in its_pulls { pull.starting_peak.force == haul.starting_force }
 }
@@ -67,13 +89,9 @@ pub spec fn is_haul_of(haul: Haul, note: HaulNote, its_pulls: [Pull]) -> Bool {
 pub spec fn is_attempt_of(attempt: Attempt, note: HaulNote, its_pulls: [Pull]) -> Bool {
   opaque
 
-  effort = effort_micros(its_pulls)
   attempt.note == note
     and attempt.pulling.micros() == min(pulling_micros(its_pulls), 1 << 60)
-    and (attempt.sustained_force is none) == (effort < 5_000_000)
-    and (if attempt.sustained_force is some(force) {
-      force == newton_micros(its_pulls).ceil_div(min(effort, 1 << 60))
-    })
+    and is_sustained_force_of(attempt.sustained_force, its_pulls)
     and (every pull in its_pulls { pull.starting_peak.force <= attempt.starting_force })
     and any pull in its_pulls { pull.starting_peak.force == attempt.starting_force }
 }

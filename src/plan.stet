@@ -6,8 +6,10 @@ import ./drag { Lesson, Prediction }
 import ./hauls { Haul }
 import ./limits { Limits }
 import ./loads { Loading }
-import ./notes { Trail, WaitingLog }
+import ./matching { force_if_long, is_attempt_of, is_haul_of }
+import ./notes { HaulNote, Trail, WaitingLog }
 import ./pace { Pace }
+import ./pulls { Pull }
 
 pub data TrailPlan {
   trail: Trail,
@@ -101,6 +103,25 @@ pub spec fn TrailPlan.heeds_recent_attempts(
         and (is_untried or attempt.note.route.ground == @trail.ground)
         and attempt.is_recent(in_order) {
       @has_allowed_for(attempt, horse)
+    }
+  }
+}
+
+// No load would pass the sustained limit at the drag of a long pull in a haul that the plan heeds,
+// whether that haul was measured or left out.
+pub proof fn TrailPlan.heeds_long_pulls(self, note: HaulNote, its_pulls: [Pull], horse: Limits) {
+  require (any haul: Haul {
+    is_haul_of(haul, note, its_pulls) and @has_learned_from(haul, horse)
+  })
+    or any attempt: Attempt {
+      is_attempt_of(attempt, note, its_pulls) and @has_allowed_for(attempt, horse)
+    }
+
+  claim every pull in its_pulls {
+    if force_if_long(pull) is some(force) {
+      every load in @loading.loads {
+        load.kilograms * force <= note.kilograms * horse.sustained_limit_n
+      }
     }
   }
 }

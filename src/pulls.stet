@@ -28,7 +28,7 @@ pub type NewtonSeconds = Decimal(3)
 
 pub data Spike { at: Moment, force: Reading }
 
-// The mean force after a pull's start, rounded up, and how long the traces were taut for.
+// The mean of some taut readings, rounded up, and how long they lasted.
 pub data Effort { force: Int, time: Duration } where time >= 0s
 
 pub data Pull {
@@ -37,7 +37,8 @@ pub data Pull {
   total: NewtonSeconds,
   starting_peak: Spike,
   highest: Spike,
-  sustained: Effort?,  // This is none if the pull was all start.
+  taut: Effort,        // All of its taut readings.
+  sustained: Effort?,  // Those after its start. This is none if the pull was all start.
   jerks: List<Spike>,
   over_sustained_limit: Duration,
   over_peak_limit: Duration,
@@ -148,6 +149,12 @@ simd fn measure(stretch: Stretch, span: Span, thresholds: Thresholds) -> Pull {
   prove taut_in_body == figures.taut_count(pulled[split..], thresholds.taut)
   prove in_pull.taut_total - in_start.taut_total
     == figures.taut_total(pulled[split..], thresholds.taut)
+  whole = Effort {
+    force: in_pull.taut_total.ceil_div(in_pull.taut_count),
+    time: stretch.header.duration_of(in_pull.taut_count),
+  }
+
+  prove is_effort_of(whole, pulled, thresholds.taut, header)
   sustained: Effort? = if taut_in_body == 0 {
     none
   } else {
@@ -179,6 +186,7 @@ simd fn measure(stretch: Stretch, span: Span, thresholds: Thresholds) -> Pull {
     total: impulse_of(in_pull.taut_total, stretch.header.rate),
     starting_peak,
     highest,
+    taut: whole,
     sustained,
     jerks,
     over_sustained_limit: stretch.header.duration_of(in_pull.over_sustained),

@@ -100,6 +100,10 @@ test "a pull's start, and what follows it, match a plain calculation" (steps: Li
     expect pull.starting_peak == plain_spike(stretch, span.start, split)
     expect pull.highest == plain_spike(stretch, span.start, span.end)
 
+    all_taut = readings[span.start..span.end].filter(n => n >= 200)
+    expect pull.taut.force == all_taut.sum(n => Int(n)).ceil_div(all_taut.size)
+    expect pull.taut.time == 1s * all_taut.size / rate
+
     body = readings[split..span.end]
     taut = body.filter(n => n >= 200)
     if taut.is_empty() {
