@@ -806,3 +806,50 @@ test "no load would pass the sustained limit at the drag of any long pull" (
     for force in long_forces { expect kilograms * force <= 241 * 1500 }
   })
 }
+
+test "a long pull that's nearly all start counts at its mean" with scenarios {
+  with_new_diary(() => {
+    note_muddy_hauls([("08:00", "08:01", "Culmea"), ("08:10", "08:11", "Culmea")])
+    record_seconds("08:00:00", [(3, 0), (1, 2200), (39, 1200), (3, 0)])
+    record_seconds("08:10:00", [(3, 0), (36, 2000), (4, 3000), (3, 0)])
+    expect printed("diary") == """
+      DAILY WORKLOAD
+        Day         Pulls  Pulling  Resting  Total N·s  Sustained N  Peak N   Peak at  >1500 N  >3200 N
+        2027-01-05      2    1m20s    9m20s     133000         1248    3000  08:10:39    41.0s        -
+
+      TRAIL DRAG (N per tonne, in the last 5 hauls)
+        Trail   Ground  Hauls  Usual  Hardest  Hardest start
+        Culmea  mud         1   4980     4980           9129
+        ! The haul on line 3 of hauls.csv is left out: it has under 5 s of sustained effort.
+
+      LIKELY SNAGS
+        None found.
+
+      PLAN FOR TOMORROW
+        Culmea (40 m, mud)
+          Drag: 8714 N per tonne, 12449 to start (measured).
+          Load up to 172 kg. Expect 40s of pulling.
+          This allows for a harder or slower haul that's left out above.
+          Rest for 4m00s after each load.
+            Load  Logs   kg  Sustained N  Start N
+            1     B     154         1342     1918
+
+        In all: 1 load, 40s of pulling, 5m20s with rests and walking back.
+
+      LEFT FOR ANOTHER DAY
+        None.
+
+      TOO HEAVY FOR THE HORSE
+        Trail   Log   kg  Limit kg
+        Culmea  A    241       172
+
+      """
+  })
+}
+
+test "a long pull that's all start still limits the loads" with scenarios {
+  with_new_diary(() => {
+    record_hauls([("dry", easy_haul), ("dry", [(3, 0), (38, 2000), (2, 3000), (3, 0)])])
+    expect printed_rows("TOO HEAVY FOR THE HORSE") == [["Ridge", "A", "241", "176"]]
+  })
+}
