@@ -789,15 +789,25 @@ test "a pull is long with 10 s of taut readings, and its slack doesn't count" wi
 }
 
 test "no load would pass the sustained limit at the drag of any long pull" (
-  drawn: List<(u8, u8)>,
+  drawn: List<(u8, u8, u8?)>,
   is_cut_off: Bool,
 ) with scenarios {
   with_new_diary(() => {
     var steps = List<(Int, Int)>(), long_forces = List<Int>()
-    for (length, strength) in drawn.first_items(6) {
+    for (length, strength, late_snag) in drawn.first_items(6) {
       (seconds, force) = (8 + Int(length) % 9, 300 + 10 * Int(strength))
-      steps.extend([(3, 0), (3, force + 100), (seconds - 3, force)])
-      if seconds >= 10 { long_forces.push(force) }
+
+      // A snag in the last 7 s passes for the start, so the pull counts at its mean.
+      snagged_s = if late_snag is some(snag) { 1 + Int(snag) % 7 } else { 0 }
+      if snagged_s > 0 {
+        steps.extend([(3, 0), (seconds - snagged_s, force), (snagged_s, force + 100)])
+      } else {
+        steps.extend([(3, 0), (3, force + 100), (seconds - 3, force)])
+      }
+
+      if seconds >= 10 {
+        long_forces.push(force + (100 * snagged_s).ceil_div(seconds))
+      }
     }
 
     if not is_cut_off { steps.push((3, 0)) }
