@@ -1,11 +1,6 @@
 # Notes
 
 ## Open questions for the owner
-- **Should a long haul that's nearly all start still be learned from?** If a pull first reaches its
-  mean in its last 8 s, as at a late snag, it has under 5 s of sustained effort. A haul of just that
-  pull is left out, with the warning that the horse hardly got the load moving. Its starting peak
-  limits tomorrow's loads, but the steady pulling before it doesn't, even if that was above your
-  sustained limit. The alternative is to take such a haul's mean force as its sustained effort.
 - **Should a haul take in a pull that began just before its `from`?** It doesn't, since that pull may
   be other work. The report warns of it, but the plan may be too heavy until you mend the time.
 - **Should a haul be left out if the gauge was off for part of its noted time?** If the gauge stops during
@@ -48,7 +43,8 @@
 - A haul is left out, with a warning, if it has no pulls, has under 5 s of sustained effort, or has a
   pull within 3 s of either end of a recording.
 - A pull is long if it has 10 s or more of taut readings. A haul's sustained force is the highest of its
-  average sustained effort, if it has 5 s of that, and each long pull's own.
+  average sustained effort, if it has 5 s of that, and each long pull's own. A long pull with under 5 s
+  of sustained effort counts at the mean of all its taut readings, rounded up.
 - A trail's drag is the hardest of its last five measured hauls on that ground. "Usual" is their median.
 - A haul that's left out can raise the plan's drag and pulling time, but never lower them. Its starting
   peak and pulling time count, and its sustained force if it has one, until five later hauls on that

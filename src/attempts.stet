@@ -7,7 +7,7 @@ import ./notes { HaulNote }
 pub data Attempt {
   note: HaulNote,
   pulling: Duration,
-  sustained_force: Int?,  // This is none if there was too little sustained effort to go by.
+  sustained_force: Int?,  // This is none with too little sustained effort and no long pull.
   starting_force: Int,
 }
 

@@ -12,7 +12,7 @@ import ./notes { HaulNote, Route }
 import ./pulls { EffortSum, Pull }
 import ./scanner { Scanned }
 
-// Less sustained effort than this is a false start, which says little about a trail.
+// Less sustained effort than this says little about a trail.
 const least_effort = 5s
 
 // A pull that's taut for this long shows the drag by itself, however easy the rest of its haul was.
@@ -34,7 +34,7 @@ pub data Haul {
 pub table Flaw | explanation: Str {
   no_pulls     | "no pulls were recorded at that time"
   cut_off      | "the recording starts or stops during a pull"
-  too_short    | "the horse hardly got the load moving"
+  too_short    | "it has under 5 s of sustained effort"
 }
 
 pub data Unused { line: Int, flaw: Flaw }
@@ -219,9 +219,11 @@ fn average_force(its_pulls: [Pull]) -> Int? {
   if efforts.time < least_effort { none } else { efforts.mean_force() }
 }
 
+// A late snag can make nearly all of a pull pass for its start, and then its mean has to do.
 fn force_if_long(pull: Pull) -> Int? {
   if pull.taut.time < long_pull { return none }
-  pull.sustained?.force
+  if pull.sustained is some(effort) and effort.time >= least_effort { return effort.force }
+  pull.taut.force
 }
 
 fn measure(note: HaulNote, its_pulls: [Pull]) -> Haul {

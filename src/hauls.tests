@@ -16,6 +16,12 @@ test "a long pull that's harder than its haul's average stands in for it" {
   expect (haul.pulling, haul.sustained_force, haul.starting_force) == (46s, 1400, 2400)
 }
 
+test "a long pull counts at its mean until it has 5 s of sustained effort" {
+  (seconds, force) = each((3, 1231), (7, 1412), (8, 2000))
+  stretches = [(5, 0), (10, 1000), (seconds, 2000), (5, 0), (30, 300), (5, 0)]
+  expect matched([noted("08:00", "08:01")], stretches).hauls[0].sustained_force == force
+}
+
 // Pulls of 10 s start at 08:00:50, 08:01:50 and 08:02:50.
 const three_pulls = [(50, 0), (10, 900), (50, 0), (10, 900), (50, 0), (10, 900), (5, 0)]
 
@@ -40,7 +46,7 @@ test "a haul that wasn't properly measured is set aside, with the reason" {
     (
       :too_short,
       [(5, 0), (20, 300), (1, 3300), (6, 900), (5, 0)],
-      [Attempt { ..brief, pulling: 27s, sustained_force: 900, starting_force: 3300 }],
+      [Attempt { ..brief, pulling: 27s, sustained_force: 545, starting_force: 3300 }],
     ),
   ]
 

@@ -58,9 +58,16 @@ pub spec fn average_force(its_pulls: [Pull]) -> Int? {
   newton_micros(its_pulls).ceil_div(min(effort, 1 << 60))
 }
 
-// A long pull has 10 s of taut readings, and counts at its own sustained effort.
+// A long pull has 10 s of taut readings, and counts at its own sustained effort. With under
+// 5 s of that, it counts at the mean of all its taut readings.
 pub spec fn force_if_long(pull: Pull) -> Int? {
-  if pull.taut.time >= 10s { pull.sustained?.force } else { none }
+  claim (result is none) == (pull.taut.time < 10s)
+
+  match pull.sustained {
+    _ if pull.taut.time < 10s => none
+    some(effort) if effort.time >= 5s => effort.force
+    else => pull.taut.force
+  }
 }
 
 // It's the highest of the average and the long pulls' forces, or none if there are none of those.
