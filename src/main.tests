@@ -863,3 +863,106 @@ test "a long pull that's all start still limits the loads" with scenarios {
     expect printed_rows("TOO HEAVY FOR THE HORSE") == [["Ridge", "A", "241", "176"]]
   })
 }
+
+test "a pull that began just before a haul's noted time is part of it" with scenarios {
+  with_new_diary(() => {
+    note_muddy_hauls([("08:00", "08:01", "Culmea")])
+    record_seconds("07:59:55", [
+      (3, 0),
+      (1, 3600),
+      (19, 2200),
+      (10, 0),
+      (1, 1600),
+      (19, 800),
+      (3, 0),
+    ])
+    expect printed("diary") == """
+      DAILY WORKLOAD
+        Day         Pulls  Pulling  Resting  Total N·s  Sustained N  Peak N   Peak at  >1500 N  >3200 N
+        2027-01-05      2      40s      10s      62200         1500    3600  07:59:58    21.0s     1.0s
+
+      TRAIL DRAG (N per tonne, in the last 5 hauls)
+        Trail   Ground  Hauls  Usual  Hardest  Hardest start
+        Culmea  mud         1   9129     9129          14938
+
+      LIKELY SNAGS
+        None found.
+
+      PLAN FOR TOMORROW
+        Culmea (40 m, mud)
+          Drag: 9129 N per tonne, 14938 to start (measured).
+          Load up to 164 kg. Expect 40s of pulling.
+          Rest for 4m00s after each load.
+            Load  Logs   kg  Sustained N  Start N
+            1     B     154         1406     2301
+
+        In all: 1 load, 40s of pulling, 5m20s with rests and walking back.
+
+      LEFT FOR ANOTHER DAY
+        None.
+
+      TOO HEAVY FOR THE HORSE
+        Trail   Log   kg  Limit kg
+        Culmea  A    241       164
+
+      """
+  })
+}
+
+test "a haul doesn't take a pull that ends as it begins, or one from the haul before"
+    with scenarios {
+  with_new_diary(() => {
+    note_muddy_hauls([("08:00", "08:01", "Culmea"), ("08:02", "08:03", "Poiana")])
+    record_seconds("07:59:47", [
+      (3, 0),
+      (10, 3000),
+      (5, 0),
+      (1, 2200),
+      (39, 1200),
+      (73, 0),
+      (1, 2400),
+      (19, 1400),
+      (5, 0),
+      (1, 2200),
+      (39, 1200),
+      (3, 0),
+    ])
+    expect printed("diary") == """
+      DAILY WORKLOAD
+        Day         Pulls  Pulling  Resting  Total N·s  Sustained N  Peak N   Peak at  >1500 N  >3200 N
+        2027-01-05      4    1m50s    1m23s     157000         1364    3000  07:59:50    13.0s        -
+
+      TRAIL DRAG (N per tonne, in the last 5 hauls)
+        Trail   Ground  Hauls  Usual  Hardest  Hardest start
+        Culmea  mud         1   5810     5810           9959
+        Poiana  mud         1   4980     4980           9129
+        ! The haul on line 3 of hauls.csv misses a pull that was already under way. Check its times.
+
+      LIKELY SNAGS
+        None found.
+
+      PLAN FOR TOMORROW
+        Culmea (40 m, mud)
+          Drag: 5810 N per tonne, 9959 to start (measured).
+          Load up to 258 kg. Expect 1m00s of pulling.
+          Rest for 4m00s after each load.
+            Load  Logs   kg  Sustained N  Start N
+            1     A     241         1401     2401
+            2     B     154          895     1534
+
+        Poiana (40 m, mud)
+          Drag: 4980 N per tonne, 9129 to start (measured).
+          Load up to 301 kg. Expect 40s of pulling.
+          Rest for 4m00s after each load.
+
+        In all: 2 loads, 2m00s of pulling, 11m20s with rests and walking back.
+
+      LEFT FOR ANOTHER DAY
+        None.
+
+      TOO HEAVY FOR THE HORSE
+        None.
+
+      """
+  })
+}
