@@ -56,12 +56,26 @@ test "a haul that wasn't properly measured is set aside, with the reason" {
   }
 }
 
-// Takes all the pulls at once, and keeps every haul.
-fn plain_match_up(haul_notes: [HaulNote], all_pulls: [Pull]) -> Matches {
-  var matches = Matches {}
+// The haul that a pull starts in, or else the first that begins during it.
+fn plain_owner(pull: Pull, haul_notes: [HaulNote]) -> Int? {
   for index, note in haul_notes {
     end = min(note.to + 1m, haul_notes.get(index + 1)?.from else note.to + 1m)
-    its_pulls = all_pulls.filter(pull => note.from <= pull.start < end)
+    if note.from <= pull.start < end { return index }
+  }
+
+  haul_notes.find_where(note => pull.start < note.from < pull.end)
+}
+
+// Takes all the pulls at once, and keeps every haul.
+fn plain_match_up(haul_notes: [HaulNote], all_pulls: [Pull]) -> Matches {
+  by_owner = all_pulls.group_by(pull => plain_owner(pull, haul_notes))
+  var matches = Matches {}
+  for index, note in haul_notes {
+    its_pulls = by_owner.get(index) else List<Pull>()
+    if all_pulls.any(pull => pull.start < note.from < pull.end and not its_pulls.has(pull)) {
+      matches.noted_late.push(note.line)
+    }
+
     haul = measure(note, its_pulls) catch flaw {
       if sum_up(note, its_pulls) is some(attempt) { matches.attempts.push(attempt) }
       matches.unused.push(Unused { line: note.line, flaw })
@@ -129,6 +143,7 @@ test "recordings in any order teach what all their pulls together do" (seed: u32
   trails = ["Brook", "Ridge"].map(name => Trail { name, length_m: 200, ground: "dry" })
   expect found.unused == plain.unused
   expect found.attempts == plain.attempts
+  expect found.noted_late == plain.noted_late
   expect drag.learn(found.hauls, found.dropped) == drag.learn(plain.hauls)
   expect snags.likely_spots(trails, found.hauls) == snags.likely_spots(trails, plain.hauls)
 }

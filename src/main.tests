@@ -665,7 +665,7 @@ test "a haul whose first pull began just before its noted time gets a warning" w
   })
 }
 
-test "a hard pull in a haul's noted time either limits the plan or gets a warning" (
+test "a hard pull in a haul's noted time limits the plan, whenever it began" (
   delay: u8,
   extra: u8,
   follows_another: Bool,
@@ -679,9 +679,9 @@ test "a hard pull in a haul's noted time either limits the plan or gets a warnin
     if follows_another { noted.add("2027-01-06,07:58,07:58,Ridge,dry,spruce,4,30\n") }
     write_file("diary/hauls.csv", noted)
 
-    counts = start >= 120 or (follows_another and start < 60)
-    expect heaviest_load_on_ridge() == if counts { 60 } else { 152 }
-    expect printed("diary").count(missed_pull_warning) == Int(not counts and start + seconds > 120)
+    (is_in_time, is_taken) = (start + seconds > 120, follows_another and start < 60)
+    expect heaviest_load_on_ridge() == if is_in_time or is_taken { 60 } else { 152 }
+    expect printed("diary").count(missed_pull_warning) == Int(is_in_time and is_taken)
   })
 }
 
