@@ -1,8 +1,6 @@
 # Notes
 
 ## Open questions for the owner
-- **Should a haul take in a pull that began just before its `from`?** It doesn't, since that pull may
-  be other work. The report warns of it, but the plan may be too heavy until you mend the time.
 - **Should a haul be left out if the gauge was off for part of its noted time?** If the gauge stops during
   a breather, the first part is taken for the whole haul, with no warning. It may look too quick or too
   easy, and its snags too far along. Leaving it out would also lose hauls whose `to` is just generous.
@@ -23,6 +21,7 @@
 10. No load weighs more than `heaviest_load_kg`.
 11. No load would pass my sustained limit at the drag of any long pull in the hauls that count for its
     trail and ground.
+12. No pull counts in two hauls.
 
 ## Other rules
 - A reading of `taut_n` or more is taut. A pull runs from one taut reading to the last before 3 s of
@@ -38,8 +37,10 @@
 - Recordings that overlap are refused, and so are hauls that do. Hidden files in readings/, blank
   lines among the readings and empty rows in a CSV file are ignored.
 - A pull belongs to the haul that it starts in. A haul lasts for a minute past its `to`, or until the
-  next one starts. A pull in no haul still counts toward the workload, and gets a warning if it's under
-  way when a haul starts.
+  next one starts. A pull that starts in no haul belongs, whole, to the first at whose `from` it's under
+  way. One that ends just then isn't under way. A pull in no haul still counts toward the workload.
+- A haul gets the "misses a pull" warning exactly when a pull that's under way at its `from` belongs to
+  another haul.
 - A haul is left out, with a warning, if it has no pulls, has under 5 s of sustained effort, or has a
   pull within 3 s of either end of a recording.
 - A pull is long if it has 10 s or more of taut readings. A haul's sustained force is the highest of its

@@ -5,8 +5,8 @@ part proofs/hauls
 import ./attempts { Attempt }
 import ./latest_hauls { LatestHauls }
 import ./matching {
-  are_latest_hauls, are_sound, can_teach, is_attempt_of, is_during, is_haul_of, is_kept_if_left_out,
-  pulls_during, pulls_of,
+  are_latest_hauls, are_sound, belongs_to, can_teach, is_attempt_of, is_haul_of,
+  is_kept_if_left_out, pulls_during, pulls_of,
 }
 import ./notes { HaulNote, Route }
 import ./pulls { EffortSum, Pull }
@@ -44,7 +44,7 @@ pub data Matches {
   dropped: Map<Route, Int> = Map(),  // How many older ones there were.
   unused: List<Unused> = [],
   attempts: List<Attempt> = [],  // One for each of the unused that had a pull.
-  noted_late: List<Int> = [],    // The lines of the hauls that miss a pull that was under way.
+  noted_late: List<Int> = [],    // The lines of the hauls that began during another's pull.
 }
 
 type Outcome = pending | measured
@@ -82,7 +82,7 @@ pub fn Matcher.add(edit self, recorded: Scanned) {
     invariant before.has_yet_to_see(recorded, index, last, @recordings)
 
     if misses_a_pull(recorded.pulls, @notes, index) { @noted_late.push(@notes[index].line) }
-    its_pulls = starting_during(recorded.pulls, @notes, index)
+    its_pulls = pulls_for(recorded.pulls, @notes, index)
     is_covered = recorded.start <= @notes[index].from and end_of(@notes, index) <= recorded.end
     if is_covered and settle(edit @latest, @notes[index], its_pulls) is none {
       @outcomes[index] = :measured
@@ -128,7 +128,7 @@ pub fn Matcher.finish(take self) -> Matches {
 
     spec measured = latest.added
     spec earlier = attempted
-    its_pulls = starting_during(loose, haul_notes, index)
+    its_pulls = pulls_for(loose, haul_notes, index)
     if outcomes[index] is :pending and settle(edit latest, note, its_pulls) is some(flaw) {
       unused.push(Unused { line: note.line, flaw })
       if sum_up(note, its_pulls) is some(attempt) { attempted.push(attempt) }
@@ -152,26 +152,37 @@ fn end_of(haul_notes: [HaulNote], index: Size) -> Moment {
   if haul_notes.get(index + 1) is some(next) { min(grace, next.from) } else { grace }
 }
 
-// A pull belongs to the haul that it starts in.
-fn starting_during(in_order: [Pull], haul_notes: [HaulNote], index: Size) -> [Pull] {
+// A haul has the pulls that start in it, and one from between hauls that's still under way.
+fn pulls_for(in_order: [Pull], haul_notes: [HaulNote], index: Size) -> List<Pull> {
+  proved require notes.are_in_order(haul_notes)
   claim if pulls.are_in_order(in_order) {
     identical(result, pulls_during(in_order, haul_notes, index))
   }
 
-  (from, end) = (haul_notes[index].from, end_of(haul_notes, index))
-  first = in_order.partition_point(pull => pull.start < from)
-  last = in_order.partition_point(pull => pull.start < end)
-  in_order[first..last]
+  from = haul_notes[index].from
+  first = if index == 0 { 0 } else { count_before(in_order, end_of(haul_notes, index - 1)) }
+  last = count_before(in_order, end_of(haul_notes, index))
+  prove every at, pull in in_order {
+    if pulls.are_in_order(in_order) {
+      belongs_to(pull, haul_notes, index)
+        == (first <= at < last and (pull.start >= from or pull.end > from))
+    }
+  } by {
+    only_the_haul_before_matters(pull, haul_notes, index)
+  }
+
+  in_order[first..last].filter(pull => pull.start >= from or pull.end > from)
 }
 
-// Whether a pull that's in no haul was under way when this one began. It may be the haul's hardest.
+// Whether a pull that's under way when this haul begins belongs to an earlier one.
 fn misses_a_pull(in_order: [Pull], haul_notes: [HaulNote], index: Size) -> Bool {
-  from = haul_notes[index].from
-  earlier = in_order[..in_order.partition_point(pull => pull.start < from)]
-  last = earlier.last() else return false
-  if last.end <= from { return false }
-  begun = haul_notes.partition_point(note => note.from <= last.start)
-  begun == 0 or end_of(haul_notes, begun - 1) <= last.start
+  if index == 0 { return false }
+  earlier = in_order[..count_before(in_order, end_of(haul_notes, index - 1))]
+  earlier.last() is some(last) and last.end > haul_notes[index].from
+}
+
+fn count_before(in_order: [Pull], moment: Moment) -> Size {
+  in_order.partition_point(pull => pull.start < moment)
 }
 
 // Adds the haul to `latest`, or else returns why it can't.

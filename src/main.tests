@@ -656,12 +656,13 @@ test "no load would take too much to start in any of the last five hauls, howeve
 const missed_pull_warning =
   "! The haul on line 2 of hauls.csv misses a pull that was already under way. Check its times."
 
-test "a haul whose first pull began just before its noted time gets a warning" with scenarios {
+test "a haul whose first pull began just before its noted time needs no warning" with scenarios {
   with_new_diary(() => {
     steps = [(8, 0), (3, 4000), (85, 2000), (30, 0), (3, 1500), (20, 800), (5, 0)]
     write_recording("a", "2027-01-06 07:59:50", steps)
     write_file("diary/hauls.csv", "{hauls_header}\n2027-01-06,08:00,08:04,Ridge,dry,spruce,4,30\n")
-    expect printed("diary").contains(missed_pull_warning)
+    expect not printed("diary").contains(missed_pull_warning)
+    expect heaviest_load_on_ridge() == 180
   })
 }
 

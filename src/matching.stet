@@ -22,8 +22,33 @@ pub spec fn is_during(moment: Moment, haul_notes: [HaulNote], index: Int) -> Boo
     and (index + 1 == haul_notes.size or moment < haul_notes[index + 1].from)
 }
 
+spec fn is_under_way(pull: Pull, moment: Moment) -> Bool { pull.start < moment < pull.end }
+
+// A pull belongs to the haul that it starts in, or else to the first that begins while it's under
+// way.
+pub spec fn belongs_to(pull: Pull, haul_notes: [HaulNote], index: Int) -> Bool {
+  if any other in 0..haul_notes.size { is_during(pull.start, haul_notes, other) } {
+    return is_during(pull.start, haul_notes, index)
+  }
+
+  haul_notes.find_where(note => is_under_way(pull, note.from)) == index
+}
+
+pub proof fn no_pull_is_in_two_hauls(pull: Pull, haul_notes: [HaulNote], a: Int, b: Int) {
+  require notes.are_in_order(haul_notes)
+  claim if belongs_to(pull, haul_notes, a) and belongs_to(pull, haul_notes, b) { a == b }
+}
+
+// A pull that's under way when a haul begins always counts, in that haul or another.
+pub proof fn no_pull_is_lost(pull: Pull, haul_notes: [HaulNote], note: HaulNote) {
+  require notes.are_in_order(haul_notes), haul_notes.has(note)
+  claim if is_under_way(pull, note.from) {
+    any index in 0..haul_notes.size { belongs_to(pull, haul_notes, index) }
+  }
+}
+
 pub spec fn pulls_during(some_pulls: [Pull], haul_notes: [HaulNote], index: Int) -> List<Pull> {
-  some_pulls.filter(pull => is_during(pull.start, haul_notes, index))
+  some_pulls.filter(pull => belongs_to(pull, haul_notes, index))
 }
 
 pub spec fn pulls_of(recordings: [Scanned]) -> List<Pull> {

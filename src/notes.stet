@@ -18,6 +18,7 @@ pub data Route { trail: Text, ground: Ground }
 
 // A load that was dragged down a trail. There are many more notes than routes, so they share them.
 pub data HaulNote { line: Int, from: Moment, to: Moment, route: Frozen<Route>, kilograms: Int }
+  where from <= to
 
 pub spec fn are_in_order(haul_notes: [HaulNote]) -> Bool {
   every j in 0..haul_notes.size {

@@ -28,7 +28,8 @@ const margin = 128
 pub data Scanned { start: Moment, end: Moment, pulls: List<Pull> }
 
 pub spec fn Scanned.holds_its_pulls(self) -> Bool {
-  pulls.are_in_order(@pulls) and every pull in @pulls { @start <= pull.start < @end }
+  pulls.are_in_order(@pulls)
+    and every pull in @pulls { @start <= pull.start < @end and pull.end <= @end }
 }
 
 // `text` is all that follows a recording's first line. Every line of it is good, and the pulls are

@@ -306,13 +306,26 @@ spec fn are_all_noted(measured: [Haul], haul_notes: [HaulNote]) -> Bool {
   }
 }
 
+// An earlier haul has any pull that starts before the last one's end, and lasts into this one.
+proof fn only_the_haul_before_matters(pull: Pull, haul_notes: [HaulNote], index: Size) {
+  require index < haul_notes.size <= 1 << 48, notes.are_in_order(haul_notes)
+
+  spec from = haul_notes[index].from
+  claim belongs_to(pull, haul_notes, index)
+    == ((index == 0 or end_of(haul_notes, index - 1) <= pull.start)
+      and pull.start < end_of(haul_notes, index)
+      and (pull.start >= from or pull.end > from))
+}
+
 proof fn others_add_nothing(
   recordings: [Scanned],
   cover: Scanned,
   haul_notes: [HaulNote],
   index: Int,
 ) {
-  require 0 <= index < haul_notes.size, covers(cover, haul_notes, index)
+  require 0 <= index < haul_notes.size,
+    notes.are_in_order(haul_notes),
+    covers(cover, haul_notes, index)
   require every other in recordings {
     other.holds_its_pulls() and (other.end <= cover.start or cover.end <= other.start)
   }
@@ -345,7 +358,7 @@ proof fn other_note_is_left_alone(
     index != changed,
     notes.are_in_order(haul_notes)
   require is_up_to_date(haul_notes, index, outcome, loose, measured, recordings)
-  require every pull in more_loose { is_during(pull.start, haul_notes, changed) }
+  require every pull in more_loose { belongs_to(pull, haul_notes, changed) }
   require every haul in more_measured { haul.note == haul_notes[changed] }
   claim is_up_to_date(
     haul_notes,
@@ -356,7 +369,7 @@ proof fn other_note_is_left_alone(
     recordings,
   )
 
-  prove every pull in more_loose { not is_during(pull.start, haul_notes, index) }
+  prove every pull in more_loose { not belongs_to(pull, haul_notes, index) }
 }
 
 // What measuring a note's pulls adds to the hauls.
@@ -381,6 +394,7 @@ proof fn settled_note_is_up_to_date(
   recorded: Scanned,
 ) {
   require 0 <= index < haul_notes.size,
+    notes.are_in_order(haul_notes),
     are_sound(earlier + [recorded]),
     covers(recorded, haul_notes, index)
   require is_up_to_date(haul_notes, index, before, loose, measured, earlier), after is not :pending
@@ -400,7 +414,9 @@ proof fn loose_note_is_up_to_date(
   earlier: [Scanned],
   recorded: Scanned,
 ) {
-  require 0 <= index < haul_notes.size, are_sound(earlier + [recorded])
+  require 0 <= index < haul_notes.size,
+    notes.are_in_order(haul_notes),
+    are_sound(earlier + [recorded])
   require is_up_to_date(haul_notes, index, outcome, loose, measured, earlier)
 
   spec more = pulls_during(recorded.pulls, haul_notes, index)

@@ -143,6 +143,7 @@ proof fn wanted_pulls_are_in_order(
   prove every i, span in wanted {
     scanned.pulls[i].start == header.time_at(span.start)
       and scanned.start <= scanned.pulls[i].start < scanned.end
+      and scanned.pulls[i].end <= scanned.end
   } by {
     unfold figures.is_measure_of(
       scanned.pulls[i],
