@@ -602,6 +602,8 @@ test "a hard, slow haul limits the plan though the gauge stopped just after it" 
   })
 }
 
+const raised_line = "This allows for a harder or slower haul"
+
 test "a stall counts on its own ground, until five later hauls have been measured" with scenarios {
   with_new_diary(() => {
     (ground, hauls_since) = (each("dry", "mud"), each(0, 4, 5))
@@ -612,7 +614,7 @@ test "a stall counts on its own ground, until five later hauls have been measure
     expect heaviest_load_on_ridge() == if counts { 139 } else { 361 }
 
     // Brook's plan never mentions it.
-    expect printed("diary").count("This allows for a harder or slower haul") == Int(counts)
+    expect printed("diary").count(raised_line) == Int(counts)
   })
 }
 
@@ -965,5 +967,12 @@ test "a haul doesn't take a pull that ends as it begins, or one from the haul be
         None.
 
       """
+  })
+}
+
+test "the plan doesn't say that it allows for a haul that changed nothing" with scenarios {
+  with_new_diary(() => {
+    record_hauls([("dry", [(3, 0), (4, 800), (3, 0)])])
+    expect not printed("diary").contains(raised_line)
   })
 }
