@@ -976,3 +976,20 @@ test "the plan doesn't say that it allows for a haul that changed nothing" with 
     expect not printed("diary").contains(raised_line)
   })
 }
+
+test "the plan says that it allows for a left-out haul just when its figures show it" (
+  length: u8,
+  strength: u8,
+  is_measured: Bool,
+) with scenarios {
+  with_new_diary(() => {
+    earlier = ("dry"[..], if is_measured { easy_haul } else { List<(Int, Int)>() })
+    record_hauls([earlier])
+    without = printed_section("PLAN FOR TOMORROW")
+
+    // Walking the trail takes 100 s.
+    record_hauls([earlier, ("dry", [(95 + Int(length) % 8, 200 + 10 * Int(strength))])])
+    tomorrow = printed_section("PLAN FOR TOMORROW")
+    expect tomorrow.contains(raised_line) == (tomorrow.lines()[1..3] != without.lines()[1..3])
+  })
+}
