@@ -50,6 +50,7 @@
 - A haul that's left out can raise the plan's drag and pulling time, but never lower them. Its starting
   peak and pulling time count, and its sustained force if it has one, until five later hauls on that
   trail and ground have been measured. They also count for ground that hasn't been measured on that trail.
+  The plan says that it allows for one only if that changes the printed drag or expected pulling time.
 - On ground that's new to a trail, its drag is scaled by the most that the same change did to another
   trail. Failing that, it's 9,810 N a tonne and twice that to start, or the hardest drag learned on
   any trail if that's more.

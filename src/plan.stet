@@ -25,6 +25,12 @@ pub data Plan {
   working_s: Int = 0,  // This includes every breather and rest, even the last.
 }
 
+// Whether they changed its drag or its pulling time, which is whole seconds and at least a walk.
+pub fn TrailPlan.is_changed_by_attempts(self, horse: Limits) -> Bool {
+  without = pace.for_trail(@trail.length_m, @learned.slowest, horse)
+  @prediction.drag != @learned.drag or @pace.pulling_s != without.pulling_s
+}
+
 spec fn TrailPlan.spares_the_horse(self, horse: Limits) -> Bool {
   @loading.overloads_nothing(@prediction.drag, horse)
     and @loading.sets_heavy_logs_apart(@prediction.drag, horse)

@@ -24,7 +24,7 @@ fn loads_section(tomorrow: Plan, horse: Limits) -> Text {
 }
 
 fn trail_lines(part: TrailPlan, horse: Limits) -> List<Text> {
-  TrailPlan { trail, learned, prediction, pace, loading } = part
+  TrailPlan { trail, prediction, pace, loading, .. } = part
   drag = prediction.drag
   var lines: List<Text> = [
     "{trail.name} ({trail.length_m} m, {trail.ground})",
@@ -32,7 +32,7 @@ fn trail_lines(part: TrailPlan, horse: Limits) -> List<Text> {
     "  Load up to {loads.max_kilograms(drag, horse)} kg. Expect {length(1s * pace.pulling_s)} of pulling.",
   ]
 
-  if prediction != learned {
+  if part.is_changed_by_attempts(horse) {
     lines.push("  This allows for a harder or slower haul that's left out above.")
   }
 
