@@ -340,7 +340,7 @@ test "however long the horse leans in, a log that broke the limit to start isn't
       "2027-01-06 08:00:00",
       [(3, 0)] + leaning + [(1, 3001 + Int(excess)), (120, 1400), (3, 0)],
     )
-    write_file("diary/hauls.csv", "{hauls_header}\n2027-01-06,08:00,08:05,Ridge,dry,spruce,4,30\n")
+    write_file("diary/hauls.csv", "{hauls_header}\n2027-01-06,08:00,08:02,Ridge,dry,spruce,4,30\n")
     write_file("diary/waiting.csv", "{waiting_header}\nA,Ridge,spruce,4,30\n")
     expect printed_section("TOO HEAVY FOR THE HORSE").contains("Ridge  A    241")
   })
@@ -420,7 +420,7 @@ test "a damaged file gives a report or one line of complaint" (position: u16, by
     with scenarios {
   with_new_diary(() => {
     write_recording("a", "2027-01-06 08:00:00", [(3, 0), (9, 1000), (3, 0)])
-    write_file("diary/hauls.csv", "{hauls_header}\n2027-01-06,08:00,08:02,Ridge,dry,fir,4.5,30\n")
+    write_file("diary/hauls.csv", "{hauls_header}\n2027-01-06,08:00,08:01,Ridge,dry,fir,4.5,30\n")
     write_file("diary/waiting.csv", "{waiting_header}\nA,Ridge,900,4,30\n")
     path =
       "diary/{sim.one_of(["horse.txt", "trails.csv", "hauls.csv", "waiting.csv", "readings/a"])}"
@@ -503,7 +503,7 @@ test "a hard, slow haul limits the plan just while it's among the last five" wit
         write_recording("{(14 * haul + 17 * half) % 31}-{half}", "{day} 08:0{half}:00", pull)
       }
 
-      noted.add("{day},08:00,08:02,Ridge,dry,spruce,4,30\n")
+      noted.add("{day},08:00,08:01,Ridge,dry,spruce,4,30\n")
     }
 
     write_file("diary/hauls.csv", noted)
@@ -576,7 +576,7 @@ fn record_hauls(past: [(Str, List<(Int, Int)>)]) {
   var noted = "{hauls_header}\n"
   for index, (ground, steps) in past {
     write_recording("{index}", "2027-01-{10 + index} 08:00:00", steps)
-    noted.add("2027-01-{10 + index},08:00,08:10,Ridge,{ground},spruce,4,30\n")
+    noted.add("2027-01-{10 + index},08:00,08:01,Ridge,{ground},spruce,4,30\n")
   }
 
   write_file("diary/hauls.csv", noted)
@@ -662,7 +662,7 @@ test "a haul whose first pull began just before its noted time needs no warning"
   with_new_diary(() => {
     steps = [(8, 0), (3, 4000), (85, 2000), (30, 0), (3, 1500), (20, 800), (5, 0)]
     write_recording("a", "2027-01-06 07:59:50", steps)
-    write_file("diary/hauls.csv", "{hauls_header}\n2027-01-06,08:00,08:04,Ridge,dry,spruce,4,30\n")
+    write_file("diary/hauls.csv", "{hauls_header}\n2027-01-06,08:00,08:02,Ridge,dry,spruce,4,30\n")
     expect not printed("diary").contains(missed_pull_warning)
     expect heaviest_load_on_ridge() == 180
   })
