@@ -993,3 +993,85 @@ test "the plan says that it allows for a left-out haul just when its figures sho
     expect tomorrow.contains(raised_line) == (tomorrow.lines()[1..3] != without.lines()[1..3])
   })
 }
+
+test "the first part of a haul doesn't pass for the whole" with scenarios {
+  with_new_diary(() => {
+    note_muddy_hauls([("08:00", "08:04", "Culmea")])
+    record_seconds("08:00:00", [(3, 0), (1, 1600), (19, 800), (3, 0)])
+    expect printed("diary") == """
+      DAILY WORKLOAD
+        Day         Pulls  Pulling  Resting  Total N·s  Sustained N  Peak N   Peak at  >1500 N  >3200 N
+        2027-01-05      1      20s       0s      16800          800    1600  08:00:03     1.0s        -
+
+      TRAIL DRAG (N per tonne, in the last 5 hauls)
+        No hauls have been measured yet.
+        ! The haul on line 2 of hauls.csv is left out: the gauge was off for over a minute of it.
+
+      LIKELY SNAGS
+        None found.
+
+      PLAN FOR TOMORROW
+        Culmea (40 m, mud)
+          Drag: 9810 N per tonne, 19620 to start (a cautious guess).
+          Load up to 152 kg. Expect 40s of pulling.
+          Rest for 4m00s after each load.
+
+        In all: 0 loads, 0s of pulling, 0s with rests and walking back.
+
+      LEFT FOR ANOTHER DAY
+        None.
+
+      TOO HEAVY FOR THE HORSE
+        Trail   Log   kg  Limit kg
+        Culmea  A    241       152
+        Culmea  B    154       152
+
+      """
+  })
+}
+
+test "a haul's gaps add up, and may come to just a minute" with scenarios {
+  with_new_diary(() => {
+    note_muddy_hauls([("08:00", "08:02", "Culmea"), ("08:10", "08:12", "Poiana")])
+    record_seconds("08:00:20", [(3, 0), (1, 2200), (19, 1200), (7, 0)])
+    record_seconds("08:01:10", [(3, 0), (1, 2200), (19, 1200), (7, 0)])
+    record_seconds("08:10:20", [(3, 0), (1, 2200), (19, 1200), (7, 0)])
+    record_seconds("08:11:10", [(3, 0), (1, 2200), (19, 1200), (6, 0)])
+    expect printed("diary") == """
+      DAILY WORKLOAD
+        Day         Pulls  Pulling  Resting  Total N·s  Sustained N  Peak N   Peak at  >1500 N  >3200 N
+        2027-01-05      4    1m20s    9m50s     100000         1200    2200  08:00:23     4.0s        -
+
+      TRAIL DRAG (N per tonne, in the last 5 hauls)
+        Trail   Ground  Hauls  Usual  Hardest  Hardest start
+        Culmea  mud         1   4980     4980           9129
+        ! The haul on line 3 of hauls.csv is left out: the gauge was off for over a minute of it.
+
+      LIKELY SNAGS
+        None found.
+
+      PLAN FOR TOMORROW
+        Culmea (40 m, mud)
+          Drag: 4980 N per tonne, 9129 to start (measured).
+          Load up to 301 kg. Expect 40s of pulling.
+          Rest for 4m00s after each load.
+            Load  Logs   kg  Sustained N  Start N
+            1     A     241         1201     2201
+            2     B     154          767     1406
+
+        Poiana (40 m, mud)
+          Drag: 9810 N per tonne, 19620 to start (a cautious guess).
+          Load up to 152 kg. Expect 40s of pulling.
+          Rest for 4m00s after each load.
+
+        In all: 2 loads, 1m20s of pulling, 10m40s with rests and walking back.
+
+      LEFT FOR ANOTHER DAY
+        None.
+
+      TOO HEAVY FOR THE HORSE
+        None.
+
+      """
+  })
+}
