@@ -3,7 +3,8 @@ import random
 import sim
 import server/scenarios { CommandResult, run_command, write_file }
 import ./force { Reading }
-import ./samples { horse_text, recorded }
+import ./layout { clock }
+import ./samples { horse_text, moment, recorded }
 
 const hauls_header = "date,from,to,trail,ground,wood,length_m,diameter_cm"
 const waiting_header = "log,trail,wood,length_m,diameter_cm"
@@ -1073,5 +1074,31 @@ test "a haul's gaps add up, and may come to just a minute" with scenarios {
         None.
 
       """
+  })
+}
+
+test "a haul is measured just when all but a minute of it was recorded" (
+  switches: List<(u8, u8)>,
+  length: u8,
+) with scenarios {
+  with_new_diary(() => {
+    minutes = Int(length) % 5
+    write_file(
+      "diary/hauls.csv",
+      "{hauls_header}\n2027-01-05,08:01,08:0{1 + minutes},Ridge,dry,spruce,4,30\n",
+    )
+    record_seconds("08:00:50", [(10, 0)] + easy_haul)
+
+    // This has an item for each second from 08:01.
+    var is_on = List.filled(easy_haul.sum(step => step.0), true)
+    for (off, on) in switches.first_items(5) {
+      is_on.grow_by(off % 40, false)
+      record_seconds(clock(moment("2027-01-05 08:01:00") + 1s * is_on.size), [(Int(on) % 80, 0)])
+      is_on.grow_by(on % 80, true)
+    }
+
+    has_gap = 60 * minutes - is_on.first_items(60 * minutes).count(second => second) > 60
+    expect printed("diary").contains("the gauge was off for over a minute of it") == has_gap
+    expect heaviest_load_on_ridge() == if has_gap { 152 } else { 361 }
   })
 }
