@@ -1,9 +1,7 @@
 # Notes
 
 ## Open questions for the owner
-- **Should a haul be left out if the gauge was off for part of its noted time?** If the gauge stops during
-  a breather, the first part is taken for the whole haul, with no warning. It may look too quick or too
-  easy, and its snags too far along. Leaving it out would also lose hauls whose `to` is just generous.
+None.
 
 ## Rules that must always hold
 1. Force totals and peak positions are exactly those that a plain version finds.
@@ -41,8 +39,9 @@
   way. One that ends just then isn't under way. A pull in no haul still counts toward the workload.
 - A haul gets the "misses a pull" warning exactly when a pull that's under way at its `from` belongs to
   another haul.
-- A haul is left out, with a warning, if it has no pulls, has under 5 s of sustained effort, or has a
-  pull within 3 s of either end of a recording.
+- A haul is left out, with a warning that gives the first of these reasons: it has no pulls; it has a pull
+  within 3 s of either end of a recording; more than 60 s in all between its `from` and `to` are in no
+  recording; it has under 5 s of sustained effort.
 - A pull is long if it has 10 s or more of taut readings. A haul's sustained force is the highest of its
   average sustained effort, if it has 5 s of that, and each long pull's own. A long pull with under 5 s
   of sustained effort counts at the mean of all its taut readings, rounded up.

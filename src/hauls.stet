@@ -5,7 +5,7 @@ part proofs/hauls
 import ./attempts { Attempt }
 import ./latest_hauls { LatestHauls }
 import ./matching {
-  are_latest_hauls, are_sound, belongs_to, can_teach, is_attempt_of, is_haul_of,
+  are_latest_hauls, are_sound, belongs_to, can_teach, has_gap, is_attempt_of, is_haul_of,
   is_kept_if_left_out, pulls_during, pulls_of,
 }
 import ./notes { HaulNote, Route }
@@ -17,6 +17,9 @@ const least_effort = 5s
 
 // A pull that's taut for this long shows the drag by itself, however easy the rest of its haul was.
 const long_pull = 10s
+
+// The gauge may be off for this much of a haul in all, since its noted times are rough.
+const most_unrecorded = 1m
 
 // The gauge doesn't know where it is, so a jerk's place is the share of its haul's pulling time
 // that had passed.
@@ -30,10 +33,11 @@ pub data Haul {
   starting_force: Int,   // The highest of its pulls' starting peaks.
 }
 
-// Why a noted haul isn't a fair measure of its trail.
+// Why a noted haul isn't a fair measure of its trail. The first that applies is given.
 pub table Flaw | explanation: Str {
   no_pulls     | "no pulls were recorded at that time"
   cut_off      | "the recording starts or stops during a pull"
+  gauge_off    | "the gauge was off for over a minute of it"
   too_short    | "it has under 5 s of sustained effort"
 }
 
@@ -51,13 +55,16 @@ type Outcome = pending | measured
 
 pub type Matcher {
   pub readonly notes: List<HaulNote>,
-  outcomes: List<Outcome>,  // One for each note.
+  outcomes: List<Outcome>,     // One for each note.
+  unrecorded: List<Duration>,  // How much of each is in no recording so far.
   latest: LatestHauls = LatestHauls(),
   loose: List<Pull> = [],  // Their hauls are flawed, or another recording may add to them.
   noted_late: List<Int> = [],
   pub readonly recordings: ProofOnly<List<Scanned>> = proof_only([]),
 }
   claim notes.are_in_order(@notes)
+  claim @unrecorded.size == @notes.size
+    and every index, note in @notes { is_unrecorded_part(@unrecorded[index], note, @recordings) }
   claim progress(@notes, @outcomes, @loose, @latest).accounts_for(@recordings)
 
 pub fn Matcher.new(take haul_notes: List<HaulNote>) -> Matcher {
@@ -65,7 +72,8 @@ pub fn Matcher.new(take haul_notes: List<HaulNote>) -> Matcher {
   claim result.notes == old haul_notes and result.recordings == []
 
   outcomes = List.filled(haul_notes.size, Outcome.pending)
-  Matcher { notes: haul_notes, outcomes }
+  unrecorded = haul_notes.map(note => note.to - note.from)
+  Matcher { notes: haul_notes, outcomes, unrecorded }
 }
 
 // Recordings mustn't overlap.
@@ -80,11 +88,16 @@ pub fn Matcher.add(edit self, recorded: Scanned) {
     spec before = progress(@notes, @outcomes, @loose, @latest)
 
     invariant before.has_yet_to_see(recorded, index, last, @recordings)
+    invariant @unrecorded.size == @notes.size and every other, note in @notes {
+      seen = if index <= other < last { @recordings } else { @recordings + [recorded] }
+      is_unrecorded_part(@unrecorded[other], note, seen)
+    }
 
+    @unrecorded[index] -= shared_time(@notes[index], recorded)
     if misses_a_pull(recorded.pulls, @notes, index) { @noted_late.push(@notes[index].line) }
     its_pulls = pulls_for(recorded.pulls, @notes, index)
     is_covered = recorded.start <= @notes[index].from and end_of(@notes, index) <= recorded.end
-    if is_covered and settle(edit @latest, @notes[index], its_pulls) is none {
+    if is_covered and settle(edit @latest, @notes[index], its_pulls, was_gauge_off: false) is none {
       @outcomes[index] = :measured
       spec added = @latest.added[before.measured.size..]
       proof before.settles(index, last, @outcomes[index], added, @recordings, recorded)
@@ -100,7 +113,7 @@ pub fn Matcher.add(edit self, recorded: Scanned) {
 pub fn Matcher.finish(take self) -> Matches {
   claim latest_hauls.is_in_order(result.hauls)
   claim if are_sound(old @recordings) {
-    are_latest_hauls(result.hauls, old @notes, pulls_of(old @recordings))
+    are_latest_hauls(result.hauls, old @notes, old @recordings)
   }
 
   claim if are_sound(old @recordings) {
@@ -108,6 +121,7 @@ pub fn Matcher.finish(take self) -> Matches {
       is_kept_if_left_out(
         note,
         pulls_during(pulls_of(old @recordings), old @notes, index),
+        has_gap(note, old @recordings),
         result.attempts,
       )
     }
@@ -116,8 +130,15 @@ pub fn Matcher.finish(take self) -> Matches {
   spec at_first = progress(@notes, @outcomes, @loose, @latest)
   spec recordings = @recordings
   noted_late = @noted_late.sorted()
-  Matcher { notes: haul_notes, outcomes, latest: latest_so_far, loose: loose_so_far, .. } =
-    take self
+  Matcher {
+    notes: haul_notes,
+    outcomes,
+    unrecorded,
+    latest: latest_so_far,
+    loose: loose_so_far,
+    ..,
+  } = take self
+
   var latest = latest_so_far, loose = loose_so_far
   var unused = List<Unused>(), attempted = List<Attempt>()
   loose.sort_by(pull => pull.start)
@@ -129,7 +150,10 @@ pub fn Matcher.finish(take self) -> Matches {
     spec measured = latest.added
     spec earlier = attempted
     its_pulls = pulls_for(loose, haul_notes, index)
-    if outcomes[index] is :pending and settle(edit latest, note, its_pulls) is some(flaw) {
+    was_gauge_off = unrecorded[index] > most_unrecorded
+    prove was_gauge_off == has_gap(note, recordings)
+    if outcomes[index] is :pending
+        and settle(edit latest, note, its_pulls, was_gauge_off) is some(flaw) {
       unused.push(Unused { line: note.line, flaw })
       if sum_up(note, its_pulls) is some(attempt) { attempted.push(attempt) }
     }
@@ -140,10 +164,14 @@ pub fn Matcher.finish(take self) -> Matches {
 
   hauls = latest.in_order()
   proof if are_sound(recordings) {
-    latest_of_settled(hauls, latest.added, haul_notes, pulls_of(recordings))
+    latest_of_settled(hauls, latest.added, haul_notes, recordings)
   }
 
   Matches { hauls, dropped: latest.dropped, unused, attempts: attempted, noted_late }
+}
+
+fn shared_time(note: HaulNote, recorded: Scanned) -> Duration {
+  max(min(note.to, recorded.end) - max(note.from, recorded.start), 0s)
 }
 
 // A watch still says 08:14 at 08:14:59, so a haul gets that minute unless the next one needs it.
@@ -186,13 +214,18 @@ fn count_before(in_order: [Pull], moment: Moment) -> Size {
 }
 
 // Adds the haul to `latest`, or else returns why it can't.
-fn settle(edit latest: LatestHauls, note: HaulNote, its_pulls: [Pull]) -> Flaw? {
+fn settle(
+  edit latest: LatestHauls,
+  note: HaulNote,
+  its_pulls: [Pull],
+  was_gauge_off: Bool,
+) -> Flaw? {
   spec before = (old latest).added
-  claim (result is none) == can_teach(its_pulls) and before.size <= latest.added.size
+  claim (result is none) == can_teach(its_pulls, was_gauge_off) and before.size <= latest.added.size
   claim identical(latest.added, before + latest.added[before.size..])
-  claim is_outcome_of(latest.added[before.size..], note, its_pulls)
+  claim is_outcome_of(latest.added[before.size..], note, its_pulls, was_gauge_off)
 
-  haul = measure(note, its_pulls) catch flaw { return flaw }
+  haul = measure(note, its_pulls, was_gauge_off) catch flaw { return flaw }
   latest.add(haul)
   none
 }
@@ -237,12 +270,13 @@ fn force_if_long(pull: Pull) -> Int? {
   pull.taut.force
 }
 
-fn measure(note: HaulNote, its_pulls: [Pull]) -> Haul {
-  claim succeeds == can_teach(its_pulls)
+fn measure(note: HaulNote, its_pulls: [Pull], was_gauge_off: Bool) -> Haul {
+  claim succeeds == can_teach(its_pulls, was_gauge_off)
   claim if succeeds { result.note == note and is_haul_of(result, note, its_pulls) }
 
   attempt = sum_up(note, its_pulls) else fail Flaw.no_pulls
   if its_pulls.any(pull => pull.is_cut_off) { fail Flaw.cut_off }
+  if was_gauge_off { fail Flaw.gauge_off }
   if average_force(its_pulls) is none { fail Flaw.too_short }
 
   var jerks = List<Jerk>(), pulled = 0s

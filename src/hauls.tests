@@ -56,6 +56,18 @@ test "a haul that wasn't properly measured is set aside, with the reason" {
   }
 }
 
+test "a haul that the gauge mostly missed gets the first reason that applies" {
+  cases: List<(Flaw, List<(Int, Int)>)> = [
+    (:no_pulls, [(60, 0)]),
+    (:cut_off, [(5, 0), (3, 900)]),
+    (:gauge_off, [(5, 0), (3, 900), (5, 0)]),
+  ]
+
+  for (flaw, stretches) in cases {
+    expect matched([noted("08:00", "08:04")], stretches).unused == [Unused { line: 2, flaw }]
+  }
+}
+
 // The haul that a pull starts in, or else the first that begins during it.
 fn plain_owner(pull: Pull, haul_notes: [HaulNote]) -> Int? {
   for index, note in haul_notes {
@@ -67,7 +79,8 @@ fn plain_owner(pull: Pull, haul_notes: [HaulNote]) -> Int? {
 }
 
 // Takes all the pulls at once, and keeps every haul.
-fn plain_match_up(haul_notes: [HaulNote], all_pulls: [Pull]) -> Matches {
+fn plain_match_up(haul_notes: [HaulNote], recordings: [Scanned]) -> Matches {
+  all_pulls = recordings.flat_map(recorded => recorded.pulls)
   by_owner = all_pulls.group_by(pull => plain_owner(pull, haul_notes))
   var matches = Matches {}
   for index, note in haul_notes {
@@ -76,7 +89,9 @@ fn plain_match_up(haul_notes: [HaulNote], all_pulls: [Pull]) -> Matches {
       matches.noted_late.push(note.line)
     }
 
-    haul = measure(note, its_pulls) catch flaw {
+    seconds = List.filled_by((note.to - note.from).seconds(), second => note.from + 1s * second)
+    off_s = seconds.count(at => not recordings.any(recorded => recorded.start <= at < recorded.end))
+    haul = measure(note, its_pulls, off_s > 60) catch flaw {
       if sum_up(note, its_pulls) is some(attempt) { matches.attempts.push(attempt) }
       matches.unused.push(Unused { line: note.line, flaw })
       continue
@@ -105,7 +120,7 @@ fn any_recordings(edit rng: random.Rng) -> List<Scanned> {
     }
 
     recordings.push(scanned(start, steps + [(2 + rng.below(4), 0)]))
-    start = recordings[recordings.size - 1].end + 7s * rng.below(2)
+    start = recordings[recordings.size - 1].end + [0s, 0s, 7s, 7s, 53s, 61s][rng.below(6)]
   }
 
   recordings
@@ -116,15 +131,16 @@ fn any_notes(edit rng: random.Rng) -> List<HaulNote> {
   for line in 2..rng.below(80) {
     (trail, ground) =
       [("Ridge", "dry"), ("Ridge", "dry"), ("Ridge", "mud"), ("Brook", "mud")][rng.below(4)]
+    length = if rng.below(12) == 0 { 1s * rng.below(150) } else { 1s }
     haul_notes.push(HaulNote {
       line,
       from,
-      to: from + 1s,
+      to: from + length,
       route: Frozen.of(Route { trail, ground }),
       kilograms: 200,
     })
 
-    from += if rng.below(20) == 0 { 90s } else { 1s * (1 + rng.below(25)) }
+    from += max(length, 1s) + if rng.below(20) == 0 { 89s } else { 1s * rng.below(25) }
   }
 
   haul_notes
@@ -133,7 +149,7 @@ fn any_notes(edit rng: random.Rng) -> List<HaulNote> {
 test "recordings in any order teach what all their pulls together do" (seed: u32) {
   var rng = random.new(seed), recordings = any_recordings(edit rng)
   haul_notes = any_notes(edit rng)
-  plain = plain_match_up(haul_notes, recordings.flat_map(recorded => recorded.pulls))
+  plain = plain_match_up(haul_notes, recordings)
 
   rng.shuffle(edit recordings)
   var matcher = Matcher(haul_notes)

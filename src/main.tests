@@ -1102,3 +1102,12 @@ test "a haul is measured just when all but a minute of it was recorded" (
     expect heaviest_load_on_ridge() == if has_gap { 152 } else { 361 }
   })
 }
+
+test "a haul that the gauge partly missed can still raise the drag and pulling time"
+    with scenarios {
+  with_new_diary(() => {
+    note_muddy_hauls([("08:00", "08:04", "Culmea")])
+    record_seconds("08:00:00", [(3, 0), (50, 3000), (3, 0)])
+    expect printed("diary").contains("Load up to 120 kg. Expect 50s of pulling.\n    {raised_line}")
+  })
+}

@@ -71,9 +71,25 @@ pub spec fn pulling_micros(some_pulls: [Pull]) -> Int {
   some_pulls.sum(pull => pull.end.micros() - pull.start.micros())
 }
 
-// Every haul with 5 s of sustained effort is learned from, unless a pull of it was cut off.
-pub spec fn can_teach(its_pulls: [Pull]) -> Bool {
-  effort_micros(its_pulls) >= 5_000_000 and every pull in its_pulls { not pull.is_cut_off }
+pub spec fn shared_micros(note: HaulNote, recorded: Scanned) -> Int {
+  max(min(note.to, recorded.end).micros() - max(note.from, recorded.start).micros(), 0)
+}
+
+// The time between a haul's `from` and `to` that's in no recording, if none of them overlap.
+pub spec fn unrecorded_micros(note: HaulNote, recordings: [Scanned]) -> Int {
+  note.to.micros() - note.from.micros() - recordings.sum(recorded => shared_micros(note, recorded))
+}
+
+pub spec fn has_gap(note: HaulNote, recordings: [Scanned]) -> Bool {
+  unrecorded_micros(note, recordings) > 60_000_000
+}
+
+// Every haul with 5 s of sustained effort is learned from, unless a pull of it was cut off, or the
+// gauge was off for over a minute of it.
+pub spec fn can_teach(its_pulls: [Pull], was_gauge_off: Bool) -> Bool {
+  not was_gauge_off
+    and effort_micros(its_pulls) >= 5_000_000
+    and every pull in its_pulls { not pull.is_cut_off }
 }
 
 // A Duration stops at 2^60 microseconds, which is 36,000 years.
@@ -110,8 +126,7 @@ pub spec fn is_sustained_force_of(found: Int?, its_pulls: [Pull]) -> Bool {
 pub spec fn is_haul_of(haul: Haul, note: HaulNote, its_pulls: [Pull]) -> Bool {
   opaque
 
-  can_teach(its_pulls)
-    and haul.note == note
+  haul.note == note
     and haul.pulling.micros() == min(pulling_micros(its_pulls), 1 << 60)
     and is_sustained_force_of(haul.sustained_force, its_pulls)
     and (every pull in its_pulls { pull.starting_peak.force <= haul.starting_force })
@@ -129,22 +144,29 @@ pub spec fn is_attempt_of(attempt: Attempt, note: HaulNote, its_pulls: [Pull]) -
 }
 
 // A haul that has pulls but can't teach isn't lost.
-pub spec fn is_kept_if_left_out(note: HaulNote, its_pulls: [Pull], kept: [Attempt]) -> Bool {
+pub spec fn is_kept_if_left_out(
+  note: HaulNote,
+  its_pulls: [Pull],
+  was_gauge_off: Bool,
+  kept: [Attempt],
+) -> Bool {
   its_pulls.is_empty()
-    or can_teach(its_pulls)
+    or can_teach(its_pulls, was_gauge_off)
     or any attempt in kept { is_attempt_of(attempt, note, its_pulls) }
 }
 
 // Each kept haul is a noted one, measured from all of its pulls, and is there once. One that can
 // teach is only left out if twelve later ones from its route are kept.
-pub spec fn are_latest_hauls(kept: [Haul], haul_notes: [HaulNote], all_pulls: [Pull]) -> Bool {
+pub spec fn are_latest_hauls(kept: [Haul], haul_notes: [HaulNote], recordings: [Scanned]) -> Bool {
+  all_pulls = pulls_of(recordings)
   (every haul in kept {
     kept.count(other => other.note.from == haul.note.from) == 1 and any index, note in haul_notes {
-      is_haul_of(haul, note, pulls_during(all_pulls, haul_notes, index))
+      its_pulls = pulls_during(all_pulls, haul_notes, index)
+      can_teach(its_pulls, has_gap(note, recordings)) and is_haul_of(haul, note, its_pulls)
     }
   })
     and every index, note in haul_notes {
-      if can_teach(pulls_during(all_pulls, haul_notes, index)) {
+      if can_teach(pulls_during(all_pulls, haul_notes, index), has_gap(note, recordings)) {
         kept.any(haul => haul.note == note)
           or kept.count(
             haul => haul.note.route.value == note.route.value and haul.note.from >= note.from

@@ -22,7 +22,9 @@ pub data HaulNote { line: Int, from: Moment, to: Moment, route: Frozen<Route>, k
 
 pub spec fn are_in_order(haul_notes: [HaulNote]) -> Bool {
   every j in 0..haul_notes.size {
-    every i in 0..j { haul_notes[i].from < haul_notes[j].from }
+    every i in 0..j {
+      haul_notes[i].from < haul_notes[j].from and haul_notes[i].to <= haul_notes[j].from
+    }
   }
 }
 

@@ -17,6 +17,11 @@ spec fn progress(
   Progress { notes: haul_notes, outcomes, loose, measured: latest.added }
 }
 
+// Recordings that overlap could take it below zero, as far as a Duration goes.
+spec fn is_unrecorded_part(time: Duration, note: HaulNote, recordings: [Scanned]) -> Bool {
+  time.micros() == max(matching.unrecorded_micros(note, recordings), -(1 << 60))
+}
+
 spec fn Progress.accounts_for(self, recordings: [Scanned]) -> Bool {
   @outcomes.size == @notes.size
     and are_all_noted(@measured, @notes)
@@ -89,8 +94,8 @@ proof fn Progress.settles(
   require covers(recorded, @notes, index), outcome is not :pending
   require every haul in added { haul.note == @notes[index] }
   require if recorded.holds_its_pulls() {
-    is_outcome_of(added, @notes[index], pulls_during(recorded.pulls, @notes, index))
-      and can_teach(pulls_during(recorded.pulls, @notes, index))
+    is_outcome_of(added, @notes[index], pulls_during(recorded.pulls, @notes, index), false)
+      and can_teach(pulls_during(recorded.pulls, @notes, index), false)
   }
 
   spec after = Progress {
@@ -177,7 +182,12 @@ spec fn Progress.is_finished_before(
     if index >= done {
       identical(hauls_at(note.from, measured), hauls_at(note.from, @measured))
     } else if are_sound(recordings) {
-      is_settled(note, pulls_during(pulls_of(recordings), @notes, index), measured)
+      is_settled(
+        note,
+        pulls_during(pulls_of(recordings), @notes, index),
+        has_gap(note, recordings),
+        measured,
+      )
     } else {
       true
     }
@@ -198,7 +208,7 @@ proof fn Progress.finishes(
   spec its_pulls = pulls_during(sorted, @notes, index)
 
   require if @outcomes[index] is :pending {
-    is_outcome_of(added, @notes[index], its_pulls)
+    is_outcome_of(added, @notes[index], its_pulls, has_gap(@notes[index], recordings))
   } else {
     added.is_empty()
   }
@@ -207,7 +217,13 @@ proof fn Progress.finishes(
 
   note = @notes[index]
   if @outcomes[index] is :pending {
-    order_of_pulls_is_ignored(its_pulls, pulls_during(@loose, @notes, index), note, added)
+    order_of_pulls_is_ignored(
+      its_pulls,
+      pulls_during(@loose, @notes, index),
+      note,
+      has_gap(note, recordings),
+      added,
+    )
   }
 }
 
@@ -220,7 +236,12 @@ spec fn Progress.has_attempts_before(
   if are_sound(recordings) {
     every index, note in @notes {
       index >= done
-        or is_kept_if_left_out(note, pulls_during(pulls_of(recordings), @notes, index), kept)
+        or is_kept_if_left_out(
+          note,
+          pulls_during(pulls_of(recordings), @notes, index),
+          has_gap(note, recordings),
+          kept,
+        )
     }
   }
 }
@@ -239,19 +260,33 @@ proof fn Progress.keeps_attempt(
 
   spec its_pulls = pulls_during(sorted, @notes, index)
 
-  require if @outcomes[index] is :pending { is_kept_if_left_out(@notes[index], its_pulls, kept) }
+  require if @outcomes[index] is :pending {
+    is_kept_if_left_out(@notes[index], its_pulls, has_gap(@notes[index], recordings), kept)
+  }
 
   claim @has_attempts_before(index + 1, kept, recordings)
 
   if not are_sound(recordings) { return }
   if @outcomes[index] is :pending {
-    attempt_ignores_order(its_pulls, pulls_during(@loose, @notes, index), @notes[index], kept)
+    attempt_ignores_order(
+      its_pulls,
+      pulls_during(@loose, @notes, index),
+      @notes[index],
+      has_gap(@notes[index], recordings),
+      kept,
+    )
   }
 }
 
-proof fn attempt_ignores_order(a: [Pull], b: [Pull], note: HaulNote, kept: [Attempt]) {
-  require is_permutation(a, b), is_kept_if_left_out(note, a, kept)
-  claim is_kept_if_left_out(note, b, kept)
+proof fn attempt_ignores_order(
+  a: [Pull],
+  b: [Pull],
+  note: HaulNote,
+  was_gauge_off: Bool,
+  kept: [Attempt],
+) {
+  require is_permutation(a, b), is_kept_if_left_out(note, a, was_gauge_off, kept)
+  claim is_kept_if_left_out(note, b, was_gauge_off, kept)
 }
 
 spec fn hauls_at(from: Moment, measured: [Haul]) -> List<Haul> {
@@ -259,9 +294,14 @@ spec fn hauls_at(from: Moment, measured: [Haul]) -> List<Haul> {
 }
 
 // The note has been measured once, or else it can't teach.
-spec fn is_settled(note: HaulNote, its_pulls: [Pull], measured: [Haul]) -> Bool {
+spec fn is_settled(
+  note: HaulNote,
+  its_pulls: [Pull],
+  was_gauge_off: Bool,
+  measured: [Haul],
+) -> Bool {
   found = hauls_at(note.from, measured)
-  if can_teach(its_pulls) {
+  if can_teach(its_pulls, was_gauge_off) {
     found.size == 1 and is_haul_of(found[0], note, its_pulls)
   } else {
     found.is_empty()
@@ -286,8 +326,8 @@ spec fn is_up_to_date(
     identical(pulls_during(loose, haul_notes, index), its_pulls)
       and hauls_at(haul_notes[index].from, measured).is_empty()
   } else {
-    can_teach(its_pulls)
-      and is_settled(haul_notes[index], its_pulls, measured)
+    can_teach(its_pulls, has_gap(haul_notes[index], recordings))
+      and is_settled(haul_notes[index], its_pulls, false, measured)
       and any recorded in recordings { covers(recorded, haul_notes, index) }
   }
 }
@@ -373,9 +413,14 @@ proof fn other_note_is_left_alone(
 }
 
 // What measuring a note's pulls adds to the hauls.
-spec fn is_outcome_of(added: [Haul], note: HaulNote, its_pulls: [Pull]) -> Bool {
+spec fn is_outcome_of(
+  added: [Haul],
+  note: HaulNote,
+  its_pulls: [Pull],
+  was_gauge_off: Bool,
+) -> Bool {
   (every haul in added { haul.note == note })
-    and if can_teach(its_pulls) {
+    and if can_teach(its_pulls, was_gauge_off) {
       added.size == 1 and is_haul_of(added[0], note, its_pulls)
     } else {
       added.is_empty()
@@ -398,8 +443,13 @@ proof fn settled_note_is_up_to_date(
     are_sound(earlier + [recorded]),
     covers(recorded, haul_notes, index)
   require is_up_to_date(haul_notes, index, before, loose, measured, earlier), after is not :pending
-  require is_outcome_of(added, haul_notes[index], pulls_during(recorded.pulls, haul_notes, index))
-  require can_teach(pulls_during(recorded.pulls, haul_notes, index))
+  require is_outcome_of(
+    added,
+    haul_notes[index],
+    pulls_during(recorded.pulls, haul_notes, index),
+    false,
+  )
+  require can_teach(pulls_during(recorded.pulls, haul_notes, index), false)
   claim is_up_to_date(haul_notes, index, after, loose, measured + added, earlier + [recorded])
 
   others_add_nothing(earlier, recorded, haul_notes, index)
@@ -425,34 +475,54 @@ proof fn loose_note_is_up_to_date(
   if outcome is not :pending { prove more == [] }
 }
 
-proof fn order_of_pulls_is_ignored(a: [Pull], b: [Pull], note: HaulNote, added: [Haul]) {
-  require is_permutation(a, b), is_outcome_of(added, note, a)
-  claim is_outcome_of(added, note, b)
+proof fn order_of_pulls_is_ignored(
+  a: [Pull],
+  b: [Pull],
+  note: HaulNote,
+  was_gauge_off: Bool,
+  added: [Haul],
+) {
+  require is_permutation(a, b), is_outcome_of(added, note, a, was_gauge_off)
+  claim is_outcome_of(added, note, b, was_gauge_off)
 }
 
 proof fn latest_of_settled(
   kept: [Haul],
   measured: [Haul],
   haul_notes: [HaulNote],
-  all_pulls: [Pull],
+  recordings: [Scanned],
 ) {
+  spec all_pulls = pulls_of(recordings)
+
   require are_all_noted(measured, haul_notes)
   require every index, note in haul_notes {
-    is_settled(note, pulls_during(all_pulls, haul_notes, index), measured)
+    is_settled(
+      note,
+      pulls_during(all_pulls, haul_notes, index),
+      has_gap(note, recordings),
+      measured,
+    )
   }
 
   require every haul in kept { kept.count_of(haul) <= measured.count_of(haul) }
   require every haul in measured { latest_hauls.is_kept_if_recent(haul, kept) }
-  claim are_latest_hauls(kept, haul_notes, all_pulls)
+
+  claim are_latest_hauls(kept, haul_notes, recordings)
 
   prove every haul in kept { measured.has(haul) }
   prove every haul in kept {
     kept.count(other => other.note.from == haul.note.from) == 1 and any index, note in haul_notes {
-      is_haul_of(haul, note, pulls_during(all_pulls, haul_notes, index))
+      its_pulls = pulls_during(all_pulls, haul_notes, index)
+      can_teach(its_pulls, has_gap(note, recordings)) and is_haul_of(haul, note, its_pulls)
     }
   } by {
     if haul_notes.find_where(note => note.from == haul.note.from) is some(index) {
-      prove is_settled(haul_notes[index], pulls_during(all_pulls, haul_notes, index), measured)
+      prove is_settled(
+        haul_notes[index],
+        pulls_during(all_pulls, haul_notes, index),
+        has_gap(haul_notes[index], recordings),
+        measured,
+      )
       prove hauls_at(haul.note.from, measured).has(haul)
       prove measured.count_of(haul) == 1
       prove every other in kept { (other.note.from == haul.note.from) == (other == haul) }
