@@ -16,3 +16,8 @@ workday_min = 300         # with rests and walking back, but without meal breaks
 taut_n = 200              # set it above what the gauge shows when standing, or with an empty chain
 logs_per_load = 4
 walk_m_per_min = 60
+
+# No load may weigh more than this, from 1 to 10000 kg, and a heavier log is listed as too heavy.
+# It guards against a slip in hauls.csv, such as 300 cm for 30, which makes a trail look easy.
+# Without it there's no top weight. To set one, remove the # from the next line.
+# heaviest_load_kg = 600

@@ -9,11 +9,14 @@ const seconds_in_day = 60 * minutes_in_day
 // This is far above any real setting, and keeps a plan's arithmetic in range.
 const max_factor = 10_000
 
+const max_load_kg = 10_000
+
 pub type Newtons = Int where 1 <= it <= max_newtons
 pub type Seconds = Int where 1 <= it <= seconds_in_day
 pub type Minutes = Int where 1 <= it <= minutes_in_day
 pub type Percent = Int where 0 <= it <= max_factor
 pub type Factor = Int where 1 <= it <= max_factor
+pub type LoadKilograms = Int where 1 <= it <= max_load_kg
 
 // The forces are in order so that every reading above a limit is part of some pull.
 pub data Limits {
@@ -28,6 +31,7 @@ pub data Limits {
   workday_min: Minutes,  // This includes rests, and walking back for the next load.
   logs_per_load: Factor,
   walk_m_per_min: Factor,
+  heaviest_load_kg: LoadKilograms?,  // Without this, only force limits a load's weight.
 } where taut_n <= sustained_limit_n <= peak_limit_n
 
 pub fn parse(text: Str) -> Limits {
@@ -46,6 +50,7 @@ pub fn parse(text: Str) -> Limits {
     workday_min: entries.remove("workday_min", 1, minutes_in_day),
     logs_per_load: entries.remove("logs_per_load", 1, max_factor, fallback: 4),
     walk_m_per_min: entries.remove("walk_m_per_min", 1, max_factor, fallback: 60),
+    heaviest_load_kg: entries.remove_if_set("heaviest_load_kg", 1, max_load_kg),
   }
 
   // A misspelled setting mustn't be passed over, since the owner would think that it applied.
@@ -75,10 +80,12 @@ fn Entries.parse(text: Str) -> Entries {
 }
 
 fn Entries.remove(edit self, name: Str, low: Int, high: Int, fallback: Int? = none) -> Int {
-  entry = @by_name.swap_remove(name) else {
-    return fallback else fail Mistake { message: "{name} isn't set" }
-  }
+  number = @remove_if_set(name, low, high) else fallback
+  number else fail Mistake { message: "{name} isn't set" }
+}
 
+fn Entries.remove_if_set(edit self, name: Str, low: Int, high: Int) -> Int? {
+  entry = try @by_name.swap_remove(name)
   if entry.value.to_int() is some(number) and low <= number <= high { return number }
   fail Mistake.on_line(entry.line, "{name} must be a whole number from {low} to {high}")
 }

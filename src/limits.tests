@@ -18,6 +18,7 @@ test "each setting goes to its own field" {
     workday_min: 240,
     logs_per_load: 2,
     walk_m_per_min: 60,
+    heaviest_load_kg: none,
   }
 }
 
@@ -36,6 +37,15 @@ test "a doubtful line is refused" {
     == "line 6: rest_min must be a whole number from 1 to 1440"
 }
 
+test "a top weight is from 1 to 10,000 kg" {
+  for kg in [1, 10_000] {
+    expect parse("{horse_text}heaviest_load_kg = {kg}").heaviest_load_kg == kg
+  }
+
+  expect complaint("{horse_text}heaviest_load_kg = {each("0", "-1", "10001", "2.5", "")}")
+    == "line 10: heaviest_load_kg must be a whole number from 1 to 10000"
+}
+
 test "the forces have to be in order" {
   expect complaint("{horse_text}taut_n = 1501")
     == "line 1: sustained_limit_n must be a whole number from 1501 to 32767"
@@ -44,6 +54,7 @@ test "the forces have to be in order" {
 }
 
 test "every limit is read just as it's written" (horse: Limits) {
+  top_weight = if horse.heaviest_load_kg is some(kg) { "heaviest_load_kg = {kg}" } else { "" }
   text = """
     taut_n = {horse.taut_n}
     sustained_limit_n = {horse.sustained_limit_n}
@@ -56,6 +67,7 @@ test "every limit is read just as it's written" (horse: Limits) {
     workday_min = {horse.workday_min}
     logs_per_load = {horse.logs_per_load}
     walk_m_per_min = {horse.walk_m_per_min}
+    {top_weight}
     """
   expect parse(text) == horse
 }

@@ -23,6 +23,7 @@ pub data Loading {
 pub spec fn is_within_limits(kilograms: Int, predicted: Drag, horse: Limits) -> Bool {
   kilograms * predicted.sustained <= 1000 * horse.sustained_limit_n
     and kilograms * predicted.starting <= 1000 * horse.peak_limit_n
+    and if horse.heaviest_load_kg is some(heaviest) { kilograms <= heaviest }
 }
 
 pub spec fn Loading.overloads_nothing(self, predicted: Drag, horse: Limits) -> Bool {
@@ -51,10 +52,12 @@ pub fn max_kilograms(predicted: Drag, horse: Limits) -> Int {
     is_within_limits(kilograms, predicted, horse) == (kilograms <= result)
   }
 
-  min(
+  by_force = min(
     1000 * horse.sustained_limit_n / predicted.sustained,
     1000 * horse.peak_limit_n / predicted.starting,
   )
+
+  if horse.heaviest_load_kg is some(heaviest) { min(by_force, heaviest) } else { by_force }
 }
 
 // Takes the heaviest logs first, and puts each in the first load that has room.

@@ -23,6 +23,11 @@ test "a hard start can be what limits a load" {
     == "150; heavy 151; later -"
 }
 
+test "a top weight only counts where it's below what the forces allow" {
+  (heaviest_load_kg, allowed) = each((1, 1), (299, 299), (301, 300))
+  expect max_kilograms(ordinary, Limits { ..horse(), heaviest_load_kg }) == allowed
+}
+
 test "a load has no more logs than there are chains" {
   expect packed([1, 2, 3, 4, 5]) == "5+4+3+2, 1; heavy -; later -"
 }

@@ -1111,3 +1111,56 @@ test "a haul that the gauge partly missed can still raise the drag and pulling t
     expect printed("diary").contains("Load up to 120 kg. Expect 50s of pulling.\n    {raised_line}")
   })
 }
+
+test "a top weight holds the loads down after a slip in a diameter" with scenarios {
+  with_new_diary(() => {
+    write_file("diary/horse.txt", "{owners_limits}heaviest_load_kg = 241\n")
+    write_file("diary/trails.csv", "trail,length_m,ground\nCulmea,40,mud\n")
+    write_file(
+      "diary/hauls.csv",
+      "{hauls_header}\n2027-01-05,08:00,08:01,Culmea,mud,spruce,4,300\n",
+    )
+    write_file(
+      "diary/waiting.csv",
+      """
+        {waiting_header}
+        A,Culmea,spruce,4,30
+        B,Culmea,spruce,4,24
+        C,Culmea,spruce,4,31
+        D,Culmea,spruce,4,18
+        """,
+    )
+    record_seconds("08:00:00", [(3, 0), (1, 2200), (39, 1200), (3, 0)])
+    expect printed("diary") == """
+      DAILY WORKLOAD
+        Day         Pulls  Pulling  Resting  Total N·s  Sustained N  Peak N   Peak at  >1500 N  >3200 N
+        2027-01-05      1      40s       0s      49000         1200    2200  08:00:03     1.0s        -
+
+      TRAIL DRAG (N per tonne, in the last 5 hauls)
+        Trail   Ground  Hauls  Usual  Hardest  Hardest start
+        Culmea  mud         1     50       50             92
+
+      LIKELY SNAGS
+        None found.
+
+      PLAN FOR TOMORROW
+        Culmea (40 m, mud)
+          Drag: 50 N per tonne, 92 to start (measured).
+          Load up to 241 kg. Expect 40s of pulling.
+          Rest for 4m00s after each load.
+            Load  Logs    kg  Sustained N  Start N
+            1     A      241           13       23
+            2     B + D  241           13       23
+
+        In all: 2 loads, 1m20s of pulling, 10m40s with rests and walking back.
+
+      LEFT FOR ANOTHER DAY
+        None.
+
+      TOO HEAVY FOR THE HORSE
+        Trail   Log   kg  Limit kg
+        Culmea  C    257       241
+
+      """
+  })
+}

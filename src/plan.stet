@@ -155,6 +155,13 @@ pub fn make(
     listed_on_its_trails(result.trails, waiting, log)
   }
 
+  // However easy a trail looks, the logs in a load never come to more than the top weight.
+  claim if horse.heaviest_load_kg is some(heaviest) {
+    every part in result.trails {
+      every load in part.loading.loads { load.logs.sum(log => log.kilograms) <= heaviest }
+    }
+  }
+
   // The day has room for every rest in full, and a log is only put off if another load won't fit.
   claim result.pulling_s == result.trails.sum(part => part.loading.loads.size * part.pace.pulling_s)
   claim result.working_s
