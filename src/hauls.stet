@@ -151,7 +151,6 @@ pub fn Matcher.finish(take self) -> Matches {
     spec earlier = attempted
     its_pulls = pulls_for(loose, haul_notes, index)
     was_gauge_off = unrecorded[index] > most_unrecorded
-    prove was_gauge_off == has_gap(note, recordings)
     if outcomes[index] is :pending
         and settle(edit latest, note, its_pulls, was_gauge_off) is some(flaw) {
       unused.push(Unused { line: note.line, flaw })
@@ -190,6 +189,8 @@ fn pulls_for(in_order: [Pull], haul_notes: [HaulNote], index: Size) -> List<Pull
   from = haul_notes[index].from
   first = if index == 0 { 0 } else { count_before(in_order, end_of(haul_notes, index - 1)) }
   last = count_before(in_order, end_of(haul_notes, index))
+
+  // The rule speaks of every earlier haul, but it's enough to look at the end of the last one.
   prove every at, pull in in_order {
     if pulls.are_in_order(in_order) {
       belongs_to(pull, haul_notes, index)

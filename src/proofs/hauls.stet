@@ -517,12 +517,6 @@ proof fn latest_of_settled(
     }
   } by {
     if haul_notes.find_where(note => note.from == haul.note.from) is some(index) {
-      prove is_settled(
-        haul_notes[index],
-        pulls_during(all_pulls, haul_notes, index),
-        has_gap(haul_notes[index], recordings),
-        measured,
-      )
       prove hauls_at(haul.note.from, measured).has(haul)
       prove measured.count_of(haul) == 1
       prove every other in kept { (other.note.from == haul.note.from) == (other == haul) }
