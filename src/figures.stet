@@ -120,12 +120,15 @@ pub spec fn is_measure_of(
 
   split = size_of_start(pulled, thresholds.taut, header.rate)
   (start, body) = (pulled[..split], pulled[split..])
+  taut = taut_count(pulled, thresholds.taut)
   is_time_at(pull.start, first, header)
     and is_time_at(pull.end, first + pulled.size, header)
     and pull.total.units == thousandths(taut_total(pulled, thresholds.taut), header.rate)
     and is_spike_of(pull.starting_peak, start, first, header)
     and is_spike_of(pull.highest, pulled, first, header)
-    and is_effort_of(pull.taut, pulled, thresholds.taut, header)
+    and taut > 0
+    and pull.mean_force == taut_total(pulled, thresholds.taut).ceil_div(taut)
+    and pull.is_long == (taut >= 10 * header.rate)
     and is_effort_of(pull.sustained, body, thresholds.taut, header)
     and are_jerks_of(pull.jerks, pull.sustained, body, first + split, header)
     and is_duration_of(pull.over_sustained_limit, count_above(pulled, thresholds.sustained), header)
@@ -179,11 +182,11 @@ pub spec fn is_spike_of(spike: Spike, readings: [Reading], first: Int, header: H
 }
 
 // The mean of the taut readings, rounded up.
-pub spec fn is_effort_of(found: Effort?, readings: [Reading], taut: Int, header: Header) -> Bool {
-  count = taut_count(readings, taut)
-  effort = found else return count == 0
+pub spec fn is_effort_of(sustained: Effort?, body: [Reading], taut: Int, header: Header) -> Bool {
+  count = taut_count(body, taut)
+  effort = sustained else return count == 0
   count > 0
-    and effort.force == taut_total(readings, taut).ceil_div(count)
+    and effort.force == taut_total(body, taut).ceil_div(count)
     and is_duration_of(effort.time, count, header)
 }
 

@@ -15,9 +15,6 @@ import ./scanner { Scanned }
 // Less sustained effort than this says little about a trail.
 const least_effort = 5s
 
-// A pull that's taut for this long shows the drag by itself, however easy the rest of its haul was.
-const long_pull = 10s
-
 // The gauge may be off for this much of a haul in all, since its noted times are rough.
 const most_unrecorded = 1m
 
@@ -266,9 +263,9 @@ fn average_force(its_pulls: [Pull]) -> Int? {
 
 // A late snag can make nearly all of a pull pass for its start, and then its mean has to do.
 fn force_if_long(pull: Pull) -> Int? {
-  if pull.taut.time < long_pull { return none }
+  if not pull.is_long { return none }
   if pull.sustained is some(effort) and effort.time >= least_effort { return effort.force }
-  pull.taut.force
+  Int(pull.mean_force)
 }
 
 fn measure(note: HaulNote, its_pulls: [Pull], was_gauge_off: Bool) -> Haul {

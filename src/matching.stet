@@ -99,15 +99,12 @@ pub spec fn average_force(its_pulls: [Pull]) -> Int? {
   newton_micros(its_pulls).ceil_div(min(effort, 1 << 60))
 }
 
-// A long pull has 10 s of taut readings, and counts at its own sustained effort. With under
-// 5 s of that, it counts at the mean of all its taut readings.
+// A long pull counts at its own sustained effort, or with under 5 s of that, at its mean.
 pub spec fn force_if_long(pull: Pull) -> Int? {
-  claim (result is none) == (pull.taut.time < 10s)
-
   match pull.sustained {
-    _ if pull.taut.time < 10s => none
+    _ if not pull.is_long => none
     some(effort) if effort.time >= 5s => effort.force
-    else => pull.taut.force
+    else => Int(pull.mean_force)
   }
 }
 

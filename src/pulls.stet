@@ -20,6 +20,9 @@ const shortest_rest_s = 3
 // Once the horse has leaned in, breaking a load loose takes this long.
 const break_loose_s = 3
 
+// A pull that's taut for this long shows the drag by itself, however easy the rest of its haul was.
+const long_pull_s = 10
+
 // A force of this many percent of a pull's sustained effort is a jerk: the load caught on
 // something.
 const jerk_percent = 175
@@ -28,7 +31,7 @@ pub type NewtonSeconds = Decimal(3)
 
 pub data Spike { at: Moment, force: Reading }
 
-// The mean of some taut readings, rounded up, and how long they lasted.
+// The mean force after a pull's start, rounded up, and how long the traces were taut for.
 pub data Effort { force: Int, time: Duration } where time >= 0s
 
 pub data Pull {
@@ -37,11 +40,12 @@ pub data Pull {
   total: NewtonSeconds,
   starting_peak: Spike,
   highest: Spike,
-  taut: Effort,        // All of its taut readings.
-  sustained: Effort?,  // Those after its start. This is none if the pull was all start.
+  sustained: Effort?,  // This is none if the pull was all start.
   jerks: List<Spike>,
   over_sustained_limit: Duration,
   over_peak_limit: Duration,
+  mean_force: Reading,  // Of all its taut readings, rounded up.
+  is_long: Bool,
   is_cut_off: Bool,  // The gauge was switched on or off too close to the pull to be sure of it.
 } where start <= end and over_sustained_limit >= 0s and over_peak_limit >= 0s
 
@@ -149,12 +153,6 @@ simd fn measure(stretch: Stretch, span: Span, thresholds: Thresholds) -> Pull {
   prove taut_in_body == figures.taut_count(pulled[split..], thresholds.taut)
   prove in_pull.taut_total - in_start.taut_total
     == figures.taut_total(pulled[split..], thresholds.taut)
-  whole = Effort {
-    force: in_pull.taut_total.ceil_div(in_pull.taut_count),
-    time: stretch.header.duration_of(in_pull.taut_count),
-  }
-
-  prove is_effort_of(whole, pulled, thresholds.taut, header)
   sustained: Effort? = if taut_in_body == 0 {
     none
   } else {
@@ -186,11 +184,12 @@ simd fn measure(stretch: Stretch, span: Span, thresholds: Thresholds) -> Pull {
     total: impulse_of(in_pull.taut_total, stretch.header.rate),
     starting_peak,
     highest,
-    taut: whole,
     sustained,
     jerks,
     over_sustained_limit: stretch.header.duration_of(in_pull.over_sustained),
     over_peak_limit: stretch.header.duration_of(in_pull.over_peak),
+    mean_force: Reading(in_pull.taut_total.ceil_div(in_pull.taut_count)),
+    is_long: in_pull.taut_count >= long_pull_s * stretch.header.rate,
     is_cut_off: margin < shortest_rest(stretch.header.rate),
   }
 }

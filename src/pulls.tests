@@ -101,8 +101,8 @@ test "a pull's start, and what follows it, match a plain calculation" (steps: Li
     expect pull.highest == plain_spike(stretch, span.start, span.end)
 
     all_taut = readings[span.start..span.end].filter(n => n >= 200)
-    expect pull.taut.force == all_taut.sum(n => Int(n)).ceil_div(all_taut.size)
-    expect pull.taut.time == 1s * all_taut.size / rate
+    expect pull.mean_force == all_taut.sum(n => Int(n)).ceil_div(all_taut.size)
+    expect pull.is_long == (all_taut.size >= 10 * rate)
 
     body = readings[split..span.end]
     taut = body.filter(n => n >= 200)
