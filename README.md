@@ -18,14 +18,14 @@ Part of the example's report:
 
     PLAN FOR TOMORROW
       Pârâul Rece (180 m, mud)
-        Drag: 5615 N per tonne, 11257 to start (measured).
-        Load up to 267 kg. Expect 3m05s of pulling.
+        Drag: 5629 N per tonne, 11257 to start (measured).
+        Load up to 266 kg. Expect 3m05s of pulling.
         Stop for 30s after each 1m30s of pulling (2 stops).
         Rest for 4m38s after each load.
           Load  Logs      kg  Sustained N  Start N
-          1     P1       225         1264     2533
-          2     P5       189         1062     2128
-          3     P2 + P3  215         1208     2421
+          1     P1       225         1267     2533
+          2     P5       189         1064     2128
+          3     P2 + P3  215         1211     2421
 
 It exits with 1 for a mistake in a file, 2 for a wrong option or a file that can't be read, and 3 if
 the report can't be written. A closed pipe ends it quietly, with 141.

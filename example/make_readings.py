@@ -58,5 +58,6 @@ for (date, clock, trail, ground), kilograms in noted_loads().items():
 
 (FOLDER / "readings").mkdir(exist_ok=True)
 for date, readings in days.items():
+    readings += slack(120 * RATE)  # The gauge stays on until the last haul's noted end.
     lines = [f"{date} 08:00:00 {RATE} Hz", *map(str, readings)]
     (FOLDER / "readings" / f"{date}.txt").write_text("\n".join(lines) + "\n")

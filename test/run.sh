@@ -24,6 +24,7 @@ expect_exit 0 "$PROGRAM" diary
 
 # The made-up readings have a stump at each of these places, and nowhere else.
 [ "$(grep -o 'about [0-9]* m' out | tr '\n' ,)" = 'about 70 m,about 205 m,' ]
+[ "$(grep -c 'left out' out)" = 0 ]
 expect_text out 'P2 + P3'
 sed -n '/^TOO HEAVY/,$p' out > heavy
 expect_text heavy P4
