@@ -37,7 +37,7 @@ A CSV file may have only its header.
 
 | File | What it holds |
 |-|-|
-| horse.txt | Your limits on force and working time, and the rests that you require. The example explains each. |
+| horse.txt | Your limits on force and working time, the rests that you require, and any top weight for a load. The example explains each. |
 | readings/ | A file for each recording, under any name. Its first line gives its start and rate, as in `2027-01-06 08:00:00 50 Hz`. Each line after that is a reading in whole newtons, from -32768 to 32767. |
 | trails.csv | Each trail's length, and the ground that you expect **tomorrow**. Earlier trails are planned first. |
 | hauls.csv | Each log that was hauled: when, by the gauge's clock, and on which trail and ground. Rows with the same times are one load. |
@@ -66,8 +66,20 @@ This rule has two limits:
 - If a pull begins more lightly than its mean, a later climb or snag counts as its start. That snag
   isn't reported, and a haul with under 5 s of sustained effort left is left out of its trail's drag.
 
-A haul that's left out, for that reason or because the gauge cut it off, can still make tomorrow's loads
-lighter and its rests longer. So a log that took more than your limit, and didn't move, is too heavy.
+## What a haul shows
+
+A haul's sustained force is the highest of its average sustained effort, if it has 5 s of that, and each
+long pull's own. A pull is long if it has 10 s of taut readings. With under 5 s of sustained effort, it
+counts at the mean of them all. A pull that starts between hauls belongs to the first that begins during it.
+
+A haul is left out if it has no pulls, if the gauge cut one off, if the gauge was off for over a minute in
+all between its `from` and `to`, or if it has under 5 s of sustained effort. It can still make tomorrow's
+loads lighter and its rests longer. So a log that took more than your limit, and didn't move, is too heavy.
+
+These can still make a trail look too easy:
+- A gap of a minute or less goes unnoticed, unless it cuts a pull off.
+- A haul's highest reading doesn't limit loads, and a hard pull of under 10 s is averaged with the others.
+- A log that's noted as larger than it was lowers the drag. Set `heaviest_load_kg` to limit the harm.
 
 ## What's proved, and what's tested
 
@@ -80,7 +92,7 @@ These are proved of every recording, from the bytes of its file to its pulls, gi
   and scans, the slack lines that are skipped, and reading and measuring in pieces. With `--pulls`,
   they're exactly those that start on that day. The file may grow as it's read, but not otherwise change.
 - So are each pull's start and end, total, starting peak, highest reading, their positions, sustained
-  effort, jerks and times above your limits.
+  effort, mean force, jerks and times above your limits, and whether it's long.
 - However long the horse leans in, the starting peak is never below the pull's mean taut force, or any
   reading in its first 3 s.
 - Every reading above a limit is counted once: the pulls' times above it add up to those readings'
@@ -93,10 +105,11 @@ These are proved of the days and hauls, given the recordings' pulls and the note
 - Each pull counts toward just the day that it starts on. A day's number of pulls, pulling time, total,
   peak and times above your limits are those of its pulls, in whatever order they come.
 - Recordings that overlap are refused, given their starts and ends.
-- If none overlap, a haul's pulling time and forces come from all the pulls that start in it, whichever
-  files they're in. One that has 5 s of sustained effort and no cut-off pull is only forgotten when
-  twelve later ones on the same trail and ground are kept, and none is kept twice.
+- If none overlap, a haul's pulling time and forces come from all the pulls that belong to it, whichever
+  files they're in. One that has 5 s of sustained effort, no cut-off pull and at most a minute unrecorded
+  is only forgotten when twelve later ones on the same trail and ground are kept, and none is kept twice.
   Any other that has a pull is left out, but its pulling time and forces are kept for the plan.
+- No pull belongs to two hauls, and one that's under way when a haul begins always belongs to some haul.
 - The drag that's learned for a trail and ground is the hardest of its last five measured hauls, and
   the pulling time is the slowest.
 
@@ -105,12 +118,14 @@ These are proved of the plan that goes to be printed, given the limits, the weig
   at the drag of any of the trail's last five measured hauls on that ground, or of a haul there that
   was left out and has fewer than five of those after it. None of them took longer than the pulling
   time that's expected.
+- No load would pass your sustained limit at the drag of any long pull in those hauls.
+- No load weighs more than `heaviest_load_kg`.
 - Ground that a trail hasn't been tried on is never predicted to be easier or quicker than ground
   that it has.
 - Every rest and breather is at least as long as you require, and there are enough breathers for the
   expected pulling time. A rest is never shorter than a breather. The loads fit your day with their
   rests in full, and your daily pulling limit. Neither a haul nor the way back is quicker than a walk.
-- A log is listed as too heavy exactly when it would break a force limit by itself.
+- A log is listed as too heavy exactly when it would break a force limit or that weight by itself.
 - Each row that's read from waiting.csv gives a log that belongs to exactly one trail, and is in the
   plan exactly once. It's only left for another day if one more load on its trail wouldn't fit.
 
@@ -120,7 +135,7 @@ These are only tested:
 - Handing each file's pulls once to the days, the hauls and the check for overlaps, on several cores.
 - A day's resting time and sustained effort, the count of hauls and their usual drag, the warnings about
   hauls that are left out or miss a pull, how much harder untried ground is taken to be, that a haul
-  that's left out raises the drag no more than it must, and the likely snags.
+  that's left out raises the drag no more than it must, when the plan says that one has, and the likely snags.
 - Printing. Tests follow the times above limits, the rests and each waiting log into the report.
 - That the SIMD decoders take ordinary lines themselves, and don't leave them to slower code.
 - The real vector instructions. The built program is compared with a separate plain calculation, on 36
@@ -129,7 +144,7 @@ These are only tested:
 Indexes and sums that aren't proved to be in range are checked as the program runs, and so is that
 a pull's times aren't negative. The decoders' two large tables are checked as it's built.
 
-A prediction is a haul's average. A steep stretch or a snag takes more, which shows in the workload
+A prediction is a pull's or a haul's average. A steep stretch or a snag takes more, which shows in the workload
 as time above your limits.
 
 ## Speed
