@@ -20,6 +20,10 @@ None.
 11. No load would pass my sustained limit at the drag of any long pull in the hauls that count for its
     trail and ground.
 12. No pull counts in two hauls.
+13. Each pull's hardest stretch, and its position, are exactly those that a plain version finds.
+14. No load would pass my sustained limit at the drag of any stretch after a start, in the hauls that
+    count for its trail and ground.
+15. Setting `stretch_s` never raises a trail's load limit, or gives a load fewer breathers.
 
 ## Other rules
 - A reading of `taut_n` or more is taut. A pull runs from one taut reading to the last before 3 s of
@@ -42,9 +46,14 @@ None.
 - A haul is left out, with a warning that gives the first of these reasons: it has no pulls; it has a pull
   within 3 s of either end of a recording; more than 60 s in all between its `from` and `to` are in no
   recording; it has under 5 s of sustained effort.
+- `stretch_s` is optional, and is a whole number from 5 to 60. Without it there are no stretches or
+  climbs, and no columns or section for them.
+- A stretch is any `stretch_s` seconds of one pull's readings, with slack ones as 0. Its force is their
+  mean, rounded up. A pull's hardest has the greatest sum of those wholly after its start. A haul's has
+  the highest force of its pulls' hardest. Of equals, the first counts.
 - A pull is long if it has 10 s or more of taut readings. A haul's sustained force is the highest of its
-  average sustained effort, if it has 5 s of that, and each long pull's own. A long pull with under 5 s
-  of sustained effort counts at the mean of all its taut readings, rounded up.
+  average sustained effort, if it has 5 s of that, each long pull's own, and its hardest stretch's. A long
+  pull with under 5 s of sustained effort counts at the mean of all its taut readings, rounded up.
 - A trail's drag is the hardest of its last five measured hauls on that ground. "Usual" is their median.
 - A haul that's left out can raise the plan's drag and pulling time, but never lower them. Its starting
   peak and pulling time count, and its sustained force if it has one, until five later hauls on that
@@ -52,11 +61,23 @@ None.
   The plan says that it allows for one only if that changes the printed drag or expected pulling time.
 - On ground that's new to a trail, its drag is scaled by the most that the same change did to another
   trail. Failing that, it's 9,810 N a tonne and twice that to start, or the hardest drag learned on
-  any trail if that's more.
-- A jerk is a force of at least 175% of its pull's sustained effort, after the start. A likely snag is
-  a twentieth of a trail where at least two, and at least a quarter, of its last 12 hauls were jerked.
+  any trail if that's more. This is worked out with and without stretches, and the higher counts.
+- A jerk is a force after the start that's at least 175% of its pull's sustained effort, and 150% of its
+  hardest stretch's force if it has one. Readings that reach both are one jerk, unless there's a second
+  between them.
+- A likely snag is a twentieth of a trail where at least two, and at least a quarter, of its last 12
+  hauls were jerked.
 - A trail has one hitching place. A snag's distance from it is its share of the haul's pulling time,
   times the trail's length.
+- A measured haul shows a climb if its hardest stretch's force is at least 125% of its force total over
+  its pulling time. The foot is where that stretch begins once it's moved back, a reading at a time, while
+  it stays in its pull and keeps 90% of its sum. Its distance is the share of the haul's pulling time
+  before it, times the trail's length, rounded down. These times are in whole microseconds.
+- A trail has a climb if at least two of its last five measured hauls, on any ground, show one. It's at
+  their median distance, the lower of two middle ones. "Worst N" is the highest of their hardest stretches.
+- A load gets a breather before a climb if 10 s or more of its expected pulling time come first, in
+  proportion to the distance and without rounding. Only then are the usual stops worked out for each part
+  separately. The "after each" line counts just the usual stops. Every breather takes its time from the day.
 - The limits on force and working time, and the required rests, have no defaults.
 - `heaviest_load_kg` is optional, and is a whole number from 1 to 10000. A heavier log is too heavy.
   "Load up to" and "Limit kg" are the lower of it and what the forces allow. Without it there's no top weight.
