@@ -6,8 +6,8 @@ pub type Reading = i16
 // The readings from `start` up to, but not including, `end`.
 pub data Span { start: Size, end: Size }
 
-// The stretches in `from..to` that begin and end at `level` or more. A dip below it only ends a
-// stretch if it lasts for at least `min_gap` readings.
+// The spans in `from..to` that begin and end at `level` or more. A dip below it only ends a
+// span if it lasts for at least `min_gap` readings.
 pub spec fn spans_in(
   readings: [Reading],
   from: Size,

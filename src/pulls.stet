@@ -11,7 +11,7 @@ import ./proofs/overloads { pulls_count_each_once }
 import ./proofs/spikes {
   higher_spike_wins, no_jerk_above_the_peak, slack_has_no_spike, start_reaches_the_mean,
 }
-import ./recording { Rate, Stretch }
+import ./recording { Batch, Rate }
 import ./scans
 
 // The traces go slack for a moment when a log slides or bounces, which isn't a rest.
@@ -74,39 +74,39 @@ pub fn EffortSum.mean_force(self) -> Int? {
   if @time == 0s { none } else { @newton_micros.ceil_div(@time.micros()) }
 }
 
-// Finds the pulls in a stretch that doesn't begin during one, and ends where its recording does.
-pub fn find(stretch: Stretch, limits: Limits) -> List<Pull> {
-  spec readings = stretch.readings
-  claim are_all_pulls(result, readings, stretch.skipped, stretch.header, limits)
-  claim count_each_once(result, readings, stretch.header.rate, limits) by {
-    pulls_count_each_once(result, readings, stretch.skipped, stretch.header, limits)
+// Finds the pulls in a batch that doesn't begin during one, and ends where its recording does.
+pub fn find(batch: Batch, limits: Limits) -> List<Pull> {
+  spec readings = batch.readings
+  claim are_all_pulls(result, readings, batch.skipped, batch.header, limits)
+  claim count_each_once(result, readings, batch.header.rate, limits) by {
+    pulls_count_each_once(result, readings, batch.skipped, batch.header, limits)
   }
 
   thresholds = thresholds_of(limits)
-  spans = scans.find_spans(stretch.readings, thresholds.taut, shortest_rest(stretch.header.rate))
-  spans.map(span => measure(stretch, span, thresholds))
+  spans = scans.find_spans(batch.readings, thresholds.taut, shortest_rest(batch.header.rate))
+  spans.map(span => measure(batch, span, thresholds))
 }
 
 // Like `find`, when more readings may follow. It leaves out a pull that they could lengthen, and
 // also returns how many readings come before that.
-pub fn find_finished(stretch: Stretch, limits: Limits) -> (List<Pull>, Size) {
-  spec readings = stretch.readings
-  spec header = stretch.header
+pub fn find_finished(batch: Batch, limits: Limits) -> (List<Pull>, Size) {
+  spec readings = batch.readings
+  spec header = batch.header
   claim result.1 <= readings.size and ends_at_rest(readings[..result.1], header, limits)
-  claim are_all_pulls(result.0, readings[..result.1], stretch.skipped, header, limits)
+  claim are_all_pulls(result.0, readings[..result.1], batch.skipped, header, limits)
   claim if ends_at_rest(readings, header, limits) { result.1 == readings.size }
 
   thresholds = thresholds_of(limits)
-  rest = shortest_rest(stretch.header.rate)
-  var spans = scans.find_spans(stretch.readings, thresholds.taut, rest)
-  var used = stretch.readings.size
-  if spans.last() is some(last) and stretch.readings.size - last.end < rest {
+  rest = shortest_rest(batch.header.rate)
+  var spans = scans.find_spans(batch.readings, thresholds.taut, rest)
+  var used = batch.readings.size
+  if spans.last() is some(last) and batch.readings.size - last.end < rest {
     used = last.start
     spans.truncate(spans.size - 1)
   }
 
-  finished = spans.map(span => measure(stretch, span, thresholds))
-  proof finished_pulls_are_all(finished, spans, readings, used, stretch.skipped, header, limits)
+  finished = spans.map(span => measure(batch, span, thresholds))
+  proof finished_pulls_are_all(finished, spans, readings, used, batch.skipped, header, limits)
   (finished, used)
 }
 
@@ -121,13 +121,13 @@ fn thresholds_of(limits: Limits) -> Thresholds {
   }
 }
 
-simd fn measure(stretch: Stretch, span: Span, thresholds: Thresholds) -> Pull {
+simd fn measure(batch: Batch, span: Span, thresholds: Thresholds) -> Pull {
   proved require thresholds.taut >= 1
-  spec pulled = stretch.readings[span.start..span.end]
-  spec first = stretch.skipped + span.start
-  spec header = stretch.header
+  spec pulled = batch.readings[span.start..span.end]
+  spec first = batch.skipped + span.start
+  spec header = batch.header
   claim is_measure_of(result, pulled, first, header, thresholds)
-  claim result.is_cut_off == (min(first, stretch.readings.size - span.end) < 3 * header.rate)
+  claim result.is_cut_off == (min(first, batch.readings.size - span.end) < 3 * header.rate)
 
   // However long the horse leans in, the starting peak is never below the pull's mean taut force,
   // or any reading in its first 3 s.
@@ -137,18 +137,18 @@ simd fn measure(stretch: Stretch, span: Span, thresholds: Thresholds) -> Pull {
     result.starting_peak.force >= reading
   }
 
-  readings = stretch.readings[span.start..span.end]
+  readings = batch.readings[span.start..span.end]
   in_pull = scans.tally(readings, thresholds)
   start = Span {
     start: span.start,
-    end: span.start + start_size(readings, in_pull, stretch.header.rate),
+    end: span.start + start_size(readings, in_pull, batch.header.rate),
   }
 
   body = Span { start: start.end, end: span.end }
   spec split = start.end - start.start
   prove split == figures.size_of_start(pulled, thresholds.taut, header.rate)
-  prove stretch.readings[body.start..body.end] == pulled[split..]
-  in_start = scans.tally(stretch.readings[start.start..start.end], thresholds)
+  prove batch.readings[body.start..body.end] == pulled[split..]
+  in_start = scans.tally(batch.readings[start.start..start.end], thresholds)
   taut_in_body = in_pull.taut_count - in_start.taut_count
   prove taut_in_body == figures.taut_count(pulled[split..], thresholds.taut)
   prove in_pull.taut_total - in_start.taut_total
@@ -158,39 +158,39 @@ simd fn measure(stretch: Stretch, span: Span, thresholds: Thresholds) -> Pull {
   } else {
     Effort {
       force: (in_pull.taut_total - in_start.taut_total).ceil_div(taut_in_body),
-      time: stretch.header.duration_of(taut_in_body),
+      time: batch.header.duration_of(taut_in_body),
     }
   }
 
   prove is_effort_of(sustained, pulled[split..], thresholds.taut, header)
-  starting_peak = highest_in(stretch, start)
+  starting_peak = highest_in(batch, start)
   proof start_reaches_the_mean(starting_peak, pulled, first, header, thresholds.taut)
   var highest = starting_peak, jerks = List<Spike>()
   if sustained is some(effort) {
-    later_peak = highest_in(stretch, body)
+    later_peak = highest_in(batch, body)
     proof higher_spike_wins(starting_peak, later_peak, pulled, split, first, header)
     if later_peak.force > highest.force { highest = later_peak }
     jerk_level = (effort.force * jerk_percent).ceil_div(100)
-    if later_peak.force >= jerk_level { jerks = jerks_in(stretch, body, Reading(jerk_level)) }
+    if later_peak.force >= jerk_level { jerks = jerks_in(batch, body, Reading(jerk_level)) }
     proof no_jerk_above_the_peak(later_peak, pulled[split..], first + split, header, jerk_level)
   } else {
     proof slack_has_no_spike(starting_peak, pulled, split, first, header, thresholds.taut)
   }
 
-  margin = min(stretch.skipped + span.start, stretch.readings.size - span.end)
+  margin = min(batch.skipped + span.start, batch.readings.size - span.end)
   Pull {
-    start: stretch.time_at(span.start),
-    end: stretch.time_at(span.end),
-    total: impulse_of(in_pull.taut_total, stretch.header.rate),
+    start: batch.time_at(span.start),
+    end: batch.time_at(span.end),
+    total: impulse_of(in_pull.taut_total, batch.header.rate),
     starting_peak,
     highest,
     sustained,
     jerks,
-    over_sustained_limit: stretch.header.duration_of(in_pull.over_sustained),
-    over_peak_limit: stretch.header.duration_of(in_pull.over_peak),
+    over_sustained_limit: batch.header.duration_of(in_pull.over_sustained),
+    over_peak_limit: batch.header.duration_of(in_pull.over_peak),
     mean_force: Reading(in_pull.taut_total.ceil_div(in_pull.taut_count)),
-    is_long: in_pull.taut_count >= long_pull_s * stretch.header.rate,
-    is_cut_off: margin < shortest_rest(stretch.header.rate),
+    is_long: in_pull.taut_count >= long_pull_s * batch.header.rate,
+    is_cut_off: margin < shortest_rest(batch.header.rate),
   }
 }
 
@@ -213,23 +213,23 @@ fn start_size(readings: [Reading], in_pull: Tally, rate: Rate) -> Size {
   min(leaning + break_loose_s * rate, readings.size)
 }
 
-fn jerks_in(stretch: Stretch, body: Span, level: Reading) -> List<Spike> {
-  spec readings = stretch.readings[body.start..body.end]
-  spec wanted = spans_in(readings, 0, readings.size, level, stretch.header.rate)
-  claim are_spikes_of(result, wanted, readings, stretch.skipped + body.start, stretch.header)
+fn jerks_in(batch: Batch, body: Span, level: Reading) -> List<Spike> {
+  spec readings = batch.readings[body.start..body.end]
+  spec wanted = spans_in(readings, 0, readings.size, level, batch.header.rate)
+  claim are_spikes_of(result, wanted, readings, batch.skipped + body.start, batch.header)
 
-  one_second = stretch.header.rate
-  spans = scans.find_spans(stretch.readings[body.start..body.end], level, one_second)
+  one_second = batch.header.rate
+  spans = scans.find_spans(batch.readings[body.start..body.end], level, one_second)
   spans.map(span => {
-    highest_in(stretch, Span { start: body.start + span.start, end: body.start + span.end })
+    highest_in(batch, Span { start: body.start + span.start, end: body.start + span.end })
   })
 }
 
-fn highest_in(stretch: Stretch, span: Span) -> Spike {
+fn highest_in(batch: Batch, span: Span) -> Spike {
   require span.start < span.end
-  spec readings = stretch.readings[span.start..span.end]
-  claim is_spike_of(result, readings, stretch.skipped + span.start, stretch.header)
+  spec readings = batch.readings[span.start..span.end]
+  claim is_spike_of(result, readings, batch.skipped + span.start, batch.header)
 
-  Peak { at, force } = scans.find_peak(stretch.readings[span.start..span.end])
-  Spike { at: stretch.time_at(span.start + at), force }
+  Peak { at, force } = scans.find_peak(batch.readings[span.start..span.end])
+  Spike { at: batch.time_at(span.start + at), force }
 }

@@ -65,7 +65,7 @@ table Level | force: Int {
 
 test "every taut reading is counted in exactly one pull" (steps: List<(u8, Level)>) {
   readings = steps.flat_map(((count, level)) => List.filled(count % 40, i16(level.force)))
-  found = find(Stretch { header: Header { start: moment(eight), rate: 10 }, readings }, horse())
+  found = find(Batch { header: Header { start: moment(eight), rate: 10 }, readings }, horse())
   expect found.sum(pull => pull.over_sustained_limit) == 100ms * readings.count(n => n > 1500)
   expect found.sum(pull => pull.over_peak_limit) == 100ms * readings.count(n => n > 3000)
   expect found.sum(pull => pull.total.units)
@@ -74,31 +74,31 @@ test "every taut reading is counted in exactly one pull" (steps: List<(u8, Level
 }
 
 // The rule for where a pull's start ends, taken one reading at a time and with no rounding.
-fn plain_end_of_start(stretch: Stretch, pull: Span) -> Size {
-  taut = stretch.readings[pull.start..pull.end].filter(n => n >= 200)
+fn plain_end_of_start(batch: Batch, pull: Span) -> Size {
+  taut = batch.readings[pull.start..pull.end].filter(n => n >= 200)
   total = taut.sum(n => Int(n))
   var at = pull.start
-  while Int(stretch.readings[at]) * taut.size < total { at += 1 }
-  min(at + 3 * stretch.header.rate, pull.end)
+  while Int(batch.readings[at]) * taut.size < total { at += 1 }
+  min(at + 3 * batch.header.rate, pull.end)
 }
 
-fn plain_spike(stretch: Stretch, start: Size, end: Size) -> Spike {
-  peak = plain.find_peak(stretch.readings[start..end])
-  Spike { at: stretch.time_at(start + peak.at), force: peak.force }
+fn plain_spike(batch: Batch, start: Size, end: Size) -> Spike {
+  peak = plain.find_peak(batch.readings[start..end])
+  Spike { at: batch.time_at(start + peak.at), force: peak.force }
 }
 
 test "a pull's start, and what follows it, match a plain calculation" (steps: List<(u8, Level)>) {
   readings = steps.flat_map(((count, level)) => List.filled(count % 40, i16(level.force)))
   rate = sim.one_of([1, 2, 10, 25])
-  stretch = Stretch { header: Header { start: moment(eight), rate }, readings }
-  found = find(stretch, horse())
+  batch = Batch { header: Header { start: moment(eight), rate }, readings }
+  found = find(batch, horse())
   spans = plain.find_spans(readings, 200, 3 * rate)
   expect found.size == spans.size
   for index, pull in found {
     span = spans[index]
-    split = plain_end_of_start(stretch, span)
-    expect pull.starting_peak == plain_spike(stretch, span.start, split)
-    expect pull.highest == plain_spike(stretch, span.start, span.end)
+    split = plain_end_of_start(batch, span)
+    expect pull.starting_peak == plain_spike(batch, span.start, split)
+    expect pull.highest == plain_spike(batch, span.start, span.end)
 
     all_taut = readings[span.start..span.end].filter(n => n >= 200)
     expect pull.mean_force == all_taut.sum(n => Int(n)).ceil_div(all_taut.size)
@@ -114,7 +114,6 @@ test "a pull's start, and what follows it, match a plain calculation" (steps: Li
     force = taut.sum(n => Int(n)).ceil_div(taut.size)
     expect pull.sustained == Effort { force, time: 1s * taut.size / rate }
     jerks = plain.find_spans(body, i16((force * 175).ceil_div(100)), rate)
-    expect pull.jerks
-      == jerks.map(jerk => plain_spike(stretch, split + jerk.start, split + jerk.end))
+    expect pull.jerks == jerks.map(jerk => plain_spike(batch, split + jerk.start, split + jerk.end))
   }
 }

@@ -34,10 +34,10 @@ pub fn Header.time_at(self, position: Size) -> Moment {
 }
 
 // A part of a recording, which follows its first `skipped` readings.
-pub data Stretch { header: Header, skipped: Size = 0, readings: [Reading] }
+pub data Batch { header: Header, skipped: Size = 0, readings: [Reading] }
 
-// `position` counts from the start of the stretch.
-pub fn Stretch.time_at(self, position: Size) -> Moment { @header.time_at(@skipped + position) }
+// `position` counts from the start of the batch.
+pub fn Batch.time_at(self, position: Size) -> Moment { @header.time_at(@skipped + position) }
 
 fn parse_header(line: [u8]) -> Header? {
   text = try line.utf8()

@@ -6,7 +6,7 @@ import ./limits { Limits }
 import ./notes { HaulNote, Route }
 import ./reading_lines { BadReading }
 import ./pulls { Pull }
-import ./recording { Header, Stretch }
+import ./recording { Batch, Header }
 import ./scanner { Scanned }
 
 pub const horse_text = """
@@ -42,7 +42,7 @@ pub fn recorded_pulls(start: Str, steps: [(Int, Int)]) -> List<Pull> {
 
 pub fn scanned(start: Moment, steps: [(Int, Int)]) -> Scanned {
   (header, readings) = (Header { start, rate: 10 }, recorded(steps))
-  found = pulls.find(Stretch { header, readings }, horse())
+  found = pulls.find(Batch { header, readings }, horse())
   Scanned { start, end: header.time_at(readings.size), pulls: found }
 }
 

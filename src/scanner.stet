@@ -16,7 +16,7 @@ import ./proofs/stand_ins { Search }
 import ./pull_lines
 import ./pulls { Pull }
 import ./reading_lines { Decoded, row_room }
-import ./recording { Header, Stretch, most_readings }
+import ./recording { Batch, Header, most_readings }
 import ./slack_lines
 
 // Readings are decoded and measured in batches of about this many, so that they stay in the cache.
@@ -119,7 +119,7 @@ pub fn Scanner.finish(take self, last_text: [u8]) -> Scanned {
   _ = @add_lines(last_text, last_text.size)
   spec at_the_end = self
   end = @header.time_at(@skipped + @held)
-  last_pulls = pulls.find(@stretch(), @horse)
+  last_pulls = pulls.find(@batch(), @horse)
   proof batches.batches_join(@found, @passed, last_pulls, @buffer[..@held], @header, @horse)
   @found.append(last_pulls)
   spec all_found = @found
@@ -254,7 +254,7 @@ fn Scanner.measure_finished_pulls(edit self) {
   claim @has_only_tidied(old self) and @held <= old @held
   claim if ends_at_rest(was_held, @header, @horse) { @held == 0 }
 
-  (finished, used) = pulls.find_finished(@stretch(), @horse)
+  (finished, used) = pulls.find_finished(@batch(), @horse)
   @skipped += used
   proof batches.batches_join(@found, @passed, finished, was_held[..used], @header, @horse)
   @passed = proof_only(@passed + was_held[..used])
@@ -266,6 +266,6 @@ fn Scanner.measure_finished_pulls(edit self) {
   @measure_at = max(batch_size, 4 * @held)
 }
 
-fn Scanner.stretch(self) -> Stretch {
-  Stretch { header: @header, skipped: @skipped, readings: @buffer[..@held] }
+fn Scanner.batch(self) -> Batch {
+  Batch { header: @header, skipped: @skipped, readings: @buffer[..@held] }
 }

@@ -27,7 +27,7 @@ fn plain_scan(text: [u8], limits: Limits) -> Scanned {
   Scanned {
     start: header.start,
     end: header.time_at(readings.size),
-    pulls: pulls.find(Stretch { header, readings }, limits),
+    pulls: pulls.find(Batch { header, readings }, limits),
   }
 }
 

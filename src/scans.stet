@@ -87,7 +87,7 @@ pub inline fn find_at_least(readings: [Reading], level: Reading) -> Size? {
   none
 }
 
-// Finds the stretches that begin and end at `level` or more. A dip below it only ends a stretch if
+// Finds the spans that begin and end at `level` or more. A dip below it only ends a span if
 // it lasts for at least `min_gap` readings.
 pub simd fn find_spans(readings: [Reading], level: Reading, min_gap: Size) -> List<Span> {
   require min_gap >= 1
