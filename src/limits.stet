@@ -10,6 +10,8 @@ const seconds_in_day = 60 * minutes_in_day
 const max_factor = 10_000
 
 const max_load_kg = 10_000
+const min_stretch_s = 5
+const max_stretch_s = 60
 
 pub type Newtons = Int where 1 <= it <= max_newtons
 pub type Seconds = Int where 1 <= it <= seconds_in_day
@@ -17,6 +19,7 @@ pub type Minutes = Int where 1 <= it <= minutes_in_day
 pub type Percent = Int where 0 <= it <= max_factor
 pub type Factor = Int where 1 <= it <= max_factor
 pub type LoadKilograms = Int where 1 <= it <= max_load_kg
+pub type StretchSeconds = Int where min_stretch_s <= it <= max_stretch_s
 
 // The forces are in order so that every reading above a limit is part of some pull.
 pub data Limits {
@@ -32,6 +35,7 @@ pub data Limits {
   logs_per_load: Factor,
   walk_m_per_min: Factor,
   heaviest_load_kg: LoadKilograms?,  // Without this, only force limits a load's weight.
+  stretch_s: StretchSeconds?,        // Without this, no stretches or climbs are looked for.
 } where taut_n <= sustained_limit_n <= peak_limit_n
 
 pub fn parse(text: Str) -> Limits {
@@ -51,6 +55,7 @@ pub fn parse(text: Str) -> Limits {
     logs_per_load: entries.remove("logs_per_load", 1, max_factor, fallback: 4),
     walk_m_per_min: entries.remove("walk_m_per_min", 1, max_factor, fallback: 60),
     heaviest_load_kg: entries.remove_if_set("heaviest_load_kg", 1, max_load_kg),
+    stretch_s: entries.remove_if_set("stretch_s", min_stretch_s, max_stretch_s),
   }
 
   // A misspelled setting mustn't be passed over, since the owner would think that it applied.

@@ -19,6 +19,7 @@ test "each setting goes to its own field" {
     logs_per_load: 2,
     walk_m_per_min: 60,
     heaviest_load_kg: none,
+    stretch_s: none,
   }
 }
 
@@ -46,6 +47,15 @@ test "a top weight is from 1 to 10,000 kg" {
     == "line 10: heaviest_load_kg must be a whole number from 1 to 10000"
 }
 
+test "a stretch is from 5 to 60 s" {
+  for seconds in [5, 60] {
+    expect parse("{horse_text}stretch_s = {seconds}").stretch_s == seconds
+  }
+
+  expect complaint("{horse_text}stretch_s = {each("4", "61", "-10", "7.5", "")}")
+    == "line 10: stretch_s must be a whole number from 5 to 60"
+}
+
 test "the forces have to be in order" {
   expect complaint("{horse_text}taut_n = 1501")
     == "line 1: sustained_limit_n must be a whole number from 1501 to 32767"
@@ -55,6 +65,7 @@ test "the forces have to be in order" {
 
 test "every limit is read just as it's written" (horse: Limits) {
   top_weight = if horse.heaviest_load_kg is some(kg) { "heaviest_load_kg = {kg}" } else { "" }
+  stretch = if horse.stretch_s is some(seconds) { "stretch_s = {seconds}" } else { "" }
   text = """
     taut_n = {horse.taut_n}
     sustained_limit_n = {horse.sustained_limit_n}
@@ -68,6 +79,7 @@ test "every limit is read just as it's written" (horse: Limits) {
     logs_per_load = {horse.logs_per_load}
     walk_m_per_min = {horse.walk_m_per_min}
     {top_weight}
+    {stretch}
     """
   expect parse(text) == horse
 }
