@@ -38,15 +38,16 @@ pub fn load(folder: Path) -> Diary {
   Diary { limits: horse, trails, waiting, days: worked.days(), matches: matcher.finish() }
 }
 
-// The pulls that start on one day, in order of time. It checks the whole diary, as `load` does.
-pub fn load_pulls(folder: Path, day: time.Date) -> List<Pull> {
+// The pulls that start on one day, in order of time, and the limits that they were measured by. It
+// checks the whole diary, as `load` does.
+pub fn load_pulls(folder: Path, day: time.Date) -> (List<Pull>, Limits) {
   horse = read_written(folder, keeps_hauls: false).horse
   var found = fold_recordings(folder, horse, day, List<Pull>(), (edit so_far, take recorded) => {
     so_far.append(take recorded.pulls)
   })
 
   found.sort_by(pull => pull.start)
-  found
+  (found, horse)
 }
 
 // What the owner has written down.

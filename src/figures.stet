@@ -2,9 +2,11 @@
 // these, and the program never runs them. They have their own numbers, so that a slip in one of the
 // constants in pulls.stet is noticed.
 import time
-import ./force { Peak, Reading, Span, Thresholds, is_peak_of, rests_before, spans_in }
-import ./limits { Limits }
-import ./pulls { Effort, Pull, Spike }
+import ./force {
+  Peak, Reading, Span, Thresholds, Window, is_hardest_of, is_peak_of, rests_before, spans_in,
+}
+import ./limits { Limits, StretchSeconds }
+import ./pulls { Effort, Pull, Spike, Stretch }
 import ./recording { Header, most_readings }
 
 // A pull runs from one taut reading to the last before 3 s of slack.
@@ -81,7 +83,14 @@ pub spec fn is_pull_at(
 ) -> Bool {
   first = skipped + span.start
   span.start <= span.end <= readings.size
-    and is_measure_of(pull, readings[span.start..span.end], first, header, thresholds_for(horse))
+    and is_measure_of(
+      pull,
+      readings[span.start..span.end],
+      first,
+      header,
+      thresholds_for(horse),
+      horse.stretch_s,
+    )
     and pull.is_cut_off == (min(first, readings.size - span.end) < 3 * header.rate)
 }
 
@@ -115,6 +124,7 @@ pub spec fn is_measure_of(
   first: Int,
   header: Header,
   thresholds: Thresholds,
+  stretch_s: StretchSeconds?,
 ) -> Bool {
   opaque
 
@@ -130,6 +140,9 @@ pub spec fn is_measure_of(
     and pull.mean_force == taut_total(pulled, thresholds.taut).ceil_div(taut)
     and pull.is_long == (taut >= 10 * header.rate)
     and is_effort_of(pull.sustained, body, thresholds.taut, header)
+    and is_stretch_of(
+      pull.hardest_stretch, pulled, split, first, header, thresholds.taut, stretch_s,
+    )
     and are_jerks_of(pull.jerks, pull.sustained, body, first + split, header)
     and is_duration_of(pull.over_sustained_limit, count_above(pulled, thresholds.sustained), header)
     and is_duration_of(pull.over_peak_limit, count_above(pulled, thresholds.peak), header)
@@ -188,6 +201,30 @@ pub spec fn is_effort_of(sustained: Effort?, body: [Reading], taut: Int, header:
   count > 0
     and effort.force == taut_total(body, taut).ceil_div(count)
     and is_duration_of(effort.time, count, header)
+}
+
+// The hardest `stretch_s` seconds after the pull's first `split` readings, if there are that many.
+pub spec fn is_stretch_of(
+  found: Stretch?,
+  pulled: [Reading],
+  split: Int,
+  first: Int,
+  header: Header,
+  taut: Int,
+  stretch_s: StretchSeconds?,
+) -> Bool {
+  opaque
+
+  require 0 <= split <= pulled.size
+
+  seconds = stretch_s else return found is none
+  width = seconds * header.rate
+  stretch = found else return pulled.size - split < width
+  any window: Window {
+    is_hardest_of(window, pulled[split..], width, taut)
+      and is_time_at(stretch.at, first + split + window.at, header)
+      and stretch.force == window.sum.ceil_div(width)
+  }
 }
 
 // Readings of 175% of the sustained effort are one jerk, unless there's a second between them.

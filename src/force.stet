@@ -47,6 +47,25 @@ pub spec fn is_peak_of(peak: Peak, readings: [Reading]) -> Bool {
     and every i in 0..peak.at { readings[i] < peak.force }
 }
 
+// Some consecutive readings from `at`, and their sum with the slack ones as 0.
+pub data Window { at: Size, sum: Int }
+
+pub spec fn window_sum(readings: [Reading], at: Int, width: Int, taut: Int) -> Int {
+  require 0 <= at <= at + width <= readings.size
+
+  readings[at..at + width].sum(each => if each >= taut { Int(each) } else { 0 })
+}
+
+// The hardest window has the greatest sum, and is the first of any equal ones.
+pub spec fn is_hardest_of(window: Window, readings: [Reading], width: Size, taut: Int) -> Bool {
+  window.at + width <= readings.size
+    and window_sum(readings, window.at, width, taut) == window.sum
+    and every i in 0..readings.size - width + 1 {
+      window_sum(readings, i, width, taut) <= window.sum
+    }
+    and every i in 0..window.at { window_sum(readings, i, width, taut) < window.sum }
+}
+
 pub data Thresholds {
   taut: Reading,  // The horse is pulling at this force or more.
   sustained: Reading,

@@ -21,7 +21,10 @@ fn report_error(exit_code: u8, message: Str) -> u8 {
 
 fn write_text(folder: Path, only_day: time.Date?) -> Text {
   match only_day {
-    some(date) => pull_list.write(diary.load_pulls(folder, date), date)
+    some(date) => {
+      (day_pulls, horse) = diary.load_pulls(folder, date)
+      pull_list.write(day_pulls, date, shows_stretches: horse.stretch_s is not none)
+    }
     none => report.write(diary.load(folder))
   }
 }

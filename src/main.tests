@@ -1164,3 +1164,25 @@ test "a top weight holds the loads down after a slip in a diameter" with scenari
       """
   })
 }
+
+test "--pulls gives each pull's hardest stretch, and where it begins" with scenarios {
+  with_new_diary(() => {
+    // Each run is a number of readings, and their force.
+    runs: List<(Int, Int)> = [(6, 0), (1, 2500), (9, 1000), (12, 1800), (4, 1000), (12, 1800)]
+      + [(10, 0), (1, 2500), (5, 1000), (4, 2000), (1, 199), (1, -50), (3, 2000), (1, 2001)]
+      + [(10, 0), (1, 2500), (14, 1000)]
+      + [(10, 0), (1, 2500), (5, 1000), (1, 1001), (12, 1000), (1, 1002), (3, 1000), (6, 0)]
+    readings = runs.flat_map(((count, force)) => List.filled(count, i16(force)))
+    write_readings("a", "2027-01-05 08:00:00", 2, readings)
+    write_file("diary/horse.txt", "{owners_limits}stretch_s = 5\n")
+    expect printed("diary --pulls 2027-01-05") == """
+      PULLS ON 2027-01-05
+        Start     Pulling  Total N·s  Start N       at  Sustained N  Stretch N       at  Peak N       at  >Sustained  >Peak  Rest
+        08:00:03      19s  29350.000     2500  +0.000s         1600       1800  +5.000s    2500  +0.000s       12.5s      -    5s
+        08:00:27       8s  11750.500     2500  +0.000s         2001       1601  +3.000s    2500  +0.000s        4.5s      -    5s
+        08:00:40       8s   8250.000     2500  +0.000s         1000          -        -    2500  +0.000s        0.5s      -    5s
+        08:00:52      12s  12251.500     2500  +0.000s         1001       1001  +5.000s    2500  +0.000s        0.5s      -     -
+
+      """
+  })
+}

@@ -1,6 +1,10 @@
-// The plain versions of the scans in scans.stet, which take one reading at a time. They say what
-// the right answers are, and the program never runs them. Keep them free of the fast code.
-import ./force { Peak, Reading, Span, Tally, Thresholds, is_peak_of, is_tally_of, spans_in }
+// The plain versions of the scans in scans.stet and windows.stet, which take one reading at a time.
+// They say what the right answers are, and the program never runs them. Keep them free of the fast
+// code.
+import ./force {
+  Peak, Reading, Span, Tally, Thresholds, Window, is_hardest_of, is_peak_of, is_tally_of, spans_in,
+  window_sum,
+}
 
 pub fn tally(readings: [Reading], thresholds: Thresholds) -> Tally {
   claim is_tally_of(result, readings, thresholds)
@@ -46,4 +50,24 @@ pub fn find_spans(readings: [Reading], level: Reading, min_gap: Size) -> List<Sp
   }
 
   spans
+}
+
+pub fn find_hardest(readings: [Reading], width: Size, taut: Reading) -> Window {
+  require width <= readings.size
+  claim is_hardest_of(result, readings, width, taut)
+
+  var hardest = Window { at: 0, sum: sum_from(readings, 0, width, taut) }
+  for at in 0..readings.size - width + 1 {
+    sum = sum_from(readings, at, width, taut)
+    if sum > hardest.sum { hardest = Window { at, sum } }
+  }
+
+  hardest
+}
+
+fn sum_from(readings: [Reading], at: Size, width: Size, taut: Reading) -> Int {
+  require at + width <= readings.size
+  claim result == window_sum(readings, at, width, taut)
+
+  readings[at..at + width].sum(each => if each >= taut { Int(each) } else { 0 })
 }

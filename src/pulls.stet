@@ -2,10 +2,10 @@
 import time
 import ./figures {
   are_all_pulls, ends_at_rest, count_each_once, are_spikes_of, is_effort_of, is_measure_of,
-  is_spike_of,
+  is_spike_of, is_stretch_of,
 }
-import ./force { Peak, Reading, Span, Tally, Thresholds, spans_in }
-import ./limits { Limits }
+import ./force { Peak, Reading, Span, Tally, Thresholds, Window, spans_in }
+import ./limits { Limits, StretchSeconds }
 import ./proofs/batches { finished_pulls_are_all }
 import ./proofs/overloads { pulls_count_each_once }
 import ./proofs/spikes {
@@ -13,6 +13,7 @@ import ./proofs/spikes {
 }
 import ./recording { Batch, Rate }
 import ./scans
+import ./windows
 
 // The traces go slack for a moment when a log slides or bounces, which isn't a rest.
 const shortest_rest_s = 3
@@ -34,13 +35,17 @@ pub data Spike { at: Moment, force: Reading }
 // The mean force after a pull's start, rounded up, and how long the traces were taut for.
 pub data Effort { force: Int, time: Duration } where time >= 0s
 
+// `stretch_s` seconds of a pull. Its force is their mean with slack as 0, rounded up.
+pub data Stretch { at: Moment, force: Reading }
+
 pub data Pull {
   start: Moment,
   end: Moment,
   total: NewtonSeconds,
   starting_peak: Spike,
   highest: Spike,
-  sustained: Effort?,  // This is none if the pull was all start.
+  sustained: Effort?,         // This is none if the pull was all start.
+  hardest_stretch: Stretch?,  // This is none without `stretch_s`, or that long after the start.
   jerks: List<Spike>,
   over_sustained_limit: Duration,
   over_peak_limit: Duration,
@@ -84,7 +89,7 @@ pub fn find(batch: Batch, limits: Limits) -> List<Pull> {
 
   thresholds = thresholds_of(limits)
   spans = scans.find_spans(batch.readings, thresholds.taut, shortest_rest(batch.header.rate))
-  spans.map(span => measure(batch, span, thresholds))
+  spans.map(span => measure(batch, span, thresholds, limits.stretch_s))
 }
 
 // Like `find`, when more readings may follow. It leaves out a pull that they could lengthen, and
@@ -105,7 +110,7 @@ pub fn find_finished(batch: Batch, limits: Limits) -> (List<Pull>, Size) {
     spans.truncate(spans.size - 1)
   }
 
-  finished = spans.map(span => measure(batch, span, thresholds))
+  finished = spans.map(span => measure(batch, span, thresholds, limits.stretch_s))
   proof finished_pulls_are_all(finished, spans, readings, used, batch.skipped, header, limits)
   (finished, used)
 }
@@ -121,12 +126,17 @@ fn thresholds_of(limits: Limits) -> Thresholds {
   }
 }
 
-simd fn measure(batch: Batch, span: Span, thresholds: Thresholds) -> Pull {
+simd fn measure(
+  batch: Batch,
+  span: Span,
+  thresholds: Thresholds,
+  stretch_s: StretchSeconds?,
+) -> Pull {
   proved require thresholds.taut >= 1
   spec pulled = batch.readings[span.start..span.end]
   spec first = batch.skipped + span.start
   spec header = batch.header
-  claim is_measure_of(result, pulled, first, header, thresholds)
+  claim is_measure_of(result, pulled, first, header, thresholds, stretch_s)
   claim result.is_cut_off == (min(first, batch.readings.size - span.end) < 3 * header.rate)
 
   // However long the horse leans in, the starting peak is never below the pull's mean taut force,
@@ -165,6 +175,8 @@ simd fn measure(batch: Batch, span: Span, thresholds: Thresholds) -> Pull {
   prove is_effort_of(sustained, pulled[split..], thresholds.taut, header)
   starting_peak = highest_in(batch, start)
   proof start_reaches_the_mean(starting_peak, pulled, first, header, thresholds.taut)
+  hardest_stretch =
+    hardest_stretch_in(batch, span, start.end - span.start, thresholds.taut, stretch_s)
   var highest = starting_peak, jerks = List<Spike>()
   if sustained is some(effort) {
     later_peak = highest_in(batch, body)
@@ -185,6 +197,7 @@ simd fn measure(batch: Batch, span: Span, thresholds: Thresholds) -> Pull {
     starting_peak,
     highest,
     sustained,
+    hardest_stretch,
     jerks,
     over_sustained_limit: batch.header.duration_of(in_pull.over_sustained),
     over_peak_limit: batch.header.duration_of(in_pull.over_peak),
@@ -211,6 +224,33 @@ fn start_size(readings: [Reading], in_pull: Tally, rate: Rate) -> Size {
   level = Reading(in_pull.taut_total.ceil_div(in_pull.taut_count))
   leaning = scans.find_at_least(readings, level) else panic("some reading reaches the mean")
   min(leaning + break_loose_s * rate, readings.size)
+}
+
+// The pull's first `split` readings are its start.
+fn hardest_stretch_in(
+  batch: Batch,
+  pull: Span,
+  split: Size,
+  taut: Reading,
+  stretch_s: StretchSeconds?,
+) -> Stretch? {
+  require pull.start + split <= pull.end <= batch.readings.size
+  spec pulled = batch.readings[pull.start..pull.end]
+  claim is_stretch_of(
+    result,
+    pulled,
+    split,
+    batch.skipped + pull.start,
+    batch.header,
+    taut,
+    stretch_s,
+  )
+
+  width = (try stretch_s) * batch.header.rate
+  readings = batch.readings[pull.start..pull.end]
+  if readings.size - split < width { return none }
+  Window { at, sum } = windows.find_hardest(readings[split..], width, taut)
+  Stretch { at: batch.time_at(pull.start + split + at), force: Reading(sum.ceil_div(width)) }
 }
 
 fn jerks_in(batch: Batch, body: Span, level: Reading) -> List<Spike> {

@@ -87,11 +87,19 @@ fn plain_spike(batch: Batch, start: Size, end: Size) -> Spike {
   Spike { at: batch.time_at(start + peak.at), force: peak.force }
 }
 
+fn plain_stretch(batch: Batch, pull: Span, split: Size, stretch_s: Int?) -> Stretch? {
+  width = (try stretch_s) * batch.header.rate
+  if split + width > pull.end { return none }
+  hardest = plain.find_hardest(batch.readings[split..pull.end], width, 200)
+  Stretch { at: batch.time_at(split + hardest.at), force: i16(hardest.sum.ceil_div(width)) }
+}
+
 test "a pull's start, and what follows it, match a plain calculation" (steps: List<(u8, Level)>) {
   readings = steps.flat_map(((count, level)) => List.filled(count % 40, i16(level.force)))
   rate = sim.one_of([1, 2, 10, 25])
   batch = Batch { header: Header { start: moment(eight), rate }, readings }
-  found = find(batch, horse())
+  stretch_s: StretchSeconds? = sim.one_of([none, 5, 7])
+  found = find(batch, Limits { ..horse(), stretch_s })
   spans = plain.find_spans(readings, 200, 3 * rate)
   expect found.size == spans.size
   for index, pull in found {
@@ -103,6 +111,9 @@ test "a pull's start, and what follows it, match a plain calculation" (steps: Li
     all_taut = readings[span.start..span.end].filter(n => n >= 200)
     expect pull.mean_force == all_taut.sum(n => Int(n)).ceil_div(all_taut.size)
     expect pull.is_long == (all_taut.size >= 10 * rate)
+
+    stretch = plain_stretch(batch, span, split, stretch_s)
+    expect pull.hardest_stretch == stretch
 
     body = readings[split..span.end]
     taut = body.filter(n => n >= 200)

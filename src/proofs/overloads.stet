@@ -28,7 +28,14 @@ pub proof fn pulls_count_each_once(
       and found[i].over_peak_limit.micros() == 1_000_000 * above_in(readings, span, peak) / rate
   } by {
     pulled = readings[span.start..span.end]
-    unfold is_measure_of(found[i], pulled, skipped + span.start, header, thresholds_for(horse))
+    unfold is_measure_of(
+      found[i],
+      pulled,
+      skipped + span.start,
+      header,
+      thresholds_for(horse),
+      horse.stretch_s,
+    )
   }
 
   spans_hold_all_above(readings, readings.size, horse.taut_n, 3 * rate, sustained)

@@ -151,6 +151,7 @@ proof fn wanted_pulls_are_in_order(
       span.start,
       header,
       figures.thresholds_for(horse),
+      horse.stretch_s,
     )
     prove span.start < readings.size
   }

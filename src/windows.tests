@@ -1,0 +1,28 @@
+import random
+
+test "slack counts as nothing, and a window may take up all the readings" {
+  expect find_hardest([200, 199, -50, 1000], 4, 200) == Window { at: 0, sum: 1200 }
+}
+
+test "the first of two equal windows wins" {
+  expect find_hardest([300, 900, 800, 300, 800, 900], 2, 200) == Window { at: 1, sum: 1700 }
+}
+
+// Runs of readings that are level or nearly so, so that many windows tie.
+fn any_readings(edit rng: random.Rng) -> List<Reading> {
+  var readings: List<Reading> = [900]
+  levels = [-32_768, 0, 199, 810, 900, 900, 1000, 1000, 32_766]
+  for _ in 0..rng.below(30) {
+    (level, spread) = (levels[rng.below(levels.size)], 1 + rng.below(2))
+    for _ in 0..rng.below(100) { readings.push(i16(level + rng.below(spread))) }
+  }
+
+  readings
+}
+
+test "the hardest window is the plain version's" (seed: u32) {
+  var rng = random.new(seed)
+  readings = any_readings(edit rng)
+  width = 1 + rng.below(min(readings.size, 150))
+  expect find_hardest(readings, width, 200) == plain.find_hardest(readings, width, 200)
+}
