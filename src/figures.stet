@@ -143,7 +143,7 @@ pub spec fn is_measure_of(
     and is_stretch_of(
       pull.hardest_stretch, pulled, split, first, header, thresholds.taut, stretch_s,
     )
-    and are_jerks_of(pull.jerks, pull.sustained, body, first + split, header)
+    and are_jerks_of(pull.jerks, pull.sustained, pull.hardest_stretch, body, first + split, header)
     and is_duration_of(pull.over_sustained_limit, count_above(pulled, thresholds.sustained), header)
     and is_duration_of(pull.over_peak_limit, count_above(pulled, thresholds.peak), header)
 }
@@ -227,17 +227,24 @@ pub spec fn is_stretch_of(
   }
 }
 
-// Readings of 175% of the sustained effort are one jerk, unless there's a second between them.
+// A jerk is 175% of the sustained effort, and 150% of the hardest stretch if there is one.
+pub spec fn least_jerk(effort: Effort, hardest: Stretch?) -> Int {
+  stretch = hardest else return (175 * effort.force).ceil_div(100)
+  max(175 * effort.force, 150 * stretch.force).ceil_div(100)
+}
+
+// Readings of that much are one jerk, unless there's a second between them.
 pub spec fn are_jerks_of(
   jerks: [Spike],
   sustained: Effort?,
+  hardest: Stretch?,
   body: [Reading],
   first: Int,
   header: Header,
 ) -> Bool {
   effort = sustained else return jerks.is_empty()
   if body.size > 1 << 56 { return false }
-  spans = spans_in(body, 0, body.size, (175 * effort.force).ceil_div(100), header.rate)
+  spans = spans_in(body, 0, body.size, least_jerk(effort, hardest), header.rate)
   are_spikes_of(jerks, spans, body, first, header)
 }
 

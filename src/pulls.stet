@@ -28,6 +28,9 @@ const long_pull_s = 10
 // something.
 const jerk_percent = 175
 
+// Strides on a climb can reach that too, so a jerk must also be this much of the hardest stretch.
+const jerk_percent_of_stretch = 150
+
 pub type NewtonSeconds = Decimal(3)
 
 pub data Spike { at: Moment, force: Reading }
@@ -182,7 +185,7 @@ simd fn measure(
     later_peak = highest_in(batch, body)
     proof higher_spike_wins(starting_peak, later_peak, pulled, split, first, header)
     if later_peak.force > highest.force { highest = later_peak }
-    jerk_level = (effort.force * jerk_percent).ceil_div(100)
+    jerk_level = least_jerk(effort, hardest_stretch)
     if later_peak.force >= jerk_level { jerks = jerks_in(batch, body, Reading(jerk_level)) }
     proof no_jerk_above_the_peak(later_peak, pulled[split..], first + split, header, jerk_level)
   } else {
@@ -251,6 +254,14 @@ fn hardest_stretch_in(
   if readings.size - split < width { return none }
   Window { at, sum } = windows.find_hardest(readings[split..], width, taut)
   Stretch { at: batch.time_at(pull.start + split + at), force: Reading(sum.ceil_div(width)) }
+}
+
+fn least_jerk(effort: Effort, hardest: Stretch?) -> Int {
+  claim result == figures.least_jerk(effort, hardest)
+
+  by_effort = (effort.force * jerk_percent).ceil_div(100)
+  stretch = hardest else return by_effort
+  max(by_effort, (Int(stretch.force) * jerk_percent_of_stretch).ceil_div(100))
 }
 
 fn jerks_in(batch: Batch, body: Span, level: Reading) -> List<Spike> {

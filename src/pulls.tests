@@ -40,6 +40,25 @@ test "a force of just 175% of the sustained effort is a jerk" {
   expect pull.jerks.size == if force == 1750 { 1 } else { 0 }
 }
 
+test "a jerk must also be just 150% of the hardest stretch" {
+  force = each(3001, 3002)
+  steps = [(3, 2000), (10, 2001), (30, 800), (1, force), (30, 800)]
+  expect recorded_pulls(eight, steps)[0].jerks.size == 2
+  expect recorded_pulls(eight, steps, stretch_s: 10)[0].jerks.size == Int(force == 3002)
+}
+
+test "a climb doesn't join the jerks on it into one" {
+  steps = [(3, 2000), (90, 500), (1, 4000), (20, 2000), (1, 3900), (30, 500)]
+  expect recorded_pulls(eight, steps, stretch_s: 10)[0].jerks.map(jerk => jerk.force)
+    == [4000, 3900]
+}
+
+test "a pull that's too short for a stretch keeps its jerks" {
+  steps = [(3, 2000), (4, 800), (1, 2000), (4, 800)]
+  found = recorded_pulls(eight, steps, stretch_s: 10)
+  expect found == recorded_pulls(eight, steps) and found[0].jerks.size == 1
+}
+
 test "a moment of slack neither ends a pull nor makes it look easier" {
   found = recorded_pulls(eight, [(10, 1000), (2, 0), (10, 1000), (3, 199), (1, 200)])
   expect found.map(pull => pull.duration()) == [22s, 1s]
@@ -124,7 +143,8 @@ test "a pull's start, and what follows it, match a plain calculation" (steps: Li
 
     force = taut.sum(n => Int(n)).ceil_div(taut.size)
     expect pull.sustained == Effort { force, time: 1s * taut.size / rate }
-    jerks = plain.find_spans(body, i16((force * 175).ceil_div(100)), rate)
+    level = max(force * 175, Int(stretch?.force else 0) * 150).ceil_div(100)
+    jerks = plain.find_spans(body, i16(level), rate)
     expect pull.jerks == jerks.map(jerk => plain_spike(batch, split + jerk.start, split + jerk.end))
   }
 }

@@ -2,7 +2,7 @@
 import time
 import ./force { Reading }
 import ./hauls { Matcher, Matches }
-import ./limits { Limits }
+import ./limits { Limits, StretchSeconds }
 import ./notes { HaulNote, Route }
 import ./reading_lines { BadReading }
 import ./pulls { Pull }
@@ -36,13 +36,17 @@ pub fn recorded(steps: [(Int, Int)]) -> List<Reading> {
   steps.flat_map(((seconds, force)) => List.filled(10 * seconds, i16(force)))
 }
 
-pub fn recorded_pulls(start: Str, steps: [(Int, Int)]) -> List<Pull> {
-  scanned(moment(start), steps).pulls
+pub fn recorded_pulls(
+  start: Str,
+  steps: [(Int, Int)],
+  stretch_s: StretchSeconds? = none,
+) -> List<Pull> {
+  scanned(moment(start), steps, stretch_s).pulls
 }
 
-pub fn scanned(start: Moment, steps: [(Int, Int)]) -> Scanned {
+pub fn scanned(start: Moment, steps: [(Int, Int)], stretch_s: StretchSeconds? = none) -> Scanned {
   (header, readings) = (Header { start, rate: 10 }, recorded(steps))
-  found = pulls.find(Batch { header, readings }, horse())
+  found = pulls.find(Batch { header, readings }, Limits { ..horse(), stretch_s })
   Scanned { start, end: header.time_at(readings.size), pulls: found }
 }
 

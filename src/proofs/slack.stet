@@ -1,11 +1,11 @@
 // Shows that a pull's figures don't depend on the values of its slack readings.
 import ../figures {
-  are_jerks_of, count_above, is_effort_of, is_pull_at, is_spike_of, size_of_start, taut_count,
-  taut_total,
+  are_jerks_of, count_above, is_effort_of, is_pull_at, is_spike_of, least_jerk, size_of_start,
+  taut_count, taut_total,
 }
 import ../force { Reading, Span, spans_in }
 import ../limits { Limits }
-import ../pulls { Effort, Pull, Spike }
+import ../pulls { Effort, Pull, Spike, Stretch }
 import ../recording { Header }
 
 pub spec fn is_alike(a: Reading, b: Reading, taut: Int) -> Bool {
@@ -56,6 +56,7 @@ proof fn same_spike(
 
 proof fn same_body(
   sustained: Effort?,
+  hardest: Stretch?,
   jerks: [Spike],
   a: [Reading],
   b: [Reading],
@@ -68,14 +69,14 @@ proof fn same_body(
     are_alike(a, b, taut),
     taut >= 1,
     is_effort_of(sustained, a, taut, header)
-  require are_jerks_of(jerks, sustained, a, first, header)
+  require are_jerks_of(jerks, sustained, hardest, a, first, header)
   claim is_effort_of(sustained, b, taut, header)
-    and are_jerks_of(jerks, sustained, b, first, header)
+    and are_jerks_of(jerks, sustained, hardest, b, first, header)
 
   mean_is_taut(a, taut)
   if sustained is some(effort) {
     prove effort.force >= taut
-    level = (175 * effort.force).ceil_div(100)
+    level = least_jerk(effort, hardest)
     prove every i, span in spans_in(a, 0, a.size, level, header.rate) {
       is_spike_of(jerks[i], b[span.start..span.end], first + span.start, header)
     } by {
@@ -117,6 +118,7 @@ pub proof fn same_pull(
   same_spike(pull.starting_peak, one[..split], other[..split], span.start, header, taut)
   same_body(
     pull.sustained,
+    pull.hardest_stretch,
     pull.jerks,
     one[split..],
     other[split..],
