@@ -7,7 +7,7 @@ import ./notes { HaulNote }
 pub data Attempt {
   note: HaulNote,
   pulling: Duration,
-  sustained_force: Int?,  // This is none with too little sustained effort and no long pull.
+  sustained_force: Int?,  // This is none with too little effort, and no long pull or stretch.
   starting_force: Int,
 }
 

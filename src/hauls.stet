@@ -26,7 +26,7 @@ pub data Haul {
   note: HaulNote,
   jerks: List<Jerk>,
   pulling: Duration,
-  sustained_force: Int,  // Its average, or its hardest long pull's if that's more.
+  sustained_force: Int,  // The highest of its average, its long pulls' and its stretches'.
   starting_force: Int,   // The highest of its pulls' starting peaks.
 }
 
@@ -233,16 +233,30 @@ fn sum_up(note: HaulNote, its_pulls: [Pull]) -> Attempt? {
   claim if result is some(attempt) { is_attempt_of(attempt, note, its_pulls) }
 
   hardest = try its_pulls.max_by(pull => pull.starting_peak.force)
-  var sustained_forces = its_pulls.filter_map(pull => force_if_long(pull))
-  if average_force(its_pulls) is some(average) { sustained_forces.push(average) }
   pulling = its_pulls.sum(pull => pull.duration())
   prove pulling.micros() == min(matching.pulling_micros(its_pulls), 1 << 60)
   Attempt {
     note,
     pulling,
-    sustained_force: sustained_forces.max(),
+    sustained_force: sustained_force_of(its_pulls),
     starting_force: hardest.starting_peak.force,
   }
+}
+
+fn sustained_force_of(its_pulls: [Pull]) -> Int? {
+  claim matching.is_sustained_force_of(result, its_pulls)
+
+  var forces = its_pulls.filter_map(pull => pull.stretch_force())
+  if force_without_stretches(its_pulls) is some(force) { forces.push(force) }
+  forces.max()
+}
+
+fn force_without_stretches(its_pulls: [Pull]) -> Int? {
+  claim matching.is_force_without_stretches(result, its_pulls)
+
+  var forces = its_pulls.filter_map(pull => force_if_long(pull))
+  if average_force(its_pulls) is some(average) { forces.push(average) }
+  forces.max()
 }
 
 // This is none if there's too little sustained effort to go by.

@@ -5,6 +5,7 @@ import server/scenarios { CommandResult, run_command, write_file }
 import ./force { Reading }
 import ./layout { clock }
 import ./samples { horse_text, moment, recorded }
+import ./limits
 
 const hauls_header = "date,from,to,trail,ground,wood,length_m,diameter_cm"
 const waiting_header = "log,trail,wood,length_m,diameter_cm"
@@ -1184,5 +1185,81 @@ test "--pulls gives each pull's hardest stretch, and where it begins" with scena
         08:00:52      12s  12251.500     2500  +0.000s         1001       1001  +5.000s    2500  +0.000s        0.5s      -     -
 
       """
+  })
+}
+
+// Notes and records a haul of 241 kg each hour from 08:00 on the 5th, with its trail and ground.
+// The waiting logs are L1 and on, with their trails and diameters. Stretches are 10 s.
+fn record_hourly(trails: [Str], past: [(Str, List<(Int, Int)>)], waiting: [(Str, Int)]) {
+  var noted = "{hauls_header}\n", logs = "{waiting_header}\n"
+  for index, (route, steps) in past {
+    from = moment("2027-01-05 08:00:00") + 1h * index
+    to = from + (1s * steps.sum(step => step.0)).round_up(1m)
+    record_seconds(clock(from), steps)
+    noted.add("2027-01-05,{clock(from)},{clock(to)},{route},spruce,4,30\n")
+  }
+
+  for index, (trail, diameter) in waiting { logs.add("L{index + 1},{trail},spruce,4,{diameter}\n") }
+  write_file("diary/horse.txt", "{owners_limits}stretch_s = 10\n")
+  write_file("diary/trails.csv", "trail,length_m,ground\n{trails.join("\n")}")
+  write_file("diary/hauls.csv", noted)
+  write_file("diary/waiting.csv", logs)
+}
+
+// One pull that takes a second of `starting_force`, and then these steps.
+fn started(steps: List<(Int, Int)>, starting_force: Int = 2000) -> List<(Int, Int)> {
+  [(3, 0), (1, starting_force)] + steps + [(3, 0)]
+}
+
+test "a hard stretch limits the loads, whether its haul is measured or left out" with scenarios {
+  with_new_diary(() => {
+    steps: List<(Int, Int)> = [(3, 0), (1, 2000), (26, 800), (27, 2000), (26, 800), (each(0, 3), 0)]
+    record_hourly(
+      ["Culmea,80,mud"],
+      [("Culmea,mud", easy_haul), ("Culmea,mud", steps)],
+      [("Culmea", 30)],
+    )
+    expect printed_rows("TOO HEAVY FOR THE HORSE") == [["Culmea", "L1", "241", "180"]]
+  })
+}
+
+test "a stretch counts though its haul has no long pull and too little effort" with scenarios {
+  with_new_diary(() => {
+    bouncing = started([(2, 2000)] + [(2, 0), (1, 2000)].repeat(4))
+    record_hourly(
+      ["Culmea,80,mud"],
+      [("Culmea,mud", started([(30, 400)])), ("Culmea,mud", bouncing)],
+      [],
+    )
+    report = printed("diary")
+    expect report.contains("it has under 5 s of sustained effort")
+    expect report.contains("Drag: 3320 N per tonne")
+  })
+}
+
+test "no load would pass the sustained limit at the drag of any stretch after a start" (
+  drawn: List<(u8, u8)>,
+  stretch_s: limits.StretchSeconds,
+  is_cut_off: Bool,
+  is_on_mud: Bool,
+) with scenarios {
+  with_new_diary(() => {
+    var body = List.filled(stretch_s, 300)
+    for (length, strength) in drawn.first_items(8) {
+      body.grow_by(strength % 3, 0)
+      body.grow_by(1 + length % 30, 200 + 10 * Int(strength))
+    }
+
+    steps =
+      [(3, 0), (3, 2750)] + body.map(force => (1, force)) + [(if is_cut_off { 0 } else { 3 }, 0)]
+    ground = if is_on_mud { "mud" } else { "dry" }
+    record_hauls([(ground, easy_haul), (ground, steps)])
+
+    // With this peak limit, starting never decides the weight.
+    write_file("diary/horse.txt", "{horse_text.replace("3000", "9000")}stretch_s = {stretch_s}")
+    kilograms = heaviest_load_on_ridge()
+    for at in 0..=body.size - stretch_s {
+      expect kilograms * body[at..at + stretch_s].sum() <= 241 * 1500 * stretch_s
+    }
   })
 }

@@ -109,7 +109,7 @@ pub spec fn force_if_long(pull: Pull) -> Int? {
 }
 
 // It's the highest of the average and the long pulls' forces, or none if there are none of those.
-pub spec fn is_sustained_force_of(found: Int?, its_pulls: [Pull]) -> Bool {
+pub spec fn is_force_without_stretches(found: Int?, its_pulls: [Pull]) -> Bool {
   average = average_force(its_pulls)
   force = found
     else return average is none and every pull in its_pulls { force_if_long(pull) is none }
@@ -118,6 +118,23 @@ pub spec fn is_sustained_force_of(found: Int?, its_pulls: [Pull]) -> Bool {
       if force_if_long(pull) is some(own) { own <= force }
     })
     and (average == force or any pull in its_pulls { force_if_long(pull) == force })
+}
+
+// The same, with each pull's hardest stretch too.
+pub spec fn is_sustained_force_of(found: Int?, its_pulls: [Pull]) -> Bool {
+  average = average_force(its_pulls)
+  force = found
+    else return average is none
+      and every pull in its_pulls { force_if_long(pull) is none and pull.hardest_stretch is none }
+  (if average is some(mean) { mean <= force })
+    and (every pull in its_pulls {
+      (if force_if_long(pull) is some(own) { own <= force })
+        and if pull.hardest_stretch is some(stretch) { stretch.force <= force }
+    })
+    and (average == force or any pull in its_pulls {
+      force_if_long(pull) == force
+        or (pull.hardest_stretch is some(stretch) and stretch.force == force)
+    })
 }
 
 pub spec fn is_haul_of(haul: Haul, note: HaulNote, its_pulls: [Pull]) -> Bool {

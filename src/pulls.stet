@@ -59,6 +59,8 @@ pub data Pull {
 
 pub fn Pull.duration(self) -> Duration { @end - @start }
 
+pub fn Pull.stretch_force(self) -> Int? { Int((try @hardest_stretch).force) }
+
 // A pull that passes midnight belongs to the day that it started on.
 pub fn Pull.date(self) -> time.Date { time.date(@start) }
 
