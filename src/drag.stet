@@ -26,6 +26,12 @@ pub data Lesson {
   usual: NewtonsPerTonne,  // The median sustained drag.
   hardest: Drag,
   slowest: Duration,
+  hardest_without_stretches: NewtonsPerTonne,
+} where hardest_without_stretches <= hardest.sustained
+
+// What a prediction would go by without `stretch_s`.
+pub fn Lesson.without_stretches(self) -> Lesson {
+  Lesson { ..self, hardest: Drag { ..@hardest, sustained: @hardest_without_stretches } }
 }
 
 // `in_order` is in order of time.
@@ -47,7 +53,13 @@ pub spec fn Lesson.is_worst_of(self, recent: [Haul]) -> Bool {
   (every haul in recent { @hardest.allows_for(haul) and @slowest >= haul.pulling })
     and (any haul in recent { is_per_tonne(@hardest.sustained, haul.sustained_force, haul) })
     and (any haul in recent { is_per_tonne(@hardest.starting, haul.starting_force, haul) })
-    and any haul in recent { @slowest == haul.pulling }
+    and (any haul in recent { @slowest == haul.pulling })
+    and (every haul in recent {
+      haul.note.kilograms * @hardest_without_stretches >= 1000 * haul.force_without_stretches
+    })
+    and any haul in recent {
+      is_per_tonne(@hardest_without_stretches, haul.force_without_stretches, haul)
+    }
 }
 
 spec fn is_per_tonne(drag: Int, force: Int, haul: Haul) -> Bool {
@@ -100,6 +112,7 @@ fn lesson_from(route: Route, group: [Haul], dropped_count: Int) -> Lesson {
       and is_per_tonne(drags[i].starting, haul.starting_force, haul)
   }
 
+  without_stretches = recent.map(haul => per_tonne(haul.force_without_stretches, haul.note))
   Lesson {
     trail: route.trail,
     ground: route.ground,
@@ -107,6 +120,7 @@ fn lesson_from(route: Route, group: [Haul], dropped_count: Int) -> Lesson {
     usual: drags.map(drag => drag.sustained).sorted()[drags.size / 2],
     hardest: hardest_of(drags),
     slowest: recent.map(haul => haul.pulling).max() else panic("a group has a haul"),
+    hardest_without_stretches: without_stretches.max() else panic("a group has a haul"),
   }
 }
 
@@ -175,7 +189,21 @@ pub spec fn Prediction.follows_from(self, lessons: [Lesson], trail: Trail) -> Bo
     }
 }
 
+// Stretches can narrow the gap between two grounds on another trail, and so lower an estimate.
 pub fn predict(trail: Trail, lessons: [Lesson]) -> Prediction {
+  claim result.follows_from(lessons, trail)
+
+  var found = predict_from(trail, lessons)
+  if found.basis is not :measured
+      and lessons.any(lesson => lesson.hardest.sustained > lesson.hardest_without_stretches) {
+    without = predict_from(trail, lessons.map(lesson => lesson.without_stretches()))
+    found.drag = hardest_of([found.drag, without.drag])
+  }
+
+  found
+}
+
+fn predict_from(trail: Trail, lessons: [Lesson]) -> Prediction {
   claim result.follows_from(lessons, trail)
 
   own = lessons.filter(lesson => lesson.trail == trail.name)

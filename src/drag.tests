@@ -9,6 +9,7 @@ fn hauled(trail: Str, ground: Str, force: Int, starting_force: Int = 2000) -> Ha
     pulling: 100ms * force,
     sustained_force: force,
     starting_force,
+    force_without_stretches: force,
   }
 }
 
@@ -21,8 +22,16 @@ test "a trail is judged by the hardest of its last five hauls on that ground" {
   past.push(hauled("Ridge", "mud", 1500))
   past.push(hauled("Ridge", "dry", 600, starting_force: 2500))
   hardest = Drag { sustained: 5000, starting: 12_500 }
-  expect learn(past)[0]
-    == Lesson { trail: "Ridge", ground: "dry", haul_count: 6, usual: 4000, hardest, slowest: 100s }
+  expect learn(past)[0] == Lesson {
+    trail: "Ridge",
+    ground: "dry",
+    haul_count: 6,
+    usual: 4000,
+    hardest,
+    slowest: 100s,
+    hardest_without_stretches: 5000,
+  }
+
   expect predicted("Ridge", "dry", past)
     == Prediction { drag: hardest, basis: :measured, slowest: 100s }
 }
@@ -48,6 +57,17 @@ test "another trail can show that ground is harder, but not that it's easier" {
   }
 
   expect predicted("Ridge", "snow", past).drag == predicted("Ridge", "dry", past).drag
+}
+
+test "new ground gets the higher of the estimates with and without stretches" {
+  (on_dry, on_mud, sustained) = each((1200, 1200, 4500), (800, 1600, 6000))
+  past = [
+    hauled("Ridge", "dry", 600),
+    Haul { ..hauled("Brook", "dry", 800), sustained_force: on_dry },
+    Haul { ..hauled("Brook", "mud", 1200), sustained_force: on_mud },
+  ]
+
+  expect predicted("Ridge", "mud", past).drag.sustained == sustained
 }
 
 test "with nothing to compare, the guess is at least as hard as any trail" {

@@ -26,9 +26,10 @@ pub data Haul {
   note: HaulNote,
   jerks: List<Jerk>,
   pulling: Duration,
-  sustained_force: Int,  // The highest of its average, its long pulls' and its stretches'.
-  starting_force: Int,   // The highest of its pulls' starting peaks.
-}
+  sustained_force: Int,          // The highest of its average, long pulls and stretches.
+  starting_force: Int,           // The highest of its pulls' starting peaks.
+  force_without_stretches: Int,  // What its sustained force would be without `stretch_s`.
+} where force_without_stretches <= sustained_force
 
 // Why a noted haul isn't a fair measure of its trail. The first that applies is given.
 pub table Flaw | explanation: Str {
@@ -307,5 +308,6 @@ fn measure(note: HaulNote, its_pulls: [Pull], was_gauge_off: Bool) -> Haul {
     pulling: attempt.pulling,
     sustained_force: attempt.sustained_force else panic("it has an average"),
     starting_force: attempt.starting_force,
+    force_without_stretches: force_without_stretches(its_pulls) else panic("it has an average"),
   }
 }

@@ -143,6 +143,7 @@ pub spec fn is_haul_of(haul: Haul, note: HaulNote, its_pulls: [Pull]) -> Bool {
   haul.note == note
     and haul.pulling.micros() == min(pulling_micros(its_pulls), 1 << 60)
     and is_sustained_force_of(haul.sustained_force, its_pulls)
+    and is_force_without_stretches(haul.force_without_stretches, its_pulls)
     and (every pull in its_pulls { pull.starting_peak.force <= haul.starting_force })
     and any pull in its_pulls { pull.starting_peak.force == haul.starting_force }
 }
