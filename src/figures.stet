@@ -3,7 +3,8 @@
 // constants in pulls.stet is noticed.
 import time
 import ./force {
-  Peak, Reading, Span, Thresholds, Window, is_hardest_of, is_peak_of, rests_before, spans_in,
+  Peak, Reading, Span, Thresholds, Window, is_foot_of, is_hardest_of, is_peak_of, rests_before,
+  spans_in,
 }
 import ./limits { Limits, StretchSeconds }
 import ./pulls { Effort, Pull, Spike, Stretch }
@@ -224,6 +225,10 @@ pub spec fn is_stretch_of(
     is_hardest_of(window, pulled[split..], width, taut)
       and is_time_at(stretch.at, first + split + window.at, header)
       and stretch.force == window.sum.ceil_div(width)
+      and any foot: Int {
+        is_foot_of(foot, split + window.at, pulled, width, taut)
+          and is_time_at(stretch.foot, first + foot, header)
+      }
   }
 }
 

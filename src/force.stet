@@ -66,6 +66,14 @@ pub spec fn is_hardest_of(window: Window, readings: [Reading], width: Size, taut
     and every i in 0..window.at { window_sum(readings, i, width, taut) < window.sum }
 }
 
+// The window from `at` keeps 90% of its sum all the way back to `foot`, and can go no further.
+pub spec fn is_foot_of(foot: Int, at: Int, readings: [Reading], width: Size, taut: Int) -> Bool {
+  if not (0 <= foot <= at <= readings.size - width) { return false }
+  sum = window_sum(readings, at, width, taut)
+  (every i in foot..at { 10 * window_sum(readings, i, width, taut) >= 9 * sum })
+    and (foot == 0 or 10 * window_sum(readings, foot - 1, width, taut) < 9 * sum)
+}
+
 pub data Thresholds {
   taut: Reading,  // The horse is pulling at this force or more.
   sustained: Reading,

@@ -2,8 +2,8 @@
 // They say what the right answers are, and the program never runs them. Keep them free of the fast
 // code.
 import ./force {
-  Peak, Reading, Span, Tally, Thresholds, Window, is_hardest_of, is_peak_of, is_tally_of, spans_in,
-  window_sum,
+  Peak, Reading, Span, Tally, Thresholds, Window, is_foot_of, is_hardest_of, is_peak_of,
+  is_tally_of, spans_in, window_sum,
 }
 
 pub fn tally(readings: [Reading], thresholds: Thresholds) -> Tally {
@@ -63,6 +63,15 @@ pub fn find_hardest(readings: [Reading], width: Size, taut: Reading) -> Window {
   }
 
   hardest
+}
+
+pub fn find_foot(readings: [Reading], window: Window, width: Size, taut: Reading) -> Size {
+  require window.at + width <= readings.size
+  claim is_foot_of(result, window.at, readings, width, taut)
+
+  var foot = window.at
+  while foot > 0 and 10 * sum_from(readings, foot - 1, width, taut) >= 9 * window.sum { foot -= 1 }
+  foot
 }
 
 fn sum_from(readings: [Reading], at: Size, width: Size, taut: Reading) -> Int {

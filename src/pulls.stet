@@ -39,7 +39,11 @@ pub data Spike { at: Moment, force: Reading }
 pub data Effort { force: Int, time: Duration } where time >= 0s
 
 // `stretch_s` seconds of a pull. Its force is their mean with slack as 0, rounded up.
-pub data Stretch { at: Moment, force: Reading }
+pub data Stretch {
+  at: Moment,
+  force: Reading,
+  foot: Moment,  // If it's on a climb, this is where that begins.
+}
 
 pub data Pull {
   start: Moment,
@@ -254,8 +258,13 @@ fn hardest_stretch_in(
   width = (try stretch_s) * batch.header.rate
   readings = batch.readings[pull.start..pull.end]
   if readings.size - split < width { return none }
-  Window { at, sum } = windows.find_hardest(readings[split..], width, taut)
-  Stretch { at: batch.time_at(pull.start + split + at), force: Reading(sum.ceil_div(width)) }
+  in_body = windows.find_hardest(readings[split..], width, taut)
+  hardest = Window { at: split + in_body.at, sum: in_body.sum }
+  Stretch {
+    at: batch.time_at(pull.start + hardest.at),
+    force: Reading(hardest.sum.ceil_div(width)),
+    foot: batch.time_at(pull.start + windows.find_foot(readings, hardest, width, taut)),
+  }
 }
 
 fn least_jerk(effort: Effort, hardest: Stretch?) -> Int {

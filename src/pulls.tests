@@ -40,6 +40,11 @@ test "a force of just 175% of the sustained effort is a jerk" {
   expect pull.jerks.size == if force == 1750 { 1 } else { 0 }
 }
 
+test "a stretch's foot may be in the start, but not before its pull" {
+  pull = recorded_pulls(eight, [(5, 0), (3, 2000), (30, 1000)], stretch_s: 10)[0]
+  expect pull.hardest_stretch == Stretch { at: pull.start + 3s, force: 1000, foot: pull.start }
+}
+
 test "a jerk must also be just 150% of the hardest stretch" {
   force = each(3001, 3002)
   steps = [(3, 2000), (10, 2001), (30, 800), (1, force), (30, 800)]
@@ -110,7 +115,13 @@ fn plain_stretch(batch: Batch, pull: Span, split: Size, stretch_s: Int?) -> Stre
   width = (try stretch_s) * batch.header.rate
   if split + width > pull.end { return none }
   hardest = plain.find_hardest(batch.readings[split..pull.end], width, 200)
-  Stretch { at: batch.time_at(split + hardest.at), force: i16(hardest.sum.ceil_div(width)) }
+  in_pull = Window { ..hardest, at: split - pull.start + hardest.at }
+  foot = plain.find_foot(batch.readings[pull.start..pull.end], in_pull, width, 200)
+  Stretch {
+    at: batch.time_at(split + hardest.at),
+    force: i16(hardest.sum.ceil_div(width)),
+    foot: batch.time_at(pull.start + foot),
+  }
 }
 
 test "a pull's start, and what follows it, match a plain calculation" (steps: List<(u8, Level)>) {

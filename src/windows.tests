@@ -26,3 +26,18 @@ test "the hardest window is the plain version's" (seed: u32) {
   width = 1 + rng.below(min(readings.size, 150))
   expect find_hardest(readings, width, 200) == plain.find_hardest(readings, width, 200)
 }
+
+test "the foot is as far back as a window keeps 90% of its sum, without a break" {
+  readings: List<Reading> = [1000, each(899, 900), 900, 950, 1000]
+  expect find_foot(readings, Window { at: 4, sum: 1000 }, 1, 200)
+    == if readings[1] == 900 { 0 } else { 2 }
+}
+
+test "the foot is the plain version's" (seed: u32) {
+  var rng = random.new(seed)
+  readings = any_readings(edit rng)
+  width = 1 + rng.below(min(readings.size, 150))
+  at = rng.below(readings.size - width + 1)
+  window = Window { at, sum: plain.find_hardest(readings[at..at + width], width, 200).sum }
+  expect find_foot(readings, window, width, 200) == plain.find_foot(readings, window, width, 200)
+}
