@@ -6,6 +6,7 @@ fn hauled(trail: Str, ground: Str, force: Int, starting_force: Int = 2000) -> Ha
   Haul {
     note: HaulNote { ..noted("08:00", "08:05"), route: Frozen.of(Route { trail, ground }) },
     jerks: [],
+    ascent: none,
     pulling: 100ms * force,
     sustained_force: force,
     starting_force,

@@ -3,6 +3,7 @@
 part proofs/hauls
 
 import ./attempts { Attempt }
+import ./climbs { Ascent }
 import ./latest_hauls { LatestHauls }
 import ./matching {
   are_latest_hauls, are_sound, belongs_to, can_teach, has_gap, is_attempt_of, is_haul_of,
@@ -25,6 +26,7 @@ pub data Jerk { thousandths: Int, force: Int }
 pub data Haul {
   note: HaulNote,
   jerks: List<Jerk>,
+  ascent: Ascent?,  // This is none unless it shows a climb.
   pulling: Duration,
   sustained_force: Int,          // The highest of its average, long pulls and stretches.
   starting_force: Int,           // The highest of its pulls' starting peaks.
@@ -305,6 +307,7 @@ fn measure(note: HaulNote, its_pulls: [Pull], was_gauge_off: Bool) -> Haul {
   Haul {
     note,
     jerks,
+    ascent: climbs.ascent_in(its_pulls),
     pulling: attempt.pulling,
     sustained_force: attempt.sustained_force else panic("it has an average"),
     starting_force: attempt.starting_force,

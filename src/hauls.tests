@@ -1,4 +1,5 @@
 import random
+import ./limits { StretchSeconds }
 import ./notes { Trail }
 import ./samples { matched, moment, noted, scanned }
 import ./drag
@@ -104,7 +105,7 @@ fn plain_match_up(haul_notes: [HaulNote], recordings: [Scanned]) -> Matches {
 }
 
 // Recordings from 08:00, some of which touch, and some of which are shorter than a haul.
-fn any_recordings(edit rng: random.Rng) -> List<Scanned> {
+fn any_recordings(edit rng: random.Rng, stretch_s: StretchSeconds?) -> List<Scanned> {
   var start = moment("2027-01-06 08:00:00"), recordings = List<Scanned>()
   for _ in 0..rng.below(12) {
     var steps = List<(Int, Int)>()
@@ -119,7 +120,7 @@ fn any_recordings(edit rng: random.Rng) -> List<Scanned> {
       ])
     }
 
-    recordings.push(scanned(start, steps + [(2 + rng.below(4), 0)]))
+    recordings.push(scanned(start, steps + [(2 + rng.below(4), 0)], stretch_s))
     start = recordings[recordings.size - 1].end + [0s, 0s, 7s, 7s, 53s, 61s][rng.below(6)]
   }
 
@@ -146,8 +147,12 @@ fn any_notes(edit rng: random.Rng) -> List<HaulNote> {
   haul_notes
 }
 
-test "recordings in any order teach what all their pulls together do" (seed: u32) {
-  var rng = random.new(seed), recordings = any_recordings(edit rng)
+test "recordings in any order teach what all their pulls together do" (
+  seed: u32,
+  has_stretches: Bool,
+) {
+  var rng = random.new(seed)
+  var recordings = any_recordings(edit rng, if has_stretches { 5 } else { none })
   haul_notes = any_notes(edit rng)
   plain = plain_match_up(haul_notes, recordings)
 
@@ -162,6 +167,7 @@ test "recordings in any order teach what all their pulls together do" (seed: u32
   expect found.noted_late == plain.noted_late
   expect drag.learn(found.hauls, found.dropped) == drag.learn(plain.hauls)
   expect snags.likely_spots(trails, found.hauls) == snags.likely_spots(trails, plain.hauls)
+  expect climbs.likely(trails, found.hauls) == climbs.likely(trails, plain.hauls)
 }
 
 test "older hauls are only counted" {

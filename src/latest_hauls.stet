@@ -1,11 +1,12 @@
 // Keeps the hauls that are recent enough to matter, and counts the others.
+import ./climbs
 import ./drag
 import ./hauls { Haul }
 import ./notes { Route }
 import ./snags
 
 // This many are kept for each trail on each kind of ground, so they include the trail's own latest.
-const kept_hauls = max(drag.recent_hauls, snags.recent_hauls)
+const kept_hauls = max(drag.recent_hauls, max(snags.recent_hauls, climbs.recent_hauls))
 
 pub spec fn is_in_order(some_hauls: [Haul]) -> Bool {
   every j in 0..some_hauls.size {

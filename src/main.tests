@@ -1263,3 +1263,116 @@ test "no load would pass the sustained limit at the drag of any stretch after a 
     }
   })
 }
+
+test "a left-out haul's stretch raises the drag, but shows no climb" with scenarios {
+  with_new_diary(() => {
+    record_hourly(
+      ["Culmea,80,mud"],
+      [
+        ("Culmea,mud", started([(26, 800), (27, 1400), (26, 800)])),
+        ("Culmea,mud", [(3, 0), (1, 2000), (26, 800), (27, 2000), (26, 800)]),
+      ],
+      [("Culmea", 30), ("Culmea", 24)],
+    )
+    expect printed("diary") == """
+      DAILY WORKLOAD
+        Day         Pulls  Pulling  Resting  Total N·s  Sustained N  Peak N   Peak at  >1500 N  >3200 N
+        2027-01-05      2    2m40s   58m40s     179000         1116    2000  08:00:03    29.0s        -
+
+      TRAIL DRAG (N per tonne, in the last 5 hauls)
+        Trail   Ground  Hauls  Usual  Hardest  Hardest start
+        Culmea  mud         1   5810     5810           8299
+        ! The haul on line 3 of hauls.csv is left out: the recording starts or stops during a pull.
+
+      LIKELY SNAGS
+        None found.
+
+      LIKELY CLIMBS
+        None found.
+
+      PLAN FOR TOMORROW
+        Culmea (80 m, mud)
+          Drag: 8299 N per tonne, 8299 to start (measured).
+          Load up to 180 kg. Expect 1m20s of pulling.
+          This allows for a harder or slower haul that's left out above.
+          Rest for 4m00s after each load.
+            Load  Logs   kg  Sustained N  Start N
+            1     L2    154         1279     1279
+
+        In all: 1 load, 1m20s of pulling, 6m40s with rests and walking back.
+
+      LEFT FOR ANOTHER DAY
+        None.
+
+      TOO HEAVY FOR THE HORSE
+        Trail   Log   kg  Limit kg
+        Culmea  L1   241       180
+
+      """
+  })
+}
+
+test "a climb comes from the trail's last five hauls, on any ground" with scenarios {
+  with_new_diary(() => {
+    slight: List<(Int, Int)> = [(19, 900), (10, 1250), (9, 900), (1, 200)]
+    record_hourly(
+      ["Culmea,40,mud"],
+      [
+        ("Culmea,mud", started([(19, 800), (10, 2400), (10, 800)])),
+        ("Culmea,dry", started([(9, 800), (10, 2000), (20, 800)])),
+        ("Culmea,mud", started([(39, 1200)])),
+        ("Culmea,mud", started([(39, 1200)])),
+        ("Culmea,mud", started(slight, starting_force: 2301)),
+        ("Culmea,mud", started(slight, starting_force: 2100)),
+      ],
+      [("Culmea", 20)],
+    )
+    expect printed("diary") == """
+      DAILY WORKLOAD
+        Day         Pulls  Pulling   Resting  Total N·s  Sustained N  Peak N   Peak at  >1500 N  >3200 N
+        2027-01-05      6    4m00s  4h56m40s     272201         1119    2400  08:00:23    26.0s        -
+
+      TRAIL DRAG (N per tonne, in the last 5 hauls)
+        Trail   Ground  Hauls  Usual  Hardest  Hardest start
+        Culmea  dry         1   8299     8299           8299
+        Culmea  mud         5   5187     9959           9548
+
+      LIKELY SNAGS
+        None found.
+
+      LIKELY CLIMBS
+        Trail   From the hitch   Hauls  Worst N
+        Culmea       about 9 m  2 of 5     2000
+
+      PLAN FOR TOMORROW
+        Culmea (40 m, mud)
+          Drag: 9959 N per tonne, 9548 to start (measured).
+          Load up to 150 kg. Expect 40s of pulling.
+          Rest for 4m00s after each load.
+            Load  Logs   kg  Sustained N  Start N
+            1     L1    107         1066     1022
+
+        In all: 1 load, 40s of pulling, 5m20s with rests and walking back.
+
+      LEFT FOR ANOTHER DAY
+        None.
+
+      TOO HEAVY FOR THE HORSE
+        None.
+
+      """
+  })
+}
+
+test "climbs are listed in the order of trails.csv" with scenarios {
+  with_new_diary(() => {
+    steps = started([(26, 800), (27, 2000), (26, 800)])
+    past = ["Culmea,mud", "Lunca,mud"].repeat(2).map(route => (route, steps))
+    record_hourly(["Lunca,40,mud", "Poiana,50,mud", "Culmea,80,mud"], past, [])
+    expect printed_section("LIKELY CLIMBS") == """
+      Trail   From the hitch   Hauls  Worst N
+      Lunca       about 13 m  2 of 2     2000
+      Culmea      about 26 m  2 of 2     2000
+      """
+  })
+}

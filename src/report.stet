@@ -1,5 +1,6 @@
 // The report that the command prints.
 import ./attempts
+import ./climbs { Climb }
 import ./diary { Diary }
 import ./drag { Lesson }
 import ./hauls { Matches }
@@ -27,6 +28,9 @@ pub fn write(loaded: Diary) -> Text {
     drag_section(lessons, matches),
     snag_section(snags.likely_spots(loaded.trails, matches.hauls)),
   ]
+
+  likely_climbs = climbs.likely(loaded.trails, matches.hauls)
+  if loaded.limits.stretch_s is not none { sections.push(climb_section(likely_climbs)) }
 
   recent = attempts.recent(matches.attempts, matches.hauls)
   tomorrow = plan.make(loaded.trails, loaded.waiting, lessons, recent, loaded.limits)
@@ -136,5 +140,21 @@ fn snag_row(spot: Spot) -> List<Text> {
     "about {spot.meters} m",
     "{spot.snagged_hauls} of {spot.haul_count}",
     "{spot.worst_force}",
+  ]
+}
+
+fn climb_section(likely: [Climb]) -> Text {
+  title = "LIKELY CLIMBS"
+  if likely.is_empty() { return section(title, ["None found."]) }
+  headings: List<Text> = ["Trail", "From the hitch", "Hauls", "Worst N"]
+  section(title, columns(headings, likely.map(climb => climb_row(climb))))
+}
+
+fn climb_row(climb: Climb) -> List<Text> {
+  [
+    climb.trail,
+    "about {climb.meters} m",
+    "{climb.shown_hauls} of {climb.haul_count}",
+    "{climb.worst_force}",
   ]
 }

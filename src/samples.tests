@@ -51,9 +51,13 @@ pub fn scanned(start: Moment, steps: [(Int, Int)], stretch_s: StretchSeconds? = 
 }
 
 // Matches the notes with one recording, which starts at 08:00.
-pub fn matched(haul_notes: [HaulNote], steps: [(Int, Int)]) -> Matches {
+pub fn matched(
+  haul_notes: [HaulNote],
+  steps: [(Int, Int)],
+  stretch_s: StretchSeconds? = none,
+) -> Matches {
   var matcher = Matcher(haul_notes)
-  matcher.add(scanned(moment("2027-01-06 08:00:00"), steps))
+  matcher.add(scanned(moment("2027-01-06 08:00:00"), steps, stretch_s))
   matcher.finish()
 }
 
