@@ -55,6 +55,10 @@ pub fn likely(trails: [Trail], all_hauls: [Haul]) -> List<Climb> {
   )
 }
 
+pub fn meters_on(trail: Trail, found: [Climb]) -> Int? {
+  found.first_where(climb => climb.trail == trail.name)?.meters
+}
+
 fn climb_on(trail: Trail, recent: [Haul]) -> Climb? {
   distances = recent.filter_map(haul => meters_to_foot(haul, trail)).sorted()
   if distances.size < least_hauls { return none }

@@ -1376,3 +1376,261 @@ test "climbs are listed in the order of trails.csv" with scenarios {
       """
   })
 }
+
+test "loads suit the climb, and the horse gets a breather at its foot" with scenarios {
+  with_new_diary(() => {
+    climbing = ("Culmea,mud"[..], started([(26, 800), (27, 2000), (26, 800)]))
+    level = ("Lunca,mud"[..], started([(39, 1200)]))
+    record_hourly(
+      ["Culmea,80,mud", "Lunca,40,mud"],
+      [climbing, climbing, level, level],
+      [("Culmea", 30), ("Culmea", 24), ("Lunca", 30)],
+    )
+    expect printed("diary") == """
+      DAILY WORKLOAD
+        Day         Pulls  Pulling   Resting  Total N·s  Sustained N  Peak N   Peak at  >1500 N  >3200 N
+        2027-01-05      4    4m00s  2h56m40s     292800         1215    2000  08:00:03    58.0s        -
+
+      TRAIL DRAG (N per tonne, in the last 5 hauls)
+        Trail   Ground  Hauls  Usual  Hardest  Hardest start
+        Culmea  mud         2   8299     8299           8299
+        Lunca   mud         2   4980     4980           8299
+
+      LIKELY SNAGS
+        None found.
+
+      LIKELY CLIMBS
+        Trail   From the hitch   Hauls  Worst N
+        Culmea      about 26 m  2 of 2     2000
+
+      PLAN FOR TOMORROW
+        Culmea (80 m, mud)
+          Drag: 8299 N per tonne, 8299 to start (measured).
+          Load up to 180 kg. Expect 1m20s of pulling.
+          Stop for 30s before the climb, about 26 m from the hitch.
+          Rest for 4m00s after each load.
+            Load  Logs   kg  Sustained N  Start N
+            1     L2    154         1279     1279
+
+        Lunca (40 m, mud)
+          Drag: 4980 N per tonne, 8299 to start (measured).
+          Load up to 301 kg. Expect 40s of pulling.
+          Rest for 4m00s after each load.
+            Load  Logs   kg  Sustained N  Start N
+            1     L3    241         1201     2001
+
+        In all: 2 loads, 2m00s of pulling, 12m30s with rests and walking back.
+
+      LEFT FOR ANOTHER DAY
+        None.
+
+      TOO HEAVY FOR THE HORSE
+        Trail   Log   kg  Limit kg
+        Culmea  L1   241       180
+
+      """
+  })
+}
+
+test "the breathers at a climb and on either side of it all take time from the day" with scenarios {
+  with_new_diary(() => {
+    steps = started([(89, 800), (30, 0), (1, 1800), (10, 800), (30, 2000), (69, 800)])
+    record_hourly(
+      ["Culmea,200,mud"],
+      [("Culmea,mud", steps), ("Culmea,mud", steps)],
+      [("Culmea", 24), ("Culmea", 24), ("Culmea", 24)],
+    )
+    short_day = owners_limits.replace("workday_min = 300", "workday_min = 39")
+    write_file("diary/horse.txt", "{short_day}stretch_s = 10\n")
+    expect printed("diary") == """
+      DAILY WORKLOAD
+        Day         Pulls  Pulling  Resting  Total N·s  Sustained N  Peak N   Peak at  >1500 N  >3200 N
+        2027-01-05      4    6m40s   57m10s     396400          986    2000  08:00:03    1m04s        -
+
+      TRAIL DRAG (N per tonne, in the last 5 hauls)
+        Trail   Ground  Hauls  Usual  Hardest  Hardest start
+        Culmea  mud         2   8299     8299           8299
+
+      LIKELY SNAGS
+        None found.
+
+      LIKELY CLIMBS
+        Trail   From the hitch   Hauls  Worst N
+        Culmea     about 100 m  2 of 2     2000
+
+      PLAN FOR TOMORROW
+        Culmea (200 m, mud)
+          Drag: 8299 N per tonne, 8299 to start (measured).
+          Load up to 180 kg. Expect 3m20s of pulling.
+          Stop for 30s before the climb, about 100 m from the hitch.
+          Stop for 30s after each 1m30s of pulling (2 stops).
+          Rest for 5m00s after each load.
+            Load  Logs   kg  Sustained N  Start N
+            1     L1    154         1279     1279
+            2     L2    154         1279     1279
+
+        In all: 2 loads, 6m40s of pulling, 26m20s with rests and walking back.
+
+      LEFT FOR ANOTHER DAY
+        Trail   Log   kg
+        Culmea  L3   154
+
+      TOO HEAVY FOR THE HORSE
+        None.
+
+      """
+  })
+}
+
+test "another trail's stretches don't make new ground look easier" with scenarios {
+  with_new_diary(() => {
+    record_hourly(
+      ["Lunca,40,mud", "Culmea,40,mud"],
+      [
+        ("Lunca,dry", started([(39, 1000)])),
+        ("Culmea,dry", started([(32, 800), (10, 1600)])),
+        ("Culmea,mud", started([(32, 1300), (10, 2100)])),
+      ],
+      [("Lunca", 31), ("Lunca", 24)],
+    )
+    expect printed("diary") == """
+      DAILY WORKLOAD
+        Day         Pulls  Pulling   Resting  Total N·s  Sustained N  Peak N   Peak at  >1500 N  >3200 N
+        2027-01-05      3    2m06s  1h58m37s     149200         1171    2100  10:00:36    23.0s        -
+
+      TRAIL DRAG (N per tonne, in the last 5 hauls)
+        Trail   Ground  Hauls  Usual  Hardest  Hardest start
+        Culmea  dry         1   6640     6640           8299
+        Culmea  mud         1   8714     8714           8299
+        Lunca   dry         1   4150     4150           8299
+
+      LIKELY SNAGS
+        None found.
+
+      LIKELY CLIMBS
+        Trail   From the hitch   Hauls  Worst N
+        Culmea      about 28 m  2 of 2     2100
+
+      PLAN FOR TOMORROW
+        Lunca (40 m, mud)
+          Drag: 6225 N per tonne, 8299 to start (estimated from other trails).
+          Load up to 240 kg. Expect 40s of pulling.
+          Rest for 4m00s after each load.
+            Load  Logs   kg  Sustained N  Start N
+            1     L2    154          959     1279
+
+        Culmea (40 m, mud)
+          Drag: 8714 N per tonne, 8299 to start (measured).
+          Load up to 172 kg. Expect 43s of pulling.
+          Stop for 30s before the climb, about 28 m from the hitch.
+          Rest for 4m00s after each load.
+
+        In all: 1 load, 40s of pulling, 5m20s with rests and walking back.
+
+      LEFT FOR ANOTHER DAY
+        None.
+
+      TOO HEAVY FOR THE HORSE
+        Trail  Log   kg  Limit kg
+        Lunca  L1   257       240
+
+      """
+  })
+}
+
+test "strides on a climb aren't snags, though a stump beyond it is" with scenarios {
+  with_new_diary(() => {
+    strides = [(1, 1600), (1, 2400)].repeat(10)
+    steps = started([(49, 800)] + strides + [(19, 800), (1, 3000), (10, 800)])
+    record_hourly(
+      ["Culmea,100,mud"],
+      [("Culmea,mud", steps), ("Culmea,mud", steps)],
+      [("Culmea", 30), ("Culmea", 24)],
+    )
+    expect printed("diary") == """
+      DAILY WORKLOAD
+        Day         Pulls  Pulling  Resting  Total N·s  Sustained N  Peak N   Peak at  >1500 N  >3200 N
+        2027-01-05      2    3m20s   58m20s     214800         1071    3000  08:01:32    44.0s        -
+
+      TRAIL DRAG (N per tonne, in the last 5 hauls)
+        Trail   Ground  Hauls  Usual  Hardest  Hardest start
+        Culmea  mud         2   8299     8299           8299
+
+      LIKELY SNAGS
+        Trail   From the hitch  Hauls snagged  Worst N
+        Culmea      about 89 m         2 of 2     3000
+
+      LIKELY CLIMBS
+        Trail   From the hitch   Hauls  Worst N
+        Culmea      about 49 m  2 of 2     2000
+
+      PLAN FOR TOMORROW
+        Culmea (100 m, mud)
+          Drag: 8299 N per tonne, 8299 to start (measured).
+          Load up to 180 kg. Expect 1m40s of pulling.
+          Stop for 30s before the climb, about 49 m from the hitch.
+          Rest for 4m00s after each load.
+            Load  Logs   kg  Sustained N  Start N
+            1     L2    154         1279     1279
+
+        In all: 1 load, 1m40s of pulling, 7m50s with rests and walking back.
+
+      LEFT FOR ANOTHER DAY
+        None.
+
+      TOO HEAVY FOR THE HORSE
+        Trail   Log   kg  Limit kg
+        Culmea  L1   241       180
+
+      """
+  })
+}
+
+test "a stretch that's too short is refused" with scenarios {
+  with_new_diary(() => {
+    write_file("diary/horse.txt", "{owners_limits}stretch_s = 4\n")
+    expect run_command(each("diary", "diary --pulls 2027-01-05"))
+      == refusal(1, "horse.txt: line 9: stretch_s must be a whole number from 5 to 60")
+  })
+}
+
+// Each trail's load limit and number of breathers.
+fn limits_and_breathers(report: Str) -> List<(Int, Int)> {
+  report.split_text("Load up to ")[1..].map(part => {
+    (_, rest) = part.cut_text("of pulling (")
+    stops = (rest else "0").cut(' ').0.to_int() else panic("the count comes first")
+    kilograms = part.cut(' ').0.to_int() else panic("the weight comes first")
+    (kilograms, stops + part.count("before the climb"))
+  })
+}
+
+test "stretch_s never raises a load limit, takes a breather away or changes the workload" (
+  seed: u32,
+) with scenarios {
+  with_new_diary(() => {
+    var rng = random.new(seed), past = List<(Str, List<(Int, Int)>)>()
+    routes: [Str] = ["Culmea,dry", "Culmea,mud", "Lunca,dry", "Lunca,snow"]
+    for _ in 0..rng.below(12) {
+      var steps: List<(Int, Int)> = [(3, 0), (1, 1500)]
+      for _ in 0..1 + rng.below(5) {
+        steps.extend([(1 + rng.below(50), 300 + rng.below(1500)), (rng.below(4), 0)])
+      }
+
+      past.push((routes[rng.below(4)], steps + [(2 + rng.below(2), 0)]))
+    }
+
+    record_hourly(["Culmea,100,mud", "Lunca,181,mud", "Poiana,40,dry"], past, [])
+    write_file("diary/horse.txt", owners_limits)
+    before = printed("diary")
+    write_file("diary/horse.txt", "{owners_limits}stretch_s = {5 + rng.below(30)}\n")
+    after = printed("diary")
+
+    expect after.cut_text("TRAIL DRAG").0 == before.cut_text("TRAIL DRAG").0
+    expect after.lines().filter(line => line.has('!'))
+      == before.lines().filter(line => line.has('!'))
+    without = limits_and_breathers(before)
+    for index, (kilograms, breathers) in limits_and_breathers(after) {
+      expect kilograms <= without[index].0 and breathers >= without[index].1
+    }
+  })
+}

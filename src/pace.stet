@@ -2,9 +2,13 @@
 import ./limits { Limits }
 import ./notes { TrailMeters }
 
+// The horse is still fresh at a climb that comes sooner than this.
+const least_before_climb_s = 10
+
 pub data Pace {
   pulling_s: Int,
-  breather_count: Int,
+  breather_count: Int,        // This includes the one before a climb.
+  climb_stop_m: Int? = none,  // How far that one is from the hitch.
   breather_s: Int,
   rest_s: Int,
   walk_back_s: Int,  // Walking back for the next load doesn't count as rest.
@@ -19,7 +23,10 @@ pub fn Pace.round_trip_s(self) -> Int {
   @pulling_s + @breather_count * @breather_s + @rest_s + @walk_back_s
 }
 
-// Each stretch of pulling ends in a stop that's a full breather. The last of them is the rest.
+// The breathers that come after each `longest_pull_s`.
+pub fn Pace.usual_stops(self) -> Int { @breather_count - Int(@climb_stop_m is not none) }
+
+// Each spell of pulling ends in a stop that's a full breather. The last of them is the rest.
 pub spec fn Pace.keeps_required_rests(self, horse: Limits) -> Bool {
   @rest_s >= 60 * horse.rest_min
     and 100 * @rest_s >= horse.rest_percent * @pulling_s
@@ -31,9 +38,28 @@ pub spec fn Pace.is_no_quicker_than_a_walk(self, length_m: Int, horse: Limits) -
   min(@pulling_s, @walk_back_s) * horse.walk_m_per_min >= 60 * length_m
 }
 
+// Times are multiplied by the trail's length here, so that nothing is rounded.
+pub spec fn Pace.stops_for(self, climb_m: Int?, length_m: TrailMeters, horse: Limits) -> Bool {
+  (whole, longest) = (@pulling_s * length_m, horse.longest_pull_s * length_m)
+  before = @pulling_s * (climb_m else 0)
+  if before < 10 * length_m {
+    @climb_stop_m is none and @breather_count + 1 == @pulling_s.ceil_div(horse.longest_pull_s)
+  } else {
+    @climb_stop_m == climb_m
+      and @breather_count + 1 == before.ceil_div(longest) + (whole - before).ceil_div(longest)
+  }
+}
+
 // `slowest` is the pulling time of the trail's slowest recent haul, if it has had any.
-pub fn for_trail(length_m: TrailMeters, slowest: Duration?, horse: Limits) -> Pace {
+pub fn for_trail(
+  length_m: TrailMeters,
+  slowest: Duration?,
+  horse: Limits,
+  climb_m: Int? = none,
+) -> Pace {
+  require if climb_m is some(meters) { 0 <= meters < length_m }
   claim result.keeps_required_rests(horse)
+  claim result.stops_for(climb_m, length_m, horse)
 
   // A rest could also be shortened by expecting too quick a haul.
   claim result.is_no_quicker_than_a_walk(length_m, horse)
@@ -45,12 +71,26 @@ pub fn for_trail(length_m: TrailMeters, slowest: Duration?, horse: Limits) -> Pa
     none => walk_s
   }
 
+  var breather_count = (pulling_s - 1) / horse.longest_pull_s, climb_stop_m: Int? = none
+  if climb_m is some(meters) and pulling_s * meters >= least_before_climb_s * length_m {
+    climb_stop_m = meters
+    breather_count = stops_in_part(meters, length_m, pulling_s, horse)
+      + 1
+      + stops_in_part(length_m - meters, length_m, pulling_s, horse)
+  }
+
   shortest_rest_s = max(60 * horse.rest_min, horse.breather_s)
   Pace {
     pulling_s,
-    breather_count: (pulling_s - 1) / horse.longest_pull_s,
+    breather_count,
+    climb_stop_m,
     breather_s: horse.breather_s,
     rest_s: max(shortest_rest_s, (pulling_s * horse.rest_percent).ceil_div(100)),
     walk_back_s: walk_s,
   }
+}
+
+// The usual stops in `part_m` of a trail, which takes its exact share of `pulling_s`.
+fn stops_in_part(part_m: Int, length_m: TrailMeters, pulling_s: Int, horse: Limits) -> Int {
+  (pulling_s * part_m).ceil_div(horse.longest_pull_s * length_m) - 1
 }

@@ -2,6 +2,7 @@
 part proofs/plan
 
 import ./attempts { Attempt }
+import ./climbs { Climb }
 import ./drag { Lesson, Prediction }
 import ./hauls { Haul }
 import ./limits { Limits }
@@ -138,6 +139,7 @@ pub fn make(
   waiting: [WaitingLog],
   lessons: [Lesson],
   recent: [Attempt],
+  likely_climbs: [Climb],
   horse: Limits,
 ) -> Plan {
   proved require notes.each_has_one_trail(waiting, trails)
@@ -147,6 +149,10 @@ pub fn make(
   claim every part in result.trails { part.is_raised_for(recent) }
   claim every part in result.trails { part.spares_the_horse(horse) }
   claim every part in result.trails { part.expects_its_slowest() }
+  claim every part in result.trails {
+    part.pace.stops_for(climbs.meters_on(part.trail, likely_climbs), part.trail.length_m, horse)
+  }
+
   claim every part in result.trails { part.lists_just_its_logs(waiting) }
   claim every log: WaitingLog {
     result.trails.sum(part => part.loading.times_listed(log))
@@ -176,7 +182,8 @@ pub fn make(
   for trail in trails {
     learned = drag.predict(trail, lessons)
     prediction = learned.raised_for(trail, recent)
-    its_pace = pace.for_trail(trail.length_m, prediction.slowest, horse)
+    climb_m = climbs.meters_on(trail, likely_climbs)
+    its_pace = pace.for_trail(trail.length_m, prediction.slowest, horse, climb_m)
     its_logs = waiting.filter(log => log.trail == trail.name)
     loading = loads.pack(its_logs, prediction.drag, horse, plan.room_for_loads(its_pace, horse))
     plan.pulling_s += loading.loads.size * its_pace.pulling_s

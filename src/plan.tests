@@ -12,7 +12,7 @@ fn planned(with_limits: Limits) -> Plan {
     List.filled_by(5, index => WaitingLog { label: "{index}", trail: trail.name, kilograms: 100 })
   })
 
-  make(trails, waiting, [], [], with_limits)
+  make(trails, waiting, [], [], [], with_limits)
 }
 
 fn load_counts(plan: Plan) -> List<Int> { plan.trails.map(part => part.loading.loads.size) }

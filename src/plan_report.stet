@@ -36,12 +36,15 @@ fn trail_lines(part: TrailPlan, horse: Limits) -> List<Text> {
     lines.push("  This allows for a harder or slower haul that's left out above.")
   }
 
-  if pace.breather_count > 0 {
-    stops = pace.breather_count.with_noun("stop", "stops")
+  breather = length(1s * pace.breather_s)
+  if pace.climb_stop_m is some(meters) {
+    lines.push("  Stop for {breather} before the climb, about {meters} m from the hitch.")
+  }
+
+  if pace.usual_stops() > 0 {
+    stops = pace.usual_stops().with_noun("stop", "stops")
     interval = length(1s * horse.longest_pull_s)
-    lines.push(
-      "  Stop for {length(1s * pace.breather_s)} after each {interval} of pulling ({stops})."
-    )
+    lines.push("  Stop for {breather} after each {interval} of pulling ({stops}).")
   }
 
   lines.push("  Rest for {length(1s * pace.rest_s)} after each load.")

@@ -14,7 +14,7 @@ import ./workload { Day }
 pub fn write(loaded: Diary) -> Text {
   claim before plan_report.sections(tomorrow, horse) {
     horse == loaded.limits
-      and plan.make(loaded.trails, loaded.waiting, _, _, horse) returned tomorrow
+      and plan.make(loaded.trails, loaded.waiting, _, _, _, horse) returned tomorrow
       and every part in tomorrow.trails {
         part.heeds_recent_hauls(loaded.matches.hauls, horse)
           and part.heeds_recent_attempts(loaded.matches.attempts, loaded.matches.hauls, horse)
@@ -33,7 +33,7 @@ pub fn write(loaded: Diary) -> Text {
   if loaded.limits.stretch_s is not none { sections.push(climb_section(likely_climbs)) }
 
   recent = attempts.recent(matches.attempts, matches.hauls)
-  tomorrow = plan.make(loaded.trails, loaded.waiting, lessons, recent, loaded.limits)
+  tomorrow = plan.make(loaded.trails, loaded.waiting, lessons, recent, likely_climbs, loaded.limits)
   prove every part in tomorrow.trails { part.heeds_recent_hauls(matches.hauls, loaded.limits) } by {
     plan.plan_heeds_recent_hauls(part, matches.hauls, lessons, loaded.limits)
   }
