@@ -17,6 +17,10 @@ taut_n = 200              # set it above what the gauge shows when standing, or 
 logs_per_load = 4
 walk_m_per_min = 60
 
+# Loads are sized for the hardest stretch of this many seconds in a haul, from 5 to 60, and the horse
+# gets a breather at the foot of a climb. Leave it out to go by each pull's average instead.
+stretch_s = 10
+
 # No load may weigh more than this, from 1 to 10000 kg, and a heavier log is listed as too heavy.
 # It guards against a slip in hauls.csv, such as 300 cm for 30, which makes a trail look easy.
 # Without it there's no top weight. To set one, remove the # from the next line.

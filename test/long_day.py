@@ -1,6 +1,8 @@
 #!/usr/bin/env python3
-"""Runs the built program on ten hours of readings at 1,000 Hz, and checks every pull's total, peaks
-and overloads against a plain calculation. Only a built program runs the real vector instructions."""
+"""Runs the built program on ten hours of readings at 1,000 Hz, and checks every pull's total, peaks,
+hardest stretch and overloads against a plain calculation. Only a built program runs the real vector
+instructions."""
+import itertools
 import os
 import random
 import shutil
@@ -11,6 +13,7 @@ RATE = 1000
 REPEATS = 30  # The same 20 minutes are written this many times.
 TAUT = 200
 LIMITS = [1500, 3200]  # These are in example/horse.txt.
+STRETCH = 10 * RATE  # So is this.
 
 
 def twenty_minutes():
@@ -38,6 +41,14 @@ def peak_cells(readings):
     return [str(max(readings)), f"+{readings.index(max(readings)) / RATE:.3f}s"]
 
 
+def stretch_cells(pull, start_size):
+    before = [0, *itertools.accumulate(force if force >= TAUT else 0 for force in pull)]
+    sums = [before[at + STRETCH] - before[at] for at in range(start_size, len(pull) - STRETCH + 1)]
+    if not sums:
+        return ["-", "-"]
+    return [str(-(-max(sums) // STRETCH)), f"+{(start_size + sums.index(max(sums))) / RATE:.3f}s"]
+
+
 def overload_cell(readings, limit, repeats=1):
     count = repeats * sum(force > limit for force in readings)
     if count >= 60 * RATE:
@@ -55,7 +66,8 @@ def expected_cells(pull):
     body = [force for force in pull[len(start) :] if force >= TAUT]
     sustained = str(-(-sum(body) // len(body))) if body else "-"
     overloads = [overload_cell(pull, limit) for limit in LIMITS]
-    return [f"{total / RATE:.3f}", *peak_cells(start), sustained, *peak_cells(pull), *overloads]
+    forces = [*peak_cells(start), sustained, *stretch_cells(pull, len(start)), *peak_cells(pull)]
+    return [f"{total / RATE:.3f}", *forces, *overloads]
 
 
 random.seed(7)
@@ -69,7 +81,7 @@ with open("diary/readings/long.txt", "w") as file:
 
 command = [os.environ["PROGRAM"], "diary"]
 listing = subprocess.check_output(command + ["--pulls", "2027-01-06"], encoding="utf-8")
-printed = [line.split()[2:10] for line in listing.splitlines()[2:]]
+printed = [line.split()[2:12] for line in listing.splitlines()[2:]]
 expected = [expected_cells(pull) for pull in split_into_pulls(readings)] * REPEATS
 assert len(printed) == len(expected), (len(printed), len(expected))
 for got, wanted in zip(printed, expected):
@@ -80,3 +92,10 @@ day = report.splitlines()[2].split()
 day_total = REPEATS * sum(force for force in readings if force >= TAUT)
 assert (int(day[1]), int(day[4])) == (len(expected), (day_total + RATE // 2) // RATE), day
 assert day[8:10] == [overload_cell(readings, limit, REPEATS) for limit in LIMITS], day
+
+# Without stretch_s, just its two columns go.
+horse = Path("diary/horse.txt")
+horse.write_text(horse.read_text().replace("stretch_s = 10", ""))
+listing = subprocess.check_output(command + ["--pulls", "2027-01-06"], encoding="utf-8")
+printed = [line.split()[2:10] for line in listing.splitlines()[2:]]
+assert printed == [cells[:4] + cells[6:] for cells in expected]
