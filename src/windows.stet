@@ -5,17 +5,31 @@ import ./plain
 // A window is still on its climb while it keeps this much of its sum.
 const foot_percent = 90
 
+// A window moves this far at once, where none of the places on the way can matter.
+const block_size = 32
+
 // Finds the window with the greatest sum. If several tie, it's the first of them.
 pub simd fn find_hardest(readings: [Reading], width: Size, taut: Reading) -> Window {
   require width <= readings.size
   claim same as plain.find_hardest
   claim is_hardest_of(result, readings, width, taut)
 
+  last = readings.size - width
   var sum = readings[..width].sum(reading => Int(counted(reading, taut)))
   var hardest = Window { at: 0, sum }
-  for at in 0..readings.size - width {
-    sum += change_at(readings, at, width, taut)
-    if sum > hardest.sum { hardest = Window { at: at + 1, sum } }
+  for from in 0..last by block_size {
+    if from + block_size <= last {
+      ahead = changes_from(readings, from, width, taut)
+      if sum + ahead.gained <= hardest.sum {
+        sum += ahead.gained - ahead.lost
+        continue
+      }
+    }
+
+    for at in from..min(from + block_size, last) {
+      sum += change_at(readings, at, width, taut)
+      if sum > hardest.sum { hardest = Window { at: at + 1, sum } }
+    }
   }
 
   hardest
@@ -31,12 +45,41 @@ pub simd fn find_foot(readings: [Reading], window: Window, width: Size, taut: Re
   least = (window.sum * foot_percent).ceil_div(100)
   var foot = window.at, sum = window.sum
   while foot > 0 {
-    sum -= change_at(readings, foot - 1, width, taut)
-    if sum < least { break }
-    foot -= 1
+    if foot >= block_size {
+      behind = changes_from(readings, foot - block_size, width, taut)
+      if sum - behind.gained >= least {
+        sum -= behind.gained - behind.lost
+        foot -= block_size
+        continue
+      }
+    }
+
+    block_start = max(foot - block_size, 0)
+    while foot > block_start {
+      sum -= change_at(readings, foot - 1, width, taut)
+      if sum < least { return foot }
+      foot -= 1
+    }
   }
 
   foot
+}
+
+type Changes { gained: Int, lost: Int }
+
+// Adds up the rises and the falls in a window's sum, as it moves a block on from `at`.
+inline fn changes_from(readings: [Reading], at: Size, width: Size, taut: Reading) -> Changes {
+  require at + block_size + width <= readings.size
+
+  // Neither can wrap within a block. The wrapping sums only keep guards out of the lanes.
+  var gained = i32(0), lost = i32(0)
+  for step in 0..block_size {
+    change = change_at(readings, at + step, width, taut)
+    gained = gained +% max(change, 0)
+    lost = lost +% max(-change, 0)
+  }
+
+  Changes { gained, lost }
 }
 
 // What a window's sum gains as it moves from `at` to the next reading.

@@ -8,6 +8,20 @@ test "the first of two equal windows wins" {
   expect find_hardest([300, 900, 800, 300, 800, 900], 2, 200) == Window { at: 1, sum: 1700 }
 }
 
+test "a window that's harder by 1 N is found, wherever it falls in a block" {
+  at = each(0..3 * block_size + 6)
+  var readings = List.filled(3 * block_size + 7, i16(32_766))
+  readings[at..at + 2].fill(32_767)
+  expect find_hardest(readings, 2, 200) == Window { at, sum: 65_534 }
+}
+
+test "a window that's 1 N short of 90% stops the foot, wherever it falls in a block" {
+  at = each(0..3 * block_size + 6)
+  var readings = List.filled(3 * block_size + 6, i16(900)) + [1000]
+  readings[at] = 899
+  expect find_foot(readings, Window { at: readings.size - 1, sum: 1000 }, 1, 200) == at + 1
+}
+
 // Runs of readings that are level or nearly so, so that many windows tie.
 fn any_readings(edit rng: random.Rng) -> List<Reading> {
   var readings: List<Reading> = [900]
