@@ -54,12 +54,13 @@ pub spec fn Lesson.is_worst_of(self, recent: [Haul]) -> Bool {
     and (any haul in recent { is_per_tonne(@hardest.sustained, haul.sustained_force, haul) })
     and (any haul in recent { is_per_tonne(@hardest.starting, haul.starting_force, haul) })
     and (any haul in recent { @slowest == haul.pulling })
-    and (every haul in recent {
-      haul.note.kilograms * @hardest_without_stretches >= 1000 * haul.force_without_stretches
-    })
-    and any haul in recent {
-      is_per_tonne(@hardest_without_stretches, haul.force_without_stretches, haul)
-    }
+    and is_hardest_without_stretches(@hardest_without_stretches, recent)
+}
+
+spec fn is_hardest_without_stretches(drag: Int, recent: [Haul]) -> Bool {
+  (every haul in recent {
+    haul.note.kilograms * drag >= 1000 * haul.force_without_stretches
+  }) and any haul in recent { is_per_tonne(drag, haul.force_without_stretches, haul) }
 }
 
 spec fn is_per_tonne(drag: Int, force: Int, haul: Haul) -> Bool {
@@ -112,7 +113,6 @@ fn lesson_from(route: Route, group: [Haul], dropped_count: Int) -> Lesson {
       and is_per_tonne(drags[i].starting, haul.starting_force, haul)
   }
 
-  without_stretches = recent.map(haul => per_tonne(haul.force_without_stretches, haul.note))
   Lesson {
     trail: route.trail,
     ground: route.ground,
@@ -120,8 +120,19 @@ fn lesson_from(route: Route, group: [Haul], dropped_count: Int) -> Lesson {
     usual: drags.map(drag => drag.sustained).sorted()[drags.size / 2],
     hardest: hardest_of(drags),
     slowest: recent.map(haul => haul.pulling).max() else panic("a group has a haul"),
-    hardest_without_stretches: without_stretches.max() else panic("a group has a haul"),
+    hardest_without_stretches: hardest_without_stretches(recent),
   }
+}
+
+fn hardest_without_stretches(recent: [Haul]) -> NewtonsPerTonne {
+  claim is_hardest_without_stretches(result, recent)
+
+  drags = recent.map(haul => per_tonne(haul.force_without_stretches, haul.note))
+  prove every i, haul in recent {
+    haul.note.kilograms >= 1 and is_per_tonne(drags[i], haul.force_without_stretches, haul)
+  }
+
+  drags.max() else panic("a group has a haul")
 }
 
 fn drag_of(haul: Haul) -> Drag {

@@ -71,12 +71,14 @@ pub fn for_trail(
     none => walk_s
   }
 
-  var breather_count = (pulling_s - 1) / horse.longest_pull_s, climb_stop_m: Int? = none
+  var breather_count = stops_during(pulling_s, horse.longest_pull_s), climb_stop_m: Int? = none
   if climb_m is some(meters) and pulling_s * meters >= least_before_climb_s * length_m {
     climb_stop_m = meters
-    breather_count = stops_in_part(meters, length_m, pulling_s, horse)
-      + 1
-      + stops_in_part(length_m - meters, length_m, pulling_s, horse)
+
+    // Multiplied by the trail's length, these times are whole numbers.
+    (whole, before) = (pulling_s * length_m, pulling_s * meters)
+    longest = horse.longest_pull_s * length_m
+    breather_count = stops_during(before, longest) + 1 + stops_during(whole - before, longest)
   }
 
   shortest_rest_s = max(60 * horse.rest_min, horse.breather_s)
@@ -90,7 +92,5 @@ pub fn for_trail(
   }
 }
 
-// The usual stops in `part_m` of a trail, which takes its exact share of `pulling_s`.
-fn stops_in_part(part_m: Int, length_m: TrailMeters, pulling_s: Int, horse: Limits) -> Int {
-  (pulling_s * part_m).ceil_div(horse.longest_pull_s * length_m) - 1
-}
+// None is needed at the very end, where the horse stops anyway.
+fn stops_during(pulling: Int, longest_pull: Int) -> Int { pulling.ceil_div(longest_pull) - 1 }

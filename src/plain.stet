@@ -65,12 +65,13 @@ pub fn find_hardest(readings: [Reading], width: Size, taut: Reading) -> Window {
   hardest
 }
 
-pub fn find_foot(readings: [Reading], window: Window, width: Size, taut: Reading) -> Size {
-  require window.at + width <= readings.size
-  claim is_foot_of(result, window.at, readings, width, taut)
+pub fn find_foot(readings: [Reading], at: Size, width: Size, taut: Reading) -> Size {
+  require at + width <= readings.size
+  claim is_foot_of(result, at, readings, width, taut)
 
-  var foot = window.at
-  while foot > 0 and 10 * sum_from(readings, foot - 1, width, taut) >= 9 * window.sum { foot -= 1 }
+  sum = sum_from(readings, at, width, taut)
+  var foot = at
+  while foot > 0 and 10 * sum_from(readings, foot - 1, width, taut) >= 9 * sum { foot -= 1 }
   foot
 }
 

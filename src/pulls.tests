@@ -115,7 +115,7 @@ fn plain_stretch(batch: Batch, pull: Span, split: Size, stretch_s: Int?) -> Stre
   width = (try stretch_s) * batch.header.rate
   if split + width > pull.end { return none }
   hardest = plain.find_hardest(batch.readings[split..pull.end], width, 200)
-  in_pull = Window { ..hardest, at: split - pull.start + hardest.at }
+  in_pull = split - pull.start + hardest.at
   foot = plain.find_foot(batch.readings[pull.start..pull.end], in_pull, width, 200)
   Stretch {
     at: batch.time_at(split + hardest.at),

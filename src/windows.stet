@@ -1,6 +1,7 @@
 // Scans that slide a window of `width` readings along a pull.
 import ./force { Reading, Window, is_foot_of, is_hardest_of, window_sum }
 import ./plain
+import ./proofs/windows { window_slides }
 
 // A window is still on its climb while it keeps this much of its sum.
 const foot_percent = 90
@@ -18,6 +19,9 @@ pub simd fn find_hardest(readings: [Reading], width: Size, taut: Reading) -> Win
   var sum = readings[..width].sum(reading => Int(counted(reading, taut)))
   var hardest = Window { at: 0, sum }
   for from in 0..last by block_size {
+    invariant sum == window_sum(readings, from, width, taut)
+    invariant is_hardest_up_to(hardest, from, readings, width, taut)
+
     if from + block_size <= last {
       ahead = changes_from(readings, from, width, taut)
       if sum + ahead.gained <= hardest.sum {
@@ -27,6 +31,9 @@ pub simd fn find_hardest(readings: [Reading], width: Size, taut: Reading) -> Win
     }
 
     for at in from..min(from + block_size, last) {
+      invariant sum == window_sum(readings, at, width, taut)
+      invariant is_hardest_up_to(hardest, at, readings, width, taut)
+
       sum += change_at(readings, at, width, taut)
       if sum > hardest.sum { hardest = Window { at: at + 1, sum } }
     }
@@ -35,16 +42,32 @@ pub simd fn find_hardest(readings: [Reading], width: Size, taut: Reading) -> Win
   hardest
 }
 
+spec fn is_hardest_up_to(
+  window: Window,
+  last: Int,
+  readings: [Reading],
+  width: Size,
+  taut: Int,
+) -> Bool {
+  window.at <= last <= readings.size - width
+    and window_sum(readings, window.at, width, taut) == window.sum
+    and (every i in 0..last + 1 { window_sum(readings, i, width, taut) <= window.sum })
+    and every i in 0..window.at { window_sum(readings, i, width, taut) < window.sum }
+}
+
 // Moves a window back to the foot of its climb, and returns where it then begins.
 pub simd fn find_foot(readings: [Reading], window: Window, width: Size, taut: Reading) -> Size {
   require window.at + width <= readings.size
   proved require window.sum == window_sum(readings, window.at, width, taut)
-  claim result == plain.find_foot(readings, window, width, taut)
+  claim result == plain.find_foot(readings, window.at, width, taut)
   claim is_foot_of(result, window.at, readings, width, taut)
 
   least = (window.sum * foot_percent).ceil_div(100)
   var foot = window.at, sum = window.sum
   while foot > 0 {
+    invariant 0 <= foot <= window.at and sum == window_sum(readings, foot, width, taut)
+    invariant every i in foot..window.at { window_sum(readings, i, width, taut) >= least }
+
     if foot >= block_size {
       behind = changes_from(readings, foot - block_size, width, taut)
       if sum - behind.gained >= least {
@@ -56,6 +79,9 @@ pub simd fn find_foot(readings: [Reading], window: Window, width: Size, taut: Re
 
     block_start = max(foot - block_size, 0)
     while foot > block_start {
+      invariant 0 <= foot <= window.at and sum == window_sum(readings, foot, width, taut)
+      invariant every i in foot..window.at { window_sum(readings, i, width, taut) >= least }
+
       sum -= change_at(readings, foot - 1, width, taut)
       if sum < least { return foot }
       foot -= 1
@@ -70,10 +96,22 @@ type Changes { gained: Int, lost: Int }
 // Adds up the rises and the falls in a window's sum, as it moves a block on from `at`.
 inline fn changes_from(readings: [Reading], at: Size, width: Size, taut: Reading) -> Changes {
   require at + block_size + width <= readings.size
+  spec first = window_sum(readings, at, width, taut)
+  spec last = window_sum(readings, at + block_size, width, taut)
+  claim last == first + result.gained - result.lost
+  claim every i in at..at + block_size + 1 {
+    last - result.gained <= window_sum(readings, i, width, taut) <= first + result.gained
+  }
 
   // Neither can wrap within a block. The wrapping sums only keep guards out of the lanes.
   var gained = i32(0), lost = i32(0)
   for step in 0..block_size {
+    invariant 0 <= gained <= 65_535 * step and 0 <= lost <= 65_535 * step
+    invariant window_sum(readings, at + step, width, taut) == first + gained - lost
+    invariant every i in at..at + step + 1 {
+      first - lost <= window_sum(readings, i, width, taut) <= first + gained
+    }
+
     change = change_at(readings, at + step, width, taut)
     gained = gained +% max(change, 0)
     lost = lost +% max(-change, 0)
@@ -84,6 +122,12 @@ inline fn changes_from(readings: [Reading], at: Size, width: Size, taut: Reading
 
 // What a window's sum gains as it moves from `at` to the next reading.
 inline fn change_at(readings: [Reading], at: Size, width: Size, taut: Reading) -> i32 {
+  require at + width < readings.size
+  claim result
+      == window_sum(readings, at + 1, width, taut) - window_sum(readings, at, width, taut) by {
+    window_slides(readings, at, width, taut)
+  }
+
   counted(readings[at + width], taut) - counted(readings[at], taut)
 }
 

@@ -53,5 +53,5 @@ test "the foot is the plain version's" (seed: u32) {
   width = 1 + rng.below(min(readings.size, 150))
   at = rng.below(readings.size - width + 1)
   window = Window { at, sum: plain.find_hardest(readings[at..at + width], width, 200).sum }
-  expect find_foot(readings, window, width, 200) == plain.find_foot(readings, window, width, 200)
+  expect find_foot(readings, window, width, 200) == plain.find_foot(readings, at, width, 200)
 }

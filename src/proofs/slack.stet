@@ -1,10 +1,10 @@
 // Shows that a pull's figures don't depend on the values of its slack readings.
 import ../figures {
-  are_jerks_of, count_above, is_effort_of, is_pull_at, is_spike_of, least_jerk, size_of_start,
-  taut_count, taut_total,
+  are_jerks_of, count_above, is_effort_of, is_pull_at, is_spike_of, is_stretch_of, least_jerk,
+  size_of_start, taut_count, taut_total,
 }
-import ../force { Reading, Span, spans_in }
-import ../limits { Limits }
+import ../force { Reading, Span, spans_in, window_sum }
+import ../limits { Limits, StretchSeconds }
 import ../pulls { Effort, Pull, Spike, Stretch }
 import ../recording { Header }
 
@@ -52,6 +52,35 @@ proof fn same_spike(
     a[0] >= taut,
     is_spike_of(spike, a, first, header)
   claim is_spike_of(spike, b, first, header)
+}
+
+proof fn same_windows(a: [Reading], b: [Reading], width: Size, taut: Int) {
+  require are_alike(a, b, taut)
+  claim every at in 0..a.size - width + 1 {
+    window_sum(a, at, width, taut) == window_sum(b, at, width, taut)
+  } by {
+    same_tally(a[at..at + width], b[at..at + width], taut, taut)
+  }
+}
+
+proof fn same_stretch(
+  found: Stretch?,
+  a: [Reading],
+  b: [Reading],
+  split: Int,
+  first: Int,
+  header: Header,
+  taut: Int,
+  stretch_s: StretchSeconds?,
+) {
+  require are_alike(a, b, taut), 0 <= split <= a.size
+  require is_stretch_of(found, a, split, first, header, taut, stretch_s)
+  claim is_stretch_of(found, b, split, first, header, taut, stretch_s)
+
+  if stretch_s is some(seconds) {
+    same_windows(a, b, seconds * header.rate, taut)
+    same_windows(a[split..], b[split..], seconds * header.rate, taut)
+  }
 }
 
 proof fn same_body(
@@ -116,6 +145,7 @@ pub proof fn same_pull(
   split = size_of_start(one, taut, header.rate)
   same_spike(pull.highest, one, other, span.start, header, taut)
   same_spike(pull.starting_peak, one[..split], other[..split], span.start, header, taut)
+  same_stretch(pull.hardest_stretch, one, other, split, span.start, header, taut, horse.stretch_s)
   same_body(
     pull.sustained,
     pull.hardest_stretch,
