@@ -17,6 +17,16 @@ pub spec fn Attempt.is_recent(self, measured: [Haul]) -> Bool {
   same_route.count(haul => haul.note.from > @note.from) < 5
 }
 
+// Each of the `others` is among them, with no less sustained force.
+pub spec fn are_no_easier(all: [Attempt], others: [Attempt]) -> Bool {
+  every other in others {
+    any attempt in all {
+      attempt == Attempt { ..other, sustained_force: attempt.sustained_force }
+        and (attempt.sustained_force else 0) >= (other.sustained_force else 0)
+    }
+  }
+}
+
 pub fn recent(all: [Attempt], measured: [Haul]) -> List<Attempt> {
   claim every attempt: Attempt {
     result.has(attempt) == (all.has(attempt) and attempt.is_recent(measured))

@@ -30,8 +30,11 @@ pub data Lesson {
 } where hardest_without_stretches <= hardest.sustained
 
 // What a prediction would go by without `stretch_s`.
-pub fn Lesson.without_stretches(self) -> Lesson {
-  Lesson { ..self, hardest: Drag { ..@hardest, sustained: @hardest_without_stretches } }
+pub fn without_stretches(lessons: [Lesson]) -> List<Lesson> {
+  lessons.map(lesson => Lesson {
+    ..lesson,
+    hardest: Drag { ..lesson.hardest, sustained: lesson.hardest_without_stretches },
+  })
 }
 
 // `in_order` is in order of time.
@@ -203,19 +206,38 @@ pub spec fn Prediction.follows_from(self, lessons: [Lesson], trail: Trail) -> Bo
 // Stretches can narrow the gap between two grounds on another trail, and so lower an estimate.
 pub fn predict(trail: Trail, lessons: [Lesson]) -> Prediction {
   claim result.follows_from(lessons, trail)
+  spec plain_lessons = without_stretches(lessons)
+  claim result.is_no_easier_than(predict_from(trail, plain_lessons))
+  claim if not is_any_from_a_stretch(lessons) { result == predict_from(trail, lessons) }
 
+  prove if not is_any_from_a_stretch(lessons) { identical(plain_lessons, lessons) }
+  prove find_lesson(plain_lessons, trail) == find_lesson(lessons, trail)
   var found = predict_from(trail, lessons)
-  if found.basis is not :measured
-      and lessons.any(lesson => lesson.hardest.sustained > lesson.hardest_without_stretches) {
-    without = predict_from(trail, lessons.map(lesson => lesson.without_stretches()))
+  if found.basis is not :measured and is_any_from_a_stretch(lessons) {
+    without = predict_from(trail, without_stretches(lessons))
     found.drag = hardest_of([found.drag, without.drag])
   }
 
   found
 }
 
+fn is_any_from_a_stretch(lessons: [Lesson]) -> Bool {
+  lessons.any(lesson => lesson.hardest.sustained > lesson.hardest_without_stretches)
+}
+
+spec fn find_lesson(lessons: [Lesson], trail: Trail) -> Int? {
+  lessons.find_where(lesson => lesson.trail == trail.name and lesson.ground == trail.ground)
+}
+
 fn predict_from(trail: Trail, lessons: [Lesson]) -> Prediction {
   claim result.follows_from(lessons, trail)
+  claim if find_lesson(lessons, trail) is some(at) {
+    result.drag == lessons[at].hardest and result.slowest == lessons[at].slowest
+  }
+
+  claim if result.slowest is some(slowest) {
+    any lesson in lessons { lesson.trail == trail.name and lesson.slowest == slowest }
+  }
 
   own = lessons.filter(lesson => lesson.trail == trail.name)
   if own.first_where(lesson => lesson.ground == trail.ground) is some(exact) {
@@ -237,8 +259,11 @@ fn predict_from(trail: Trail, lessons: [Lesson]) -> Prediction {
 }
 
 pub spec fn Prediction.is_as_cautious_as(self, other: Prediction) -> Bool {
-  @basis == other.basis
-    and is_no_easier(@drag, other.drag)
+  @basis == other.basis and @is_no_easier_than(other)
+}
+
+pub spec fn Prediction.is_no_easier_than(self, other: Prediction) -> Bool {
+  is_no_easier(@drag, other.drag)
     and if other.slowest is some(least) { @slowest is some(slowest) and slowest >= least }
 }
 
@@ -251,6 +276,25 @@ pub spec fn Prediction.allows_for(self, attempt: Attempt) -> Bool {
     and slowest >= attempt.pulling
 }
 
+// Whatever else is no easier than `learned`, and allows for the attempts, is no easier than this.
+pub spec fn Prediction.is_raised_no_further(
+  self,
+  learned: Prediction,
+  trail: Trail,
+  recent: [Attempt],
+) -> Bool {
+  every other: Prediction {
+    if other.is_no_easier_than(learned) and every attempt in recent {
+      if attempt.note.route.trail == trail.name
+          and (attempt.note.route.ground == trail.ground or learned.basis is not :measured) {
+        other.allows_for(attempt)
+      }
+    } {
+      other.is_no_easier_than(self)
+    }
+  }
+}
+
 // Until tomorrow's ground has been measured on the trail, its attempts on any ground count.
 pub fn Prediction.raised_for(self, trail: Trail, recent: [Attempt]) -> Prediction {
   claim result.is_as_cautious_as(self)
@@ -261,6 +305,7 @@ pub fn Prediction.raised_for(self, trail: Trail, recent: [Attempt]) -> Predictio
 
   claim every attempt in relevant { result.allows_for(attempt) }
   claim if every attempt in relevant { @allows_for(attempt) } { result == self }
+  claim result.is_raised_no_further(self, trail, recent)
 
   var raised = self
   for done, attempt in recent {
@@ -271,6 +316,11 @@ pub fn Prediction.raised_for(self, trail: Trail, recent: [Attempt]) -> Predictio
     }
 
     invariant if every past in relevant { @allows_for(past) } { raised == self }
+    invariant every other: Prediction {
+      if other.is_no_easier_than(self) and every past in relevant { other.allows_for(past) } {
+        other.is_no_easier_than(raised)
+      }
+    }
 
     route = attempt.note.route
     if route.trail == trail.name and (route.ground == trail.ground or @basis is not :measured) {

@@ -232,6 +232,28 @@ pub spec fn is_stretch_of(
   }
 }
 
+// Whenever a pull has a stretch after its start, it has a hardest one with at least that force.
+pub proof fn no_stretch_is_harder(
+  pull: Pull,
+  pulled: [Reading],
+  first: Int,
+  header: Header,
+  thresholds: Thresholds,
+  stretch_s: StretchSeconds,
+) {
+  require is_measure_of(pull, pulled, first, header, thresholds, stretch_s)
+
+  spec split = size_of_start(pulled, thresholds.taut, header.rate)
+  spec width = stretch_s * header.rate
+  claim every at in split..pulled.size - width + 1 {
+    pull.hardest_stretch is some(hardest)
+      and taut_total(pulled[at..at + width], thresholds.taut) <= hardest.force * width
+  } by {
+    prove taut_total(pulled[at..at + width], thresholds.taut)
+      == force.window_sum(pulled[split..], at - split, width, thresholds.taut)
+  }
+}
+
 // A jerk is 175% of the sustained effort, and 150% of the hardest stretch if there is one.
 pub spec fn least_jerk(effort: Effort, hardest: Stretch?) -> Int {
   stretch = hardest else return (175 * effort.force).ceil_div(100)

@@ -137,6 +137,12 @@ pub spec fn is_sustained_force_of(found: Int?, its_pulls: [Pull]) -> Bool {
     })
 }
 
+pub proof fn stretches_lower_no_force(with_them: Int?, without: Int, its_pulls: [Pull]) {
+  require is_sustained_force_of(with_them, its_pulls),
+    is_force_without_stretches(without, its_pulls)
+  claim with_them is some(force) and force >= without
+}
+
 pub spec fn is_haul_of(haul: Haul, note: HaulNote, its_pulls: [Pull]) -> Bool {
   opaque
 

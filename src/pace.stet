@@ -50,6 +50,13 @@ pub spec fn Pace.stops_for(self, climb_m: Int?, length_m: TrailMeters, horse: Li
   }
 }
 
+pub proof fn Pace.loses_no_breather(self, level: Pace, length_m: TrailMeters, horse: Limits) {
+  require @keeps_required_rests(horse),
+    level.stops_for(none, length_m, horse),
+    @pulling_s >= level.pulling_s
+  claim @breather_count >= level.breather_count
+}
+
 // `slowest` is the pulling time of the trail's slowest recent haul, if it has had any.
 pub fn for_trail(
   length_m: TrailMeters,
@@ -64,6 +71,8 @@ pub fn for_trail(
   // A rest could also be shortened by expecting too quick a haul.
   claim result.is_no_quicker_than_a_walk(length_m, horse)
   claim if slowest is some(measured) { 1_000_000 * result.pulling_s >= measured.micros() }
+  claim (result.pulling_s - 1) * horse.walk_m_per_min < 60 * length_m
+    or (slowest is some(measured) and 1_000_000 * (result.pulling_s - 1) < measured.micros())
 
   walk_s = (60 * length_m).ceil_div(horse.walk_m_per_min)
   pulling_s = match slowest {

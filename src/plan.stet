@@ -68,6 +68,13 @@ spec fn TrailPlan.expects_its_slowest(self) -> Bool {
   if @prediction.slowest is some(slowest) { 1_000_000 * @pace.pulling_s >= slowest.micros() }
 }
 
+// A second less would be quicker than a walk, or than its slowest haul.
+spec fn TrailPlan.expects_no_longer(self, horse: Limits) -> Bool {
+  (@pace.pulling_s - 1) * horse.walk_m_per_min < 60 * @trail.length_m
+    or (@prediction.slowest is some(slowest)
+      and 1_000_000 * (@pace.pulling_s - 1) < slowest.micros())
+}
+
 // No load is one that this haul's forces, scaled to its weight, would put over a limit. Nor is the
 // horse rested for a quicker haul than this one was.
 spec fn TrailPlan.has_learned_from(self, haul: Haul, horse: Limits) -> Bool {
@@ -114,9 +121,14 @@ pub spec fn TrailPlan.heeds_recent_attempts(
   }
 }
 
-// No load would pass the sustained limit at the drag of a long pull in a haul that the plan heeds,
-// whether that haul was measured or left out.
-pub proof fn TrailPlan.heeds_long_pulls(self, note: HaulNote, its_pulls: [Pull], horse: Limits) {
+// No load would pass the sustained limit at the drag of a long pull or a stretch in a haul that the
+// plan heeds, whether that haul was measured or left out.
+pub proof fn TrailPlan.heeds_long_pulls_and_stretches(
+  self,
+  note: HaulNote,
+  its_pulls: [Pull],
+  horse: Limits,
+) {
   require (any haul: Haul {
     is_haul_of(haul, note, its_pulls) and @has_learned_from(haul, horse)
   })
@@ -125,11 +137,58 @@ pub proof fn TrailPlan.heeds_long_pulls(self, note: HaulNote, its_pulls: [Pull],
     }
 
   claim every pull in its_pulls {
+    if pull.hardest_stretch is some(stretch) {
+      every load in @loading.loads {
+        load.kilograms * stretch.force <= note.kilograms * horse.sustained_limit_n
+      }
+    }
+  }
+
+  claim every pull in its_pulls {
     if force_if_long(pull) is some(force) {
       every load in @loading.loads {
         load.kilograms * force <= note.kilograms * horse.sustained_limit_n
       }
     }
+  }
+}
+
+// Setting `stretch_s` never raises a load limit or takes a breather away. `plain_attempts` is what
+// `recent` would be without it.
+pub proof fn stretches_ease_nothing(
+  with_them: Plan,
+  without: Plan,
+  trails: [Trail],
+  waiting: [WaitingLog],
+  lessons: [Lesson],
+  recent: [Attempt],
+  plain_attempts: [Attempt],
+  likely_climbs: [Climb],
+  horse: Limits,
+) {
+  spec plain_horse = Limits { ..horse, stretch_s: none }
+  spec plain_lessons = drag.without_stretches(lessons)
+
+  require notes.each_has_one_trail(waiting, trails)
+  require with_them == make(trails, waiting, lessons, recent, likely_climbs, horse)
+  require without == make(trails, waiting, plain_lessons, plain_attempts, [], plain_horse)
+  require attempts.are_no_easier(recent, plain_attempts)
+
+  claim every index, part in with_them.trails {
+    other = without.trails[index]
+    loads.max_kilograms(part.prediction.drag, horse)
+        <= loads.max_kilograms(other.prediction.drag, plain_horse)
+      and part.pace.breather_count >= other.pace.breather_count
+  } by {
+    plain = without.trails[index]
+    prove part.trail == trails[index] and plain.trail == trails[index]
+    drag.stretches_lower_no_prediction(part.trail, lessons)
+    prove (part.learned.basis is :measured) == (plain.learned.basis is :measured)
+    prove part.learned.is_no_easier_than(plain.learned)
+    prove part.is_raised_for(recent)
+    prove plain.prediction.is_raised_no_further(plain.learned, plain.trail, plain_attempts)
+    raising_keeps_the_order(part, plain, recent, plain_attempts)
+    caution_eases_nothing(part, plain, horse)
   }
 }
 
@@ -144,11 +203,20 @@ pub fn make(
 ) -> Plan {
   proved require notes.each_has_one_trail(waiting, trails)
   claim result.trails.map(part => part.trail) == trails
-  claim every part in result.trails { part.learned == drag.predict(part.trail, lessons) }
+  claim every part in result.trails {
+    drag.predict(part.trail, lessons) returns _
+      and part.learned == drag.predict(part.trail, lessons)
+  }
+
   claim every part in result.trails { part.learned.follows_from(lessons, part.trail) }
+  claim every part in result.trails {
+    part.prediction.is_raised_no_further(part.learned, part.trail, recent)
+  }
+
   claim every part in result.trails { part.is_raised_for(recent) }
   claim every part in result.trails { part.spares_the_horse(horse) }
   claim every part in result.trails { part.expects_its_slowest() }
+  claim every part in result.trails { part.expects_no_longer(horse) }
   claim every part in result.trails {
     part.pace.stops_for(climbs.meters_on(part.trail, likely_climbs), part.trail.length_m, horse)
   }

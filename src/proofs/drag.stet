@@ -21,3 +21,15 @@ pub proof fn prediction_allows_for(
     }
   }
 }
+
+pub proof fn stretches_lower_no_prediction(trail: Trail, lessons: [Lesson]) {
+  spec plain_lessons = without_stretches(lessons)
+
+  claim predict(trail, lessons).is_no_easier_than(predict(trail, plain_lessons))
+
+  prove every lesson in plain_lessons {
+    lesson.hardest.sustained == lesson.hardest_without_stretches
+  }
+
+  prove predict(trail, plain_lessons) == predict_from(trail, plain_lessons)
+}

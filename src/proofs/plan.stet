@@ -96,3 +96,36 @@ proof fn listed_on_its_trails(parts: [TrailPlan], waiting: [WaitingLog], log: Wa
 
   if parts.size > 0 { listed_on_its_trails(parts[..parts.size - 1], waiting, log) }
 }
+
+proof fn caution_eases_nothing(part: TrailPlan, other: TrailPlan, horse: Limits) {
+  require part.trail == other.trail, part.prediction.is_no_easier_than(other.prediction)
+  require part.spares_the_horse(horse), part.expects_its_slowest()
+  require other.expects_no_longer(horse), other.pace.stops_for(none, other.trail.length_m, horse)
+  claim loads.max_kilograms(part.prediction.drag, horse)
+    <= loads.max_kilograms(other.prediction.drag, horse)
+  claim part.pace.breather_count >= other.pace.breather_count
+
+  part.pace.loses_no_breather(other.pace, other.trail.length_m, horse)
+}
+
+proof fn raising_keeps_the_order(
+  part: TrailPlan,
+  other: TrailPlan,
+  recent: [Attempt],
+  easier: [Attempt],
+) {
+  require part.trail == other.trail, part.learned.is_no_easier_than(other.learned)
+  require (part.learned.basis is :measured) == (other.learned.basis is :measured)
+  require attempts.are_no_easier(recent, easier), part.is_raised_for(recent)
+  require other.prediction.is_raised_no_further(other.learned, other.trail, easier)
+  claim part.prediction.is_no_easier_than(other.prediction)
+
+  prove part.prediction.is_no_easier_than(other.learned)
+  prove every attempt in easier {
+    if attempt.note.route.trail == part.trail.name
+        and (attempt.note.route.ground == part.trail.ground
+          or part.learned.basis is not :measured) {
+      part.prediction.allows_for(attempt)
+    }
+  }
+}
