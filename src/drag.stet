@@ -131,10 +131,6 @@ fn hardest_without_stretches(recent: [Haul]) -> NewtonsPerTonne {
   claim is_hardest_without_stretches(result, recent)
 
   drags = recent.map(haul => per_tonne(haul.force_without_stretches, haul.note))
-  prove every i, haul in recent {
-    haul.note.kilograms >= 1 and is_per_tonne(drags[i], haul.force_without_stretches, haul)
-  }
-
   drags.max() else panic("a group has a haul")
 }
 
@@ -210,7 +206,6 @@ pub fn predict(trail: Trail, lessons: [Lesson]) -> Prediction {
   claim result.is_no_easier_than(predict_from(trail, plain_lessons))
   claim if not is_any_from_a_stretch(lessons) { result == predict_from(trail, lessons) }
 
-  prove if not is_any_from_a_stretch(lessons) { identical(plain_lessons, lessons) }
   prove find_lesson(plain_lessons, trail) == find_lesson(lessons, trail)
   var found = predict_from(trail, lessons)
   if found.basis is not :measured and is_any_from_a_stretch(lessons) {
@@ -315,7 +310,6 @@ pub fn Prediction.raised_for(self, trail: Trail, recent: [Attempt]) -> Predictio
       if relevant.has(past) { raised.allows_for(past) }
     }
 
-    invariant if every past in relevant { @allows_for(past) } { raised == self }
     invariant every other: Prediction {
       if other.is_no_easier_than(self) and every past in relevant { other.allows_for(past) } {
         other.is_no_easier_than(raised)

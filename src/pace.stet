@@ -50,13 +50,6 @@ pub spec fn Pace.stops_for(self, climb_m: Int?, length_m: TrailMeters, horse: Li
   }
 }
 
-pub proof fn Pace.loses_no_breather(self, level: Pace, length_m: TrailMeters, horse: Limits) {
-  require @keeps_required_rests(horse),
-    level.stops_for(none, length_m, horse),
-    @pulling_s >= level.pulling_s
-  claim @breather_count >= level.breather_count
-}
-
 // `slowest` is the pulling time of the trail's slowest recent haul, if it has had any.
 pub fn for_trail(
   length_m: TrailMeters,

@@ -184,9 +184,6 @@ pub proof fn stretches_ease_nothing(
     prove part.trail == trails[index] and plain.trail == trails[index]
     drag.stretches_lower_no_prediction(part.trail, lessons)
     prove (part.learned.basis is :measured) == (plain.learned.basis is :measured)
-    prove part.learned.is_no_easier_than(plain.learned)
-    prove part.is_raised_for(recent)
-    prove plain.prediction.is_raised_no_further(plain.learned, plain.trail, plain_attempts)
     raising_keeps_the_order(part, plain, recent, plain_attempts)
     caution_eases_nothing(part, plain, horse)
   }

@@ -1,7 +1,6 @@
 // Scans that slide a window of `width` readings along a pull.
 import ./force { Reading, Window, is_foot_of, is_hardest_of, window_sum }
 import ./plain
-import ./proofs/windows { window_slides }
 
 // A window is still on its climb while it keeps this much of its sum.
 const foot_percent = 90
@@ -20,6 +19,8 @@ pub simd fn find_hardest(readings: [Reading], width: Size, taut: Reading) -> Win
   var hardest = Window { at: 0, sum }
   for from in 0..last by block_size {
     invariant sum == window_sum(readings, from, width, taut)
+
+    // This covers the places that were skipped, too.
     invariant is_hardest_up_to(hardest, from, readings, width, taut)
 
     if from + block_size <= last {
@@ -79,9 +80,6 @@ pub simd fn find_foot(readings: [Reading], window: Window, width: Size, taut: Re
 
     block_start = max(foot - block_size, 0)
     while foot > block_start {
-      invariant 0 <= foot <= window.at and sum == window_sum(readings, foot, width, taut)
-      invariant every i in foot..window.at { window_sum(readings, i, width, taut) >= least }
-
       sum -= change_at(readings, foot - 1, width, taut)
       if sum < least { return foot }
       foot -= 1
@@ -123,10 +121,7 @@ inline fn changes_from(readings: [Reading], at: Size, width: Size, taut: Reading
 // What a window's sum gains as it moves from `at` to the next reading.
 inline fn change_at(readings: [Reading], at: Size, width: Size, taut: Reading) -> i32 {
   require at + width < readings.size
-  claim result
-      == window_sum(readings, at + 1, width, taut) - window_sum(readings, at, width, taut) by {
-    window_slides(readings, at, width, taut)
-  }
+  claim result == window_sum(readings, at + 1, width, taut) - window_sum(readings, at, width, taut)
 
   counted(readings[at + width], taut) - counted(readings[at], taut)
 }

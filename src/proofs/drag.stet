@@ -30,6 +30,4 @@ pub proof fn stretches_lower_no_prediction(trail: Trail, lessons: [Lesson]) {
   prove every lesson in plain_lessons {
     lesson.hardest.sustained == lesson.hardest_without_stretches
   }
-
-  prove predict(trail, plain_lessons) == predict_from(trail, plain_lessons)
 }

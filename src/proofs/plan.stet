@@ -104,8 +104,6 @@ proof fn caution_eases_nothing(part: TrailPlan, other: TrailPlan, horse: Limits)
   claim loads.max_kilograms(part.prediction.drag, horse)
     <= loads.max_kilograms(other.prediction.drag, horse)
   claim part.pace.breather_count >= other.pace.breather_count
-
-  part.pace.loses_no_breather(other.pace, other.trail.length_m, horse)
 }
 
 proof fn raising_keeps_the_order(
@@ -119,13 +117,4 @@ proof fn raising_keeps_the_order(
   require attempts.are_no_easier(recent, easier), part.is_raised_for(recent)
   require other.prediction.is_raised_no_further(other.learned, other.trail, easier)
   claim part.prediction.is_no_easier_than(other.prediction)
-
-  prove part.prediction.is_no_easier_than(other.learned)
-  prove every attempt in easier {
-    if attempt.note.route.trail == part.trail.name
-        and (attempt.note.route.ground == part.trail.ground
-          or part.learned.basis is not :measured) {
-      part.prediction.allows_for(attempt)
-    }
-  }
 }

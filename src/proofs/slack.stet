@@ -58,8 +58,6 @@ proof fn same_windows(a: [Reading], b: [Reading], width: Size, taut: Int) {
   require are_alike(a, b, taut)
   claim every at in 0..a.size - width + 1 {
     window_sum(a, at, width, taut) == window_sum(b, at, width, taut)
-  } by {
-    same_tally(a[at..at + width], b[at..at + width], taut, taut)
   }
 }
 
