@@ -1,7 +1,7 @@
 # Logging horse workload diary
 
 `horse-diary` reads a force gauge's recordings and your notes on logs and ground. It prints each
-day's workload, how hard each trail drags, likely snagging spots, and tomorrow's loads and rests.
+day's workload, how hard each trail drags, likely snags and climbs, and tomorrow's loads and rests.
 Logs that are too heavy for the horse are listed separately. It changes no files.
 
     stet build -o horse-diary
@@ -18,14 +18,14 @@ Part of the example's report:
 
     PLAN FOR TOMORROW
       Pârâul Rece (180 m, mud)
-        Drag: 5629 N per tonne, 11257 to start (measured).
-        Load up to 266 kg. Expect 3m05s of pulling.
+        Drag: 5987 N per tonne, 11257 to start (measured).
+        Load up to 250 kg. Expect 3m05s of pulling.
         Stop for 30s after each 1m30s of pulling (2 stops).
         Rest for 4m38s after each load.
           Load  Logs      kg  Sustained N  Start N
-          1     P1       225         1267     2533
-          2     P5       189         1064     2128
-          3     P2 + P3  215         1211     2421
+          1     P1       225         1348     2533
+          2     P5       189         1132     2128
+          3     P2 + P3  215         1288     2421
 
 It exits with 1 for a mistake in a file, 2 for a wrong option or a file that can't be read, and 3 if
 the report can't be written. A closed pipe ends it quietly, with 141.
@@ -37,7 +37,7 @@ A CSV file may have only its header.
 
 | File | What it holds |
 |-|-|
-| horse.txt | Your limits on force and working time, the rests that you require, and any top weight for a load. The example explains each. |
+| horse.txt | Your limits on force and working time, the rests that you require, any top weight for a load, and `stretch_s`. The example explains each. |
 | readings/ | A file for each recording, under any name. Its first line gives its start and rate, as in `2027-01-06 08:00:00 50 Hz`. Each line after that is a reading in whole newtons, from -32768 to 32767. |
 | trails.csv | Each trail's length, and the ground that you expect **tomorrow**. Earlier trails are planned first. |
 | hauls.csv | Each log that was hauled: when, by the gauge's clock, and on which trail and ground. Rows with the same times are one load. |
@@ -70,7 +70,8 @@ This rule has two limits:
 
 A haul's sustained force is the highest of its average sustained effort, if it has 5 s of that, and each
 long pull's own. A pull is long if it has 10 s of taut readings. With under 5 s of sustained effort, it
-counts at the mean of them all. A pull that starts between hauls belongs to the first that begins during it.
+counts at the mean of them all. With `stretch_s`, the haul's hardest stretch counts too. A pull that starts
+between hauls belongs to the first that begins during it.
 
 A haul is left out if it has no pulls, if the gauge cut one off, if the gauge was off for over a minute in
 all between its `from` and `to`, or if it has under 5 s of sustained effort. It can still make tomorrow's
@@ -78,8 +79,31 @@ loads lighter and its rests longer. So a log that took more than your limit, and
 
 These can still make a trail look too easy:
 - A gap of a minute or less goes unnoticed, unless it cuts a pull off.
-- A haul's highest reading doesn't limit loads, and a hard pull of under 10 s is averaged with the others.
+- A haul's highest reading doesn't limit loads, and a hard pull of under 10 s is averaged with the others,
+  unless it has a stretch after its start.
 - A log that's noted as larger than it was lowers the drag. Set `heaviest_load_kg` to limit the harm.
+
+## Stretches and climbs
+
+Set `stretch_s`, from 5 to 60, to plan for the hardest part of a trail. Without it, none of this applies.
+
+- A stretch is that many seconds of one pull, and its force is their mean, with slack as 0. `--pulls` gives
+  each pull's hardest stretch after its start, and where it begins.
+- Loads suit the hardest stretch of each haul that counts. Ground that's new to a trail gets the higher of
+  the drags predicted with and without stretches.
+- A measured haul shows a climb if its hardest stretch is at least 125% of its force total over its pulling
+  time. The foot is as far back as that stretch can move and keep 90% of its sum. LIKELY CLIMBS lists a trail
+  if at least two of its last five measured hauls show one, at their median distance.
+- The horse gets a breather at the foot, if 10 s or more of pulling come before it. The usual stops are then
+  worked out for each part separately, so start counting again from there.
+- A jerk has to be at least 150% of its pull's hardest stretch too, so that strides on a climb aren't snags.
+
+This has five limits:
+- A trail gets one climb.
+- Its place is judged by time, as if the horse kept an even pace.
+- Standing in taut traces can make the rest of a haul look like a climb.
+- A climb can hide a lesser snag in the same pull.
+- What falls within a pull's start isn't in its hardest stretch.
 
 ## What's proved, and what's tested
 
@@ -93,6 +117,7 @@ These are proved of every recording, from the bytes of its file to its pulls, gi
   they're exactly those that start on that day. The file may grow as it's read, but not otherwise change.
 - So are each pull's start and end, total, starting peak, highest reading, their positions, sustained
   effort, mean force, jerks and times above your limits, and whether it's long.
+- So is each pull's hardest stretch, with its position and its foot.
 - However long the horse leans in, the starting peak is never below the pull's mean taut force, or any
   reading in its first 3 s.
 - Every reading above a limit is counted once: the pulls' times above it add up to those readings'
@@ -118,13 +143,19 @@ These are proved of the plan that goes to be printed, given the limits, the weig
   at the drag of any of the trail's last five measured hauls on that ground, or of a haul there that
   was left out and has fewer than five of those after it. None of them took longer than the pulling
   time that's expected.
-- No load would pass your sustained limit at the drag of any long pull in those hauls.
+- No load would pass your sustained limit at the drag of any long pull in those hauls, or of any stretch
+  after a start in them.
+- No trail has a higher load limit, or fewer breathers, than in a plan from the same hauls with their
+  stretches and climbs taken out.
+- A haul that's left out raises the drag no more than it must.
 - No load weighs more than `heaviest_load_kg`.
 - Ground that a trail hasn't been tried on is never predicted to be easier or quicker than ground
   that it has.
 - Every rest and breather is at least as long as you require, and there are enough breathers for the
   expected pulling time. A rest is never shorter than a breather. The loads fit your day with their
   rests in full, and your daily pulling limit. Neither a haul nor the way back is quicker than a walk.
+- Given the climbs that were found, a load stops before one exactly when 10 s or more come first. Each
+  part then has just the stops that its own time needs.
 - A log is listed as too heavy exactly when it would break a force limit or that weight by itself.
 - Each row that's read from waiting.csv gives a log that belongs to exactly one trail, and is in the
   plan exactly once. It's only left for another day if one more load on its trail wouldn't fit.
@@ -134,18 +165,22 @@ These are only tested:
   weighing logs and loads. The quick reader of hauls.csv agrees with the general one.
 - Handing each file's pulls once to the days, the hauls and the check for overlaps, on several cores.
 - A day's resting time and sustained effort, the count of hauls and their usual drag, the warnings about
-  hauls that are left out or miss a pull, how much harder untried ground is taken to be, that a haul
-  that's left out raises the drag no more than it must, when the plan says that one has, and the likely snags.
+  hauls that are left out or miss a pull, how much harder untried ground is taken to be, when the plan says
+  that it allows for a haul that's left out, and the likely snags.
+- Which hauls and trails show a climb, and its distance.
+- That a whole run without `stretch_s` has the same workload and left-out hauls as one with it, and no
+  lower load limit or more breathers.
 - Printing. Tests follow the times above limits, the rests and each waiting log into the report.
 - That the SIMD decoders take ordinary lines themselves, and don't leave them to slower code.
 - The real vector instructions. The built program is compared with a separate plain calculation, on 36
   million readings.
 
 Indexes and sums that aren't proved to be in range are checked as the program runs, and so is that
-a pull's times aren't negative. The decoders' two large tables are checked as it's built.
+a pull's times aren't negative, that a climb is within its trail, and that stretches lower no measured
+drag. The decoders' two large tables are checked as it's built.
 
-A prediction is a pull's or a haul's average. A steep stretch or a snag takes more, which shows in the workload
-as time above your limits.
+A prediction is a stretch's, a pull's or a haul's average. A shorter rise or a snag takes more, which shows
+in the workload as time above your limits.
 
 ## Speed
 
@@ -153,12 +188,13 @@ These times are for four cores of a Xeon with AVX-512, with the files already in
 
 | Diary | Time | Memory |
 |-|-|-|
-| 1,000 eight-hour days at 100 Hz (8 GB), with 30,000 hauls and 2,000 waiting logs | 0.5 s | 8 MB |
+| 1,000 eight-hour days at 100 Hz (8 GB), with 30,000 hauls and 2,000 waiting logs | 0.5 s | 11 MB |
+| The same, with `stretch_s = 10` | 0.6 s | 11 MB |
 | One day's `--pulls` from that diary | 0.4 s | 5 MB |
 | Ten hours at 1,000 Hz, in one file | 0.08 s | 4 MB |
 
 Just reading the 8 GB takes 0.3 s, and `--pulls` still checks every line of it. With only AVX2, the
-first two take 0.9 s and 0.8 s. test/many_days.py can make a diary like that one.
+first three take 0.9 s, 1.1 s and 0.8 s. test/many_days.py can make a diary like that one.
 
 Readings are quickest with nothing but a number on each line. CR LF takes twice as long, and spaces or
 blank lines over twenty times as long. A pull is held in memory until it ends, at two bytes a reading.
