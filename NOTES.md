@@ -1,7 +1,10 @@
 # Notes
 
 ## Open questions for the owner
-None.
+- With `start_time`, should the wait for a whole minute count against `workday_min`? A load that takes
+  6m18s is followed 7 minutes later, since 6 would cut its rest. For now that wait counts, as rule 3 asks,
+  so a full day can have fewer loads than without `start_time`. If it didn't, "Done at" could be past the
+  end of your working day, by up to 59 s for each load.
 
 ## Rules that must always hold
 1. Force totals and peak positions are exactly those that a plain version finds.
@@ -24,6 +27,8 @@ None.
 14. No load would pass my sustained limit at the drag of any stretch after a start, in the hauls that
     count for its trail and ground.
 15. Setting `stretch_s` never raises a trail's load limit, or gives a load fewer breathers.
+16. With `start_time`, every planned load has exactly one time, and the loads set off in the order in which
+    they're printed.
 
 ## Other rules
 - A reading of `taut_n` or more is taut. A pull runs from one taut reading to the last before 3 s of
@@ -84,5 +89,12 @@ None.
 - A load's expected pulling time is that of the trail's slowest recent haul, and never less than a walk.
 - The rest after a load stands in for its last breather, so it's never shorter than one.
 - Every load is given time for its rest and the walk back, even the last. Walking back isn't rest.
+- `start_time` is optional, and is from 00:00 to 23:59, with one or two digits of hours and two of minutes.
+  Without it there's no "Set off" column or "Done at" line.
+- The first load sets off at `start_time`. Each later one, on any trail, sets off on the first whole minute
+  at which the one before has had its pulling, breathers, rest and walk back, counted from its printed time.
+  "Done at" is when one more would, and is left out if there are no loads. After 23:59 comes 00:00.
+- "Done at" is never more than `workday_min` after `start_time`. "In all" doesn't count the waits for a
+  whole minute.
 - The heaviest logs are loaded first, each into the first load with room. That may not be the fewest loads.
 - Weights are rounded up to whole kilograms. Capitals don't matter in names, but accents do.
