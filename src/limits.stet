@@ -20,6 +20,7 @@ pub type Percent = Int where 0 <= it <= max_factor
 pub type Factor = Int where 1 <= it <= max_factor
 pub type LoadKilograms = Int where 1 <= it <= max_load_kg
 pub type StretchSeconds = Int where min_stretch_s <= it <= max_stretch_s
+pub type MinuteOfDay = Int where 0 <= it < minutes_in_day
 
 // The forces are in order so that every reading above a limit is part of some pull.
 pub data Limits {
@@ -36,6 +37,7 @@ pub data Limits {
   walk_m_per_min: Factor,
   heaviest_load_kg: LoadKilograms?,  // Without this, only force limits a load's weight.
   stretch_s: StretchSeconds?,        // Without this, no stretches or climbs are looked for.
+  start_time: MinuteOfDay?,          // Without this, the loads get no times on the clock.
 } where taut_n <= sustained_limit_n <= peak_limit_n
 
 pub fn parse(text: Str) -> Limits {
@@ -56,6 +58,7 @@ pub fn parse(text: Str) -> Limits {
     walk_m_per_min: entries.remove("walk_m_per_min", 1, max_factor, fallback: 60),
     heaviest_load_kg: entries.remove_if_set("heaviest_load_kg", 1, max_load_kg),
     stretch_s: entries.remove_if_set("stretch_s", min_stretch_s, max_stretch_s),
+    start_time: entries.remove_time_if_set("start_time"),
   }
 
   // A misspelled setting mustn't be passed over, since the owner would think that it applied.
@@ -93,4 +96,18 @@ fn Entries.remove_if_set(edit self, name: Str, low: Int, high: Int) -> Int? {
   entry = try @by_name.swap_remove(name)
   if entry.value.to_int() is some(number) and low <= number <= high { return number }
   fail Mistake.on_line(entry.line, "{name} must be a whole number from {low} to {high}")
+}
+
+fn Entries.remove_time_if_set(edit self, name: Str) -> MinuteOfDay? {
+  entry = try @by_name.swap_remove(name)
+  if parse_time(entry.value) is some(minute) { return minute }
+  fail Mistake.on_line(entry.line, "{name} must be hours and minutes, from 00:00 to 23:59")
+}
+
+// Reads 07:30 or 7:30.
+fn parse_time(text: Str) -> MinuteOfDay? {
+  (hours, some(minutes)) = text.cut(':') else return none
+  if hours.size > 2 or minutes.size != 2 { return none }
+  (hour, minute) = (try hours.parse_digits(10), try minutes.parse_digits(10))
+  if hour < 24 and minute < 60 { 60 * hour + minute } else { none }
 }

@@ -20,6 +20,7 @@ test "each setting goes to its own field" {
     walk_m_per_min: 60,
     heaviest_load_kg: none,
     stretch_s: none,
+    start_time: none,
   }
 }
 
@@ -56,6 +57,43 @@ test "a stretch is from 5 to 60 s" {
     == "line 10: stretch_s must be a whole number from 5 to 60"
 }
 
+test "a start time is hours and minutes, with or without a leading zero" {
+  for hour in 0..24 {
+    for minute in 0..60 {
+      for hours in ["{hour}", hour.zero_pad(2)] {
+        expect parse("{horse_text}start_time = {hours}:{minute.zero_pad(2)}").start_time
+          == 60 * hour + minute
+      }
+    }
+  }
+}
+
+test "any other start time is refused" {
+  wrong = each(
+    "24:00",
+    "07:60",
+    "8",
+    "0730",
+    "07:30:00",
+    "7:5",
+    "7:030",
+    "007:30",
+    ":30",
+    "7:",
+    "",
+    "+7:30",
+    "-0:30",
+    "7:+5",
+    "7 :30",
+    "7.30",
+    "7:30 am",
+    "07:30Z",
+  )
+
+  expect complaint("{horse_text}start_time = {wrong}")
+    == "line 10: start_time must be hours and minutes, from 00:00 to 23:59"
+}
+
 test "the forces have to be in order" {
   expect complaint("{horse_text}taut_n = 1501")
     == "line 1: sustained_limit_n must be a whole number from 1501 to 32767"
@@ -66,6 +104,11 @@ test "the forces have to be in order" {
 test "every limit is read just as it's written" (horse: Limits) {
   top_weight = if horse.heaviest_load_kg is some(kg) { "heaviest_load_kg = {kg}" } else { "" }
   stretch = if horse.stretch_s is some(seconds) { "stretch_s = {seconds}" } else { "" }
+  start = match horse.start_time {
+    some(minute) => "start_time = {minute / 60}:{(minute % 60).zero_pad(2)}"
+    none => ""
+  }
+
   text = """
     taut_n = {horse.taut_n}
     sustained_limit_n = {horse.sustained_limit_n}
@@ -80,6 +123,7 @@ test "every limit is read just as it's written" (horse: Limits) {
     walk_m_per_min = {horse.walk_m_per_min}
     {top_weight}
     {stretch}
+    {start}
     """
   expect parse(text) == horse
 }
