@@ -23,6 +23,12 @@ pub fn Pace.round_trip_s(self) -> Int {
   @pulling_s + @breather_count * @breather_s + @rest_s + @walk_back_s
 }
 
+// From when a load sets off until the next does. Times on the clock are whole minutes, and an
+// earlier minute than this would cut the rest short.
+pub fn Pace.interval_s(self, horse: Limits) -> Int {
+  if horse.start_time is none { @round_trip_s() } else { @round_trip_s().round_up(60) }
+}
+
 // The breathers that come after each `longest_pull_s`.
 pub fn Pace.usual_stops(self) -> Int { @breather_count - Int(@climb_stop_m is not none) }
 

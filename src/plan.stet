@@ -18,12 +18,19 @@ pub data TrailPlan {
   prediction: Prediction,  // This allows for the attempts too, and is what the loads go by.
   pace: Pace,
   loading: Loading,
+  begins_s: Int,  // How much of the day the earlier trails take.
 }
 
 pub data Plan {
   trails: List<TrailPlan> = [],
   pulling_s: Int = 0,
   working_s: Int = 0,  // This includes every breather and rest, even the last.
+  elapsed_s: Int = 0,  // With `start_time`, this also includes the waits for a whole minute.
+}
+
+// How long after the plan's first load this trail's load at `index` sets off.
+pub fn TrailPlan.sets_off_s(self, index: Size, horse: Limits) -> Int {
+  @begins_s + index * @pace.interval_s(horse)
 }
 
 // Whether they changed its drag or its pulling time, which is whole seconds and at least a walk.
@@ -48,7 +55,7 @@ spec fn TrailPlan.lists_just_its_logs(self, waiting: [WaitingLog]) -> Bool {
 
 spec fn Plan.has_no_room_for(self, next: Pace, horse: Limits) -> Bool {
   @pulling_s + next.pulling_s > 60 * horse.daily_pulling_min
-    or @working_s + time_needed(next) > 60 * horse.workday_min
+    or @elapsed_s + time_needed(next) > 60 * horse.workday_min
 }
 
 spec fn time_needed(load: Pace) -> Int {
@@ -238,7 +245,8 @@ pub fn make(
   claim result.working_s
     == result.trails.sum(part => part.loading.loads.size * time_needed(part.pace))
   claim result.pulling_s <= 60 * horse.daily_pulling_min
-  claim result.working_s <= 60 * horse.workday_min
+  claim result.working_s <= result.elapsed_s <= 60 * horse.workday_min
+  claim if horse.start_time is none { result.elapsed_s == result.working_s }
   claim every part in result.trails {
     part.loading.postponed.is_empty() or result.has_no_room_for(part.pace, horse)
   }
@@ -253,7 +261,9 @@ pub fn make(
     loading = loads.pack(its_logs, prediction.drag, horse, plan.room_for_loads(its_pace, horse))
     plan.pulling_s += loading.loads.size * its_pace.pulling_s
     plan.working_s += loading.loads.size * its_pace.round_trip_s()
-    plan.trails.push(TrailPlan { trail, learned, prediction, pace: its_pace, loading })
+    begins_s = plan.elapsed_s
+    plan.elapsed_s += loading.loads.size * its_pace.interval_s(horse)
+    plan.trails.push(TrailPlan { trail, learned, prediction, pace: its_pace, loading, begins_s })
   }
 
   plan
@@ -262,6 +272,6 @@ pub fn make(
 fn Plan.room_for_loads(self, each_load: Pace, horse: Limits) -> Size {
   min(
     (60 * horse.daily_pulling_min - @pulling_s) / each_load.pulling_s,
-    (60 * horse.workday_min - @working_s) / each_load.round_trip_s(),
+    (60 * horse.workday_min - @elapsed_s) / each_load.interval_s(horse),
   )
 }

@@ -34,3 +34,25 @@ test "the length of the day never changes a rest" (workday_min: limits.Minutes) 
   expect planned(Limits { ..horse(), workday_min }).trails.map(part => part.pace)
     == planned(horse()).trails.map(part => part.pace)
 }
+
+// With a second more for each breather, a load on Ridge takes 38m09s. One on Brook still takes 4m.
+fn by_the_clock(workday_min: limits.Minutes) -> Limits {
+  Limits { ..horse(), breather_s: 21, workday_min, start_time: 450 }
+}
+
+test "by the clock, each load waits for a whole minute after the one before" {
+  timed = Limits { ..by_the_clock(240), daily_pulling_min: 32 }
+  plan = planned(timed)
+  times = plan.trails.map(part => {
+    List.filled_by(part.loading.loads.size, index => 1s * part.sets_off_s(index, timed))
+  })
+
+  expect times == [[0m, 39m, 78m], [117m, 121m]]
+  expect (plan.working_s, plan.elapsed_s) == (3 * 2289 + 2 * 240, 125 * 60)
+}
+
+test "those waits take their time from the day" {
+  expect load_counts(planned(by_the_clock(78))) == [2, 0]
+  expect load_counts(planned(by_the_clock(77))) == [1, 5]
+  expect load_counts(planned(Limits { ..by_the_clock(77), start_time: none })) == [2, 0]
+}
