@@ -9,6 +9,11 @@ pub fn clock(moment: Moment) -> Text {
   "{now.hour.zero_pad(2)}:{now.minute.zero_pad(2)}:{now.second.zero_pad(2)}"
 }
 
+// A time of day such as 07:30, from the minutes since some midnight.
+pub fn hours_and_minutes(minutes: Int) -> Text {
+  "{(minutes / 60 % 24).zero_pad(2)}:{(minutes % 60).zero_pad(2)}"
+}
+
 // A length of time to the nearest second, such as 45s, 2m05s or 1h02m05s.
 pub fn length(duration: Duration) -> Text {
   seconds = (duration + 500ms).seconds()
@@ -54,6 +59,8 @@ pub fn section(title: Str, lines: [Text]) -> Text {
   text
 }
 
+expect hours_and_minutes(1439) == "23:59"
+expect hours_and_minutes(1440) == "00:00"
 expect length(59.4s) == "59s"
 expect length(59.5s) == "1m00s"
 expect length(3725s) == "1h02m05s"

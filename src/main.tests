@@ -1634,3 +1634,167 @@ test "stretch_s never raises a load limit, takes a breather away or changes the 
     }
   })
 }
+
+// Each waiting log is 4 m of spruce, and has a label, a trail and a diameter.
+fn note_tomorrow(horse: Str, trails: [Str], waiting: [(Text, Text, Int)]) {
+  logs = waiting.map(((label, trail, diameter)) => "{label},{trail},spruce,4,{diameter}\n")
+  write_file("diary/horse.txt", horse)
+  write_file("diary/trails.csv", "trail,length_m,ground\n{trails.join("\n")}")
+  write_file("diary/waiting.csv", "{waiting_header}\n{logs.join("")}")
+}
+
+const three_logs: List<(Text, Text, Int)> = [
+  ("A", "Culmea", 22),
+  ("B", "Culmea", 20),
+  ("C", "Culmea", 19),
+]
+
+test "each load gets a time on the clock, and so does the end of the day" with scenarios {
+  with_new_diary(() => {
+    note_tomorrow("{owners_limits}start_time = 07:30", ["Culmea,60,mud"], three_logs[..2])
+    expect printed_section("PLAN FOR TOMORROW") == """
+      Culmea (60 m, mud)
+        Drag: 9810 N per tonne, 19620 to start (a cautious guess).
+        Load up to 152 kg. Expect 1m00s of pulling.
+        Rest for 4m00s after each load.
+          Load  Logs   kg  Sustained N  Start N  Set off
+          1     A     130         1276     2551    07:30
+          2     B     107         1050     2100    07:36
+
+      In all: 2 loads, 2m00s of pulling, 12m00s with rests and walking back.
+      Done at 07:42.
+      """
+  })
+}
+
+test "the times run on from trail to trail, and one with no loads takes none" with scenarios {
+  with_new_diary(() => {
+    note_tomorrow(
+      "{owners_limits}start_time = 7:50  # after feeding",
+      ["Poiana,240,frozen", "Șaua,60,mud", "Culmea,60,mud"],
+      [
+        ("C1", "Culmea", 22),
+        ("P1", "Poiana", 16),
+        ("P2", "Poiana", 22),
+        ("P3", "Poiana", 15),
+        ("S1", "Șaua", 40),
+        ("C2", "Culmea", 20),
+      ],
+    )
+    expect printed_section("PLAN FOR TOMORROW") == """
+      Poiana (240 m, frozen)
+        Drag: 9810 N per tonne, 19620 to start (a cautious guess).
+        Load up to 152 kg. Expect 4m00s of pulling.
+        Stop for 30s after each 1m30s of pulling (2 stops).
+        Rest for 6m00s after each load.
+          Load  Logs      kg  Sustained N  Start N  Set off
+          1     P2       130         1276     2551    07:50
+          2     P1 + P3  130         1276     2551    08:05
+
+      Șaua (60 m, mud)
+        Drag: 9810 N per tonne, 19620 to start (a cautious guess).
+        Load up to 152 kg. Expect 1m00s of pulling.
+        Rest for 4m00s after each load.
+
+      Culmea (60 m, mud)
+        Drag: 9810 N per tonne, 19620 to start (a cautious guess).
+        Load up to 152 kg. Expect 1m00s of pulling.
+        Rest for 4m00s after each load.
+          Load  Logs   kg  Sustained N  Start N  Set off
+          1     C1    130         1276     2551    08:20
+          2     C2    107         1050     2100    08:26
+
+      In all: 4 loads, 10m00s of pulling, 42m00s with rests and walking back.
+      Done at 08:32.
+      """
+    expect printed_rows("TOO HEAVY FOR THE HORSE") == [["Șaua", "S1", "428", "152"]]
+  })
+}
+
+test "the times allow for the breather before a climb" with scenarios {
+  with_new_diary(() => {
+    steps = started([(29, 800), (20, 2000), (40, 800)], starting_force: 2200)
+    record_hourly(["Culmea,60,mud"], [("Culmea,mud", steps), ("Culmea,mud", steps)], [])
+    note_tomorrow(
+      "{owners_limits}stretch_s = 10\nstart_time = 09:00",
+      ["Culmea,60,mud"],
+      three_logs,
+    )
+    expect printed_section("PLAN FOR TOMORROW") == """
+      Culmea (60 m, mud)
+        Drag: 8299 N per tonne, 9129 to start (measured).
+        Load up to 180 kg. Expect 1m30s of pulling.
+        Stop for 30s before the climb, about 19 m from the hitch.
+        Rest for 4m00s after each load.
+          Load  Logs   kg  Sustained N  Start N  Set off
+          1     A     130         1079     1187    09:00
+          2     B     107          888      977    09:07
+          3     C      97          806      886    09:14
+
+      In all: 3 loads, 4m30s of pulling, 21m00s with rests and walking back.
+      Done at 09:21.
+      """
+  })
+}
+
+test "after 23:59 comes 00:00" with scenarios {
+  with_new_diary(() => {
+    note_tomorrow("{owners_limits}start_time = 23:48", ["Culmea,60,mud"], three_logs)
+    expect printed_section("PLAN FOR TOMORROW") == """
+      Culmea (60 m, mud)
+        Drag: 9810 N per tonne, 19620 to start (a cautious guess).
+        Load up to 152 kg. Expect 1m00s of pulling.
+        Rest for 4m00s after each load.
+          Load  Logs   kg  Sustained N  Start N  Set off
+          1     A     130         1276     2551    23:48
+          2     B     107         1050     2100    23:54
+          3     C      97          952     1904    00:00
+
+      In all: 3 loads, 3m00s of pulling, 18m00s with rests and walking back.
+      Done at 00:06.
+      """
+  })
+}
+
+test "a log that's left for another day gets no time" with scenarios {
+  with_new_diary(() => {
+    short_day = owners_limits.replace("workday_min = 300", "workday_min = 12")
+    note_tomorrow("{short_day}start_time = 00:00", ["Culmea,60,mud"], three_logs)
+    expect printed_section("PLAN FOR TOMORROW") == """
+      Culmea (60 m, mud)
+        Drag: 9810 N per tonne, 19620 to start (a cautious guess).
+        Load up to 152 kg. Expect 1m00s of pulling.
+        Rest for 4m00s after each load.
+          Load  Logs   kg  Sustained N  Start N  Set off
+          1     A     130         1276     2551    00:00
+          2     B     107         1050     2100    00:06
+
+      In all: 2 loads, 2m00s of pulling, 12m00s with rests and walking back.
+      Done at 00:12.
+      """
+    expect printed_rows("LEFT FOR ANOTHER DAY") == [["Culmea", "C", "97"]]
+  })
+}
+
+test "a plan with no loads has no times" with scenarios {
+  with_new_diary(() => {
+    note_tomorrow("{owners_limits}start_time = 07:30", ["Culmea,60,mud"], [("A", "Culmea", 40)])
+    expect printed_section("PLAN FOR TOMORROW") == """
+      Culmea (60 m, mud)
+        Drag: 9810 N per tonne, 19620 to start (a cautious guess).
+        Load up to 152 kg. Expect 1m00s of pulling.
+        Rest for 4m00s after each load.
+
+      In all: 0 loads, 0s of pulling, 0s with rests and walking back.
+      """
+    expect printed_rows("TOO HEAVY FOR THE HORSE") == [["Culmea", "A", "428", "152"]]
+  })
+}
+
+test "a wrong start time is refused" with scenarios {
+  with_new_diary(() => {
+    write_file("diary/horse.txt", "{owners_limits}start_time = {each("24:00", "07:30:00")}\n")
+    expect run_command(each("diary", "diary --pulls 2027-01-05"))
+      == refusal(1, "horse.txt: line 9: start_time must be hours and minutes, from 00:00 to 23:59")
+  })
+}

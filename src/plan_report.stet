@@ -1,6 +1,6 @@
 // The sections of the report that are about tomorrow.
-import ./layout { columns, length, section }
-import ./limits { Limits }
+import ./layout { columns, hours_and_minutes, length, section }
+import ./limits { Limits, MinuteOfDay }
 import ./loads { Load }
 import ./notes { WaitingLog }
 import ./plan { Plan, TrailPlan }
@@ -20,6 +20,11 @@ fn loads_section(tomorrow: Plan, horse: Limits) -> Text {
   pulling = length(1s * tomorrow.pulling_s)
   working = length(1s * tomorrow.working_s)
   lines.push("In all: {load_count}, {pulling} of pulling, {working} with rests and walking back.")
+  if horse.start_time is some(start)
+      and tomorrow.trails.any(part => not part.loading.loads.is_empty()) {
+    lines.push("Done at {time_after(start, tomorrow.elapsed_s)}.")
+  }
+
   section("PLAN FOR TOMORROW", lines)
 }
 
@@ -50,11 +55,19 @@ fn trail_lines(part: TrailPlan, horse: Limits) -> List<Text> {
   lines.push("  Rest for {length(1s * pace.rest_s)} after each load.")
   if loading.loads.is_empty() { return lines }
 
-  headings: List<Text> = ["Load", "Logs", "kg", "Sustained N", "Start N"]
-  rows =
+  var headings: List<Text> = ["Load", "Logs", "kg", "Sustained N", "Start N"]
+  var rows =
     List.filled_by(loading.loads.size, index => load_row(index + 1, loading.loads[index], part))
+  if horse.start_time is some(start) {
+    headings.push("Set off")
+    for index, edit row in rows { row.push(time_after(start, part.sets_off_s(index, horse))) }
+  }
+
   lines + columns(headings, rows, text_columns: 2).map(line => "    {line}")
 }
+
+// With `start_time`, the plan's times are whole minutes, so nothing is rounded here.
+fn time_after(start: MinuteOfDay, seconds: Int) -> Text { hours_and_minutes(start + seconds / 60) }
 
 fn load_row(number: Int, load: Load, part: TrailPlan) -> List<Text> {
   drag = part.prediction.drag
