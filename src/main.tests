@@ -1798,3 +1798,79 @@ test "a wrong start time is refused" with scenarios {
       == refusal(1, "horse.txt: line 9: start_time must be hours and minutes, from 00:00 to 23:59")
   })
 }
+
+test "a second over the minute delays each later load, and can leave one for another day"
+    with scenarios {
+  with_new_diary(() => {
+    // Three loads take 18m06s without the clock.
+    short_day = owners_limits.replace("workday_min = 300", "workday_min = 20")
+    note_tomorrow(short_day, ["Culmea,61,mud"], three_logs)
+    expect printed_section("LEFT FOR ANOTHER DAY") == "None."
+
+    write_file("diary/horse.txt", "{short_day}start_time = 07:30")
+    expect printed_section("PLAN FOR TOMORROW").lines()[4..] == [
+      "    Load  Logs   kg  Sustained N  Start N  Set off",
+      "    1     A     130         1276     2551    07:30",
+      "    2     B     107         1050     2100    07:37",
+      "",
+      "In all: 2 loads, 2m02s of pulling, 12m04s with rests and walking back.",
+      "Done at 07:44.",
+    ]
+
+    expect printed_rows("LEFT FOR ANOTHER DAY") == [["Culmea", "C", "97"]]
+  })
+}
+
+// What a trail's part of the plan asks for after setting off, if the way back takes `walk_s`.
+fn printed_round_trip_s(part: Str, walk_s: Int) -> Int {
+  breathers = limits_and_breathers(part)[0].1
+  stopped_s = if breathers == 0 { 0 } else { breathers * seconds_after(part, "Stop for ") }
+  seconds_after(part, "Expect ") + stopped_s + seconds_after(part, "Rest for ") + walk_s
+}
+
+test "going by the printed times cuts no rest short, and ends within the working day" (seed: u32)
+    with scenarios {
+  with_new_diary(() => {
+    var rng = random.new(seed), waiting = List<(Text, Text, Int)>()
+    lengths = List.filled_by(3, _ => 1 + rng.below(400))
+    for log in 0..rng.below(30) {
+      waiting.push(("L{log}", "T{rng.below(3)}", 12 + rng.below(14)))
+    }
+
+    (workday_min, start) = (1 + rng.below(200), rng.below(1440))
+    horse = owners_limits.replace("workday_min = 300", "workday_min = {workday_min}")
+    note_tomorrow(
+      "{horse}start_time = {start / 60}:{(start % 60).zero_pad(2)}",
+      ["T0,{lengths[0]},mud", "T1,{lengths[1]},mud", "T2,{lengths[2]},mud"],
+      waiting,
+    )
+
+    // The owner looks at a watch each minute, and sets off once the horse is ready.
+    midnight = moment("2027-01-07 00:00:00")
+    var now = midnight + 1m * start, load_count = 0
+    parts = printed_section("PLAN FOR TOMORROW").split_text("\n\n")
+    for trail, length_m in lengths {
+      for row in parts[trail].lines().filter(line => line.contains("  L") and line.has(':')) {
+        expect row.ends_with("    {clock(now)[..5]}") and row.count(":") == 1
+        ready = now + 1s * printed_round_trip_s(parts[trail], walk_s: length_m)
+        while now < ready { now += 1m }
+        load_count += 1
+      }
+    }
+
+    expect parts[3].starts_with("In all: {load_count} load")
+    expect parts[3].lines()[1..].join("\n")
+      == if load_count == 0 { "" } else { "Done at {clock(now)[..5]}." }
+    expect now <= midnight + 1m * (start + workday_min)
+  })
+}
+
+test "start_time changes neither --pulls nor the sections before the plan" with scenarios {
+  with_new_diary(() => {
+    record_two_days()
+    arguments = each("diary", "diary --pulls 2027-01-06")
+    before = printed(arguments)
+    write_file("diary/horse.txt", "{horse_text}start_time = 07:30")
+    expect printed(arguments).cut_text("PLAN FOR").0 == before.cut_text("PLAN FOR").0
+  })
+}
