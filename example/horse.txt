@@ -21,6 +21,11 @@ walk_m_per_min = 60
 # gets a breather at the foot of a climb. Leave it out to go by each pull's average instead.
 stretch_s = 10
 
+# When the first load sets off, from 00:00 to 23:59. Each load then gets a time on the clock. The next
+# one waits for a whole minute, so that no rest is cut short, and that wait counts toward workday_min.
+# Leave it out for a plan with no times.
+start_time = 08:00
+
 # No load may weigh more than this, from 1 to 10000 kg, and a heavier log is listed as too heavy.
 # It guards against a slip in hauls.csv, such as 300 cm for 30, which makes a trail look easy.
 # Without it there's no top weight. To set one, remove the # from the next line.

@@ -30,6 +30,10 @@ sed -n '/^TOO HEAVY/,$p' out > heavy
 expect_text heavy P4
 expect_text heavy C4
 
+# A load takes 11m43s on the first trail, 16m10s on the second and 8m30s on the third.
+times=$(sed -n '/^PLAN/,$p' out | grep -o '[0-9][0-9]:[0-9][0-9]' | tr '\n' ' ')
+[ "$times" = '08:00 08:12 08:24 08:36 08:53 09:10 09:19 ' ]
+
 # A recording can't be a named pipe or a folder.
 mkfifo diary/readings/pipe
 expect_exit 2 "$PROGRAM" diary
