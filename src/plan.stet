@@ -30,6 +30,9 @@ pub data Plan {
 
 // How long after the plan's first load this trail's load at `index` sets off.
 pub fn TrailPlan.sets_off_s(self, index: Size, horse: Limits) -> Int {
+  claim result == @load_begins_s(index, horse)
+  claim if horse.start_time is not none and @begins_s % 60 == 0 { result % 60 == 0 }
+
   @begins_s + index * @pace.interval_s(horse)
 }
 
@@ -60,6 +63,45 @@ spec fn Plan.has_no_room_for(self, next: Pace, horse: Limits) -> Bool {
 
 spec fn time_needed(load: Pace) -> Int {
   load.pulling_s + load.breather_count * load.breather_s + load.rest_s + load.walk_back_s
+}
+
+// With `start_time`, that's made up to a whole minute.
+spec fn time_given(load: Pace, horse: Limits) -> Int {
+  if horse.start_time is none { time_needed(load) } else { 60 * time_needed(load).ceil_div(60) }
+}
+
+spec fn TrailPlan.ends_s(self, horse: Limits) -> Int {
+  @begins_s + @loading.loads.size * time_given(@pace, horse)
+}
+
+// The first trail begins the day, each of the others begins as the one before ends, and the day
+// ends with the last.
+spec fn Plan.runs_on(self, horse: Limits) -> Bool {
+  (every index, part in @trails {
+    part.begins_s == if index == 0 { 0 } else { @trails[index - 1].ends_s(horse) }
+  }) and @elapsed_s == if @trails.last() is some(last) { last.ends_s(horse) } else { 0 }
+}
+
+spec fn TrailPlan.load_begins_s(self, index: Int, horse: Limits) -> Int {
+  @begins_s + index * time_given(@pace, horse)
+}
+
+// The loads set off in the order in which they're listed. None does so, nor is the day done, until
+// each earlier one has had its pulling, breathers, rest and walk back in full.
+spec fn Plan.hurries_no_load(self, horse: Limits) -> Bool {
+  every at, part in @trails {
+    every index in 0..part.loading.loads.size {
+      ready_s = part.load_begins_s(index, horse) + time_needed(part.pace)
+      ready_s <= @elapsed_s and every later_at in at..@trails.size {
+        later = @trails[later_at]
+        every later_index in 0..later.loading.loads.size {
+          if later_at > at or later_index > index {
+            ready_s <= later.load_begins_s(later_index, horse)
+          }
+        }
+      }
+    }
+  }
 }
 
 spec fn TrailPlan.is_raised_for(self, recent: [Attempt]) -> Bool {
@@ -251,8 +293,21 @@ pub fn make(
     part.loading.postponed.is_empty() or result.has_no_room_for(part.pace, horse)
   }
 
+  claim result.runs_on(horse)
+  claim result.hurries_no_load(horse) by { running_on_hurries_no_load(result, horse) }
+
+  // A watch can show each time exactly.
+  claim if horse.start_time is not none {
+    result.elapsed_s % 60 == 0 and every part in result.trails { part.begins_s % 60 == 0 }
+  }
+
   var plan = Plan {}
   for trail in trails {
+    invariant if horse.start_time is not none { plan.elapsed_s % 60 == 0 }
+    invariant every part in plan.trails {
+      part.loading.postponed.is_empty() or plan.has_no_room_for(part.pace, horse)
+    }
+
     learned = drag.predict(trail, lessons)
     prediction = learned.raised_for(trail, recent)
     climb_m = climbs.meters_on(trail, likely_climbs)
@@ -270,6 +325,9 @@ pub fn make(
 }
 
 fn Plan.room_for_loads(self, each_load: Pace, horse: Limits) -> Size {
+  claim @pulling_s + (result + 1) * each_load.pulling_s > 60 * horse.daily_pulling_min
+    or @elapsed_s + (result + 1) * time_given(each_load, horse) > 60 * horse.workday_min
+
   min(
     (60 * horse.daily_pulling_min - @pulling_s) / each_load.pulling_s,
     (60 * horse.workday_min - @elapsed_s) / each_load.interval_s(horse),

@@ -118,3 +118,45 @@ proof fn raising_keeps_the_order(
   require other.prediction.is_raised_no_further(other.learned, other.trail, easier)
   claim part.prediction.is_no_easier_than(other.prediction)
 }
+
+proof fn running_on_hurries_no_load(day: Plan, horse: Limits) {
+  require day.runs_on(horse)
+  claim day.hurries_no_load(horse)
+
+  prove every at, part in day.trails {
+    part.ends_s(horse) <= day.elapsed_s and every later_at in at + 1..day.trails.size {
+      part.ends_s(horse) <= day.trails[later_at].begins_s
+    }
+  } by {
+    ends_before_later_trails(day, at, horse)
+  }
+
+  prove every part in day.trails { loads_follow_each_other(part, horse) } by {
+    loads_do_follow(part, horse)
+  }
+}
+
+spec fn loads_follow_each_other(part: TrailPlan, horse: Limits) -> Bool {
+  every index in 0..part.loading.loads.size {
+    ready_s = part.load_begins_s(index, horse) + time_needed(part.pace)
+    part.begins_s <= part.load_begins_s(index, horse)
+      and ready_s <= part.ends_s(horse)
+      and every later in index + 1..part.loading.loads.size {
+        ready_s <= part.load_begins_s(later, horse)
+      }
+  }
+}
+
+proof fn loads_do_follow(part: TrailPlan, horse: Limits) {
+  claim loads_follow_each_other(part, horse)
+}
+
+proof fn ends_before_later_trails(day: Plan, at: Int, horse: Limits) {
+  require day.runs_on(horse), 0 <= at < day.trails.size
+  claim day.trails[at].ends_s(horse) <= day.elapsed_s
+  claim every later_at in at + 1..day.trails.size {
+    day.trails[at].ends_s(horse) <= day.trails[later_at].begins_s
+  }
+
+  if at + 1 < day.trails.size { ends_before_later_trails(day, at + 1, horse) }
+}
