@@ -131,9 +131,7 @@ proof fn running_on_hurries_no_load(day: Plan, horse: Limits) {
     ends_before_later_trails(day, at, horse)
   }
 
-  prove every part in day.trails { loads_follow_each_other(part, horse) } by {
-    loads_do_follow(part, horse)
-  }
+  prove every part in day.trails { loads_follow_each_other(part, horse) }
 }
 
 spec fn loads_follow_each_other(part: TrailPlan, horse: Limits) -> Bool {
@@ -145,10 +143,6 @@ spec fn loads_follow_each_other(part: TrailPlan, horse: Limits) -> Bool {
         ready_s <= part.load_begins_s(later, horse)
       }
   }
-}
-
-proof fn loads_do_follow(part: TrailPlan, horse: Limits) {
-  claim loads_follow_each_other(part, horse)
 }
 
 proof fn ends_before_later_trails(day: Plan, at: Int, horse: Limits) {
