@@ -22,10 +22,10 @@ Part of the example's report:
         Load up to 250 kg. Expect 3m05s of pulling.
         Stop for 30s after each 1m30s of pulling (2 stops).
         Rest for 4m38s after each load.
-          Load  Logs      kg  Sustained N  Start N
-          1     P1       225         1348     2533
-          2     P5       189         1132     2128
-          3     P2 + P3  215         1288     2421
+          Load  Logs      kg  Sustained N  Start N  Set off
+          1     P1       225         1348     2533    08:00
+          2     P5       189         1132     2128    08:12
+          3     P2 + P3  215         1288     2421    08:24
 
 It exits with 1 for a mistake in a file, 2 for a wrong option or a file that can't be read, and 3 if
 the report can't be written. A closed pipe ends it quietly, with 141.
@@ -37,7 +37,7 @@ A CSV file may have only its header.
 
 | File | What it holds |
 |-|-|
-| horse.txt | Your limits on force and working time, the rests that you require, any top weight for a load, and `stretch_s`. The example explains each. |
+| horse.txt | Your limits on force and working time, the rests that you require, any top weight for a load, `stretch_s` and `start_time`. The example explains each. |
 | readings/ | A file for each recording, under any name. Its first line gives its start and rate, as in `2027-01-06 08:00:00 50 Hz`. Each line after that is a reading in whole newtons, from -32768 to 32767. |
 | trails.csv | Each trail's length, and the ground that you expect **tomorrow**. Earlier trails are planned first. |
 | hauls.csv | Each log that was hauled: when, by the gauge's clock, and on which trail and ground. Rows with the same times are one load. |
@@ -105,6 +105,20 @@ This has five limits:
 - A climb can hide a lesser snag in the same pull.
 - What falls within a pull's start isn't in its hardest stretch.
 
+## Times on the clock
+
+Set `start_time`, such as 07:30 or 7:30, to give each load a "Set off" time. Without it, none of this applies.
+
+- The first load sets off at `start_time`. Each later one follows the one before, after that one's pulling,
+  breathers, rest and walk back. Nothing is added for changing trails, and after 23:59 comes 00:00.
+- A load waits for the next whole minute, so that going by your watch never cuts a rest short. If the one
+  before set off at 08:00 and takes 11m43s, it sets off at 08:12.
+- "Done at" is when one more load would set off. It's left out if there are no loads.
+- The waits count toward `workday_min`, so a full day can have fewer loads than without `start_time`.
+  They aren't in the "In all" line.
+
+The times have no meal breaks. If a load runs late, give the horse its whole rest, and set off that much later.
+
 ## What's proved, and what's tested
 
 The proofs are about runs that finish. src/lines.stet says what a recording's text means,
@@ -156,6 +170,9 @@ These are proved of the plan that goes to be printed, given the limits, the weig
   rests in full, and your daily pulling limit. Neither a haul nor the way back is quicker than a walk.
 - Given the climbs that were found, a load stops before one exactly when 10 s or more come first. Each
   part then has just the stops that its own time needs.
+- With `start_time`, each load sets off on the first whole minute at which the one before has had its pulling,
+  breathers, rest and walk back. So the loads set off in order, and the day is done within `workday_min`.
+  These times are counted from the first load.
 - A log is listed as too heavy exactly when it would break a force limit or that weight by itself.
 - Each row that's read from waiting.csv gives a log that belongs to exactly one trail, and is in the
   plan exactly once. It's only left for another day if one more load on its trail wouldn't fit.
@@ -171,6 +188,7 @@ These are only tested:
 - That a whole run without `stretch_s` has the same workload and left-out hauls as one with it, and no
   lower load limit or more breathers.
 - Printing. Tests follow the times above limits, the rests and each waiting log into the report.
+- Turning the loads' times into times of day, and printing just one for each load.
 - That the SIMD decoders take ordinary lines themselves, and don't leave them to slower code.
 - The real vector instructions. The built program is compared with a separate plain calculation, on 36
   million readings.
