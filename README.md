@@ -121,84 +121,90 @@ The times have no meal breaks. If a load runs late, give the horse its whole res
 
 ## What's proved, and what's tested
 
-The proofs are about runs that finish. src/lines.stet says what a recording's text means,
-src/figures.stet what its pulls are, and src/matching.stet what a haul is. The lemmas are in
-src/proofs/.
+The proofs are about runs that finish. They show that the rules above are followed, so they share those
+rules' limits, such as a start that an early jolt hides. A prediction is also only the average of a stretch,
+a pull or a haul. A shorter rise or a snag takes more, which shows in the workload as time above your limits.
 
-These are proved of every recording, from the bytes of its file to its pulls, given its start and rate:
-- Its pulls are exactly those that taking one reading at a time finds. That covers the SIMD decoders
-  and scans, the slack lines that are skipped, and reading and measuring in pieces. With `--pulls`,
-  they're exactly those that start on that day. The file may grow as it's read, but not otherwise change.
-- So are each pull's start and end, total, starting peak, highest reading, their positions, sustained
-  effort, mean force, jerks and times above your limits, and whether it's long.
+Proved of each recording, once its start and rate have been read:
+- Its pulls are exactly those that taking one reading at a time finds, despite SIMD and the other shortcuts.
+  With `--pulls`, they're exactly those that start on that day.
+- Each pull's figures are exact too: its start and end, total, starting peak, highest reading, their
+  positions, sustained effort, mean force, jerks and times above your limits, and whether it's long.
 - So is each pull's hardest stretch, with its position and its foot.
 - However long the horse leans in, the starting peak is never below the pull's mean taut force, or any
   reading in its first 3 s.
-- Every reading above a limit is counted once: the pulls' times above it add up to those readings'
-  time, less under a microsecond a pull. This, and that times are exact, hold up to 250 billion
-  readings in a file.
-- A recording with a bad line is never accepted. The scanner refuses nothing else after the start and
-  rate, and it names the first bad line. The decoders never panic or hang.
+- Every reading above a limit is counted once. Rounding loses under a microsecond a pull.
+- A recording with a bad line is never accepted. No good line is called bad, and the first bad one is named.
+  Turning lines into readings never crashes or hangs.
 
-These are proved of the days and hauls, given the recordings' pulls and the notes on hauls:
+A recording may grow while it's read, but not otherwise change. What's added counts in the next run. Times
+are proved for up to 250 billion readings in a file.
+
+Proved of the days and hauls, given the recordings' pulls and your notes on hauls:
 - Each pull counts toward just the day that it starts on. A day's number of pulls, pulling time, total,
-  peak and times above your limits are those of its pulls, in whatever order they come.
-- Recordings that overlap are refused, given their starts and ends.
-- If none overlap, a haul's pulling time and forces come from all the pulls that belong to it, whichever
-  files they're in. One that has 5 s of sustained effort, no cut-off pull and at most a minute unrecorded
-  is only forgotten when twelve later ones on the same trail and ground are kept, and none is kept twice.
-  Any other that has a pull is left out, but its pulling time and forces are kept for the plan.
+  peak and times above your limits are those of its pulls.
+- Recordings that overlap are refused.
+- A haul's pulling time and forces come from all the pulls that belong to it, whichever files they're in.
 - No pull belongs to two hauls, and one that's under way when a haul begins always belongs to some haul.
+- A haul is measured if it has 5 s of sustained effort, no cut-off pull, and at most a minute unrecorded
+  between its `from` and `to`. It counts once, and is kept until its trail and ground have twelve later ones.
+- Any other haul that has a pull is left out, but its pulling time and forces are kept for the plan.
 - The drag that's learned for a trail and ground is the hardest of its last five measured hauls, and
   the pulling time is the slowest.
 
-These are proved of the plan that goes to be printed, given the limits, the weights and those hauls:
-- At its predicted drag, no load takes more than your limits, to start or to keep moving. Nor would it
-  at the drag of any of the trail's last five measured hauls on that ground, or of a haul there that
-  was left out and has fewer than five of those after it. None of them took longer than the pulling
-  time that's expected.
-- No load would pass your sustained limit at the drag of any long pull in those hauls, or of any stretch
-  after a start in them.
-- No trail has a higher load limit, or fewer breathers, than in a plan from the same hauls with their
-  stretches and climbs taken out.
-- A haul that's left out raises the drag no more than it must.
+A plan goes by a trail's *recent hauls* on tomorrow's ground. Those are the last five that were measured,
+and any left-out haul with fewer than five measured ones after it.
+
+Proved of the plan, given your limits, the logs' weights and the hauls:
+- No load takes more than your limits, to start or to keep moving, at its predicted drag or at the drag of
+  any recent haul.
+- No load would pass your sustained limit at the drag of any long pull in a recent haul, or of any stretch
+  after a start in one.
 - No load weighs more than `heaviest_load_kg`.
+- A log is listed as too heavy exactly when it would, by itself, pass that weight, or a force limit at the
+  predicted drag.
+- The expected pulling time is never less than a recent haul took. Neither it nor the way back is quicker
+  than a walk.
 - Ground that a trail hasn't been tried on is never predicted to be easier or quicker than ground
   that it has.
-- Every rest and breather is at least as long as you require, and there are enough breathers for the
-  expected pulling time. A rest is never shorter than a breather. The loads fit your day with their
-  rests in full, and your daily pulling limit. Neither a haul nor the way back is quicker than a walk.
-- Given the climbs that were found, a load stops before one exactly when 10 s or more come first. Each
-  part then has just the stops that its own time needs.
-- With `start_time`, each load sets off on the first whole minute at which the one before has had its pulling,
-  breathers, rest and walk back. So the loads set off in order, and the day is done within `workday_min`.
-  These times are counted from the first load.
-- A log is listed as too heavy exactly when it would break a force limit or that weight by itself.
-- Each row that's read from waiting.csv gives a log that belongs to exactly one trail, and is in the
-  plan exactly once. It's only left for another day if one more load on its trail wouldn't fit.
+- For the expected pulling time, there are enough breathers, and every rest and breather is as long as you
+  require. A rest is never shorter than a breather.
+- The loads fit your day with their rests in full, and your daily pulling limit.
+- With `start_time`, each later load sets off on the first whole minute at which the one before has had its
+  pulling, breathers, rest and walk back. So the loads set off in order, and are done within `workday_min`.
+- Each row that's read from waiting.csv is in the plan exactly once: in a load, too heavy, or left for another
+  day. It's only left if one more load on its trail wouldn't fit.
+
+Three more rules are proved of the planning step alone. That it's handed the right drags, left-out hauls and
+climbs for them is only tested.
+- A load stops before its trail's climb exactly when 10 s or more of pulling come first. Each part then has
+  just the stops that its own time needs.
+- A haul that's left out raises the drag no more than it must.
+- Stretches and climbs never raise a trail's load limit, or take a breather away.
 
 These are only tested:
 - Reading horse.txt, the CSV files and a recording's first line, finding which trail a row names, and
-  weighing logs and loads. The quick reader of hauls.csv agrees with the general one.
-- Handing each file's pulls once to the days, the hauls and the check for overlaps, on several cores.
-- A day's resting time and sustained effort, the count of hauls and their usual drag, the warnings about
-  hauls that are left out or miss a pull, how much harder untried ground is taken to be, when the plan says
-  that it allows for a haul that's left out, and the likely snags.
-- Which hauls and trails show a climb, and its distance.
+  weighing logs and the loads in hauls.csv. The quick reader of hauls.csv agrees with the general one.
+- Finding every recording and the size of its file, and handing its pulls once to the days and the hauls,
+  and its times to the check for overlaps.
+- A day's resting time and sustained effort, and a trail's count of hauls and usual drag.
+- The warnings about hauls that are left out or miss a pull, and when the plan says that it allows for one.
+- How much harder untried ground is taken to be.
+- The likely snags, which hauls and trails show a climb, and where it is.
 - That a whole run without `stretch_s` has the same workload and left-out hauls as one with it, and no
   lower load limit or more breathers.
-- Printing. Tests follow the times above limits, the rests and each waiting log into the report.
-- Turning the loads' times into times of day, and printing just one for each load.
-- That the SIMD decoders take ordinary lines themselves, and don't leave them to slower code.
+- Printing, which includes turning each load's minutes after `start_time` into one "Set off" time. Tests
+  follow those, the times above limits, the rests and each waiting log into the report.
+- That ordinary lines are read by SIMD, and aren't left to slower code.
 - The real vector instructions. The built program is compared with a separate plain calculation, on 36
   million readings.
 
-Indexes and sums that aren't proved to be in range are checked as the program runs, and so is that
-a pull's times aren't negative, that a climb is within its trail, and that stretches lower no measured
-drag. The decoders' two large tables are checked as it's built.
+Some things are checked as the program runs: indexes and sums that aren't proved to be in range, that a
+pull's times aren't negative, that a climb is within its trail, and that stretches lower no measured drag.
+The two large tables for decoding lines are checked as it's built.
 
-A prediction is a stretch's, a pull's or a haul's average. A shorter rise or a snag takes more, which shows
-in the workload as time above your limits.
+To read the claims, begin with src/lines.stet for what a recording's text means, src/figures.stet for its
+pulls, and src/matching.stet for hauls. The lemmas are in src/proofs/.
 
 ## Speed
 
