@@ -1874,3 +1874,109 @@ test "start_time changes neither --pulls nor the sections before the plan" with 
     expect printed(arguments).cut_text("PLAN FOR").0 == before.cut_text("PLAN FOR").0
   })
 }
+
+// Writes the rows of the three CSV files, and the owner's limits.
+fn write_notes(trails: [Str], past: [Str], waiting: [Str]) {
+  write_file("diary/horse.txt", owners_limits)
+  write_file("diary/trails.csv", "trail,length_m,ground\n{trails.join("\n")}\n")
+  write_file("diary/hauls.csv", "{hauls_header}\n{past.join("\n")}\n")
+  write_file("diary/waiting.csv", "{waiting_header}\n{waiting.join("\n")}\n")
+}
+
+test "a log that never moved doesn't make a long trail look easy" with scenarios {
+  with_new_diary(() => {
+    write_notes(
+      ["Culmea,300,mud"],
+      ["2027-01-05,08:00,08:02,Culmea,mud,oak,4,55"],
+      ["A,Culmea,spruce,4,45", "B,Culmea,spruce,4,22"],
+    )
+    record_seconds("08:00:00", [(3, 0), (12, 2500), (105, 0)])
+    expect printed("diary") == """
+      DAILY WORKLOAD
+        Day         Pulls  Pulling  Resting  Total N·s  Sustained N  Peak N   Peak at  >1500 N  >3200 N
+        2027-01-05      1      12s       0s      30000         2500    2500  08:00:03    12.0s        -
+
+      TRAIL DRAG (N per tonne, in the last 5 hauls)
+        No hauls have been measured yet.
+        ! The haul on line 2 of hauls.csv is left out: it's too quick for the length of its trail.
+
+      LIKELY SNAGS
+        None found.
+
+      PLAN FOR TOMORROW
+        Culmea (300 m, mud)
+          Drag: 9810 N per tonne, 19620 to start (a cautious guess).
+          Load up to 152 kg. Expect 5m00s of pulling.
+          Stop for 30s after each 1m30s of pulling (3 stops).
+          Rest for 7m30s after each load.
+            Load  Logs   kg  Sustained N  Start N
+            1     B     130         1276     2551
+
+        In all: 1 load, 5m00s of pulling, 19m00s with rests and walking back.
+
+      LEFT FOR ANOTHER DAY
+        None.
+
+      TOO HEAVY FOR THE HORSE
+        Trail   Log   kg  Limit kg
+        Culmea  A    541       152
+
+      """
+  })
+}
+
+test "just 3 m a second is measured, and rests aren't pulling time" with scenarios {
+  with_new_diary(() => {
+    write_notes(
+      ["Culmea,60,mud", "Poiana,61,mud"],
+      [
+        "2027-01-05,07:00,07:02,Culmea,mud,spruce,4,30",
+        "2027-01-05,08:00,08:02,Poiana,mud,spruce,4,30",
+        "2027-01-05,09:00,09:02,Poiana,mud,spruce,4,30",
+      ],
+      ["A,Culmea,spruce,4,30", "B,Poiana,spruce,4,30"],
+    )
+    record_seconds("07:00:00", [(3, 0), (20, 1000), (97, 0)])
+    record_seconds("08:00:00", [(3, 0), (60, 800), (57, 0)])
+    record_seconds("09:00:00", [(3, 0), (10, 1000), (10, 0), (10, 1000), (87, 0)])
+    expect printed("diary") == """
+      DAILY WORKLOAD
+        Day         Pulls  Pulling   Resting  Total N·s  Sustained N  Peak N   Peak at  >1500 N  >3200 N
+        2027-01-05      4    1m40s  1h58m50s      88000          871    1000  07:00:03        -        -
+
+      TRAIL DRAG (N per tonne, in the last 5 hauls)
+        Trail   Ground  Hauls  Usual  Hardest  Hardest start
+        Culmea  mud         1   4150     4150           4150
+        Poiana  mud         1   3320     3320           3320
+        ! The haul on line 4 of hauls.csv is left out: it's too quick for the length of its trail.
+
+      LIKELY SNAGS
+        None found.
+
+      PLAN FOR TOMORROW
+        Culmea (60 m, mud)
+          Drag: 4150 N per tonne, 4150 to start (measured).
+          Load up to 361 kg. Expect 1m00s of pulling.
+          Rest for 4m00s after each load.
+            Load  Logs   kg  Sustained N  Start N
+            1     A     241         1001     1001
+
+        Poiana (61 m, mud)
+          Drag: 4150 N per tonne, 4150 to start (measured).
+          Load up to 361 kg. Expect 1m01s of pulling.
+          This allows for a harder or slower haul that's left out above.
+          Rest for 4m00s after each load.
+            Load  Logs   kg  Sustained N  Start N
+            1     B     241         1001     1001
+
+        In all: 2 loads, 2m01s of pulling, 12m02s with rests and walking back.
+
+      LEFT FOR ANOTHER DAY
+        None.
+
+      TOO HEAVY FOR THE HORSE
+        None.
+
+      """
+  })
+}
