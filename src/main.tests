@@ -1980,3 +1980,26 @@ test "just 3 m a second is measured, and rests aren't pulling time" with scenari
       """
   })
 }
+
+test "a haul is measured just when its trail has at most 3 m for each second of pulling" (seed: u32)
+    with scenarios {
+  with_new_diary(() => {
+    // At most of these rates, a reading doesn't last for a whole number of microseconds.
+    var rng = random.new(seed)
+    rates = [1, 3, 7, 10, 30, 47, 60]
+    (rate, later_rate, length_m) = (rates[rng.below(7)], rates[rng.below(7)], 60 + rng.below(90))
+    sizes = [8 * rate + rng.below(3 * rate), 1 + rng.below(3 * rate), 1 + rng.below(3 * rate)]
+
+    // A second recording's pull makes up the time that the trail needs, or is a little way off.
+    needed = ((length_m * rate - 3 * sizes.sum()) * later_rate).ceil_div(3 * rate)
+    spare = [-2, -1, 0, 0, 1, 30][rng.below(6)]
+    write_notes(["Ridge,{length_m},dry"], ["2027-01-05,08:00,08:01,Ridge,dry,spruce,4,30"], [])
+    record_pulls("08:00:00", rate, sizes.map(size => List.filled(size, i16(800))))
+    record_pulls("08:00:30", later_rate, [List.filled(needed + spare, i16(800))])
+
+    report = printed("diary")
+    expect report.contains("it's too quick for the length of its trail") == (spare < 0)
+    expect report.contains("No hauls have been measured yet") == (spare < 0)
+    expect heaviest_load_on_ridge() == if spare < 0 { 152 } else { 451 }
+  })
+}
