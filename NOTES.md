@@ -29,6 +29,7 @@
 15. Setting `stretch_s` never raises a trail's load limit, or gives a load fewer breathers.
 16. With `start_time`, every planned load has exactly one time, and the loads set off in the order in which
     they're printed.
+17. A haul that's quicker than 3 m a second never counts as measured.
 
 ## Other rules
 - A reading of `taut_n` or more is taut. A pull runs from one taut reading to the last before 3 s of
@@ -50,7 +51,8 @@
   another haul.
 - A haul is left out, with a warning that gives the first of these reasons: it has no pulls; it has a pull
   within 3 s of either end of a recording; more than 60 s in all between its `from` and `to` are in no
-  recording; it has under 5 s of sustained effort.
+  recording; it has under 5 s of sustained effort; its trail has more than 3 m for each second of its
+  pulling time. For that last, each pull's time is rounded up to 10⁻¹⁸ s, so exactly 3 m is measured at any rate.
 - `stretch_s` is optional, and is a whole number from 5 to 60. Without it there are no stretches or
   climbs, and no columns or section for them.
 - A stretch is any `stretch_s` seconds of one pull's readings, with slack ones as 0. Its force is their

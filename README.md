@@ -74,10 +74,11 @@ counts at the mean of them all. With `stretch_s`, the haul's hardest stretch cou
 between hauls belongs to the first that begins during it.
 
 A haul is left out if it has no pulls, if the gauge cut one off, if the gauge was off for over a minute in
-all between its `from` and `to`, or if it has under 5 s of sustained effort. It can still make tomorrow's
-loads lighter and its rests longer. So a log that took more than your limit, and didn't move, is too heavy.
+all between its `from` and `to`, if it has under 5 s of sustained effort, or if its trail has more than 3 m
+for each second of its pulling time. It can still make tomorrow's loads lighter and its rests longer. So a log that took more than your limit, and didn't move, is too heavy.
 
 These can still make a trail look too easy:
+- On a short trail, a stuck log can still pass for a haul. On 30 m, 10 s of pulling at it is enough.
 - A gap of a minute or less goes unnoticed, unless it cuts a pull off.
 - A haul's highest reading doesn't limit loads, and a hard pull of under 10 s is averaged with the others,
   unless it has a stretch after its start.
@@ -146,8 +147,11 @@ Proved of the days and hauls, given the recordings' pulls and your notes on haul
 - Recordings that overlap are refused.
 - A haul's pulling time and forces come from all the pulls that belong to it, whichever files they're in.
 - No pull belongs to two hauls, and one that's under way when a haul begins always belongs to some haul.
-- A haul is measured if it has 5 s of sustained effort, no cut-off pull, and at most a minute unrecorded
-  between its `from` and `to`. It counts once, and is kept until its trail and ground have twelve later ones.
+- A haul is measured exactly when it has 5 s of sustained effort, no cut-off pull, at most a minute unrecorded
+  between its `from` and `to`, and at most 3 m of trail for each second of pulling. It counts once, and is kept
+  until its trail and ground have twelve later ones.
+- The 3 m are judged exactly, if the haul was recorded at one rate. With several, each pull may be taken as
+  up to 10⁻¹⁸ s longer than it was.
 - Any other haul that has a pull is left out, but its pulling time and forces are kept for the plan.
 - The drag that's learned for a trail and ground is the hardest of its last five measured hauls, and
   the pulling time is the slowest.
@@ -183,8 +187,8 @@ climbs for them is only tested.
 - Stretches and climbs never raise a trail's load limit, or take a breather away.
 
 These are only tested:
-- Reading horse.txt, the CSV files and a recording's first line, finding which trail a row names, and
-  weighing logs and the loads in hauls.csv. The quick reader of hauls.csv agrees with the general one.
+- Reading horse.txt, the CSV files and a recording's first line, finding which trail a row names and how long
+  it is, and weighing logs and the loads in hauls.csv. The quick reader of hauls.csv agrees with the general one.
 - Finding every recording and the size of its file, and handing its pulls once to the days and the hauls,
   and its times to the check for overlaps.
 - A day's resting time and sustained effort, and a trail's count of hauls and usual drag.

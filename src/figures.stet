@@ -134,6 +134,8 @@ pub spec fn is_measure_of(
   taut = taut_count(pulled, thresholds.taut)
   is_time_at(pull.start, first, header)
     and is_time_at(pull.end, first + pulled.size, header)
+    and pull.reading_count == pulled.size
+    and pull.rate == header.rate
     and pull.total.units == thousandths(taut_total(pulled, thresholds.taut), header.rate)
     and is_spike_of(pull.starting_peak, start, first, header)
     and is_spike_of(pull.highest, pulled, first, header)

@@ -19,6 +19,9 @@ const least_effort = 5s
 // The gauge may be off for this much of a haul in all, since its noted times are rough.
 const most_unrecorded = 1m
 
+// No horse drags a log faster than this, so one that seems to didn't get it down the trail.
+const most_meters_a_second = 3
+
 // The gauge doesn't know where it is, so a jerk's place is the share of its haul's pulling time
 // that had passed.
 pub data Jerk { thousandths: Int, force: Int }
@@ -39,6 +42,7 @@ pub table Flaw | explanation: Str {
   cut_off      | "the recording starts or stops during a pull"
   gauge_off    | "the gauge was off for over a minute of it"
   too_short    | "it has under 5 s of sustained effort"
+  too_quick    | "it's too quick for the length of its trail"
 }
 
 pub data Unused { line: Int, flaw: Flaw }
@@ -222,7 +226,8 @@ fn settle(
   was_gauge_off: Bool,
 ) -> Flaw? {
   spec before = (old latest).added
-  claim (result is none) == can_teach(its_pulls, was_gauge_off) and before.size <= latest.added.size
+  claim (result is none) == can_teach(note, its_pulls, was_gauge_off)
+    and before.size <= latest.added.size
   claim identical(latest.added, before + latest.added[before.size..])
   claim is_outcome_of(latest.added[before.size..], note, its_pulls, was_gauge_off)
 
@@ -285,14 +290,24 @@ fn force_if_long(pull: Pull) -> Int? {
   Int(pull.mean_force)
 }
 
+// In microseconds, rounding could leave out a haul of just 3 m a second, at a rate such as 30 Hz.
+fn is_too_quick(note: HaulNote, its_pulls: [Pull]) -> Bool {
+  claim result == matching.is_too_quick(note, its_pulls)
+
+  second: i128 = 1_000_000_000_000_000_000
+  pulling = its_pulls.sum(pull => (second * pull.reading_count + pull.rate - 1) / pull.rate)
+  second * note.trail_m > most_meters_a_second * pulling
+}
+
 fn measure(note: HaulNote, its_pulls: [Pull], was_gauge_off: Bool) -> Haul {
-  claim succeeds == can_teach(its_pulls, was_gauge_off)
+  claim succeeds == can_teach(note, its_pulls, was_gauge_off)
   claim if succeeds { result.note == note and is_haul_of(result, note, its_pulls) }
 
   attempt = sum_up(note, its_pulls) else fail Flaw.no_pulls
   if its_pulls.any(pull => pull.is_cut_off) { fail Flaw.cut_off }
   if was_gauge_off { fail Flaw.gauge_off }
   if average_force(its_pulls) is none { fail Flaw.too_short }
+  if is_too_quick(note, its_pulls) { fail Flaw.too_quick }
 
   var jerks = List<Jerk>(), pulled = 0s
   for pull in its_pulls {

@@ -45,6 +45,11 @@ test "a haul that wasn't properly measured is set aside, with the reason" {
     (:too_short, [(5, 0), (3, 900), (5, 0)], [brief]),
     (:too_short, [(5, 0), (7, 900), (5, 0)], [Attempt { ..brief, pulling: 7s }]),
     (
+      :too_quick,
+      [(5, 0), (9, 900), (5, 0)],
+      [Attempt { ..brief, pulling: 9s, sustained_force: 900 }],
+    ),
+    (
       :too_short,
       [(5, 0), (20, 300), (1, 3300), (6, 900), (5, 0)],
       [Attempt { ..brief, pulling: 27s, sustained_force: 545, starting_force: 3300 }],
@@ -62,6 +67,7 @@ test "a haul that the gauge mostly missed gets the first reason that applies" {
     (:no_pulls, [(60, 0)]),
     (:cut_off, [(5, 0), (3, 900)]),
     (:gauge_off, [(5, 0), (3, 900), (5, 0)]),
+    (:gauge_off, [(5, 0), (9, 900), (5, 0)]),
   ]
 
   for (flaw, stretches) in cases {
@@ -138,6 +144,7 @@ fn any_notes(edit rng: random.Rng) -> List<HaulNote> {
       from,
       to: from + length,
       route: Frozen.of(Route { trail, ground }),
+      trail_m: if trail == "Ridge" { 20 } else { 50 },
       kilograms: 200,
     })
 

@@ -572,9 +572,15 @@ test "the horse gets its breather when a load ends just as one is due" with scen
   })
 }
 
+fn write_ridge(length_m: Int) {
+  write_file("diary/trails.csv", "trail,length_m,ground\nRidge,{length_m},dry\nBrook,240,mud\n")
+}
+
 // Notes and records a haul of 241 kg down Ridge on each day from the 10th, with its ground. The
-// same log is waiting to go there tomorrow, when it will be dry.
-fn record_hauls(past: [(Str, List<(Int, Int)>)]) {
+// same log is waiting to go there tomorrow, when it will be dry. No haul with 5 s of sustained
+// effort is too quick for 24 m.
+fn record_hauls(past: [(Str, List<(Int, Int)>)], length_m: Int = 24) {
+  write_ridge(length_m)
   var noted = "{hauls_header}\n"
   for index, (ground, steps) in past {
     write_recording("{index}", "2027-01-{10 + index} 08:00:00", steps)
@@ -679,6 +685,7 @@ test "a hard pull in a haul's noted time limits the plan, whenever it began" (
     // These count from 07:58. The haul before lasts for the first minute, and this one for the
     // third.
     (start, seconds) = (5 + 5 * (Int(delay) % 35), 10 + 5 * (Int(extra) % 30))
+    write_ridge(30)
     write_recording("a", "2027-01-06 07:58:00", [(start, 0), (seconds, 6000), (3, 0)])
     var noted = "{hauls_header}\n2027-01-06,08:00,08:00,Ridge,dry,spruce,4,30\n"
     if follows_another { noted.add("2027-01-06,07:58,07:58,Ridge,dry,spruce,4,30\n") }
@@ -985,12 +992,16 @@ test "the plan says that it allows for a left-out haul just when its figures sho
   is_measured: Bool,
 ) with scenarios {
   with_new_diary(() => {
-    earlier = ("dry"[..], if is_measured { easy_haul } else { List<(Int, Int)>() })
-    record_hauls([earlier])
+    steps: List<(Int, Int)> = if is_measured { [(3, 0), (3, 2000), (40, 1000), (3, 0)] } else { [] }
+    earlier = ("dry"[..], steps)
+    record_hauls([earlier], length_m: 100)
     without = printed_section("PLAN FOR TOMORROW")
 
     // Walking the trail takes 100 s.
-    record_hauls([earlier, ("dry", [(95 + Int(length) % 8, 200 + 10 * Int(strength))])])
+    record_hauls(
+      [earlier, ("dry", [(95 + Int(length) % 8, 200 + 10 * Int(strength))])],
+      length_m: 100,
+    )
     tomorrow = printed_section("PLAN FOR TOMORROW")
     expect tomorrow.contains(raised_line) == (tomorrow.lines()[1..3] != without.lines()[1..3])
   })
@@ -1084,6 +1095,7 @@ test "a haul is measured just when all but a minute of it was recorded" (
 ) with scenarios {
   with_new_diary(() => {
     minutes = Int(length) % 5
+    write_ridge(60)
     write_file(
       "diary/hauls.csv",
       "{hauls_header}\n2027-01-05,08:01,08:0{1 + minutes},Ridge,dry,spruce,4,30\n",
@@ -1215,7 +1227,7 @@ test "a hard stretch limits the loads, whether its haul is measured or left out"
   with_new_diary(() => {
     steps: List<(Int, Int)> = [(3, 0), (1, 2000), (26, 800), (27, 2000), (26, 800), (each(0, 3), 0)]
     record_hourly(
-      ["Culmea,80,mud"],
+      ["Culmea,60,mud"],
       [("Culmea,mud", easy_haul), ("Culmea,mud", steps)],
       [("Culmea", 30)],
     )

@@ -4,6 +4,7 @@ import ./attempts { Attempt }
 import ./hauls { Haul }
 import ./notes { HaulNote }
 import ./pulls { Pull }
+import ./recording { Rate, most_readings }
 import ./scanner { Scanned }
 
 // Each has its own pulls in order of time, and no two overlap.
@@ -84,10 +85,39 @@ pub spec fn has_gap(note: HaulNote, recordings: [Scanned]) -> Bool {
   unrecorded_micros(note, recordings) > 60_000_000
 }
 
-// Every haul with 5 s of sustained effort is learned from, unless a pull of it was cut off, or the
-// gauge was off for over a minute of it.
-pub spec fn can_teach(its_pulls: [Pull], was_gauge_off: Bool) -> Bool {
+// Each pull's time is rounded up.
+spec fn pulling_attoseconds(some_pulls: [Pull]) -> Int {
+  some_pulls.sum(pull => (1_000_000_000_000_000_000 * pull.reading_count).ceil_div(pull.rate))
+}
+
+// Its trail has more than 3 m for each second of its pulling time.
+pub spec fn is_too_quick(note: HaulNote, its_pulls: [Pull]) -> Bool {
+  1_000_000_000_000_000_000 * note.trail_m > 3 * pulling_attoseconds(its_pulls)
+}
+
+// Rounding decides nothing for a haul that was all recorded at one rate.
+pub proof fn speed_is_exact(note: HaulNote, its_pulls: [Pull], rate: Rate) {
+  require its_pulls.size <= most_readings, every pull in its_pulls { pull.rate == rate }
+  claim is_too_quick(note, its_pulls)
+    == (note.trail_m * rate > 3 * its_pulls.sum(pull => pull.reading_count))
+
+  attoseconds_add_up(its_pulls, rate)
+}
+
+proof fn attoseconds_add_up(some_pulls: [Pull], rate: Rate) {
+  require every pull in some_pulls { pull.rate == rate }
+
+  spec exact = 1_000_000_000_000_000_000 * some_pulls.sum(pull => pull.reading_count)
+  claim exact <= pulling_attoseconds(some_pulls) * rate <= exact + some_pulls.size * (rate - 1)
+
+  if some_pulls.size > 0 { attoseconds_add_up(some_pulls[..some_pulls.size - 1], rate) }
+}
+
+// Every haul with 5 s of sustained effort is learned from, unless a pull of it was cut off, the
+// gauge was off for over a minute of it, or it was too quick.
+pub spec fn can_teach(note: HaulNote, its_pulls: [Pull], was_gauge_off: Bool) -> Bool {
   not was_gauge_off
+    and not is_too_quick(note, its_pulls)
     and effort_micros(its_pulls) >= 5_000_000
     and every pull in its_pulls { not pull.is_cut_off }
 }
@@ -172,7 +202,7 @@ pub spec fn is_kept_if_left_out(
   kept: [Attempt],
 ) -> Bool {
   its_pulls.is_empty()
-    or can_teach(its_pulls, was_gauge_off)
+    or can_teach(note, its_pulls, was_gauge_off)
     or any attempt in kept { is_attempt_of(attempt, note, its_pulls) }
 }
 
@@ -183,11 +213,11 @@ pub spec fn are_latest_hauls(kept: [Haul], haul_notes: [HaulNote], recordings: [
   (every haul in kept {
     kept.count(other => other.note.from == haul.note.from) == 1 and any index, note in haul_notes {
       its_pulls = pulls_during(all_pulls, haul_notes, index)
-      can_teach(its_pulls, has_gap(note, recordings)) and is_haul_of(haul, note, its_pulls)
+      can_teach(note, its_pulls, has_gap(note, recordings)) and is_haul_of(haul, note, its_pulls)
     }
   })
     and every index, note in haul_notes {
-      if can_teach(pulls_during(all_pulls, haul_notes, index), has_gap(note, recordings)) {
+      if can_teach(note, pulls_during(all_pulls, haul_notes, index), has_gap(note, recordings)) {
         kept.any(haul => haul.note == note)
           or kept.count(
             haul => haul.note.route.value == note.route.value and haul.note.from >= note.from

@@ -17,8 +17,14 @@ pub data Trail { name: Text, length_m: TrailMeters, ground: Ground }
 pub data Route { trail: Text, ground: Ground }
 
 // A load that was dragged down a trail. There are many more notes than routes, so they share them.
-pub data HaulNote { line: Int, from: Moment, to: Moment, route: Frozen<Route>, kilograms: Int }
-  where from <= to
+pub data HaulNote {
+  line: Int,
+  from: Moment,
+  to: Moment,
+  route: Frozen<Route>,
+  trail_m: TrailMeters,
+  kilograms: Int,
+} where from <= to
 
 pub spec fn are_in_order(haul_notes: [HaulNote]) -> Bool {
   every j in 0..haul_notes.size {
@@ -138,7 +144,7 @@ pub fn parse_waiting(text: Str, trails: [Trail]) -> List<WaitingLog> {
   names = TrailNames.of(trails)
   var logs = List<WaitingLog>(), seen = Set<(Text, Text)>()
   for (line, row) in numbered_rows<WaitingRow>(text) {
-    trail = names.find(line, row.trail)
+    trail = names.find(line, row.trail).name
 
     // With two logs of one name, the heavy one could be hitched in place of the light one.
     if not seen.add((trail, unicode.name_key(row.log))) {
@@ -160,11 +166,13 @@ fn note_for_log(line: Int, row: HaulRow, names: TrailNames) -> HaulNote {
   from = row.date.at(parse_clock(line, row.from))
   to = row.date.at(parse_clock(line, row.to))
   if to < from { fail Mistake.on_line(line, "the haul ends before it starts") }
+  (route, trail_m) = names.route(line, row.trail, row.ground)
   HaulNote {
     line,
     from,
     to,
-    route: names.route(line, row.trail, row.ground),
+    route,
+    trail_m,
     kilograms: weigh(line, row.wood, row.length_m, row.diameter_cm),
   }
 }
@@ -184,21 +192,23 @@ fn weigh(line: Int, wood: Str, length: Meters, diameter: Centimeters) -> Kilogra
   timber.weight(density, length, diameter)
 }
 
-pub type TrailNames { by_key: Map<Text, Text> }
+pub type TrailNames { by_key: Map<Text, Trail> }
 
 pub fn TrailNames.of(trails: [Trail]) -> TrailNames {
-  claim every _, name in result.by_key { trails.any(trail => trail.name == name) }
+  claim every _, found in result.by_key { trails.any(trail => trail.name == found.name) }
 
-  TrailNames { by_key: Map.of(trails, trail => (unicode.name_key(trail.name), trail.name)) }
+  TrailNames { by_key: Map.of(trails, trail => (unicode.name_key(trail.name), trail)) }
 }
 
-fn TrailNames.find(self, line: Int, typed: Str) -> Text {
+fn TrailNames.find(self, line: Int, typed: Str) -> Trail {
   @by_key.get(unicode.name_key(typed))
     else fail Mistake.on_line(line, "the trail {typed} isn't in trails.csv")
 }
 
-pub fn TrailNames.route(self, line: Int, trail: Str, ground: Str) -> Frozen<Route> {
-  Frozen.of(Route { trail: @find(line, trail), ground: unicode.name_key(ground) })
+// Also returns the trail's length.
+pub fn TrailNames.route(self, line: Int, trail: Str, ground: Str) -> (Frozen<Route>, TrailMeters) {
+  found = @find(line, trail)
+  (Frozen.of(Route { trail: found.name, ground: unicode.name_key(ground) }), found.length_m)
 }
 
 // A Romanian spreadsheet puts semicolons between cells, and writes 4,5 for 4.5.

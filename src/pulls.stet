@@ -48,6 +48,8 @@ pub data Stretch {
 pub data Pull {
   start: Moment,
   end: Moment,
+  reading_count: Size,  // With `rate`, this is its exact length. Its times are whole microseconds.
+  rate: Rate,
   total: NewtonSeconds,
   starting_peak: Spike,
   highest: Spike,
@@ -202,6 +204,8 @@ simd fn measure(
   Pull {
     start: batch.time_at(span.start),
     end: batch.time_at(span.end),
+    reading_count: readings.size,
+    rate: batch.header.rate,
     total: impulse_of(in_pull.taut_total, batch.header.rate),
     starting_peak,
     highest,

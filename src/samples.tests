@@ -61,13 +61,14 @@ pub fn matched(
   matcher.finish()
 }
 
-// A haul of 200 kg down a dry trail, between two times such as "08:00".
+// A haul of 200 kg down a dry trail of 30 m, between two times such as "08:00".
 pub fn noted(from: Str, to: Str) -> HaulNote {
   HaulNote {
     line: 2,
     from: moment("2027-01-06 {from}:00"),
     to: moment("2027-01-06 {to}:00"),
     route: Frozen.of(Route { trail: "Ridge", ground: "dry" }),
+    trail_m: 30,
     kilograms: 200,
   }
 }

@@ -3,7 +3,7 @@
 // notes.parse_hauls reads in the same way, and it fails for anything else.
 import time
 import unicode
-import ./notes { HaulNote, Route, Trail, TrailNames }
+import ./notes { HaulNote, Route, Trail, TrailMeters, TrailNames }
 import ./timber { AnyMeters, Centimeters, Density, Meters }
 
 const header = "date,from,to,trail,ground,wood,length_m,diameter_cm"
@@ -17,7 +17,8 @@ pub type SimpleReader {
   names: TrailNames,
   line: Int = 0,
   separator: u8 = ',',
-  routes: Map<List<u8>, Frozen<Route>> = Map(),  // These two are by the text that was typed.
+  // These two are by the text that was typed.
+  routes: Map<List<u8>, (Frozen<Route>, TrailMeters)> = Map(),
   densities: Map<List<u8>, Density> = Map(),
   logs: List<HaulNote> = [],
 }
@@ -72,11 +73,12 @@ fn SimpleReader.parse_row(edit self, text: [u8]) -> HaulNote? {
   from = date.at(try parse_clock(text[ends[0] + 1..ends[1]]))
   to = date.at(try parse_clock(text[ends[1] + 1..ends[2]]))
   if to < from { return none }
-  route = try @route_of(text[ends[2] + 1..ends[4]])
+  (route, trail_m) = try @route_of(text[ends[2] + 1..ends[4]])
   density = try @density_of(text[ends[4] + 1..ends[5]])
   length = try parse_meters(text[ends[5] + 1..ends[6]], if @separator == ';' { ',' } else { '.' })
   diameter = try Centimeters.of(try text[start..].parse_digits(10))
-  HaulNote { line: @line, from, to, route, kilograms: timber.weight(density, length, diameter) }
+  kilograms = timber.weight(density, length, diameter)
+  HaulNote { line: @line, from, to, route, trail_m, kilograms }
 }
 
 fn parse_clock(cell: [u8]) -> time.TimeOfDay? {
@@ -97,7 +99,7 @@ fn parse_meters(cell: [u8], decimal_mark: u8) -> Meters? {
 }
 
 // `cells` is a trail, the separator and a ground.
-fn SimpleReader.route_of(edit self, cells: [u8]) -> Frozen<Route>? {
+fn SimpleReader.route_of(edit self, cells: [u8]) -> (Frozen<Route>, TrailMeters)? {
   if @routes.get(cells) is some(known) { return known }
   (trail, ground) = cells.cut(@separator)
   route = @names.route(@line, try simple_name(trail), try simple_name(try ground)) catch _ {

@@ -95,7 +95,7 @@ proof fn Progress.settles(
   require every haul in added { haul.note == @notes[index] }
   require if recorded.holds_its_pulls() {
     is_outcome_of(added, @notes[index], pulls_during(recorded.pulls, @notes, index), false)
-      and can_teach(pulls_during(recorded.pulls, @notes, index), false)
+      and can_teach(@notes[index], pulls_during(recorded.pulls, @notes, index), false)
   }
 
   spec after = Progress {
@@ -301,7 +301,7 @@ spec fn is_settled(
   measured: [Haul],
 ) -> Bool {
   found = hauls_at(note.from, measured)
-  if can_teach(its_pulls, was_gauge_off) {
+  if can_teach(note, its_pulls, was_gauge_off) {
     found.size == 1 and is_haul_of(found[0], note, its_pulls)
   } else {
     found.is_empty()
@@ -326,7 +326,7 @@ spec fn is_up_to_date(
     identical(pulls_during(loose, haul_notes, index), its_pulls)
       and hauls_at(haul_notes[index].from, measured).is_empty()
   } else {
-    can_teach(its_pulls, has_gap(haul_notes[index], recordings))
+    can_teach(haul_notes[index], its_pulls, has_gap(haul_notes[index], recordings))
       and is_settled(haul_notes[index], its_pulls, false, measured)
       and any recorded in recordings { covers(recorded, haul_notes, index) }
   }
@@ -420,7 +420,7 @@ spec fn is_outcome_of(
   was_gauge_off: Bool,
 ) -> Bool {
   (every haul in added { haul.note == note })
-    and if can_teach(its_pulls, was_gauge_off) {
+    and if can_teach(note, its_pulls, was_gauge_off) {
       added.size == 1 and is_haul_of(added[0], note, its_pulls)
     } else {
       added.is_empty()
@@ -449,7 +449,7 @@ proof fn settled_note_is_up_to_date(
     pulls_during(recorded.pulls, haul_notes, index),
     false,
   )
-  require can_teach(pulls_during(recorded.pulls, haul_notes, index), false)
+  require can_teach(haul_notes[index], pulls_during(recorded.pulls, haul_notes, index), false)
   claim is_up_to_date(haul_notes, index, after, loose, measured + added, earlier + [recorded])
 
   others_add_nothing(earlier, recorded, haul_notes, index)
@@ -513,7 +513,7 @@ proof fn latest_of_settled(
   prove every haul in kept {
     kept.count(other => other.note.from == haul.note.from) == 1 and any index, note in haul_notes {
       its_pulls = pulls_during(all_pulls, haul_notes, index)
-      can_teach(its_pulls, has_gap(note, recordings)) and is_haul_of(haul, note, its_pulls)
+      can_teach(note, its_pulls, has_gap(note, recordings)) and is_haul_of(haul, note, its_pulls)
     }
   } by {
     if haul_notes.find_where(note => note.from == haul.note.from) is some(index) {
