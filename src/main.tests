@@ -2015,3 +2015,149 @@ test "a haul is measured just when its trail has at most 3 m for each second of 
     expect heaviest_load_on_ridge() == if spare < 0 { 152 } else { 451 }
   })
 }
+
+test "a log that passed both limits and didn't move is too heavy" with scenarios {
+  with_new_diary(() => {
+    write_notes(
+      ["Culmea,60,mud"],
+      [
+        "2027-01-05,07:00,07:02,Culmea,mud,spruce,4,30",
+        "2027-01-05,08:00,08:02,Culmea,mud,spruce,4,30",
+      ],
+      ["A,Culmea,spruce,4,30", "B,Culmea,spruce,4,22"],
+    )
+    record_seconds("07:00:00", [(3, 0), (60, 800), (57, 0)])
+    record_seconds("08:00:00", [
+      (3, 0),
+      (1, 1000),
+      (1, 1350),
+      (1, 1700),
+      (1, 2050),
+      (1, 2400),
+      (1, 2750),
+      (1, 3100),
+      (1, 3450),
+      (109, 0),
+    ])
+    expect printed("diary") == """
+      DAILY WORKLOAD
+        Day         Pulls  Pulling  Resting  Total N·s  Sustained N  Peak N   Peak at  >1500 N  >3200 N
+        2027-01-05      2    1m08s   59m00s      65800          846    3450  08:00:10     6.0s     1.0s
+
+      TRAIL DRAG (N per tonne, in the last 5 hauls)
+        Trail   Ground  Hauls  Usual  Hardest  Hardest start
+        Culmea  mud         1   3320     3320           3320
+        ! The haul on line 3 of hauls.csv is left out: it has under 5 s of sustained effort.
+
+      LIKELY SNAGS
+        None found.
+
+      PLAN FOR TOMORROW
+        Culmea (60 m, mud)
+          Drag: 9233 N per tonne, 14316 to start (measured).
+          Load up to 162 kg. Expect 1m00s of pulling.
+          This allows for a harder or slower haul that's left out above.
+          Rest for 4m00s after each load.
+            Load  Logs   kg  Sustained N  Start N
+            1     B     130         1201     1862
+
+        In all: 1 load, 1m00s of pulling, 6m00s with rests and walking back.
+
+      LEFT FOR ANOTHER DAY
+        None.
+
+      TOO HEAVY FOR THE HORSE
+        Trail   Log   kg  Limit kg
+        Culmea  A    241       162
+
+      """
+  })
+}
+
+test "a pull is long from 5 s in a haul that's left out, but not in a measured one" with scenarios {
+  with_new_diary(() => {
+    write_notes(
+      ["Culmea,60,mud", "Poiana,60,mud", "Runc,60,mud", "Valea,60,mud"],
+      [
+        "2027-01-05,07:00,07:02,Culmea,mud,spruce,4,30",
+        "2027-01-05,08:00,08:02,Poiana,mud,spruce,4,30",
+        "2027-01-05,09:00,09:02,Runc,mud,spruce,4,30",
+        "2027-01-05,10:00,10:02,Valea,mud,spruce,4,30",
+      ],
+      ["A,Culmea,spruce,4,22", "B,Poiana,spruce,4,22", "C,Runc,spruce,4,22", "D,Valea,spruce,4,22"],
+    )
+    record_seconds("07:00:00", [(3, 0), (7, 3000), (110, 0)])
+    record_seconds("08:00:00", [(3, 0), (5, 3000), (112, 0)])
+    record_seconds("09:00:00", [(3, 0), (4, 3000), (113, 0)])
+    record_seconds("10:00:00", [
+      (3, 0),
+      (1, 1800),
+      (29, 800),
+      (1, 3600),
+      (29, 800),
+      (10, 0),
+      (7, 2000),
+      (40, 0),
+    ])
+    expect printed("diary") == """
+      DAILY WORKLOAD
+        Day         Pulls  Pulling   Resting  Total N·s  Sustained N  Peak N   Peak at  >1500 N  >3200 N
+        2027-01-05      5    1m23s  2h59m54s     113800         1139    3600  10:00:33    25.0s     1.0s
+
+      TRAIL DRAG (N per tonne, in the last 5 hauls)
+        Trail  Ground  Hauls  Usual  Hardest  Hardest start
+        Valea  mud         1   3843     3843           8299
+        ! The haul on line 2 of hauls.csv is left out: it has under 5 s of sustained effort.
+        ! The haul on line 3 of hauls.csv is left out: it has under 5 s of sustained effort.
+        ! The haul on line 4 of hauls.csv is left out: it has under 5 s of sustained effort.
+
+      LIKELY SNAGS
+        None found.
+
+      PLAN FOR TOMORROW
+        Culmea (60 m, mud)
+          Drag: 12449 N per tonne, 19620 to start (a cautious guess).
+          Load up to 120 kg. Expect 1m00s of pulling.
+          This allows for a harder or slower haul that's left out above.
+          Rest for 4m00s after each load.
+
+        Poiana (60 m, mud)
+          Drag: 12449 N per tonne, 19620 to start (a cautious guess).
+          Load up to 120 kg. Expect 1m00s of pulling.
+          This allows for a harder or slower haul that's left out above.
+          Rest for 4m00s after each load.
+
+        Runc (60 m, mud)
+          Drag: 9810 N per tonne, 19620 to start (a cautious guess).
+          Load up to 152 kg. Expect 1m00s of pulling.
+          Rest for 4m00s after each load.
+            Load  Logs   kg  Sustained N  Start N
+            1     C     130         1276     2551
+
+        Valea (60 m, mud)
+          Drag: 3843 N per tonne, 8299 to start (measured).
+          Load up to 385 kg. Expect 1m07s of pulling.
+          Rest for 4m00s after each load.
+            Load  Logs   kg  Sustained N  Start N
+            1     D     130          500     1079
+
+        In all: 2 loads, 2m07s of pulling, 12m07s with rests and walking back.
+
+      LEFT FOR ANOTHER DAY
+        None.
+
+      TOO HEAVY FOR THE HORSE
+        Trail   Log   kg  Limit kg
+        Culmea  A    130       120
+        Poiana  B    130       120
+
+      """
+  })
+}
+
+test "a log that didn't move in 7 s at twice the sustained limit is too heavy" with scenarios {
+  with_new_diary(() => {
+    record_hauls([("dry", easy_haul), ("dry", [(3, 0), (7, 3000), (3, 0)])])
+    expect printed_rows("TOO HEAVY FOR THE HORSE") == [["Ridge", "A", "241", "120"]]
+  })
+}
