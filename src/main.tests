@@ -2161,3 +2161,47 @@ test "a log that didn't move in 7 s at twice the sustained limit is too heavy" w
     expect printed_rows("TOO HEAVY FOR THE HORSE") == [["Ridge", "A", "241", "120"]]
   })
 }
+
+type Mishap = stalled | cut_off | gauge_off | too_quick
+
+test "no load would pass a limit at any reading, or any 5 s pull, of a haul that's left out" (
+  mishap: Mishap,
+  seed: u32,
+  is_on_mud: Bool,
+) with scenarios {
+  with_new_diary(() => {
+    // A stall is one pull of under 8 s. The others may have two longer ones.
+    var rng = random.new(seed), steps = List<(Int, Int)>(), each_pull = List<List<Int>>()
+    for _ in 0..if mishap is :stalled { 1 } else { 1 + rng.below(2) } {
+      seconds = 1 + rng.below(if mishap is :stalled { 7 } else { 12 })
+      var forces = List.filled_by(seconds, _ => 200 + rng.below(3000))
+      forces[rng.below(seconds)] += rng.below(2) * rng.below(6000)
+      steps.extend([(3, 0)] + forces.map(force => (1, force)))
+      each_pull.push(forces)
+    }
+
+    ground = if is_on_mud { "mud" } else { "dry" }
+    write_notes(
+      ["Ridge,{if mishap is :too_quick { 90 } else { 20 }},dry"],
+      [
+        "2027-01-05,07:00,07:01,Ridge,{ground},spruce,4,30",
+        "2027-01-05,08:00,08:0{if mishap is :gauge_off { 5 } else { 1 }},Ridge,{ground},spruce,4,30",
+      ],
+      [],
+    )
+    record_seconds("07:00:00", [(3, 0), (40, 300), (3, 0)])
+    record_seconds("08:00:00", steps + [(if mishap is :cut_off { 0 } else { 3 }, 0)])
+    expect printed("diary").contains("line 3 of hauls.csv is left out")
+
+    kilograms = heaviest_load_on_ridge()
+    for forces in each_pull {
+      for force in forces { expect kilograms * force <= 241 * 3200 }
+      leaning = forces.find_where(force => force * forces.size >= forces.sum())
+        else panic("some force does")
+      counted = if forces.size >= leaning + 3 + 5 { forces[leaning + 3..] } else { forces[..] }
+      if forces.size >= 5 {
+        expect kilograms * counted.sum() <= 241 * 1500 * counted.size
+      }
+    }
+  })
+}

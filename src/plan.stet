@@ -202,6 +202,23 @@ pub proof fn TrailPlan.heeds_long_pulls_and_stretches(
   }
 }
 
+// No load would pass the starting limit at the drag of any reading in a left-out haul that the plan
+// heeds. A pull's `highest` is proved to be its highest reading.
+pub proof fn TrailPlan.heeds_every_reading(
+  self,
+  attempt: Attempt,
+  its_pulls: [Pull],
+  horse: Limits,
+) {
+  require is_attempt_of(attempt, attempt.note, its_pulls), @has_allowed_for(attempt, horse)
+
+  claim every pull in its_pulls {
+    every load in @loading.loads {
+      load.kilograms * pull.highest.force <= attempt.note.kilograms * horse.peak_limit_n
+    }
+  }
+}
+
 // Setting `stretch_s` never raises a load limit or takes a breather away. `plain_attempts` is what
 // `recent` would be without it.
 pub proof fn stretches_ease_nothing(
