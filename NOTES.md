@@ -30,6 +30,7 @@
 16. With `start_time`, every planned load has exactly one time, and the loads set off in the order in which
     they're printed.
 17. A haul that's quicker than 3 m a second never counts as measured.
+18. No load would pass my starting limit at the drag of any reading in a left-out haul that counts for its plan.
 
 ## Other rules
 - A reading of `taut_n` or more is taut. A pull runs from one taut reading to the last before 3 s of
@@ -58,13 +59,15 @@
 - A stretch is any `stretch_s` seconds of one pull's readings, with slack ones as 0. Its force is their
   mean, rounded up. A pull's hardest has the greatest sum of those wholly after its start. A haul's has
   the highest force of its pulls' hardest. Of equals, the first counts.
-- A pull is long if it has 10 s or more of taut readings. A haul's sustained force is the highest of its
-  average sustained effort, if it has 5 s of that, each long pull's own, and its hardest stretch's. A long
-  pull with under 5 s of sustained effort counts at the mean of all its taut readings, rounded up.
+- A pull is long if it has 10 s or more of taut readings, or 5 s in a haul that's left out. A haul's
+  sustained force is the highest of its average sustained effort, if it has 5 s of that, each long pull's
+  own, and its hardest stretch's. A long pull with under 5 s of sustained effort counts at the mean of all
+  its taut readings, rounded up.
 - A trail's drag is the hardest of its last five measured hauls on that ground. "Usual" is their median.
-- A haul that's left out can raise the plan's drag and pulling time, but never lower them. Its starting
-  peak and pulling time count, and its sustained force if it has one, until five later hauls on that
-  trail and ground have been measured. They also count for ground that hasn't been measured on that trail.
+- A haul that's left out can raise the plan's drag and pulling time, but never lower them. Its highest
+  reading counts as its starting force. That and its pulling time count, and its sustained force if it has
+  one, until five later hauls on that trail and ground have been measured. They also count for ground that
+  hasn't been measured on that trail.
   The plan says that it allows for one only if that changes the printed drag or expected pulling time.
 - On ground that's new to a trail, its drag is scaled by the most that the same change did to another
   trail. Failing that, it's 9,810 N a tonne and twice that to start, or the hardest drag learned on

@@ -75,13 +75,19 @@ between hauls belongs to the first that begins during it.
 
 A haul is left out if it has no pulls, if the gauge cut one off, if the gauge was off for over a minute in
 all between its `from` and `to`, if it has under 5 s of sustained effort, or if its trail has more than 3 m
-for each second of its pulling time. It can still make tomorrow's loads lighter and its rests longer. So a log that took more than your limit, and didn't move, is too heavy.
+for each second of its pulling time. It can still make tomorrow's loads lighter and its rests longer:
+- Its highest reading counts as its starting force, even after a start.
+- Its pulls are long from 5 s of taut readings, in place of 10 s.
+
+So if one of its readings passed your starting limit, or its sustained force passed your sustained limit, a load
+of that weight is too heavy for that trail and ground. That lasts until five later hauls there have been measured.
+Tugs of under 5 s each that stay within your starting limit may not stop the log from being planned again.
 
 These can still make a trail look too easy:
 - On a short trail, a stuck log can still pass for a haul. On 30 m, 10 s of pulling at it is enough.
 - A gap of a minute or less goes unnoticed, unless it cuts a pull off.
-- A haul's highest reading doesn't limit loads, and a hard pull of under 10 s is averaged with the others,
-  unless it has a stretch after its start.
+- A measured haul's highest reading doesn't limit loads, and a hard pull of under 10 s is averaged with the
+  others, unless it has a stretch after its start.
 - A log that's noted as larger than it was lowers the drag. Set `heaviest_load_kg` to limit the harm.
 
 ## Stretches and climbs
@@ -130,7 +136,7 @@ Proved of each recording, once its start and rate have been read:
 - Its pulls are exactly those that taking one reading at a time finds, despite SIMD and the other shortcuts.
   With `--pulls`, they're exactly those that start on that day.
 - Each pull's figures are exact too: its start and end, total, starting peak, highest reading, their
-  positions, sustained effort, mean force, jerks and times above your limits, and whether it's long.
+  positions, sustained effort, mean force, jerks and times above your limits, and its number of taut readings.
 - So is each pull's hardest stretch, with its position and its foot.
 - However long the horse leans in, the starting peak is never below the pull's mean taut force, or any
   reading in its first 3 s.
@@ -164,6 +170,7 @@ Proved of the plan, given your limits, the logs' weights and the hauls:
   any recent haul.
 - No load would pass your sustained limit at the drag of any long pull in a recent haul, or of any stretch
   after a start in one.
+- No load would pass your starting limit at the drag of any reading in the pulls of a recent haul that's left out.
 - No load weighs more than `heaviest_load_kg`.
 - A log is listed as too heavy exactly when it would, by itself, pass that weight, or a force limit at the
   predicted drag.

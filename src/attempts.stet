@@ -8,7 +8,7 @@ pub data Attempt {
   note: HaulNote,
   pulling: Duration,
   sustained_force: Int?,  // This is none with too little effort, and no long pull or stretch.
-  starting_force: Int,
+  starting_force: Int,    // Its highest reading, since the log may never have started.
 }
 
 // It counts until five later hauls on its route have been measured.

@@ -141,7 +141,7 @@ pub spec fn is_measure_of(
     and is_spike_of(pull.highest, pulled, first, header)
     and taut > 0
     and pull.mean_force == taut_total(pulled, thresholds.taut).ceil_div(taut)
-    and pull.is_long == (taut >= 10 * header.rate)
+    and pull.taut_count == taut
     and is_effort_of(pull.sustained, body, thresholds.taut, header)
     and is_stretch_of(
       pull.hardest_stretch, pulled, split, first, header, thresholds.taut, stretch_s,

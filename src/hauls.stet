@@ -16,6 +16,12 @@ import ./scanner { Scanned }
 // Less sustained effort than this says little about a trail.
 const least_effort = 5s
 
+// A pull that's taut for this long shows the drag by itself, however easy the rest of its haul was.
+const long_pull_s = 10
+
+// In a haul that's left out, the horse may have given up sooner.
+const long_attempt_s = 5
+
 // The gauge may be off for this much of a haul in all, since its noted times are rough.
 const most_unrecorded = 1m
 
@@ -240,29 +246,33 @@ fn sum_up(note: HaulNote, its_pulls: [Pull]) -> Attempt? {
   claim (result is none) == its_pulls.is_empty()
   claim if result is some(attempt) { is_attempt_of(attempt, note, its_pulls) }
 
-  hardest = try its_pulls.max_by(pull => pull.starting_peak.force)
-  pulling = its_pulls.sum(pull => pull.duration())
-  prove pulling.micros() == min(matching.pulling_micros(its_pulls), 1 << 60)
+  hardest = try its_pulls.max_by(pull => pull.highest.force)
   Attempt {
     note,
-    pulling,
-    sustained_force: sustained_force_of(its_pulls),
-    starting_force: hardest.starting_peak.force,
+    pulling: pulling_time(its_pulls),
+    sustained_force: sustained_force_of(its_pulls, long_attempt_s),
+    starting_force: hardest.highest.force,
   }
 }
 
-fn sustained_force_of(its_pulls: [Pull]) -> Int? {
-  claim matching.is_sustained_force_of(result, its_pulls)
+fn pulling_time(its_pulls: [Pull]) -> Duration {
+  claim result.micros() == min(matching.pulling_micros(its_pulls), 1 << 60)
+
+  its_pulls.sum(pull => pull.duration())
+}
+
+fn sustained_force_of(its_pulls: [Pull], long_s: Int) -> Int? {
+  claim matching.is_sustained_force_of(result, its_pulls, long_s)
 
   var forces = its_pulls.filter_map(pull => pull.stretch_force())
-  if force_without_stretches(its_pulls) is some(force) { forces.push(force) }
+  if force_without_stretches(its_pulls, long_s) is some(force) { forces.push(force) }
   forces.max()
 }
 
-fn force_without_stretches(its_pulls: [Pull]) -> Int? {
-  claim matching.is_force_without_stretches(result, its_pulls)
+fn force_without_stretches(its_pulls: [Pull], long_s: Int) -> Int? {
+  claim matching.is_force_without_stretches(result, its_pulls, long_s)
 
-  var forces = its_pulls.filter_map(pull => force_if_long(pull))
+  var forces = its_pulls.filter_map(pull => force_if_long(pull, long_s))
   if average_force(its_pulls) is some(average) { forces.push(average) }
   forces.max()
 }
@@ -284,8 +294,8 @@ fn average_force(its_pulls: [Pull]) -> Int? {
 }
 
 // A late snag can make nearly all of a pull pass for its start, and then its mean has to do.
-fn force_if_long(pull: Pull) -> Int? {
-  if not pull.is_long { return none }
+fn force_if_long(pull: Pull, long_s: Int) -> Int? {
+  if pull.taut_count < long_s * pull.rate { return none }
   if pull.sustained is some(effort) and effort.time >= least_effort { return effort.force }
   Int(pull.mean_force)
 }
@@ -303,16 +313,17 @@ fn measure(note: HaulNote, its_pulls: [Pull], was_gauge_off: Bool) -> Haul {
   claim succeeds == can_teach(note, its_pulls, was_gauge_off)
   claim if succeeds { result.note == note and is_haul_of(result, note, its_pulls) }
 
-  attempt = sum_up(note, its_pulls) else fail Flaw.no_pulls
+  hardest = its_pulls.max_by(pull => pull.starting_peak.force) else fail Flaw.no_pulls
   if its_pulls.any(pull => pull.is_cut_off) { fail Flaw.cut_off }
   if was_gauge_off { fail Flaw.gauge_off }
   if average_force(its_pulls) is none { fail Flaw.too_short }
   if is_too_quick(note, its_pulls) { fail Flaw.too_quick }
 
+  pulling = pulling_time(its_pulls)
   var jerks = List<Jerk>(), pulled = 0s
   for pull in its_pulls {
     for spike in pull.jerks {
-      thousandths = (pulled + (spike.at - pull.start)) * 1000 / attempt.pulling
+      thousandths = (pulled + (spike.at - pull.start)) * 1000 / pulling
       jerks.push(Jerk { thousandths, force: spike.force })
     }
 
@@ -323,9 +334,10 @@ fn measure(note: HaulNote, its_pulls: [Pull], was_gauge_off: Bool) -> Haul {
     note,
     jerks,
     ascent: climbs.ascent_in(its_pulls),
-    pulling: attempt.pulling,
-    sustained_force: attempt.sustained_force else panic("it has an average"),
-    starting_force: attempt.starting_force,
-    force_without_stretches: force_without_stretches(its_pulls) else panic("it has an average"),
+    pulling,
+    sustained_force: sustained_force_of(its_pulls, long_pull_s) else panic("it has an average"),
+    starting_force: hardest.starting_peak.force,
+    force_without_stretches: force_without_stretches(its_pulls, long_pull_s)
+      else panic("it has an average"),
   }
 }

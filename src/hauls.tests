@@ -43,7 +43,12 @@ test "a haul that wasn't properly measured is set aside, with the reason" {
     (:no_pulls, [(60, 0)], []),
     (:cut_off, [(5, 0), (30, 900)], [Attempt { ..brief, pulling: 30s, sustained_force: 900 }]),
     (:too_short, [(5, 0), (3, 900), (5, 0)], [brief]),
-    (:too_short, [(5, 0), (7, 900), (5, 0)], [Attempt { ..brief, pulling: 7s }]),
+    (:too_short, [(5, 0), (2, 900), (2, 0), (2, 900), (5, 0)], [Attempt { ..brief, pulling: 6s }]),
+    (
+      :too_short,
+      [(5, 0), (7, 900), (5, 0)],
+      [Attempt { ..brief, pulling: 7s, sustained_force: 900 }],
+    ),
     (
       :too_quick,
       [(5, 0), (9, 900), (5, 0)],

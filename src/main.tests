@@ -1237,12 +1237,13 @@ test "a hard stretch limits the loads, whether its haul is measured or left out"
 
 test "a stretch counts though its haul has no long pull and too little effort" with scenarios {
   with_new_diary(() => {
-    bouncing = started([(2, 2000)] + [(2, 0), (1, 2000)].repeat(4))
+    bouncing = started([(2, 0), (1, 2000)].repeat(3))
     record_hourly(
       ["Culmea,80,mud"],
       [("Culmea,mud", started([(30, 400)])), ("Culmea,mud", bouncing)],
       [],
     )
+    write_file("diary/horse.txt", "{owners_limits}stretch_s = 5\n")
     report = printed("diary")
     expect report.contains("it has under 5 s of sustained effort")
     expect report.contains("Drag: 3320 N per tonne")

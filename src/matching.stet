@@ -129,47 +129,50 @@ pub spec fn average_force(its_pulls: [Pull]) -> Int? {
   newton_micros(its_pulls).ceil_div(min(effort, 1 << 60))
 }
 
-// A long pull counts at its own sustained effort, or with under 5 s of that, at its mean.
-pub spec fn force_if_long(pull: Pull) -> Int? {
+// A pull is long with `long_s` seconds of taut readings. It then counts at its own sustained
+// effort, or with under 5 s of that, at its mean.
+pub spec fn force_if_long(pull: Pull, long_s: Int) -> Int? {
   match pull.sustained {
-    _ if not pull.is_long => none
+    _ if pull.taut_count < long_s * pull.rate => none
     some(effort) if effort.time >= 5s => effort.force
     else => Int(pull.mean_force)
   }
 }
 
 // It's the highest of the average and the long pulls' forces, or none if there are none of those.
-pub spec fn is_force_without_stretches(found: Int?, its_pulls: [Pull]) -> Bool {
+pub spec fn is_force_without_stretches(found: Int?, its_pulls: [Pull], long_s: Int) -> Bool {
   average = average_force(its_pulls)
   force = found
-    else return average is none and every pull in its_pulls { force_if_long(pull) is none }
+    else return average is none and every pull in its_pulls { force_if_long(pull, long_s) is none }
   (if average is some(mean) { mean <= force })
     and (every pull in its_pulls {
-      if force_if_long(pull) is some(own) { own <= force }
+      if force_if_long(pull, long_s) is some(own) { own <= force }
     })
-    and (average == force or any pull in its_pulls { force_if_long(pull) == force })
+    and (average == force or any pull in its_pulls { force_if_long(pull, long_s) == force })
 }
 
 // The same, with each pull's hardest stretch too.
-pub spec fn is_sustained_force_of(found: Int?, its_pulls: [Pull]) -> Bool {
+pub spec fn is_sustained_force_of(found: Int?, its_pulls: [Pull], long_s: Int) -> Bool {
   average = average_force(its_pulls)
   force = found
-    else return average is none
-      and every pull in its_pulls { force_if_long(pull) is none and pull.hardest_stretch is none }
+    else return average is none and every pull in its_pulls {
+      force_if_long(pull, long_s) is none and pull.hardest_stretch is none
+    }
+
   (if average is some(mean) { mean <= force })
     and (every pull in its_pulls {
-      (if force_if_long(pull) is some(own) { own <= force })
+      (if force_if_long(pull, long_s) is some(own) { own <= force })
         and if pull.hardest_stretch is some(stretch) { stretch.force <= force }
     })
     and (average == force or any pull in its_pulls {
-      force_if_long(pull) == force
+      force_if_long(pull, long_s) == force
         or (pull.hardest_stretch is some(stretch) and stretch.force == force)
     })
 }
 
 pub proof fn stretches_lower_no_force(with_them: Int?, without: Int, its_pulls: [Pull]) {
-  require is_sustained_force_of(with_them, its_pulls),
-    is_force_without_stretches(without, its_pulls)
+  require is_sustained_force_of(with_them, its_pulls, 10),
+    is_force_without_stretches(without, its_pulls, 10)
   claim with_them is some(force) and force >= without
 }
 
@@ -178,8 +181,8 @@ pub spec fn is_haul_of(haul: Haul, note: HaulNote, its_pulls: [Pull]) -> Bool {
 
   haul.note == note
     and haul.pulling.micros() == min(pulling_micros(its_pulls), 1 << 60)
-    and is_sustained_force_of(haul.sustained_force, its_pulls)
-    and is_force_without_stretches(haul.force_without_stretches, its_pulls)
+    and is_sustained_force_of(haul.sustained_force, its_pulls, 10)
+    and is_force_without_stretches(haul.force_without_stretches, its_pulls, 10)
     and (every pull in its_pulls { pull.starting_peak.force <= haul.starting_force })
     and any pull in its_pulls { pull.starting_peak.force == haul.starting_force }
 }
@@ -189,9 +192,9 @@ pub spec fn is_attempt_of(attempt: Attempt, note: HaulNote, its_pulls: [Pull]) -
 
   attempt.note == note
     and attempt.pulling.micros() == min(pulling_micros(its_pulls), 1 << 60)
-    and is_sustained_force_of(attempt.sustained_force, its_pulls)
-    and (every pull in its_pulls { pull.starting_peak.force <= attempt.starting_force })
-    and any pull in its_pulls { pull.starting_peak.force == attempt.starting_force }
+    and is_sustained_force_of(attempt.sustained_force, its_pulls, 5)
+    and (every pull in its_pulls { pull.highest.force <= attempt.starting_force })
+    and any pull in its_pulls { pull.highest.force == attempt.starting_force }
 }
 
 // A haul that has pulls but can't teach isn't lost.

@@ -178,12 +178,13 @@ pub proof fn TrailPlan.heeds_long_pulls_and_stretches(
   its_pulls: [Pull],
   horse: Limits,
 ) {
-  require (any haul: Haul {
+  spec is_left_out = any attempt: Attempt {
+    is_attempt_of(attempt, note, its_pulls) and @has_allowed_for(attempt, horse)
+  }
+
+  require is_left_out or any haul: Haul {
     is_haul_of(haul, note, its_pulls) and @has_learned_from(haul, horse)
-  })
-    or any attempt: Attempt {
-      is_attempt_of(attempt, note, its_pulls) and @has_allowed_for(attempt, horse)
-    }
+  }
 
   claim every pull in its_pulls {
     if pull.hardest_stretch is some(stretch) {
@@ -194,7 +195,7 @@ pub proof fn TrailPlan.heeds_long_pulls_and_stretches(
   }
 
   claim every pull in its_pulls {
-    if force_if_long(pull) is some(force) {
+    if force_if_long(pull, if is_left_out { 5 } else { 10 }) is some(force) {
       every load in @loading.loads {
         load.kilograms * force <= note.kilograms * horse.sustained_limit_n
       }

@@ -21,9 +21,6 @@ const shortest_rest_s = 3
 // Once the horse has leaned in, breaking a load loose takes this long.
 const break_loose_s = 3
 
-// A pull that's taut for this long shows the drag by itself, however easy the rest of its haul was.
-const long_pull_s = 10
-
 // A force of this many percent of a pull's sustained effort is a jerk: the load caught on
 // something.
 const jerk_percent = 175
@@ -59,7 +56,7 @@ pub data Pull {
   over_sustained_limit: Duration,
   over_peak_limit: Duration,
   mean_force: Reading,  // Of all its taut readings, rounded up.
-  is_long: Bool,
+  taut_count: Int,
   is_cut_off: Bool,  // The gauge was switched on or off too close to the pull to be sure of it.
 } where start <= end and over_sustained_limit >= 0s and over_peak_limit >= 0s
 
@@ -215,7 +212,7 @@ simd fn measure(
     over_sustained_limit: batch.header.duration_of(in_pull.over_sustained),
     over_peak_limit: batch.header.duration_of(in_pull.over_peak),
     mean_force: Reading(in_pull.taut_total.ceil_div(in_pull.taut_count)),
-    is_long: in_pull.taut_count >= long_pull_s * batch.header.rate,
+    taut_count: in_pull.taut_count,
     is_cut_off: margin < shortest_rest(batch.header.rate),
   }
 }

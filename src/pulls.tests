@@ -140,7 +140,8 @@ test "a pull's start, and what follows it, match a plain calculation" (steps: Li
 
     all_taut = readings[span.start..span.end].filter(n => n >= 200)
     expect pull.mean_force == all_taut.sum(n => Int(n)).ceil_div(all_taut.size)
-    expect pull.is_long == (all_taut.size >= 10 * rate)
+    expect (pull.taut_count, pull.reading_count, pull.rate)
+      == (all_taut.size, span.end - span.start, rate)
 
     stretch = plain_stretch(batch, span, split, stretch_s)
     expect pull.hardest_stretch == stretch
