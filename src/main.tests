@@ -2206,3 +2206,53 @@ test "no load would pass a limit at any reading, or any 5 s pull, of a haul that
     }
   })
 }
+
+test "ș and ț are the same letters with a cedilla, but other accents matter" with scenarios {
+  with_new_diary(() => {
+    write_notes(
+      ["Şaua,60,ÎNGHEŢAT"],
+      [
+        "2027-01-05,07:00,07:02,Șaua,înghețat,spruce,4,30",
+        "2027-01-05,08:00,08:02,şaua,îngheţat,spruce,4,30",
+        "2027-01-05,09:00,09:02,S\u{327}aua,înghet\u{327}at,spruce,4,30",
+        "2027-01-05,10:00,10:02,Şaua,inghetat,spruce,4,30",
+      ],
+      ["Ţ1,Șaua,spruce,4,30", "ț2,şaua,spruce,4,22"],
+    )
+    record_seconds("07:00:00", [(3, 0), (60, 800), (57, 0)])
+    record_seconds("08:00:00", [(3, 0), (60, 2500), (57, 0)])
+    record_seconds("09:00:00", [(3, 0), (60, 1000), (57, 0)])
+    record_seconds("10:00:00", [(3, 0), (60, 3000), (57, 0)])
+    expect printed("diary") == """
+      DAILY WORKLOAD
+        Day         Pulls  Pulling   Resting  Total N·s  Sustained N  Peak N   Peak at  >1500 N  >3200 N
+        2027-01-05      4    4m00s  2h57m00s     438000         1825    3000  10:00:03    2m00s        -
+
+      TRAIL DRAG (N per tonne, in the last 5 hauls)
+        Trail  Ground    Hauls  Usual  Hardest  Hardest start
+        Şaua   inghetat      1  12449    12449          12449
+        Şaua   înghețat      3   4150    10374          10374
+
+      LIKELY SNAGS
+        None found.
+
+      PLAN FOR TOMORROW
+        Şaua (60 m, înghețat)
+          Drag: 10374 N per tonne, 10374 to start (measured).
+          Load up to 144 kg. Expect 1m00s of pulling.
+          Rest for 4m00s after each load.
+            Load  Logs   kg  Sustained N  Start N
+            1     ț2    130         1349     1349
+
+        In all: 1 load, 1m00s of pulling, 6m00s with rests and walking back.
+
+      LEFT FOR ANOTHER DAY
+        None.
+
+      TOO HEAVY FOR THE HORSE
+        Trail  Log   kg  Limit kg
+        Şaua   Ţ1   241       144
+
+      """
+  })
+}
