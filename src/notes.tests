@@ -70,3 +70,36 @@ test "a waiting log's label is used once on its trail" {
     message: "line 4: the log a is listed twice for Ridge",
   }
 }
+
+// Each has a comma or a cedilla, which is part of the letter or follows it.
+const ways_to_type_s = ["ș", "Ș", "ş", "Ş", "s\u{326}", "S\u{326}", "s\u{327}", "S\u{327}"]
+const ways_to_type_t = ["ț", "Ț", "ţ", "Ţ", "t\u{326}", "T\u{326}", "t\u{327}", "T\u{327}"]
+
+test "a name means the same in every file, however its ș and ț are typed" {
+  (letter, ways) = each(("ș", ways_to_type_s), ("ț", ways_to_type_t))
+  (one, other) = ("a{each(ways)}a{ways[2]}", "a{each(ways)}a{letter}")
+  ground = "a{letter}a{letter}"
+
+  listed = "trail,length_m,ground\n{one},60,{one}\n"
+  trails = parse_trails(listed)
+  expect trails == [Trail { name: one, length_m: 60, ground }]
+  expect parse_trails("{listed}{other},60,mud") fails Mistake {
+    message: "line 3: the trail {other} is listed twice",
+  }
+
+  hauled = "{hauls_header}\n2027-01-06,08:00,08:05,{other},{other},spruce,4,30"
+  expect parse_hauls(hauled, trails)[0].route.value == Route { trail: one, ground }
+
+  waiting = "log,trail,wood,length_m,diameter_cm\n{one},{other},spruce,4,30\n"
+  expect parse_waiting(waiting, trails) == [WaitingLog { label: one, trail: one, kilograms: 241 }]
+  expect parse_waiting("{waiting}{other},{one},fir,4,50", trails) fails Mistake {
+    message: "line 3: the log {other} is listed twice for {one}",
+  }
+}
+
+test "other accents still tell names apart" {
+  names = ["s", "ș", "š", "t", "ț", "a", "ă", "â", "c", "ç", "c\u{326}"]
+  rows = names.map(name => "{name},60,{name}\n")
+  expect parse_trails("trail,length_m,ground\n{rows.join("")}").map(trail => trail.ground)
+    == names.map(name => Text(name))
+}
