@@ -102,4 +102,7 @@
 - "Done at" is never more than `workday_min` after `start_time`. "In all" doesn't count the waits for a
   whole minute.
 - The heaviest logs are loaded first, each into the first load with room. That may not be the fewest loads.
-- Weights are rounded up to whole kilograms. Capitals don't matter in names, but accents do.
+- Weights are rounded up to whole kilograms.
+- Capitals don't matter in the names of trails, grounds and logs, and ş and ţ with a cedilla are ș and ț.
+  Other accents matter. Grounds are printed in lower case, with the comma. Trails are printed as in
+  trails.csv, and logs as in waiting.csv.

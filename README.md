@@ -44,10 +44,12 @@ A CSV file may have only its header.
 | waiting.csv | Each log that's still to be hauled. Remove a log from here once it has gone. |
 
 Measure a log's diameter at its middle, over the bark. Call the ground what you like, such as `mud`
-or `noroi`, but keep to one word for it. In a file with semicolons between its cells, write 4,5 for
-4.5. The wood is a density in kg/m³, or else spruce (molid), fir (brad), pine (pin), larch (larice),
-beech (fag), oak (stejar), hornbeam (carpen), ash (frasin), maple (paltin), birch (mesteacăn), alder
-(anin) or poplar (plop).
+or `noroi`, but keep to one word for it. In the names of trails, grounds and logs, capitals don't matter,
+and ș and ț may have a comma or a cedilla. Other accents do matter.
+
+In a file with semicolons between its cells, write 4,5 for 4.5. The wood is a density in kg/m³, or else
+spruce (molid), fir (brad), pine (pin), larch (larice), beech (fag), oak (stejar), hornbeam (carpen),
+ash (frasin), maple (paltin), birch (mesteacăn), alder (anin) or poplar (plop).
 
 ## A pull's start
 

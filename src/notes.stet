@@ -7,7 +7,7 @@ import ./timber { Centimeters, Kilograms, Meters }
 
 pub type TrailMeters = Int where 1 <= it <= 1_000_000
 
-// Whatever the owner calls a state of the ground, such as "mud" or "noroi", in lower case.
+// Whatever the owner calls a state of the ground, such as "mud" or "noroi", as its `name_key`.
 pub type Ground = Text
 
 // `ground` is what's expected tomorrow.
@@ -70,18 +70,14 @@ pub fn parse_trails(text: Str) -> List<Trail> {
 
   var trails = List<Trail>(), seen = Set<Text>()
   for (line, row) in numbered_rows<TrailRow>(text) {
-    invariant every trail in trails { seen.has(unicode.name_key(trail.name)) }
+    invariant every trail in trails { seen.has(name_key(trail.name)) }
     invariant every trail in trails { trails.count(other => other.name == trail.name) == 1 }
 
-    if not seen.add(unicode.name_key(row.trail)) {
+    if not seen.add(name_key(row.trail)) {
       fail Mistake.on_line(line, "the trail {row.trail} is listed twice")
     }
 
-    trails.push(Trail {
-      name: row.trail,
-      length_m: row.length_m,
-      ground: unicode.name_key(row.ground),
-    })
+    trails.push(Trail { name: row.trail, length_m: row.length_m, ground: name_key(row.ground) })
   }
 
   trails
@@ -147,7 +143,7 @@ pub fn parse_waiting(text: Str, trails: [Trail]) -> List<WaitingLog> {
     trail = names.find(line, row.trail).name
 
     // With two logs of one name, the heavy one could be hitched in place of the light one.
-    if not seen.add((trail, unicode.name_key(row.log))) {
+    if not seen.add((trail, name_key(row.log))) {
       fail Mistake.on_line(line, "the log {row.log} is listed twice for {trail}")
     }
 
@@ -192,23 +188,27 @@ fn weigh(line: Int, wood: Str, length: Meters, diameter: Centimeters) -> Kilogra
   timber.weight(density, length, diameter)
 }
 
+// Names with the same key are one name. Romanian keyboards type ș and ț with a comma or a cedilla.
+// Unicode's key is in lower case, and has joined each letter to an accent that was typed after it.
+fn name_key(name: Str) -> Text { unicode.name_key(name).replace("ş", "ș").replace("ţ", "ț") }
+
 pub type TrailNames { by_key: Map<Text, Trail> }
 
 pub fn TrailNames.of(trails: [Trail]) -> TrailNames {
   claim every _, found in result.by_key { trails.any(trail => trail.name == found.name) }
 
-  TrailNames { by_key: Map.of(trails, trail => (unicode.name_key(trail.name), trail)) }
+  TrailNames { by_key: Map.of(trails, trail => (name_key(trail.name), trail)) }
 }
 
 fn TrailNames.find(self, line: Int, typed: Str) -> Trail {
-  @by_key.get(unicode.name_key(typed))
+  @by_key.get(name_key(typed))
     else fail Mistake.on_line(line, "the trail {typed} isn't in trails.csv")
 }
 
 // Also returns the trail's length.
 pub fn TrailNames.route(self, line: Int, trail: Str, ground: Str) -> (Frozen<Route>, TrailMeters) {
   found = @find(line, trail)
-  (Frozen.of(Route { trail: found.name, ground: unicode.name_key(ground) }), found.length_m)
+  (Frozen.of(Route { trail: found.name, ground: name_key(ground) }), found.length_m)
 }
 
 // A Romanian spreadsheet puts semicolons between cells, and writes 4,5 for 4.5.
