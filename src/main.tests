@@ -2256,3 +2256,37 @@ test "ș and ț are the same letters with a cedilla, but other accents matter" w
       """
   })
 }
+
+const stray_quote = "a quote isn't closed before a line break. Look for a stray quote"
+
+test "ditto marks don't lose a waiting log" with scenarios {
+  with_new_diary(() => {
+    write_file(
+      "diary/waiting.csv",
+      """
+        {waiting_header},note
+        A,Ridge,spruce,4,30,"wet, by the stream"
+        B,Ridge,spruce,4,30,"
+        C,Ridge,spruce,4,30,"
+
+        """,
+    )
+    expect run_command("diary") == refusal(1, "waiting.csv: line 3: {stray_quote}")
+  })
+}
+
+test "ditto marks don't lose a haul" with scenarios {
+  with_new_diary(() => {
+    write_file(
+      "diary/hauls.csv",
+      """
+        {hauls_header},note
+        2027-01-05,07:00,07:02,Ridge,mud,spruce,4,30,"
+        2027-01-05,08:00,08:02,Ridge,mud,spruce,4,30,"
+
+        """,
+    )
+    expect run_command(each("diary", "diary --pulls 2027-01-05"))
+      == refusal(1, "hauls.csv: line 2: {stray_quote}")
+  })
+}
