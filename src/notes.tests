@@ -1,3 +1,4 @@
+import random
 import ./samples { moment }
 
 const trails_text = "trail,length_m,ground\nPârâu,200,Mud\nRidge,350,dry\n"
@@ -102,4 +103,43 @@ test "other accents still tell names apart" {
   rows = names.map(name => "{name},60,{name}\n")
   expect parse_trails("trail,length_m,ground\n{rows.join("")}").map(trail => trail.ground)
     == names.map(name => Text(name))
+}
+
+// The labels in a waiting.csv, or why it's refused.
+fn labels_in(text: Str) -> Text {
+  logs = parse_waiting(text, parse_trails(trails_text)) catch found { return found.message }
+  logs.map(log => log.label).join(" ")
+}
+
+// A header and the logs L1 and on, with no line endings. Each has its remark in an extra column.
+fn waiting_lines(remarks: [Str], column: Size, separator: Str) -> List<Text> {
+  List.filled_by(remarks.size, index => {
+    var cells: List<Text> = if index == 0 {
+      ["log", "trail", "wood", "length_m", "diameter_cm"]
+    } else {
+      ["L{index}", "Ridge", "spruce", if separator == ";" { "4,5" } else { "4.5" }, "30"]
+    }
+
+    cells.insert(column, remarks[index])
+    cells.join(separator)
+  })
+}
+
+const whole_cells = ["", "wet", `""`, `"wet, old; split"`, `"12"" stump"`, `""""`]
+const broken_cells = [`"`, `"wet`, `"""`, "\"\n\"", "\"a\r\nb\"", "\"a\n,,\nb\"", "\"a\rb\""]
+
+test "every row is read, or else the first with a line break in a cell is named" (seed: u32) {
+  var rng = random.new(seed)
+  remarks = List.filled_by(1 + rng.below(8), _ => {
+    if rng.below(4) == 0 { broken_cells[rng.below(7)] } else { whole_cells[rng.below(6)] }
+  })
+
+  (separator, ending) = ([",", ";", "\t", "|"][rng.below(4)], ["\n", "\r\n"][rng.below(2)])
+  text = waiting_lines(remarks, rng.below(6), separator).join(ending) + ending
+  expect labels_in(text)
+    == if remarks.find_where(remark => broken_cells.has(remark)) is some(index) {
+      "line {index + 1}: a quote isn't closed before a line break. Look for a stray quote"
+    } else {
+      List.filled_by(remarks.size - 1, index => "L{index + 1}").join(" ")
+    }
 }
