@@ -31,6 +31,7 @@
     they're printed.
 17. A haul that's quicker than 3 m a second never counts as measured.
 18. No load would pass my starting limit at the drag of any reading in a left-out haul that counts for its plan.
+19. No row of my notes that has something in it is lost without a refusal.
 
 ## Other rules
 - A reading of `taut_n` or more is taut. A pull runs from one taut reading to the last before 3 s of
@@ -45,6 +46,8 @@
 - Times are the gauge's own, with no time zone. A noted haul can't pass midnight.
 - Recordings that overlap are refused, and so are hauls that do. Hidden files in readings/, blank
   lines among the readings and empty rows in a CSV file are ignored.
+- A CSV file is refused if any cell has a line break in it, even a lone CR or one in the header. The line on
+  which that row begins is named, ahead of any other mistake in the file.
 - A pull belongs to the haul that it starts in. A haul lasts for a minute past its `to`, or until the
   next one starts. A pull that starts in no haul belongs, whole, to the first at whose `from` it's under
   way. One that ends just then isn't under way. A pull in no haul still counts toward the workload.

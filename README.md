@@ -33,7 +33,8 @@ the report can't be written. A closed pipe ends it quietly, with 141.
 ## Your diary
 
 Copy example/, empty its readings/ folder, and replace its limits and notes with your own.
-A CSV file may have only its header.
+A CSV file may have only its header. It's refused if a cell has a line break in it, so don't type `"` for
+"the same": that opens a quoted cell, which would swallow the rows below.
 
 | File | What it holds |
 |-|-|
@@ -198,6 +199,7 @@ climbs for them is only tested.
 These are only tested:
 - Reading horse.txt, the CSV files and a recording's first line, finding which trail a row names and how long
   it is, and weighing logs and the loads in hauls.csv. The quick reader of hauls.csv agrees with the general one.
+- That no row with something in it is lost from a CSV file without a refusal.
 - Finding every recording and the size of its file, and handing its pulls once to the days and the hauls,
   and its times to the check for overlaps.
 - A day's resting time and sustained effort, and a trail's count of hauls and usual drag.

@@ -213,6 +213,14 @@ pub fn TrailNames.route(self, line: Int, trail: Str, ground: Str) -> (Frozen<Rou
 
 // A Romanian spreadsheet puts semicolons between cells, and writes 4,5 for 4.5.
 fn numbered_rows<T: csv.Csv + Owned>(text: Str) -> List<(Int, T)> {
+  // A quote that's typed for "the same" would swallow the rows up to the next one.
+  if text.lines().find_where(line => breaks_in_a_cell(line)) is some(index) {
+    fail Mistake.on_line(
+      index + 1,
+      "a quote isn't closed before a line break. Look for a stray quote",
+    )
+  }
+
   separator = csv.guess_separator(text)
   options = csv.RecordOptions {
     trim_cells: true,
@@ -244,4 +252,13 @@ fn numbered_rows<T: csv.Csv + Owned>(text: Str) -> List<(Int, T)> {
   }
 
   rows
+}
+
+// Whether a quoted cell goes on past the end of this line, or past a lone CR. Any separator may
+// come before the cell, since a stray quote can spoil the guess of which one its file has.
+fn breaks_in_a_cell(line: Str) -> Bool {
+  if not line.has('"') { return false }
+  with_commas = line.replace(";", ",").replace("\t", ",").replace("|", ",")
+  rows = csv.rows(with_commas, ',') catch e { return e.kind is :unclosed_quote }
+  rows.any(cells => cells.any(cell => cell.has('\r')))
 }

@@ -143,3 +143,8 @@ test "every row is read, or else the first with a line break in a cell is named"
       List.filled_by(remarks.size - 1, index => "L{index + 1}").join(" ")
     }
 }
+
+test "a quote in the middle of a cell gets its own advice" {
+  expect labels_in(waiting_lines(["note", `12" stump`], 5, ",").join("\n"))
+    .starts_with("an unquoted cell contains a quote, on line 2")
+}
