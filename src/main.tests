@@ -2290,3 +2290,51 @@ test "ditto marks don't lose a haul" with scenarios {
       == refusal(1, "hauls.csv: line 2: {stray_quote}")
   })
 }
+
+test "empty rows above and below a header don't stop the report" with scenarios {
+  with_new_diary(() => {
+    write_file("diary/horse.txt", owners_limits)
+    write_file("diary/trails.csv", ";;\ntrail,length_m,ground\nCulmea,60,mud\n \n")
+    write_file(
+      "diary/hauls.csv",
+      ",,,,,,,\n{hauls_header}\n2027-01-05,07:00,07:02,Culmea,mud,spruce,4,30\n"
+        + ",,\n\t\n2027-01-05,08:00,08:02,Culmea,mud,spruce,4,30\n \n",
+    )
+    write_file(
+      "diary/waiting.csv",
+      ";;;;\n \nlog;trail;wood;length_m;diameter_cm;note\n"
+        + "A;Culmea;spruce;4,5;30;\"wet; 12\"\" stump\"\n;\n",
+    )
+    record_seconds("07:00:00", [(3, 0), (60, 800), (57, 0)])
+    expect printed("diary") == """
+      DAILY WORKLOAD
+        Day         Pulls  Pulling  Resting  Total N·s  Sustained N  Peak N   Peak at  >1500 N  >3200 N
+        2027-01-05      1    1m00s       0s      48000          800     800  07:00:03        -        -
+
+      TRAIL DRAG (N per tonne, in the last 5 hauls)
+        Trail   Ground  Hauls  Usual  Hardest  Hardest start
+        Culmea  mud         1   3320     3320           3320
+        ! The haul on line 6 of hauls.csv is left out: no pulls were recorded at that time.
+
+      LIKELY SNAGS
+        None found.
+
+      PLAN FOR TOMORROW
+        Culmea (60 m, mud)
+          Drag: 3320 N per tonne, 3320 to start (measured).
+          Load up to 451 kg. Expect 1m00s of pulling.
+          Rest for 4m00s after each load.
+            Load  Logs   kg  Sustained N  Start N
+            1     A     271          900      900
+
+        In all: 1 load, 1m00s of pulling, 6m00s with rests and walking back.
+
+      LEFT FOR ANOTHER DAY
+        None.
+
+      TOO HEAVY FOR THE HORSE
+        None.
+
+      """
+  })
+}
