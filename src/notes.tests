@@ -148,3 +148,46 @@ test "a quote in the middle of a cell gets its own advice" {
   expect labels_in(waiting_lines(["note", `12" stump`], 5, ",").join("\n"))
     .starts_with("an unquoted cell contains a quote, on line 2")
 }
+
+const empty_rows = ["", " ", "\t", ";", ",", ";;;;", ",,,,", ";;;;;;;;;", ",,,,,,,,,", " ,\t; "]
+
+test "empty rows change nothing but the numbers of the other lines" (seed: u32) {
+  var rng = random.new(seed)
+  separator = [",", ";", "\t", "|"][rng.below(4)]
+  var lines = waiting_lines(List.filled(1 + rng.below(4), "note"[..]), 5, separator)
+
+  // One line may have a mistake.
+  (spoiled, is_quote) = (rng.below(2 * lines.size), rng.below(2) == 0)
+  var wanted = List.filled_by(lines.size - 1, index => "L{index + 1}").join(" ")
+  var written = List<Text>()
+  for index, edit line in lines {
+    written.grow_by([0, 1, 2, 30][rng.below(4)], empty_rows[rng.below(10)])
+    if index == spoiled {
+      (from, to, message) = match (is_quote, index) {
+        (true, _) =>
+          ("note", "\"", "a quote isn't closed before a line break. Look for a stray quote")
+        (false, 0) => ("wood", "lemn", "there's no column called wood")
+        (false, _) => ("Ridge", "Rigde", "the trail Rigde isn't in trails.csv")
+      }
+
+      line = line.replace(from, to)
+      wanted = "line {written.size + 1}: {message}"
+    }
+
+    written.push(line)
+  }
+
+  written.grow_by(rng.below(3), empty_rows[rng.below(10)])
+  (mark, ending) = (["", "\u{feff}"][rng.below(2)], ["\n", "\r\n"][rng.below(2)])
+  expect labels_in("{mark}{written.join(ending)}") == wanted
+}
+
+test "empty rows don't stand in for a header" {
+  expect labels_in("{each(empty_rows)}\n") == "line 1: there's no column called log"
+  expect labels_in("{each(empty_rows)}\nA,Ridge,fir,4,30") == "line 2: there's no column called log"
+}
+
+test "a row with only a remark in it is refused" {
+  expect labels_in("log,trail,wood,length_m,diameter_cm,note\n,,,,,{each("wet", `";"`)}")
+    .contains("line 2")
+}
