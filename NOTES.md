@@ -44,8 +44,10 @@
 - A pull belongs to the day that it starts on. A day's resting time is all the time between its
   pulls, including walking back and time when the gauge was off. A day with no pulls isn't listed.
 - Times are the gauge's own, with no time zone. A noted haul can't pass midnight.
-- Recordings that overlap are refused, and so are hauls that do. Hidden files in readings/, blank
-  lines among the readings and empty rows in a CSV file are ignored.
+- Recordings that overlap are refused, and so are hauls that do. Hidden files in readings/ and blank
+  lines among the readings are ignored.
+- A line of a CSV file that has only spaces, tabs, commas and semicolons is ignored, above or below the header.
+  It has no say in which separator the file uses, but counts in line numbers. A file with no header is refused.
 - A CSV file is refused if any cell has a line break in it, even a lone CR or one in the header. The line on
   which that row begins is named, ahead of any other mistake in the file.
 - A pull belongs to the haul that it starts in. A haul lasts for a minute past its `to`, or until the

@@ -33,8 +33,9 @@ the report can't be written. A closed pipe ends it quietly, with 141.
 ## Your diary
 
 Copy example/, empty its readings/ folder, and replace its limits and notes with your own.
-A CSV file may have only its header. It's refused if a cell has a line break in it, so don't type `"` for
-"the same": that opens a quoted cell, which would swallow the rows below.
+A CSV file may have only its header, and any line with only spaces, tabs, commas and semicolons is ignored.
+A file is refused if a cell has a line break in it, so don't type `"` for "the same". That opens a quoted
+cell, which would swallow the rows below.
 
 | File | What it holds |
 |-|-|

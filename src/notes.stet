@@ -211,17 +211,27 @@ pub fn TrailNames.route(self, line: Int, trail: Str, ground: Str) -> (Frozen<Rou
   (Frozen.of(Route { trail: found.name, ground: name_key(ground) }), found.length_m)
 }
 
+const filler = ascii_set(" \t,;")
+
+// `line` has no line ending.
+pub fn is_empty_row(line: [u8]) -> Bool { line.all(byte => filler.has(byte)) }
+
 // A Romanian spreadsheet puts semicolons between cells, and writes 4,5 for 4.5.
 fn numbered_rows<T: csv.Csv + Owned>(text: Str) -> List<(Int, T)> {
+  // The reader skips a line with nothing on it, but still counts it.
+  lines = text.lines().map(line => if is_empty_row(line) { line[..0] } else { line })
+
   // A quote that's typed for "the same" would swallow the rows up to the next one.
-  if text.lines().find_where(line => breaks_in_a_cell(line)) is some(index) {
+  if lines.find_where(line => breaks_in_a_cell(line)) is some(index) {
     fail Mistake.on_line(
       index + 1,
       "a quote isn't closed before a line break. Look for a stray quote",
     )
   }
 
-  separator = csv.guess_separator(text)
+  // With LF alone, a stray CR at the end of a line would pass for part of its ending.
+  cleaned = lines.join("\r\n")
+  separator = csv.guess_separator(lines.filter(line => not line.is_empty()).join("\r\n"))
   options = csv.RecordOptions {
     trim_cells: true,
     decimal_mark: if separator == ';' { :comma } else { :point },
@@ -229,13 +239,13 @@ fn numbered_rows<T: csv.Csv + Owned>(text: Str) -> List<(Int, T)> {
 
   var rows = List<(Int, T)>()
   {
-    var reader = csv.named_reader(text, separator)
+    var reader = csv.named_reader(cleaned, separator)
     reader.rename_columns(name => name.trim().lower_ascii())
 
     // If the header were missing, a file's only row would be taken for it, and be lost.
     for column in csv.column_names<T>() {
       if not reader.names.has(column) {
-        fail Mistake.on_line(1, "there's no column called {column}")
+        fail Mistake.on_line(reader.line, "there's no column called {column}")
       }
     }
 

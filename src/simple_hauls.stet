@@ -50,8 +50,7 @@ pub fn SimpleReader.add(edit self, text: [u8]) {
     return
   }
 
-  // Between semicolons, a blank line and decimal commas could sway the guess of the separator.
-  if text.is_empty() and @separator == ',' { return }
+  if notes.is_empty_row(text) { return }
   log = @parse_row(text) else fail NotSimple {}
   @logs.push(log)
 }

@@ -29,7 +29,7 @@ test "an ordinary file is read here, with commas or semicolons" {
     2027-01-06,9:00,09:04, pârâu, mud, fag,100,1000
     """
   expect expect_same_notes(
-    each(text, text.replace(",", ";").replace(".", ","), "{text}\n\n", header)
+    each(text, text.replace(",", ";").replace(".", ","), "{text}\n\n \n;;\n,\t", header)
   )
 }
 
@@ -91,7 +91,8 @@ test "a file of many rows that's accepted is read as usual" (row_count: u8) {
     cells[0] = "2027-01-{10 + Sim.below(20)}"
     cells[6] = if separator == "," { "4.5" } else { "4,5" }
     if Sim.below(10) == 0 { cells[Sim.below(8)] = sim.one_of(odd_cells) }
-    text.add("\n".repeat(1 + Int(Sim.below(10) == 0)) + cells.join(separator))
+    if Sim.below(10) == 0 { text.add("\n{sim.one_of(["", " ", ",,", ";;;;;;;"])}") }
+    text.add("\n{cells.join(separator)}")
   }
 
   _ = expect_same_notes(text)
