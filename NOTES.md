@@ -1,10 +1,10 @@
 # Notes
 
 ## Open questions for the owner
-- With `start_time`, should the wait for a whole minute count against `workday_min`? A load that takes
-  6m18s is followed 7 minutes later, since 6 would cut its rest. For now that wait counts, as rule 3 asks,
-  so a full day can have fewer loads than without `start_time`. If it didn't, "Done at" could be past the
-  end of your working day, by up to 59 s for each load.
+- Should the 5 s of sustained effort be judged exactly, as the 3 m a second are? Each pull's effort is rounded
+  down to a microsecond, so at a rate such as 30 Hz, a haul with exactly 5 s over several pulls can be left
+  out. It stays that way for now, since measured hauls weren't to change. Such a haul still limits the plan
+  by its highest reading and its pulls of 5 s.
 
 ## Rules that must always hold
 1. Force totals and peak positions are exactly those that a plain version finds.
@@ -72,8 +72,8 @@
 - A haul that's left out can raise the plan's drag and pulling time, but never lower them. Its highest
   reading counts as its starting force. That and its pulling time count, and its sustained force if it has
   one, until five later hauls on that trail and ground have been measured. They also count for ground that
-  hasn't been measured on that trail.
-  The plan says that it allows for one only if that changes the printed drag or expected pulling time.
+  hasn't been measured on that trail. The plan says that it allows for one only if that changes the printed
+  drag or expected pulling time.
 - On ground that's new to a trail, its drag is scaled by the most that the same change did to another
   trail. Failing that, it's 9,810 N a tonne and twice that to start, or the hardest drag learned on
   any trail if that's more. This is worked out with and without stretches, and the higher counts.
@@ -104,8 +104,8 @@
 - The first load sets off at `start_time`. Each later one, on any trail, sets off on the first whole minute
   at which the one before has had its pulling, breathers, rest and walk back, counted from its printed time.
   "Done at" is when one more would, and is left out if there are no loads. After 23:59 comes 00:00.
-- "Done at" is never more than `workday_min` after `start_time`. "In all" doesn't count the waits for a
-  whole minute.
+- The waits for a whole minute count against `workday_min`, so "Done at" is never more than that after
+  `start_time`. "In all" leaves them out.
 - The heaviest logs are loaded first, each into the first load with room. That may not be the fewest loads.
 - Weights are rounded up to whole kilograms.
 - Capitals don't matter in the names of trails, grounds and logs, and ş and ţ with a cedilla are ș and ț.

@@ -161,7 +161,8 @@ Proved of the days and hauls, given the recordings' pulls and your notes on haul
   between its `from` and `to`, and at most 3 m of trail for each second of pulling. It counts once, and is kept
   until its trail and ground have twelve later ones.
 - The 3 m are judged exactly, if the haul was recorded at one rate. With several, each pull may be taken as
-  up to 10⁻¹⁸ s longer than it was.
+  up to 10⁻¹⁸ s longer than it was. Each pull's sustained effort is rounded down to a microsecond, so at a rate
+  such as 30 Hz, a haul with exactly 5 s of it over several pulls can be left out.
 - Any other haul that has a pull is left out, but its pulling time and forces are kept for the plan.
 - The drag that's learned for a trail and ground is the hardest of its last five measured hauls, and
   the pulling time is the slowest.
