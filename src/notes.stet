@@ -267,7 +267,7 @@ fn numbered_rows<T: csv.Csv + Owned>(text: Str) -> List<(Int, T)> {
 // Whether a quoted cell goes on past the end of this line, or past a lone CR. Any separator may
 // come before the cell, since a stray quote can spoil the guess of which one its file has.
 fn breaks_in_a_cell(line: Str) -> Bool {
-  if not line.has('"') { return false }
+  if line.count("\"") % 2 == 0 and not line.has('\r') { return false }
   with_commas = line.replace(";", ",").replace("\t", ",").replace("|", ",")
   rows = csv.rows(with_commas, ',') catch e { return e.kind is :unclosed_quote }
   rows.any(cells => cells.any(cell => cell.has('\r')))
