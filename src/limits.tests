@@ -1,4 +1,4 @@
-import ./samples { horse_text }
+import ./samples { sample_limits }
 
 fn complaint(text: Str) -> Text {
   _ = parse(text) catch mistake { return mistake.message }
@@ -6,7 +6,7 @@ fn complaint(text: Str) -> Text {
 }
 
 test "each setting goes to its own field" {
-  expect parse("\u{feff}{horse_text}logs_per_load=2\r\n") == Limits {
+  expect parse("\u{feff}{sample_limits}logs_per_load=2\r\n") == Limits {
     taut_n: 200,
     sustained_limit_n: 1500,
     peak_limit_n: 3000,
@@ -25,35 +25,36 @@ test "each setting goes to its own field" {
 }
 
 test "no limit or rest has a default" {
-  for line in horse_text.lines() {
+  for line in sample_limits.lines() {
     name = line.words().first() else continue
-    expect complaint(horse_text.replace(line, "")) == "{name} isn't set"
+    expect complaint(sample_limits.replace(line, "")) == "{name} isn't set"
   }
 }
 
 test "a doubtful line is refused" {
-  expect complaint("{horse_text}taut = 9") == "line 10: there's no setting called taut"
-  expect complaint("{horse_text}rest_min = 1") == "line 10: rest_min is set twice"
-  expect complaint("{horse_text}Murgu") == "line 10: expected name = number"
-  expect complaint(horse_text.replace("rest_min = 2", "rest_min = {each("0", "2.5", "", "1441")}"))
-    == "line 6: rest_min must be a whole number from 1 to 1440"
+  expect complaint("{sample_limits}taut = 9") == "line 10: there's no setting called taut"
+  expect complaint("{sample_limits}rest_min = 1") == "line 10: rest_min is set twice"
+  expect complaint("{sample_limits}Murgu") == "line 10: expected name = number"
+  expect complaint(
+    sample_limits.replace("rest_min = 2", "rest_min = {each("0", "2.5", "", "1441")}")
+  ) == "line 6: rest_min must be a whole number from 1 to 1440"
 }
 
 test "a top weight is from 1 to 10,000 kg" {
   for kg in [1, 10_000] {
-    expect parse("{horse_text}heaviest_load_kg = {kg}").heaviest_load_kg == kg
+    expect parse("{sample_limits}heaviest_load_kg = {kg}").heaviest_load_kg == kg
   }
 
-  expect complaint("{horse_text}heaviest_load_kg = {each("0", "-1", "10001", "2.5", "")}")
+  expect complaint("{sample_limits}heaviest_load_kg = {each("0", "-1", "10001", "2.5", "")}")
     == "line 10: heaviest_load_kg must be a whole number from 1 to 10000"
 }
 
 test "a stretch is from 5 to 60 s" {
   for seconds in [5, 60] {
-    expect parse("{horse_text}stretch_s = {seconds}").stretch_s == seconds
+    expect parse("{sample_limits}stretch_s = {seconds}").stretch_s == seconds
   }
 
-  expect complaint("{horse_text}stretch_s = {each("4", "61", "-10", "7.5", "")}")
+  expect complaint("{sample_limits}stretch_s = {each("4", "61", "-10", "7.5", "")}")
     == "line 10: stretch_s must be a whole number from 5 to 60"
 }
 
@@ -61,7 +62,7 @@ test "a start time is hours and minutes, with or without a leading zero" {
   for hour in 0..24 {
     for minute in 0..60 {
       for hours in ["{hour}", hour.zero_pad(2)] {
-        expect parse("{horse_text}start_time = {hours}:{minute.zero_pad(2)}").start_time
+        expect parse("{sample_limits}start_time = {hours}:{minute.zero_pad(2)}").start_time
           == 60 * hour + minute
       }
     }
@@ -90,14 +91,14 @@ test "any other start time is refused" {
     "07:30Z",
   )
 
-  expect complaint("{horse_text}start_time = {wrong}")
+  expect complaint("{sample_limits}start_time = {wrong}")
     == "line 10: start_time must be hours and minutes, from 00:00 to 23:59"
 }
 
 test "the forces have to be in order" {
-  expect complaint("{horse_text}taut_n = 1501")
+  expect complaint("{sample_limits}taut_n = 1501")
     == "line 1: sustained_limit_n must be a whole number from 1501 to 32767"
-  expect complaint(horse_text.replace("3000", "1499"))
+  expect complaint(sample_limits.replace("3000", "1499"))
     == "line 2: peak_limit_n must be a whole number from 1500 to 32767"
 }
 

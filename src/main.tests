@@ -4,7 +4,7 @@ import sim
 import server/scenarios { CommandResult, run_command, write_file }
 import ./force { Reading }
 import ./layout { clock }
-import ./samples { horse_text, moment, recorded }
+import ./samples { sample_limits, moment, owners_limits, recorded }
 import ./limits
 
 const hauls_header = "date,from,to,trail,ground,wood,length_m,diameter_cm"
@@ -19,10 +19,10 @@ fn write_recording(name: Str, start: Str, stretches: [(Int, Int)]) {
   write_readings(name, start, 10, recorded(stretches))
 }
 
-// Runs `scene` on a diary that has nothing recorded or noted yet.
-fn with_new_diary(scene: fn()) {
+// Runs `scene` on a diary with these limits and two trails, but no recordings, hauls or logs.
+fn with_diary(horse: Str, scene: fn()) {
   files: [(Str, [u8])] = [
-    ("diary/horse.txt", horse_text),
+    ("diary/horse.txt", horse),
     ("diary/trails.csv", "trail,length_m,ground\nRidge,100,dry\nBrook,240,mud\n"),
     ("diary/hauls.csv", hauls_header),
     ("diary/waiting.csv", waiting_header),
@@ -31,6 +31,8 @@ fn with_new_diary(scene: fn()) {
 
   scenarios.run(main, autostart: false, files: files, scene)
 }
+
+fn write_horse(horse: Str) { write_file("diary/horse.txt", horse) }
 
 // One haul on the 5th and two on the 6th. The files' names aren't in order of time.
 fn record_two_days() {
@@ -69,7 +71,7 @@ fn refusal(exit_code: u8, message: Str) -> CommandResult {
 }
 
 test "the workload has a row for each day" with scenarios {
-  with_new_diary(() => {
+  with_diary(sample_limits, () => {
     expect printed_section("DAILY WORKLOAD") == "No pulls have been recorded yet."
     record_two_days()
     expect printed_section("DAILY WORKLOAD") == """
@@ -81,7 +83,7 @@ test "the workload has a row for each day" with scenarios {
 }
 
 test "a day with too much pulling is pointed out" with scenarios {
-  with_new_diary(() => {
+  with_diary(sample_limits, () => {
     write_recording("a", "2027-01-05 08:00:00", [(1800, 900)])
     write_recording("b", "2027-01-06 23:50:00", [(1801, 900)])
     expect printed_section("DAILY WORKLOAD").lines()[3..]
@@ -90,7 +92,7 @@ test "a day with too much pulling is pointed out" with scenarios {
 }
 
 test "recordings may touch, but not overlap" with scenarios {
-  with_new_diary(() => {
+  with_diary(sample_limits, () => {
     write_recording("a", "2027-01-06 08:00:00", [(60, 900)])
     write_recording("b", "2027-01-06 08:01:00", [(60, 900)])
     expect run_command("diary").exit_code == 0
@@ -100,18 +102,18 @@ test "recordings may touch, but not overlap" with scenarios {
 }
 
 test "a failure names its file, and prints no report" with scenarios {
-  with_new_diary(() => {
+  with_diary(sample_limits, () => {
     expect run_command("elsewhere") == refusal(2, "elsewhere/horse.txt: no such file or folder")
     write_file("diary/readings/a", "2027-01-06 08:00 10 Hz\n5\nERR\n")
     expect run_command("diary")
       == refusal(1, "readings/a: line 3: expected whole newtons, from -32768 to 32767")
-    write_file("diary/horse.txt", "")
+    write_horse("")
     expect run_command("diary") == refusal(1, "horse.txt: sustained_limit_n isn't set")
   })
 }
 
 test "a line may be longer than a piece of its file, and a recording may be empty" with scenarios {
-  with_new_diary(() => {
+  with_diary(sample_limits, () => {
     spaces = " ".repeat(300_000)
     write_file("diary/readings/a", "2027-01-06 08:00 1 Hz{spaces}\n900\n{spaces}{spaces}700\n800")
     write_file("diary/readings/b", "2027-01-07 08:00 1 Hz{each("", "\n")}")
@@ -122,7 +124,7 @@ test "a line may be longer than a piece of its file, and a recording may be empt
 }
 
 test "--pulls lists one day's pulls, and the rest after each" with scenarios {
-  with_new_diary(() => {
+  with_diary(sample_limits, () => {
     record_two_days()
     expect run_command("diary --pulls 2027-01-06").stdout == """
       PULLS ON 2027-01-06
@@ -138,7 +140,7 @@ test "--pulls lists one day's pulls, and the rest after each" with scenarios {
 }
 
 test "--pulls refuses a mistake in another day's recording" with scenarios {
-  with_new_diary(() => {
+  with_diary(sample_limits, () => {
     record_two_days()
     lines = "1200\n".repeat(100)
     write_file("diary/readings/d", "2027-01-04 08:00 10 Hz\n{lines}{each("32768", "1-2")}\n{lines}")
@@ -152,7 +154,7 @@ test "--pulls refuses a mistake in another day's recording" with scenarios {
 
 test "--pulls refuses the same hauls.csv files as the report does" (rows: List<(u8, u8)>)
     with scenarios {
-  with_new_diary(() => {
+  with_diary(sample_limits, () => {
     var times =
       rows.first_items(5).map(((from, minutes)) => (10 + from % 12, 10 + from % 12 + minutes % 4))
     if sim.one_of([true, false]) { times.sort() }
@@ -163,7 +165,7 @@ test "--pulls refuses the same hauls.csv files as the report does" (rows: List<(
 }
 
 test "drag is learned from the noted hauls, and one that wasn't recorded is named" with scenarios {
-  with_new_diary(() => {
+  with_diary(sample_limits, () => {
     title = "TRAIL DRAG (N per tonne, in the last 5 hauls)"
     expect printed_section(title) == "No hauls have been measured yet."
     record_two_days()
@@ -176,7 +178,7 @@ test "drag is learned from the noted hauls, and one that wasn't recorded is name
 }
 
 test "hauls.csv means the same however it's written" with scenarios {
-  with_new_diary(() => {
+  with_diary(sample_limits, () => {
     record_two_days()
     wanted = printed("diary")
     text = scenarios.read_file("diary/hauls.csv") else panic("it has just been written")
@@ -195,7 +197,7 @@ test "hauls.csv means the same however it's written" with scenarios {
 }
 
 test "a place where two hauls were jerked is a likely snag" with scenarios {
-  with_new_diary(() => {
+  with_diary(sample_limits, () => {
     expect printed_section("LIKELY SNAGS") == "None found."
     record_two_days()
     expect printed_section("LIKELY SNAGS") == """
@@ -206,9 +208,8 @@ test "a place where two hauls were jerked is a likely snag" with scenarios {
 }
 
 test "the plan has loads and rests for each trail, and lists the other logs apart" with scenarios {
-  with_new_diary(() => {
+  with_diary(sample_limits.replace("pulling_min = 30", "pulling_min = 8"), () => {
     record_two_days()
-    write_file("diary/horse.txt", horse_text.replace("pulling_min = 30", "pulling_min = 8"))
     write_file(
       "diary/waiting.csv",
       """
@@ -252,21 +253,8 @@ test "the plan has loads and rests for each trail, and lists the other logs apar
   })
 }
 
-const owners_limits = """
-  sustained_limit_n = 1500
-  peak_limit_n = 3200
-  longest_pull_s = 90
-  breather_s = 30
-  rest_min = 4
-  rest_percent = 150
-  daily_pulling_min = 60
-  workday_min = 300
-
-  """
-
-// Records these pulls on the 5th, with 3 s of slack around each, for a horse that may start 3200 N.
+// Records these pulls on the 5th, with 3 s of slack around each.
 fn record_pulls(clock: Str, rate: Size, each_pull: [List<Reading>]) {
-  write_file("diary/horse.txt", owners_limits)
   slack = List.filled(3 * rate, i16(0))
   write_readings(
     clock,
@@ -280,7 +268,7 @@ fn leaning_pull() -> List<Reading> { [300, 500, 700, 900, 3600] + List.filled(35
 
 test "a log that took too much to start is too heavy, though the horse leaned in first"
     with scenarios {
-  with_new_diary(() => {
+  with_diary(owners_limits, () => {
     record_pulls("08:00:00", 1, [leaning_pull()])
     record_pulls("08:10:00", 1, [leaning_pull()])
     write_file("diary/trails.csv", "trail,length_m,ground\nCulmea,40,mud\n")
@@ -333,7 +321,7 @@ test "however long the horse leans in, a log that broke the limit to start isn't
   lean: List<(u8, u8)>,
   excess: u8,
 ) with scenarios {
-  with_new_diary(() => {
+  with_diary(sample_limits, () => {
     // The lean is lighter than the pull's mean, so it has no jolt that would end the start early.
     leaning =
       lean.first_items(5).map(((seconds, force)) => (Int(seconds) % 30, 200 + 2 * Int(force)))
@@ -349,7 +337,7 @@ test "however long the horse leans in, a log that broke the limit to start isn't
 }
 
 test "--pulls counts a starting peak's position from when the horse leaned in" with scenarios {
-  with_new_diary(() => {
+  with_diary(owners_limits, () => {
     record_pulls("08:00:00", 1, [leaning_pull()])
     expect printed("diary --pulls 2027-01-05") == """
       PULLS ON 2027-01-05
@@ -361,7 +349,7 @@ test "--pulls counts a starting peak's position from when the horse leaned in" w
 }
 
 test "a reading at the exact mean reaches it, and one just below doesn't" with scenarios {
-  with_new_diary(() => {
+  with_diary(owners_limits, () => {
     mean_of_1000: List<Reading> = [400, 1000, 600, 600, 2000, 1200, 1100, 1100]
     slightly_more: List<Reading> = [400, 1000, 600, 600, 2000, 1200, 1100, 1101]
     record_pulls("08:00:00", 1, [mean_of_1000, slightly_more])
@@ -376,7 +364,7 @@ test "a reading at the exact mean reaches it, and one just below doesn't" with s
 }
 
 test "a start ends 3 s after the mean is reached, and its first peak counts" with scenarios {
-  with_new_diary(() => {
+  with_diary(owners_limits, () => {
     lean = List.filled(8, i16(300))
     at_the_edge = lean + [1500, 1400, 1400, 1400, 1400, 2500, 2600] + List.filled(9, i16(1200))
     tied = lean + [1500, 2500, 1400, 2500, 1400, 1400] + List.filled(10, i16(1200))
@@ -392,7 +380,7 @@ test "a start ends 3 s after the mean is reached, and its first peak counts" wit
 }
 
 test "slack doesn't lower a pull's mean, and a long pull can be all start" with scenarios {
-  with_new_diary(() => {
+  with_diary(owners_limits, () => {
     with_slack: List<Reading> = [800, 0, 0, 800, 0, 0, 800, 2000, 1000, 1000, 1100, 1100]
     all_start = List.filled(20, i16(300)) + [3300, 900]
     record_pulls("08:00:00", 1, [with_slack, all_start])
@@ -407,7 +395,7 @@ test "slack doesn't lower a pull's mean, and a long pull can be all start" with 
 }
 
 test "a later jerk isn't the starting peak of a pull that began hard" with scenarios {
-  with_new_diary(() => {
+  with_diary(owners_limits, () => {
     record_pulls("08:00:00", 1, [[2200, 1300, 1200, 1200, 1201, 3000, 1200, 1200]])
     expect printed("diary --pulls 2027-01-05") == """
       PULLS ON 2027-01-05
@@ -420,7 +408,7 @@ test "a later jerk isn't the starting peak of a pull that began hard" with scena
 
 test "a damaged file gives a report or one line of complaint" (position: u16, byte: u8?)
     with scenarios {
-  with_new_diary(() => {
+  with_diary(sample_limits, () => {
     write_recording("a", "2027-01-06 08:00:00", [(3, 0), (9, 1000), (3, 0)])
     write_file("diary/hauls.csv", "{hauls_header}\n2027-01-06,08:00,08:01,Ridge,dry,fir,4.5,30\n")
     write_file("diary/waiting.csv", "{waiting_header}\nA,Ridge,900,4,30\n")
@@ -455,7 +443,7 @@ fn tenths_in(cell: Str) -> Int {
 // The proofs stop at each recording's pulls and at the days' totals. This covers what joins them.
 test "the printed days count each reading above a limit once, whatever file it's in" (seed: u32)
     with scenarios {
-  with_new_diary(() => {
+  with_diary(sample_limits, () => {
     var rng = random.new(seed), all = List<Reading>()
     var starts = ["05 08:00:00", "05 09:00:00", "05 23:59:50", "06 08:00:00", "08 08:00:00"]
     rng.shuffle(edit starts)
@@ -479,7 +467,7 @@ test "the printed days count each reading above a limit once, whatever file it's
 
 test "every waiting log is printed once, however its trail is spelled" (logs: List<(u8, u8)>)
     with scenarios {
-  with_new_diary(() => {
+  with_diary(sample_limits, () => {
     var text = "{waiting_header}\n"
     for index, (trail, diameter) in logs.first_items(40) {
       name = ["Ridge", "RIDGE", "Brook", " brook "][trail % 4]
@@ -493,7 +481,7 @@ test "every waiting log is printed once, however its trail is spelled" (logs: Li
 }
 
 test "a hard, slow haul limits the plan just while it's among the last five" with scenarios {
-  with_new_diary(() => {
+  with_diary(sample_limits, () => {
     // Each haul's two pulls are in different files, whose names aren't in order of time.
     (haul_count, hauls_since) = (15, each(0, 4, 5, 14))
     var noted = "{hauls_header}\n"
@@ -535,14 +523,13 @@ fn seconds_after(text: Str, before: Str) -> Int {
 }
 
 test "the printed rests are those that were asked for, however long they are" with scenarios {
-  with_new_diary(() => {
-    (breather_s, rest_min, rest_percent) =
-      each((59, 1, 0), (60, 1, 333), (61, 60, 150), (3601, 2, 10_000), (86_400, 1440, 150))
-    written = horse_text
-      .replace("breather_s = 20", "breather_s = {breather_s}")
-      .replace("rest_min = 2", "rest_min = {rest_min}")
-      .replace("rest_percent = 150", "rest_percent = {rest_percent}")
-    write_file("diary/horse.txt", written)
+  (breather_s, rest_min, rest_percent) =
+    each((59, 1, 0), (60, 1, 333), (61, 60, 150), (3601, 2, 10_000), (86_400, 1440, 150))
+  written = sample_limits
+    .replace("breather_s = 20", "breather_s = {breather_s}")
+    .replace("rest_min = 2", "rest_min = {rest_min}")
+    .replace("rest_percent = 150", "rest_percent = {rest_percent}")
+  with_diary(written, () => {
     write_file("diary/trails.csv", "trail,length_m,ground\nRidge,100,dry\n")
 
     // A walk of 100 m takes 100 s, so a percent of it is a second.
@@ -554,7 +541,7 @@ test "the printed rests are those that were asked for, however long they are" wi
 }
 
 test "recordings that share even one reading's time are refused" with scenarios {
-  with_new_diary(() => {
+  with_diary(sample_limits, () => {
     write_readings("a", "2027-01-06 08:00:00", 1000, List.filled(1001, i16(0)))
     write_readings("b", "2027-01-06 08:00:01", 1000, [900])
     expect run_command("diary") == refusal(1, "readings/b: it starts before readings/a ends")
@@ -562,8 +549,7 @@ test "recordings that share even one reading's time are refused" with scenarios 
 }
 
 test "the horse gets its breather when a load ends just as one is due" with scenarios {
-  with_new_diary(() => {
-    write_file("diary/horse.txt", horse_text.replace("breather_s = 20", "breather_s = 300"))
+  with_diary(sample_limits.replace("breather_s = 20", "breather_s = 300"), () => {
     write_file("diary/trails.csv", "trail,length_m,ground\nRidge,120,dry\n")
     expect printed_section("PLAN FOR TOMORROW").lines()[3..5] == [
       "  Stop for 5m00s after each 1m00s of pulling (1 stop).",
@@ -595,14 +581,14 @@ const easy_haul: List<(Int, Int)> = [(3, 0), (3, 2000), (20, 1000), (3, 0)]
 const stalled_haul: List<(Int, Int)> = [(3, 0), (4, 5000), (9, 0), (4, 5200), (3, 0)]
 
 test "a log that the horse couldn't move isn't planned again" with scenarios {
-  with_new_diary(() => {
+  with_diary(sample_limits, () => {
     record_hauls([("dry", easy_haul), ("dry", stalled_haul)])
     expect printed_rows("TOO HEAVY FOR THE HORSE") == [["Ridge", "A", "241", "139"]]
   })
 }
 
 test "a hard, slow haul limits the plan though the gauge stopped just after it" with scenarios {
-  with_new_diary(() => {
+  with_diary(sample_limits, () => {
     record_hauls([("dry", easy_haul), ("dry", [(3, 0), (3, 2900), (197, 2200), (2, 0)])])
     tomorrow = printed_section("PLAN FOR TOMORROW")
     expect tomorrow.contains("Load up to 164 kg. Expect 3m20s of pulling.")
@@ -613,7 +599,7 @@ test "a hard, slow haul limits the plan though the gauge stopped just after it" 
 const raised_line = "This allows for a harder or slower haul"
 
 test "a stall counts on its own ground, until five later hauls have been measured" with scenarios {
-  with_new_diary(() => {
+  with_diary(sample_limits, () => {
     (ground, hauls_since) = (each("dry", "mud"), each(0, 4, 5))
     var past = List.filled(6 + hauls_since, ("dry"[..], easy_haul))
     past[5] = (ground, stalled_haul)
@@ -647,7 +633,7 @@ test "no load would take too much to start in any of the last five hauls, howeve
   drawn: List<(HaulKind, u8)>,
   is_on_mud: Bool,
 ) with scenarios {
-  with_new_diary(() => {
+  with_diary(sample_limits, () => {
     past = drawn.first_items(9).map(((kind, force)) => (kind, 700 + 30 * Int(force)))
     ground = if is_on_mud { "mud" } else { "dry" }
     record_hauls(past.map(((kind, force)) => (ground, haul_of_kind(kind, force))))
@@ -667,7 +653,7 @@ const missed_pull_warning =
   "! The haul on line 2 of hauls.csv misses a pull that was already under way. Check its times."
 
 test "a haul whose first pull began just before its noted time needs no warning" with scenarios {
-  with_new_diary(() => {
+  with_diary(sample_limits, () => {
     steps = [(8, 0), (3, 4000), (85, 2000), (30, 0), (3, 1500), (20, 800), (5, 0)]
     write_recording("a", "2027-01-06 07:59:50", steps)
     write_file("diary/hauls.csv", "{hauls_header}\n2027-01-06,08:00,08:02,Ridge,dry,spruce,4,30\n")
@@ -681,7 +667,7 @@ test "a hard pull in a haul's noted time limits the plan, whenever it began" (
   extra: u8,
   follows_another: Bool,
 ) with scenarios {
-  with_new_diary(() => {
+  with_diary(sample_limits, () => {
     // These count from 07:58. The haul before lasts for the first minute, and this one for the
     // third.
     (start, seconds) = (5 + 5 * (Int(delay) % 35), 10 + 5 * (Int(extra) % 30))
@@ -706,7 +692,6 @@ fn note_muddy_hauls(past: [(Str, Str, Str)]) {
     noted.add("2027-01-05,{from},{to},{trail},mud,spruce,4,30\n")
   }
 
-  write_file("diary/horse.txt", owners_limits)
   write_file("diary/trails.csv", "trail,length_m,ground\n{trails.join("")}")
   write_file("diary/hauls.csv", noted)
   write_file("diary/waiting.csv", "{waiting_header}\nA,Culmea,spruce,4,30\nB,Culmea,spruce,4,24\n")
@@ -719,7 +704,7 @@ fn record_seconds(clock: Str, steps: [(Int, Int)]) {
 }
 
 test "a hard pull isn't averaged away by an easy one" with scenarios {
-  with_new_diary(() => {
+  with_diary(owners_limits, () => {
     note_muddy_hauls([("08:00", "08:03", "Culmea")])
     record_seconds("08:00:00", [(3, 0), (60, 2200), (30, 0), (90, 600), (3, 0)])
     expect printed("diary") == """
@@ -757,7 +742,7 @@ test "a hard pull isn't averaged away by an easy one" with scenarios {
 }
 
 test "a pull is long with 10 s of taut readings, and its slack doesn't count" with scenarios {
-  with_new_diary(() => {
+  with_diary(owners_limits, () => {
     note_muddy_hauls([("08:00", "08:01", "Culmea"), ("08:10", "08:11", "Poiana")])
     record_seconds("08:00:00", [(3, 0), (10, 2200), (5, 0), (40, 600), (3, 0)])
     record_seconds("08:10:00", [(3, 0), (5, 2200), (1, 0), (4, 2200), (5, 0), (40, 600), (3, 0)])
@@ -804,7 +789,7 @@ test "no load would pass the sustained limit at the drag of any long pull" (
   drawn: List<(u8, u8, u8?)>,
   is_cut_off: Bool,
 ) with scenarios {
-  with_new_diary(() => {
+  with_diary(sample_limits, () => {
     var steps = List<(Int, Int)>(), long_forces = List<Int>()
     for (length, strength, late_snag) in drawn.first_items(6) {
       (seconds, force) = (8 + Int(length) % 9, 300 + 10 * Int(strength))
@@ -830,7 +815,7 @@ test "no load would pass the sustained limit at the drag of any long pull" (
 }
 
 test "a long pull that's nearly all start counts at its mean" with scenarios {
-  with_new_diary(() => {
+  with_diary(owners_limits, () => {
     note_muddy_hauls([("08:00", "08:01", "Culmea"), ("08:10", "08:11", "Culmea")])
     record_seconds("08:00:00", [(3, 0), (1, 2200), (39, 1200), (3, 0)])
     record_seconds("08:10:00", [(3, 0), (36, 2000), (4, 3000), (3, 0)])
@@ -870,14 +855,14 @@ test "a long pull that's nearly all start counts at its mean" with scenarios {
 }
 
 test "a long pull that's all start still limits the loads" with scenarios {
-  with_new_diary(() => {
+  with_diary(sample_limits, () => {
     record_hauls([("dry", easy_haul), ("dry", [(3, 0), (38, 2000), (2, 3000), (3, 0)])])
     expect printed_rows("TOO HEAVY FOR THE HORSE") == [["Ridge", "A", "241", "176"]]
   })
 }
 
 test "a pull that began just before a haul's noted time is part of it" with scenarios {
-  with_new_diary(() => {
+  with_diary(owners_limits, () => {
     note_muddy_hauls([("08:00", "08:01", "Culmea")])
     record_seconds("07:59:55", [
       (3, 0),
@@ -923,7 +908,7 @@ test "a pull that began just before a haul's noted time is part of it" with scen
 
 test "a haul doesn't take a pull that ends as it begins, or one from the haul before"
     with scenarios {
-  with_new_diary(() => {
+  with_diary(owners_limits, () => {
     note_muddy_hauls([("08:00", "08:01", "Culmea"), ("08:02", "08:03", "Poiana")])
     record_seconds("07:59:47", [
       (3, 0),
@@ -980,7 +965,7 @@ test "a haul doesn't take a pull that ends as it begins, or one from the haul be
 }
 
 test "the plan doesn't say that it allows for a haul that changed nothing" with scenarios {
-  with_new_diary(() => {
+  with_diary(sample_limits, () => {
     record_hauls([("dry", [(3, 0), (4, 800), (3, 0)])])
     expect not printed("diary").contains(raised_line)
   })
@@ -991,7 +976,7 @@ test "the plan says that it allows for a left-out haul just when its figures sho
   strength: u8,
   is_measured: Bool,
 ) with scenarios {
-  with_new_diary(() => {
+  with_diary(sample_limits, () => {
     steps: List<(Int, Int)> = if is_measured { [(3, 0), (3, 2000), (40, 1000), (3, 0)] } else { [] }
     earlier = ("dry"[..], steps)
     record_hauls([earlier], length_m: 100)
@@ -1008,7 +993,7 @@ test "the plan says that it allows for a left-out haul just when its figures sho
 }
 
 test "the first part of a haul doesn't pass for the whole" with scenarios {
-  with_new_diary(() => {
+  with_diary(owners_limits, () => {
     note_muddy_hauls([("08:00", "08:04", "Culmea")])
     record_seconds("08:00:00", [(3, 0), (1, 1600), (19, 800), (3, 0)])
     expect printed("diary") == """
@@ -1044,7 +1029,7 @@ test "the first part of a haul doesn't pass for the whole" with scenarios {
 }
 
 test "a haul's gaps add up, and may come to just a minute" with scenarios {
-  with_new_diary(() => {
+  with_diary(owners_limits, () => {
     note_muddy_hauls([("08:00", "08:02", "Culmea"), ("08:10", "08:12", "Poiana")])
     record_seconds("08:00:20", [(3, 0), (1, 2200), (19, 1200), (7, 0)])
     record_seconds("08:01:10", [(3, 0), (1, 2200), (19, 1200), (7, 0)])
@@ -1093,7 +1078,7 @@ test "a haul is measured just when all but a minute of it was recorded" (
   switches: List<(u8, u8)>,
   length: u8,
 ) with scenarios {
-  with_new_diary(() => {
+  with_diary(sample_limits, () => {
     minutes = Int(length) % 5
     write_ridge(60)
     write_file(
@@ -1118,7 +1103,7 @@ test "a haul is measured just when all but a minute of it was recorded" (
 
 test "a haul that the gauge partly missed can still raise the drag and pulling time"
     with scenarios {
-  with_new_diary(() => {
+  with_diary(owners_limits, () => {
     note_muddy_hauls([("08:00", "08:04", "Culmea")])
     record_seconds("08:00:00", [(3, 0), (50, 3000), (3, 0)])
     expect printed("diary").contains("Load up to 120 kg. Expect 50s of pulling.\n    {raised_line}")
@@ -1126,8 +1111,7 @@ test "a haul that the gauge partly missed can still raise the drag and pulling t
 }
 
 test "a top weight holds the loads down after a slip in a diameter" with scenarios {
-  with_new_diary(() => {
-    write_file("diary/horse.txt", "{owners_limits}heaviest_load_kg = 241\n")
+  with_diary("{owners_limits}heaviest_load_kg = 241", () => {
     write_file("diary/trails.csv", "trail,length_m,ground\nCulmea,40,mud\n")
     write_file(
       "diary/hauls.csv",
@@ -1179,7 +1163,7 @@ test "a top weight holds the loads down after a slip in a diameter" with scenari
 }
 
 test "--pulls gives each pull's hardest stretch, and where it begins" with scenarios {
-  with_new_diary(() => {
+  with_diary("{owners_limits}stretch_s = 5", () => {
     // Each run is a number of readings, and their force.
     runs: List<(Int, Int)> = [(6, 0), (1, 2500), (9, 1000), (12, 1800), (4, 1000), (12, 1800)]
       + [(10, 0), (1, 2500), (5, 1000), (4, 2000), (1, 199), (1, -50), (3, 2000), (1, 2001)]
@@ -1187,7 +1171,6 @@ test "--pulls gives each pull's hardest stretch, and where it begins" with scena
       + [(10, 0), (1, 2500), (5, 1000), (1, 1001), (12, 1000), (1, 1002), (3, 1000), (6, 0)]
     readings = runs.flat_map(((count, force)) => List.filled(count, i16(force)))
     write_readings("a", "2027-01-05 08:00:00", 2, readings)
-    write_file("diary/horse.txt", "{owners_limits}stretch_s = 5\n")
     expect printed("diary --pulls 2027-01-05") == """
       PULLS ON 2027-01-05
         Start     Pulling  Total N·s  Start N       at  Sustained N  Stretch N       at  Peak N       at  >Sustained  >Peak  Rest
@@ -1201,7 +1184,7 @@ test "--pulls gives each pull's hardest stretch, and where it begins" with scena
 }
 
 // Notes and records a haul of 241 kg each hour from 08:00 on the 5th, with its trail and ground.
-// The waiting logs are L1 and on, with their trails and diameters. Stretches are 10 s.
+// The waiting logs are L1 and on, with their trails and diameters.
 fn record_hourly(trails: [Str], past: [(Str, List<(Int, Int)>)], waiting: [(Str, Int)]) {
   var noted = "{hauls_header}\n", logs = "{waiting_header}\n"
   for index, (route, steps) in past {
@@ -1212,7 +1195,6 @@ fn record_hourly(trails: [Str], past: [(Str, List<(Int, Int)>)], waiting: [(Str,
   }
 
   for index, (trail, diameter) in waiting { logs.add("L{index + 1},{trail},spruce,4,{diameter}\n") }
-  write_file("diary/horse.txt", "{owners_limits}stretch_s = 10\n")
   write_file("diary/trails.csv", "trail,length_m,ground\n{trails.join("\n")}")
   write_file("diary/hauls.csv", noted)
   write_file("diary/waiting.csv", logs)
@@ -1224,7 +1206,7 @@ fn started(steps: List<(Int, Int)>, starting_force: Int = 2000) -> List<(Int, In
 }
 
 test "a hard stretch limits the loads, whether its haul is measured or left out" with scenarios {
-  with_new_diary(() => {
+  with_diary("{owners_limits}stretch_s = 10", () => {
     steps: List<(Int, Int)> = [(3, 0), (1, 2000), (26, 800), (27, 2000), (26, 800), (each(0, 3), 0)]
     record_hourly(
       ["Culmea,60,mud"],
@@ -1236,14 +1218,13 @@ test "a hard stretch limits the loads, whether its haul is measured or left out"
 }
 
 test "a stretch counts though its haul has no long pull and too little effort" with scenarios {
-  with_new_diary(() => {
+  with_diary("{owners_limits}stretch_s = 5", () => {
     bouncing = started([(2, 0), (1, 2000)].repeat(3))
     record_hourly(
       ["Culmea,80,mud"],
       [("Culmea,mud", started([(30, 400)])), ("Culmea,mud", bouncing)],
       [],
     )
-    write_file("diary/horse.txt", "{owners_limits}stretch_s = 5\n")
     report = printed("diary")
     expect report.contains("it has under 5 s of sustained effort")
     expect report.contains("Drag: 3320 N per tonne")
@@ -1256,7 +1237,8 @@ test "no load would pass the sustained limit at the drag of any stretch after a 
   is_cut_off: Bool,
   is_on_mud: Bool,
 ) with scenarios {
-  with_new_diary(() => {
+  // With this peak limit, starting never decides the weight.
+  with_diary("{sample_limits.replace("3000", "9000")}stretch_s = {stretch_s}", () => {
     var body = List.filled(stretch_s, 300)
     for (length, strength) in drawn.first_items(8) {
       body.grow_by(strength % 3, 0)
@@ -1267,9 +1249,6 @@ test "no load would pass the sustained limit at the drag of any stretch after a 
       [(3, 0), (3, 2750)] + body.map(force => (1, force)) + [(if is_cut_off { 0 } else { 3 }, 0)]
     ground = if is_on_mud { "mud" } else { "dry" }
     record_hauls([(ground, easy_haul), (ground, steps)])
-
-    // With this peak limit, starting never decides the weight.
-    write_file("diary/horse.txt", "{horse_text.replace("3000", "9000")}stretch_s = {stretch_s}")
     kilograms = heaviest_load_on_ridge()
     for at in 0..=body.size - stretch_s {
       expect kilograms * body[at..at + stretch_s].sum() <= 241 * 1500 * stretch_s
@@ -1278,7 +1257,7 @@ test "no load would pass the sustained limit at the drag of any stretch after a 
 }
 
 test "a left-out haul's stretch raises the drag, but shows no climb" with scenarios {
-  with_new_diary(() => {
+  with_diary("{owners_limits}stretch_s = 10", () => {
     record_hourly(
       ["Culmea,80,mud"],
       [
@@ -1326,7 +1305,7 @@ test "a left-out haul's stretch raises the drag, but shows no climb" with scenar
 }
 
 test "a climb comes from the trail's last five hauls, on any ground" with scenarios {
-  with_new_diary(() => {
+  with_diary("{owners_limits}stretch_s = 10", () => {
     slight: List<(Int, Int)> = [(19, 900), (10, 1250), (9, 900), (1, 200)]
     record_hourly(
       ["Culmea,40,mud"],
@@ -1378,7 +1357,7 @@ test "a climb comes from the trail's last five hauls, on any ground" with scenar
 }
 
 test "climbs are listed in the order of trails.csv" with scenarios {
-  with_new_diary(() => {
+  with_diary("{owners_limits}stretch_s = 10", () => {
     steps = started([(26, 800), (27, 2000), (26, 800)])
     past = ["Culmea,mud", "Lunca,mud"].repeat(2).map(route => (route, steps))
     record_hourly(["Lunca,40,mud", "Poiana,50,mud", "Culmea,80,mud"], past, [])
@@ -1391,7 +1370,7 @@ test "climbs are listed in the order of trails.csv" with scenarios {
 }
 
 test "loads suit the climb, and the horse gets a breather at its foot" with scenarios {
-  with_new_diary(() => {
+  with_diary("{owners_limits}stretch_s = 10", () => {
     climbing = ("Culmea,mud"[..], started([(26, 800), (27, 2000), (26, 800)]))
     level = ("Lunca,mud"[..], started([(39, 1200)]))
     record_hourly(
@@ -1446,15 +1425,14 @@ test "loads suit the climb, and the horse gets a breather at its foot" with scen
 }
 
 test "the breathers at a climb and on either side of it all take time from the day" with scenarios {
-  with_new_diary(() => {
+  short_day = owners_limits.replace("workday_min = 300", "workday_min = 39")
+  with_diary("{short_day}stretch_s = 10", () => {
     steps = started([(89, 800), (30, 0), (1, 1800), (10, 800), (30, 2000), (69, 800)])
     record_hourly(
       ["Culmea,200,mud"],
       [("Culmea,mud", steps), ("Culmea,mud", steps)],
       [("Culmea", 24), ("Culmea", 24), ("Culmea", 24)],
     )
-    short_day = owners_limits.replace("workday_min = 300", "workday_min = 39")
-    write_file("diary/horse.txt", "{short_day}stretch_s = 10\n")
     expect printed("diary") == """
       DAILY WORKLOAD
         Day         Pulls  Pulling  Resting  Total N·s  Sustained N  Peak N   Peak at  >1500 N  >3200 N
@@ -1496,7 +1474,7 @@ test "the breathers at a climb and on either side of it all take time from the d
 }
 
 test "another trail's stretches don't make new ground look easier" with scenarios {
-  with_new_diary(() => {
+  with_diary("{owners_limits}stretch_s = 10", () => {
     record_hourly(
       ["Lunca,40,mud", "Culmea,40,mud"],
       [
@@ -1552,7 +1530,7 @@ test "another trail's stretches don't make new ground look easier" with scenario
 }
 
 test "strides on a climb aren't snags, though a stump beyond it is" with scenarios {
-  with_new_diary(() => {
+  with_diary("{owners_limits}stretch_s = 10", () => {
     strides = [(1, 1600), (1, 2400)].repeat(10)
     steps = started([(49, 800)] + strides + [(19, 800), (1, 3000), (10, 800)])
     record_hourly(
@@ -1600,8 +1578,7 @@ test "strides on a climb aren't snags, though a stump beyond it is" with scenari
 }
 
 test "a stretch that's too short is refused" with scenarios {
-  with_new_diary(() => {
-    write_file("diary/horse.txt", "{owners_limits}stretch_s = 4\n")
+  with_diary("{owners_limits}stretch_s = 4", () => {
     expect run_command(each("diary", "diary --pulls 2027-01-05"))
       == refusal(1, "horse.txt: line 9: stretch_s must be a whole number from 5 to 60")
   })
@@ -1620,7 +1597,7 @@ fn limits_and_breathers(report: Str) -> List<(Int, Int)> {
 test "stretch_s never raises a load limit, takes a breather away or changes the workload" (
   seed: u32,
 ) with scenarios {
-  with_new_diary(() => {
+  with_diary(owners_limits, () => {
     var rng = random.new(seed), past = List<(Str, List<(Int, Int)>)>()
     routes: [Str] = ["Culmea,dry", "Culmea,mud", "Lunca,dry", "Lunca,snow"]
     for _ in 0..rng.below(12) {
@@ -1633,9 +1610,8 @@ test "stretch_s never raises a load limit, takes a breather away or changes the 
     }
 
     record_hourly(["Culmea,100,mud", "Lunca,181,mud", "Poiana,40,dry"], past, [])
-    write_file("diary/horse.txt", owners_limits)
     before = printed("diary")
-    write_file("diary/horse.txt", "{owners_limits}stretch_s = {5 + rng.below(30)}\n")
+    write_horse("{owners_limits}stretch_s = {5 + rng.below(30)}\n")
     after = printed("diary")
 
     expect after.cut_text("TRAIL DRAG").0 == before.cut_text("TRAIL DRAG").0
@@ -1649,9 +1625,8 @@ test "stretch_s never raises a load limit, takes a breather away or changes the 
 }
 
 // Each waiting log is 4 m of spruce, and has a label, a trail and a diameter.
-fn note_tomorrow(horse: Str, trails: [Str], waiting: [(Text, Text, Int)]) {
+fn note_tomorrow(trails: [Str], waiting: [(Text, Text, Int)]) {
   logs = waiting.map(((label, trail, diameter)) => "{label},{trail},spruce,4,{diameter}\n")
-  write_file("diary/horse.txt", horse)
   write_file("diary/trails.csv", "trail,length_m,ground\n{trails.join("\n")}")
   write_file("diary/waiting.csv", "{waiting_header}\n{logs.join("")}")
 }
@@ -1663,8 +1638,8 @@ const three_logs: List<(Text, Text, Int)> = [
 ]
 
 test "each load gets a time on the clock, and so does the end of the day" with scenarios {
-  with_new_diary(() => {
-    note_tomorrow("{owners_limits}start_time = 07:30", ["Culmea,60,mud"], three_logs[..2])
+  with_diary("{owners_limits}start_time = 07:30", () => {
+    note_tomorrow(["Culmea,60,mud"], three_logs[..2])
     expect printed_section("PLAN FOR TOMORROW") == """
       Culmea (60 m, mud)
         Drag: 9810 N per tonne, 19620 to start (a cautious guess).
@@ -1681,9 +1656,8 @@ test "each load gets a time on the clock, and so does the end of the day" with s
 }
 
 test "the times run on from trail to trail, and one with no loads takes none" with scenarios {
-  with_new_diary(() => {
+  with_diary("{owners_limits}start_time = 7:50  # after feeding", () => {
     note_tomorrow(
-      "{owners_limits}start_time = 7:50  # after feeding",
       ["Poiana,240,frozen", "Șaua,60,mud", "Culmea,60,mud"],
       [
         ("C1", "Culmea", 22),
@@ -1725,14 +1699,10 @@ test "the times run on from trail to trail, and one with no loads takes none" wi
 }
 
 test "the times allow for the breather before a climb" with scenarios {
-  with_new_diary(() => {
+  with_diary("{owners_limits}stretch_s = 10\nstart_time = 09:00", () => {
     steps = started([(29, 800), (20, 2000), (40, 800)], starting_force: 2200)
     record_hourly(["Culmea,60,mud"], [("Culmea,mud", steps), ("Culmea,mud", steps)], [])
-    note_tomorrow(
-      "{owners_limits}stretch_s = 10\nstart_time = 09:00",
-      ["Culmea,60,mud"],
-      three_logs,
-    )
+    note_tomorrow(["Culmea,60,mud"], three_logs)
     expect printed_section("PLAN FOR TOMORROW") == """
       Culmea (60 m, mud)
         Drag: 8299 N per tonne, 9129 to start (measured).
@@ -1751,8 +1721,8 @@ test "the times allow for the breather before a climb" with scenarios {
 }
 
 test "after 23:59 comes 00:00" with scenarios {
-  with_new_diary(() => {
-    note_tomorrow("{owners_limits}start_time = 23:48", ["Culmea,60,mud"], three_logs)
+  with_diary("{owners_limits}start_time = 23:48", () => {
+    note_tomorrow(["Culmea,60,mud"], three_logs)
     expect printed_section("PLAN FOR TOMORROW") == """
       Culmea (60 m, mud)
         Drag: 9810 N per tonne, 19620 to start (a cautious guess).
@@ -1770,9 +1740,9 @@ test "after 23:59 comes 00:00" with scenarios {
 }
 
 test "a log that's left for another day gets no time" with scenarios {
-  with_new_diary(() => {
-    short_day = owners_limits.replace("workday_min = 300", "workday_min = 12")
-    note_tomorrow("{short_day}start_time = 00:00", ["Culmea,60,mud"], three_logs)
+  short_day = owners_limits.replace("workday_min = 300", "workday_min = 12")
+  with_diary("{short_day}start_time = 00:00", () => {
+    note_tomorrow(["Culmea,60,mud"], three_logs)
     expect printed_section("PLAN FOR TOMORROW") == """
       Culmea (60 m, mud)
         Drag: 9810 N per tonne, 19620 to start (a cautious guess).
@@ -1790,8 +1760,8 @@ test "a log that's left for another day gets no time" with scenarios {
 }
 
 test "a plan with no loads has no times" with scenarios {
-  with_new_diary(() => {
-    note_tomorrow("{owners_limits}start_time = 07:30", ["Culmea,60,mud"], [("A", "Culmea", 40)])
+  with_diary("{owners_limits}start_time = 07:30", () => {
+    note_tomorrow(["Culmea,60,mud"], [("A", "Culmea", 40)])
     expect printed_section("PLAN FOR TOMORROW") == """
       Culmea (60 m, mud)
         Drag: 9810 N per tonne, 19620 to start (a cautious guess).
@@ -1805,8 +1775,7 @@ test "a plan with no loads has no times" with scenarios {
 }
 
 test "a wrong start time is refused" with scenarios {
-  with_new_diary(() => {
-    write_file("diary/horse.txt", "{owners_limits}start_time = {each("24:00", "07:30:00")}\n")
+  with_diary("{owners_limits}start_time = {each("24:00", "07:30:00")}", () => {
     expect run_command(each("diary", "diary --pulls 2027-01-05"))
       == refusal(1, "horse.txt: line 9: start_time must be hours and minutes, from 00:00 to 23:59")
   })
@@ -1814,13 +1783,13 @@ test "a wrong start time is refused" with scenarios {
 
 test "a second over the minute delays each later load, and can leave one for another day"
     with scenarios {
-  with_new_diary(() => {
-    // Three loads take 18m06s without the clock.
-    short_day = owners_limits.replace("workday_min = 300", "workday_min = 20")
-    note_tomorrow(short_day, ["Culmea,61,mud"], three_logs)
+  // Three loads take 18m06s without the clock.
+  short_day = owners_limits.replace("workday_min = 300", "workday_min = 20")
+  with_diary(short_day, () => {
+    note_tomorrow(["Culmea,61,mud"], three_logs)
     expect printed_section("LEFT FOR ANOTHER DAY") == "None."
 
-    write_file("diary/horse.txt", "{short_day}start_time = 07:30")
+    write_horse("{short_day}start_time = 07:30")
     expect printed_section("PLAN FOR TOMORROW").lines()[4..] == [
       "    Load  Logs   kg  Sustained N  Start N  Set off",
       "    1     A     130         1276     2551    07:30",
@@ -1843,7 +1812,7 @@ fn printed_round_trip_s(part: Str, walk_s: Int) -> Int {
 
 test "going by the printed times cuts no rest short, and ends within the working day" (seed: u32)
     with scenarios {
-  with_new_diary(() => {
+  with_diary(owners_limits, () => {
     var rng = random.new(seed), waiting = List<(Text, Text, Int)>()
     lengths = List.filled_by(3, _ => 1 + rng.below(400))
     for log in 0..rng.below(30) {
@@ -1852,11 +1821,8 @@ test "going by the printed times cuts no rest short, and ends within the working
 
     (workday_min, start) = (1 + rng.below(200), rng.below(1440))
     horse = owners_limits.replace("workday_min = 300", "workday_min = {workday_min}")
-    note_tomorrow(
-      "{horse}start_time = {start / 60}:{(start % 60).zero_pad(2)}",
-      ["T0,{lengths[0]},mud", "T1,{lengths[1]},mud", "T2,{lengths[2]},mud"],
-      waiting,
-    )
+    write_horse("{horse}start_time = {start / 60}:{(start % 60).zero_pad(2)}")
+    note_tomorrow(["T0,{lengths[0]},mud", "T1,{lengths[1]},mud", "T2,{lengths[2]},mud"], waiting)
 
     // The owner looks at a watch each minute, and sets off once the horse is ready.
     midnight = moment("2027-01-07 00:00:00")
@@ -1879,25 +1845,24 @@ test "going by the printed times cuts no rest short, and ends within the working
 }
 
 test "start_time changes neither --pulls nor the sections before the plan" with scenarios {
-  with_new_diary(() => {
+  with_diary(sample_limits, () => {
     record_two_days()
     arguments = each("diary", "diary --pulls 2027-01-06")
     before = printed(arguments)
-    write_file("diary/horse.txt", "{horse_text}start_time = 07:30")
+    write_horse("{sample_limits}start_time = 07:30")
     expect printed(arguments).cut_text("PLAN FOR").0 == before.cut_text("PLAN FOR").0
   })
 }
 
-// Writes the rows of the three CSV files, and the owner's limits.
+// Writes the rows of the three CSV files.
 fn write_notes(trails: [Str], past: [Str], waiting: [Str]) {
-  write_file("diary/horse.txt", owners_limits)
   write_file("diary/trails.csv", "trail,length_m,ground\n{trails.join("\n")}\n")
   write_file("diary/hauls.csv", "{hauls_header}\n{past.join("\n")}\n")
   write_file("diary/waiting.csv", "{waiting_header}\n{waiting.join("\n")}\n")
 }
 
 test "a log that never moved doesn't make a long trail look easy" with scenarios {
-  with_new_diary(() => {
+  with_diary(owners_limits, () => {
     write_notes(
       ["Culmea,300,mud"],
       ["2027-01-05,08:00,08:02,Culmea,mud,oak,4,55"],
@@ -1939,7 +1904,7 @@ test "a log that never moved doesn't make a long trail look easy" with scenarios
 }
 
 test "just 3 m a second is measured, and rests aren't pulling time" with scenarios {
-  with_new_diary(() => {
+  with_diary(owners_limits, () => {
     write_notes(
       ["Culmea,60,mud", "Poiana,61,mud"],
       [
@@ -1996,7 +1961,7 @@ test "just 3 m a second is measured, and rests aren't pulling time" with scenari
 
 test "a haul is measured just when its trail has at most 3 m for each second of pulling" (seed: u32)
     with scenarios {
-  with_new_diary(() => {
+  with_diary(owners_limits, () => {
     // At most of these rates, a reading doesn't last for a whole number of microseconds.
     var rng = random.new(seed)
     rates = [1, 3, 7, 10, 30, 47, 60]
@@ -2018,7 +1983,7 @@ test "a haul is measured just when its trail has at most 3 m for each second of 
 }
 
 test "a log that passed both limits and didn't move is too heavy" with scenarios {
-  with_new_diary(() => {
+  with_diary(owners_limits, () => {
     write_notes(
       ["Culmea,60,mud"],
       [
@@ -2076,7 +2041,7 @@ test "a log that passed both limits and didn't move is too heavy" with scenarios
 }
 
 test "a pull is long from 5 s in a haul that's left out, but not in a measured one" with scenarios {
-  with_new_diary(() => {
+  with_diary(owners_limits, () => {
     write_notes(
       ["Culmea,60,mud", "Poiana,60,mud", "Runc,60,mud", "Valea,60,mud"],
       [
@@ -2157,7 +2122,7 @@ test "a pull is long from 5 s in a haul that's left out, but not in a measured o
 }
 
 test "a log that didn't move in 7 s at twice the sustained limit is too heavy" with scenarios {
-  with_new_diary(() => {
+  with_diary(sample_limits, () => {
     record_hauls([("dry", easy_haul), ("dry", [(3, 0), (7, 3000), (3, 0)])])
     expect printed_rows("TOO HEAVY FOR THE HORSE") == [["Ridge", "A", "241", "120"]]
   })
@@ -2170,7 +2135,7 @@ test "no load would pass a limit at any reading, or any 5 s pull, of a haul that
   seed: u32,
   is_on_mud: Bool,
 ) with scenarios {
-  with_new_diary(() => {
+  with_diary(owners_limits, () => {
     // A stall is one pull of under 8 s. The others may have two longer ones.
     var rng = random.new(seed), steps = List<(Int, Int)>(), each_pull = List<List<Int>>()
     for _ in 0..if mishap is :stalled { 1 } else { 1 + rng.below(2) } {
@@ -2208,7 +2173,7 @@ test "no load would pass a limit at any reading, or any 5 s pull, of a haul that
 }
 
 test "ș and ț are the same letters with a cedilla, but other accents matter" with scenarios {
-  with_new_diary(() => {
+  with_diary(owners_limits, () => {
     write_notes(
       ["Şaua,60,ÎNGHEŢAT"],
       [
@@ -2260,7 +2225,7 @@ test "ș and ț are the same letters with a cedilla, but other accents matter" w
 const stray_quote = "a quote isn't closed before a line break. Look for a stray quote"
 
 test "ditto marks don't lose a waiting log" with scenarios {
-  with_new_diary(() => {
+  with_diary(sample_limits, () => {
     write_file(
       "diary/waiting.csv",
       """
@@ -2276,7 +2241,7 @@ test "ditto marks don't lose a waiting log" with scenarios {
 }
 
 test "ditto marks don't lose a haul" with scenarios {
-  with_new_diary(() => {
+  with_diary(sample_limits, () => {
     write_file(
       "diary/hauls.csv",
       """
@@ -2292,8 +2257,7 @@ test "ditto marks don't lose a haul" with scenarios {
 }
 
 test "empty rows above and below a header don't stop the report" with scenarios {
-  with_new_diary(() => {
-    write_file("diary/horse.txt", owners_limits)
+  with_diary(owners_limits, () => {
     write_file("diary/trails.csv", ";;\ntrail,length_m,ground\nCulmea,60,mud\n \n")
     write_file(
       "diary/hauls.csv",

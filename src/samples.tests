@@ -9,7 +9,7 @@ import ./pulls { Pull }
 import ./recording { Batch, Header }
 import ./scanner { Scanned }
 
-pub const horse_text = """
+pub const sample_limits = """
   sustained_limit_n = 1500  # about 150 kgf
   peak_limit_n = 3000
 
@@ -22,8 +22,21 @@ pub const horse_text = """
 
   """
 
+// These are the limits that example/horse.txt has to set.
+pub const owners_limits = """
+  sustained_limit_n = 1500
+  peak_limit_n = 3200
+  longest_pull_s = 90
+  breather_s = 30
+  rest_min = 4
+  rest_percent = 150
+  daily_pulling_min = 60
+  workday_min = 300
+
+  """
+
 pub fn horse() -> Limits {
-  limits.parse(horse_text) catch _ { panic("the sample is valid") }
+  limits.parse(sample_limits) catch _ { panic("the sample is valid") }
 }
 
 // Reads a time such as "2027-01-06 08:00:00".
