@@ -10,15 +10,6 @@ import ./limits
 const hauls_header = "date,from,to,trail,ground,wood,length_m,diameter_cm"
 const waiting_header = "log,trail,wood,length_m,diameter_cm"
 
-fn write_readings(name: Str, start: Str, rate: Int, readings: [Reading]) {
-  lines = readings.map(reading => "{reading}\n")
-  write_file("diary/readings/{name}", "{start} {rate} Hz\n{lines.join("")}")
-}
-
-fn write_recording(name: Str, start: Str, stretches: [(Int, Int)]) {
-  write_readings(name, start, 10, recorded(stretches))
-}
-
 // Runs `scene` on a diary with these limits and two trails, but no recordings, hauls or logs.
 fn with_diary(horse: Str, scene: fn()) {
   files: [(Str, [u8])] = [
@@ -34,12 +25,29 @@ fn with_diary(horse: Str, scene: fn()) {
 
 fn write_horse(horse: Str) { write_file("diary/horse.txt", horse) }
 
+// Writes the file readings/`name`. `start` is a date and a time, such as "2027-01-06 08:00:00".
+fn record_readings(name: Str, start: Str, rate: Size, readings: [Reading]) {
+  lines = readings.map(reading => "{reading}\n")
+  write_file("diary/readings/{name}", "{start} {rate} Hz\n{lines.join("")}")
+}
+
+// Each step is a number of seconds, and the force during them.
+fn record_steps(name: Str, start: Str, rate: Size, steps: [(Int, Int)]) {
+  record_readings(name, start, rate, recorded(steps, rate))
+}
+
+// Puts 3 s of slack before, between and after the pulls.
+fn record_pulls(name: Str, start: Str, rate: Size, each_pull: [List<Reading>]) {
+  slack = List.filled(3 * rate, i16(0))
+  record_readings(name, start, rate, slack + each_pull.flat_map(pull => pull + slack))
+}
+
 // One haul on the 5th and two on the 6th. The files' names aren't in order of time.
 fn record_two_days() {
-  write_recording("c", "2027-01-05 09:00:00", [(10, 0), (3, 2000), (97, 1000), (10, 0)])
+  record_steps("c", "2027-01-05 09:00:00", rate: 10, [(10, 0), (3, 2000), (97, 1000), (10, 0)])
   snagged = [(10, 0), (3, 2000), (37, 1000), (1, 3100), (59, 1000), (10, 0)]
-  write_recording("b", "2027-01-06 08:00:00", snagged)
-  write_recording("a", "2027-01-06 08:10:00", snagged)
+  record_steps("b", "2027-01-06 08:00:00", rate: 10, snagged)
+  record_steps("a", "2027-01-06 08:10:00", rate: 10, snagged)
   write_file(
     "diary/hauls.csv",
     """
@@ -84,8 +92,8 @@ test "the workload has a row for each day" with scenarios {
 
 test "a day with too much pulling is pointed out" with scenarios {
   with_diary(sample_limits, () => {
-    write_recording("a", "2027-01-05 08:00:00", [(1800, 900)])
-    write_recording("b", "2027-01-06 23:50:00", [(1801, 900)])
+    record_steps("a", "2027-01-05 08:00:00", rate: 10, [(1800, 900)])
+    record_steps("b", "2027-01-06 23:50:00", rate: 10, [(1801, 900)])
     expect printed_section("DAILY WORKLOAD").lines()[3..]
       == ["! 2027-01-06: pulled for 1.0s more than a day's limit."]
   })
@@ -93,10 +101,10 @@ test "a day with too much pulling is pointed out" with scenarios {
 
 test "recordings may touch, but not overlap" with scenarios {
   with_diary(sample_limits, () => {
-    write_recording("a", "2027-01-06 08:00:00", [(60, 900)])
-    write_recording("b", "2027-01-06 08:01:00", [(60, 900)])
+    record_steps("a", "2027-01-06 08:00:00", rate: 10, [(60, 900)])
+    record_steps("b", "2027-01-06 08:01:00", rate: 10, [(60, 900)])
     expect run_command("diary").exit_code == 0
-    write_recording("copy", "2027-01-06 08:01:{each("00", "59")}", [(60, 900)])
+    record_steps("copy", "2027-01-06 08:01:{each("00", "59")}", rate: 10, [(60, 900)])
     expect run_command("diary") == refusal(1, "readings/copy: it starts before readings/b ends")
   })
 }
@@ -146,7 +154,7 @@ test "--pulls refuses a mistake in another day's recording" with scenarios {
     write_file("diary/readings/d", "2027-01-04 08:00 10 Hz\n{lines}{each("32768", "1-2")}\n{lines}")
     expect run_command("diary --pulls 2027-01-06")
       == refusal(1, "readings/d: line 102: expected whole newtons, from -32768 to 32767")
-    write_recording("d", "2027-01-05 08:59:00", [(61, 900)])
+    record_steps("d", "2027-01-05 08:59:00", rate: 10, [(61, 900)])
     expect run_command("diary --pulls 2027-01-06")
       == refusal(1, "readings/c: it starts before readings/d ends")
   })
@@ -253,24 +261,13 @@ test "the plan has loads and rests for each trail, and lists the other logs apar
   })
 }
 
-// Records these pulls on the 5th, with 3 s of slack around each.
-fn record_pulls(clock: Str, rate: Size, each_pull: [List<Reading>]) {
-  slack = List.filled(3 * rate, i16(0))
-  write_readings(
-    clock,
-    "2027-01-05 {clock}",
-    rate,
-    slack + each_pull.flat_map(pull => pull + slack),
-  )
-}
-
 fn leaning_pull() -> List<Reading> { [300, 500, 700, 900, 3600] + List.filled(35, i16(1200)) }
 
 test "a log that took too much to start is too heavy, though the horse leaned in first"
     with scenarios {
   with_diary(owners_limits, () => {
-    record_pulls("08:00:00", 1, [leaning_pull()])
-    record_pulls("08:10:00", 1, [leaning_pull()])
+    record_pulls("a", "2027-01-05 08:00:00", rate: 1, [leaning_pull()])
+    record_pulls("b", "2027-01-05 08:10:00", rate: 1, [leaning_pull()])
     write_file("diary/trails.csv", "trail,length_m,ground\nCulmea,40,mud\n")
     write_file(
       "diary/hauls.csv",
@@ -325,9 +322,10 @@ test "however long the horse leans in, a log that broke the limit to start isn't
     // The lean is lighter than the pull's mean, so it has no jolt that would end the start early.
     leaning =
       lean.first_items(5).map(((seconds, force)) => (Int(seconds) % 30, 200 + 2 * Int(force)))
-    write_recording(
+    record_steps(
       "a",
       "2027-01-06 08:00:00",
+      rate: 10,
       [(3, 0)] + leaning + [(1, 3001 + Int(excess)), (120, 1400), (3, 0)],
     )
     write_file("diary/hauls.csv", "{hauls_header}\n2027-01-06,08:00,08:02,Ridge,dry,spruce,4,30\n")
@@ -338,7 +336,7 @@ test "however long the horse leans in, a log that broke the limit to start isn't
 
 test "--pulls counts a starting peak's position from when the horse leaned in" with scenarios {
   with_diary(owners_limits, () => {
-    record_pulls("08:00:00", 1, [leaning_pull()])
+    record_pulls("a", "2027-01-05 08:00:00", rate: 1, [leaning_pull()])
     expect printed("diary --pulls 2027-01-05") == """
       PULLS ON 2027-01-05
         Start     Pulling  Total N·s  Start N       at  Sustained N  Peak N       at  >Sustained  >Peak  Rest
@@ -352,7 +350,7 @@ test "a reading at the exact mean reaches it, and one just below doesn't" with s
   with_diary(owners_limits, () => {
     mean_of_1000: List<Reading> = [400, 1000, 600, 600, 2000, 1200, 1100, 1100]
     slightly_more: List<Reading> = [400, 1000, 600, 600, 2000, 1200, 1100, 1101]
-    record_pulls("08:00:00", 1, [mean_of_1000, slightly_more])
+    record_pulls("a", "2027-01-05 08:00:00", rate: 1, [mean_of_1000, slightly_more])
     expect printed("diary --pulls 2027-01-05") == """
       PULLS ON 2027-01-05
         Start     Pulling  Total N·s  Start N       at  Sustained N  Peak N       at  >Sustained  >Peak  Rest
@@ -368,7 +366,7 @@ test "a start ends 3 s after the mean is reached, and its first peak counts" wit
     lean = List.filled(8, i16(300))
     at_the_edge = lean + [1500, 1400, 1400, 1400, 1400, 2500, 2600] + List.filled(9, i16(1200))
     tied = lean + [1500, 2500, 1400, 2500, 1400, 1400] + List.filled(10, i16(1200))
-    record_pulls("08:00:00", 2, [at_the_edge, tied])
+    record_pulls("a", "2027-01-05 08:00:00", rate: 2, [at_the_edge, tied])
     expect printed("diary --pulls 2027-01-05") == """
       PULLS ON 2027-01-05
         Start     Pulling  Total N·s  Start N       at  Sustained N  Peak N       at  >Sustained  >Peak  Rest
@@ -383,7 +381,7 @@ test "slack doesn't lower a pull's mean, and a long pull can be all start" with 
   with_diary(owners_limits, () => {
     with_slack: List<Reading> = [800, 0, 0, 800, 0, 0, 800, 2000, 1000, 1000, 1100, 1100]
     all_start = List.filled(20, i16(300)) + [3300, 900]
-    record_pulls("08:00:00", 1, [with_slack, all_start])
+    record_pulls("a", "2027-01-05 08:00:00", rate: 1, [with_slack, all_start])
     expect printed("diary --pulls 2027-01-05") == """
       PULLS ON 2027-01-05
         Start     Pulling  Total N·s  Start N        at  Sustained N  Peak N        at  >Sustained  >Peak  Rest
@@ -396,7 +394,9 @@ test "slack doesn't lower a pull's mean, and a long pull can be all start" with 
 
 test "a later jerk isn't the starting peak of a pull that began hard" with scenarios {
   with_diary(owners_limits, () => {
-    record_pulls("08:00:00", 1, [[2200, 1300, 1200, 1200, 1201, 3000, 1200, 1200]])
+    record_pulls("a", "2027-01-05 08:00:00", rate: 1, [
+      [2200, 1300, 1200, 1200, 1201, 3000, 1200, 1200],
+    ])
     expect printed("diary --pulls 2027-01-05") == """
       PULLS ON 2027-01-05
         Start     Pulling  Total N·s  Start N       at  Sustained N  Peak N       at  >Sustained  >Peak  Rest
@@ -409,7 +409,7 @@ test "a later jerk isn't the starting peak of a pull that began hard" with scena
 test "a damaged file gives a report or one line of complaint" (position: u16, byte: u8?)
     with scenarios {
   with_diary(sample_limits, () => {
-    write_recording("a", "2027-01-06 08:00:00", [(3, 0), (9, 1000), (3, 0)])
+    record_steps("a", "2027-01-06 08:00:00", rate: 10, [(3, 0), (9, 1000), (3, 0)])
     write_file("diary/hauls.csv", "{hauls_header}\n2027-01-06,08:00,08:01,Ridge,dry,fir,4.5,30\n")
     write_file("diary/waiting.csv", "{waiting_header}\nA,Ridge,900,4,30\n")
     path =
@@ -454,7 +454,7 @@ test "the printed days count each reading above a limit once, whatever file it's
         readings.grow_by(if force < 200 { 28 + rng.below(4) } else { rng.below(10) }, force)
       }
 
-      write_readings("{index}", "2027-01-{start}", 10, readings)
+      record_readings("{index}", "2027-01-{start}", rate: 10, readings)
       all.extend(readings)
     }
 
@@ -490,7 +490,7 @@ test "a hard, slow haul limits the plan just while it's among the last five" wit
       day = "2027-01-{10 + haul}"
       for half in 0..2 {
         pull = [(3, 0), (3, 2 * force), (seconds, force), (3, 0)]
-        write_recording("{(14 * haul + 17 * half) % 31}-{half}", "{day} 08:0{half}:00", pull)
+        record_steps("{(14 * haul + 17 * half) % 31}-{half}", "{day} 08:0{half}:00", rate: 10, pull)
       }
 
       noted.add("{day},08:00,08:01,Ridge,dry,spruce,4,30\n")
@@ -542,8 +542,8 @@ test "the printed rests are those that were asked for, however long they are" wi
 
 test "recordings that share even one reading's time are refused" with scenarios {
   with_diary(sample_limits, () => {
-    write_readings("a", "2027-01-06 08:00:00", 1000, List.filled(1001, i16(0)))
-    write_readings("b", "2027-01-06 08:00:01", 1000, [900])
+    record_readings("a", "2027-01-06 08:00:00", rate: 1000, List.filled(1001, i16(0)))
+    record_readings("b", "2027-01-06 08:00:01", rate: 1000, [900])
     expect run_command("diary") == refusal(1, "readings/b: it starts before readings/a ends")
   })
 }
@@ -569,7 +569,7 @@ fn record_hauls(past: [(Str, List<(Int, Int)>)], length_m: Int = 24) {
   write_ridge(length_m)
   var noted = "{hauls_header}\n"
   for index, (ground, steps) in past {
-    write_recording("{index}", "2027-01-{10 + index} 08:00:00", steps)
+    record_steps("{index}", "2027-01-{10 + index} 08:00:00", rate: 10, steps)
     noted.add("2027-01-{10 + index},08:00,08:01,Ridge,{ground},spruce,4,30\n")
   }
 
@@ -655,7 +655,7 @@ const missed_pull_warning =
 test "a haul whose first pull began just before its noted time needs no warning" with scenarios {
   with_diary(sample_limits, () => {
     steps = [(8, 0), (3, 4000), (85, 2000), (30, 0), (3, 1500), (20, 800), (5, 0)]
-    write_recording("a", "2027-01-06 07:59:50", steps)
+    record_steps("a", "2027-01-06 07:59:50", rate: 10, steps)
     write_file("diary/hauls.csv", "{hauls_header}\n2027-01-06,08:00,08:02,Ridge,dry,spruce,4,30\n")
     expect not printed("diary").contains(missed_pull_warning)
     expect heaviest_load_on_ridge() == 180
@@ -672,7 +672,7 @@ test "a hard pull in a haul's noted time limits the plan, whenever it began" (
     // third.
     (start, seconds) = (5 + 5 * (Int(delay) % 35), 10 + 5 * (Int(extra) % 30))
     write_ridge(30)
-    write_recording("a", "2027-01-06 07:58:00", [(start, 0), (seconds, 6000), (3, 0)])
+    record_steps("a", "2027-01-06 07:58:00", rate: 10, [(start, 0), (seconds, 6000), (3, 0)])
     var noted = "{hauls_header}\n2027-01-06,08:00,08:00,Ridge,dry,spruce,4,30\n"
     if follows_another { noted.add("2027-01-06,07:58,07:58,Ridge,dry,spruce,4,30\n") }
     write_file("diary/hauls.csv", noted)
@@ -697,16 +697,11 @@ fn note_muddy_hauls(past: [(Str, Str, Str)]) {
   write_file("diary/waiting.csv", "{waiting_header}\nA,Culmea,spruce,4,30\nB,Culmea,spruce,4,24\n")
 }
 
-// Records at 1 Hz on the 5th. Each step is a number of seconds, and the force during them.
-fn record_seconds(clock: Str, steps: [(Int, Int)]) {
-  readings = steps.flat_map(((seconds, force)) => List.filled(seconds, i16(force)))
-  write_readings(clock, "2027-01-05 {clock}", 1, readings)
-}
-
 test "a hard pull isn't averaged away by an easy one" with scenarios {
   with_diary(owners_limits, () => {
     note_muddy_hauls([("08:00", "08:03", "Culmea")])
-    record_seconds("08:00:00", [(3, 0), (60, 2200), (30, 0), (90, 600), (3, 0)])
+    steps = [(3, 0), (60, 2200), (30, 0), (90, 600), (3, 0)]
+    record_steps("a", "2027-01-05 08:00:00", rate: 1, steps)
     expect printed("diary") == """
       DAILY WORKLOAD
         Day         Pulls  Pulling  Resting  Total N·s  Sustained N  Peak N   Peak at  >1500 N  >3200 N
@@ -744,8 +739,10 @@ test "a hard pull isn't averaged away by an easy one" with scenarios {
 test "a pull is long with 10 s of taut readings, and its slack doesn't count" with scenarios {
   with_diary(owners_limits, () => {
     note_muddy_hauls([("08:00", "08:01", "Culmea"), ("08:10", "08:11", "Poiana")])
-    record_seconds("08:00:00", [(3, 0), (10, 2200), (5, 0), (40, 600), (3, 0)])
-    record_seconds("08:10:00", [(3, 0), (5, 2200), (1, 0), (4, 2200), (5, 0), (40, 600), (3, 0)])
+    long = [(3, 0), (10, 2200), (5, 0), (40, 600), (3, 0)]
+    record_steps("a", "2027-01-05 08:00:00", rate: 1, long)
+    with_slack = [(3, 0), (5, 2200), (1, 0), (4, 2200), (5, 0), (40, 600), (3, 0)]
+    record_steps("b", "2027-01-05 08:10:00", rate: 1, with_slack)
     expect printed("diary") == """
       DAILY WORKLOAD
         Day         Pulls  Pulling  Resting  Total N·s  Sustained N  Peak N   Peak at  >1500 N  >3200 N
@@ -817,8 +814,8 @@ test "no load would pass the sustained limit at the drag of any long pull" (
 test "a long pull that's nearly all start counts at its mean" with scenarios {
   with_diary(owners_limits, () => {
     note_muddy_hauls([("08:00", "08:01", "Culmea"), ("08:10", "08:11", "Culmea")])
-    record_seconds("08:00:00", [(3, 0), (1, 2200), (39, 1200), (3, 0)])
-    record_seconds("08:10:00", [(3, 0), (36, 2000), (4, 3000), (3, 0)])
+    record_steps("a", "2027-01-05 08:00:00", rate: 1, [(3, 0), (1, 2200), (39, 1200), (3, 0)])
+    record_steps("b", "2027-01-05 08:10:00", rate: 1, [(3, 0), (36, 2000), (4, 3000), (3, 0)])
     expect printed("diary") == """
       DAILY WORKLOAD
         Day         Pulls  Pulling  Resting  Total N·s  Sustained N  Peak N   Peak at  >1500 N  >3200 N
@@ -864,15 +861,8 @@ test "a long pull that's all start still limits the loads" with scenarios {
 test "a pull that began just before a haul's noted time is part of it" with scenarios {
   with_diary(owners_limits, () => {
     note_muddy_hauls([("08:00", "08:01", "Culmea")])
-    record_seconds("07:59:55", [
-      (3, 0),
-      (1, 3600),
-      (19, 2200),
-      (10, 0),
-      (1, 1600),
-      (19, 800),
-      (3, 0),
-    ])
+    steps = [(3, 0), (1, 3600), (19, 2200), (10, 0), (1, 1600), (19, 800), (3, 0)]
+    record_steps("a", "2027-01-05 07:59:55", rate: 1, steps)
     expect printed("diary") == """
       DAILY WORKLOAD
         Day         Pulls  Pulling  Resting  Total N·s  Sustained N  Peak N   Peak at  >1500 N  >3200 N
@@ -910,7 +900,7 @@ test "a haul doesn't take a pull that ends as it begins, or one from the haul be
     with scenarios {
   with_diary(owners_limits, () => {
     note_muddy_hauls([("08:00", "08:01", "Culmea"), ("08:02", "08:03", "Poiana")])
-    record_seconds("07:59:47", [
+    record_steps("a", "2027-01-05 07:59:47", rate: 1, [
       (3, 0),
       (10, 3000),
       (5, 0),
@@ -995,7 +985,7 @@ test "the plan says that it allows for a left-out haul just when its figures sho
 test "the first part of a haul doesn't pass for the whole" with scenarios {
   with_diary(owners_limits, () => {
     note_muddy_hauls([("08:00", "08:04", "Culmea")])
-    record_seconds("08:00:00", [(3, 0), (1, 1600), (19, 800), (3, 0)])
+    record_steps("a", "2027-01-05 08:00:00", rate: 1, [(3, 0), (1, 1600), (19, 800), (3, 0)])
     expect printed("diary") == """
       DAILY WORKLOAD
         Day         Pulls  Pulling  Resting  Total N·s  Sustained N  Peak N   Peak at  >1500 N  >3200 N
@@ -1031,10 +1021,10 @@ test "the first part of a haul doesn't pass for the whole" with scenarios {
 test "a haul's gaps add up, and may come to just a minute" with scenarios {
   with_diary(owners_limits, () => {
     note_muddy_hauls([("08:00", "08:02", "Culmea"), ("08:10", "08:12", "Poiana")])
-    record_seconds("08:00:20", [(3, 0), (1, 2200), (19, 1200), (7, 0)])
-    record_seconds("08:01:10", [(3, 0), (1, 2200), (19, 1200), (7, 0)])
-    record_seconds("08:10:20", [(3, 0), (1, 2200), (19, 1200), (7, 0)])
-    record_seconds("08:11:10", [(3, 0), (1, 2200), (19, 1200), (6, 0)])
+    record_steps("a", "2027-01-05 08:00:20", rate: 1, [(3, 0), (1, 2200), (19, 1200), (7, 0)])
+    record_steps("b", "2027-01-05 08:01:10", rate: 1, [(3, 0), (1, 2200), (19, 1200), (7, 0)])
+    record_steps("c", "2027-01-05 08:10:20", rate: 1, [(3, 0), (1, 2200), (19, 1200), (7, 0)])
+    record_steps("d", "2027-01-05 08:11:10", rate: 1, [(3, 0), (1, 2200), (19, 1200), (6, 0)])
     expect printed("diary") == """
       DAILY WORKLOAD
         Day         Pulls  Pulling  Resting  Total N·s  Sustained N  Peak N   Peak at  >1500 N  >3200 N
@@ -1085,13 +1075,14 @@ test "a haul is measured just when all but a minute of it was recorded" (
       "diary/hauls.csv",
       "{hauls_header}\n2027-01-05,08:01,08:0{1 + minutes},Ridge,dry,spruce,4,30\n",
     )
-    record_seconds("08:00:50", [(10, 0)] + easy_haul)
+    record_steps("a", "2027-01-05 08:00:50", rate: 1, [(10, 0)] + easy_haul)
 
     // This has an item for each second from 08:01.
     var is_on = List.filled(easy_haul.sum(step => step.0), true)
     for (off, on) in switches.first_items(5) {
       is_on.grow_by(off % 40, false)
-      record_seconds(clock(moment("2027-01-05 08:01:00") + 1s * is_on.size), [(Int(on) % 80, 0)])
+      start = clock(moment("2027-01-05 08:01:00") + 1s * is_on.size)
+      record_steps(start, "2027-01-05 {start}", rate: 1, [(Int(on) % 80, 0)])
       is_on.grow_by(on % 80, true)
     }
 
@@ -1105,7 +1096,7 @@ test "a haul that the gauge partly missed can still raise the drag and pulling t
     with scenarios {
   with_diary(owners_limits, () => {
     note_muddy_hauls([("08:00", "08:04", "Culmea")])
-    record_seconds("08:00:00", [(3, 0), (50, 3000), (3, 0)])
+    record_steps("a", "2027-01-05 08:00:00", rate: 1, [(3, 0), (50, 3000), (3, 0)])
     expect printed("diary").contains("Load up to 120 kg. Expect 50s of pulling.\n    {raised_line}")
   })
 }
@@ -1127,7 +1118,7 @@ test "a top weight holds the loads down after a slip in a diameter" with scenari
         D,Culmea,spruce,4,18
         """,
     )
-    record_seconds("08:00:00", [(3, 0), (1, 2200), (39, 1200), (3, 0)])
+    record_steps("a", "2027-01-05 08:00:00", rate: 1, [(3, 0), (1, 2200), (39, 1200), (3, 0)])
     expect printed("diary") == """
       DAILY WORKLOAD
         Day         Pulls  Pulling  Resting  Total N·s  Sustained N  Peak N   Peak at  >1500 N  >3200 N
@@ -1170,7 +1161,7 @@ test "--pulls gives each pull's hardest stretch, and where it begins" with scena
       + [(10, 0), (1, 2500), (14, 1000)]
       + [(10, 0), (1, 2500), (5, 1000), (1, 1001), (12, 1000), (1, 1002), (3, 1000), (6, 0)]
     readings = runs.flat_map(((count, force)) => List.filled(count, i16(force)))
-    write_readings("a", "2027-01-05 08:00:00", 2, readings)
+    record_readings("a", "2027-01-05 08:00:00", rate: 2, readings)
     expect printed("diary --pulls 2027-01-05") == """
       PULLS ON 2027-01-05
         Start     Pulling  Total N·s  Start N       at  Sustained N  Stretch N       at  Peak N       at  >Sustained  >Peak  Rest
@@ -1190,7 +1181,7 @@ fn record_hourly(trails: [Str], past: [(Str, List<(Int, Int)>)], waiting: [(Str,
   for index, (route, steps) in past {
     from = moment("2027-01-05 08:00:00") + 1h * index
     to = from + (1s * steps.sum(step => step.0)).round_up(1m)
-    record_seconds(clock(from), steps)
+    record_steps("{index}", "2027-01-05 {clock(from)}", rate: 1, steps)
     noted.add("2027-01-05,{clock(from)},{clock(to)},{route},spruce,4,30\n")
   }
 
@@ -1868,7 +1859,7 @@ test "a log that never moved doesn't make a long trail look easy" with scenarios
       ["2027-01-05,08:00,08:02,Culmea,mud,oak,4,55"],
       ["A,Culmea,spruce,4,45", "B,Culmea,spruce,4,22"],
     )
-    record_seconds("08:00:00", [(3, 0), (12, 2500), (105, 0)])
+    record_steps("a", "2027-01-05 08:00:00", rate: 1, [(3, 0), (12, 2500), (105, 0)])
     expect printed("diary") == """
       DAILY WORKLOAD
         Day         Pulls  Pulling  Resting  Total N·s  Sustained N  Peak N   Peak at  >1500 N  >3200 N
@@ -1914,9 +1905,10 @@ test "just 3 m a second is measured, and rests aren't pulling time" with scenari
       ],
       ["A,Culmea,spruce,4,30", "B,Poiana,spruce,4,30"],
     )
-    record_seconds("07:00:00", [(3, 0), (20, 1000), (97, 0)])
-    record_seconds("08:00:00", [(3, 0), (60, 800), (57, 0)])
-    record_seconds("09:00:00", [(3, 0), (10, 1000), (10, 0), (10, 1000), (87, 0)])
+    record_steps("a", "2027-01-05 07:00:00", rate: 1, [(3, 0), (20, 1000), (97, 0)])
+    record_steps("b", "2027-01-05 08:00:00", rate: 1, [(3, 0), (60, 800), (57, 0)])
+    with_a_rest = [(3, 0), (10, 1000), (10, 0), (10, 1000), (87, 0)]
+    record_steps("c", "2027-01-05 09:00:00", rate: 1, with_a_rest)
     expect printed("diary") == """
       DAILY WORKLOAD
         Day         Pulls  Pulling   Resting  Total N·s  Sustained N  Peak N   Peak at  >1500 N  >3200 N
@@ -1972,8 +1964,8 @@ test "a haul is measured just when its trail has at most 3 m for each second of 
     needed = ((length_m * rate - 3 * sizes.sum()) * later_rate).ceil_div(3 * rate)
     spare = [-2, -1, 0, 0, 1, 30][rng.below(6)]
     write_notes(["Ridge,{length_m},dry"], ["2027-01-05,08:00,08:01,Ridge,dry,spruce,4,30"], [])
-    record_pulls("08:00:00", rate, sizes.map(size => List.filled(size, i16(800))))
-    record_pulls("08:00:30", later_rate, [List.filled(needed + spare, i16(800))])
+    record_pulls("a", "2027-01-05 08:00:00", rate, sizes.map(size => List.filled(size, i16(800))))
+    record_pulls("b", "2027-01-05 08:00:30", later_rate, [List.filled(needed + spare, i16(800))])
 
     report = printed("diary")
     expect report.contains("it's too quick for the length of its trail") == (spare < 0)
@@ -1992,8 +1984,8 @@ test "a log that passed both limits and didn't move is too heavy" with scenarios
       ],
       ["A,Culmea,spruce,4,30", "B,Culmea,spruce,4,22"],
     )
-    record_seconds("07:00:00", [(3, 0), (60, 800), (57, 0)])
-    record_seconds("08:00:00", [
+    record_steps("a", "2027-01-05 07:00:00", rate: 1, [(3, 0), (60, 800), (57, 0)])
+    record_steps("b", "2027-01-05 08:00:00", rate: 1, [
       (3, 0),
       (1, 1000),
       (1, 1350),
@@ -2052,19 +2044,11 @@ test "a pull is long from 5 s in a haul that's left out, but not in a measured o
       ],
       ["A,Culmea,spruce,4,22", "B,Poiana,spruce,4,22", "C,Runc,spruce,4,22", "D,Valea,spruce,4,22"],
     )
-    record_seconds("07:00:00", [(3, 0), (7, 3000), (110, 0)])
-    record_seconds("08:00:00", [(3, 0), (5, 3000), (112, 0)])
-    record_seconds("09:00:00", [(3, 0), (4, 3000), (113, 0)])
-    record_seconds("10:00:00", [
-      (3, 0),
-      (1, 1800),
-      (29, 800),
-      (1, 3600),
-      (29, 800),
-      (10, 0),
-      (7, 2000),
-      (40, 0),
-    ])
+    record_steps("a", "2027-01-05 07:00:00", rate: 1, [(3, 0), (7, 3000), (110, 0)])
+    record_steps("b", "2027-01-05 08:00:00", rate: 1, [(3, 0), (5, 3000), (112, 0)])
+    record_steps("c", "2027-01-05 09:00:00", rate: 1, [(3, 0), (4, 3000), (113, 0)])
+    steps = [(3, 0), (1, 1800), (29, 800), (1, 3600), (29, 800), (10, 0), (7, 2000), (40, 0)]
+    record_steps("d", "2027-01-05 10:00:00", rate: 1, steps)
     expect printed("diary") == """
       DAILY WORKLOAD
         Day         Pulls  Pulling   Resting  Total N·s  Sustained N  Peak N   Peak at  >1500 N  >3200 N
@@ -2155,8 +2139,13 @@ test "no load would pass a limit at any reading, or any 5 s pull, of a haul that
       ],
       [],
     )
-    record_seconds("07:00:00", [(3, 0), (40, 300), (3, 0)])
-    record_seconds("08:00:00", steps + [(if mishap is :cut_off { 0 } else { 3 }, 0)])
+    record_steps("a", "2027-01-05 07:00:00", rate: 1, [(3, 0), (40, 300), (3, 0)])
+    record_steps(
+      "b",
+      "2027-01-05 08:00:00",
+      rate: 1,
+      steps + [(if mishap is :cut_off { 0 } else { 3 }, 0)],
+    )
     expect printed("diary").contains("line 3 of hauls.csv is left out")
 
     kilograms = heaviest_load_on_ridge()
@@ -2184,10 +2173,10 @@ test "ș and ț are the same letters with a cedilla, but other accents matter" w
       ],
       ["Ţ1,Șaua,spruce,4,30", "ț2,şaua,spruce,4,22"],
     )
-    record_seconds("07:00:00", [(3, 0), (60, 800), (57, 0)])
-    record_seconds("08:00:00", [(3, 0), (60, 2500), (57, 0)])
-    record_seconds("09:00:00", [(3, 0), (60, 1000), (57, 0)])
-    record_seconds("10:00:00", [(3, 0), (60, 3000), (57, 0)])
+    record_steps("a", "2027-01-05 07:00:00", rate: 1, [(3, 0), (60, 800), (57, 0)])
+    record_steps("b", "2027-01-05 08:00:00", rate: 1, [(3, 0), (60, 2500), (57, 0)])
+    record_steps("c", "2027-01-05 09:00:00", rate: 1, [(3, 0), (60, 1000), (57, 0)])
+    record_steps("d", "2027-01-05 10:00:00", rate: 1, [(3, 0), (60, 3000), (57, 0)])
     expect printed("diary") == """
       DAILY WORKLOAD
         Day         Pulls  Pulling   Resting  Total N·s  Sustained N  Peak N   Peak at  >1500 N  >3200 N
@@ -2269,7 +2258,7 @@ test "empty rows above and below a header don't stop the report" with scenarios 
       ";;;;\n \nlog;trail;wood;length_m;diameter_cm;note\n"
         + "A;Culmea;spruce;4,5;30;\"wet; 12\"\" stump\"\n;\n",
     )
-    record_seconds("07:00:00", [(3, 0), (60, 800), (57, 0)])
+    record_steps("a", "2027-01-05 07:00:00", rate: 1, [(3, 0), (60, 800), (57, 0)])
     expect printed("diary") == """
       DAILY WORKLOAD
         Day         Pulls  Pulling  Resting  Total N·s  Sustained N  Peak N   Peak at  >1500 N  >3200 N

@@ -44,9 +44,9 @@ pub fn moment(text: Str) -> Moment {
   time.parse("{text.replace(" ", "T")}Z") else panic("the sample is valid")
 }
 
-// Readings at 10 Hz. Each step is a number of seconds, and the force during them.
-pub fn recorded(steps: [(Int, Int)]) -> List<Reading> {
-  steps.flat_map(((seconds, force)) => List.filled(10 * seconds, i16(force)))
+// Each step is a number of seconds, and the force during them.
+pub fn recorded(steps: [(Int, Int)], rate: Size = 10) -> List<Reading> {
+  steps.flat_map(((seconds, force)) => List.filled(rate * seconds, i16(force)))
 }
 
 pub fn recorded_pulls(
