@@ -7,6 +7,7 @@ import ./layout { clock }
 import ./samples { sample_limits, moment, owners_limits, recorded }
 import ./limits
 
+const trails_header = "trail,length_m,ground"
 const hauls_header = "date,from,to,trail,ground,wood,length_m,diameter_cm"
 const waiting_header = "log,trail,wood,length_m,diameter_cm"
 
@@ -14,7 +15,7 @@ const waiting_header = "log,trail,wood,length_m,diameter_cm"
 fn with_diary(horse: Str, scene: fn()) {
   files: [(Str, [u8])] = [
     ("diary/horse.txt", horse),
-    ("diary/trails.csv", "trail,length_m,ground\nRidge,100,dry\nBrook,240,mud\n"),
+    ("diary/trails.csv", "{trails_header}\nRidge,100,dry\nBrook,240,mud\n"),
     ("diary/hauls.csv", hauls_header),
     ("diary/waiting.csv", waiting_header),
     ("diary/readings/.hidden", "not a recording"),
@@ -24,6 +25,13 @@ fn with_diary(horse: Str, scene: fn()) {
 }
 
 fn write_horse(horse: Str) { write_file("diary/horse.txt", horse) }
+fn write_trails(rows: [Text]) { write_csv("trails.csv", trails_header, rows) }
+fn write_hauls(rows: [Text]) { write_csv("hauls.csv", hauls_header, rows) }
+fn write_waiting(rows: [Text]) { write_csv("waiting.csv", waiting_header, rows) }
+
+fn write_csv(name: Str, header: Str, rows: [Text]) {
+  write_file("diary/{name}", "{header}\n{rows.map(row => "{row}\n").join("")}")
+}
 
 // Writes the file readings/`name`. `start` is a date and a time, such as "2027-01-06 08:00:00".
 fn record_readings(name: Str, start: Str, rate: Size, readings: [Reading]) {
@@ -42,22 +50,30 @@ fn record_pulls(name: Str, start: Str, rate: Size, each_pull: [List<Reading>]) {
   record_readings(name, start, rate, slack + each_pull.flat_map(pull => pull + slack))
 }
 
+// Records a haul of 241 kg each hour from 08:00 on 2027-01-05, and writes them to hauls.csv. Each
+// has a route, such as "Ridge,dry", and the steps of its recording.
+fn record_hauls(rate: Size, past: [(Str, List<(Int, Int)>)]) {
+  var rows = List<Text>()
+  for index, (route, steps) in past {
+    from = moment("2027-01-05 08:00:00") + 1h * index
+    to = from + (1s * steps.sum(step => step.0)).round_up(1m)
+    record_steps("{index}", "2027-01-05 {clock(from)}", rate, steps)
+    rows.push("2027-01-05,{clock(from)},{clock(to)},{route},spruce,4,30")
+  }
+
+  write_hauls(rows)
+}
+
 // One haul on the 5th and two on the 6th. The files' names aren't in order of time.
 fn record_two_days() {
   record_steps("c", "2027-01-05 09:00:00", rate: 10, [(10, 0), (3, 2000), (97, 1000), (10, 0)])
   snagged = [(10, 0), (3, 2000), (37, 1000), (1, 3100), (59, 1000), (10, 0)]
   record_steps("b", "2027-01-06 08:00:00", rate: 10, snagged)
   record_steps("a", "2027-01-06 08:10:00", rate: 10, snagged)
-  write_file(
-    "diary/hauls.csv",
-    """
-      {hauls_header}
-      2027-01-05,09:00,09:02,Ridge,dry,spruce,4,30
-      2027-01-06,08:00,08:02,Ridge,dry,spruce,4,30
-      2027-01-06,08:10,08:12,Ridge,dry,spruce,4.5,30
-      2027-01-06,15:00,15:05,Brook,mud,beech,3,25
-      """,
-  )
+  write_hauls([
+    "2027-01-05,09:00,09:02,Ridge,dry,spruce,4,30", "2027-01-06,08:00,08:02,Ridge,dry,spruce,4,30",
+    "2027-01-06,08:10,08:12,Ridge,dry,spruce,4.5,30", "2027-01-06,15:00,15:05,Brook,mud,beech,3,25",
+  ])
 }
 
 fn printed(arguments: Str) -> Text {
@@ -166,8 +182,7 @@ test "--pulls refuses the same hauls.csv files as the report does" (rows: List<(
     var times =
       rows.first_items(5).map(((from, minutes)) => (10 + from % 12, 10 + from % 12 + minutes % 4))
     if sim.one_of([true, false]) { times.sort() }
-    lines = times.map(((from, to)) => "2027-01-06,08:{from},08:{to},Ridge,dry,fir,4,30\n")
-    write_file("diary/hauls.csv", "{hauls_header}\n{lines.join("")}")
+    write_hauls(times.map(((from, to)) => "2027-01-06,08:{from},08:{to},Ridge,dry,fir,4,30"))
     expect run_command("diary --pulls 2027-01-06").stderr == run_command("diary").stderr
   })
 }
@@ -189,7 +204,8 @@ test "hauls.csv means the same however it's written" with scenarios {
   with_diary(sample_limits, () => {
     record_two_days()
     wanted = printed("diary")
-    text = scenarios.read_file("diary/hauls.csv") else panic("it has just been written")
+    written = scenarios.read_file("diary/hauls.csv") else panic("it has just been written")
+    text = written.trim_end()
     write_file(
       "diary/hauls.csv",
       each(
@@ -218,19 +234,10 @@ test "a place where two hauls were jerked is a likely snag" with scenarios {
 test "the plan has loads and rests for each trail, and lists the other logs apart" with scenarios {
   with_diary(sample_limits.replace("pulling_min = 30", "pulling_min = 8"), () => {
     record_two_days()
-    write_file(
-      "diary/waiting.csv",
-      """
-        {waiting_header}
-        A,Ridge,spruce,4,30
-        B,Ridge,beech,3,20
-        C,Ridge,spruce,4.5,30
-        D,Ridge,oak,4,40
-        E,Brook,beech,3,20
-        F,Brook,beech,3,20
-        G,Brook,spruce,4,30
-        """,
-    )
+    write_waiting([
+      "A,Ridge,spruce,4,30", "B,Ridge,beech,3,20", "C,Ridge,spruce,4.5,30", "D,Ridge,oak,4,40",
+      "E,Brook,beech,3,20", "F,Brook,beech,3,20", "G,Brook,spruce,4,30",
+    ])
 
     expect printed_section("PLAN FOR TOMORROW") == """
       Ridge (100 m, dry)
@@ -268,19 +275,12 @@ test "a log that took too much to start is too heavy, though the horse leaned in
   with_diary(owners_limits, () => {
     record_pulls("a", "2027-01-05 08:00:00", rate: 1, [leaning_pull()])
     record_pulls("b", "2027-01-05 08:10:00", rate: 1, [leaning_pull()])
-    write_file("diary/trails.csv", "trail,length_m,ground\nCulmea,40,mud\n")
-    write_file(
-      "diary/hauls.csv",
-      """
-        {hauls_header}
-        2027-01-05,08:00,08:01,Culmea,mud,spruce,4,30
-        2027-01-05,08:10,08:11,Culmea,mud,spruce,4,30
-        """,
-    )
-    write_file(
-      "diary/waiting.csv",
-      "{waiting_header}\nC1,Culmea,spruce,4,30\nC2,Culmea,spruce,4,24\n",
-    )
+    write_trails(["Culmea,40,mud"])
+    write_hauls([
+      "2027-01-05,08:00,08:01,Culmea,mud,spruce,4,30",
+      "2027-01-05,08:10,08:11,Culmea,mud,spruce,4,30",
+    ])
+    write_waiting(["C1,Culmea,spruce,4,30", "C2,Culmea,spruce,4,24"])
     expect printed("diary") == """
       DAILY WORKLOAD
         Day         Pulls  Pulling  Resting  Total N·s  Sustained N  Peak N   Peak at  >1500 N  >3200 N
@@ -328,8 +328,8 @@ test "however long the horse leans in, a log that broke the limit to start isn't
       rate: 10,
       [(3, 0)] + leaning + [(1, 3001 + Int(excess)), (120, 1400), (3, 0)],
     )
-    write_file("diary/hauls.csv", "{hauls_header}\n2027-01-06,08:00,08:02,Ridge,dry,spruce,4,30\n")
-    write_file("diary/waiting.csv", "{waiting_header}\nA,Ridge,spruce,4,30\n")
+    write_hauls(["2027-01-06,08:00,08:02,Ridge,dry,spruce,4,30"])
+    write_waiting(["A,Ridge,spruce,4,30"])
     expect printed_section("TOO HEAVY FOR THE HORSE").contains("Ridge  A    241")
   })
 }
@@ -410,8 +410,8 @@ test "a damaged file gives a report or one line of complaint" (position: u16, by
     with scenarios {
   with_diary(sample_limits, () => {
     record_steps("a", "2027-01-06 08:00:00", rate: 10, [(3, 0), (9, 1000), (3, 0)])
-    write_file("diary/hauls.csv", "{hauls_header}\n2027-01-06,08:00,08:01,Ridge,dry,fir,4.5,30\n")
-    write_file("diary/waiting.csv", "{waiting_header}\nA,Ridge,900,4,30\n")
+    write_hauls(["2027-01-06,08:00,08:01,Ridge,dry,fir,4.5,30"])
+    write_waiting(["A,Ridge,900,4,30"])
     path =
       "diary/{sim.one_of(["horse.txt", "trails.csv", "hauls.csv", "waiting.csv", "readings/a"])}"
     var contents = scenarios.read_file_bytes(path) else panic("it has just been written")
@@ -468,13 +468,13 @@ test "the printed days count each reading above a limit once, whatever file it's
 test "every waiting log is printed once, however its trail is spelled" (logs: List<(u8, u8)>)
     with scenarios {
   with_diary(sample_limits, () => {
-    var text = "{waiting_header}\n"
+    var rows = List<Text>()
     for index, (trail, diameter) in logs.first_items(40) {
       name = ["Ridge", "RIDGE", "Brook", " brook "][trail % 4]
-      text.add("L{index},{name},spruce,4,{10 + diameter % 20}\n")
+      rows.push("L{index},{name},spruce,4,{10 + diameter % 20}")
     }
 
-    write_file("diary/waiting.csv", text)
+    write_waiting(rows)
     words = printed("diary").words().map(word => Text(word))
     for index in 0..min(logs.size, 40) { expect words.count(word => word == "L{index}") == 1 }
   })
@@ -484,7 +484,7 @@ test "a hard, slow haul limits the plan just while it's among the last five" wit
   with_diary(sample_limits, () => {
     // Each haul's two pulls are in different files, whose names aren't in order of time.
     (haul_count, hauls_since) = (15, each(0, 4, 5, 14))
-    var noted = "{hauls_header}\n"
+    var noted = List<Text>()
     for haul in 0..haul_count {
       (seconds, force) = if haul == haul_count - 1 - hauls_since { (50, 1400) } else { (20, 700) }
       day = "2027-01-{10 + haul}"
@@ -493,10 +493,10 @@ test "a hard, slow haul limits the plan just while it's among the last five" wit
         record_steps("{(14 * haul + 17 * half) % 31}-{half}", "{day} 08:0{half}:00", rate: 10, pull)
       }
 
-      noted.add("{day},08:00,08:01,Ridge,dry,spruce,4,30\n")
+      noted.push("{day},08:00,08:01,Ridge,dry,spruce,4,30")
     }
 
-    write_file("diary/hauls.csv", noted)
+    write_hauls(noted)
     expect printed_section("PLAN FOR TOMORROW").lines()[2]
       == if hauls_since < 5 {
         "  Load up to 258 kg. Expect 1m46s of pulling."
@@ -530,7 +530,7 @@ test "the printed rests are those that were asked for, however long they are" wi
     .replace("rest_min = 2", "rest_min = {rest_min}")
     .replace("rest_percent = 150", "rest_percent = {rest_percent}")
   with_diary(written, () => {
-    write_file("diary/trails.csv", "trail,length_m,ground\nRidge,100,dry\n")
+    write_trails(["Ridge,100,dry"])
 
     // A walk of 100 m takes 100 s, so a percent of it is a second.
     tomorrow = printed_section("PLAN FOR TOMORROW")
@@ -550,7 +550,7 @@ test "recordings that share even one reading's time are refused" with scenarios 
 
 test "the horse gets its breather when a load ends just as one is due" with scenarios {
   with_diary(sample_limits.replace("breather_s = 20", "breather_s = 300"), () => {
-    write_file("diary/trails.csv", "trail,length_m,ground\nRidge,120,dry\n")
+    write_trails(["Ridge,120,dry"])
     expect printed_section("PLAN FOR TOMORROW").lines()[3..5] == [
       "  Stop for 5m00s after each 1m00s of pulling (1 stop).",
       "  Rest for 5m00s after each load.",
@@ -558,38 +558,29 @@ test "the horse gets its breather when a load ends just as one is due" with scen
   })
 }
 
-fn write_ridge(length_m: Int) {
-  write_file("diary/trails.csv", "trail,length_m,ground\nRidge,{length_m},dry\nBrook,240,mud\n")
-}
-
-// Notes and records a haul of 241 kg down Ridge on each day from the 10th, with its ground. The
-// same log is waiting to go there tomorrow, when it will be dry. No haul with 5 s of sustained
-// effort is too quick for 24 m.
-fn record_hauls(past: [(Str, List<(Int, Int)>)], length_m: Int = 24) {
-  write_ridge(length_m)
-  var noted = "{hauls_header}\n"
-  for index, (ground, steps) in past {
-    record_steps("{index}", "2027-01-{10 + index} 08:00:00", rate: 10, steps)
-    noted.add("2027-01-{10 + index},08:00,08:01,Ridge,{ground},spruce,4,30\n")
-  }
-
-  write_file("diary/hauls.csv", noted)
-  write_file("diary/waiting.csv", "{waiting_header}\nA,Ridge,spruce,4,30\n")
-}
+// No haul with 5 s of sustained effort is too quick for 24 m.
+const short_trails: List<Text> = ["Ridge,24,dry", "Brook,240,mud"]
 
 const easy_haul: List<(Int, Int)> = [(3, 0), (3, 2000), (20, 1000), (3, 0)]
 const stalled_haul: List<(Int, Int)> = [(3, 0), (4, 5000), (9, 0), (4, 5200), (3, 0)]
 
 test "a log that the horse couldn't move isn't planned again" with scenarios {
   with_diary(sample_limits, () => {
-    record_hauls([("dry", easy_haul), ("dry", stalled_haul)])
+    write_trails(short_trails)
+    write_waiting(["A,Ridge,spruce,4,30"])
+    record_hauls(rate: 10, [("Ridge,dry", easy_haul), ("Ridge,dry", stalled_haul)])
     expect printed_rows("TOO HEAVY FOR THE HORSE") == [["Ridge", "A", "241", "139"]]
   })
 }
 
 test "a hard, slow haul limits the plan though the gauge stopped just after it" with scenarios {
   with_diary(sample_limits, () => {
-    record_hauls([("dry", easy_haul), ("dry", [(3, 0), (3, 2900), (197, 2200), (2, 0)])])
+    write_trails(short_trails)
+    write_waiting(["A,Ridge,spruce,4,30"])
+    record_hauls(rate: 10, [
+      ("Ridge,dry", easy_haul),
+      ("Ridge,dry", [(3, 0), (3, 2900), (197, 2200), (2, 0)]),
+    ])
     tomorrow = printed_section("PLAN FOR TOMORROW")
     expect tomorrow.contains("Load up to 164 kg. Expect 3m20s of pulling.")
     expect tomorrow.contains("Rest for 5m00s after each load.")
@@ -600,11 +591,13 @@ const raised_line = "This allows for a harder or slower haul"
 
 test "a stall counts on its own ground, until five later hauls have been measured" with scenarios {
   with_diary(sample_limits, () => {
-    (ground, hauls_since) = (each("dry", "mud"), each(0, 4, 5))
-    var past = List.filled(6 + hauls_since, ("dry"[..], easy_haul))
-    past[5] = (ground, stalled_haul)
-    record_hauls(past)
-    counts = ground == "dry" and hauls_since < 5
+    write_trails(short_trails)
+    write_waiting(["A,Ridge,spruce,4,30"])
+    (route, hauls_since) = (each("Ridge,dry", "Ridge,mud"), each(0, 4, 5))
+    var past = List.filled(6 + hauls_since, ("Ridge,dry"[..], easy_haul))
+    past[5] = (route, stalled_haul)
+    record_hauls(rate: 10, past)
+    counts = route == "Ridge,dry" and hauls_since < 5
     expect heaviest_load_on_ridge() == if counts { 139 } else { 361 }
 
     // Brook's plan never mentions it.
@@ -634,15 +627,17 @@ test "no load would take too much to start in any of the last five hauls, howeve
   is_on_mud: Bool,
 ) with scenarios {
   with_diary(sample_limits, () => {
+    write_trails(short_trails)
+    write_waiting(["A,Ridge,spruce,4,30"])
     past = drawn.first_items(9).map(((kind, force)) => (kind, 700 + 30 * Int(force)))
-    ground = if is_on_mud { "mud" } else { "dry" }
-    record_hauls(past.map(((kind, force)) => (ground, haul_of_kind(kind, force))))
+    route = if is_on_mud { "Ridge,mud" } else { "Ridge,dry" }
+    record_hauls(rate: 10, past.map(((kind, force)) => (route, haul_of_kind(kind, force))))
     kilograms = heaviest_load_on_ridge()
     for (_, force) in past.last_items(5) { expect kilograms * force <= 241 * 3000 }
 
     // Nor does a haul that's left out ever allow more than if the horse had stood still.
-    record_hauls(past.map(((kind, force)) => {
-      (ground, if kind is :whole { haul_of_kind(kind, force) } else { List<(Int, Int)>() })
+    record_hauls(rate: 10, past.map(((kind, force)) => {
+      (route, if kind is :whole { haul_of_kind(kind, force) } else { List<(Int, Int)>() })
     }))
 
     expect kilograms <= heaviest_load_on_ridge()
@@ -656,7 +651,7 @@ test "a haul whose first pull began just before its noted time needs no warning"
   with_diary(sample_limits, () => {
     steps = [(8, 0), (3, 4000), (85, 2000), (30, 0), (3, 1500), (20, 800), (5, 0)]
     record_steps("a", "2027-01-06 07:59:50", rate: 10, steps)
-    write_file("diary/hauls.csv", "{hauls_header}\n2027-01-06,08:00,08:02,Ridge,dry,spruce,4,30\n")
+    write_hauls(["2027-01-06,08:00,08:02,Ridge,dry,spruce,4,30"])
     expect not printed("diary").contains(missed_pull_warning)
     expect heaviest_load_on_ridge() == 180
   })
@@ -671,11 +666,11 @@ test "a hard pull in a haul's noted time limits the plan, whenever it began" (
     // These count from 07:58. The haul before lasts for the first minute, and this one for the
     // third.
     (start, seconds) = (5 + 5 * (Int(delay) % 35), 10 + 5 * (Int(extra) % 30))
-    write_ridge(30)
+    write_trails(["Ridge,30,dry", "Brook,240,mud"])
     record_steps("a", "2027-01-06 07:58:00", rate: 10, [(start, 0), (seconds, 6000), (3, 0)])
-    var noted = "{hauls_header}\n2027-01-06,08:00,08:00,Ridge,dry,spruce,4,30\n"
-    if follows_another { noted.add("2027-01-06,07:58,07:58,Ridge,dry,spruce,4,30\n") }
-    write_file("diary/hauls.csv", noted)
+    var noted: List<Text> = ["2027-01-06,08:00,08:00,Ridge,dry,spruce,4,30"]
+    if follows_another { noted.push("2027-01-06,07:58,07:58,Ridge,dry,spruce,4,30") }
+    write_hauls(noted)
 
     (is_in_time, is_taken) = (start + seconds > 120, follows_another and start < 60)
     expect heaviest_load_on_ridge() == if is_in_time or is_taken { 60 } else { 152 }
@@ -683,23 +678,11 @@ test "a hard pull in a haul's noted time limits the plan, whenever it began" (
   })
 }
 
-// Notes hauls of 241 kg through mud on the 5th, each with its times and trail. Logs of 241 kg and
-// 154 kg are waiting on Culmea.
-fn note_muddy_hauls(past: [(Str, Str, Str)]) {
-  var trails = List<Text>(), noted = "{hauls_header}\n"
-  for (from, to, trail) in past {
-    trails.push_unique("{trail},40,mud\n")
-    noted.add("2027-01-05,{from},{to},{trail},mud,spruce,4,30\n")
-  }
-
-  write_file("diary/trails.csv", "trail,length_m,ground\n{trails.join("")}")
-  write_file("diary/hauls.csv", noted)
-  write_file("diary/waiting.csv", "{waiting_header}\nA,Culmea,spruce,4,30\nB,Culmea,spruce,4,24\n")
-}
-
 test "a hard pull isn't averaged away by an easy one" with scenarios {
   with_diary(owners_limits, () => {
-    note_muddy_hauls([("08:00", "08:03", "Culmea")])
+    write_trails(["Culmea,40,mud"])
+    write_hauls(["2027-01-05,08:00,08:03,Culmea,mud,spruce,4,30"])
+    write_waiting(["A,Culmea,spruce,4,30", "B,Culmea,spruce,4,24"])
     steps = [(3, 0), (60, 2200), (30, 0), (90, 600), (3, 0)]
     record_steps("a", "2027-01-05 08:00:00", rate: 1, steps)
     expect printed("diary") == """
@@ -738,7 +721,12 @@ test "a hard pull isn't averaged away by an easy one" with scenarios {
 
 test "a pull is long with 10 s of taut readings, and its slack doesn't count" with scenarios {
   with_diary(owners_limits, () => {
-    note_muddy_hauls([("08:00", "08:01", "Culmea"), ("08:10", "08:11", "Poiana")])
+    write_trails(["Culmea,40,mud", "Poiana,40,mud"])
+    write_hauls([
+      "2027-01-05,08:00,08:01,Culmea,mud,spruce,4,30",
+      "2027-01-05,08:10,08:11,Poiana,mud,spruce,4,30",
+    ])
+    write_waiting(["A,Culmea,spruce,4,30", "B,Culmea,spruce,4,24"])
     long = [(3, 0), (10, 2200), (5, 0), (40, 600), (3, 0)]
     record_steps("a", "2027-01-05 08:00:00", rate: 1, long)
     with_slack = [(3, 0), (5, 2200), (1, 0), (4, 2200), (5, 0), (40, 600), (3, 0)]
@@ -787,6 +775,8 @@ test "no load would pass the sustained limit at the drag of any long pull" (
   is_cut_off: Bool,
 ) with scenarios {
   with_diary(sample_limits, () => {
+    write_trails(short_trails)
+    write_waiting(["A,Ridge,spruce,4,30"])
     var steps = List<(Int, Int)>(), long_forces = List<Int>()
     for (length, strength, late_snag) in drawn.first_items(6) {
       (seconds, force) = (8 + Int(length) % 9, 300 + 10 * Int(strength))
@@ -805,7 +795,7 @@ test "no load would pass the sustained limit at the drag of any long pull" (
     }
 
     if not is_cut_off { steps.push((3, 0)) }
-    record_hauls([("dry", easy_haul), ("dry", steps)])
+    record_hauls(rate: 10, [("Ridge,dry", easy_haul), ("Ridge,dry", steps)])
     kilograms = heaviest_load_on_ridge()
     for force in long_forces { expect kilograms * force <= 241 * 1500 }
   })
@@ -813,7 +803,12 @@ test "no load would pass the sustained limit at the drag of any long pull" (
 
 test "a long pull that's nearly all start counts at its mean" with scenarios {
   with_diary(owners_limits, () => {
-    note_muddy_hauls([("08:00", "08:01", "Culmea"), ("08:10", "08:11", "Culmea")])
+    write_trails(["Culmea,40,mud"])
+    write_hauls([
+      "2027-01-05,08:00,08:01,Culmea,mud,spruce,4,30",
+      "2027-01-05,08:10,08:11,Culmea,mud,spruce,4,30",
+    ])
+    write_waiting(["A,Culmea,spruce,4,30", "B,Culmea,spruce,4,24"])
     record_steps("a", "2027-01-05 08:00:00", rate: 1, [(3, 0), (1, 2200), (39, 1200), (3, 0)])
     record_steps("b", "2027-01-05 08:10:00", rate: 1, [(3, 0), (36, 2000), (4, 3000), (3, 0)])
     expect printed("diary") == """
@@ -853,14 +848,21 @@ test "a long pull that's nearly all start counts at its mean" with scenarios {
 
 test "a long pull that's all start still limits the loads" with scenarios {
   with_diary(sample_limits, () => {
-    record_hauls([("dry", easy_haul), ("dry", [(3, 0), (38, 2000), (2, 3000), (3, 0)])])
+    write_trails(short_trails)
+    write_waiting(["A,Ridge,spruce,4,30"])
+    record_hauls(rate: 10, [
+      ("Ridge,dry", easy_haul),
+      ("Ridge,dry", [(3, 0), (38, 2000), (2, 3000), (3, 0)]),
+    ])
     expect printed_rows("TOO HEAVY FOR THE HORSE") == [["Ridge", "A", "241", "176"]]
   })
 }
 
 test "a pull that began just before a haul's noted time is part of it" with scenarios {
   with_diary(owners_limits, () => {
-    note_muddy_hauls([("08:00", "08:01", "Culmea")])
+    write_trails(["Culmea,40,mud"])
+    write_hauls(["2027-01-05,08:00,08:01,Culmea,mud,spruce,4,30"])
+    write_waiting(["A,Culmea,spruce,4,30", "B,Culmea,spruce,4,24"])
     steps = [(3, 0), (1, 3600), (19, 2200), (10, 0), (1, 1600), (19, 800), (3, 0)]
     record_steps("a", "2027-01-05 07:59:55", rate: 1, steps)
     expect printed("diary") == """
@@ -899,7 +901,12 @@ test "a pull that began just before a haul's noted time is part of it" with scen
 test "a haul doesn't take a pull that ends as it begins, or one from the haul before"
     with scenarios {
   with_diary(owners_limits, () => {
-    note_muddy_hauls([("08:00", "08:01", "Culmea"), ("08:02", "08:03", "Poiana")])
+    write_trails(["Culmea,40,mud", "Poiana,40,mud"])
+    write_hauls([
+      "2027-01-05,08:00,08:01,Culmea,mud,spruce,4,30",
+      "2027-01-05,08:02,08:03,Poiana,mud,spruce,4,30",
+    ])
+    write_waiting(["A,Culmea,spruce,4,30", "B,Culmea,spruce,4,24"])
     record_steps("a", "2027-01-05 07:59:47", rate: 1, [
       (3, 0),
       (10, 3000),
@@ -956,7 +963,9 @@ test "a haul doesn't take a pull that ends as it begins, or one from the haul be
 
 test "the plan doesn't say that it allows for a haul that changed nothing" with scenarios {
   with_diary(sample_limits, () => {
-    record_hauls([("dry", [(3, 0), (4, 800), (3, 0)])])
+    write_trails(short_trails)
+    write_waiting(["A,Ridge,spruce,4,30"])
+    record_hauls(rate: 10, [("Ridge,dry", [(3, 0), (4, 800), (3, 0)])])
     expect not printed("diary").contains(raised_line)
   })
 }
@@ -967,16 +976,17 @@ test "the plan says that it allows for a left-out haul just when its figures sho
   is_measured: Bool,
 ) with scenarios {
   with_diary(sample_limits, () => {
+    write_waiting(["A,Ridge,spruce,4,30"])
     steps: List<(Int, Int)> = if is_measured { [(3, 0), (3, 2000), (40, 1000), (3, 0)] } else { [] }
-    earlier = ("dry"[..], steps)
-    record_hauls([earlier], length_m: 100)
+    earlier = ("Ridge,dry"[..], steps)
+    record_hauls(rate: 10, [earlier])
     without = printed_section("PLAN FOR TOMORROW")
 
     // Walking the trail takes 100 s.
-    record_hauls(
-      [earlier, ("dry", [(95 + Int(length) % 8, 200 + 10 * Int(strength))])],
-      length_m: 100,
-    )
+    record_hauls(rate: 10, [
+      earlier,
+      ("Ridge,dry", [(95 + Int(length) % 8, 200 + 10 * Int(strength))]),
+    ])
     tomorrow = printed_section("PLAN FOR TOMORROW")
     expect tomorrow.contains(raised_line) == (tomorrow.lines()[1..3] != without.lines()[1..3])
   })
@@ -984,7 +994,9 @@ test "the plan says that it allows for a left-out haul just when its figures sho
 
 test "the first part of a haul doesn't pass for the whole" with scenarios {
   with_diary(owners_limits, () => {
-    note_muddy_hauls([("08:00", "08:04", "Culmea")])
+    write_trails(["Culmea,40,mud"])
+    write_hauls(["2027-01-05,08:00,08:04,Culmea,mud,spruce,4,30"])
+    write_waiting(["A,Culmea,spruce,4,30", "B,Culmea,spruce,4,24"])
     record_steps("a", "2027-01-05 08:00:00", rate: 1, [(3, 0), (1, 1600), (19, 800), (3, 0)])
     expect printed("diary") == """
       DAILY WORKLOAD
@@ -1020,7 +1032,12 @@ test "the first part of a haul doesn't pass for the whole" with scenarios {
 
 test "a haul's gaps add up, and may come to just a minute" with scenarios {
   with_diary(owners_limits, () => {
-    note_muddy_hauls([("08:00", "08:02", "Culmea"), ("08:10", "08:12", "Poiana")])
+    write_trails(["Culmea,40,mud", "Poiana,40,mud"])
+    write_hauls([
+      "2027-01-05,08:00,08:02,Culmea,mud,spruce,4,30",
+      "2027-01-05,08:10,08:12,Poiana,mud,spruce,4,30",
+    ])
+    write_waiting(["A,Culmea,spruce,4,30", "B,Culmea,spruce,4,24"])
     record_steps("a", "2027-01-05 08:00:20", rate: 1, [(3, 0), (1, 2200), (19, 1200), (7, 0)])
     record_steps("b", "2027-01-05 08:01:10", rate: 1, [(3, 0), (1, 2200), (19, 1200), (7, 0)])
     record_steps("c", "2027-01-05 08:10:20", rate: 1, [(3, 0), (1, 2200), (19, 1200), (7, 0)])
@@ -1070,11 +1087,8 @@ test "a haul is measured just when all but a minute of it was recorded" (
 ) with scenarios {
   with_diary(sample_limits, () => {
     minutes = Int(length) % 5
-    write_ridge(60)
-    write_file(
-      "diary/hauls.csv",
-      "{hauls_header}\n2027-01-05,08:01,08:0{1 + minutes},Ridge,dry,spruce,4,30\n",
-    )
+    write_trails(["Ridge,60,dry", "Brook,240,mud"])
+    write_hauls(["2027-01-05,08:01,08:0{1 + minutes},Ridge,dry,spruce,4,30"])
     record_steps("a", "2027-01-05 08:00:50", rate: 1, [(10, 0)] + easy_haul)
 
     // This has an item for each second from 08:01.
@@ -1095,7 +1109,9 @@ test "a haul is measured just when all but a minute of it was recorded" (
 test "a haul that the gauge partly missed can still raise the drag and pulling time"
     with scenarios {
   with_diary(owners_limits, () => {
-    note_muddy_hauls([("08:00", "08:04", "Culmea")])
+    write_trails(["Culmea,40,mud"])
+    write_hauls(["2027-01-05,08:00,08:04,Culmea,mud,spruce,4,30"])
+    write_waiting(["A,Culmea,spruce,4,30", "B,Culmea,spruce,4,24"])
     record_steps("a", "2027-01-05 08:00:00", rate: 1, [(3, 0), (50, 3000), (3, 0)])
     expect printed("diary").contains("Load up to 120 kg. Expect 50s of pulling.\n    {raised_line}")
   })
@@ -1103,21 +1119,12 @@ test "a haul that the gauge partly missed can still raise the drag and pulling t
 
 test "a top weight holds the loads down after a slip in a diameter" with scenarios {
   with_diary("{owners_limits}heaviest_load_kg = 241", () => {
-    write_file("diary/trails.csv", "trail,length_m,ground\nCulmea,40,mud\n")
-    write_file(
-      "diary/hauls.csv",
-      "{hauls_header}\n2027-01-05,08:00,08:01,Culmea,mud,spruce,4,300\n",
-    )
-    write_file(
-      "diary/waiting.csv",
-      """
-        {waiting_header}
-        A,Culmea,spruce,4,30
-        B,Culmea,spruce,4,24
-        C,Culmea,spruce,4,31
-        D,Culmea,spruce,4,18
-        """,
-    )
+    write_trails(["Culmea,40,mud"])
+    write_hauls(["2027-01-05,08:00,08:01,Culmea,mud,spruce,4,300"])
+    write_waiting([
+      "A,Culmea,spruce,4,30", "B,Culmea,spruce,4,24", "C,Culmea,spruce,4,31",
+      "D,Culmea,spruce,4,18",
+    ])
     record_steps("a", "2027-01-05 08:00:00", rate: 1, [(3, 0), (1, 2200), (39, 1200), (3, 0)])
     expect printed("diary") == """
       DAILY WORKLOAD
@@ -1174,23 +1181,6 @@ test "--pulls gives each pull's hardest stretch, and where it begins" with scena
   })
 }
 
-// Notes and records a haul of 241 kg each hour from 08:00 on the 5th, with its trail and ground.
-// The waiting logs are L1 and on, with their trails and diameters.
-fn record_hourly(trails: [Str], past: [(Str, List<(Int, Int)>)], waiting: [(Str, Int)]) {
-  var noted = "{hauls_header}\n", logs = "{waiting_header}\n"
-  for index, (route, steps) in past {
-    from = moment("2027-01-05 08:00:00") + 1h * index
-    to = from + (1s * steps.sum(step => step.0)).round_up(1m)
-    record_steps("{index}", "2027-01-05 {clock(from)}", rate: 1, steps)
-    noted.add("2027-01-05,{clock(from)},{clock(to)},{route},spruce,4,30\n")
-  }
-
-  for index, (trail, diameter) in waiting { logs.add("L{index + 1},{trail},spruce,4,{diameter}\n") }
-  write_file("diary/trails.csv", "trail,length_m,ground\n{trails.join("\n")}")
-  write_file("diary/hauls.csv", noted)
-  write_file("diary/waiting.csv", logs)
-}
-
 // One pull that takes a second of `starting_force`, and then these steps.
 fn started(steps: List<(Int, Int)>, starting_force: Int = 2000) -> List<(Int, Int)> {
   [(3, 0), (1, starting_force)] + steps + [(3, 0)]
@@ -1199,11 +1189,9 @@ fn started(steps: List<(Int, Int)>, starting_force: Int = 2000) -> List<(Int, In
 test "a hard stretch limits the loads, whether its haul is measured or left out" with scenarios {
   with_diary("{owners_limits}stretch_s = 10", () => {
     steps: List<(Int, Int)> = [(3, 0), (1, 2000), (26, 800), (27, 2000), (26, 800), (each(0, 3), 0)]
-    record_hourly(
-      ["Culmea,60,mud"],
-      [("Culmea,mud", easy_haul), ("Culmea,mud", steps)],
-      [("Culmea", 30)],
-    )
+    write_trails(["Culmea,60,mud"])
+    record_hauls(rate: 1, [("Culmea,mud", easy_haul), ("Culmea,mud", steps)])
+    write_waiting(["L1,Culmea,spruce,4,30"])
     expect printed_rows("TOO HEAVY FOR THE HORSE") == [["Culmea", "L1", "241", "180"]]
   })
 }
@@ -1211,11 +1199,8 @@ test "a hard stretch limits the loads, whether its haul is measured or left out"
 test "a stretch counts though its haul has no long pull and too little effort" with scenarios {
   with_diary("{owners_limits}stretch_s = 5", () => {
     bouncing = started([(2, 0), (1, 2000)].repeat(3))
-    record_hourly(
-      ["Culmea,80,mud"],
-      [("Culmea,mud", started([(30, 400)])), ("Culmea,mud", bouncing)],
-      [],
-    )
+    write_trails(["Culmea,80,mud"])
+    record_hauls(rate: 1, [("Culmea,mud", started([(30, 400)])), ("Culmea,mud", bouncing)])
     report = printed("diary")
     expect report.contains("it has under 5 s of sustained effort")
     expect report.contains("Drag: 3320 N per tonne")
@@ -1230,6 +1215,8 @@ test "no load would pass the sustained limit at the drag of any stretch after a 
 ) with scenarios {
   // With this peak limit, starting never decides the weight.
   with_diary("{sample_limits.replace("3000", "9000")}stretch_s = {stretch_s}", () => {
+    write_trails(short_trails)
+    write_waiting(["A,Ridge,spruce,4,30"])
     var body = List.filled(stretch_s, 300)
     for (length, strength) in drawn.first_items(8) {
       body.grow_by(strength % 3, 0)
@@ -1238,8 +1225,8 @@ test "no load would pass the sustained limit at the drag of any stretch after a 
 
     steps =
       [(3, 0), (3, 2750)] + body.map(force => (1, force)) + [(if is_cut_off { 0 } else { 3 }, 0)]
-    ground = if is_on_mud { "mud" } else { "dry" }
-    record_hauls([(ground, easy_haul), (ground, steps)])
+    route = if is_on_mud { "Ridge,mud" } else { "Ridge,dry" }
+    record_hauls(rate: 10, [(route, easy_haul), (route, steps)])
     kilograms = heaviest_load_on_ridge()
     for at in 0..=body.size - stretch_s {
       expect kilograms * body[at..at + stretch_s].sum() <= 241 * 1500 * stretch_s
@@ -1249,14 +1236,12 @@ test "no load would pass the sustained limit at the drag of any stretch after a 
 
 test "a left-out haul's stretch raises the drag, but shows no climb" with scenarios {
   with_diary("{owners_limits}stretch_s = 10", () => {
-    record_hourly(
-      ["Culmea,80,mud"],
-      [
-        ("Culmea,mud", started([(26, 800), (27, 1400), (26, 800)])),
-        ("Culmea,mud", [(3, 0), (1, 2000), (26, 800), (27, 2000), (26, 800)]),
-      ],
-      [("Culmea", 30), ("Culmea", 24)],
-    )
+    write_trails(["Culmea,80,mud"])
+    record_hauls(rate: 1, [
+      ("Culmea,mud", started([(26, 800), (27, 1400), (26, 800)])),
+      ("Culmea,mud", [(3, 0), (1, 2000), (26, 800), (27, 2000), (26, 800)]),
+    ])
+    write_waiting(["L1,Culmea,spruce,4,30", "L2,Culmea,spruce,4,24"])
     expect printed("diary") == """
       DAILY WORKLOAD
         Day         Pulls  Pulling  Resting  Total N·s  Sustained N  Peak N   Peak at  >1500 N  >3200 N
@@ -1298,18 +1283,16 @@ test "a left-out haul's stretch raises the drag, but shows no climb" with scenar
 test "a climb comes from the trail's last five hauls, on any ground" with scenarios {
   with_diary("{owners_limits}stretch_s = 10", () => {
     slight: List<(Int, Int)> = [(19, 900), (10, 1250), (9, 900), (1, 200)]
-    record_hourly(
-      ["Culmea,40,mud"],
-      [
-        ("Culmea,mud", started([(19, 800), (10, 2400), (10, 800)])),
-        ("Culmea,dry", started([(9, 800), (10, 2000), (20, 800)])),
-        ("Culmea,mud", started([(39, 1200)])),
-        ("Culmea,mud", started([(39, 1200)])),
-        ("Culmea,mud", started(slight, starting_force: 2301)),
-        ("Culmea,mud", started(slight, starting_force: 2100)),
-      ],
-      [("Culmea", 20)],
-    )
+    write_trails(["Culmea,40,mud"])
+    record_hauls(rate: 1, [
+      ("Culmea,mud", started([(19, 800), (10, 2400), (10, 800)])),
+      ("Culmea,dry", started([(9, 800), (10, 2000), (20, 800)])),
+      ("Culmea,mud", started([(39, 1200)])),
+      ("Culmea,mud", started([(39, 1200)])),
+      ("Culmea,mud", started(slight, starting_force: 2301)),
+      ("Culmea,mud", started(slight, starting_force: 2100)),
+    ])
+    write_waiting(["L1,Culmea,spruce,4,20"])
     expect printed("diary") == """
       DAILY WORKLOAD
         Day         Pulls  Pulling   Resting  Total N·s  Sustained N  Peak N   Peak at  >1500 N  >3200 N
@@ -1351,7 +1334,8 @@ test "climbs are listed in the order of trails.csv" with scenarios {
   with_diary("{owners_limits}stretch_s = 10", () => {
     steps = started([(26, 800), (27, 2000), (26, 800)])
     past = ["Culmea,mud", "Lunca,mud"].repeat(2).map(route => (route, steps))
-    record_hourly(["Lunca,40,mud", "Poiana,50,mud", "Culmea,80,mud"], past, [])
+    write_trails(["Lunca,40,mud", "Poiana,50,mud", "Culmea,80,mud"])
+    record_hauls(rate: 1, past)
     expect printed_section("LIKELY CLIMBS") == """
       Trail   From the hitch   Hauls  Worst N
       Lunca       about 13 m  2 of 2     2000
@@ -1364,11 +1348,9 @@ test "loads suit the climb, and the horse gets a breather at its foot" with scen
   with_diary("{owners_limits}stretch_s = 10", () => {
     climbing = ("Culmea,mud"[..], started([(26, 800), (27, 2000), (26, 800)]))
     level = ("Lunca,mud"[..], started([(39, 1200)]))
-    record_hourly(
-      ["Culmea,80,mud", "Lunca,40,mud"],
-      [climbing, climbing, level, level],
-      [("Culmea", 30), ("Culmea", 24), ("Lunca", 30)],
-    )
+    write_trails(["Culmea,80,mud", "Lunca,40,mud"])
+    record_hauls(rate: 1, [climbing, climbing, level, level])
+    write_waiting(["L1,Culmea,spruce,4,30", "L2,Culmea,spruce,4,24", "L3,Lunca,spruce,4,30"])
     expect printed("diary") == """
       DAILY WORKLOAD
         Day         Pulls  Pulling   Resting  Total N·s  Sustained N  Peak N   Peak at  >1500 N  >3200 N
@@ -1419,11 +1401,9 @@ test "the breathers at a climb and on either side of it all take time from the d
   short_day = owners_limits.replace("workday_min = 300", "workday_min = 39")
   with_diary("{short_day}stretch_s = 10", () => {
     steps = started([(89, 800), (30, 0), (1, 1800), (10, 800), (30, 2000), (69, 800)])
-    record_hourly(
-      ["Culmea,200,mud"],
-      [("Culmea,mud", steps), ("Culmea,mud", steps)],
-      [("Culmea", 24), ("Culmea", 24), ("Culmea", 24)],
-    )
+    write_trails(["Culmea,200,mud"])
+    record_hauls(rate: 1, [("Culmea,mud", steps), ("Culmea,mud", steps)])
+    write_waiting(["L1,Culmea,spruce,4,24", "L2,Culmea,spruce,4,24", "L3,Culmea,spruce,4,24"])
     expect printed("diary") == """
       DAILY WORKLOAD
         Day         Pulls  Pulling  Resting  Total N·s  Sustained N  Peak N   Peak at  >1500 N  >3200 N
@@ -1466,15 +1446,13 @@ test "the breathers at a climb and on either side of it all take time from the d
 
 test "another trail's stretches don't make new ground look easier" with scenarios {
   with_diary("{owners_limits}stretch_s = 10", () => {
-    record_hourly(
-      ["Lunca,40,mud", "Culmea,40,mud"],
-      [
-        ("Lunca,dry", started([(39, 1000)])),
-        ("Culmea,dry", started([(32, 800), (10, 1600)])),
-        ("Culmea,mud", started([(32, 1300), (10, 2100)])),
-      ],
-      [("Lunca", 31), ("Lunca", 24)],
-    )
+    write_trails(["Lunca,40,mud", "Culmea,40,mud"])
+    record_hauls(rate: 1, [
+      ("Lunca,dry", started([(39, 1000)])),
+      ("Culmea,dry", started([(32, 800), (10, 1600)])),
+      ("Culmea,mud", started([(32, 1300), (10, 2100)])),
+    ])
+    write_waiting(["L1,Lunca,spruce,4,31", "L2,Lunca,spruce,4,24"])
     expect printed("diary") == """
       DAILY WORKLOAD
         Day         Pulls  Pulling   Resting  Total N·s  Sustained N  Peak N   Peak at  >1500 N  >3200 N
@@ -1524,11 +1502,9 @@ test "strides on a climb aren't snags, though a stump beyond it is" with scenari
   with_diary("{owners_limits}stretch_s = 10", () => {
     strides = [(1, 1600), (1, 2400)].repeat(10)
     steps = started([(49, 800)] + strides + [(19, 800), (1, 3000), (10, 800)])
-    record_hourly(
-      ["Culmea,100,mud"],
-      [("Culmea,mud", steps), ("Culmea,mud", steps)],
-      [("Culmea", 30), ("Culmea", 24)],
-    )
+    write_trails(["Culmea,100,mud"])
+    record_hauls(rate: 1, [("Culmea,mud", steps), ("Culmea,mud", steps)])
+    write_waiting(["L1,Culmea,spruce,4,30", "L2,Culmea,spruce,4,24"])
     expect printed("diary") == """
       DAILY WORKLOAD
         Day         Pulls  Pulling  Resting  Total N·s  Sustained N  Peak N   Peak at  >1500 N  >3200 N
@@ -1600,7 +1576,8 @@ test "stretch_s never raises a load limit, takes a breather away or changes the 
       past.push((routes[rng.below(4)], steps + [(2 + rng.below(2), 0)]))
     }
 
-    record_hourly(["Culmea,100,mud", "Lunca,181,mud", "Poiana,40,dry"], past, [])
+    write_trails(["Culmea,100,mud", "Lunca,181,mud", "Poiana,40,dry"])
+    record_hauls(rate: 1, past)
     before = printed("diary")
     write_horse("{owners_limits}stretch_s = {5 + rng.below(30)}\n")
     after = printed("diary")
@@ -1615,22 +1592,14 @@ test "stretch_s never raises a load limit, takes a breather away or changes the 
   })
 }
 
-// Each waiting log is 4 m of spruce, and has a label, a trail and a diameter.
-fn note_tomorrow(trails: [Str], waiting: [(Text, Text, Int)]) {
-  logs = waiting.map(((label, trail, diameter)) => "{label},{trail},spruce,4,{diameter}\n")
-  write_file("diary/trails.csv", "trail,length_m,ground\n{trails.join("\n")}")
-  write_file("diary/waiting.csv", "{waiting_header}\n{logs.join("")}")
-}
-
-const three_logs: List<(Text, Text, Int)> = [
-  ("A", "Culmea", 22),
-  ("B", "Culmea", 20),
-  ("C", "Culmea", 19),
+const three_logs: List<Text> = [
+  "A,Culmea,spruce,4,22", "B,Culmea,spruce,4,20", "C,Culmea,spruce,4,19",
 ]
 
 test "each load gets a time on the clock, and so does the end of the day" with scenarios {
   with_diary("{owners_limits}start_time = 07:30", () => {
-    note_tomorrow(["Culmea,60,mud"], three_logs[..2])
+    write_trails(["Culmea,60,mud"])
+    write_waiting(three_logs[..2])
     expect printed_section("PLAN FOR TOMORROW") == """
       Culmea (60 m, mud)
         Drag: 9810 N per tonne, 19620 to start (a cautious guess).
@@ -1648,17 +1617,11 @@ test "each load gets a time on the clock, and so does the end of the day" with s
 
 test "the times run on from trail to trail, and one with no loads takes none" with scenarios {
   with_diary("{owners_limits}start_time = 7:50  # after feeding", () => {
-    note_tomorrow(
-      ["Poiana,240,frozen", "Șaua,60,mud", "Culmea,60,mud"],
-      [
-        ("C1", "Culmea", 22),
-        ("P1", "Poiana", 16),
-        ("P2", "Poiana", 22),
-        ("P3", "Poiana", 15),
-        ("S1", "Șaua", 40),
-        ("C2", "Culmea", 20),
-      ],
-    )
+    write_trails(["Poiana,240,frozen", "Șaua,60,mud", "Culmea,60,mud"])
+    write_waiting([
+      "C1,Culmea,spruce,4,22", "P1,Poiana,spruce,4,16", "P2,Poiana,spruce,4,22",
+      "P3,Poiana,spruce,4,15", "S1,Șaua,spruce,4,40", "C2,Culmea,spruce,4,20",
+    ])
     expect printed_section("PLAN FOR TOMORROW") == """
       Poiana (240 m, frozen)
         Drag: 9810 N per tonne, 19620 to start (a cautious guess).
@@ -1692,8 +1655,9 @@ test "the times run on from trail to trail, and one with no loads takes none" wi
 test "the times allow for the breather before a climb" with scenarios {
   with_diary("{owners_limits}stretch_s = 10\nstart_time = 09:00", () => {
     steps = started([(29, 800), (20, 2000), (40, 800)], starting_force: 2200)
-    record_hourly(["Culmea,60,mud"], [("Culmea,mud", steps), ("Culmea,mud", steps)], [])
-    note_tomorrow(["Culmea,60,mud"], three_logs)
+    write_trails(["Culmea,60,mud"])
+    record_hauls(rate: 1, [("Culmea,mud", steps), ("Culmea,mud", steps)])
+    write_waiting(three_logs)
     expect printed_section("PLAN FOR TOMORROW") == """
       Culmea (60 m, mud)
         Drag: 8299 N per tonne, 9129 to start (measured).
@@ -1713,7 +1677,8 @@ test "the times allow for the breather before a climb" with scenarios {
 
 test "after 23:59 comes 00:00" with scenarios {
   with_diary("{owners_limits}start_time = 23:48", () => {
-    note_tomorrow(["Culmea,60,mud"], three_logs)
+    write_trails(["Culmea,60,mud"])
+    write_waiting(three_logs)
     expect printed_section("PLAN FOR TOMORROW") == """
       Culmea (60 m, mud)
         Drag: 9810 N per tonne, 19620 to start (a cautious guess).
@@ -1733,7 +1698,8 @@ test "after 23:59 comes 00:00" with scenarios {
 test "a log that's left for another day gets no time" with scenarios {
   short_day = owners_limits.replace("workday_min = 300", "workday_min = 12")
   with_diary("{short_day}start_time = 00:00", () => {
-    note_tomorrow(["Culmea,60,mud"], three_logs)
+    write_trails(["Culmea,60,mud"])
+    write_waiting(three_logs)
     expect printed_section("PLAN FOR TOMORROW") == """
       Culmea (60 m, mud)
         Drag: 9810 N per tonne, 19620 to start (a cautious guess).
@@ -1752,7 +1718,8 @@ test "a log that's left for another day gets no time" with scenarios {
 
 test "a plan with no loads has no times" with scenarios {
   with_diary("{owners_limits}start_time = 07:30", () => {
-    note_tomorrow(["Culmea,60,mud"], [("A", "Culmea", 40)])
+    write_trails(["Culmea,60,mud"])
+    write_waiting(["A,Culmea,spruce,4,40"])
     expect printed_section("PLAN FOR TOMORROW") == """
       Culmea (60 m, mud)
         Drag: 9810 N per tonne, 19620 to start (a cautious guess).
@@ -1777,7 +1744,8 @@ test "a second over the minute delays each later load, and can leave one for ano
   // Three loads take 18m06s without the clock.
   short_day = owners_limits.replace("workday_min = 300", "workday_min = 20")
   with_diary(short_day, () => {
-    note_tomorrow(["Culmea,61,mud"], three_logs)
+    write_trails(["Culmea,61,mud"])
+    write_waiting(three_logs)
     expect printed_section("LEFT FOR ANOTHER DAY") == "None."
 
     write_horse("{short_day}start_time = 07:30")
@@ -1804,16 +1772,17 @@ fn printed_round_trip_s(part: Str, walk_s: Int) -> Int {
 test "going by the printed times cuts no rest short, and ends within the working day" (seed: u32)
     with scenarios {
   with_diary(owners_limits, () => {
-    var rng = random.new(seed), waiting = List<(Text, Text, Int)>()
+    var rng = random.new(seed), waiting = List<Text>()
     lengths = List.filled_by(3, _ => 1 + rng.below(400))
     for log in 0..rng.below(30) {
-      waiting.push(("L{log}", "T{rng.below(3)}", 12 + rng.below(14)))
+      waiting.push("L{log},T{rng.below(3)},spruce,4,{12 + rng.below(14)}")
     }
 
     (workday_min, start) = (1 + rng.below(200), rng.below(1440))
     horse = owners_limits.replace("workday_min = 300", "workday_min = {workday_min}")
     write_horse("{horse}start_time = {start / 60}:{(start % 60).zero_pad(2)}")
-    note_tomorrow(["T0,{lengths[0]},mud", "T1,{lengths[1]},mud", "T2,{lengths[2]},mud"], waiting)
+    write_trails(["T0,{lengths[0]},mud", "T1,{lengths[1]},mud", "T2,{lengths[2]},mud"])
+    write_waiting(waiting)
 
     // The owner looks at a watch each minute, and sets off once the horse is ready.
     midnight = moment("2027-01-07 00:00:00")
@@ -1845,20 +1814,11 @@ test "start_time changes neither --pulls nor the sections before the plan" with 
   })
 }
 
-// Writes the rows of the three CSV files.
-fn write_notes(trails: [Str], past: [Str], waiting: [Str]) {
-  write_file("diary/trails.csv", "trail,length_m,ground\n{trails.join("\n")}\n")
-  write_file("diary/hauls.csv", "{hauls_header}\n{past.join("\n")}\n")
-  write_file("diary/waiting.csv", "{waiting_header}\n{waiting.join("\n")}\n")
-}
-
 test "a log that never moved doesn't make a long trail look easy" with scenarios {
   with_diary(owners_limits, () => {
-    write_notes(
-      ["Culmea,300,mud"],
-      ["2027-01-05,08:00,08:02,Culmea,mud,oak,4,55"],
-      ["A,Culmea,spruce,4,45", "B,Culmea,spruce,4,22"],
-    )
+    write_trails(["Culmea,300,mud"])
+    write_hauls(["2027-01-05,08:00,08:02,Culmea,mud,oak,4,55"])
+    write_waiting(["A,Culmea,spruce,4,45", "B,Culmea,spruce,4,22"])
     record_steps("a", "2027-01-05 08:00:00", rate: 1, [(3, 0), (12, 2500), (105, 0)])
     expect printed("diary") == """
       DAILY WORKLOAD
@@ -1896,15 +1856,13 @@ test "a log that never moved doesn't make a long trail look easy" with scenarios
 
 test "just 3 m a second is measured, and rests aren't pulling time" with scenarios {
   with_diary(owners_limits, () => {
-    write_notes(
-      ["Culmea,60,mud", "Poiana,61,mud"],
-      [
-        "2027-01-05,07:00,07:02,Culmea,mud,spruce,4,30",
-        "2027-01-05,08:00,08:02,Poiana,mud,spruce,4,30",
-        "2027-01-05,09:00,09:02,Poiana,mud,spruce,4,30",
-      ],
-      ["A,Culmea,spruce,4,30", "B,Poiana,spruce,4,30"],
-    )
+    write_trails(["Culmea,60,mud", "Poiana,61,mud"])
+    write_hauls([
+      "2027-01-05,07:00,07:02,Culmea,mud,spruce,4,30",
+      "2027-01-05,08:00,08:02,Poiana,mud,spruce,4,30",
+      "2027-01-05,09:00,09:02,Poiana,mud,spruce,4,30",
+    ])
+    write_waiting(["A,Culmea,spruce,4,30", "B,Poiana,spruce,4,30"])
     record_steps("a", "2027-01-05 07:00:00", rate: 1, [(3, 0), (20, 1000), (97, 0)])
     record_steps("b", "2027-01-05 08:00:00", rate: 1, [(3, 0), (60, 800), (57, 0)])
     with_a_rest = [(3, 0), (10, 1000), (10, 0), (10, 1000), (87, 0)]
@@ -1963,7 +1921,8 @@ test "a haul is measured just when its trail has at most 3 m for each second of 
     // A second recording's pull makes up the time that the trail needs, or is a little way off.
     needed = ((length_m * rate - 3 * sizes.sum()) * later_rate).ceil_div(3 * rate)
     spare = [-2, -1, 0, 0, 1, 30][rng.below(6)]
-    write_notes(["Ridge,{length_m},dry"], ["2027-01-05,08:00,08:01,Ridge,dry,spruce,4,30"], [])
+    write_trails(["Ridge,{length_m},dry"])
+    write_hauls(["2027-01-05,08:00,08:01,Ridge,dry,spruce,4,30"])
     record_pulls("a", "2027-01-05 08:00:00", rate, sizes.map(size => List.filled(size, i16(800))))
     record_pulls("b", "2027-01-05 08:00:30", later_rate, [List.filled(needed + spare, i16(800))])
 
@@ -1976,14 +1935,12 @@ test "a haul is measured just when its trail has at most 3 m for each second of 
 
 test "a log that passed both limits and didn't move is too heavy" with scenarios {
   with_diary(owners_limits, () => {
-    write_notes(
-      ["Culmea,60,mud"],
-      [
-        "2027-01-05,07:00,07:02,Culmea,mud,spruce,4,30",
-        "2027-01-05,08:00,08:02,Culmea,mud,spruce,4,30",
-      ],
-      ["A,Culmea,spruce,4,30", "B,Culmea,spruce,4,22"],
-    )
+    write_trails(["Culmea,60,mud"])
+    write_hauls([
+      "2027-01-05,07:00,07:02,Culmea,mud,spruce,4,30",
+      "2027-01-05,08:00,08:02,Culmea,mud,spruce,4,30",
+    ])
+    write_waiting(["A,Culmea,spruce,4,30", "B,Culmea,spruce,4,22"])
     record_steps("a", "2027-01-05 07:00:00", rate: 1, [(3, 0), (60, 800), (57, 0)])
     record_steps("b", "2027-01-05 08:00:00", rate: 1, [
       (3, 0),
@@ -2034,16 +1991,16 @@ test "a log that passed both limits and didn't move is too heavy" with scenarios
 
 test "a pull is long from 5 s in a haul that's left out, but not in a measured one" with scenarios {
   with_diary(owners_limits, () => {
-    write_notes(
-      ["Culmea,60,mud", "Poiana,60,mud", "Runc,60,mud", "Valea,60,mud"],
-      [
-        "2027-01-05,07:00,07:02,Culmea,mud,spruce,4,30",
-        "2027-01-05,08:00,08:02,Poiana,mud,spruce,4,30",
-        "2027-01-05,09:00,09:02,Runc,mud,spruce,4,30",
-        "2027-01-05,10:00,10:02,Valea,mud,spruce,4,30",
-      ],
-      ["A,Culmea,spruce,4,22", "B,Poiana,spruce,4,22", "C,Runc,spruce,4,22", "D,Valea,spruce,4,22"],
-    )
+    write_trails(["Culmea,60,mud", "Poiana,60,mud", "Runc,60,mud", "Valea,60,mud"])
+    write_hauls([
+      "2027-01-05,07:00,07:02,Culmea,mud,spruce,4,30",
+      "2027-01-05,08:00,08:02,Poiana,mud,spruce,4,30",
+      "2027-01-05,09:00,09:02,Runc,mud,spruce,4,30",
+      "2027-01-05,10:00,10:02,Valea,mud,spruce,4,30",
+    ])
+    write_waiting([
+      "A,Culmea,spruce,4,22", "B,Poiana,spruce,4,22", "C,Runc,spruce,4,22", "D,Valea,spruce,4,22",
+    ])
     record_steps("a", "2027-01-05 07:00:00", rate: 1, [(3, 0), (7, 3000), (110, 0)])
     record_steps("b", "2027-01-05 08:00:00", rate: 1, [(3, 0), (5, 3000), (112, 0)])
     record_steps("c", "2027-01-05 09:00:00", rate: 1, [(3, 0), (4, 3000), (113, 0)])
@@ -2107,7 +2064,9 @@ test "a pull is long from 5 s in a haul that's left out, but not in a measured o
 
 test "a log that didn't move in 7 s at twice the sustained limit is too heavy" with scenarios {
   with_diary(sample_limits, () => {
-    record_hauls([("dry", easy_haul), ("dry", [(3, 0), (7, 3000), (3, 0)])])
+    write_trails(short_trails)
+    write_waiting(["A,Ridge,spruce,4,30"])
+    record_hauls(rate: 10, [("Ridge,dry", easy_haul), ("Ridge,dry", [(3, 0), (7, 3000), (3, 0)])])
     expect printed_rows("TOO HEAVY FOR THE HORSE") == [["Ridge", "A", "241", "120"]]
   })
 }
@@ -2131,14 +2090,11 @@ test "no load would pass a limit at any reading, or any 5 s pull, of a haul that
     }
 
     ground = if is_on_mud { "mud" } else { "dry" }
-    write_notes(
-      ["Ridge,{if mishap is :too_quick { 90 } else { 20 }},dry"],
-      [
-        "2027-01-05,07:00,07:01,Ridge,{ground},spruce,4,30",
-        "2027-01-05,08:00,08:0{if mishap is :gauge_off { 5 } else { 1 }},Ridge,{ground},spruce,4,30",
-      ],
-      [],
-    )
+    write_trails(["Ridge,{if mishap is :too_quick { 90 } else { 20 }},dry"])
+    write_hauls([
+      "2027-01-05,07:00,07:01,Ridge,{ground},spruce,4,30",
+      "2027-01-05,08:00,08:0{if mishap is :gauge_off { 5 } else { 1 }},Ridge,{ground},spruce,4,30",
+    ])
     record_steps("a", "2027-01-05 07:00:00", rate: 1, [(3, 0), (40, 300), (3, 0)])
     record_steps(
       "b",
@@ -2163,16 +2119,14 @@ test "no load would pass a limit at any reading, or any 5 s pull, of a haul that
 
 test "ș and ț are the same letters with a cedilla, but other accents matter" with scenarios {
   with_diary(owners_limits, () => {
-    write_notes(
-      ["Şaua,60,ÎNGHEŢAT"],
-      [
-        "2027-01-05,07:00,07:02,Șaua,înghețat,spruce,4,30",
-        "2027-01-05,08:00,08:02,şaua,îngheţat,spruce,4,30",
-        "2027-01-05,09:00,09:02,S\u{327}aua,înghet\u{327}at,spruce,4,30",
-        "2027-01-05,10:00,10:02,Şaua,inghetat,spruce,4,30",
-      ],
-      ["Ţ1,Șaua,spruce,4,30", "ț2,şaua,spruce,4,22"],
-    )
+    write_trails(["Şaua,60,ÎNGHEŢAT"])
+    write_hauls([
+      "2027-01-05,07:00,07:02,Șaua,înghețat,spruce,4,30",
+      "2027-01-05,08:00,08:02,şaua,îngheţat,spruce,4,30",
+      "2027-01-05,09:00,09:02,S\u{327}aua,înghet\u{327}at,spruce,4,30",
+      "2027-01-05,10:00,10:02,Şaua,inghetat,spruce,4,30",
+    ])
+    write_waiting(["Ţ1,Șaua,spruce,4,30", "ț2,şaua,spruce,4,22"])
     record_steps("a", "2027-01-05 07:00:00", rate: 1, [(3, 0), (60, 800), (57, 0)])
     record_steps("b", "2027-01-05 08:00:00", rate: 1, [(3, 0), (60, 2500), (57, 0)])
     record_steps("c", "2027-01-05 09:00:00", rate: 1, [(3, 0), (60, 1000), (57, 0)])
