@@ -4,15 +4,15 @@ import sim
 import server/scenarios { CommandResult, run_command, write_file }
 import ./force { Reading }
 import ./layout { clock }
-import ./samples { sample_limits, moment, owners_limits, recorded }
 import ./limits
+import ./samples { moment, owners_limits, recorded, sample_limits }
 
 const trails_header = "trail,length_m,ground"
 const hauls_header = "date,from,to,trail,ground,wood,length_m,diameter_cm"
 const waiting_header = "log,trail,wood,length_m,diameter_cm"
 
 // Runs `scene` on a diary with these limits and two trails, but no recordings, hauls or logs.
-fn with_diary(horse: Str, scene: fn()) {
+pub fn with_diary(horse: Str, scene: fn()) {
   files: [(Str, [u8])] = [
     ("diary/horse.txt", horse),
     ("diary/trails.csv", "{trails_header}\nRidge,100,dry\nBrook,240,mud\n"),
@@ -25,27 +25,27 @@ fn with_diary(horse: Str, scene: fn()) {
 }
 
 fn write_horse(horse: Str) { write_file("diary/horse.txt", horse) }
-fn write_trails(rows: [Text]) { write_csv("trails.csv", trails_header, rows) }
-fn write_hauls(rows: [Text]) { write_csv("hauls.csv", hauls_header, rows) }
-fn write_waiting(rows: [Text]) { write_csv("waiting.csv", waiting_header, rows) }
+pub fn write_trails(rows: [Text]) { write_csv("trails.csv", trails_header, rows) }
+pub fn write_hauls(rows: [Text]) { write_csv("hauls.csv", hauls_header, rows) }
+pub fn write_waiting(rows: [Text]) { write_csv("waiting.csv", waiting_header, rows) }
 
 fn write_csv(name: Str, header: Str, rows: [Text]) {
   write_file("diary/{name}", "{header}\n{rows.map(row => "{row}\n").join("")}")
 }
 
 // Writes the file readings/`name`. `start` is a date and a time, such as "2027-01-06 08:00:00".
-fn record_readings(name: Str, start: Str, rate: Size, readings: [Reading]) {
+pub fn record_readings(name: Str, start: Str, rate: Size, readings: [Reading]) {
   lines = readings.map(reading => "{reading}\n")
   write_file("diary/readings/{name}", "{start} {rate} Hz\n{lines.join("")}")
 }
 
 // Each step is a number of seconds, and the force during them.
-fn record_steps(name: Str, start: Str, rate: Size, steps: [(Int, Int)]) {
+pub fn record_steps(name: Str, start: Str, rate: Size, steps: [(Int, Int)]) {
   record_readings(name, start, rate, recorded(steps, rate))
 }
 
 // Puts 3 s of slack before, between and after the pulls.
-fn record_pulls(name: Str, start: Str, rate: Size, each_pull: [List<Reading>]) {
+pub fn record_pulls(name: Str, start: Str, rate: Size, each_pull: [List<Reading>]) {
   slack = List.filled(3 * rate, i16(0))
   record_readings(name, start, rate, slack + each_pull.flat_map(pull => pull + slack))
 }
@@ -65,7 +65,7 @@ fn record_hauls(rate: Size, past: [(Str, List<(Int, Int)>)]) {
 }
 
 // One haul on the 5th and two on the 6th. The files' names aren't in order of time.
-fn record_two_days() {
+pub fn record_two_days() {
   record_steps("c", "2027-01-05 09:00:00", rate: 10, [(10, 0), (3, 2000), (97, 1000), (10, 0)])
   snagged = [(10, 0), (3, 2000), (37, 1000), (1, 3100), (59, 1000), (10, 0)]
   record_steps("b", "2027-01-06 08:00:00", rate: 10, snagged)
@@ -76,14 +76,14 @@ fn record_two_days() {
   ])
 }
 
-fn printed(arguments: Str) -> Text {
+pub fn printed(arguments: Str) -> Text {
   result = run_command(arguments)
   expect (result.exit_code, result.stderr) == (0, "")
   result.stdout
 }
 
 // The section of the report that has this title, without its last newline.
-fn printed_section(title: Str) -> Text {
+pub fn printed_section(title: Str) -> Text {
   (_, some(rest)) = printed("diary").cut_text("{title}\n") else return "no such section"
   lines = rest.lines()
   end = lines.find_where(line => not line.is_empty() and not line.starts_with(" ")) else lines.size
@@ -92,27 +92,6 @@ fn printed_section(title: Str) -> Text {
 
 fn refusal(exit_code: u8, message: Str) -> CommandResult {
   CommandResult { exit_code, stderr: "horse-diary: {message}\n" }
-}
-
-test "the workload has a row for each day" with scenarios {
-  with_diary(sample_limits, () => {
-    expect printed_section("DAILY WORKLOAD") == "No pulls have been recorded yet."
-    record_two_days()
-    expect printed_section("DAILY WORKLOAD") == """
-      Day         Pulls  Pulling  Resting  Total N·s  Sustained N  Peak N   Peak at  >1500 N  >3000 N
-      2027-01-05      1    1m40s       0s     103000         1000    2000  09:00:10     3.0s        -
-      2027-01-06      2    3m20s    8m20s     210200         1022    3100  08:00:50     8.0s     2.0s
-      """
-  })
-}
-
-test "a day with too much pulling is pointed out" with scenarios {
-  with_diary(sample_limits, () => {
-    record_steps("a", "2027-01-05 08:00:00", rate: 10, [(1800, 900)])
-    record_steps("b", "2027-01-06 23:50:00", rate: 10, [(1801, 900)])
-    expect printed_section("DAILY WORKLOAD").lines()[3..]
-      == ["! 2027-01-06: pulled for 1.0s more than a day's limit."]
-  })
 }
 
 test "recordings may touch, but not overlap" with scenarios {
@@ -144,22 +123,6 @@ test "a line may be longer than a piece of its file, and a recording may be empt
     expect printed("diary --pulls 2027-01-06").contains("08:00:00       3s   2400.000")
     write_file("diary/readings/b", "")
     expect run_command("diary").stderr.starts_with("horse-diary: readings/b: line 1: expected")
-  })
-}
-
-test "--pulls lists one day's pulls, and the rest after each" with scenarios {
-  with_diary(sample_limits, () => {
-    record_two_days()
-    expect run_command("diary --pulls 2027-01-06").stdout == """
-      PULLS ON 2027-01-06
-        Start     Pulling   Total N·s  Start N       at  Sustained N  Peak N        at  >Sustained  >Peak   Rest
-        08:00:10    1m40s  105100.000     2000  +0.000s         1022    3100  +40.000s        4.0s   1.0s  8m20s
-        08:10:10    1m40s  105100.000     2000  +0.000s         1022    3100  +40.000s        4.0s   1.0s      -
-
-      """
-    expect run_command("diary --pulls 2027-01-07").stdout
-      == "PULLS ON 2027-01-07\n  No pulls were recorded.\n"
-    expect run_command("diary --pulls yesterday").exit_code == 2
   })
 }
 
@@ -268,144 +231,6 @@ test "the plan has loads and rests for each trail, and lists the other logs apar
   })
 }
 
-fn leaning_pull() -> List<Reading> { [300, 500, 700, 900, 3600] + List.filled(35, i16(1200)) }
-
-test "a log that took too much to start is too heavy, though the horse leaned in first"
-    with scenarios {
-  with_diary(owners_limits, () => {
-    record_pulls("a", "2027-01-05 08:00:00", rate: 1, [leaning_pull()])
-    record_pulls("b", "2027-01-05 08:10:00", rate: 1, [leaning_pull()])
-    write_trails(["Culmea,40,mud"])
-    write_hauls([
-      "2027-01-05,08:00,08:01,Culmea,mud,spruce,4,30",
-      "2027-01-05,08:10,08:11,Culmea,mud,spruce,4,30",
-    ])
-    write_waiting(["C1,Culmea,spruce,4,30", "C2,Culmea,spruce,4,24"])
-    expect printed("diary") == """
-      DAILY WORKLOAD
-        Day         Pulls  Pulling  Resting  Total N·s  Sustained N  Peak N   Peak at  >1500 N  >3200 N
-        2027-01-05      2    1m20s    9m20s      96000         1200    3600  08:00:07     2.0s     2.0s
-
-      TRAIL DRAG (N per tonne, in the last 5 hauls)
-        Trail   Ground  Hauls  Usual  Hardest  Hardest start
-        Culmea  mud         2   4980     4980          14938
-
-      LIKELY SNAGS
-        None found.
-
-      PLAN FOR TOMORROW
-        Culmea (40 m, mud)
-          Drag: 4980 N per tonne, 14938 to start (measured).
-          Load up to 214 kg. Expect 40s of pulling.
-          Rest for 4m00s after each load.
-            Load  Logs   kg  Sustained N  Start N
-            1     C2    154          767     2301
-
-        In all: 1 load, 40s of pulling, 5m20s with rests and walking back.
-
-      LEFT FOR ANOTHER DAY
-        None.
-
-      TOO HEAVY FOR THE HORSE
-        Trail   Log   kg  Limit kg
-        Culmea  C1   241       214
-
-      """
-  })
-}
-
-test "however long the horse leans in, a log that broke the limit to start isn't planned again" (
-  lean: List<(u8, u8)>,
-  excess: u8,
-) with scenarios {
-  with_diary(sample_limits, () => {
-    // The lean is lighter than the pull's mean, so it has no jolt that would end the start early.
-    leaning =
-      lean.first_items(5).map(((seconds, force)) => (Int(seconds) % 30, 200 + 2 * Int(force)))
-    record_steps(
-      "a",
-      "2027-01-06 08:00:00",
-      rate: 10,
-      [(3, 0)] + leaning + [(1, 3001 + Int(excess)), (120, 1400), (3, 0)],
-    )
-    write_hauls(["2027-01-06,08:00,08:02,Ridge,dry,spruce,4,30"])
-    write_waiting(["A,Ridge,spruce,4,30"])
-    expect printed_section("TOO HEAVY FOR THE HORSE").contains("Ridge  A    241")
-  })
-}
-
-test "--pulls counts a starting peak's position from when the horse leaned in" with scenarios {
-  with_diary(owners_limits, () => {
-    record_pulls("a", "2027-01-05 08:00:00", rate: 1, [leaning_pull()])
-    expect printed("diary --pulls 2027-01-05") == """
-      PULLS ON 2027-01-05
-        Start     Pulling  Total N·s  Start N       at  Sustained N  Peak N       at  >Sustained  >Peak  Rest
-        08:00:03      40s  48000.000     3600  +4.000s         1200    3600  +4.000s        1.0s   1.0s     -
-
-      """
-  })
-}
-
-test "a reading at the exact mean reaches it, and one just below doesn't" with scenarios {
-  with_diary(owners_limits, () => {
-    mean_of_1000: List<Reading> = [400, 1000, 600, 600, 2000, 1200, 1100, 1100]
-    slightly_more: List<Reading> = [400, 1000, 600, 600, 2000, 1200, 1100, 1101]
-    record_pulls("a", "2027-01-05 08:00:00", rate: 1, [mean_of_1000, slightly_more])
-    expect printed("diary --pulls 2027-01-05") == """
-      PULLS ON 2027-01-05
-        Start     Pulling  Total N·s  Start N       at  Sustained N  Peak N       at  >Sustained  >Peak  Rest
-        08:00:03       8s   8000.000     1000  +1.000s         1350    2000  +4.000s        1.0s      -    3s
-        08:00:14       8s   8001.000     2000  +4.000s         1101    2000  +4.000s        1.0s      -     -
-
-      """
-  })
-}
-
-test "a start ends 3 s after the mean is reached, and its first peak counts" with scenarios {
-  with_diary(owners_limits, () => {
-    lean = List.filled(8, i16(300))
-    at_the_edge = lean + [1500, 1400, 1400, 1400, 1400, 2500, 2600] + List.filled(9, i16(1200))
-    tied = lean + [1500, 2500, 1400, 2500, 1400, 1400] + List.filled(10, i16(1200))
-    record_pulls("a", "2027-01-05 08:00:00", rate: 2, [at_the_edge, tied])
-    expect printed("diary --pulls 2027-01-05") == """
-      PULLS ON 2027-01-05
-        Start     Pulling  Total N·s  Start N       at  Sustained N  Peak N       at  >Sustained  >Peak  Rest
-        08:00:03      12s  12700.000     2500  +6.500s         1340    2600  +7.000s        1.0s      -    3s
-        08:00:18      12s  12550.000     2500  +4.500s         1200    2500  +4.500s        1.0s      -     -
-
-      """
-  })
-}
-
-test "slack doesn't lower a pull's mean, and a long pull can be all start" with scenarios {
-  with_diary(owners_limits, () => {
-    with_slack: List<Reading> = [800, 0, 0, 800, 0, 0, 800, 2000, 1000, 1000, 1100, 1100]
-    all_start = List.filled(20, i16(300)) + [3300, 900]
-    record_pulls("a", "2027-01-05 08:00:00", rate: 1, [with_slack, all_start])
-    expect printed("diary --pulls 2027-01-05") == """
-      PULLS ON 2027-01-05
-        Start     Pulling  Total N·s  Start N        at  Sustained N  Peak N        at  >Sustained  >Peak  Rest
-        08:00:03      12s   8600.000     2000   +7.000s         1100    2000   +7.000s        1.0s      -    3s
-        08:00:18      22s  10200.000     3300  +20.000s            -    3300  +20.000s        1.0s   1.0s     -
-
-      """
-  })
-}
-
-test "a later jerk isn't the starting peak of a pull that began hard" with scenarios {
-  with_diary(owners_limits, () => {
-    record_pulls("a", "2027-01-05 08:00:00", rate: 1, [
-      [2200, 1300, 1200, 1200, 1201, 3000, 1200, 1200],
-    ])
-    expect printed("diary --pulls 2027-01-05") == """
-      PULLS ON 2027-01-05
-        Start     Pulling  Total N·s  Start N       at  Sustained N  Peak N       at  >Sustained  >Peak  Rest
-        08:00:03       8s  12501.000     2200  +0.000s         1561    3000  +5.000s        2.0s      -     -
-
-      """
-  })
-}
-
 test "a damaged file gives a report or one line of complaint" (position: u16, byte: u8?)
     with scenarios {
   with_diary(sample_limits, () => {
@@ -429,40 +254,9 @@ test "a damaged file gives a report or one line of complaint" (position: u16, by
 }
 
 // The cells of a section's rows, without its headings or warnings.
-fn printed_rows(title: Str) -> List<List<Text>> {
+pub fn printed_rows(title: Str) -> List<List<Text>> {
   rows = printed_section(title).lines()[1..].filter(line => not line.starts_with("!"))
   rows.map(line => line.words().map(word => Text(word)))
-}
-
-// Reads a time above a limit, such as "-" or "2.5s".
-fn tenths_in(cell: Str) -> Int {
-  if cell == "-" { return 0 }
-  cell.trim_suffix("s").replace(".", "").to_int() else panic("it's under a minute")
-}
-
-// The proofs stop at each recording's pulls and at the days' totals. This covers what joins them.
-test "the printed days count each reading above a limit once, whatever file it's in" (seed: u32)
-    with scenarios {
-  with_diary(sample_limits, () => {
-    var rng = random.new(seed), all = List<Reading>()
-    var starts = ["05 08:00:00", "05 09:00:00", "05 23:59:50", "06 08:00:00", "08 08:00:00"]
-    rng.shuffle(edit starts)
-    for index, start in starts {
-      var readings: List<Reading> = [200]
-      for _ in 0..rng.below(12) {
-        force = i16([0, 199, 200, 1500, 1501, 3000, 3001][rng.below(7)])
-        readings.grow_by(if force < 200 { 28 + rng.below(4) } else { rng.below(10) }, force)
-      }
-
-      record_readings("{index}", "2027-01-{start}", rate: 10, readings)
-      all.extend(readings)
-    }
-
-    days = printed_rows("DAILY WORKLOAD")
-    expect days.map(cells => cells[0]) == ["2027-01-05", "2027-01-06", "2027-01-08"]
-    expect days.sum(cells => tenths_in(cells[8])) == all.count(force => force > 1500)
-    expect days.sum(cells => tenths_in(cells[9])) == all.count(force => force > 3000)
-  })
 }
 
 test "every waiting log is printed once, however its trail is spelled" (logs: List<(u8, u8)>)
@@ -562,6 +356,7 @@ test "the horse gets its breather when a load ends just as one is due" with scen
 const short_trails: List<Text> = ["Ridge,24,dry", "Brook,240,mud"]
 
 const easy_haul: List<(Int, Int)> = [(3, 0), (3, 2000), (20, 1000), (3, 0)]
+
 const stalled_haul: List<(Int, Int)> = [(3, 0), (4, 5000), (9, 0), (4, 5200), (3, 0)]
 
 test "a log that the horse couldn't move isn't planned again" with scenarios {
