@@ -1,6 +1,5 @@
 // These tests run the real main on a simulated machine.
 import random
-import sim
 import server/scenarios { CommandResult, run_command, write_file }
 import ./force { Reading }
 import ./layout { clock }
@@ -8,8 +7,8 @@ import ./limits
 import ./samples { moment, owners_limits, recorded, sample_limits }
 
 const trails_header = "trail,length_m,ground"
-const hauls_header = "date,from,to,trail,ground,wood,length_m,diameter_cm"
-const waiting_header = "log,trail,wood,length_m,diameter_cm"
+pub const hauls_header = "date,from,to,trail,ground,wood,length_m,diameter_cm"
+pub const waiting_header = "log,trail,wood,length_m,diameter_cm"
 
 // Runs `scene` on a diary with these limits and two trails, but no recordings, hauls or logs.
 pub fn with_diary(horse: Str, scene: fn()) {
@@ -24,7 +23,7 @@ pub fn with_diary(horse: Str, scene: fn()) {
   scenarios.run(main, autostart: false, files: files, scene)
 }
 
-fn write_horse(horse: Str) { write_file("diary/horse.txt", horse) }
+pub fn write_horse(horse: Str) { write_file("diary/horse.txt", horse) }
 pub fn write_trails(rows: [Text]) { write_csv("trails.csv", trails_header, rows) }
 pub fn write_hauls(rows: [Text]) { write_csv("hauls.csv", hauls_header, rows) }
 pub fn write_waiting(rows: [Text]) { write_csv("waiting.csv", waiting_header, rows) }
@@ -90,64 +89,8 @@ pub fn printed_section(title: Str) -> Text {
   lines[..end].map(line => line.trim_prefix("  ")).join("\n").trim_end()
 }
 
-fn refusal(exit_code: u8, message: Str) -> CommandResult {
+pub fn refusal(exit_code: u8, message: Str) -> CommandResult {
   CommandResult { exit_code, stderr: "horse-diary: {message}\n" }
-}
-
-test "recordings may touch, but not overlap" with scenarios {
-  with_diary(sample_limits, () => {
-    record_steps("a", "2027-01-06 08:00:00", rate: 10, [(60, 900)])
-    record_steps("b", "2027-01-06 08:01:00", rate: 10, [(60, 900)])
-    expect run_command("diary").exit_code == 0
-    record_steps("copy", "2027-01-06 08:01:{each("00", "59")}", rate: 10, [(60, 900)])
-    expect run_command("diary") == refusal(1, "readings/copy: it starts before readings/b ends")
-  })
-}
-
-test "a failure names its file, and prints no report" with scenarios {
-  with_diary(sample_limits, () => {
-    expect run_command("elsewhere") == refusal(2, "elsewhere/horse.txt: no such file or folder")
-    write_file("diary/readings/a", "2027-01-06 08:00 10 Hz\n5\nERR\n")
-    expect run_command("diary")
-      == refusal(1, "readings/a: line 3: expected whole newtons, from -32768 to 32767")
-    write_horse("")
-    expect run_command("diary") == refusal(1, "horse.txt: sustained_limit_n isn't set")
-  })
-}
-
-test "a line may be longer than a piece of its file, and a recording may be empty" with scenarios {
-  with_diary(sample_limits, () => {
-    spaces = " ".repeat(300_000)
-    write_file("diary/readings/a", "2027-01-06 08:00 1 Hz{spaces}\n900\n{spaces}{spaces}700\n800")
-    write_file("diary/readings/b", "2027-01-07 08:00 1 Hz{each("", "\n")}")
-    expect printed("diary --pulls 2027-01-06").contains("08:00:00       3s   2400.000")
-    write_file("diary/readings/b", "")
-    expect run_command("diary").stderr.starts_with("horse-diary: readings/b: line 1: expected")
-  })
-}
-
-test "--pulls refuses a mistake in another day's recording" with scenarios {
-  with_diary(sample_limits, () => {
-    record_two_days()
-    lines = "1200\n".repeat(100)
-    write_file("diary/readings/d", "2027-01-04 08:00 10 Hz\n{lines}{each("32768", "1-2")}\n{lines}")
-    expect run_command("diary --pulls 2027-01-06")
-      == refusal(1, "readings/d: line 102: expected whole newtons, from -32768 to 32767")
-    record_steps("d", "2027-01-05 08:59:00", rate: 10, [(61, 900)])
-    expect run_command("diary --pulls 2027-01-06")
-      == refusal(1, "readings/c: it starts before readings/d ends")
-  })
-}
-
-test "--pulls refuses the same hauls.csv files as the report does" (rows: List<(u8, u8)>)
-    with scenarios {
-  with_diary(sample_limits, () => {
-    var times =
-      rows.first_items(5).map(((from, minutes)) => (10 + from % 12, 10 + from % 12 + minutes % 4))
-    if sim.one_of([true, false]) { times.sort() }
-    write_hauls(times.map(((from, to)) => "2027-01-06,08:{from},08:{to},Ridge,dry,fir,4,30"))
-    expect run_command("diary --pulls 2027-01-06").stderr == run_command("diary").stderr
-  })
 }
 
 test "drag is learned from the noted hauls, and one that wasn't recorded is named" with scenarios {
@@ -160,26 +103,6 @@ test "drag is learned from the noted hauls, and one that wasn't recorded is name
       Ridge  dry         3   4150     4241           8299
       ! The haul on line 5 of hauls.csv is left out: no pulls were recorded at that time.
       """
-  })
-}
-
-test "hauls.csv means the same however it's written" with scenarios {
-  with_diary(sample_limits, () => {
-    record_two_days()
-    wanted = printed("diary")
-    written = scenarios.read_file("diary/hauls.csv") else panic("it has just been written")
-    text = written.trim_end()
-    write_file(
-      "diary/hauls.csv",
-      each(
-        text.replace("Ridge", "\"Ridge\""),
-        text.replace("date", "Date"),
-        "\u{feff}{text}\n".replace("\n", "\r\n"),
-      ),
-    )
-    expect printed("diary") == wanted
-    write_file("diary/hauls.csv", "{text}\r")
-    expect run_command("diary").exit_code == 1
   })
 }
 
@@ -228,28 +151,6 @@ test "the plan has loads and rests for each trail, and lists the other logs apar
       Ridge  D    579       353
       Brook  G    241       152
       """
-  })
-}
-
-test "a damaged file gives a report or one line of complaint" (position: u16, byte: u8?)
-    with scenarios {
-  with_diary(sample_limits, () => {
-    record_steps("a", "2027-01-06 08:00:00", rate: 10, [(3, 0), (9, 1000), (3, 0)])
-    write_hauls(["2027-01-06,08:00,08:01,Ridge,dry,fir,4.5,30"])
-    write_waiting(["A,Ridge,900,4,30"])
-    path =
-      "diary/{sim.one_of(["horse.txt", "trails.csv", "hauls.csv", "waiting.csv", "readings/a"])}"
-    var contents = scenarios.read_file_bytes(path) else panic("it has just been written")
-    at = Int(position) % contents.size
-    if byte is some(changed) { contents[at] = changed } else { contents.truncate(at) }
-    write_file(path, contents)
-
-    result = run_command("diary")
-    if result.stdout.is_empty() {
-      expect (result.exit_code, result.stderr.lines().size) == (1, 1)
-    } else {
-      expect (result.exit_code, result.stderr) == (0, "")
-    }
   })
 }
 
@@ -331,14 +232,6 @@ test "the printed rests are those that were asked for, however long they are" wi
     expect seconds_after(tomorrow, "Expect ") == 100
     expect seconds_after(tomorrow, "Stop for ") == breather_s
     expect seconds_after(tomorrow, "Rest for ") == max(60 * rest_min, rest_percent)
-  })
-}
-
-test "recordings that share even one reading's time are refused" with scenarios {
-  with_diary(sample_limits, () => {
-    record_readings("a", "2027-01-06 08:00:00", rate: 1000, List.filled(1001, i16(0)))
-    record_readings("b", "2027-01-06 08:00:01", rate: 1000, [900])
-    expect run_command("diary") == refusal(1, "readings/b: it starts before readings/a ends")
   })
 }
 
@@ -1339,13 +1232,6 @@ test "strides on a climb aren't snags, though a stump beyond it is" with scenari
   })
 }
 
-test "a stretch that's too short is refused" with scenarios {
-  with_diary("{owners_limits}stretch_s = 4", () => {
-    expect run_command(each("diary", "diary --pulls 2027-01-05"))
-      == refusal(1, "horse.txt: line 9: stretch_s must be a whole number from 5 to 60")
-  })
-}
-
 // Each trail's load limit and number of breathers.
 fn limits_and_breathers(report: Str) -> List<(Int, Int)> {
   report.split_text("Load up to ")[1..].map(part => {
@@ -1524,13 +1410,6 @@ test "a plan with no loads has no times" with scenarios {
       In all: 0 loads, 0s of pulling, 0s with rests and walking back.
       """
     expect printed_rows("TOO HEAVY FOR THE HORSE") == [["Culmea", "A", "428", "152"]]
-  })
-}
-
-test "a wrong start time is refused" with scenarios {
-  with_diary("{owners_limits}start_time = {each("24:00", "07:30:00")}", () => {
-    expect run_command(each("diary", "diary --pulls 2027-01-05"))
-      == refusal(1, "horse.txt: line 9: start_time must be hours and minutes, from 00:00 to 23:59")
   })
 }
 
@@ -1909,134 +1788,5 @@ test "no load would pass a limit at any reading, or any 5 s pull, of a haul that
         expect kilograms * counted.sum() <= 241 * 1500 * counted.size
       }
     }
-  })
-}
-
-test "ș and ț are the same letters with a cedilla, but other accents matter" with scenarios {
-  with_diary(owners_limits, () => {
-    write_trails(["Şaua,60,ÎNGHEŢAT"])
-    write_hauls([
-      "2027-01-05,07:00,07:02,Șaua,înghețat,spruce,4,30",
-      "2027-01-05,08:00,08:02,şaua,îngheţat,spruce,4,30",
-      "2027-01-05,09:00,09:02,S\u{327}aua,înghet\u{327}at,spruce,4,30",
-      "2027-01-05,10:00,10:02,Şaua,inghetat,spruce,4,30",
-    ])
-    write_waiting(["Ţ1,Șaua,spruce,4,30", "ț2,şaua,spruce,4,22"])
-    record_steps("a", "2027-01-05 07:00:00", rate: 1, [(3, 0), (60, 800), (57, 0)])
-    record_steps("b", "2027-01-05 08:00:00", rate: 1, [(3, 0), (60, 2500), (57, 0)])
-    record_steps("c", "2027-01-05 09:00:00", rate: 1, [(3, 0), (60, 1000), (57, 0)])
-    record_steps("d", "2027-01-05 10:00:00", rate: 1, [(3, 0), (60, 3000), (57, 0)])
-    expect printed("diary") == """
-      DAILY WORKLOAD
-        Day         Pulls  Pulling   Resting  Total N·s  Sustained N  Peak N   Peak at  >1500 N  >3200 N
-        2027-01-05      4    4m00s  2h57m00s     438000         1825    3000  10:00:03    2m00s        -
-
-      TRAIL DRAG (N per tonne, in the last 5 hauls)
-        Trail  Ground    Hauls  Usual  Hardest  Hardest start
-        Şaua   inghetat      1  12449    12449          12449
-        Şaua   înghețat      3   4150    10374          10374
-
-      LIKELY SNAGS
-        None found.
-
-      PLAN FOR TOMORROW
-        Şaua (60 m, înghețat)
-          Drag: 10374 N per tonne, 10374 to start (measured).
-          Load up to 144 kg. Expect 1m00s of pulling.
-          Rest for 4m00s after each load.
-            Load  Logs   kg  Sustained N  Start N
-            1     ț2    130         1349     1349
-
-        In all: 1 load, 1m00s of pulling, 6m00s with rests and walking back.
-
-      LEFT FOR ANOTHER DAY
-        None.
-
-      TOO HEAVY FOR THE HORSE
-        Trail  Log   kg  Limit kg
-        Şaua   Ţ1   241       144
-
-      """
-  })
-}
-
-const stray_quote = "a quote isn't closed before a line break. Look for a stray quote"
-
-test "ditto marks don't lose a waiting log" with scenarios {
-  with_diary(sample_limits, () => {
-    write_file(
-      "diary/waiting.csv",
-      """
-        {waiting_header},note
-        A,Ridge,spruce,4,30,"wet, by the stream"
-        B,Ridge,spruce,4,30,"
-        C,Ridge,spruce,4,30,"
-
-        """,
-    )
-    expect run_command("diary") == refusal(1, "waiting.csv: line 3: {stray_quote}")
-  })
-}
-
-test "ditto marks don't lose a haul" with scenarios {
-  with_diary(sample_limits, () => {
-    write_file(
-      "diary/hauls.csv",
-      """
-        {hauls_header},note
-        2027-01-05,07:00,07:02,Ridge,mud,spruce,4,30,"
-        2027-01-05,08:00,08:02,Ridge,mud,spruce,4,30,"
-
-        """,
-    )
-    expect run_command(each("diary", "diary --pulls 2027-01-05"))
-      == refusal(1, "hauls.csv: line 2: {stray_quote}")
-  })
-}
-
-test "empty rows above and below a header don't stop the report" with scenarios {
-  with_diary(owners_limits, () => {
-    write_file("diary/trails.csv", ";;\ntrail,length_m,ground\nCulmea,60,mud\n \n")
-    write_file(
-      "diary/hauls.csv",
-      ",,,,,,,\n{hauls_header}\n2027-01-05,07:00,07:02,Culmea,mud,spruce,4,30\n"
-        + ",,\n\t\n2027-01-05,08:00,08:02,Culmea,mud,spruce,4,30\n \n",
-    )
-    write_file(
-      "diary/waiting.csv",
-      ";;;;\n \nlog;trail;wood;length_m;diameter_cm;note\n"
-        + "A;Culmea;spruce;4,5;30;\"wet; 12\"\" stump\"\n;\n",
-    )
-    record_steps("a", "2027-01-05 07:00:00", rate: 1, [(3, 0), (60, 800), (57, 0)])
-    expect printed("diary") == """
-      DAILY WORKLOAD
-        Day         Pulls  Pulling  Resting  Total N·s  Sustained N  Peak N   Peak at  >1500 N  >3200 N
-        2027-01-05      1    1m00s       0s      48000          800     800  07:00:03        -        -
-
-      TRAIL DRAG (N per tonne, in the last 5 hauls)
-        Trail   Ground  Hauls  Usual  Hardest  Hardest start
-        Culmea  mud         1   3320     3320           3320
-        ! The haul on line 6 of hauls.csv is left out: no pulls were recorded at that time.
-
-      LIKELY SNAGS
-        None found.
-
-      PLAN FOR TOMORROW
-        Culmea (60 m, mud)
-          Drag: 3320 N per tonne, 3320 to start (measured).
-          Load up to 451 kg. Expect 1m00s of pulling.
-          Rest for 4m00s after each load.
-            Load  Logs   kg  Sustained N  Start N
-            1     A     271          900      900
-
-        In all: 1 load, 1m00s of pulling, 6m00s with rests and walking back.
-
-      LEFT FOR ANOTHER DAY
-        None.
-
-      TOO HEAVY FOR THE HORSE
-        None.
-
-      """
   })
 }
