@@ -51,7 +51,7 @@ pub fn record_pulls(name: Str, start: Str, rate: Size, each_pull: [List<Reading>
 
 // Records a haul of 241 kg each hour from 08:00 on 2027-01-05, and writes them to hauls.csv. Each
 // has a route, such as "Ridge,dry", and the steps of its recording.
-fn record_hauls(rate: Size, past: [(Str, List<(Int, Int)>)]) {
+pub fn record_hauls(rate: Size, past: [(Str, List<(Int, Int)>)]) {
   var rows = List<Text>()
   for index, (route, steps) in past {
     from = moment("2027-01-05 08:00:00") + 1h * index
@@ -91,19 +91,6 @@ pub fn printed_section(title: Str) -> Text {
 
 pub fn refusal(exit_code: u8, message: Str) -> CommandResult {
   CommandResult { exit_code, stderr: "horse-diary: {message}\n" }
-}
-
-test "drag is learned from the noted hauls, and one that wasn't recorded is named" with scenarios {
-  with_diary(sample_limits, () => {
-    title = "TRAIL DRAG (N per tonne, in the last 5 hauls)"
-    expect printed_section(title) == "No hauls have been measured yet."
-    record_two_days()
-    expect printed_section(title) == """
-      Trail  Ground  Hauls  Usual  Hardest  Hardest start
-      Ridge  dry         3   4150     4241           8299
-      ! The haul on line 5 of hauls.csv is left out: no pulls were recorded at that time.
-      """
-  })
 }
 
 test "a place where two hauls were jerked is a likely snag" with scenarios {
@@ -175,32 +162,6 @@ test "every waiting log is printed once, however its trail is spelled" (logs: Li
   })
 }
 
-test "a hard, slow haul limits the plan just while it's among the last five" with scenarios {
-  with_diary(sample_limits, () => {
-    // Each haul's two pulls are in different files, whose names aren't in order of time.
-    (haul_count, hauls_since) = (15, each(0, 4, 5, 14))
-    var noted = List<Text>()
-    for haul in 0..haul_count {
-      (seconds, force) = if haul == haul_count - 1 - hauls_since { (50, 1400) } else { (20, 700) }
-      day = "2027-01-{10 + haul}"
-      for half in 0..2 {
-        pull = [(3, 0), (3, 2 * force), (seconds, force), (3, 0)]
-        record_steps("{(14 * haul + 17 * half) % 31}-{half}", "{day} 08:0{half}:00", rate: 10, pull)
-      }
-
-      noted.push("{day},08:00,08:01,Ridge,dry,spruce,4,30")
-    }
-
-    write_hauls(noted)
-    expect printed_section("PLAN FOR TOMORROW").lines()[2]
-      == if hauls_since < 5 {
-        "  Load up to 258 kg. Expect 1m46s of pulling."
-      } else {
-        "  Load up to 516 kg. Expect 1m40s of pulling."
-      }
-  })
-}
-
 // Reads the length of time, such as 1h02m05s, that comes just after `before`.
 fn seconds_after(text: Str, before: Str) -> Int {
   (_, some(rest)) = text.cut_text(before) else panic("it isn't in the text")
@@ -246,9 +207,9 @@ test "the horse gets its breather when a load ends just as one is due" with scen
 }
 
 // No haul with 5 s of sustained effort is too quick for 24 m.
-const short_trails: List<Text> = ["Ridge,24,dry", "Brook,240,mud"]
+pub const short_trails: List<Text> = ["Ridge,24,dry", "Brook,240,mud"]
 
-const easy_haul: List<(Int, Int)> = [(3, 0), (3, 2000), (20, 1000), (3, 0)]
+pub const easy_haul: List<(Int, Int)> = [(3, 0), (3, 2000), (20, 1000), (3, 0)]
 
 const stalled_haul: List<(Int, Int)> = [(3, 0), (4, 5000), (9, 0), (4, 5200), (3, 0)]
 
@@ -305,7 +266,7 @@ fn haul_of_kind(kind: HaulKind, starting_force: Int) -> List<(Int, Int)> {
   }
 }
 
-fn heaviest_load_on_ridge() -> Int {
+pub fn heaviest_load_on_ridge() -> Int {
   line = printed_section("PLAN FOR TOMORROW").lines()[2]
   line.trim_prefix("  Load up to ").cut(' ').0.to_int() else panic("the weight comes first")
 }
@@ -329,163 +290,6 @@ test "no load would take too much to start in any of the last five hauls, howeve
     }))
 
     expect kilograms <= heaviest_load_on_ridge()
-  })
-}
-
-const missed_pull_warning =
-  "! The haul on line 2 of hauls.csv misses a pull that was already under way. Check its times."
-
-test "a haul whose first pull began just before its noted time needs no warning" with scenarios {
-  with_diary(sample_limits, () => {
-    steps = [(8, 0), (3, 4000), (85, 2000), (30, 0), (3, 1500), (20, 800), (5, 0)]
-    record_steps("a", "2027-01-06 07:59:50", rate: 10, steps)
-    write_hauls(["2027-01-06,08:00,08:02,Ridge,dry,spruce,4,30"])
-    expect not printed("diary").contains(missed_pull_warning)
-    expect heaviest_load_on_ridge() == 180
-  })
-}
-
-test "a hard pull in a haul's noted time limits the plan, whenever it began" (
-  delay: u8,
-  extra: u8,
-  follows_another: Bool,
-) with scenarios {
-  with_diary(sample_limits, () => {
-    // These count from 07:58. The haul before lasts for the first minute, and this one for the
-    // third.
-    (start, seconds) = (5 + 5 * (Int(delay) % 35), 10 + 5 * (Int(extra) % 30))
-    write_trails(["Ridge,30,dry", "Brook,240,mud"])
-    record_steps("a", "2027-01-06 07:58:00", rate: 10, [(start, 0), (seconds, 6000), (3, 0)])
-    var noted: List<Text> = ["2027-01-06,08:00,08:00,Ridge,dry,spruce,4,30"]
-    if follows_another { noted.push("2027-01-06,07:58,07:58,Ridge,dry,spruce,4,30") }
-    write_hauls(noted)
-
-    (is_in_time, is_taken) = (start + seconds > 120, follows_another and start < 60)
-    expect heaviest_load_on_ridge() == if is_in_time or is_taken { 60 } else { 152 }
-    expect printed("diary").count(missed_pull_warning) == Int(is_in_time and is_taken)
-  })
-}
-
-test "a hard pull isn't averaged away by an easy one" with scenarios {
-  with_diary(owners_limits, () => {
-    write_trails(["Culmea,40,mud"])
-    write_hauls(["2027-01-05,08:00,08:03,Culmea,mud,spruce,4,30"])
-    write_waiting(["A,Culmea,spruce,4,30", "B,Culmea,spruce,4,24"])
-    steps = [(3, 0), (60, 2200), (30, 0), (90, 600), (3, 0)]
-    record_steps("a", "2027-01-05 08:00:00", rate: 1, steps)
-    expect printed("diary") == """
-      DAILY WORKLOAD
-        Day         Pulls  Pulling  Resting  Total N·s  Sustained N  Peak N   Peak at  >1500 N  >3200 N
-        2027-01-05      2    2m30s      30s     186000         1234    2200  08:00:03    1m00s        -
-
-      TRAIL DRAG (N per tonne, in the last 5 hauls)
-        Trail   Ground  Hauls  Usual  Hardest  Hardest start
-        Culmea  mud         1   9129     9129           9129
-
-      LIKELY SNAGS
-        None found.
-
-      PLAN FOR TOMORROW
-        Culmea (40 m, mud)
-          Drag: 9129 N per tonne, 9129 to start (measured).
-          Load up to 164 kg. Expect 2m30s of pulling.
-          Stop for 30s after each 1m30s of pulling (1 stop).
-          Rest for 4m00s after each load.
-            Load  Logs   kg  Sustained N  Start N
-            1     B     154         1406     1406
-
-        In all: 1 load, 2m30s of pulling, 7m40s with rests and walking back.
-
-      LEFT FOR ANOTHER DAY
-        None.
-
-      TOO HEAVY FOR THE HORSE
-        Trail   Log   kg  Limit kg
-        Culmea  A    241       164
-
-      """
-  })
-}
-
-test "a pull is long with 10 s of taut readings, and its slack doesn't count" with scenarios {
-  with_diary(owners_limits, () => {
-    write_trails(["Culmea,40,mud", "Poiana,40,mud"])
-    write_hauls([
-      "2027-01-05,08:00,08:01,Culmea,mud,spruce,4,30",
-      "2027-01-05,08:10,08:11,Poiana,mud,spruce,4,30",
-    ])
-    write_waiting(["A,Culmea,spruce,4,30", "B,Culmea,spruce,4,24"])
-    long = [(3, 0), (10, 2200), (5, 0), (40, 600), (3, 0)]
-    record_steps("a", "2027-01-05 08:00:00", rate: 1, long)
-    with_slack = [(3, 0), (5, 2200), (1, 0), (4, 2200), (5, 0), (40, 600), (3, 0)]
-    record_steps("b", "2027-01-05 08:10:00", rate: 1, with_slack)
-    expect printed("diary") == """
-      DAILY WORKLOAD
-        Day         Pulls  Pulling  Resting  Total N·s  Sustained N  Peak N   Peak at  >1500 N  >3200 N
-        2027-01-05      4    1m40s    9m15s      89800          840    2200  08:00:03    19.0s        -
-
-      TRAIL DRAG (N per tonne, in the last 5 hauls)
-        Trail   Ground  Hauls  Usual  Hardest  Hardest start
-        Culmea  mud         1   9129     9129           9129
-        Poiana  mud         1   3420     3420           9129
-
-      LIKELY SNAGS
-        None found.
-
-      PLAN FOR TOMORROW
-        Culmea (40 m, mud)
-          Drag: 9129 N per tonne, 9129 to start (measured).
-          Load up to 164 kg. Expect 50s of pulling.
-          Rest for 4m00s after each load.
-            Load  Logs   kg  Sustained N  Start N
-            1     B     154         1406     1406
-
-        Poiana (40 m, mud)
-          Drag: 3420 N per tonne, 9129 to start (measured).
-          Load up to 350 kg. Expect 50s of pulling.
-          Rest for 4m00s after each load.
-
-        In all: 1 load, 50s of pulling, 5m30s with rests and walking back.
-
-      LEFT FOR ANOTHER DAY
-        None.
-
-      TOO HEAVY FOR THE HORSE
-        Trail   Log   kg  Limit kg
-        Culmea  A    241       164
-
-      """
-  })
-}
-
-test "no load would pass the sustained limit at the drag of any long pull" (
-  drawn: List<(u8, u8, u8?)>,
-  is_cut_off: Bool,
-) with scenarios {
-  with_diary(sample_limits, () => {
-    write_trails(short_trails)
-    write_waiting(["A,Ridge,spruce,4,30"])
-    var steps = List<(Int, Int)>(), long_forces = List<Int>()
-    for (length, strength, late_snag) in drawn.first_items(6) {
-      (seconds, force) = (8 + Int(length) % 9, 300 + 10 * Int(strength))
-
-      // A snag in the last 7 s passes for the start, so the pull counts at its mean.
-      snagged_s = if late_snag is some(snag) { 1 + Int(snag) % 7 } else { 0 }
-      if snagged_s > 0 {
-        steps.extend([(3, 0), (seconds - snagged_s, force), (snagged_s, force + 100)])
-      } else {
-        steps.extend([(3, 0), (3, force + 100), (seconds - 3, force)])
-      }
-
-      if seconds >= 10 {
-        long_forces.push(force + (100 * snagged_s).ceil_div(seconds))
-      }
-    }
-
-    if not is_cut_off { steps.push((3, 0)) }
-    record_hauls(rate: 10, [("Ridge,dry", easy_haul), ("Ridge,dry", steps)])
-    kilograms = heaviest_load_on_ridge()
-    for force in long_forces { expect kilograms * force <= 241 * 1500 }
   })
 }
 
@@ -543,109 +347,6 @@ test "a long pull that's all start still limits the loads" with scenarios {
       ("Ridge,dry", [(3, 0), (38, 2000), (2, 3000), (3, 0)]),
     ])
     expect printed_rows("TOO HEAVY FOR THE HORSE") == [["Ridge", "A", "241", "176"]]
-  })
-}
-
-test "a pull that began just before a haul's noted time is part of it" with scenarios {
-  with_diary(owners_limits, () => {
-    write_trails(["Culmea,40,mud"])
-    write_hauls(["2027-01-05,08:00,08:01,Culmea,mud,spruce,4,30"])
-    write_waiting(["A,Culmea,spruce,4,30", "B,Culmea,spruce,4,24"])
-    steps = [(3, 0), (1, 3600), (19, 2200), (10, 0), (1, 1600), (19, 800), (3, 0)]
-    record_steps("a", "2027-01-05 07:59:55", rate: 1, steps)
-    expect printed("diary") == """
-      DAILY WORKLOAD
-        Day         Pulls  Pulling  Resting  Total N·s  Sustained N  Peak N   Peak at  >1500 N  >3200 N
-        2027-01-05      2      40s      10s      62200         1500    3600  07:59:58    21.0s     1.0s
-
-      TRAIL DRAG (N per tonne, in the last 5 hauls)
-        Trail   Ground  Hauls  Usual  Hardest  Hardest start
-        Culmea  mud         1   9129     9129          14938
-
-      LIKELY SNAGS
-        None found.
-
-      PLAN FOR TOMORROW
-        Culmea (40 m, mud)
-          Drag: 9129 N per tonne, 14938 to start (measured).
-          Load up to 164 kg. Expect 40s of pulling.
-          Rest for 4m00s after each load.
-            Load  Logs   kg  Sustained N  Start N
-            1     B     154         1406     2301
-
-        In all: 1 load, 40s of pulling, 5m20s with rests and walking back.
-
-      LEFT FOR ANOTHER DAY
-        None.
-
-      TOO HEAVY FOR THE HORSE
-        Trail   Log   kg  Limit kg
-        Culmea  A    241       164
-
-      """
-  })
-}
-
-test "a haul doesn't take a pull that ends as it begins, or one from the haul before"
-    with scenarios {
-  with_diary(owners_limits, () => {
-    write_trails(["Culmea,40,mud", "Poiana,40,mud"])
-    write_hauls([
-      "2027-01-05,08:00,08:01,Culmea,mud,spruce,4,30",
-      "2027-01-05,08:02,08:03,Poiana,mud,spruce,4,30",
-    ])
-    write_waiting(["A,Culmea,spruce,4,30", "B,Culmea,spruce,4,24"])
-    record_steps("a", "2027-01-05 07:59:47", rate: 1, [
-      (3, 0),
-      (10, 3000),
-      (5, 0),
-      (1, 2200),
-      (39, 1200),
-      (73, 0),
-      (1, 2400),
-      (19, 1400),
-      (5, 0),
-      (1, 2200),
-      (39, 1200),
-      (3, 0),
-    ])
-    expect printed("diary") == """
-      DAILY WORKLOAD
-        Day         Pulls  Pulling  Resting  Total N·s  Sustained N  Peak N   Peak at  >1500 N  >3200 N
-        2027-01-05      4    1m50s    1m23s     157000         1364    3000  07:59:50    13.0s        -
-
-      TRAIL DRAG (N per tonne, in the last 5 hauls)
-        Trail   Ground  Hauls  Usual  Hardest  Hardest start
-        Culmea  mud         1   5810     5810           9959
-        Poiana  mud         1   4980     4980           9129
-        ! The haul on line 3 of hauls.csv misses a pull that was already under way. Check its times.
-
-      LIKELY SNAGS
-        None found.
-
-      PLAN FOR TOMORROW
-        Culmea (40 m, mud)
-          Drag: 5810 N per tonne, 9959 to start (measured).
-          Load up to 258 kg. Expect 1m00s of pulling.
-          Rest for 4m00s after each load.
-            Load  Logs   kg  Sustained N  Start N
-            1     A     241         1401     2401
-            2     B     154          895     1534
-
-        Poiana (40 m, mud)
-          Drag: 4980 N per tonne, 9129 to start (measured).
-          Load up to 301 kg. Expect 40s of pulling.
-          Rest for 4m00s after each load.
-
-        In all: 2 loads, 2m00s of pulling, 11m20s with rests and walking back.
-
-      LEFT FOR ANOTHER DAY
-        None.
-
-      TOO HEAVY FOR THE HORSE
-        None.
-
-      """
   })
 }
 
