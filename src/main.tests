@@ -3,7 +3,6 @@ import random
 import server/scenarios { CommandResult, run_command, write_file }
 import ./force { Reading }
 import ./layout { clock }
-import ./limits
 import ./samples { moment, owners_limits, recorded, sample_limits }
 
 const trails_header = "trail,length_m,ground"
@@ -91,17 +90,6 @@ pub fn printed_section(title: Str) -> Text {
 
 pub fn refusal(exit_code: u8, message: Str) -> CommandResult {
   CommandResult { exit_code, stderr: "horse-diary: {message}\n" }
-}
-
-test "a place where two hauls were jerked is a likely snag" with scenarios {
-  with_diary(sample_limits, () => {
-    expect printed_section("LIKELY SNAGS") == "None found."
-    record_two_days()
-    expect printed_section("LIKELY SNAGS") == """
-      Trail  From the hitch  Hauls snagged  Worst N
-      Ridge      about 40 m         2 of 3     3100
-      """
-  })
 }
 
 test "the plan has loads and rests for each trail, and lists the other logs apart" with scenarios {
@@ -259,428 +247,18 @@ test "a top weight holds the loads down after a slip in a diameter" with scenari
   })
 }
 
-test "--pulls gives each pull's hardest stretch, and where it begins" with scenarios {
-  with_diary("{owners_limits}stretch_s = 5", () => {
-    // Each run is a number of readings, and their force.
-    runs: List<(Int, Int)> = [(6, 0), (1, 2500), (9, 1000), (12, 1800), (4, 1000), (12, 1800)]
-      + [(10, 0), (1, 2500), (5, 1000), (4, 2000), (1, 199), (1, -50), (3, 2000), (1, 2001)]
-      + [(10, 0), (1, 2500), (14, 1000)]
-      + [(10, 0), (1, 2500), (5, 1000), (1, 1001), (12, 1000), (1, 1002), (3, 1000), (6, 0)]
-    readings = runs.flat_map(((count, force)) => List.filled(count, i16(force)))
-    record_readings("a", "2027-01-05 08:00:00", rate: 2, readings)
-    expect printed("diary --pulls 2027-01-05") == """
-      PULLS ON 2027-01-05
-        Start     Pulling  Total N·s  Start N       at  Sustained N  Stretch N       at  Peak N       at  >Sustained  >Peak  Rest
-        08:00:03      19s  29350.000     2500  +0.000s         1600       1800  +5.000s    2500  +0.000s       12.5s      -    5s
-        08:00:27       8s  11750.500     2500  +0.000s         2001       1601  +3.000s    2500  +0.000s        4.5s      -    5s
-        08:00:40       8s   8250.000     2500  +0.000s         1000          -        -    2500  +0.000s        0.5s      -    5s
-        08:00:52      12s  12251.500     2500  +0.000s         1001       1001  +5.000s    2500  +0.000s        0.5s      -     -
-
-      """
-  })
-}
-
 // One pull that takes a second of `starting_force`, and then these steps.
-fn started(steps: List<(Int, Int)>, starting_force: Int = 2000) -> List<(Int, Int)> {
+pub fn started(steps: List<(Int, Int)>, starting_force: Int = 2000) -> List<(Int, Int)> {
   [(3, 0), (1, starting_force)] + steps + [(3, 0)]
 }
 
-test "a hard stretch limits the loads, whether its haul is measured or left out" with scenarios {
-  with_diary("{owners_limits}stretch_s = 10", () => {
-    steps: List<(Int, Int)> = [(3, 0), (1, 2000), (26, 800), (27, 2000), (26, 800), (each(0, 3), 0)]
-    write_trails(["Culmea,60,mud"])
-    record_hauls(rate: 1, [("Culmea,mud", easy_haul), ("Culmea,mud", steps)])
-    write_waiting(["L1,Culmea,spruce,4,30"])
-    expect printed_rows("TOO HEAVY FOR THE HORSE") == [["Culmea", "L1", "241", "180"]]
-  })
-}
-
-test "a stretch counts though its haul has no long pull and too little effort" with scenarios {
-  with_diary("{owners_limits}stretch_s = 5", () => {
-    bouncing = started([(2, 0), (1, 2000)].repeat(3))
-    write_trails(["Culmea,80,mud"])
-    record_hauls(rate: 1, [("Culmea,mud", started([(30, 400)])), ("Culmea,mud", bouncing)])
-    report = printed("diary")
-    expect report.contains("it has under 5 s of sustained effort")
-    expect report.contains("Drag: 3320 N per tonne")
-  })
-}
-
-test "no load would pass the sustained limit at the drag of any stretch after a start" (
-  drawn: List<(u8, u8)>,
-  stretch_s: limits.StretchSeconds,
-  is_cut_off: Bool,
-  is_on_mud: Bool,
-) with scenarios {
-  // With this peak limit, starting never decides the weight.
-  with_diary("{sample_limits.replace("3000", "9000")}stretch_s = {stretch_s}", () => {
-    write_trails(short_trails)
-    write_waiting(["A,Ridge,spruce,4,30"])
-    var body = List.filled(stretch_s, 300)
-    for (length, strength) in drawn.first_items(8) {
-      body.grow_by(strength % 3, 0)
-      body.grow_by(1 + length % 30, 200 + 10 * Int(strength))
-    }
-
-    steps =
-      [(3, 0), (3, 2750)] + body.map(force => (1, force)) + [(if is_cut_off { 0 } else { 3 }, 0)]
-    route = if is_on_mud { "Ridge,mud" } else { "Ridge,dry" }
-    record_hauls(rate: 10, [(route, easy_haul), (route, steps)])
-    kilograms = heaviest_load_on_ridge()
-    for at in 0..=body.size - stretch_s {
-      expect kilograms * body[at..at + stretch_s].sum() <= 241 * 1500 * stretch_s
-    }
-  })
-}
-
-test "a left-out haul's stretch raises the drag, but shows no climb" with scenarios {
-  with_diary("{owners_limits}stretch_s = 10", () => {
-    write_trails(["Culmea,80,mud"])
-    record_hauls(rate: 1, [
-      ("Culmea,mud", started([(26, 800), (27, 1400), (26, 800)])),
-      ("Culmea,mud", [(3, 0), (1, 2000), (26, 800), (27, 2000), (26, 800)]),
-    ])
-    write_waiting(["L1,Culmea,spruce,4,30", "L2,Culmea,spruce,4,24"])
-    expect printed("diary") == """
-      DAILY WORKLOAD
-        Day         Pulls  Pulling  Resting  Total N·s  Sustained N  Peak N   Peak at  >1500 N  >3200 N
-        2027-01-05      2    2m40s   58m40s     179000         1116    2000  08:00:03    29.0s        -
-
-      TRAIL DRAG (N per tonne, in the last 5 hauls)
-        Trail   Ground  Hauls  Usual  Hardest  Hardest start
-        Culmea  mud         1   5810     5810           8299
-        ! The haul on line 3 of hauls.csv is left out: the recording starts or stops during a pull.
-
-      LIKELY SNAGS
-        None found.
-
-      LIKELY CLIMBS
-        None found.
-
-      PLAN FOR TOMORROW
-        Culmea (80 m, mud)
-          Drag: 8299 N per tonne, 8299 to start (measured).
-          Load up to 180 kg. Expect 1m20s of pulling.
-          This allows for a harder or slower haul that's left out above.
-          Rest for 4m00s after each load.
-            Load  Logs   kg  Sustained N  Start N
-            1     L2    154         1279     1279
-
-        In all: 1 load, 1m20s of pulling, 6m40s with rests and walking back.
-
-      LEFT FOR ANOTHER DAY
-        None.
-
-      TOO HEAVY FOR THE HORSE
-        Trail   Log   kg  Limit kg
-        Culmea  L1   241       180
-
-      """
-  })
-}
-
-test "a climb comes from the trail's last five hauls, on any ground" with scenarios {
-  with_diary("{owners_limits}stretch_s = 10", () => {
-    slight: List<(Int, Int)> = [(19, 900), (10, 1250), (9, 900), (1, 200)]
-    write_trails(["Culmea,40,mud"])
-    record_hauls(rate: 1, [
-      ("Culmea,mud", started([(19, 800), (10, 2400), (10, 800)])),
-      ("Culmea,dry", started([(9, 800), (10, 2000), (20, 800)])),
-      ("Culmea,mud", started([(39, 1200)])),
-      ("Culmea,mud", started([(39, 1200)])),
-      ("Culmea,mud", started(slight, starting_force: 2301)),
-      ("Culmea,mud", started(slight, starting_force: 2100)),
-    ])
-    write_waiting(["L1,Culmea,spruce,4,20"])
-    expect printed("diary") == """
-      DAILY WORKLOAD
-        Day         Pulls  Pulling   Resting  Total N·s  Sustained N  Peak N   Peak at  >1500 N  >3200 N
-        2027-01-05      6    4m00s  4h56m40s     272201         1119    2400  08:00:23    26.0s        -
-
-      TRAIL DRAG (N per tonne, in the last 5 hauls)
-        Trail   Ground  Hauls  Usual  Hardest  Hardest start
-        Culmea  dry         1   8299     8299           8299
-        Culmea  mud         5   5187     9959           9548
-
-      LIKELY SNAGS
-        None found.
-
-      LIKELY CLIMBS
-        Trail   From the hitch   Hauls  Worst N
-        Culmea       about 9 m  2 of 5     2000
-
-      PLAN FOR TOMORROW
-        Culmea (40 m, mud)
-          Drag: 9959 N per tonne, 9548 to start (measured).
-          Load up to 150 kg. Expect 40s of pulling.
-          Rest for 4m00s after each load.
-            Load  Logs   kg  Sustained N  Start N
-            1     L1    107         1066     1022
-
-        In all: 1 load, 40s of pulling, 5m20s with rests and walking back.
-
-      LEFT FOR ANOTHER DAY
-        None.
-
-      TOO HEAVY FOR THE HORSE
-        None.
-
-      """
-  })
-}
-
-test "climbs are listed in the order of trails.csv" with scenarios {
-  with_diary("{owners_limits}stretch_s = 10", () => {
-    steps = started([(26, 800), (27, 2000), (26, 800)])
-    past = ["Culmea,mud", "Lunca,mud"].repeat(2).map(route => (route, steps))
-    write_trails(["Lunca,40,mud", "Poiana,50,mud", "Culmea,80,mud"])
-    record_hauls(rate: 1, past)
-    expect printed_section("LIKELY CLIMBS") == """
-      Trail   From the hitch   Hauls  Worst N
-      Lunca       about 13 m  2 of 2     2000
-      Culmea      about 26 m  2 of 2     2000
-      """
-  })
-}
-
-test "loads suit the climb, and the horse gets a breather at its foot" with scenarios {
-  with_diary("{owners_limits}stretch_s = 10", () => {
-    climbing = ("Culmea,mud"[..], started([(26, 800), (27, 2000), (26, 800)]))
-    level = ("Lunca,mud"[..], started([(39, 1200)]))
-    write_trails(["Culmea,80,mud", "Lunca,40,mud"])
-    record_hauls(rate: 1, [climbing, climbing, level, level])
-    write_waiting(["L1,Culmea,spruce,4,30", "L2,Culmea,spruce,4,24", "L3,Lunca,spruce,4,30"])
-    expect printed("diary") == """
-      DAILY WORKLOAD
-        Day         Pulls  Pulling   Resting  Total N·s  Sustained N  Peak N   Peak at  >1500 N  >3200 N
-        2027-01-05      4    4m00s  2h56m40s     292800         1215    2000  08:00:03    58.0s        -
-
-      TRAIL DRAG (N per tonne, in the last 5 hauls)
-        Trail   Ground  Hauls  Usual  Hardest  Hardest start
-        Culmea  mud         2   8299     8299           8299
-        Lunca   mud         2   4980     4980           8299
-
-      LIKELY SNAGS
-        None found.
-
-      LIKELY CLIMBS
-        Trail   From the hitch   Hauls  Worst N
-        Culmea      about 26 m  2 of 2     2000
-
-      PLAN FOR TOMORROW
-        Culmea (80 m, mud)
-          Drag: 8299 N per tonne, 8299 to start (measured).
-          Load up to 180 kg. Expect 1m20s of pulling.
-          Stop for 30s before the climb, about 26 m from the hitch.
-          Rest for 4m00s after each load.
-            Load  Logs   kg  Sustained N  Start N
-            1     L2    154         1279     1279
-
-        Lunca (40 m, mud)
-          Drag: 4980 N per tonne, 8299 to start (measured).
-          Load up to 301 kg. Expect 40s of pulling.
-          Rest for 4m00s after each load.
-            Load  Logs   kg  Sustained N  Start N
-            1     L3    241         1201     2001
-
-        In all: 2 loads, 2m00s of pulling, 12m30s with rests and walking back.
-
-      LEFT FOR ANOTHER DAY
-        None.
-
-      TOO HEAVY FOR THE HORSE
-        Trail   Log   kg  Limit kg
-        Culmea  L1   241       180
-
-      """
-  })
-}
-
-test "the breathers at a climb and on either side of it all take time from the day" with scenarios {
-  short_day = owners_limits.replace("workday_min = 300", "workday_min = 39")
-  with_diary("{short_day}stretch_s = 10", () => {
-    steps = started([(89, 800), (30, 0), (1, 1800), (10, 800), (30, 2000), (69, 800)])
-    write_trails(["Culmea,200,mud"])
-    record_hauls(rate: 1, [("Culmea,mud", steps), ("Culmea,mud", steps)])
-    write_waiting(["L1,Culmea,spruce,4,24", "L2,Culmea,spruce,4,24", "L3,Culmea,spruce,4,24"])
-    expect printed("diary") == """
-      DAILY WORKLOAD
-        Day         Pulls  Pulling  Resting  Total N·s  Sustained N  Peak N   Peak at  >1500 N  >3200 N
-        2027-01-05      4    6m40s   57m10s     396400          986    2000  08:00:03    1m04s        -
-
-      TRAIL DRAG (N per tonne, in the last 5 hauls)
-        Trail   Ground  Hauls  Usual  Hardest  Hardest start
-        Culmea  mud         2   8299     8299           8299
-
-      LIKELY SNAGS
-        None found.
-
-      LIKELY CLIMBS
-        Trail   From the hitch   Hauls  Worst N
-        Culmea     about 100 m  2 of 2     2000
-
-      PLAN FOR TOMORROW
-        Culmea (200 m, mud)
-          Drag: 8299 N per tonne, 8299 to start (measured).
-          Load up to 180 kg. Expect 3m20s of pulling.
-          Stop for 30s before the climb, about 100 m from the hitch.
-          Stop for 30s after each 1m30s of pulling (2 stops).
-          Rest for 5m00s after each load.
-            Load  Logs   kg  Sustained N  Start N
-            1     L1    154         1279     1279
-            2     L2    154         1279     1279
-
-        In all: 2 loads, 6m40s of pulling, 26m20s with rests and walking back.
-
-      LEFT FOR ANOTHER DAY
-        Trail   Log   kg
-        Culmea  L3   154
-
-      TOO HEAVY FOR THE HORSE
-        None.
-
-      """
-  })
-}
-
-test "another trail's stretches don't make new ground look easier" with scenarios {
-  with_diary("{owners_limits}stretch_s = 10", () => {
-    write_trails(["Lunca,40,mud", "Culmea,40,mud"])
-    record_hauls(rate: 1, [
-      ("Lunca,dry", started([(39, 1000)])),
-      ("Culmea,dry", started([(32, 800), (10, 1600)])),
-      ("Culmea,mud", started([(32, 1300), (10, 2100)])),
-    ])
-    write_waiting(["L1,Lunca,spruce,4,31", "L2,Lunca,spruce,4,24"])
-    expect printed("diary") == """
-      DAILY WORKLOAD
-        Day         Pulls  Pulling   Resting  Total N·s  Sustained N  Peak N   Peak at  >1500 N  >3200 N
-        2027-01-05      3    2m06s  1h58m37s     149200         1171    2100  10:00:36    23.0s        -
-
-      TRAIL DRAG (N per tonne, in the last 5 hauls)
-        Trail   Ground  Hauls  Usual  Hardest  Hardest start
-        Culmea  dry         1   6640     6640           8299
-        Culmea  mud         1   8714     8714           8299
-        Lunca   dry         1   4150     4150           8299
-
-      LIKELY SNAGS
-        None found.
-
-      LIKELY CLIMBS
-        Trail   From the hitch   Hauls  Worst N
-        Culmea      about 28 m  2 of 2     2100
-
-      PLAN FOR TOMORROW
-        Lunca (40 m, mud)
-          Drag: 6225 N per tonne, 8299 to start (estimated from other trails).
-          Load up to 240 kg. Expect 40s of pulling.
-          Rest for 4m00s after each load.
-            Load  Logs   kg  Sustained N  Start N
-            1     L2    154          959     1279
-
-        Culmea (40 m, mud)
-          Drag: 8714 N per tonne, 8299 to start (measured).
-          Load up to 172 kg. Expect 43s of pulling.
-          Stop for 30s before the climb, about 28 m from the hitch.
-          Rest for 4m00s after each load.
-
-        In all: 1 load, 40s of pulling, 5m20s with rests and walking back.
-
-      LEFT FOR ANOTHER DAY
-        None.
-
-      TOO HEAVY FOR THE HORSE
-        Trail  Log   kg  Limit kg
-        Lunca  L1   257       240
-
-      """
-  })
-}
-
-test "strides on a climb aren't snags, though a stump beyond it is" with scenarios {
-  with_diary("{owners_limits}stretch_s = 10", () => {
-    strides = [(1, 1600), (1, 2400)].repeat(10)
-    steps = started([(49, 800)] + strides + [(19, 800), (1, 3000), (10, 800)])
-    write_trails(["Culmea,100,mud"])
-    record_hauls(rate: 1, [("Culmea,mud", steps), ("Culmea,mud", steps)])
-    write_waiting(["L1,Culmea,spruce,4,30", "L2,Culmea,spruce,4,24"])
-    expect printed("diary") == """
-      DAILY WORKLOAD
-        Day         Pulls  Pulling  Resting  Total N·s  Sustained N  Peak N   Peak at  >1500 N  >3200 N
-        2027-01-05      2    3m20s   58m20s     214800         1071    3000  08:01:32    44.0s        -
-
-      TRAIL DRAG (N per tonne, in the last 5 hauls)
-        Trail   Ground  Hauls  Usual  Hardest  Hardest start
-        Culmea  mud         2   8299     8299           8299
-
-      LIKELY SNAGS
-        Trail   From the hitch  Hauls snagged  Worst N
-        Culmea      about 89 m         2 of 2     3000
-
-      LIKELY CLIMBS
-        Trail   From the hitch   Hauls  Worst N
-        Culmea      about 49 m  2 of 2     2000
-
-      PLAN FOR TOMORROW
-        Culmea (100 m, mud)
-          Drag: 8299 N per tonne, 8299 to start (measured).
-          Load up to 180 kg. Expect 1m40s of pulling.
-          Stop for 30s before the climb, about 49 m from the hitch.
-          Rest for 4m00s after each load.
-            Load  Logs   kg  Sustained N  Start N
-            1     L2    154         1279     1279
-
-        In all: 1 load, 1m40s of pulling, 7m50s with rests and walking back.
-
-      LEFT FOR ANOTHER DAY
-        None.
-
-      TOO HEAVY FOR THE HORSE
-        Trail   Log   kg  Limit kg
-        Culmea  L1   241       180
-
-      """
-  })
-}
-
 // Each trail's load limit and number of breathers.
-fn limits_and_breathers(report: Str) -> List<(Int, Int)> {
+pub fn limits_and_breathers(report: Str) -> List<(Int, Int)> {
   report.split_text("Load up to ")[1..].map(part => {
     (_, rest) = part.cut_text("of pulling (")
     stops = (rest else "0").cut(' ').0.to_int() else panic("the count comes first")
     kilograms = part.cut(' ').0.to_int() else panic("the weight comes first")
     (kilograms, stops + part.count("before the climb"))
-  })
-}
-
-test "stretch_s never raises a load limit, takes a breather away or changes the workload" (
-  seed: u32,
-) with scenarios {
-  with_diary(owners_limits, () => {
-    var rng = random.new(seed), past = List<(Str, List<(Int, Int)>)>()
-    routes: [Str] = ["Culmea,dry", "Culmea,mud", "Lunca,dry", "Lunca,snow"]
-    for _ in 0..rng.below(12) {
-      var steps: List<(Int, Int)> = [(3, 0), (1, 1500)]
-      for _ in 0..1 + rng.below(5) {
-        steps.extend([(1 + rng.below(50), 300 + rng.below(1500)), (rng.below(4), 0)])
-      }
-
-      past.push((routes[rng.below(4)], steps + [(2 + rng.below(2), 0)]))
-    }
-
-    write_trails(["Culmea,100,mud", "Lunca,181,mud", "Poiana,40,dry"])
-    record_hauls(rate: 1, past)
-    before = printed("diary")
-    write_horse("{owners_limits}stretch_s = {5 + rng.below(30)}\n")
-    after = printed("diary")
-
-    expect after.cut_text("TRAIL DRAG").0 == before.cut_text("TRAIL DRAG").0
-    expect after.lines().filter(line => line.has('!'))
-      == before.lines().filter(line => line.has('!'))
-    without = limits_and_breathers(before)
-    for index, (kilograms, breathers) in limits_and_breathers(after) {
-      expect kilograms <= without[index].0 and breathers >= without[index].1
-    }
   })
 }
 
