@@ -1,4 +1,5 @@
-// These tests run the real main on a simulated machine.
+// The helpers for the tests in end_to_end/, which run the real main on a simulated machine. They
+// set up a diary, give samples to put in it, and read what the command prints.
 import server/scenarios { CommandResult, run_command, write_file }
 import ./force { Reading }
 import ./layout { clock }
@@ -73,6 +74,20 @@ pub fn record_two_days() {
   ])
 }
 
+// No haul with 5 s of sustained effort is too quick for 24 m.
+pub const short_trails: List<Text> = ["Ridge,24,dry", "Brook,240,mud"]
+
+pub const easy_haul: List<(Int, Int)> = [(3, 0), (3, 2000), (20, 1000), (3, 0)]
+
+// One pull that takes a second of `starting_force`, and then these steps.
+pub fn started(steps: List<(Int, Int)>, starting_force: Int = 2000) -> List<(Int, Int)> {
+  [(3, 0), (1, starting_force)] + steps + [(3, 0)]
+}
+
+pub fn refusal(exit_code: u8, message: Str) -> CommandResult {
+  CommandResult { exit_code, stderr: "horse-diary: {message}\n" }
+}
+
 pub fn printed(arguments: Str) -> Text {
   result = run_command(arguments)
   expect (result.exit_code, result.stderr) == (0, "")
@@ -85,10 +100,6 @@ pub fn printed_section(title: Str) -> Text {
   lines = rest.lines()
   end = lines.find_where(line => not line.is_empty() and not line.starts_with(" ")) else lines.size
   lines[..end].map(line => line.trim_prefix("  ")).join("\n").trim_end()
-}
-
-pub fn refusal(exit_code: u8, message: Str) -> CommandResult {
-  CommandResult { exit_code, stderr: "horse-diary: {message}\n" }
 }
 
 // The cells of a section's rows, without its headings or warnings.
@@ -113,19 +124,9 @@ pub fn seconds_after(text: Str, before: Str) -> Int {
   total
 }
 
-// No haul with 5 s of sustained effort is too quick for 24 m.
-pub const short_trails: List<Text> = ["Ridge,24,dry", "Brook,240,mud"]
-
-pub const easy_haul: List<(Int, Int)> = [(3, 0), (3, 2000), (20, 1000), (3, 0)]
-
 pub fn heaviest_load_on_ridge() -> Int {
   line = printed_section("PLAN FOR TOMORROW").lines()[2]
   line.trim_prefix("  Load up to ").cut(' ').0.to_int() else panic("the weight comes first")
-}
-
-// One pull that takes a second of `starting_force`, and then these steps.
-pub fn started(steps: List<(Int, Int)>, starting_force: Int = 2000) -> List<(Int, Int)> {
-  [(3, 0), (1, starting_force)] + steps + [(3, 0)]
 }
 
 // Each trail's load limit and number of breathers.
