@@ -3,7 +3,7 @@ import sim
 import server/scenarios { run_command, write_file }
 import ../main {
   printed, record_readings, record_steps, record_two_days, refusal, with_diary, write_hauls,
-  write_horse, write_waiting,
+  write_horse, write_trails, write_waiting,
 }
 import ../samples { owners_limits, sample_limits }
 
@@ -79,6 +79,15 @@ test "recordings that share even one reading's time are refused" with scenarios 
   with_diary(sample_limits, () => {
     record_readings("a", "2027-01-06 08:00:00", rate: 1000, List.filled(1001, i16(0)))
     record_readings("b", "2027-01-06 08:00:01", rate: 1000, [900])
+    expect run_command("diary") == refusal(1, "readings/b: it starts before readings/a ends")
+  })
+}
+
+test "recordings that overlap only in slack are refused" with scenarios {
+  with_diary(owners_limits, () => {
+    write_trails(["Culmea,40,mud"])
+    record_steps("a", "2027-01-05 08:00:00", rate: 1, [(3, 0), (1, 2000), (19, 1000), (3, 0)])
+    record_steps("b", "2027-01-05 08:00:25", rate: 1, [(3, 0), (5, 900), (3, 0)])
     expect run_command("diary") == refusal(1, "readings/b: it starts before readings/a ends")
   })
 }

@@ -256,6 +256,66 @@ test "a stall counts on its own ground, until five later hauls have been measure
   })
 }
 
+test "each trail counts its own measured hauls after a stall" with scenarios {
+  with_diary(owners_limits, () => {
+    write_trails(["Culmea,40,mud", "Poiana,40,mud"])
+    write_waiting(["A,Culmea,spruce,4,30", "B,Poiana,spruce,4,30"])
+
+    // Each haul begins a minute after the one before.
+    stall: List<(Int, Int)> = [(3, 0), (4, 4000)]
+    next_haul: List<(Int, Int)> = [(1, 1600), (14, 800)]
+    var rows = List<Text>()
+    for (trail, hour, hauls_since) in [("Culmea", "08", 5), ("Poiana", "09", 4)] {
+      steps = stall + [(56, 0)] + next_haul + ([(45, 0)] + next_haul).repeat(hauls_since - 1)
+      record_steps(trail, "2027-01-05 {hour}:00:00", rate: 1, steps + [(3, 0)])
+      for minute in 0..=hauls_since {
+        rows.push("2027-01-05,{hour}:0{minute},{hour}:0{minute},{trail},mud,spruce,4,30")
+      }
+    }
+
+    write_hauls(rows)
+    expect printed("diary") == """
+      DAILY WORKLOAD
+        Day         Pulls  Pulling   Resting  Total N·s  Sustained N  Peak N   Peak at  >1500 N  >3200 N
+        2027-01-05     11    2m23s  1h01m52s     147200          859    4000  08:00:03    17.0s     8.0s
+
+      TRAIL DRAG (N per tonne, in the last 5 hauls)
+        Trail   Ground  Hauls  Usual  Hardest  Hardest start
+        Culmea  mud         5   3320     3320           6640
+        Poiana  mud         4   3320     3320           6640
+        ! The haul on line 2 of hauls.csv is left out: it has under 5 s of sustained effort.
+        ! The haul on line 8 of hauls.csv is left out: it has under 5 s of sustained effort.
+
+      LIKELY SNAGS
+        None found.
+
+      PLAN FOR TOMORROW
+        Culmea (40 m, mud)
+          Drag: 3320 N per tonne, 6640 to start (measured).
+          Load up to 451 kg. Expect 40s of pulling.
+          Rest for 4m00s after each load.
+            Load  Logs   kg  Sustained N  Start N
+            1     A     241          801     1601
+
+        Poiana (40 m, mud)
+          Drag: 3320 N per tonne, 16598 to start (measured).
+          Load up to 192 kg. Expect 40s of pulling.
+          This allows for a harder or slower haul that's left out above.
+          Rest for 4m00s after each load.
+
+        In all: 1 load, 40s of pulling, 5m20s with rests and walking back.
+
+      LEFT FOR ANOTHER DAY
+        None.
+
+      TOO HEAVY FOR THE HORSE
+        Trail   Log   kg  Limit kg
+        Poiana  B    241       192
+
+      """
+  })
+}
+
 test "the plan doesn't say that it allows for a haul that changed nothing" with scenarios {
   with_diary(sample_limits, () => {
     write_trails(short_trails)

@@ -27,6 +27,55 @@ test "hauls.csv means the same however it's written" with scenarios {
   })
 }
 
+test "a load's rows may be apart, with semicolons and Romanian names for the wood" with scenarios {
+  with_diary(owners_limits, () => {
+    write_trails(["Culmea,40,mud"])
+    write_waiting(["A,Culmea,stejar,4,26", "B,Culmea,Mesteacăn,4,30"])
+    write_file(
+      "diary/hauls.csv",
+      """
+        date;from;to;trail;ground;wood;length_m;diameter_cm
+        2027-01-05;9:00;9:01;Culmea;mud;fag;3;20
+        2027-01-05;8:00;8:01;Culmea;mud;molid;4;30
+        2027-01-05;9:00;9:01;culmea;MUD;620;4,5;25
+
+        """,
+    )
+    record_steps("a", "2027-01-05 08:00:00", rate: 1, [(3, 0), (1, 1600), (39, 800), (3, 0)])
+    record_steps("b", "2027-01-05 09:00:00", rate: 1, [(3, 0), (1, 2200), (39, 1400), (3, 0)])
+    expect printed("diary") == """
+      DAILY WORKLOAD
+        Day         Pulls  Pulling  Resting  Total N·s  Sustained N  Peak N   Peak at  >1500 N  >3200 N
+        2027-01-05      2    1m20s   59m20s      89600         1100    2200  09:00:03     2.0s        -
+
+      TRAIL DRAG (N per tonne, in the last 5 hauls)
+        Trail   Ground  Hauls  Usual  Hardest  Hardest start
+        Culmea  mud         2   5810     5810           9129
+
+      LIKELY SNAGS
+        None found.
+
+      PLAN FOR TOMORROW
+        Culmea (40 m, mud)
+          Drag: 5810 N per tonne, 9129 to start (measured).
+          Load up to 258 kg. Expect 40s of pulling.
+          Rest for 4m00s after each load.
+            Load  Logs   kg  Sustained N  Start N
+            1     A     245         1424     2237
+
+        In all: 1 load, 40s of pulling, 5m20s with rests and walking back.
+
+      LEFT FOR ANOTHER DAY
+        None.
+
+      TOO HEAVY FOR THE HORSE
+        Trail   Log   kg  Limit kg
+        Culmea  B    269       258
+
+      """
+  })
+}
+
 test "--pulls refuses the same hauls.csv files as the report does" (rows: List<(u8, u8)>)
     with scenarios {
   with_diary(sample_limits, () => {
@@ -35,6 +84,38 @@ test "--pulls refuses the same hauls.csv files as the report does" (rows: List<(
     if sim.one_of([true, false]) { times.sort() }
     write_hauls(times.map(((from, to)) => "2027-01-06,08:{from},08:{to},Ridge,dry,fir,4,30"))
     expect run_command("diary --pulls 2027-01-06").stderr == run_command("diary").stderr
+  })
+}
+
+test "--pulls accepts hauls that aren't in order of time" with scenarios {
+  with_diary(owners_limits, () => {
+    write_trails(["Culmea,40,mud"])
+    write_hauls([
+      "2027-01-05,09:00,09:02,Culmea,mud,spruce,4,30",
+      "2027-01-05,10:00,10:02,Culmea,mud,spruce,4,30",
+      "2027-01-05,08:00,08:02,Culmea,mud,spruce,4,30",
+    ])
+    record_steps("a", "2027-01-05 08:00:00", rate: 1, [(3, 0), (1, 2000), (19, 1000), (3, 0)])
+    expect printed("diary --pulls 2027-01-05") == """
+      PULLS ON 2027-01-05
+        Start     Pulling  Total N·s  Start N       at  Sustained N  Peak N       at  >Sustained  >Peak  Rest
+        08:00:03      20s  21000.000     2000  +0.000s         1000    2000  +0.000s        1.0s      -     -
+
+      """
+  })
+}
+
+test "--pulls refuses hauls that overlap, though their rows are apart" with scenarios {
+  with_diary(owners_limits, () => {
+    write_trails(["Culmea,40,mud"])
+    write_hauls([
+      "2027-01-05,09:00,09:02,Culmea,mud,spruce,4,30",
+      "2027-01-05,10:00,10:02,Culmea,mud,spruce,4,30",
+      "2027-01-05,09:01,09:03,Culmea,mud,spruce,4,30",
+    ])
+    record_steps("a", "2027-01-05 08:00:00", rate: 1, [(3, 0), (1, 2000), (19, 1000), (3, 0)])
+    expect run_command("diary --pulls 2027-01-05")
+      == refusal(1, "hauls.csv: line 4: this overlaps a different haul, on line 2")
   })
 }
 

@@ -101,6 +101,47 @@ test "a top weight holds the loads down after a slip in a diameter" with scenari
   })
 }
 
+test "taut_n, logs_per_load and walk_m_per_min replace their defaults" with scenarios {
+  with_diary("{owners_limits}taut_n = 300\nlogs_per_load = 2\nwalk_m_per_min = 40", () => {
+    write_trails(["Culmea,80,mud"])
+    write_hauls(["2027-01-05,08:00,08:01,Culmea,mud,spruce,4,30"])
+    write_waiting(["A,Culmea,spruce,4,18", "B,Culmea,spruce,4,16", "C,Culmea,spruce,4,15"])
+    steps = [(3, 0), (1, 2000), (38, 1000), (1, 300), (20, 299), (3, 0)]
+    record_steps("a", "2027-01-05 08:00:00", rate: 1, steps)
+    expect printed("diary") == """
+      DAILY WORKLOAD
+        Day         Pulls  Pulling  Resting  Total N·s  Sustained N  Peak N   Peak at  >1500 N  >3200 N
+        2027-01-05      1      40s       0s      40300          982    2000  08:00:03     1.0s        -
+
+      TRAIL DRAG (N per tonne, in the last 5 hauls)
+        Trail   Ground  Hauls  Usual  Hardest  Hardest start
+        Culmea  mud         1   4075     4075           8299
+
+      LIKELY SNAGS
+        None found.
+
+      PLAN FOR TOMORROW
+        Culmea (80 m, mud)
+          Drag: 4075 N per tonne, 8299 to start (measured).
+          Load up to 368 kg. Expect 2m00s of pulling.
+          Stop for 30s after each 1m30s of pulling (1 stop).
+          Rest for 4m00s after each load.
+            Load  Logs    kg  Sustained N  Start N
+            1     A + B  156          636     1295
+            2     C       61          249      507
+
+        In all: 2 loads, 4m00s of pulling, 17m00s with rests and walking back.
+
+      LEFT FOR ANOTHER DAY
+        None.
+
+      TOO HEAVY FOR THE HORSE
+        None.
+
+      """
+  })
+}
+
 test "the printed rests are those that were asked for, however long they are" with scenarios {
   (breather_s, rest_min, rest_percent) =
     each((59, 1, 0), (60, 1, 333), (61, 60, 150), (3601, 2, 10_000), (86_400, 1440, 150))

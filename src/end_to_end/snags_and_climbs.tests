@@ -1,8 +1,8 @@
 // The likely snags and climbs, and the breather before a climb.
 import server/scenarios
 import ../main {
-  printed, printed_section, record_hauls, record_two_days, started, with_diary, write_trails,
-  write_waiting,
+  printed, printed_section, record_hauls, record_steps, record_two_days, started, with_diary,
+  write_hauls, write_trails, write_waiting,
 }
 import ../samples { owners_limits, sample_limits }
 
@@ -13,6 +13,52 @@ test "a place where two hauls were jerked is a likely snag" with scenarios {
     expect printed_section("LIKELY SNAGS") == """
       Trail  From the hitch  Hauls snagged  Worst N
       Ridge      about 40 m         2 of 3     3100
+      """
+  })
+}
+
+test "a trail can have two snags, each in the middle of its jerks" with scenarios {
+  with_diary(owners_limits, () => {
+    write_trails(["Culmea,80,mud"])
+    write_hauls([
+      "2027-01-05,08:00,08:01,Culmea,mud,spruce,4,30",
+      "2027-01-05,09:00,09:01,Culmea,mud,spruce,4,30",
+      "2027-01-05,10:00,10:01,Culmea,mud,spruce,4,30",
+    ])
+    first = [(3, 0), (1, 2000), (9, 1000), (1, 2500), (19, 1000), (1, 2400), (9, 1000), (3, 0)]
+    record_steps("a", "2027-01-05 08:00:00", rate: 1, first)
+    second = [(3, 0), (1, 2000), (10, 1000), (1, 2900), (8, 1000), (1, 2500), (19, 1000), (3, 0)]
+    record_steps("b", "2027-01-05 09:00:00", rate: 1, second)
+    third = [(3, 0), (1, 2000), (11, 1000), (1, 2600), (17, 1000), (1, 2700), (9, 1000), (3, 0)]
+    record_steps("c", "2027-01-05 10:00:00", rate: 1, third)
+    expect printed("diary") == """
+      DAILY WORKLOAD
+        Day         Pulls  Pulling   Resting  Total N·s  Sustained N  Peak N   Peak at  >1500 N  >3200 N
+        2027-01-05      3    2m00s  1h58m40s     132600         1087    2900  09:00:14     9.0s        -
+
+      TRAIL DRAG (N per tonne, in the last 5 hauls)
+        Trail   Ground  Hauls  Usual  Hardest  Hardest start
+        Culmea  mud         3   4523     4532           8299
+
+      LIKELY SNAGS
+        Trail   From the hitch  Hauls snagged  Worst N
+        Culmea      about 22 m         3 of 3     2900
+        Culmea      about 60 m         2 of 3     2700
+
+      PLAN FOR TOMORROW
+        Culmea (80 m, mud)
+          Drag: 4532 N per tonne, 8299 to start (measured).
+          Load up to 330 kg. Expect 1m20s of pulling.
+          Rest for 4m00s after each load.
+
+        In all: 0 loads, 0s of pulling, 0s with rests and walking back.
+
+      LEFT FOR ANOTHER DAY
+        None.
+
+      TOO HEAVY FOR THE HORSE
+        None.
+
       """
   })
 }

@@ -3,9 +3,10 @@ import random
 import server/scenarios { run_command }
 import ../force { Reading }
 import ../main {
-  printed_rows, printed_section, record_readings, record_steps, record_two_days, with_diary,
+  printed, printed_rows, printed_section, record_readings, record_steps, record_two_days,
+  with_diary, write_trails, write_waiting,
 }
-import ../samples { sample_limits }
+import ../samples { owners_limits, sample_limits }
 
 test "the workload has a row for each day" with scenarios {
   with_diary(sample_limits, () => {
@@ -25,6 +26,46 @@ test "a day with too much pulling is pointed out" with scenarios {
     record_steps("b", "2027-01-06 23:50:00", rate: 10, [(1801, 900)])
     expect printed_section("DAILY WORKLOAD").lines()[3..]
       == ["! 2027-01-06: pulled for 1.0s more than a day's limit."]
+  })
+}
+
+test "a pull across midnight counts toward the day that it starts on" with scenarios {
+  with_diary(owners_limits.replace("pulling_min = 60", "pulling_min = 1"), () => {
+    write_trails(["Culmea,40,mud"])
+    write_waiting(["A,Culmea,spruce,4,22", "B,Culmea,spruce,4,20"])
+    steps = [(3, 0), (61, 1000), (9, 0), (60, 1600), (3, 0)]
+    record_steps("a", "2027-01-05 23:59:27", rate: 1, steps)
+    expect printed("diary") == """
+      DAILY WORKLOAD
+        Day         Pulls  Pulling  Resting  Total N·s  Sustained N  Peak N   Peak at  >1500 N  >3200 N
+        2027-01-05      1    1m01s       0s      61000         1000    1000  23:59:30        -        -
+        2027-01-06      1    1m00s       0s      96000         1600    1600  00:00:40    1m00s        -
+        ! 2027-01-05: pulled for 1.0s more than a day's limit.
+
+      TRAIL DRAG (N per tonne, in the last 5 hauls)
+        No hauls have been measured yet.
+
+      LIKELY SNAGS
+        None found.
+
+      PLAN FOR TOMORROW
+        Culmea (40 m, mud)
+          Drag: 9810 N per tonne, 19620 to start (a cautious guess).
+          Load up to 152 kg. Expect 40s of pulling.
+          Rest for 4m00s after each load.
+            Load  Logs   kg  Sustained N  Start N
+            1     A     130         1276     2551
+
+        In all: 1 load, 40s of pulling, 5m20s with rests and walking back.
+
+      LEFT FOR ANOTHER DAY
+        Trail   Log   kg
+        Culmea  B    107
+
+      TOO HEAVY FOR THE HORSE
+        None.
+
+      """
   })
 }
 
