@@ -1,9 +1,9 @@
 // Learns how hard each trail drags on each kind of ground, and predicts tomorrow's drag.
 part proofs/drag
 
-import ./attempts { Attempt }
 import ./hauls { Haul }
 import ./latest_hauls
+import ./left_out_hauls { LeftOutHaul }
 import ./notes { Ground, HaulNote, Route, Trail }
 
 pub type NewtonsPerTonne = Int where it >= 1
@@ -262,27 +262,28 @@ pub spec fn Prediction.is_no_easier_than(self, other: Prediction) -> Bool {
     and if other.slowest is some(least) { @slowest is some(slowest) and slowest >= least }
 }
 
-pub spec fn Prediction.allows_for(self, attempt: Attempt) -> Bool {
-  kilograms = attempt.note.kilograms
+pub spec fn Prediction.allows_for(self, left_out: LeftOutHaul) -> Bool {
+  kilograms = left_out.note.kilograms
   kilograms >= 1
-    and kilograms * @drag.sustained >= 1000 * (attempt.sustained_force else 0)
-    and kilograms * @drag.starting >= 1000 * attempt.starting_force
+    and kilograms * @drag.sustained >= 1000 * (left_out.sustained_force else 0)
+    and kilograms * @drag.starting >= 1000 * (left_out.highest_force else 0)
     and @slowest is some(slowest)
-    and slowest >= attempt.pulling
+    and slowest >= left_out.pulling
 }
 
-// Whatever else is no easier than `learned`, and allows for the attempts, is no easier than this.
+// Whatever else is no easier than `learned`, and allows for the left-out hauls, is no easier than
+// this.
 pub spec fn Prediction.is_raised_no_further(
   self,
   learned: Prediction,
   trail: Trail,
-  recent: [Attempt],
+  recent: [LeftOutHaul],
 ) -> Bool {
   every other: Prediction {
-    if other.is_no_easier_than(learned) and every attempt in recent {
-      if attempt.note.route.trail == trail.name
-          and (attempt.note.route.ground == trail.ground or learned.basis is not :measured) {
-        other.allows_for(attempt)
+    if other.is_no_easier_than(learned) and every left_out in recent {
+      if left_out.note.route.trail == trail.name
+          and (left_out.note.route.ground == trail.ground or learned.basis is not :measured) {
+        other.allows_for(left_out)
       }
     } {
       other.is_no_easier_than(self)
@@ -290,21 +291,21 @@ pub spec fn Prediction.is_raised_no_further(
   }
 }
 
-// Until tomorrow's ground has been measured on the trail, its attempts on any ground count.
-pub fn Prediction.raised_for(self, trail: Trail, recent: [Attempt]) -> Prediction {
+// Until tomorrow's ground has been measured on the trail, its left-out hauls on any ground count.
+pub fn Prediction.raised_for(self, trail: Trail, recent: [LeftOutHaul]) -> Prediction {
   claim result.is_as_cautious_as(self)
-  spec relevant = recent.filter(attempt => {
-    attempt.note.route.trail == trail.name
-      and (attempt.note.route.ground == trail.ground or @basis is not :measured)
+  spec relevant = recent.filter(left_out => {
+    left_out.note.route.trail == trail.name
+      and (left_out.note.route.ground == trail.ground or @basis is not :measured)
   })
 
-  claim every attempt in relevant { result.allows_for(attempt) }
-  claim if every attempt in relevant { @allows_for(attempt) } { result == self }
+  claim every left_out in relevant { result.allows_for(left_out) }
+  claim if every left_out in relevant { @allows_for(left_out) } { result == self }
   claim result.is_raised_no_further(self, trail, recent)
 
   var raised = self
-  for done, attempt in recent {
-    // It only ever rises, so it still allows for the earlier attempts.
+  for done, left_out in recent {
+    // It only ever rises, so it still allows for the earlier left-out hauls.
     invariant raised.is_as_cautious_as(self)
     invariant every past in recent[..done] {
       if relevant.has(past) { raised.allows_for(past) }
@@ -316,22 +317,27 @@ pub fn Prediction.raised_for(self, trail: Trail, recent: [Attempt]) -> Predictio
       }
     }
 
-    route = attempt.note.route
+    route = left_out.note.route
     if route.trail == trail.name and (route.ground == trail.ground or @basis is not :measured) {
-      raised.allow_for(attempt)
+      raised.allow_for(left_out)
     }
   }
 
   raised
 }
 
-fn Prediction.allow_for(edit self, attempt: Attempt) {
-  @drag.starting = max(@drag.starting, per_tonne(attempt.starting_force, attempt.note))
-  if attempt.sustained_force is some(force) {
-    @drag.sustained = max(@drag.sustained, per_tonne(force, attempt.note))
+fn Prediction.allow_for(edit self, left_out: LeftOutHaul) {
+  require left_out.note.kilograms >= 1
+
+  if left_out.highest_force is some(force) {
+    @drag.starting = max(@drag.starting, per_tonne(force, left_out.note))
   }
 
-  @slowest = max(@slowest else attempt.pulling, attempt.pulling)
+  if left_out.sustained_force is some(force) {
+    @drag.sustained = max(@drag.sustained, per_tonne(force, left_out.note))
+  }
+
+  @slowest = max(@slowest else left_out.pulling, left_out.pulling)
 }
 
 // If mud made another trail half as hard again as dry ground did, it may do the same to this one.

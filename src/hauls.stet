@@ -2,12 +2,12 @@
 // a time, in any order, and keeps only the hauls that are recent enough to matter.
 part proofs/hauls
 
-import ./attempts { Attempt }
 import ./climbs { Ascent }
 import ./latest_hauls { LatestHauls }
+import ./left_out_hauls { Flaw, LeftOutHaul }
 import ./matching {
-  are_latest_hauls, are_sound, belongs_to, can_teach, has_gap, is_attempt_of, is_haul_of,
-  is_kept_if_left_out, pulls_during, pulls_of,
+  are_latest_hauls, are_sound, belongs_to, has_gap, is_haul_of, is_kept_if_left_out, is_left_out,
+  is_left_out_haul_of, pulls_during, pulls_of,
 }
 import ./notes { HaulNote, Route }
 import ./pulls { EffortSum, Pull }
@@ -20,7 +20,7 @@ const least_effort = 5s
 const long_pull_s = 10
 
 // In a haul that's left out, the horse may have given up sooner.
-const long_attempt_s = 5
+const long_pull_if_left_out_s = 5
 
 // The gauge may be off for this much of a haul in all, since its noted times are rough.
 const most_unrecorded = 1m
@@ -42,23 +42,11 @@ pub data Haul {
   force_without_stretches: Int,  // What its sustained force would be without `stretch_s`.
 } where force_without_stretches <= sustained_force
 
-// Why a noted haul isn't a fair measure of its trail. The first that applies is given.
-pub table Flaw | explanation: Str {
-  no_pulls     | "no pulls were recorded at that time"
-  cut_off      | "the recording starts or stops during a pull"
-  gauge_off    | "the gauge was off for over a minute of it"
-  too_short    | "it has under 5 s of sustained effort"
-  too_quick    | "it's too quick for the length of its trail"
-}
-
-pub data Unused { line: Int, flaw: Flaw }
-
 pub data Matches {
   hauls: List<Haul> = [],            // The latest, in order of time.
   dropped: Map<Route, Int> = Map(),  // How many older ones there were.
-  unused: List<Unused> = [],
-  attempts: List<Attempt> = [],  // One for each of the unused that had a pull.
-  noted_late: List<Int> = [],    // The lines of the hauls that began during another's pull.
+  left_out: List<LeftOutHaul> = [],  // In order of time.
+  noted_late: List<Int> = [],        // The lines of the hauls that began during another's pull.
 }
 
 type Outcome = pending | measured
@@ -132,7 +120,7 @@ pub fn Matcher.finish(take self) -> Matches {
         note,
         pulls_during(pulls_of(old @recordings), old @notes, index),
         has_gap(note, old @recordings),
-        result.attempts,
+        result.left_out,
       )
     }
   }
@@ -150,25 +138,24 @@ pub fn Matcher.finish(take self) -> Matches {
   } = take self
 
   var latest = latest_so_far, loose = loose_so_far
-  var unused = List<Unused>(), attempted = List<Attempt>()
+  var left_out = List<LeftOutHaul>()
   loose.sort_by(pull => pull.start)
   for index, note in haul_notes {
-    // Each earlier note that had a pull is now a haul or an attempt.
+    // Each earlier note has now been measured or left out.
     invariant at_first.is_finished_before(index, latest.added, recordings)
-    invariant at_first.has_attempts_before(index, attempted, recordings)
+    invariant at_first.has_left_out_before(index, left_out, recordings)
 
     spec measured = latest.added
-    spec earlier = attempted
+    spec earlier = left_out
     its_pulls = pulls_for(loose, haul_notes, index)
     was_gauge_off = unrecorded[index] > most_unrecorded
     if outcomes[index] is :pending
         and settle(edit latest, note, its_pulls, was_gauge_off) is some(flaw) {
-      unused.push(Unused { line: note.line, flaw })
-      if sum_up(note, its_pulls) is some(attempt) { attempted.push(attempt) }
+      left_out.push(leave_out(note, its_pulls, flaw))
     }
 
     proof at_first.finishes(index, loose, measured, latest.added[measured.size..], recordings)
-    proof at_first.keeps_attempt(index, loose, earlier, attempted, recordings)
+    proof at_first.keeps_left_out(index, loose, earlier, left_out, recordings)
   }
 
   hauls = latest.in_order()
@@ -176,7 +163,7 @@ pub fn Matcher.finish(take self) -> Matches {
     latest_of_settled(hauls, latest.added, haul_notes, recordings)
   }
 
-  Matches { hauls, dropped: latest.dropped, unused, attempts: attempted, noted_late }
+  Matches { hauls, dropped: latest.dropped, left_out, noted_late }
 }
 
 fn shared_time(note: HaulNote, recorded: Scanned) -> Duration {
@@ -232,7 +219,7 @@ fn settle(
   was_gauge_off: Bool,
 ) -> Flaw? {
   spec before = (old latest).added
-  claim (result is none) == can_teach(note, its_pulls, was_gauge_off)
+  claim (result is not none) == is_left_out(note, its_pulls, was_gauge_off)
     and before.size <= latest.added.size
   claim identical(latest.added, before + latest.added[before.size..])
   claim is_outcome_of(latest.added[before.size..], note, its_pulls, was_gauge_off)
@@ -242,16 +229,15 @@ fn settle(
   none
 }
 
-fn sum_up(note: HaulNote, its_pulls: [Pull]) -> Attempt? {
-  claim (result is none) == its_pulls.is_empty()
-  claim if result is some(attempt) { is_attempt_of(attempt, note, its_pulls) }
+fn leave_out(note: HaulNote, its_pulls: [Pull], flaw: Flaw) -> LeftOutHaul {
+  claim is_left_out_haul_of(result, note, its_pulls)
 
-  hardest = try its_pulls.max_by(pull => pull.highest.force)
-  Attempt {
+  LeftOutHaul {
     note,
+    flaw,
     pulling: pulling_time(its_pulls),
-    sustained_force: sustained_force_of(its_pulls, long_attempt_s),
-    starting_force: hardest.highest.force,
+    sustained_force: sustained_force_of(its_pulls, long_pull_if_left_out_s),
+    highest_force: its_pulls.map(pull => Int(pull.highest.force)).max(),
   }
 }
 
@@ -310,7 +296,7 @@ fn is_too_quick(note: HaulNote, its_pulls: [Pull]) -> Bool {
 }
 
 fn measure(note: HaulNote, its_pulls: [Pull], was_gauge_off: Bool) -> Haul {
-  claim succeeds == can_teach(note, its_pulls, was_gauge_off)
+  claim fails == is_left_out(note, its_pulls, was_gauge_off)
   claim if succeeds { result.note == note and is_haul_of(result, note, its_pulls) }
 
   hardest = its_pulls.max_by(pull => pull.starting_peak.force) else fail Flaw.no_pulls

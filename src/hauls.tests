@@ -36,34 +36,32 @@ test "a haul takes in its last minute, but no pull is in two hauls" {
   expect pull_counts([noted("08:00", "08:01"), noted("08:01", "08:02")]) == [1, 2]
 }
 
-test "a haul that wasn't properly measured is set aside, with the reason" {
+test "a haul that wasn't properly measured is left out, with the reason" {
   note = noted("08:00", "08:01")
-  brief = Attempt { note, pulling: 3s, sustained_force: none, starting_force: 900 }
-  cases: List<(Flaw, List<(Int, Int)>, List<Attempt>)> = [
-    (:no_pulls, [(60, 0)], []),
-    (:cut_off, [(5, 0), (30, 900)], [Attempt { ..brief, pulling: 30s, sustained_force: 900 }]),
-    (:too_short, [(5, 0), (3, 900), (5, 0)], [brief]),
-    (:too_short, [(5, 0), (2, 900), (2, 0), (2, 900), (5, 0)], [Attempt { ..brief, pulling: 6s }]),
+  brief = LeftOutHaul {
+    note,
+    flaw: :too_short,
+    pulling: 3s,
+    sustained_force: none,
+    highest_force: 900,
+  }
+
+  steady = LeftOutHaul { ..brief, sustained_force: 900 }
+  cases: List<(List<(Int, Int)>, LeftOutHaul)> = [
+    ([(60, 0)], LeftOutHaul { ..brief, flaw: :no_pulls, pulling: 0s, highest_force: none }),
+    ([(5, 0), (30, 900)], LeftOutHaul { ..steady, flaw: :cut_off, pulling: 30s }),
+    ([(5, 0), (3, 900), (5, 0)], brief),
+    ([(5, 0), (2, 900), (2, 0), (2, 900), (5, 0)], LeftOutHaul { ..brief, pulling: 6s }),
+    ([(5, 0), (7, 900), (5, 0)], LeftOutHaul { ..steady, pulling: 7s }),
+    ([(5, 0), (9, 900), (5, 0)], LeftOutHaul { ..steady, flaw: :too_quick, pulling: 9s }),
     (
-      :too_short,
-      [(5, 0), (7, 900), (5, 0)],
-      [Attempt { ..brief, pulling: 7s, sustained_force: 900 }],
-    ),
-    (
-      :too_quick,
-      [(5, 0), (9, 900), (5, 0)],
-      [Attempt { ..brief, pulling: 9s, sustained_force: 900 }],
-    ),
-    (
-      :too_short,
       [(5, 0), (20, 300), (1, 3300), (6, 900), (5, 0)],
-      [Attempt { ..brief, pulling: 27s, sustained_force: 545, starting_force: 3300 }],
+      LeftOutHaul { ..brief, pulling: 27s, sustained_force: 545, highest_force: 3300 },
     ),
   ]
 
-  for (flaw, stretches, attempted) in cases {
-    expect matched([note], stretches)
-      == Matches { unused: [Unused { line: 2, flaw }], attempts: attempted }
+  for (steps, wanted) in cases {
+    expect matched([note], steps) == Matches { left_out: [wanted] }
   }
 }
 
@@ -76,7 +74,8 @@ test "a haul that the gauge mostly missed gets the first reason that applies" {
   ]
 
   for (flaw, stretches) in cases {
-    expect matched([noted("08:00", "08:04")], stretches).unused == [Unused { line: 2, flaw }]
+    found = matched([noted("08:00", "08:04")], stretches).left_out
+    expect found.map(haul => (haul.note.line, haul.flaw)) == [(2, flaw)]
   }
 }
 
@@ -104,8 +103,7 @@ fn plain_match_up(haul_notes: [HaulNote], recordings: [Scanned]) -> Matches {
     seconds = List.filled_by((note.to - note.from).seconds(), second => note.from + 1s * second)
     off_s = seconds.count(at => not recordings.any(recorded => recorded.start <= at < recorded.end))
     haul = measure(note, its_pulls, off_s > 60) catch flaw {
-      if sum_up(note, its_pulls) is some(attempt) { matches.attempts.push(attempt) }
-      matches.unused.push(Unused { line: note.line, flaw })
+      matches.left_out.push(leave_out(note, its_pulls, flaw))
       continue
     }
 
@@ -174,8 +172,7 @@ test "recordings in any order teach what all their pulls together do" (
   found = matcher.finish()
 
   trails = ["Brook", "Ridge"].map(name => Trail { name, length_m: 200, ground: "dry" })
-  expect found.unused == plain.unused
-  expect found.attempts == plain.attempts
+  expect found.left_out == plain.left_out
   expect found.noted_late == plain.noted_late
   expect drag.learn(found.hauls, found.dropped) == drag.learn(plain.hauls)
   expect snags.likely_spots(trails, found.hauls) == snags.likely_spots(trails, plain.hauls)

@@ -1,7 +1,7 @@
 // Says which pulls belong to a noted haul, and what the haul's figures have to be. Claims use
 // these, and the program never runs them.
-import ./attempts { Attempt }
 import ./hauls { Haul }
+import ./left_out_hauls { LeftOutHaul }
 import ./notes { HaulNote }
 import ./pulls { Pull }
 import ./recording { Rate, most_readings }
@@ -113,13 +113,13 @@ proof fn attoseconds_add_up(some_pulls: [Pull], rate: Rate) {
   if some_pulls.size > 0 { attoseconds_add_up(some_pulls[..some_pulls.size - 1], rate) }
 }
 
-// Every haul with 5 s of sustained effort is learned from, unless a pull of it was cut off, the
-// gauge was off for over a minute of it, or it was too quick.
-pub spec fn can_teach(note: HaulNote, its_pulls: [Pull], was_gauge_off: Bool) -> Bool {
-  not was_gauge_off
-    and not is_too_quick(note, its_pulls)
-    and effort_micros(its_pulls) >= 5_000_000
-    and every pull in its_pulls { not pull.is_cut_off }
+// Every haul with 5 s of sustained effort is measured, unless a pull of it was cut off, the gauge
+// was off for over a minute of it, or it was too quick.
+pub spec fn is_left_out(note: HaulNote, its_pulls: [Pull], was_gauge_off: Bool) -> Bool {
+  was_gauge_off
+    or is_too_quick(note, its_pulls)
+    or effort_micros(its_pulls) < 5_000_000
+    or any pull in its_pulls { pull.is_cut_off }
 }
 
 // A Duration stops at 2^60 microseconds, which is 36,000 years.
@@ -187,40 +187,48 @@ pub spec fn is_haul_of(haul: Haul, note: HaulNote, its_pulls: [Pull]) -> Bool {
     and any pull in its_pulls { pull.starting_peak.force == haul.starting_force }
 }
 
-pub spec fn is_attempt_of(attempt: Attempt, note: HaulNote, its_pulls: [Pull]) -> Bool {
+pub spec fn is_left_out_haul_of(left_out: LeftOutHaul, note: HaulNote, its_pulls: [Pull]) -> Bool {
   opaque
 
-  attempt.note == note
-    and attempt.pulling.micros() == min(pulling_micros(its_pulls), 1 << 60)
-    and is_sustained_force_of(attempt.sustained_force, its_pulls, 5)
-    and (every pull in its_pulls { pull.highest.force <= attempt.starting_force })
-    and any pull in its_pulls { pull.highest.force == attempt.starting_force }
+  left_out.note == note
+    and left_out.pulling.micros() == min(pulling_micros(its_pulls), 1 << 60)
+    and is_sustained_force_of(left_out.sustained_force, its_pulls, 5)
+    and if left_out.highest_force is some(highest) {
+      (every pull in its_pulls { pull.highest.force <= highest })
+        and any pull in its_pulls { pull.highest.force == highest }
+    } else {
+      its_pulls.is_empty()
+    }
 }
 
-// A haul that has pulls but can't teach isn't lost.
+// A haul that's left out isn't lost.
 pub spec fn is_kept_if_left_out(
   note: HaulNote,
   its_pulls: [Pull],
   was_gauge_off: Bool,
-  kept: [Attempt],
+  kept: [LeftOutHaul],
 ) -> Bool {
-  its_pulls.is_empty()
-    or can_teach(note, its_pulls, was_gauge_off)
-    or any attempt in kept { is_attempt_of(attempt, note, its_pulls) }
+  not is_left_out(note, its_pulls, was_gauge_off)
+    or any left_out in kept { is_left_out_haul_of(left_out, note, its_pulls) }
 }
 
-// Each kept haul is a noted one, measured from all of its pulls, and is there once. One that can
-// teach is only left out if twelve later ones from its route are kept.
+// Each kept haul is a noted one, measured from all of its pulls, and is there once. One that's
+// measured is only dropped if twelve later ones from its route are kept.
 pub spec fn are_latest_hauls(kept: [Haul], haul_notes: [HaulNote], recordings: [Scanned]) -> Bool {
   all_pulls = pulls_of(recordings)
   (every haul in kept {
     kept.count(other => other.note.from == haul.note.from) == 1 and any index, note in haul_notes {
       its_pulls = pulls_during(all_pulls, haul_notes, index)
-      can_teach(note, its_pulls, has_gap(note, recordings)) and is_haul_of(haul, note, its_pulls)
+      not is_left_out(note, its_pulls, has_gap(note, recordings))
+        and is_haul_of(haul, note, its_pulls)
     }
   })
     and every index, note in haul_notes {
-      if can_teach(note, pulls_during(all_pulls, haul_notes, index), has_gap(note, recordings)) {
+      if not is_left_out(
+        note,
+        pulls_during(all_pulls, haul_notes, index),
+        has_gap(note, recordings),
+      ) {
         kept.any(haul => haul.note == note)
           or kept.count(
             haul => haul.note.route.value == note.route.value and haul.note.from >= note.from

@@ -1,13 +1,13 @@
 // Plans tomorrow. Each trail's rests are fixed first, and the day then takes the loads that fit.
 part proofs/plan
 
-import ./attempts { Attempt }
 import ./climbs { Climb }
 import ./drag { Lesson, Prediction }
 import ./hauls { Haul }
+import ./left_out_hauls { LeftOutHaul }
 import ./limits { Limits }
 import ./loads { Loading }
-import ./matching { force_if_long, is_attempt_of, is_haul_of }
+import ./matching { force_if_long, is_haul_of, is_left_out_haul_of }
 import ./notes { HaulNote, Trail, WaitingLog }
 import ./pace { Pace }
 import ./pulls { Pull }
@@ -15,7 +15,7 @@ import ./pulls { Pull }
 pub data TrailPlan {
   trail: Trail,
   learned: Prediction,     // This is from the measured hauls alone.
-  prediction: Prediction,  // This allows for the attempts too, and is what the loads go by.
+  prediction: Prediction,  // This allows for the left-out hauls too, and is what the loads go by.
   pace: Pace,
   loading: Loading,
   begins_s: Int,  // How much of the day the earlier trails take.
@@ -37,7 +37,7 @@ pub fn TrailPlan.sets_off_s(self, index: Size, horse: Limits) -> Int {
 }
 
 // Whether they changed its drag or its pulling time, which is whole seconds and at least a walk.
-pub fn TrailPlan.is_changed_by_attempts(self, horse: Limits) -> Bool {
+pub fn TrailPlan.is_changed_by_left_out_hauls(self, horse: Limits) -> Bool {
   without = pace.for_trail(@trail.length_m, @learned.slowest, horse)
   @prediction.drag != @learned.drag or @pace.pulling_s != without.pulling_s
 }
@@ -104,11 +104,11 @@ spec fn Plan.hurries_no_load(self, horse: Limits) -> Bool {
   }
 }
 
-spec fn TrailPlan.is_raised_for(self, recent: [Attempt]) -> Bool {
-  @prediction.is_as_cautious_as(@learned) and every attempt in recent {
-    if attempt.note.route.trail == @trail.name
-        and (attempt.note.route.ground == @trail.ground or @learned.basis is not :measured) {
-      @prediction.allows_for(attempt)
+spec fn TrailPlan.is_raised_for(self, recent: [LeftOutHaul]) -> Bool {
+  @prediction.is_as_cautious_as(@learned) and every left_out in recent {
+    if left_out.note.route.trail == @trail.name
+        and (left_out.note.route.ground == @trail.ground or @learned.basis is not :measured) {
+      @prediction.allows_for(left_out)
     }
   }
 }
@@ -145,27 +145,27 @@ pub spec fn TrailPlan.heeds_recent_hauls(self, in_order: [Haul], horse: Limits) 
   }
 }
 
-spec fn TrailPlan.has_allowed_for(self, attempt: Attempt, horse: Limits) -> Bool {
-  hauled = attempt.note.kilograms
-  1_000_000 * @pace.pulling_s >= attempt.pulling.micros() and every load in @loading.loads {
-    load.kilograms * (attempt.sustained_force else 0) <= hauled * horse.sustained_limit_n
-      and load.kilograms * attempt.starting_force <= hauled * horse.peak_limit_n
+spec fn TrailPlan.has_allowed_for(self, left_out: LeftOutHaul, horse: Limits) -> Bool {
+  hauled = left_out.note.kilograms
+  1_000_000 * @pace.pulling_s >= left_out.pulling.micros() and every load in @loading.loads {
+    load.kilograms * (left_out.sustained_force else 0) <= hauled * horse.sustained_limit_n
+      and load.kilograms * (left_out.highest_force else 0) <= hauled * horse.peak_limit_n
   }
 }
 
 // The same goes for what the gauge caught of the hauls that were left out.
-pub spec fn TrailPlan.heeds_recent_attempts(
+pub spec fn TrailPlan.heeds_left_out_hauls(
   self,
-  all: [Attempt],
+  all: [LeftOutHaul],
   in_order: [Haul],
   horse: Limits,
 ) -> Bool {
   is_untried = drag.last_five(in_order, @trail.name, @trail.ground).is_empty()
-  every attempt in all {
-    if attempt.note.route.trail == @trail.name
-        and (is_untried or attempt.note.route.ground == @trail.ground)
-        and attempt.is_recent(in_order) {
-      @has_allowed_for(attempt, horse)
+  every left_out in all {
+    if left_out.note.route.trail == @trail.name
+        and (is_untried or left_out.note.route.ground == @trail.ground)
+        and left_out.is_recent(in_order) {
+      @has_allowed_for(left_out, horse)
     }
   }
 }
@@ -178,11 +178,11 @@ pub proof fn TrailPlan.heeds_long_pulls_and_stretches(
   its_pulls: [Pull],
   horse: Limits,
 ) {
-  spec is_left_out = any attempt: Attempt {
-    is_attempt_of(attempt, note, its_pulls) and @has_allowed_for(attempt, horse)
+  spec was_left_out = any left_out: LeftOutHaul {
+    is_left_out_haul_of(left_out, note, its_pulls) and @has_allowed_for(left_out, horse)
   }
 
-  require is_left_out or any haul: Haul {
+  require was_left_out or any haul: Haul {
     is_haul_of(haul, note, its_pulls) and @has_learned_from(haul, horse)
   }
 
@@ -195,7 +195,7 @@ pub proof fn TrailPlan.heeds_long_pulls_and_stretches(
   }
 
   claim every pull in its_pulls {
-    if force_if_long(pull, if is_left_out { 5 } else { 10 }) is some(force) {
+    if force_if_long(pull, if was_left_out { 5 } else { 10 }) is some(force) {
       every load in @loading.loads {
         load.kilograms * force <= note.kilograms * horse.sustained_limit_n
       }
@@ -207,20 +207,20 @@ pub proof fn TrailPlan.heeds_long_pulls_and_stretches(
 // heeds. A pull's `highest` is proved to be its highest reading.
 pub proof fn TrailPlan.heeds_every_reading(
   self,
-  attempt: Attempt,
+  left_out: LeftOutHaul,
   its_pulls: [Pull],
   horse: Limits,
 ) {
-  require is_attempt_of(attempt, attempt.note, its_pulls), @has_allowed_for(attempt, horse)
+  require is_left_out_haul_of(left_out, left_out.note, its_pulls), @has_allowed_for(left_out, horse)
 
   claim every pull in its_pulls {
     every load in @loading.loads {
-      load.kilograms * pull.highest.force <= attempt.note.kilograms * horse.peak_limit_n
+      load.kilograms * pull.highest.force <= left_out.note.kilograms * horse.peak_limit_n
     }
   }
 }
 
-// Setting `stretch_s` never raises a load limit or takes a breather away. `plain_attempts` is what
+// Setting `stretch_s` never raises a load limit or takes a breather away. `plain_recent` is what
 // `recent` would be without it.
 pub proof fn stretches_ease_nothing(
   with_them: Plan,
@@ -228,8 +228,8 @@ pub proof fn stretches_ease_nothing(
   trails: [Trail],
   waiting: [WaitingLog],
   lessons: [Lesson],
-  recent: [Attempt],
-  plain_attempts: [Attempt],
+  recent: [LeftOutHaul],
+  plain_recent: [LeftOutHaul],
   likely_climbs: [Climb],
   horse: Limits,
 ) {
@@ -238,8 +238,8 @@ pub proof fn stretches_ease_nothing(
 
   require notes.each_has_one_trail(waiting, trails)
   require with_them == make(trails, waiting, lessons, recent, likely_climbs, horse)
-  require without == make(trails, waiting, plain_lessons, plain_attempts, [], plain_horse)
-  require attempts.are_no_easier(recent, plain_attempts)
+  require without == make(trails, waiting, plain_lessons, plain_recent, [], plain_horse)
+  require left_out_hauls.are_no_easier(recent, plain_recent)
 
   claim every index, part in with_them.trails {
     other = without.trails[index]
@@ -251,7 +251,7 @@ pub proof fn stretches_ease_nothing(
     prove part.trail == trails[index] and plain.trail == trails[index]
     drag.stretches_lower_no_prediction(part.trail, lessons)
     prove (part.learned.basis is :measured) == (plain.learned.basis is :measured)
-    raising_keeps_the_order(part, plain, recent, plain_attempts)
+    raising_keeps_the_order(part, plain, recent, plain_recent)
     caution_eases_nothing(part, plain, horse)
   }
 }
@@ -261,7 +261,7 @@ pub fn make(
   trails: [Trail],
   waiting: [WaitingLog],
   lessons: [Lesson],
-  recent: [Attempt],
+  recent: [LeftOutHaul],
   likely_climbs: [Climb],
   horse: Limits,
 ) -> Plan {

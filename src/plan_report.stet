@@ -37,7 +37,7 @@ fn trail_lines(part: TrailPlan, horse: Limits) -> List<Text> {
     "  Load up to {loads.max_kilograms(drag, horse)} kg. Expect {length(1s * pace.pulling_s)} of pulling.",
   ]
 
-  if part.is_changed_by_attempts(horse) {
+  if part.is_changed_by_left_out_hauls(horse) {
     lines.push("  This allows for a harder or slower haul that's left out above.")
   }
 

@@ -1,10 +1,10 @@
 // The report that the command prints.
-import ./attempts
 import ./climbs { Climb }
 import ./diary { Diary }
 import ./drag { Lesson }
 import ./hauls { Matches }
 import ./layout { clock, columns, length, overload, section }
+import ./left_out_hauls
 import ./limits { Limits }
 import ./plan
 import ./plan_report
@@ -17,7 +17,7 @@ pub fn write(loaded: Diary) -> Text {
       and plan.make(loaded.trails, loaded.waiting, _, _, _, horse) returned tomorrow
       and every part in tomorrow.trails {
         part.heeds_recent_hauls(loaded.matches.hauls, horse)
-          and part.heeds_recent_attempts(loaded.matches.attempts, loaded.matches.hauls, horse)
+          and part.heeds_left_out_hauls(loaded.matches.left_out, loaded.matches.hauls, horse)
       }
   }
 
@@ -32,17 +32,17 @@ pub fn write(loaded: Diary) -> Text {
   likely_climbs = climbs.likely(loaded.trails, matches.hauls)
   if loaded.limits.stretch_s is not none { sections.push(climb_section(likely_climbs)) }
 
-  recent = attempts.recent(matches.attempts, matches.hauls)
+  recent = left_out_hauls.recent(matches.left_out, matches.hauls)
   tomorrow = plan.make(loaded.trails, loaded.waiting, lessons, recent, likely_climbs, loaded.limits)
   prove every part in tomorrow.trails { part.heeds_recent_hauls(matches.hauls, loaded.limits) } by {
     plan.plan_heeds_recent_hauls(part, matches.hauls, lessons, loaded.limits)
   }
 
   prove every part in tomorrow.trails {
-    part.heeds_recent_attempts(matches.attempts, matches.hauls, loaded.limits)
+    part.heeds_left_out_hauls(matches.left_out, matches.hauls, loaded.limits)
   } by {
-    plan.plan_heeds_recent_attempts(
-      part, matches.attempts, recent, matches.hauls, lessons, loaded.limits,
+    plan.plan_heeds_left_out_hauls(
+      part, matches.left_out, recent, matches.hauls, lessons, loaded.limits,
     )
   }
 
@@ -103,8 +103,9 @@ fn drag_section(lessons: [Lesson], matches: Matches) -> Text {
     columns(headings, lessons.map(lesson => drag_row(lesson)), text_columns: 2)
   }
 
-  for haul in matches.unused {
-    lines.push("! The haul on line {haul.line} of hauls.csv is left out: {haul.flaw.explanation}.")
+  for haul in matches.left_out {
+    line = haul.note.line
+    lines.push("! The haul on line {line} of hauls.csv is left out: {haul.flaw.explanation}.")
   }
 
   for line in matches.noted_late {

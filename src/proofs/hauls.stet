@@ -95,7 +95,7 @@ proof fn Progress.settles(
   require every haul in added { haul.note == @notes[index] }
   require if recorded.holds_its_pulls() {
     is_outcome_of(added, @notes[index], pulls_during(recorded.pulls, @notes, index), false)
-      and can_teach(@notes[index], pulls_during(recorded.pulls, @notes, index), false)
+      and not is_left_out(@notes[index], pulls_during(recorded.pulls, @notes, index), false)
   }
 
   spec after = Progress {
@@ -227,10 +227,10 @@ proof fn Progress.finishes(
   }
 }
 
-spec fn Progress.has_attempts_before(
+spec fn Progress.has_left_out_before(
   self,
   done: Int,
-  kept: [Attempt],
+  kept: [LeftOutHaul],
   recordings: [Scanned],
 ) -> Bool {
   if are_sound(recordings) {
@@ -246,17 +246,17 @@ spec fn Progress.has_attempts_before(
   }
 }
 
-proof fn Progress.keeps_attempt(
+proof fn Progress.keeps_left_out(
   self,
   index: Int,
   sorted: [Pull],
-  earlier: [Attempt],
-  kept: [Attempt],
+  earlier: [LeftOutHaul],
+  kept: [LeftOutHaul],
   recordings: [Scanned],
 ) {
   require 0 <= index < @notes.size, @accounts_for(recordings), is_permutation(sorted, @loose)
-  require @has_attempts_before(index, earlier, recordings),
-    every attempt in earlier { kept.has(attempt) }
+  require @has_left_out_before(index, earlier, recordings),
+    every left_out in earlier { kept.has(left_out) }
 
   spec its_pulls = pulls_during(sorted, @notes, index)
 
@@ -264,11 +264,11 @@ proof fn Progress.keeps_attempt(
     is_kept_if_left_out(@notes[index], its_pulls, has_gap(@notes[index], recordings), kept)
   }
 
-  claim @has_attempts_before(index + 1, kept, recordings)
+  claim @has_left_out_before(index + 1, kept, recordings)
 
   if not are_sound(recordings) { return }
   if @outcomes[index] is :pending {
-    attempt_ignores_order(
+    leaving_out_ignores_order(
       its_pulls,
       pulls_during(@loose, @notes, index),
       @notes[index],
@@ -278,12 +278,12 @@ proof fn Progress.keeps_attempt(
   }
 }
 
-proof fn attempt_ignores_order(
+proof fn leaving_out_ignores_order(
   a: [Pull],
   b: [Pull],
   note: HaulNote,
   was_gauge_off: Bool,
-  kept: [Attempt],
+  kept: [LeftOutHaul],
 ) {
   require is_permutation(a, b), is_kept_if_left_out(note, a, was_gauge_off, kept)
   claim is_kept_if_left_out(note, b, was_gauge_off, kept)
@@ -293,7 +293,7 @@ spec fn hauls_at(from: Moment, measured: [Haul]) -> List<Haul> {
   measured.filter(haul => haul.note.from == from)
 }
 
-// The note has been measured once, or else it can't teach.
+// The note has been measured once, or else it's left out.
 spec fn is_settled(
   note: HaulNote,
   its_pulls: [Pull],
@@ -301,7 +301,7 @@ spec fn is_settled(
   measured: [Haul],
 ) -> Bool {
   found = hauls_at(note.from, measured)
-  if can_teach(note, its_pulls, was_gauge_off) {
+  if not is_left_out(note, its_pulls, was_gauge_off) {
     found.size == 1 and is_haul_of(found[0], note, its_pulls)
   } else {
     found.is_empty()
@@ -326,7 +326,7 @@ spec fn is_up_to_date(
     identical(pulls_during(loose, haul_notes, index), its_pulls)
       and hauls_at(haul_notes[index].from, measured).is_empty()
   } else {
-    can_teach(haul_notes[index], its_pulls, has_gap(haul_notes[index], recordings))
+    not is_left_out(haul_notes[index], its_pulls, has_gap(haul_notes[index], recordings))
       and is_settled(haul_notes[index], its_pulls, false, measured)
       and any recorded in recordings { covers(recorded, haul_notes, index) }
   }
@@ -420,7 +420,7 @@ spec fn is_outcome_of(
   was_gauge_off: Bool,
 ) -> Bool {
   (every haul in added { haul.note == note })
-    and if can_teach(note, its_pulls, was_gauge_off) {
+    and if not is_left_out(note, its_pulls, was_gauge_off) {
       added.size == 1 and is_haul_of(added[0], note, its_pulls)
     } else {
       added.is_empty()
@@ -449,7 +449,7 @@ proof fn settled_note_is_up_to_date(
     pulls_during(recorded.pulls, haul_notes, index),
     false,
   )
-  require can_teach(haul_notes[index], pulls_during(recorded.pulls, haul_notes, index), false)
+  require not is_left_out(haul_notes[index], pulls_during(recorded.pulls, haul_notes, index), false)
   claim is_up_to_date(haul_notes, index, after, loose, measured + added, earlier + [recorded])
 
   others_add_nothing(earlier, recorded, haul_notes, index)
@@ -513,7 +513,8 @@ proof fn latest_of_settled(
   prove every haul in kept {
     kept.count(other => other.note.from == haul.note.from) == 1 and any index, note in haul_notes {
       its_pulls = pulls_during(all_pulls, haul_notes, index)
-      can_teach(note, its_pulls, has_gap(note, recordings)) and is_haul_of(haul, note, its_pulls)
+      not is_left_out(note, its_pulls, has_gap(note, recordings))
+        and is_haul_of(haul, note, its_pulls)
     }
   } by {
     if haul_notes.find_where(note => note.from == haul.note.from) is some(index) {

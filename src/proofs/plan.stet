@@ -44,36 +44,40 @@ pub proof fn plan_heeds_recent_hauls(
   }
 }
 
-pub proof fn plan_heeds_recent_attempts(
+pub proof fn plan_heeds_left_out_hauls(
   part: TrailPlan,
-  all: [Attempt],
-  recent: [Attempt],
+  all: [LeftOutHaul],
+  recent: [LeftOutHaul],
   in_order: [Haul],
   lessons: [Lesson],
   horse: Limits,
 ) {
   require drag.are_lessons_of(lessons, in_order), part.learned.follows_from(lessons, part.trail)
-  require every attempt in all {
-    if attempt.is_recent(in_order) { recent.has(attempt) }
+  require every left_out in all {
+    if left_out.is_recent(in_order) { recent.has(left_out) }
   }
 
   require part.is_raised_for(recent), part.spares_the_horse(horse), part.expects_its_slowest()
-  claim part.heeds_recent_attempts(all, in_order, horse)
+  claim part.heeds_left_out_hauls(all, in_order, horse)
 
-  prove every attempt in recent {
-    if part.prediction.allows_for(attempt) { part.has_allowed_for(attempt, horse) }
+  prove every left_out in recent {
+    if part.prediction.allows_for(left_out) { part.has_allowed_for(left_out, horse) }
   } by {
-    (hauled, sustained) = (attempt.note.kilograms, attempt.sustained_force else 0)
+    (hauled, sustained) = (left_out.note.kilograms, left_out.sustained_force else 0)
     predicted = part.prediction.drag
     prove every load in part.loading.loads {
       load.kilograms * sustained <= hauled * horse.sustained_limit_n
-        and load.kilograms * attempt.starting_force <= hauled * horse.peak_limit_n
+        and load.kilograms * (left_out.highest_force else 0) <= hauled * horse.peak_limit_n
     } by {
       scaled_force_fits(
         load.kilograms, hauled, sustained, predicted.sustained, horse.sustained_limit_n,
       )
       scaled_force_fits(
-        load.kilograms, hauled, attempt.starting_force, predicted.starting, horse.peak_limit_n,
+        load.kilograms,
+        hauled,
+        left_out.highest_force else 0,
+        predicted.starting,
+        horse.peak_limit_n,
       )
     }
   }
@@ -109,12 +113,12 @@ proof fn caution_eases_nothing(part: TrailPlan, other: TrailPlan, horse: Limits)
 proof fn raising_keeps_the_order(
   part: TrailPlan,
   other: TrailPlan,
-  recent: [Attempt],
-  easier: [Attempt],
+  recent: [LeftOutHaul],
+  easier: [LeftOutHaul],
 ) {
   require part.trail == other.trail, part.learned.is_no_easier_than(other.learned)
   require (part.learned.basis is :measured) == (other.learned.basis is :measured)
-  require attempts.are_no_easier(recent, easier), part.is_raised_for(recent)
+  require left_out_hauls.are_no_easier(recent, easier), part.is_raised_for(recent)
   require other.prediction.is_raised_no_further(other.learned, other.trail, easier)
   claim part.prediction.is_no_easier_than(other.prediction)
 }
