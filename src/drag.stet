@@ -1,7 +1,7 @@
 // Learns how hard each trail drags on each kind of ground, and predicts tomorrow's drag.
 part proofs/drag
 
-import ./hauls { Haul }
+import ./hauls { Demand, Haul }
 import ./latest_hauls
 import ./left_out_hauls { LeftOutHaul }
 import ./notes { Ground, HaulNote, Route, Trail }
@@ -45,15 +45,17 @@ pub spec fn last_five(in_order: [Haul], trail: Str, ground: Str) -> List<Haul> {
 }
 
 // At this drag, the haul's own load would be predicted to take at least what it really took.
-pub spec fn Drag.allows_for(self, haul: Haul) -> Bool {
-  haul.note.kilograms >= 1
-    and haul.note.kilograms * @sustained >= 1000 * haul.sustained_force
-    and haul.note.kilograms * @starting >= 1000 * haul.starting_force
+pub spec fn Drag.allows_for(self, past: Demand) -> Bool {
+  past.kilograms >= 1
+    and past.kilograms * @sustained >= 1000 * past.sustained_force
+    and past.kilograms * @starting >= 1000 * past.starting_force
 }
 
 // It allows for each of these hauls, and is no more cautious than that takes.
 pub spec fn Lesson.is_worst_of(self, recent: [Haul]) -> Bool {
-  (every haul in recent { @hardest.allows_for(haul) and @slowest >= haul.pulling })
+  (every haul in recent {
+    @hardest.allows_for(haul.demand()) and @slowest >= haul.pulling
+  })
     and (any haul in recent { is_per_tonne(@hardest.sustained, haul.sustained_force, haul) })
     and (any haul in recent { is_per_tonne(@hardest.starting, haul.starting_force, haul) })
     and (any haul in recent { @slowest == haul.pulling })
@@ -111,7 +113,7 @@ fn lesson_from(route: Route, group: [Haul], dropped_count: Int) -> Lesson {
   recent = group.last_items(recent_hauls)
   drags = recent.map(haul => drag_of(haul))
   prove every i, haul in recent {
-    drags[i].allows_for(haul)
+    drags[i].allows_for(haul.demand())
       and is_per_tonne(drags[i].sustained, haul.sustained_force, haul)
       and is_per_tonne(drags[i].starting, haul.starting_force, haul)
   }
@@ -135,7 +137,7 @@ fn hardest_without_stretches(recent: [Haul]) -> NewtonsPerTonne {
 }
 
 fn drag_of(haul: Haul) -> Drag {
-  claim result.allows_for(haul)
+  claim result.allows_for(haul.demand())
   claim is_per_tonne(result.sustained, haul.sustained_force, haul)
   claim is_per_tonne(result.starting, haul.starting_force, haul)
 
@@ -262,17 +264,23 @@ pub spec fn Prediction.is_no_easier_than(self, other: Prediction) -> Bool {
     and if other.slowest is some(least) { @slowest is some(slowest) and slowest >= least }
 }
 
-pub spec fn Prediction.allows_for(self, left_out: LeftOutHaul) -> Bool {
-  kilograms = left_out.note.kilograms
-  kilograms >= 1
-    and kilograms * @drag.sustained >= 1000 * (left_out.sustained_force else 0)
-    and kilograms * @drag.starting >= 1000 * (left_out.highest_force else 0)
-    and @slowest is some(slowest)
-    and slowest >= left_out.pulling
+pub spec fn Prediction.allows_for(self, past: Demand) -> Bool {
+  @drag.allows_for(past) and @slowest is some(slowest) and slowest >= past.pulling
 }
 
-// Whatever else is no easier than `learned`, and allows for the left-out hauls, is no easier than
-// this.
+// It allows for each of them that counts for the trail.
+pub spec fn Prediction.allows_for_all(
+  self,
+  recent: [LeftOutHaul],
+  trail: Trail,
+  learned: Basis,
+) -> Bool {
+  every left_out in recent {
+    if left_out.counts_for(trail, learned is :measured) { @allows_for(left_out.demand()) }
+  }
+}
+
+// Whatever else is no easier than `learned`, and allows for these hauls, is no easier than this.
 pub spec fn Prediction.is_raised_no_further(
   self,
   learned: Prediction,
@@ -280,42 +288,24 @@ pub spec fn Prediction.is_raised_no_further(
   recent: [LeftOutHaul],
 ) -> Bool {
   every other: Prediction {
-    if other.is_no_easier_than(learned) and every left_out in recent {
-      if left_out.note.route.trail == trail.name
-          and (left_out.note.route.ground == trail.ground or learned.basis is not :measured) {
-        other.allows_for(left_out)
-      }
-    } {
+    if other.is_no_easier_than(learned) and other.allows_for_all(recent, trail, learned.basis) {
       other.is_no_easier_than(self)
     }
   }
 }
 
-// Until tomorrow's ground has been measured on the trail, its left-out hauls on any ground count.
 pub fn Prediction.raised_for(self, trail: Trail, recent: [LeftOutHaul]) -> Prediction {
   claim result.is_as_cautious_as(self)
-  spec relevant = recent.filter(left_out => {
-    left_out.note.route.trail == trail.name
-      and (left_out.note.route.ground == trail.ground or @basis is not :measured)
-  })
-
-  claim every left_out in relevant { result.allows_for(left_out) }
-  claim if every left_out in relevant { @allows_for(left_out) } { result == self }
+  claim result.allows_for_all(recent, trail, @basis)
+  claim if @allows_for_all(recent, trail, @basis) { result == self }
   claim result.is_raised_no_further(self, trail, recent)
 
   var raised = self
   for done, left_out in recent {
-    // It only ever rises, so it still allows for the earlier left-out hauls.
+    // It only ever rises, so it still allows for the earlier ones.
     invariant raised.is_as_cautious_as(self)
-    invariant every past in recent[..done] {
-      if relevant.has(past) { raised.allows_for(past) }
-    }
-
-    invariant every other: Prediction {
-      if other.is_no_easier_than(self) and every past in relevant { other.allows_for(past) } {
-        other.is_no_easier_than(raised)
-      }
-    }
+    invariant raised.allows_for_all(recent[..done], trail, @basis)
+    invariant raised.is_raised_no_further(self, trail, recent)
 
     route = left_out.note.route
     if route.trail == trail.name and (route.ground == trail.ground or @basis is not :measured) {

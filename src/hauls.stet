@@ -42,6 +42,23 @@ pub data Haul {
   force_without_stretches: Int,  // What its sustained force would be without `stretch_s`.
 } where force_without_stretches <= sustained_force
 
+// What a haul asked of the horse. Claims use it to speak of measured and left-out hauls alike.
+pub spec data Demand {
+  kilograms: Int,
+  pulling: Duration,
+  sustained_force: Int,
+  starting_force: Int,
+}
+
+pub spec fn Haul.demand(self) -> Demand {
+  Demand {
+    kilograms: @note.kilograms,
+    pulling: @pulling,
+    sustained_force: @sustained_force,
+    starting_force: @starting_force,
+  }
+}
+
 pub data Matches {
   hauls: List<Haul> = [],            // The latest, in order of time.
   dropped: Map<Route, Int> = Map(),  // How many older ones there were.

@@ -1,8 +1,8 @@
 // A haul that's left out can't show that a trail is easy, but the horse did pull as hard and as
 // long as the gauge saw. So it gets a warning, and can still make the plan more cautious.
 import ./drag
-import ./hauls { Haul }
-import ./notes { HaulNote }
+import ./hauls { Demand, Haul }
+import ./notes { HaulNote, Trail }
 
 // Why a noted haul isn't a fair measure of its trail. The first that applies is given.
 pub table Flaw | explanation: Str {
@@ -20,6 +20,20 @@ pub data LeftOutHaul {
   pulling: Duration,
   sustained_force: Int?,  // This is none with too little effort, and no long pull or stretch.
   highest_force: Int?,    // This is none if it has no pulls.
+}
+
+pub spec fn LeftOutHaul.demand(self) -> Demand {
+  Demand {
+    kilograms: @note.kilograms,
+    pulling: @pulling,
+    sustained_force: @sustained_force else 0,
+    starting_force: @highest_force else 0,
+  }
+}
+
+// Until tomorrow's ground has been measured on a trail, its left-out hauls on any ground count.
+pub spec fn LeftOutHaul.counts_for(self, trail: Trail, is_ground_measured: Bool) -> Bool {
+  @note.route.trail == trail.name and (@note.route.ground == trail.ground or not is_ground_measured)
 }
 
 // If it has a pull, it counts until five later hauls on its route have been measured.

@@ -3,7 +3,7 @@ part proofs/plan
 
 import ./climbs { Climb }
 import ./drag { Lesson, Prediction }
-import ./hauls { Haul }
+import ./hauls { Demand, Haul }
 import ./left_out_hauls { LeftOutHaul }
 import ./limits { Limits }
 import ./loads { Loading }
@@ -105,12 +105,8 @@ spec fn Plan.hurries_no_load(self, horse: Limits) -> Bool {
 }
 
 spec fn TrailPlan.is_raised_for(self, recent: [LeftOutHaul]) -> Bool {
-  @prediction.is_as_cautious_as(@learned) and every left_out in recent {
-    if left_out.note.route.trail == @trail.name
-        and (left_out.note.route.ground == @trail.ground or @learned.basis is not :measured) {
-      @prediction.allows_for(left_out)
-    }
-  }
+  @prediction.is_as_cautious_as(@learned)
+    and @prediction.allows_for_all(recent, @trail, @learned.basis)
 }
 
 spec fn TrailPlan.expects_its_slowest(self) -> Bool {
@@ -126,10 +122,10 @@ spec fn TrailPlan.expects_no_longer(self, horse: Limits) -> Bool {
 
 // No load is one that this haul's forces, scaled to its weight, would put over a limit. Nor is the
 // horse rested for a quicker haul than this one was.
-spec fn TrailPlan.has_learned_from(self, haul: Haul, horse: Limits) -> Bool {
-  1_000_000 * @pace.pulling_s >= haul.pulling.micros() and every load in @loading.loads {
-    load.kilograms * haul.sustained_force <= haul.note.kilograms * horse.sustained_limit_n
-      and load.kilograms * haul.starting_force <= haul.note.kilograms * horse.peak_limit_n
+spec fn TrailPlan.heeds(self, past: Demand, horse: Limits) -> Bool {
+  1_000_000 * @pace.pulling_s >= past.pulling.micros() and every load in @loading.loads {
+    load.kilograms * past.sustained_force <= past.kilograms * horse.sustained_limit_n
+      and load.kilograms * past.starting_force <= past.kilograms * horse.peak_limit_n
   }
 }
 
@@ -139,17 +135,9 @@ pub spec fn TrailPlan.heeds_recent_hauls(self, in_order: [Haul], horse: Limits) 
   every past in in_order {
     if is_untried or past.note.route.ground == @trail.ground {
       every haul in drag.last_five(in_order, @trail.name, past.note.route.ground) {
-        @has_learned_from(haul, horse)
+        @heeds(haul.demand(), horse)
       }
     }
-  }
-}
-
-spec fn TrailPlan.has_allowed_for(self, left_out: LeftOutHaul, horse: Limits) -> Bool {
-  hauled = left_out.note.kilograms
-  1_000_000 * @pace.pulling_s >= left_out.pulling.micros() and every load in @loading.loads {
-    load.kilograms * (left_out.sustained_force else 0) <= hauled * horse.sustained_limit_n
-      and load.kilograms * (left_out.highest_force else 0) <= hauled * horse.peak_limit_n
   }
 }
 
@@ -160,12 +148,10 @@ pub spec fn TrailPlan.heeds_left_out_hauls(
   in_order: [Haul],
   horse: Limits,
 ) -> Bool {
-  is_untried = drag.last_five(in_order, @trail.name, @trail.ground).is_empty()
+  is_ground_measured = not drag.last_five(in_order, @trail.name, @trail.ground).is_empty()
   every left_out in all {
-    if left_out.note.route.trail == @trail.name
-        and (is_untried or left_out.note.route.ground == @trail.ground)
-        and left_out.is_recent(in_order) {
-      @has_allowed_for(left_out, horse)
+    if left_out.counts_for(@trail, is_ground_measured) and left_out.is_recent(in_order) {
+      @heeds(left_out.demand(), horse)
     }
   }
 }
@@ -179,11 +165,11 @@ pub proof fn TrailPlan.heeds_long_pulls_and_stretches(
   horse: Limits,
 ) {
   spec was_left_out = any left_out: LeftOutHaul {
-    is_left_out_haul_of(left_out, note, its_pulls) and @has_allowed_for(left_out, horse)
+    is_left_out_haul_of(left_out, note, its_pulls) and @heeds(left_out.demand(), horse)
   }
 
   require was_left_out or any haul: Haul {
-    is_haul_of(haul, note, its_pulls) and @has_learned_from(haul, horse)
+    is_haul_of(haul, note, its_pulls) and @heeds(haul.demand(), horse)
   }
 
   claim every pull in its_pulls {
@@ -211,7 +197,7 @@ pub proof fn TrailPlan.heeds_every_reading(
   its_pulls: [Pull],
   horse: Limits,
 ) {
-  require is_left_out_haul_of(left_out, left_out.note, its_pulls), @has_allowed_for(left_out, horse)
+  require is_left_out_haul_of(left_out, left_out.note, its_pulls), @heeds(left_out.demand(), horse)
 
   claim every pull in its_pulls {
     every load in @loading.loads {

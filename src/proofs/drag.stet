@@ -12,12 +12,11 @@ pub proof fn prediction_allows_for(
   require are_lessons_of(lessons, in_order), last_five(in_order, trail.name, ground).has(haul)
   require ground == trail.ground or last_five(in_order, trail.name, trail.ground).is_empty()
   require prediction.follows_from(lessons, trail)
-  claim prediction.drag.allows_for(haul)
-  claim prediction.slowest is some(slowest) and slowest >= haul.pulling
+  claim prediction.allows_for(haul.demand())
 
   prove every lesson in lessons {
     if lesson.trail == trail.name and lesson.ground == ground {
-      lesson.hardest.allows_for(haul) and lesson.slowest >= haul.pulling
+      lesson.hardest.allows_for(haul.demand()) and lesson.slowest >= haul.pulling
     }
   }
 }

@@ -17,29 +17,17 @@ pub proof fn plan_heeds_recent_hauls(
   prove every past in in_order {
     if drag.last_five(in_order, name, ground).is_empty() or past.note.route.ground == ground {
       every haul in drag.last_five(in_order, name, past.note.route.ground) {
-        part.has_learned_from(haul, horse)
+        part.heeds(haul.demand(), horse)
       }
     }
   } by {
     prove every haul in drag.last_five(in_order, name, past.note.route.ground) {
-      part.has_learned_from(haul, horse)
+      part.heeds(haul.demand(), horse)
     } by {
       drag.prediction_allows_for(
         part.learned, haul, past.note.route.ground, part.trail, in_order, lessons,
       )
-      prove every load in part.loading.loads {
-        load.kilograms * haul.sustained_force <= haul.note.kilograms * horse.sustained_limit_n
-          and load.kilograms * haul.starting_force <= haul.note.kilograms * horse.peak_limit_n
-      } by {
-        scaled_force_fits(
-          load.kilograms, haul.note.kilograms, haul.sustained_force, part.prediction.drag.sustained,
-          horse.sustained_limit_n,
-        )
-        scaled_force_fits(
-          load.kilograms, haul.note.kilograms, haul.starting_force, part.prediction.drag.starting,
-          horse.peak_limit_n,
-        )
-      }
+      part.heeds_what_it_allows_for(haul.demand(), horse)
     }
   }
 }
@@ -61,25 +49,27 @@ pub proof fn plan_heeds_left_out_hauls(
   claim part.heeds_left_out_hauls(all, in_order, horse)
 
   prove every left_out in recent {
-    if part.prediction.allows_for(left_out) { part.has_allowed_for(left_out, horse) }
+    if part.prediction.allows_for(left_out.demand()) { part.heeds(left_out.demand(), horse) }
   } by {
-    (hauled, sustained) = (left_out.note.kilograms, left_out.sustained_force else 0)
-    predicted = part.prediction.drag
-    prove every load in part.loading.loads {
-      load.kilograms * sustained <= hauled * horse.sustained_limit_n
-        and load.kilograms * (left_out.highest_force else 0) <= hauled * horse.peak_limit_n
-    } by {
-      scaled_force_fits(
-        load.kilograms, hauled, sustained, predicted.sustained, horse.sustained_limit_n,
-      )
-      scaled_force_fits(
-        load.kilograms,
-        hauled,
-        left_out.highest_force else 0,
-        predicted.starting,
-        horse.peak_limit_n,
-      )
-    }
+    part.heeds_what_it_allows_for(left_out.demand(), horse)
+  }
+}
+
+proof fn TrailPlan.heeds_what_it_allows_for(self, past: Demand, horse: Limits) {
+  require @prediction.allows_for(past), @spares_the_horse(horse), @expects_its_slowest()
+  claim @heeds(past, horse)
+
+  (hauled, predicted) = (past.kilograms, @prediction.drag)
+  prove every load in @loading.loads {
+    load.kilograms * past.sustained_force <= hauled * horse.sustained_limit_n
+      and load.kilograms * past.starting_force <= hauled * horse.peak_limit_n
+  } by {
+    scaled_force_fits(
+      load.kilograms, hauled, past.sustained_force, predicted.sustained, horse.sustained_limit_n,
+    )
+    scaled_force_fits(
+      load.kilograms, hauled, past.starting_force, predicted.starting, horse.peak_limit_n,
+    )
   }
 }
 
