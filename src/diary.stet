@@ -2,9 +2,9 @@
 import cores
 import io
 import time
-import ./hauls { Matcher, Matches }
 import ./latest_hauls
 import ./limits { Limits }
+import ./matcher { Matcher, Matches }
 import ./mistake { Mistake }
 import ./notes { HaulNote, Trail, WaitingLog }
 import ./pulls { Pull }
@@ -24,7 +24,7 @@ pub type Diary {
 
 pub fn load(folder: Path) -> Diary {
   Written { horse, trails, haul_notes, waiting } = read_written(folder, keeps_hauls: true)
-  (worked, matcher) = fold_recordings(
+  (worked, matched) = fold_recordings(
     folder,
     horse,
     none,
@@ -35,7 +35,7 @@ pub fn load(folder: Path) -> Diary {
     },
   )
 
-  Diary { limits: horse, trails, waiting, days: worked.days(), matches: matcher.finish() }
+  Diary { limits: horse, trails, waiting, days: worked.days(), matches: matched.finish() }
 }
 
 // The pulls that start on one day, in order of time, and the limits that they were measured by. It

@@ -2,10 +2,10 @@
 import ./climbs { Climb }
 import ./diary { Diary }
 import ./drag { Lesson }
-import ./hauls { Matches }
 import ./layout { clock, columns, length, overload, section }
 import ./left_out_hauls
 import ./limits { Limits }
+import ./matcher { Matches }
 import ./plan
 import ./plan_report
 import ./snags { Spot }

@@ -1,8 +1,8 @@
 // Inputs and plain versions that several modules' tests share.
 import time
 import ./force { Reading }
-import ./hauls { Matcher, Matches }
 import ./limits { Limits, StretchSeconds }
+import ./matcher { Matcher, Matches }
 import ./notes { HaulNote, Route }
 import ./reading_lines { BadReading }
 import ./pulls { Pull }

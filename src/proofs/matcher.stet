@@ -1,5 +1,5 @@
 // What a Matcher knows of each note, and how each of its steps keeps that true.
-part of hauls
+part of matcher
 
 spec data Progress {
   notes: List<HaulNote>,
