@@ -1,6 +1,8 @@
 // Says what a pull's figures have to be, a reading at a time and in exact arithmetic. Claims use
 // these, and the program never runs them. They have their own numbers, so that a slip in one of the
 // constants in pulls.stet is noticed.
+part proofs/figures
+
 import time
 import ./force {
   Peak, Reading, Span, Thresholds, Window, is_foot_of, is_hardest_of, is_peak_of, rests_before,
@@ -231,28 +233,6 @@ pub spec fn is_stretch_of(
         is_foot_of(foot, split + window.at, pulled, width, taut)
           and is_time_at(stretch.foot, first + foot, header)
       }
-  }
-}
-
-// Whenever a pull has a stretch after its start, it has a hardest one with at least that force.
-pub proof fn no_stretch_is_harder(
-  pull: Pull,
-  pulled: [Reading],
-  first: Int,
-  header: Header,
-  thresholds: Thresholds,
-  stretch_s: StretchSeconds,
-) {
-  require is_measure_of(pull, pulled, first, header, thresholds, stretch_s)
-
-  spec split = size_of_start(pulled, thresholds.taut, header.rate)
-  spec width = stretch_s * header.rate
-  claim every at in split..pulled.size - width + 1 {
-    pull.hardest_stretch is some(hardest)
-      and taut_total(pulled[at..at + width], thresholds.taut) <= hardest.force * width
-  } by {
-    prove taut_total(pulled[at..at + width], thresholds.taut)
-      == force.window_sum(pulled[split..], at - split, width, thresholds.taut)
   }
 }
 

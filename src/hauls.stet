@@ -1,7 +1,7 @@
 // Measures a noted haul from its pulls, or else says why it's left out.
 import ./climbs { Ascent }
+import ./haul_figures { is_haul_of, is_left_out, is_left_out_haul_of }
 import ./left_out_hauls { Flaw, LeftOutHaul }
-import ./matching { is_haul_of, is_left_out, is_left_out_haul_of }
 import ./notes { HaulNote }
 import ./pulls { EffortSum, Pull }
 
@@ -94,13 +94,13 @@ pub fn leave_out(note: HaulNote, its_pulls: [Pull], flaw: Flaw) -> LeftOutHaul {
 }
 
 fn pulling_time(its_pulls: [Pull]) -> Duration {
-  claim result.micros() == min(matching.pulling_micros(its_pulls), 1 << 60)
+  claim result.micros() == min(haul_figures.pulling_micros(its_pulls), 1 << 60)
 
   its_pulls.sum(pull => pull.duration())
 }
 
 fn sustained_force_of(its_pulls: [Pull], long_s: Int) -> Int? {
-  claim matching.is_sustained_force_of(result, its_pulls, long_s)
+  claim haul_figures.is_sustained_force_of(result, its_pulls, long_s)
 
   var forces = its_pulls.filter_map(pull => pull.stretch_force())
   if force_without_stretches(its_pulls, long_s) is some(force) { forces.push(force) }
@@ -108,7 +108,7 @@ fn sustained_force_of(its_pulls: [Pull], long_s: Int) -> Int? {
 }
 
 fn force_without_stretches(its_pulls: [Pull], long_s: Int) -> Int? {
-  claim matching.is_force_without_stretches(result, its_pulls, long_s)
+  claim haul_figures.is_force_without_stretches(result, its_pulls, long_s)
 
   var forces = its_pulls.filter_map(pull => force_if_long(pull, long_s))
   if average_force(its_pulls) is some(average) { forces.push(average) }
@@ -117,12 +117,12 @@ fn force_without_stretches(its_pulls: [Pull], long_s: Int) -> Int? {
 
 // This is none if there's too little sustained effort to go by.
 fn average_force(its_pulls: [Pull]) -> Int? {
-  claim result == matching.average_force(its_pulls)
+  claim result == haul_figures.average_force(its_pulls)
 
   var efforts = EffortSum {}
   for done, pull in its_pulls {
-    invariant efforts.newton_micros == matching.newton_micros(its_pulls[..done])
-    invariant efforts.time.micros() == min(matching.effort_micros(its_pulls[..done]), 1 << 60)
+    invariant efforts.newton_micros == haul_figures.newton_micros(its_pulls[..done])
+    invariant efforts.time.micros() == min(haul_figures.effort_micros(its_pulls[..done]), 1 << 60)
       and efforts.time >= 0s
 
     efforts.add(pull)
@@ -140,7 +140,7 @@ fn force_if_long(pull: Pull, long_s: Int) -> Int? {
 
 // In microseconds, rounding could leave out a haul of just 3 m a second, at a rate such as 30 Hz.
 fn is_too_quick(note: HaulNote, its_pulls: [Pull]) -> Bool {
-  claim result == matching.is_too_quick(note, its_pulls)
+  claim result == haul_figures.is_too_quick(note, its_pulls)
 
   second: i128 = 1_000_000_000_000_000_000
   pulling = its_pulls.sum(pull => (second * pull.reading_count + pull.rate - 1) / pull.rate)

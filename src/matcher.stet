@@ -2,12 +2,12 @@
 // a time, in any order, and keeps only the hauls that are recent enough to matter.
 part proofs/matcher
 
+import ./haul_figures { is_haul_of, is_left_out }
 import ./hauls { Haul }
 import ./latest_hauls { LatestHauls }
 import ./left_out_hauls { Flaw, LeftOutHaul }
 import ./matching {
-  are_latest_hauls, are_sound, belongs_to, has_gap, is_haul_of, is_kept_if_left_out, is_left_out,
-  pulls_during, pulls_of,
+  are_latest_hauls, are_sound, belongs_to, has_gap, is_kept_if_left_out, pulls_during, pulls_of,
 }
 import ./notes { HaulNote, Route }
 import ./pulls { Pull }

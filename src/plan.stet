@@ -3,11 +3,11 @@ part proofs/plan
 
 import ./climbs { Climb }
 import ./drag { Lesson, Prediction }
+import ./haul_figures { force_if_long, is_haul_of, is_left_out_haul_of }
 import ./hauls { Demand, Haul }
 import ./left_out_hauls { LeftOutHaul }
 import ./limits { Limits }
 import ./loads { Loading }
-import ./matching { force_if_long, is_haul_of, is_left_out_haul_of }
 import ./notes { HaulNote, Trail, WaitingLog }
 import ./pace { Pace }
 import ./pulls { Pull }
