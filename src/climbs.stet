@@ -1,5 +1,5 @@
 // Finds where a trail climbs, from its hauls' hardest stretches.
-import ./hauls { Haul }
+import ./hauls { Haul, pulling_time }
 import ./latest_hauls
 import ./notes { Trail }
 import ./pulls { Pull }
@@ -41,8 +41,6 @@ pub fn ascent_in(its_pulls: [Pull]) -> Ascent? {
     force: stretch.force,
   }
 }
-
-fn pulling_time(some_pulls: [Pull]) -> Duration { some_pulls.sum(pull => pull.duration()) }
 
 // A trail has at most one.
 pub fn likely(trails: [Trail], all_hauls: [Haul]) -> List<Climb> {

@@ -3,7 +3,7 @@
 // constants in hauls.stet is noticed.
 part proofs/haul_figures
 
-import ./hauls { Haul }
+import ./hauls { Haul, HaulKind }
 import ./left_out_hauls { LeftOutHaul }
 import ./notes { HaulNote }
 import ./pulls { Pull }
@@ -51,9 +51,14 @@ pub spec fn average_force(its_pulls: [Pull]) -> Int? {
   newton_micros(its_pulls).ceil_div(min(effort, 1 << 60))
 }
 
-// A pull is long with `long_s` seconds of taut readings. It then counts at its own sustained
-// effort, or with under 5 s of that, at its mean.
-pub spec fn force_if_long(pull: Pull, long_s: Int) -> Int? {
+// A pull is long with 10 s of taut readings, or 5 s in a haul that's left out. It then counts at
+// its own sustained effort, or with under 5 s of that, at its mean.
+pub spec fn force_if_long(pull: Pull, kind: HaulKind) -> Int? {
+  long_s = match kind {
+    :measured => 10
+    :left_out => 5
+  }
+
   match pull.sustained {
     _ if pull.taut_count < long_s * pull.rate => none
     some(effort) if effort.time >= 5s => effort.force
@@ -62,32 +67,32 @@ pub spec fn force_if_long(pull: Pull, long_s: Int) -> Int? {
 }
 
 // It's the highest of the average and the long pulls' forces, or none if there are none of those.
-pub spec fn is_force_without_stretches(found: Int?, its_pulls: [Pull], long_s: Int) -> Bool {
+pub spec fn is_force_without_stretches(found: Int?, its_pulls: [Pull], kind: HaulKind) -> Bool {
   average = average_force(its_pulls)
   force = found
-    else return average is none and every pull in its_pulls { force_if_long(pull, long_s) is none }
+    else return average is none and every pull in its_pulls { force_if_long(pull, kind) is none }
   (if average is some(mean) { mean <= force })
     and (every pull in its_pulls {
-      if force_if_long(pull, long_s) is some(own) { own <= force }
+      if force_if_long(pull, kind) is some(own) { own <= force }
     })
-    and (average == force or any pull in its_pulls { force_if_long(pull, long_s) == force })
+    and (average == force or any pull in its_pulls { force_if_long(pull, kind) == force })
 }
 
 // The same, with each pull's hardest stretch too.
-pub spec fn is_sustained_force_of(found: Int?, its_pulls: [Pull], long_s: Int) -> Bool {
+pub spec fn is_sustained_force_of(found: Int?, its_pulls: [Pull], kind: HaulKind) -> Bool {
   average = average_force(its_pulls)
   force = found
     else return average is none and every pull in its_pulls {
-      force_if_long(pull, long_s) is none and pull.hardest_stretch is none
+      force_if_long(pull, kind) is none and pull.hardest_stretch is none
     }
 
   (if average is some(mean) { mean <= force })
     and (every pull in its_pulls {
-      (if force_if_long(pull, long_s) is some(own) { own <= force })
+      (if force_if_long(pull, kind) is some(own) { own <= force })
         and if pull.hardest_stretch is some(stretch) { stretch.force <= force }
     })
     and (average == force or any pull in its_pulls {
-      force_if_long(pull, long_s) == force
+      force_if_long(pull, kind) == force
         or (pull.hardest_stretch is some(stretch) and stretch.force == force)
     })
 }
@@ -97,8 +102,8 @@ pub spec fn is_haul_of(haul: Haul, note: HaulNote, its_pulls: [Pull]) -> Bool {
 
   haul.note == note
     and haul.pulling.micros() == min(pulling_micros(its_pulls), 1 << 60)
-    and is_sustained_force_of(haul.sustained_force, its_pulls, 10)
-    and is_force_without_stretches(haul.force_without_stretches, its_pulls, 10)
+    and is_sustained_force_of(haul.sustained_force, its_pulls, :measured)
+    and is_force_without_stretches(haul.force_without_stretches, its_pulls, :measured)
     and (every pull in its_pulls { pull.starting_peak.force <= haul.starting_force })
     and any pull in its_pulls { pull.starting_peak.force == haul.starting_force }
 }
@@ -108,7 +113,7 @@ pub spec fn is_left_out_haul_of(left_out: LeftOutHaul, note: HaulNote, its_pulls
 
   left_out.note == note
     and left_out.pulling.micros() == min(pulling_micros(its_pulls), 1 << 60)
-    and is_sustained_force_of(left_out.sustained_force, its_pulls, 5)
+    and is_sustained_force_of(left_out.sustained_force, its_pulls, :left_out)
     and if left_out.highest_force is some(highest) {
       (every pull in its_pulls { pull.highest.force <= highest })
         and any pull in its_pulls { pull.highest.force == highest }

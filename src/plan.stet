@@ -181,7 +181,7 @@ pub proof fn TrailPlan.heeds_long_pulls_and_stretches(
   }
 
   claim every pull in its_pulls {
-    if force_if_long(pull, if was_left_out { 5 } else { 10 }) is some(force) {
+    if force_if_long(pull, if was_left_out { :left_out } else { :measured }) is some(force) {
       every load in @loading.loads {
         load.kilograms * force <= note.kilograms * horse.sustained_limit_n
       }

@@ -347,10 +347,10 @@ test "the plan says that it allows for a left-out haul just when its figures sho
   })
 }
 
-type HaulKind = whole | stalled | all_start | gauge_on_late | gauge_off_early
+type Pattern = whole | stalled | all_start | gauge_on_late | gauge_off_early
 
-fn haul_of_kind(kind: HaulKind, starting_force: Int) -> List<(Int, Int)> {
-  match kind {
+fn haul_with(pattern: Pattern, starting_force: Int) -> List<(Int, Int)> {
+  match pattern {
     :whole => [(3, 0), (2, starting_force), (9, 600), (3, 0)]
     :stalled => [(3, 0), (2, starting_force), (3, 0)]
     :all_start => [(3, 0), (9, 600), (2, starting_force), (3, 0)]
@@ -360,21 +360,21 @@ fn haul_of_kind(kind: HaulKind, starting_force: Int) -> List<(Int, Int)> {
 }
 
 test "no load would take too much to start in any of the last five hauls, however they went" (
-  drawn: List<(HaulKind, u8)>,
+  drawn: List<(Pattern, u8)>,
   is_on_mud: Bool,
 ) with scenarios {
   with_diary(sample_limits, () => {
     write_trails(short_trails)
     write_waiting(["A,Ridge,spruce,4,30"])
-    past = drawn.first_items(9).map(((kind, force)) => (kind, 700 + 30 * Int(force)))
+    past = drawn.first_items(9).map(((pattern, force)) => (pattern, 700 + 30 * Int(force)))
     route = if is_on_mud { "Ridge,mud" } else { "Ridge,dry" }
-    record_hauls(rate: 10, past.map(((kind, force)) => (route, haul_of_kind(kind, force))))
+    record_hauls(rate: 10, past.map(((pattern, force)) => (route, haul_with(pattern, force))))
     kilograms = heaviest_load_on_ridge()
     for (_, force) in past.last_items(5) { expect kilograms * force <= 241 * 3000 }
 
     // Nor does a haul that's left out ever allow more than if the horse had stood still.
-    record_hauls(rate: 10, past.map(((kind, force)) => {
-      (route, if kind is :whole { haul_of_kind(kind, force) } else { List<(Int, Int)>() })
+    record_hauls(rate: 10, past.map(((pattern, force)) => {
+      (route, if pattern is :whole { haul_with(pattern, force) } else { List<(Int, Int)>() })
     }))
 
     expect kilograms <= heaviest_load_on_ridge()

@@ -20,7 +20,7 @@ proof fn attoseconds_add_up(some_pulls: [Pull], rate: Rate) {
 }
 
 pub proof fn stretches_lower_no_force(with_them: Int?, without: Int, its_pulls: [Pull]) {
-  require is_sustained_force_of(with_them, its_pulls, 10),
-    is_force_without_stretches(without, its_pulls, 10)
+  require is_sustained_force_of(with_them, its_pulls, :measured),
+    is_force_without_stretches(without, its_pulls, :measured)
   claim with_them is some(force) and force >= without
 }
