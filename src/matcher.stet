@@ -2,10 +2,10 @@
 // a time, in any order, and keeps only the hauls that are recent enough to matter.
 part proofs/matcher
 
-import ./haul_figures { is_haul_of, is_left_out }
+import ./haul_figures { is_haul_of, is_left_out, is_left_out_haul_of }
 import ./hauls { Haul }
 import ./latest_hauls { LatestHauls }
-import ./left_out_hauls { Flaw, LeftOutHaul }
+import ./left_out_hauls { LeftOutHaul }
 import ./matching {
   are_latest_hauls, are_sound, belongs_to, has_gap, is_kept_if_left_out, pulls_during, pulls_of,
 }
@@ -23,29 +23,32 @@ pub data Matches {
   noted_late: List<Int> = [],        // The lines of the hauls that began during another's pull.
 }
 
-type Outcome = pending | measured
+// A note is settled once its haul has been measured or left out. That's as soon as one recording
+// covers it, or else after the last recording.
+type Status = pending | settled
 
 pub type Matcher {
   pub readonly notes: List<HaulNote>,
-  outcomes: List<Outcome>,     // One for each note.
+  statuses: List<Status>,      // One for each note.
   unrecorded: List<Duration>,  // How much of each is in no recording so far.
   latest: LatestHauls = LatestHauls(),
-  loose: List<Pull> = [],  // Their hauls are flawed, or another recording may add to them.
+  left_out: List<LeftOutHaul> = [],
+  loose: List<Pull> = [],  // Those of pending notes, which another recording may add to.
   noted_late: List<Int> = [],
   pub readonly recordings: ProofOnly<List<Scanned>> = proof_only([]),
 }
   claim notes.are_in_order(@notes)
   claim @unrecorded.size == @notes.size
     and every index, note in @notes { is_unrecorded_part(@unrecorded[index], note, @recordings) }
-  claim progress(@notes, @outcomes, @loose, @latest).accounts_for(@recordings)
+  claim progress(@notes, @statuses, @loose, @latest, @left_out).accounts_for(@recordings)
 
 pub fn Matcher.new(take haul_notes: List<HaulNote>) -> Matcher {
   proved require notes.are_in_order(haul_notes)
   claim result.notes == old haul_notes and result.recordings == []
 
-  outcomes = List.filled(haul_notes.size, Outcome.pending)
+  statuses = List.filled(haul_notes.size, Status.pending)
   unrecorded = haul_notes.map(note => note.to - note.from)
-  Matcher { notes: haul_notes, outcomes, unrecorded }
+  Matcher { notes: haul_notes, statuses, unrecorded }
 }
 
 // Recordings mustn't overlap.
@@ -54,10 +57,10 @@ pub fn Matcher.add(edit self, recorded: Scanned) {
 
   first = max(@notes.partition_point(note => note.from < recorded.start) - 1, 0)
   last = @notes.partition_point(note => note.from < recorded.end)
-  proof progress(@notes, @outcomes, @loose, @latest)
+  proof progress(@notes, @statuses, @loose, @latest, @left_out)
     .skips_notes_outside(first, last, @recordings, recorded)
   for index in first..last {
-    spec before = progress(@notes, @outcomes, @loose, @latest)
+    spec before = progress(@notes, @statuses, @loose, @latest, @left_out)
 
     invariant before.has_yet_to_see(recorded, index, last, @recordings)
     invariant @unrecorded.size == @notes.size and every other, note in @notes {
@@ -69,10 +72,11 @@ pub fn Matcher.add(edit self, recorded: Scanned) {
     if misses_a_pull(recorded.pulls, @notes, index) { @noted_late.push(@notes[index].line) }
     its_pulls = pulls_for(recorded.pulls, @notes, index)
     is_covered = recorded.start <= @notes[index].from and end_of(@notes, index) <= recorded.end
-    if is_covered and settle(edit @latest, @notes[index], its_pulls, was_gauge_off: false) is none {
-      @outcomes[index] = :measured
+    if is_covered {
+      settle(edit @latest, edit @left_out, @notes[index], its_pulls, was_gauge_off: false)
+      @statuses[index] = :settled
       spec added = @latest.added[before.measured.size..]
-      proof before.settles(index, last, @outcomes[index], added, @recordings, recorded)
+      proof before.settles(index, last, added, @left_out, @recordings, recorded)
     } else {
       @loose.extend(its_pulls)
       proof before.leaves_loose(index, last, its_pulls, @recordings, recorded)
@@ -99,44 +103,43 @@ pub fn Matcher.finish(take self) -> Matches {
     }
   }
 
-  spec at_first = progress(@notes, @outcomes, @loose, @latest)
+  spec at_first = progress(@notes, @statuses, @loose, @latest, @left_out)
   spec recordings = @recordings
   noted_late = @noted_late.sorted()
   Matcher {
     notes: haul_notes,
-    outcomes,
+    statuses,
     unrecorded,
     latest: latest_so_far,
+    left_out: left_out_so_far,
     loose: loose_so_far,
     ..,
   } = take self
 
-  var latest = latest_so_far, loose = loose_so_far
-  var left_out = List<LeftOutHaul>()
+  var latest = latest_so_far, left_out = left_out_so_far, loose = loose_so_far
   loose.sort_by(pull => pull.start)
   for index, note in haul_notes {
     // Each earlier note has now been measured or left out.
-    invariant at_first.is_finished_before(index, latest.added, recordings)
-    invariant at_first.has_left_out_before(index, left_out, recordings)
+    invariant at_first.is_finished_before(index, latest.added, left_out, recordings)
 
     spec measured = latest.added
     spec earlier = left_out
-    its_pulls = pulls_for(loose, haul_notes, index)
-    was_gauge_off = unrecorded[index] > most_unrecorded
-    if outcomes[index] is :pending
-        and settle(edit latest, note, its_pulls, was_gauge_off) is some(flaw) {
-      left_out.push(hauls.leave_out(note, its_pulls, flaw))
+    if statuses[index] is :pending {
+      its_pulls = pulls_for(loose, haul_notes, index)
+      was_gauge_off = unrecorded[index] > most_unrecorded
+      settle(edit latest, edit left_out, note, its_pulls, was_gauge_off)
     }
 
-    proof at_first.finishes(index, loose, measured, latest.added[measured.size..], recordings)
-    proof at_first.keeps_left_out(index, loose, earlier, left_out, recordings)
+    spec added = latest.added[measured.size..]
+    proof at_first.finishes(index, loose, measured, added, earlier, left_out, recordings)
   }
 
   kept = latest.in_order()
   proof if are_sound(recordings) {
-    latest_of_settled(kept, latest.added, haul_notes, recordings)
+    latest_of_settled(kept, latest.added, left_out, haul_notes, recordings)
   }
 
+  left_out.sort_by(haul => haul.note.from)
   Matches { hauls: kept, dropped: latest.dropped, left_out, noted_late }
 }
 
@@ -185,20 +188,24 @@ fn count_before(in_order: [Pull], moment: Moment) -> Size {
   in_order.partition_point(pull => pull.start < moment)
 }
 
-// Adds the haul to `latest`, or else returns why it can't.
+// Adds the haul to `latest` if it can be measured, or else to `left_out`.
 fn settle(
   edit latest: LatestHauls,
+  edit left_out: List<LeftOutHaul>,
   note: HaulNote,
   its_pulls: [Pull],
   was_gauge_off: Bool,
-) -> Flaw? {
+) {
   spec before = (old latest).added
-  claim (result is not none) == is_left_out(note, its_pulls, was_gauge_off)
-    and before.size <= latest.added.size
+  claim before.size <= latest.added.size
   claim identical(latest.added, before + latest.added[before.size..])
-  claim is_outcome_of(latest.added[before.size..], note, its_pulls, was_gauge_off)
+  claim has_all_of(left_out, old left_out)
+  claim is_outcome_of(latest.added[before.size..], left_out, note, its_pulls, was_gauge_off)
 
-  haul = hauls.measure(note, its_pulls, was_gauge_off) catch flaw { return flaw }
+  haul = hauls.measure(note, its_pulls, was_gauge_off) catch flaw {
+    left_out.push(hauls.leave_out(note, its_pulls, flaw))
+    return
+  }
+
   latest.add(haul)
-  none
 }

@@ -3,18 +3,20 @@ part of matcher
 
 spec data Progress {
   notes: List<HaulNote>,
-  outcomes: List<Outcome>,
+  statuses: List<Status>,
   loose: List<Pull>,
   measured: List<Haul>,
+  left_out: List<LeftOutHaul>,
 }
 
 spec fn progress(
   haul_notes: [HaulNote],
-  outcomes: [Outcome],
+  statuses: [Status],
   loose: [Pull],
   latest: LatestHauls,
+  left_out: [LeftOutHaul],
 ) -> Progress {
-  Progress { notes: haul_notes, outcomes, loose, measured: latest.added }
+  Progress { notes: haul_notes, statuses, loose, measured: latest.added, left_out }
 }
 
 // Recordings that overlap could take it below zero, as far as a Duration goes.
@@ -23,11 +25,11 @@ spec fn is_unrecorded_part(time: Duration, note: HaulNote, recordings: [Scanned]
 }
 
 spec fn Progress.accounts_for(self, recordings: [Scanned]) -> Bool {
-  @outcomes.size == @notes.size
+  @statuses.size == @notes.size
     and are_all_noted(@measured, @notes)
     and if are_sound(recordings) {
-      every index, outcome in @outcomes {
-        is_up_to_date(@notes, index, outcome, @loose, @measured, recordings)
+      every index, status in @statuses {
+        is_up_to_date(@notes, index, status, @loose, @measured, @left_out, recordings)
       }
     }
 }
@@ -41,16 +43,17 @@ spec fn Progress.has_yet_to_see(
   earlier: [Scanned],
 ) -> Bool {
   all = earlier + [recorded]
-  @outcomes.size == @notes.size
+  @statuses.size == @notes.size
     and are_all_noted(@measured, @notes)
     and if are_sound(all) {
-      every index, outcome in @outcomes {
+      every index, status in @statuses {
         is_up_to_date(
           @notes,
           index,
-          outcome,
+          status,
           @loose,
           @measured,
+          @left_out,
           if from <= index < to { earlier } else { all },
         )
       }
@@ -72,9 +75,9 @@ proof fn Progress.skips_notes_outside(
   all = earlier + [recorded]
   if not are_sound(all) { return }
   one_more_recording(earlier, recorded)
-  prove every index, outcome in @outcomes {
+  prove every index, status in @statuses {
     if index < first or index >= last {
-      is_up_to_date(@notes, index, outcome, @loose, @measured, all)
+      is_up_to_date(@notes, index, status, @loose, @measured, @left_out, all)
     }
   }
 }
@@ -83,43 +86,39 @@ proof fn Progress.settles(
   self,
   index: Int,
   last: Int,
-  outcome: Outcome,
   added: [Haul],
+  left_out: [LeftOutHaul],
   earlier: [Scanned],
   recorded: Scanned,
 ) {
   require 0 <= index < last <= @notes.size,
     notes.are_in_order(@notes),
     @has_yet_to_see(recorded, index, last, earlier)
-  require covers(recorded, @notes, index), outcome is not :pending
+  require covers(recorded, @notes, index), has_all_of(left_out, @left_out)
   require every haul in added { haul.note == @notes[index] }
   require if recorded.holds_its_pulls() {
-    is_outcome_of(added, @notes[index], pulls_during(recorded.pulls, @notes, index), false)
-      and not is_left_out(@notes[index], pulls_during(recorded.pulls, @notes, index), false)
+    is_outcome_of(
+      added,
+      left_out,
+      @notes[index],
+      pulls_during(recorded.pulls, @notes, index),
+      false,
+    )
   }
 
   spec after = Progress {
     ..self,
-    outcomes: @outcomes.with_item_at(index, outcome),
+    statuses: @statuses.with_item_at(index, :settled),
     measured: @measured + added,
+    left_out,
   }
 
   claim after.has_yet_to_see(recorded, index + 1, last, earlier)
 
   all = earlier + [recorded]
   if not are_sound(all) { return }
-  settled_note_is_up_to_date(
-    @notes,
-    index,
-    @outcomes[index],
-    outcome,
-    @loose,
-    @measured,
-    added,
-    earlier,
-    recorded,
-  )
-  prove every other, had in @outcomes {
+  @settled_note_is_up_to_date(index, added, left_out, earlier, recorded)
+  prove every other, had in @statuses {
     if other != index {
       is_up_to_date(
         @notes,
@@ -127,6 +126,7 @@ proof fn Progress.settles(
         had,
         @loose,
         after.measured,
+        left_out,
         if index <= other < last { earlier } else { all },
       )
     }
@@ -153,8 +153,17 @@ proof fn Progress.leaves_loose(
 
   all = earlier + [recorded]
   if not are_sound(all) { return }
-  loose_note_is_up_to_date(@notes, index, @outcomes[index], @loose, @measured, earlier, recorded)
-  prove every other, had in @outcomes {
+  loose_note_is_up_to_date(
+    @notes,
+    index,
+    @statuses[index],
+    @loose,
+    @measured,
+    @left_out,
+    earlier,
+    recorded,
+  )
+  prove every other, had in @statuses {
     if other != index {
       is_up_to_date(
         @notes,
@@ -162,12 +171,24 @@ proof fn Progress.leaves_loose(
         had,
         after.loose,
         @measured,
+        @left_out,
         if index <= other < last { earlier } else { all },
       )
     }
   } by {
     seen = if index <= other < last { earlier } else { all }
-    other_note_is_left_alone(@notes, other, index, had, @loose, more, @measured, [], seen)
+    other_note_is_left_alone(
+      @notes,
+      other,
+      index,
+      had,
+      @loose,
+      more,
+      @measured,
+      [],
+      @left_out,
+      seen,
+    )
   }
 }
 
@@ -176,22 +197,26 @@ spec fn Progress.is_finished_before(
   self,
   done: Int,
   measured: [Haul],
+  left_out: [LeftOutHaul],
   recordings: [Scanned],
 ) -> Bool {
-  are_all_noted(measured, @notes) and every index, note in @notes {
-    if index >= done {
-      identical(hauls_at(note.from, measured), hauls_at(note.from, @measured))
-    } else if are_sound(recordings) {
-      is_settled(
-        note,
-        pulls_during(pulls_of(recordings), @notes, index),
-        has_gap(note, recordings),
-        measured,
-      )
-    } else {
-      true
+  are_all_noted(measured, @notes)
+    and has_all_of(left_out, @left_out)
+    and every index, note in @notes {
+      if index >= done {
+        identical(hauls_at(note.from, measured), hauls_at(note.from, @measured))
+      } else if are_sound(recordings) {
+        is_settled(
+          note,
+          pulls_during(pulls_of(recordings), @notes, index),
+          has_gap(note, recordings),
+          measured,
+          left_out,
+        )
+      } else {
+        true
+      }
     }
-  }
 }
 
 proof fn Progress.finishes(
@@ -200,93 +225,39 @@ proof fn Progress.finishes(
   sorted: [Pull],
   measured: [Haul],
   added: [Haul],
+  earlier: [LeftOutHaul],
+  left_out: [LeftOutHaul],
   recordings: [Scanned],
 ) {
   require 0 <= index < @notes.size, notes.are_in_order(@notes), @accounts_for(recordings)
-  require @is_finished_before(index, measured, recordings), is_permutation(sorted, @loose)
+  require @is_finished_before(index, measured, earlier, recordings), is_permutation(sorted, @loose)
+  require has_all_of(left_out, earlier)
 
   spec its_pulls = pulls_during(sorted, @notes, index)
 
-  require if @outcomes[index] is :pending {
-    is_outcome_of(added, @notes[index], its_pulls, has_gap(@notes[index], recordings))
+  require if @statuses[index] is :pending {
+    is_outcome_of(added, left_out, @notes[index], its_pulls, has_gap(@notes[index], recordings))
   } else {
     added.is_empty()
   }
 
-  claim @is_finished_before(index + 1, measured + added, recordings)
+  claim @is_finished_before(index + 1, measured + added, left_out, recordings)
 
   note = @notes[index]
-  if @outcomes[index] is :pending {
+  if @statuses[index] is :pending {
     order_of_pulls_is_ignored(
       its_pulls,
       pulls_during(@loose, @notes, index),
       note,
       has_gap(note, recordings),
       added,
+      left_out,
     )
   }
 }
 
-spec fn Progress.has_left_out_before(
-  self,
-  done: Int,
-  kept: [LeftOutHaul],
-  recordings: [Scanned],
-) -> Bool {
-  if are_sound(recordings) {
-    every index, note in @notes {
-      index >= done
-        or is_kept_if_left_out(
-          note,
-          pulls_during(pulls_of(recordings), @notes, index),
-          has_gap(note, recordings),
-          kept,
-        )
-    }
-  }
-}
-
-proof fn Progress.keeps_left_out(
-  self,
-  index: Int,
-  sorted: [Pull],
-  earlier: [LeftOutHaul],
-  kept: [LeftOutHaul],
-  recordings: [Scanned],
-) {
-  require 0 <= index < @notes.size, @accounts_for(recordings), is_permutation(sorted, @loose)
-  require @has_left_out_before(index, earlier, recordings),
-    every left_out in earlier { kept.has(left_out) }
-
-  spec its_pulls = pulls_during(sorted, @notes, index)
-
-  require if @outcomes[index] is :pending {
-    is_kept_if_left_out(@notes[index], its_pulls, has_gap(@notes[index], recordings), kept)
-  }
-
-  claim @has_left_out_before(index + 1, kept, recordings)
-
-  if not are_sound(recordings) { return }
-  if @outcomes[index] is :pending {
-    leaving_out_ignores_order(
-      its_pulls,
-      pulls_during(@loose, @notes, index),
-      @notes[index],
-      has_gap(@notes[index], recordings),
-      kept,
-    )
-  }
-}
-
-proof fn leaving_out_ignores_order(
-  a: [Pull],
-  b: [Pull],
-  note: HaulNote,
-  was_gauge_off: Bool,
-  kept: [LeftOutHaul],
-) {
-  require is_permutation(a, b), is_kept_if_left_out(note, a, was_gauge_off, kept)
-  claim is_kept_if_left_out(note, b, was_gauge_off, kept)
+spec fn has_all_of(left_out: [LeftOutHaul], earlier: [LeftOutHaul]) -> Bool {
+  every haul in earlier { left_out.has(haul) }
 }
 
 spec fn hauls_at(from: Moment, measured: [Haul]) -> List<Haul> {
@@ -299,12 +270,13 @@ spec fn is_settled(
   its_pulls: [Pull],
   was_gauge_off: Bool,
   measured: [Haul],
+  left_out: [LeftOutHaul],
 ) -> Bool {
   found = hauls_at(note.from, measured)
-  if not is_left_out(note, its_pulls, was_gauge_off) {
-    found.size == 1 and is_haul_of(found[0], note, its_pulls)
+  if is_left_out(note, its_pulls, was_gauge_off) {
+    found.is_empty() and any haul in left_out { is_left_out_haul_of(haul, note, its_pulls) }
   } else {
-    found.is_empty()
+    found.size == 1 and is_haul_of(found[0], note, its_pulls)
   }
 }
 
@@ -312,9 +284,10 @@ spec fn is_settled(
 spec fn is_up_to_date(
   haul_notes: [HaulNote],
   index: Int,
-  outcome: Outcome,
+  status: Status,
   loose: [Pull],
   measured: [Haul],
+  left_out: [LeftOutHaul],
   recordings: [Scanned],
 ) -> Bool {
   opaque
@@ -322,12 +295,12 @@ spec fn is_up_to_date(
   require 0 <= index < haul_notes.size
 
   its_pulls = pulls_during(pulls_of(recordings), haul_notes, index)
-  if outcome is :pending {
+  if status is :pending {
     identical(pulls_during(loose, haul_notes, index), its_pulls)
       and hauls_at(haul_notes[index].from, measured).is_empty()
   } else {
-    not is_left_out(haul_notes[index], its_pulls, has_gap(haul_notes[index], recordings))
-      and is_settled(haul_notes[index], its_pulls, false, measured)
+    not has_gap(haul_notes[index], recordings)
+      and is_settled(haul_notes[index], its_pulls, false, measured, left_out)
       and any recorded in recordings { covers(recorded, haul_notes, index) }
   }
 }
@@ -386,93 +359,103 @@ proof fn other_note_is_left_alone(
   haul_notes: [HaulNote],
   index: Int,
   changed: Int,
-  outcome: Outcome,
+  status: Status,
   loose: [Pull],
   more_loose: [Pull],
   measured: [Haul],
   more_measured: [Haul],
+  left_out: [LeftOutHaul],
   recordings: [Scanned],
 ) {
   require 0 <= index < haul_notes.size,
     0 <= changed < haul_notes.size,
     index != changed,
     notes.are_in_order(haul_notes)
-  require is_up_to_date(haul_notes, index, outcome, loose, measured, recordings)
+  require is_up_to_date(haul_notes, index, status, loose, measured, left_out, recordings)
   require every pull in more_loose { belongs_to(pull, haul_notes, changed) }
   require every haul in more_measured { haul.note == haul_notes[changed] }
   claim is_up_to_date(
     haul_notes,
     index,
-    outcome,
+    status,
     loose + more_loose,
     measured + more_measured,
+    left_out,
     recordings,
   )
 
   prove every pull in more_loose { not belongs_to(pull, haul_notes, index) }
 }
 
-// What measuring a note's pulls adds to the hauls.
+// What settling a note adds to the measured hauls, and leaves among the others.
 spec fn is_outcome_of(
   added: [Haul],
+  left_out: [LeftOutHaul],
   note: HaulNote,
   its_pulls: [Pull],
   was_gauge_off: Bool,
 ) -> Bool {
   (every haul in added { haul.note == note })
-    and if not is_left_out(note, its_pulls, was_gauge_off) {
-      added.size == 1 and is_haul_of(added[0], note, its_pulls)
+    and if is_left_out(note, its_pulls, was_gauge_off) {
+      added.is_empty() and any haul in left_out { is_left_out_haul_of(haul, note, its_pulls) }
     } else {
-      added.is_empty()
+      added.size == 1 and is_haul_of(added[0], note, its_pulls)
     }
 }
 
-proof fn settled_note_is_up_to_date(
-  haul_notes: [HaulNote],
+proof fn Progress.settled_note_is_up_to_date(
+  self,
   index: Int,
-  before: Outcome,
-  after: Outcome,
-  loose: [Pull],
-  measured: [Haul],
   added: [Haul],
+  left_out: [LeftOutHaul],
   earlier: [Scanned],
   recorded: Scanned,
 ) {
-  require 0 <= index < haul_notes.size,
-    notes.are_in_order(haul_notes),
-    are_sound(earlier + [recorded]),
-    covers(recorded, haul_notes, index)
-  require is_up_to_date(haul_notes, index, before, loose, measured, earlier), after is not :pending
+  spec all = earlier + [recorded]
+
+  require 0 <= index < @notes.size == @statuses.size, notes.are_in_order(@notes), are_sound(all)
+  require covers(recorded, @notes, index)
+  require is_up_to_date(@notes, index, @statuses[index], @loose, @measured, @left_out, earlier)
   require is_outcome_of(
     added,
-    haul_notes[index],
-    pulls_during(recorded.pulls, haul_notes, index),
+    left_out,
+    @notes[index],
+    pulls_during(recorded.pulls, @notes, index),
     false,
   )
-  require not is_left_out(haul_notes[index], pulls_during(recorded.pulls, haul_notes, index), false)
-  claim is_up_to_date(haul_notes, index, after, loose, measured + added, earlier + [recorded])
 
-  others_add_nothing(earlier, recorded, haul_notes, index)
+  claim is_up_to_date(@notes, index, :settled, @loose, @measured + added, left_out, all)
+
+  others_add_nothing(earlier, recorded, @notes, index)
 }
 
 proof fn loose_note_is_up_to_date(
   haul_notes: [HaulNote],
   index: Int,
-  outcome: Outcome,
+  status: Status,
   loose: [Pull],
   measured: [Haul],
+  left_out: [LeftOutHaul],
   earlier: [Scanned],
   recorded: Scanned,
 ) {
   require 0 <= index < haul_notes.size,
     notes.are_in_order(haul_notes),
     are_sound(earlier + [recorded])
-  require is_up_to_date(haul_notes, index, outcome, loose, measured, earlier)
+  require is_up_to_date(haul_notes, index, status, loose, measured, left_out, earlier)
 
   spec more = pulls_during(recorded.pulls, haul_notes, index)
-  claim is_up_to_date(haul_notes, index, outcome, loose + more, measured, earlier + [recorded])
+  claim is_up_to_date(
+    haul_notes,
+    index,
+    status,
+    loose + more,
+    measured,
+    left_out,
+    earlier + [recorded],
+  )
 
-  if outcome is not :pending { prove more == [] }
+  if status is not :pending { prove more == [] }
 }
 
 proof fn order_of_pulls_is_ignored(
@@ -481,14 +464,16 @@ proof fn order_of_pulls_is_ignored(
   note: HaulNote,
   was_gauge_off: Bool,
   added: [Haul],
+  left_out: [LeftOutHaul],
 ) {
-  require is_permutation(a, b), is_outcome_of(added, note, a, was_gauge_off)
-  claim is_outcome_of(added, note, b, was_gauge_off)
+  require is_permutation(a, b), is_outcome_of(added, left_out, note, a, was_gauge_off)
+  claim is_outcome_of(added, left_out, note, b, was_gauge_off)
 }
 
 proof fn latest_of_settled(
   kept: [Haul],
   measured: [Haul],
+  left_out: [LeftOutHaul],
   haul_notes: [HaulNote],
   recordings: [Scanned],
 ) {
@@ -501,6 +486,7 @@ proof fn latest_of_settled(
       pulls_during(all_pulls, haul_notes, index),
       has_gap(note, recordings),
       measured,
+      left_out,
     )
   }
 
