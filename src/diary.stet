@@ -6,6 +6,7 @@ import ./latest_hauls
 import ./limits { Limits }
 import ./matcher { Matcher, Matches }
 import ./mistake { Mistake }
+import ./note_files
 import ./notes { HaulNote, Trail, WaitingLog }
 import ./pulls { Pull }
 import ./recording { Header }
@@ -62,10 +63,10 @@ type Written {
 // Without `keeps_hauls`, they're all checked, but some may be left out.
 fn read_written(folder: Path, keeps_hauls: Bool) -> Written {
   horse = parse_file(folder, "horse.txt", text => limits.parse(text))
-  trails = parse_file(folder, "trails.csv", text => notes.parse_trails(text))
+  trails = parse_file(folder, "trails.csv", text => note_files.parse_trails(text))
   haul_notes = read_simple_hauls(folder, trails, keeps_hauls)
-    else parse_file(folder, "hauls.csv", text => notes.parse_hauls(text, trails))
-  waiting = parse_file(folder, "waiting.csv", text => notes.parse_waiting(text, trails))
+    else parse_file(folder, "hauls.csv", text => note_files.parse_hauls(text, trails))
+  waiting = parse_file(folder, "waiting.csv", text => note_files.parse_waiting(text, trails))
   Written { horse, trails, haul_notes, waiting }
 }
 

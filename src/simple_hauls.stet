@@ -1,9 +1,11 @@
 // Reads hauls.csv a line at a time, if it's written as the example is: the same header, commas or
 // semicolons, and no quotes. This is the one long CSV file. Whatever this accepts,
-// notes.parse_hauls reads in the same way, and it fails for anything else.
+// note_files.parse_hauls reads in the same way, and it fails for anything else.
 import time
 import unicode
-import ./notes { HaulNote, Route, Trail, TrailMeters, TrailNames }
+import ./csv_rows
+import ./note_files { TrailNames }
+import ./notes { HaulNote, Route, Trail, TrailMeters }
 import ./timber { AnyMeters, Centimeters, Density, Meters }
 
 const header = "date,from,to,trail,ground,wood,length_m,diameter_cm"
@@ -37,7 +39,7 @@ pub fn SimpleReader.reserve_for(edit self, file_size: Size) {
 pub fn SimpleReader.forget_earlier_rows(edit self) {
   [earlier, later] = @logs else return
   if later.from < earlier.from { fail NotSimple {} }
-  @logs = notes.join_loads(replace(edit @logs, []))
+  @logs = note_files.join_loads(replace(edit @logs, []))
   @logs.remove_range(0, @logs.size - 1)
 }
 
@@ -50,14 +52,14 @@ pub fn SimpleReader.add(edit self, text: [u8]) {
     return
   }
 
-  if notes.is_empty_row(text) { return }
+  if csv_rows.is_empty_row(text) { return }
   log = @parse_row(text) else fail NotSimple {}
   @logs.push(log)
 }
 
 pub fn SimpleReader.finish(take self) -> List<HaulNote> {
   if @line == 0 { fail NotSimple {} }
-  notes.join_loads(take @logs)
+  note_files.join_loads(take @logs)
 }
 
 fn SimpleReader.parse_row(edit self, text: [u8]) -> HaulNote? {

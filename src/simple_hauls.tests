@@ -17,7 +17,7 @@ fn read_simply(text: Str) -> List<HaulNote>? {
 // Returns whether the simple reader accepted the text.
 fn expect_same_notes(text: Str) -> Bool {
   found = read_simply(text) else return false
-  expect found == notes.parse_hauls(text, trails)
+  expect found == note_files.parse_hauls(text, trails)
   true
 }
 
