@@ -182,6 +182,13 @@ test "empty rows change nothing but the numbers of the other lines" (seed: u32) 
   expect labels_in("{mark}{written.join(ending)}") == wanted
 }
 
+test "a row of blank cells is ignored, though it has quotes or bars" {
+  (separator, cell) = each((",", `""`), (";", `" "`), ("|", ""))
+  lines = waiting_lines(["note", "wet", "old"], 5, separator)
+  blank = List.filled(6, cell).join(separator)
+  expect labels_in("{lines[0]}\n{lines[1]}\n{blank}\n{lines[2]}") == "L1 L2"
+}
+
 test "empty rows don't stand in for a header" {
   expect labels_in("{each(empty_rows)}\n") == "line 1: there's no column called log"
   expect labels_in("{each(empty_rows)}\nA,Ridge,fir,4,30") == "line 2: there's no column called log"
