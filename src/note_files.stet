@@ -1,10 +1,10 @@
 // Turns the rows of trails.csv, hauls.csv and waiting.csv into notes.
 import csv
 import time
-import unicode
 import ./csv_rows { numbered_rows }
 import ./mistake { Mistake }
-import ./notes { HaulNote, Route, Trail, TrailMeters, WaitingLog, are_in_order }
+import ./naming { TrailNames, name_key, route_on }
+import ./notes { HaulNote, Trail, TrailMeters, WaitingLog, are_in_order }
 import ./timber { Centimeters, Kilograms, Meters }
 
 type Name = Text where not it.is_blank(), "can't be blank"
@@ -127,13 +127,13 @@ fn note_for_log(line: Int, row: HaulRow, names: TrailNames) -> HaulNote {
   from = row.date.at(parse_clock(line, row.from))
   to = row.date.at(parse_clock(line, row.to))
   if to < from { fail Mistake.on_line(line, "the haul ends before it starts") }
-  (route, trail_m) = names.route(line, row.trail, row.ground)
+  trail = names.find(line, row.trail)
   HaulNote {
     line,
     from,
     to,
-    route,
-    trail_m,
+    route: route_on(trail, row.ground),
+    trail_m: trail.length_m,
     kilograms: weigh(line, row.wood, row.length_m, row.diameter_cm),
   }
 }
@@ -151,27 +151,4 @@ fn weigh(line: Int, wood: Str, length: Meters, diameter: Centimeters) -> Kilogra
   )
 
   timber.weight(density, length, diameter)
-}
-
-// Names with the same key are one name. Romanian keyboards type ș and ț with a comma or a cedilla.
-// Unicode's key is in lower case, and has joined each letter to an accent that was typed after it.
-fn name_key(name: Str) -> Text { unicode.name_key(name).replace("ş", "ș").replace("ţ", "ț") }
-
-pub type TrailNames { by_key: Map<Text, Trail> }
-
-pub fn TrailNames.of(trails: [Trail]) -> TrailNames {
-  claim every _, found in result.by_key { trails.any(trail => trail.name == found.name) }
-
-  TrailNames { by_key: Map.of(trails, trail => (name_key(trail.name), trail)) }
-}
-
-fn TrailNames.find(self, line: Int, typed: Str) -> Trail {
-  @by_key.get(name_key(typed))
-    else fail Mistake.on_line(line, "the trail {typed} isn't in trails.csv")
-}
-
-// Also returns the trail's length.
-pub fn TrailNames.route(self, line: Int, trail: Str, ground: Str) -> (Frozen<Route>, TrailMeters) {
-  found = @find(line, trail)
-  (Frozen.of(Route { trail: found.name, ground: name_key(ground) }), found.length_m)
 }

@@ -4,7 +4,8 @@
 import time
 import unicode
 import ./csv_rows
-import ./note_files { TrailNames }
+import ./naming { TrailNames, route_on }
+import ./note_files
 import ./notes { HaulNote, Route, Trail, TrailMeters }
 import ./timber { AnyMeters, Centimeters, Density, Meters }
 
@@ -15,12 +16,15 @@ const special = ascii_set_where(byte => byte < ' ' or byte is '"' | ',' | ';' | 
 
 pub data NotSimple {}
 
+// What a row's trail and ground were found to mean.
+type Place { route: Frozen<Route>, trail_m: TrailMeters }
+
 pub type SimpleReader {
   names: TrailNames,
   line: Int = 0,
   separator: u8 = ',',
   // These two are by the text that was typed.
-  routes: Map<List<u8>, (Frozen<Route>, TrailMeters)> = Map(),
+  places: Map<List<u8>, Place> = Map(),
   densities: Map<List<u8>, Density> = Map(),
   logs: List<HaulNote> = [],
 }
@@ -74,12 +78,12 @@ fn SimpleReader.parse_row(edit self, text: [u8]) -> HaulNote? {
   from = date.at(try parse_clock(text[ends[0] + 1..ends[1]]))
   to = date.at(try parse_clock(text[ends[1] + 1..ends[2]]))
   if to < from { return none }
-  (route, trail_m) = try @route_of(text[ends[2] + 1..ends[4]])
+  place = try @place_of(text[ends[2] + 1..ends[4]])
   density = try @density_of(text[ends[4] + 1..ends[5]])
   length = try parse_meters(text[ends[5] + 1..ends[6]], if @separator == ';' { ',' } else { '.' })
   diameter = try Centimeters.of(try text[start..].parse_digits(10))
   kilograms = timber.weight(density, length, diameter)
-  HaulNote { line: @line, from, to, route, trail_m, kilograms }
+  HaulNote { line: @line, from, to, route: place.route, trail_m: place.trail_m, kilograms }
 }
 
 fn parse_clock(cell: [u8]) -> time.TimeOfDay? {
@@ -100,15 +104,13 @@ fn parse_meters(cell: [u8], decimal_mark: u8) -> Meters? {
 }
 
 // `cells` is a trail, the separator and a ground.
-fn SimpleReader.route_of(edit self, cells: [u8]) -> (Frozen<Route>, TrailMeters)? {
-  if @routes.get(cells) is some(known) { return known }
-  (trail, ground) = cells.cut(@separator)
-  route = @names.route(@line, try simple_name(trail), try simple_name(try ground)) catch _ {
-    return none
-  }
-
-  @routes[copy cells] = route
-  route
+fn SimpleReader.place_of(edit self, cells: [u8]) -> Place? {
+  if @places.get(cells) is some(known) { return known }
+  (name, ground) = cells.cut(@separator)
+  trail = @names.find(@line, try simple_name(name)) catch _ { return none }
+  place = Place { route: route_on(trail, try simple_name(try ground)), trail_m: trail.length_m }
+  @places[copy cells] = place
+  place
 }
 
 fn SimpleReader.density_of(edit self, cell: [u8]) -> Density? {
