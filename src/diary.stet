@@ -60,32 +60,53 @@ type Written {
 }
   claim notes.are_in_order(@haul_notes) and notes.each_has_one_trail(@waiting, @trails)
 
-// Without `keeps_hauls`, they're all checked, but some may be left out.
+// Without `keeps_hauls`, they're all checked, but `haul_notes` may be empty.
 fn read_written(folder: Path, keeps_hauls: Bool) -> Written {
   horse = parse_file(folder, "horse.txt", text => limits.parse(text))
   trails = parse_file(folder, "trails.csv", text => note_files.parse_trails(text))
-  haul_notes = read_simple_hauls(folder, trails, keeps_hauls)
-    else parse_file(folder, "hauls.csv", text => note_files.parse_hauls(text, trails))
+  can_skip_hauls = not keeps_hauls and passes_quick_check(folder, trails)
+  haul_notes = if can_skip_hauls { List<HaulNote>() } else { read_hauls(folder, trails) }
   waiting = parse_file(folder, "waiting.csv", text => note_files.parse_waiting(text, trails))
   Written { horse, trails, haul_notes, waiting }
 }
 
+fn read_hauls(folder: Path, trails: [Trail]) -> List<HaulNote> {
+  claim if succeeds { notes.are_in_order(result) }
+
+  read_simple_hauls(folder, trails)
+    else parse_file(folder, "hauls.csv", text => note_files.parse_hauls(text, trails))
+}
+
 // Returns none if anything is unusual or wrong. Reading the file whole then says what, if anything.
-fn read_simple_hauls(folder: Path, trails: [Trail], keeps_all: Bool) -> List<HaulNote>? {
+fn read_simple_hauls(folder: Path, trails: [Trail]) -> List<HaulNote>? {
   claim if result is some(haul_notes) { notes.are_in_order(haul_notes) }
 
   {
     file = io.open("{folder}/hauls.csv")
     var reader = SimpleReader(trails)
-    if keeps_all { reader.reserve_for(file.size()) }
-    file.fail_if_changed(() => file.each_line(line => {
-      reader.add(line)
-      if not keeps_all { reader.forget_earlier_rows() }
-    }))
-
+    reader.reserve_for(file.size())
+    file.fail_if_changed(() => file.each_line(line => reader.add(line)))
     reader.finish()
   } catch _ {
-    if keeps_all { none } else { read_simple_hauls(folder, trails, true) }
+    none
+  }
+}
+
+// Checks hauls.csv while holding just two rows at a time. That only works for a simple file whose
+// rows are in order of time, so one that doesn't pass may still be right.
+fn passes_quick_check(folder: Path, trails: [Trail]) -> Bool {
+  {
+    file = io.open("{folder}/hauls.csv")
+    var reader = SimpleReader(trails)
+    file.fail_if_changed(() => file.each_line(line => {
+      reader.add(line)
+      reader.forget_earlier_rows()
+    }))
+
+    _ = reader.finish()
+    true
+  } catch _ {
+    false
   }
 }
 
