@@ -1,4 +1,5 @@
 import random
+import ./notes { Route }
 import ./samples { moment }
 
 const trails_text = "trail,length_m,ground\nPârâu,200,Mud\nRidge,350,dry\n"
@@ -89,7 +90,7 @@ test "a name means the same in every file, however its ș and ț are typed" {
   }
 
   hauled = "{hauls_header}\n2027-01-06,08:00,08:05,{other},{other},spruce,4,30"
-  expect parse_hauls(hauled, trails)[0].route.value == notes.Route { trail: one, ground }
+  expect parse_hauls(hauled, trails)[0].route.value == Route { trail: one, ground }
 
   waiting = "log,trail,wood,length_m,diameter_cm\n{one},{other},spruce,4,30\n"
   expect parse_waiting(waiting, trails) == [WaitingLog { label: one, trail: one, kilograms: 241 }]

@@ -28,6 +28,102 @@ pub data Plan {
   elapsed_s: Int = 0,  // With `start_time`, this also includes the waits for a whole minute.
 }
 
+// Earlier trails have the first call on the day.
+pub fn make(
+  trails: [Trail],
+  waiting: [WaitingLog],
+  lessons: [Lesson],
+  recent: [LeftOutHaul],
+  likely_climbs: [Climb],
+  horse: Limits,
+) -> Plan {
+  proved require notes.each_has_one_trail(waiting, trails)
+  claim result.trails.map(part => part.trail) == trails
+  claim every part in result.trails {
+    drag.predict(part.trail, lessons) returns _
+      and part.learned == drag.predict(part.trail, lessons)
+  }
+
+  claim every part in result.trails { part.learned.follows_from(lessons, part.trail) }
+  claim every part in result.trails {
+    part.prediction.is_raised_no_further(part.learned, part.trail, recent)
+  }
+
+  claim every part in result.trails { part.is_raised_for(recent) }
+  claim every part in result.trails { part.spares_the_horse(horse) }
+  claim every part in result.trails { part.expects_its_slowest() }
+  claim every part in result.trails { part.expects_no_longer(horse) }
+  claim every part in result.trails {
+    part.pace.stops_for(climbs.meters_on(part.trail, likely_climbs), part.trail.length_m, horse)
+  }
+
+  claim every part in result.trails { part.lists_just_its_logs(waiting) }
+  claim every log: WaitingLog {
+    result.trails.sum(part => part.loading.times_listed(log))
+      == waiting.count(other => other == log)
+  } by {
+    listed_on_its_trails(result.trails, waiting, log)
+  }
+
+  // However easy a trail looks, the logs in a load never come to more than the top weight.
+  claim if horse.heaviest_load_kg is some(heaviest) {
+    every part in result.trails {
+      every load in part.loading.loads { load.logs.sum(log => log.kilograms) <= heaviest }
+    }
+  }
+
+  // The day has room for every rest in full, and a log is only put off if another load won't fit.
+  claim result.pulling_s == result.trails.sum(part => part.loading.loads.size * part.pace.pulling_s)
+  claim result.working_s
+    == result.trails.sum(part => part.loading.loads.size * time_needed(part.pace))
+  claim result.pulling_s <= 60 * horse.daily_pulling_min
+  claim result.working_s <= result.elapsed_s <= 60 * horse.workday_min
+  claim if horse.start_time is none { result.elapsed_s == result.working_s }
+  claim every part in result.trails {
+    part.loading.postponed.is_empty() or result.has_no_room_for(part.pace, horse)
+  }
+
+  claim result.runs_on(horse)
+  claim result.hurries_no_load(horse) by { running_on_hurries_no_load(result, horse) }
+
+  // A watch can show each time exactly.
+  claim if horse.start_time is not none {
+    result.elapsed_s % 60 == 0 and every part in result.trails { part.begins_s % 60 == 0 }
+  }
+
+  var plan = Plan {}
+  for trail in trails {
+    invariant if horse.start_time is not none { plan.elapsed_s % 60 == 0 }
+    invariant every part in plan.trails {
+      part.loading.postponed.is_empty() or plan.has_no_room_for(part.pace, horse)
+    }
+
+    learned = drag.predict(trail, lessons)
+    prediction = learned.raised_for(trail, recent)
+    climb_m = climbs.meters_on(trail, likely_climbs)
+    its_pace = pace.for_trail(trail.length_m, prediction.slowest, horse, climb_m)
+    its_logs = waiting.filter(log => log.trail == trail.name)
+    loading = loads.pack(its_logs, prediction.drag, horse, plan.room_for_loads(its_pace, horse))
+    plan.pulling_s += loading.loads.size * its_pace.pulling_s
+    plan.working_s += loading.loads.size * its_pace.round_trip_s()
+    begins_s = plan.elapsed_s
+    plan.elapsed_s += loading.loads.size * its_pace.interval_s(horse)
+    plan.trails.push(TrailPlan { trail, learned, prediction, pace: its_pace, loading, begins_s })
+  }
+
+  plan
+}
+
+fn Plan.room_for_loads(self, each_load: Pace, horse: Limits) -> Size {
+  claim @pulling_s + (result + 1) * each_load.pulling_s > 60 * horse.daily_pulling_min
+    or @elapsed_s + (result + 1) * time_given(each_load, horse) > 60 * horse.workday_min
+
+  min(
+    (60 * horse.daily_pulling_min - @pulling_s) / each_load.pulling_s,
+    (60 * horse.workday_min - @elapsed_s) / each_load.interval_s(horse),
+  )
+}
+
 // How long after the plan's first load this trail's load at `index` sets off.
 pub fn TrailPlan.sets_off_s(self, index: Size, horse: Limits) -> Int {
   claim result == @load_begins_s(index, horse)
@@ -154,186 +250,4 @@ pub spec fn TrailPlan.heeds_left_out_hauls(
       @heeds(left_out.demand(), horse)
     }
   }
-}
-
-// No load would pass the sustained limit at the drag of a long pull or a stretch in a haul that the
-// plan heeds, whether that haul was measured or left out.
-pub proof fn TrailPlan.heeds_long_pulls_and_stretches(
-  self,
-  note: HaulNote,
-  its_pulls: [Pull],
-  horse: Limits,
-) {
-  spec was_left_out = any left_out: LeftOutHaul {
-    is_left_out_haul_of(left_out, note, its_pulls) and @heeds(left_out.demand(), horse)
-  }
-
-  require was_left_out or any haul: Haul {
-    is_haul_of(haul, note, its_pulls) and @heeds(haul.demand(), horse)
-  }
-
-  claim every pull in its_pulls {
-    if pull.hardest_stretch is some(stretch) {
-      every load in @loading.loads {
-        load.kilograms * stretch.force <= note.kilograms * horse.sustained_limit_n
-      }
-    }
-  }
-
-  claim every pull in its_pulls {
-    if force_if_long(pull, if was_left_out { :left_out } else { :measured }) is some(force) {
-      every load in @loading.loads {
-        load.kilograms * force <= note.kilograms * horse.sustained_limit_n
-      }
-    }
-  }
-}
-
-// No load would pass the starting limit at the drag of any reading in a left-out haul that the plan
-// heeds. A pull's `highest` is proved to be its highest reading.
-pub proof fn TrailPlan.heeds_every_reading(
-  self,
-  left_out: LeftOutHaul,
-  its_pulls: [Pull],
-  horse: Limits,
-) {
-  require is_left_out_haul_of(left_out, left_out.note, its_pulls), @heeds(left_out.demand(), horse)
-
-  claim every pull in its_pulls {
-    every load in @loading.loads {
-      load.kilograms * pull.highest.force <= left_out.note.kilograms * horse.peak_limit_n
-    }
-  }
-}
-
-// Setting `stretch_s` never raises a load limit or takes a breather away. `plain_recent` is what
-// `recent` would be without it.
-pub proof fn stretches_ease_nothing(
-  with_them: Plan,
-  without: Plan,
-  trails: [Trail],
-  waiting: [WaitingLog],
-  lessons: [Lesson],
-  recent: [LeftOutHaul],
-  plain_recent: [LeftOutHaul],
-  likely_climbs: [Climb],
-  horse: Limits,
-) {
-  spec plain_horse = Limits { ..horse, stretch_s: none }
-  spec plain_lessons = drag.without_stretches(lessons)
-
-  require notes.each_has_one_trail(waiting, trails)
-  require with_them == make(trails, waiting, lessons, recent, likely_climbs, horse)
-  require without == make(trails, waiting, plain_lessons, plain_recent, [], plain_horse)
-  require left_out_hauls.are_no_easier(recent, plain_recent)
-
-  claim every index, part in with_them.trails {
-    other = without.trails[index]
-    loads.max_kilograms(part.prediction.drag, horse)
-        <= loads.max_kilograms(other.prediction.drag, plain_horse)
-      and part.pace.breather_count >= other.pace.breather_count
-  } by {
-    plain = without.trails[index]
-    prove part.trail == trails[index] and plain.trail == trails[index]
-    drag.stretches_lower_no_prediction(part.trail, lessons)
-    prove (part.learned.basis is :measured) == (plain.learned.basis is :measured)
-    raising_keeps_the_order(part, plain, recent, plain_recent)
-    caution_eases_nothing(part, plain, horse)
-  }
-}
-
-// Earlier trails have the first call on the day.
-pub fn make(
-  trails: [Trail],
-  waiting: [WaitingLog],
-  lessons: [Lesson],
-  recent: [LeftOutHaul],
-  likely_climbs: [Climb],
-  horse: Limits,
-) -> Plan {
-  proved require notes.each_has_one_trail(waiting, trails)
-  claim result.trails.map(part => part.trail) == trails
-  claim every part in result.trails {
-    drag.predict(part.trail, lessons) returns _
-      and part.learned == drag.predict(part.trail, lessons)
-  }
-
-  claim every part in result.trails { part.learned.follows_from(lessons, part.trail) }
-  claim every part in result.trails {
-    part.prediction.is_raised_no_further(part.learned, part.trail, recent)
-  }
-
-  claim every part in result.trails { part.is_raised_for(recent) }
-  claim every part in result.trails { part.spares_the_horse(horse) }
-  claim every part in result.trails { part.expects_its_slowest() }
-  claim every part in result.trails { part.expects_no_longer(horse) }
-  claim every part in result.trails {
-    part.pace.stops_for(climbs.meters_on(part.trail, likely_climbs), part.trail.length_m, horse)
-  }
-
-  claim every part in result.trails { part.lists_just_its_logs(waiting) }
-  claim every log: WaitingLog {
-    result.trails.sum(part => part.loading.times_listed(log))
-      == waiting.count(other => other == log)
-  } by {
-    listed_on_its_trails(result.trails, waiting, log)
-  }
-
-  // However easy a trail looks, the logs in a load never come to more than the top weight.
-  claim if horse.heaviest_load_kg is some(heaviest) {
-    every part in result.trails {
-      every load in part.loading.loads { load.logs.sum(log => log.kilograms) <= heaviest }
-    }
-  }
-
-  // The day has room for every rest in full, and a log is only put off if another load won't fit.
-  claim result.pulling_s == result.trails.sum(part => part.loading.loads.size * part.pace.pulling_s)
-  claim result.working_s
-    == result.trails.sum(part => part.loading.loads.size * time_needed(part.pace))
-  claim result.pulling_s <= 60 * horse.daily_pulling_min
-  claim result.working_s <= result.elapsed_s <= 60 * horse.workday_min
-  claim if horse.start_time is none { result.elapsed_s == result.working_s }
-  claim every part in result.trails {
-    part.loading.postponed.is_empty() or result.has_no_room_for(part.pace, horse)
-  }
-
-  claim result.runs_on(horse)
-  claim result.hurries_no_load(horse) by { running_on_hurries_no_load(result, horse) }
-
-  // A watch can show each time exactly.
-  claim if horse.start_time is not none {
-    result.elapsed_s % 60 == 0 and every part in result.trails { part.begins_s % 60 == 0 }
-  }
-
-  var plan = Plan {}
-  for trail in trails {
-    invariant if horse.start_time is not none { plan.elapsed_s % 60 == 0 }
-    invariant every part in plan.trails {
-      part.loading.postponed.is_empty() or plan.has_no_room_for(part.pace, horse)
-    }
-
-    learned = drag.predict(trail, lessons)
-    prediction = learned.raised_for(trail, recent)
-    climb_m = climbs.meters_on(trail, likely_climbs)
-    its_pace = pace.for_trail(trail.length_m, prediction.slowest, horse, climb_m)
-    its_logs = waiting.filter(log => log.trail == trail.name)
-    loading = loads.pack(its_logs, prediction.drag, horse, plan.room_for_loads(its_pace, horse))
-    plan.pulling_s += loading.loads.size * its_pace.pulling_s
-    plan.working_s += loading.loads.size * its_pace.round_trip_s()
-    begins_s = plan.elapsed_s
-    plan.elapsed_s += loading.loads.size * its_pace.interval_s(horse)
-    plan.trails.push(TrailPlan { trail, learned, prediction, pace: its_pace, loading, begins_s })
-  }
-
-  plan
-}
-
-fn Plan.room_for_loads(self, each_load: Pace, horse: Limits) -> Size {
-  claim @pulling_s + (result + 1) * each_load.pulling_s > 60 * horse.daily_pulling_min
-    or @elapsed_s + (result + 1) * time_given(each_load, horse) > 60 * horse.workday_min
-
-  min(
-    (60 * horse.daily_pulling_min - @pulling_s) / each_load.pulling_s,
-    (60 * horse.workday_min - @elapsed_s) / each_load.interval_s(horse),
-  )
 }

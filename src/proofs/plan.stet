@@ -1,5 +1,91 @@
-// Lemmas about a plan.
+// Lemmas about a plan. The first few are promises to the owner that follow from `make`'s claims.
 part of plan
+
+// No load would pass the sustained limit at the drag of a long pull or a stretch in a haul that the
+// plan heeds, whether that haul was measured or left out.
+pub proof fn TrailPlan.heeds_long_pulls_and_stretches(
+  self,
+  note: HaulNote,
+  its_pulls: [Pull],
+  horse: Limits,
+) {
+  spec was_left_out = any left_out: LeftOutHaul {
+    is_left_out_haul_of(left_out, note, its_pulls) and @heeds(left_out.demand(), horse)
+  }
+
+  require was_left_out or any haul: Haul {
+    is_haul_of(haul, note, its_pulls) and @heeds(haul.demand(), horse)
+  }
+
+  claim every pull in its_pulls {
+    if pull.hardest_stretch is some(stretch) {
+      every load in @loading.loads {
+        load.kilograms * stretch.force <= note.kilograms * horse.sustained_limit_n
+      }
+    }
+  }
+
+  claim every pull in its_pulls {
+    if force_if_long(pull, if was_left_out { :left_out } else { :measured }) is some(force) {
+      every load in @loading.loads {
+        load.kilograms * force <= note.kilograms * horse.sustained_limit_n
+      }
+    }
+  }
+}
+
+// No load would pass the starting limit at the drag of any reading in a left-out haul that the plan
+// heeds. A pull's `highest` is proved to be its highest reading.
+pub proof fn TrailPlan.heeds_every_reading(
+  self,
+  left_out: LeftOutHaul,
+  its_pulls: [Pull],
+  horse: Limits,
+) {
+  require is_left_out_haul_of(left_out, left_out.note, its_pulls), @heeds(left_out.demand(), horse)
+
+  claim every pull in its_pulls {
+    every load in @loading.loads {
+      load.kilograms * pull.highest.force <= left_out.note.kilograms * horse.peak_limit_n
+    }
+  }
+}
+
+// Setting `stretch_s` never raises a load limit or takes a breather away. `plain_recent` is what
+// `recent` would be without it.
+pub proof fn stretches_ease_nothing(
+  with_them: Plan,
+  without: Plan,
+  trails: [Trail],
+  waiting: [WaitingLog],
+  lessons: [Lesson],
+  recent: [LeftOutHaul],
+  plain_recent: [LeftOutHaul],
+  likely_climbs: [Climb],
+  horse: Limits,
+) {
+  spec plain_horse = Limits { ..horse, stretch_s: none }
+  spec plain_lessons = drag.without_stretches(lessons)
+
+  require notes.each_has_one_trail(waiting, trails)
+  require with_them == make(trails, waiting, lessons, recent, likely_climbs, horse)
+  require without == make(trails, waiting, plain_lessons, plain_recent, [], plain_horse)
+  require left_out_hauls.are_no_easier(recent, plain_recent)
+
+  claim every index, part in with_them.trails {
+    other = without.trails[index]
+    loads.max_kilograms(part.prediction.drag, horse)
+        <= loads.max_kilograms(other.prediction.drag, plain_horse)
+      and part.pace.breather_count >= other.pace.breather_count
+  } by {
+    plain = without.trails[index]
+    prove part.trail == trails[index] and plain.trail == trails[index]
+    drag.stretches_lower_no_prediction(part.trail, lessons)
+    prove (part.learned.basis is :measured) == (plain.learned.basis is :measured)
+    raising_keeps_the_order(part, plain, recent, plain_recent)
+    caution_eases_nothing(part, plain, horse)
+  }
+}
 
 pub proof fn plan_heeds_recent_hauls(
   part: TrailPlan,
