@@ -1,4 +1,5 @@
 // Plans tomorrow. Each trail's rests are fixed first, and the day then takes the loads that fit.
+// `make` comes first, and the spec functions after the code spell out what its claims promise.
 part proofs/plan
 
 import ./climbs { Climb }
@@ -39,64 +40,20 @@ pub fn make(
 ) -> Plan {
   proved require notes.each_has_one_trail(waiting, trails)
   claim result.trails.map(part => part.trail) == trails
-  claim every part in result.trails {
-    drag.predict(part.trail, lessons) returns _
-      and part.learned == drag.predict(part.trail, lessons)
-  }
-
-  claim every part in result.trails { part.learned.follows_from(lessons, part.trail) }
-  claim every part in result.trails {
-    part.prediction.is_raised_no_further(part.learned, part.trail, recent)
-  }
-
-  claim every part in result.trails { part.is_raised_for(recent) }
+  claim every part in result.trails { part.is_predicted_from(lessons, recent) }
+  claim every part in result.trails { part.is_paced_for(likely_climbs, horse) }
   claim every part in result.trails { part.spares_the_horse(horse) }
-  claim every part in result.trails { part.expects_its_slowest() }
-  claim every part in result.trails { part.expects_no_longer(horse) }
-  claim every part in result.trails {
-    part.pace.stops_for(climbs.meters_on(part.trail, likely_climbs), part.trail.length_m, horse)
-  }
-
-  claim every part in result.trails { part.lists_just_its_logs(waiting) }
-  claim every log: WaitingLog {
-    result.trails.sum(part => part.loading.times_listed(log))
-      == waiting.count(other => other == log)
-  } by {
-    listed_on_its_trails(result.trails, waiting, log)
-  }
-
-  // However easy a trail looks, the logs in a load never come to more than the top weight.
-  claim if horse.heaviest_load_kg is some(heaviest) {
-    every part in result.trails {
-      every load in part.loading.loads { load.logs.sum(log => log.kilograms) <= heaviest }
-    }
-  }
-
-  // The day has room for every rest in full, and a log is only put off if another load won't fit.
-  claim result.pulling_s == result.trails.sum(part => part.loading.loads.size * part.pace.pulling_s)
-  claim result.working_s
-    == result.trails.sum(part => part.loading.loads.size * time_needed(part.pace))
-  claim result.pulling_s <= 60 * horse.daily_pulling_min
-  claim result.working_s <= result.elapsed_s <= 60 * horse.workday_min
-  claim if horse.start_time is none { result.elapsed_s == result.working_s }
-  claim every part in result.trails {
-    part.loading.postponed.is_empty() or result.has_no_room_for(part.pace, horse)
-  }
-
-  claim result.runs_on(horse)
+  claim result.keeps_to_the_top_weight(horse)
+  claim result.lists_each_log_once(waiting) by { no_log_is_lost(result, trails, waiting) }
+  claim result.fits_the_day(horse) and result.only_postpones_when_full(horse)
+  claim result.runs_on(horse) and result.keeps_to_whole_minutes(horse)
   claim result.hurries_no_load(horse) by { running_on_hurries_no_load(result, horse) }
-
-  // A watch can show each time exactly.
-  claim if horse.start_time is not none {
-    result.elapsed_s % 60 == 0 and every part in result.trails { part.begins_s % 60 == 0 }
-  }
 
   var plan = Plan {}
   for trail in trails {
-    invariant if horse.start_time is not none { plan.elapsed_s % 60 == 0 }
-    invariant every part in plan.trails {
-      part.loading.postponed.is_empty() or plan.has_no_room_for(part.pace, horse)
-    }
+    invariant every part in plan.trails { part.lists_just_its_logs(waiting) }
+    invariant plan.fits_the_day(horse) and plan.only_postpones_when_full(horse)
+    invariant plan.keeps_to_whole_minutes(horse)
 
     learned = drag.predict(trail, lessons)
     prediction = learned.raised_for(trail, recent)
@@ -138,6 +95,38 @@ pub fn TrailPlan.is_changed_by_left_out_hauls(self, horse: Limits) -> Bool {
   @prediction.drag != @learned.drag or @pace.pulling_s != without.pulling_s
 }
 
+// The drag is what the measured hauls teach, raised just as far as the left-out ones need.
+spec fn TrailPlan.is_predicted_from(self, lessons: [Lesson], recent: [LeftOutHaul]) -> Bool {
+  drag.predict(@trail, lessons) returns _
+    and @learned == drag.predict(@trail, lessons)
+    and @learned.follows_from(lessons, @trail)
+    and @is_raised_for(recent)
+    and @prediction.is_raised_no_further(@learned, @trail, recent)
+}
+
+spec fn TrailPlan.is_raised_for(self, recent: [LeftOutHaul]) -> Bool {
+  @prediction.is_as_cautious_as(@learned)
+    and @prediction.allows_for_all(recent, @trail, @learned.basis)
+}
+
+// The pulling time is that of its slowest haul or of a walk, and the stops suit its climb.
+spec fn TrailPlan.is_paced_for(self, likely_climbs: [Climb], horse: Limits) -> Bool {
+  @expects_its_slowest()
+    and @expects_no_longer(horse)
+    and @pace.stops_for(climbs.meters_on(@trail, likely_climbs), @trail.length_m, horse)
+}
+
+spec fn TrailPlan.expects_its_slowest(self) -> Bool {
+  if @prediction.slowest is some(slowest) { 1_000_000 * @pace.pulling_s >= slowest.micros() }
+}
+
+// A second less would be quicker than a walk, or than its slowest haul.
+spec fn TrailPlan.expects_no_longer(self, horse: Limits) -> Bool {
+  (@pace.pulling_s - 1) * horse.walk_m_per_min < 60 * @trail.length_m
+    or (@prediction.slowest is some(slowest)
+      and 1_000_000 * (@pace.pulling_s - 1) < slowest.micros())
+}
+
 spec fn TrailPlan.spares_the_horse(self, horse: Limits) -> Bool {
   @loading.overloads_nothing(@prediction.drag, horse)
     and @loading.sets_heavy_logs_apart(@prediction.drag, horse)
@@ -145,10 +134,40 @@ spec fn TrailPlan.spares_the_horse(self, horse: Limits) -> Bool {
     and @pace.is_no_quicker_than_a_walk(@trail.length_m, horse)
 }
 
+// However easy a trail looks, the logs in a load never come to more than the top weight.
+spec fn Plan.keeps_to_the_top_weight(self, horse: Limits) -> Bool {
+  heaviest = horse.heaviest_load_kg else return true
+  every part in @trails {
+    every load in part.loading.loads { load.logs.sum(log => log.kilograms) <= heaviest }
+  }
+}
+
+spec fn Plan.lists_each_log_once(self, waiting: [WaitingLog]) -> Bool {
+  (every part in @trails { part.lists_just_its_logs(waiting) }) and every log: WaitingLog {
+    @trails.sum(part => part.loading.times_listed(log)) == waiting.count(other => other == log)
+  }
+}
+
 spec fn TrailPlan.lists_just_its_logs(self, waiting: [WaitingLog]) -> Bool {
   every log: WaitingLog {
     @loading.times_listed(log)
       == if log.trail == @trail.name { waiting.count(other => other == log) } else { 0 }
+  }
+}
+
+// The day has room for every rest in full.
+spec fn Plan.fits_the_day(self, horse: Limits) -> Bool {
+  @pulling_s == @trails.sum(part => part.loading.loads.size * part.pace.pulling_s)
+    and @working_s == @trails.sum(part => part.loading.loads.size * time_needed(part.pace))
+    and @pulling_s <= 60 * horse.daily_pulling_min
+    and @working_s <= @elapsed_s <= 60 * horse.workday_min
+    and if horse.start_time is none { @elapsed_s == @working_s }
+}
+
+// A log is only put off if another load on its trail won't fit.
+spec fn Plan.only_postpones_when_full(self, horse: Limits) -> Bool {
+  every part in @trails {
+    part.loading.postponed.is_empty() or @has_no_room_for(part.pace, horse)
   }
 }
 
@@ -166,10 +185,6 @@ spec fn time_given(load: Pace, horse: Limits) -> Int {
   if horse.start_time is none { time_needed(load) } else { 60 * time_needed(load).ceil_div(60) }
 }
 
-spec fn TrailPlan.ends_s(self, horse: Limits) -> Int {
-  @begins_s + @loading.loads.size * time_given(@pace, horse)
-}
-
 // The first trail begins the day, each of the others begins as the one before ends, and the day
 // ends with the last.
 spec fn Plan.runs_on(self, horse: Limits) -> Bool {
@@ -178,8 +193,15 @@ spec fn Plan.runs_on(self, horse: Limits) -> Bool {
   }) and @elapsed_s == if @trails.last() is some(last) { last.ends_s(horse) } else { 0 }
 }
 
-spec fn TrailPlan.load_begins_s(self, index: Int, horse: Limits) -> Int {
-  @begins_s + index * time_given(@pace, horse)
+spec fn TrailPlan.ends_s(self, horse: Limits) -> Int {
+  @begins_s + @loading.loads.size * time_given(@pace, horse)
+}
+
+// A watch can show each time exactly.
+spec fn Plan.keeps_to_whole_minutes(self, horse: Limits) -> Bool {
+  if horse.start_time is not none {
+    @elapsed_s % 60 == 0 and every part in @trails { part.begins_s % 60 == 0 }
+  }
 }
 
 // The loads set off in the order in which they're listed. None does so, nor is the day done, until
@@ -200,20 +222,8 @@ spec fn Plan.hurries_no_load(self, horse: Limits) -> Bool {
   }
 }
 
-spec fn TrailPlan.is_raised_for(self, recent: [LeftOutHaul]) -> Bool {
-  @prediction.is_as_cautious_as(@learned)
-    and @prediction.allows_for_all(recent, @trail, @learned.basis)
-}
-
-spec fn TrailPlan.expects_its_slowest(self) -> Bool {
-  if @prediction.slowest is some(slowest) { 1_000_000 * @pace.pulling_s >= slowest.micros() }
-}
-
-// A second less would be quicker than a walk, or than its slowest haul.
-spec fn TrailPlan.expects_no_longer(self, horse: Limits) -> Bool {
-  (@pace.pulling_s - 1) * horse.walk_m_per_min < 60 * @trail.length_m
-    or (@prediction.slowest is some(slowest)
-      and 1_000_000 * (@pace.pulling_s - 1) < slowest.micros())
+spec fn TrailPlan.load_begins_s(self, index: Int, horse: Limits) -> Int {
+  @begins_s + index * time_given(@pace, horse)
 }
 
 // No load is one that this haul's forces, scaled to its weight, would put over a limit. Nor is the
@@ -225,7 +235,8 @@ spec fn TrailPlan.heeds(self, past: Demand, horse: Limits) -> Bool {
   }
 }
 
-// That's the last five on tomorrow's ground, or if there are none, on each of the trail's others.
+// Those are the last five on tomorrow's ground, or if there are none, on each of the trail's
+// others. report.write claims this and the next of the plan that it prints.
 pub spec fn TrailPlan.heeds_recent_hauls(self, in_order: [Haul], horse: Limits) -> Bool {
   is_untried = drag.last_five(in_order, @trail.name, @trail.ground).is_empty()
   every past in in_order {

@@ -167,6 +167,18 @@ proof fn scaled_force_fits(planned: Int, hauled: Int, force: Int, per_tonne: Int
   claim planned * force <= hauled * limit
 }
 
+proof fn no_log_is_lost(day: Plan, trails: [Trail], waiting: [WaitingLog]) {
+  require notes.each_has_one_trail(waiting, trails), day.trails.map(part => part.trail) == trails
+  require every part in day.trails { part.lists_just_its_logs(waiting) }
+  claim day.lists_each_log_once(waiting)
+
+  prove every log: WaitingLog {
+    day.trails.sum(part => part.loading.times_listed(log)) == waiting.count(other => other == log)
+  } by {
+    listed_on_its_trails(day.trails, waiting, log)
+  }
+}
+
 proof fn listed_on_its_trails(parts: [TrailPlan], waiting: [WaitingLog], log: WaitingLog) {
   require every part in parts { part.lists_just_its_logs(waiting) }
 
