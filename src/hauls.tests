@@ -2,21 +2,21 @@ import ./matcher { Matches }
 import ./samples { matched, noted }
 
 test "a haul's longer pulls count for more, and its hardest start counts" {
-  stretches = [(5, 0), (3, 2000), (18, 1000), (20, 0), (3, 2400), (6, 1400), (5, 0)]
-  haul = matched([noted("08:00", "08:01")], stretches).hauls[0]
+  steps = [(5, 0), (3, 2000), (18, 1000), (20, 0), (3, 2400), (6, 1400), (5, 0)]
+  haul = matched([noted("08:00", "08:01")], steps).hauls[0]
   expect (haul.pulling, haul.sustained_force, haul.starting_force) == (30s, 1100, 2400)
 }
 
 test "a long pull that's harder than its haul's average stands in for it" {
-  stretches = [(5, 0), (3, 2000), (30, 1000), (20, 0), (3, 2400), (10, 1400), (5, 0)]
-  haul = matched([noted("08:00", "08:01")], stretches).hauls[0]
+  steps = [(5, 0), (3, 2000), (30, 1000), (20, 0), (3, 2400), (10, 1400), (5, 0)]
+  haul = matched([noted("08:00", "08:01")], steps).hauls[0]
   expect (haul.pulling, haul.sustained_force, haul.starting_force) == (46s, 1400, 2400)
 }
 
 test "a long pull counts at its mean until it has 5 s of sustained effort" {
   (seconds, force) = each((3, 1231), (7, 1412), (8, 2000))
-  stretches = [(5, 0), (10, 1000), (seconds, 2000), (5, 0), (30, 300), (5, 0)]
-  expect matched([noted("08:00", "08:01")], stretches).hauls[0].sustained_force == force
+  steps = [(5, 0), (10, 1000), (seconds, 2000), (5, 0), (30, 300), (5, 0)]
+  expect matched([noted("08:00", "08:01")], steps).hauls[0].sustained_force == force
 }
 
 test "a haul that wasn't properly measured is left out, with the reason" {
@@ -56,8 +56,8 @@ test "a haul that the gauge mostly missed gets the first reason that applies" {
     (:gauge_off, [(5, 0), (9, 900), (5, 0)]),
   ]
 
-  for (flaw, stretches) in cases {
-    found = matched([noted("08:00", "08:04")], stretches).left_out
+  for (flaw, steps) in cases {
+    found = matched([noted("08:00", "08:04")], steps).left_out
     expect found.map(haul => (haul.note.line, haul.flaw)) == [(2, flaw)]
   }
 }

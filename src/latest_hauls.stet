@@ -14,7 +14,7 @@ pub spec fn is_in_order(some_hauls: [Haul]) -> Bool {
   }
 }
 
-// It's only left out if there are twelve from its route that are no older.
+// It's only dropped if there are twelve from its route that are no older.
 pub spec fn is_kept_if_recent(haul: Haul, kept: [Haul]) -> Bool {
   kept.has(haul) or count_since(haul, kept) >= 12
 }

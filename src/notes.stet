@@ -33,7 +33,7 @@ pub spec fn are_in_order(haul_notes: [HaulNote]) -> Bool {
 // A log that's still to be hauled.
 pub data WaitingLog { label: Text, trail: Text, kilograms: Kilograms }
 
-// The plan goes a trail at a time, so any other log would be left out of it, or be in it twice.
+// The plan goes a trail at a time, so any other log would be missing from it, or be in it twice.
 pub spec fn each_has_one_trail(waiting: [WaitingLog], trails: [Trail]) -> Bool {
   every log in waiting { trails.count(trail => trail.name == log.trail) == 1 }
 }

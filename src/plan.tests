@@ -24,7 +24,7 @@ test "the trails share one day's pulling" {
   expect (plan.pulling_s, plan.working_s) == (32 * 60, 3 * 2280 + 2 * 240)
 }
 
-test "a load whose rest doesn't fit is left out, and a shorter trail gets the time" {
+test "a load whose rest doesn't fit is put off, and a shorter trail gets the time" {
   expect load_counts(planned(Limits { ..horse(), workday_min: 38 })) == [1, 0]
   expect load_counts(planned(Limits { ..horse(), workday_min: 37 })) == [0, 5]
   expect load_counts(planned(Limits { ..horse(), workday_min: 3 })) == [0, 0]

@@ -7,8 +7,8 @@ const eight = "2027-01-06 08:00:00"
 
 test "a pull has a starting peak, a sustained effort and time above each limit" {
   start = moment(eight)
-  stretches = [(5, -2), (1, 900), (1, 2800), (1, 1400), (18, 1000), (2, 3100), (5, 0)]
-  [pull] = recorded_pulls(eight, stretches) else panic("expected one pull")
+  steps = [(5, -2), (1, 900), (1, 2800), (1, 1400), (18, 1000), (2, 3100), (5, 0)]
+  [pull] = recorded_pulls(eight, steps) else panic("expected one pull")
   expect (pull.start, pull.end) == (start + 5s, start + 28s)
   expect pull.total == 29_300
   expect pull.starting_peak == Spike { at: start + 6s, force: 2800 }
@@ -71,8 +71,8 @@ test "a moment of slack neither ends a pull nor makes it look easier" {
 }
 
 test "a pull at either end of a recording is cut off" {
-  stretches = [(2, 0), (9, 900), (3, 0), (9, 900), (3, 0), (9, 900), (2, 0)]
-  expect recorded_pulls(eight, stretches).map(pull => pull.is_cut_off) == [true, false, true]
+  steps = [(2, 0), (9, 900), (3, 0), (9, 900), (3, 0), (9, 900), (2, 0)]
+  expect recorded_pulls(eight, steps).map(pull => pull.is_cut_off) == [true, false, true]
 }
 
 test "an empty or slack recording has no pulls" {

@@ -1,5 +1,5 @@
 // Finds the places on a trail where loads keep catching.
-import ./hauls { Haul }
+import ./hauls { Haul, Jerk }
 import ./latest_hauls
 import ./notes { Trail }
 
@@ -17,7 +17,8 @@ pub data Spot {
   worst_force: Int,
 }
 
-type Jerk { haul: Int, thousandths: Int, force: Int }
+// A jerk, and the index of the haul that it's from.
+type HaulJerk { haul: Int, jerk: Jerk }
 
 pub fn likely_spots(trails: [Trail], all_hauls: [Haul]) -> List<Spot> {
   proved require latest_hauls.is_in_order(all_hauls)
@@ -36,42 +37,41 @@ fn is_likely(snagged_hauls: Int, haul_count: Int) -> Bool {
 
 fn spots_on(trail: Trail, recent: [Haul]) -> List<Spot> {
   var jerks = jerks_by_place(recent), spots = List<Spot>()
-  while busiest_stretch(jerks) is some(stretch) and is_likely(stretch.haul_count, recent.size) {
-    here = jerks[stretch.first..stretch.end]
+  while busiest_cluster(jerks) is some(cluster) and is_likely(cluster.haul_count, recent.size) {
+    here = jerks[cluster.first..cluster.end].map(each => each.jerk)
     spots.push(Spot {
       trail: trail.name,
       meters: (here[here.size / 2].thousandths * trail.length_m + 500) / 1000,
-      snagged_hauls: stretch.haul_count,
+      snagged_hauls: cluster.haul_count,
       haul_count: recent.size,
-      worst_force: here.map(jerk => jerk.force).max() else panic("a stretch has a jerk"),
+      worst_force: here.map(jerk => jerk.force).max() else panic("a cluster has a jerk"),
     })
 
-    jerks.remove_range(stretch.first, stretch.end)
+    jerks.remove_range(cluster.first, cluster.end)
   }
 
   spots.sorted_by(spot => spot.meters)
 }
 
-fn jerks_by_place(recent: [Haul]) -> List<Jerk> {
-  var jerks = List<Jerk>()
+fn jerks_by_place(recent: [Haul]) -> List<HaulJerk> {
+  var jerks = List<HaulJerk>()
   for index, haul in recent {
-    for jerk in haul.jerks {
-      jerks.push(Jerk { haul: index, thousandths: jerk.thousandths, force: jerk.force })
-    }
+    for jerk in haul.jerks { jerks.push(HaulJerk { haul: index, jerk }) }
   }
 
-  jerks.sorted_by(jerk => jerk.thousandths)
+  jerks.sorted_by(each => each.jerk.thousandths)
 }
 
 // A range of the sorted jerks, and how many different hauls they came from.
-type Stretch { first: Size, end: Size, haul_count: Int }
+type Cluster { first: Size, end: Size, haul_count: Int }
 
-fn busiest_stretch(jerks: [Jerk]) -> Stretch? {
-  var best: Stretch? = none
-  for first, jerk in jerks {
-    end = jerks.partition_point(other => other.thousandths <= jerk.thousandths + spot_width)
+fn busiest_cluster(jerks: [HaulJerk]) -> Cluster? {
+  var best: Cluster? = none
+  for first, nearest in jerks {
+    limit = nearest.jerk.thousandths + spot_width
+    end = jerks.partition_point(other => other.jerk.thousandths <= limit)
     haul_count = Set.of(jerks[first..end].map(other => other.haul)).size
-    if haul_count > (best?.haul_count else 0) { best = Stretch { first, end, haul_count } }
+    if haul_count > (best?.haul_count else 0) { best = Cluster { first, end, haul_count } }
   }
 
   best

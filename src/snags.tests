@@ -1,7 +1,7 @@
 import ./samples { matched, noted }
 
-fn haul_of(stretches: List<(Int, Int)>) -> Haul {
-  matched([noted("08:00", "08:01")], [(5, 0)] + stretches + [(5, 0)]).hauls[0]
+fn haul_of(steps: List<(Int, Int)>) -> Haul {
+  matched([noted("08:00", "08:01")], [(5, 0)] + steps + [(5, 0)]).hauls[0]
 }
 
 // A haul of 100 s, which starts hard and is jerked after `second` of them.
