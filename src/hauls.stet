@@ -83,12 +83,13 @@ pub fn leave_out(note: HaulNote, its_pulls: [Pull], flaw: Flaw) -> LeftOutHaul {
     long_pull_force(its_pulls, :left_out),
     stretch_force(its_pulls),
   ]
+  hardest = its_pulls.max_by(pull => pull.highest.force)
   LeftOutHaul {
     note,
     flaw,
     pulling: pulling_time(its_pulls),
     sustained_force: forces.filter_map(force => force).max(),
-    highest_force: its_pulls.map(pull => Int(pull.highest.force)).max(),
+    highest_force: hardest.map(pull => Int(pull.highest.force)),
   }
 }
 

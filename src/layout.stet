@@ -52,8 +52,10 @@ pub fn columns(
 // The lines may hold names from the owner's notes.
 pub fn section(title: Str, lines: [Text]) -> Text {
   var text = "{title}\n"
+  text.reserve(lines.sum(line => line.size + "  \n".size))
   for line in lines {
-    text.add(if line.is_empty() { "\n" } else { "  {printf.replace_control_chars(line)}\n" })
+    if not line.is_empty() { text.add("  {printf.replace_control_chars(line)}") }
+    text.push('\n')
   }
 
   text

@@ -118,6 +118,9 @@ pub fn Matcher.finish(take self) -> Matches {
 
   var latest = latest_so_far, left_out = left_out_so_far, loose = loose_so_far
   loose.sort_by(pull => pull.start)
+
+  // If old recordings have been removed, thousands of hauls are left out here.
+  left_out.reserve(statuses.count(status => status is :pending))
   for index, note in haul_notes {
     // Each earlier note has now been measured or left out.
     invariant at_first.is_finished_before(index, latest.added, left_out, recordings)

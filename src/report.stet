@@ -103,6 +103,7 @@ fn drag_section(lessons: [Lesson], matches: Matches) -> Text {
     columns(headings, lessons.map(lesson => drag_row(lesson)), text_columns: 2)
   }
 
+  lines.reserve(matches.left_out.size)
   for haul in matches.left_out {
     line = haul.note.line
     lines.push("! The haul on line {line} of hauls.csv is left out: {haul.flaw.explanation}.")
