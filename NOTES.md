@@ -41,9 +41,7 @@ These are the rules that neither SPEC.md nor README.md gives.
   as in waiting.csv.
 
 ### Pulls and days
-- A reading of `taut_n` or more is taut. A pull runs from one taut reading to the last before 3 s of
-  slack, and never spans two files.
-- Sustained effort is the mean of the taut readings after a pull's start.
+- A pull never spans two files.
 - A force total is the sum of the taut readings divided by the rate, to the nearest 0.001 N·s a pull.
 - Mean forces are rounded up to whole newtons, and weights to whole kilograms.
 - A pull's hardest stretch has the greatest sum of those wholly after its start. A haul's has the highest
@@ -60,7 +58,6 @@ These are the rules that neither SPEC.md nor README.md gives.
   another haul.
 - A pull is cut off if it's within 3 s of either end of its recording.
 - A left-out haul's warning gives the first reason that applies, in README.md's order.
-- "Usual" is the median drag of a trail's last five measured hauls on that ground.
 - A left-out haul never lowers the plan's drag or pulling time. It also counts for ground that hasn't been
   measured on its trail. The plan says that it allows for one only if that changes the printed drag or
   expected pulling time.
@@ -69,8 +66,7 @@ These are the rules that neither SPEC.md nor README.md gives.
   any trail if that's more.
 
 ### Snags and climbs
-- A jerk is a force after the start that's at least 175% of its pull's sustained effort. Readings that are hard
-  enough are one jerk, unless there's a second between them.
+- Readings that are hard enough for a jerk are one jerk, unless there's a second between them.
 - A likely snag is a twentieth of a trail where at least two, and at least a quarter, of its last 12
   hauls were jerked.
 - A trail has one hitching place. The distance from it to a snag, or to the foot of a climb, is the share of
