@@ -174,6 +174,7 @@ fn pulls_for(in_order: [Pull], haul_notes: [HaulNote], index: Size) -> List<Pull
         == (first <= at < last and (pull.start >= from or pull.end > from))
     }
   } by {
+    // The notes are in order, so no earlier haul ends later than that one.
     only_the_haul_before_matters(pull, haul_notes, index)
   }
 

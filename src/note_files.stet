@@ -36,7 +36,6 @@ pub fn parse_trails(text: Str) -> List<Trail> {
   var trails = List<Trail>(), seen = Set<Text>()
   for (line, row) in numbered_rows<TrailRow>(text) {
     invariant every trail in trails { seen.has(name_key(trail.name)) }
-    invariant every trail in trails { trails.count(other => other.name == trail.name) == 1 }
 
     if not seen.add(name_key(row.trail)) {
       fail Mistake.on_line(line, "the trail {row.trail} is listed twice")
@@ -63,10 +62,12 @@ pub fn join_loads(take logs: List<HaulNote>) -> List<HaulNote> {
   // The loads are gathered at the front of the same list.
   var load_count: Size = 0
   for index in 0..logs.size {
+    // The logs that are still to come stay in order,
     invariant every j in index..logs.size {
       every i in index..j { logs[i].from <= logs[j].from }
     }
 
+    // and none of them is earlier than the last load.
     invariant every j in index..logs.size {
       load_count == 0 or logs[load_count - 1].from <= logs[j].from
     }

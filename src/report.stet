@@ -38,6 +38,7 @@ pub fn write(loaded: Diary) -> Text {
     plan.plan_heeds_recent_hauls(part, matches.hauls, lessons, loaded.limits)
   }
 
+  // The plan was given only the recent ones, and no others count.
   prove every part in tomorrow.trails {
     part.heeds_left_out_hauls(matches.left_out, matches.hauls, loaded.limits)
   } by {

@@ -507,7 +507,6 @@ proof fn latest_of_settled(
       prove hauls_at(haul.note.from, measured).has(haul)
       prove measured.count_of(haul) == 1
       prove every other in kept { (other.note.from == haul.note.from) == (other == haul) }
-      prove kept.count(other => other.note.from == haul.note.from) == kept.count_of(haul)
     }
   }
 }
